@@ -1,0 +1,48 @@
+# Notes
+
+## Open questions
+The brief is silent on these. Each has the answer that the app gives today.
+
+- **What if a cancellation takes back more than has newly been earned?** The statement is negative, as the brief's formula says, and shows what the adviser owes. It's on the record like any other, so later statements don't deduct it again.
+- **Can a trip be canceled after its departure date?** Yes, since the news may come late. Its commission comes back on the next statement.
+- **Is a trip payable on the day that it departs?** No, from the day after, in the agency's time zone.
+- **Can a manager sell too?** No. An adviser who becomes a manager keeps their bookings, and another manager handles those and their statements.
+
+## Rules that always hold
+
+### Who may do what
+- An **adviser** hands in bookings, changes or withdraws their own until they're accepted, and records that one of their own trips is canceled.
+- A **manager** accepts, returns, corrects, cancels and reinstates bookings, and can withdraw one that isn't accepted. They also set the tiers, issue statements and invite people.
+- Advisers see only their own bookings, earnings and statements. Managers see everyone's. Everyone sees the tiers.
+- Nobody accepts or corrects their own booking, or issues their own statement.
+- Nobody gets in without an invitation, and a visitor sees nothing.
+
+### Bookings
+- A booking reference belongs to only one adviser, and is only claimed once.
+- A booking stays with the adviser who handed it in, and is never deleted.
+- A trip isn't sold in the future, and doesn't depart before it's sold.
+- Only bookings that a manager has accepted count, and a manager never accepts figures that they haven't seen.
+
+### Commission
+- An adviser's total of accepted sales in a month sets one rate for all of their bookings sold in that month.
+- Nothing is payable on a trip until it has departed.
+- A canceled trip earns nothing, and the month in which it was sold is repriced without it.
+- Selling more never lowers a rate, and a cancellation never raises anyone's commission.
+- Once a month with accepted sales has ended, its tiers don't change.
+
+### Statements
+- Each new statement equals the commission now earned on departed trips, minus everything on earlier statements. So nobody is paid twice.
+- A statement never changes and is never removed.
+- A statement's lines add up to its amount.
+
+## Other rules that you'd notice
+- References are compared by their letters and digits alone, so `ab-123` is `AB 123`. An adviser who tries a taken one learns that it's taken, but not by whom.
+- A canceled booking keeps its reference. A withdrawn one frees it. To move a booking to the right adviser, a manager returns it and withdraws it, and that adviser hands it in.
+- Returning a booking takes a reason. Returning an accepted one takes it out of its month until it's accepted again.
+- A booking that's accepted late still counts toward the month of its sale, and may raise the rate of trips that have been paid.
+- A booking can't be accepted until its month has tiers. A set of tiers lasts from its first month until the next set begins. The current month's can still be changed, and only a set that hasn't begun can be removed.
+- A total that's exactly on a tier's threshold reaches that tier.
+- Commission is rounded for each booking, to the nearest cent, with halves going up.
+- The warnings about dropping a tier name only trips that haven't departed. Any accepted booking's own page says what canceling it would cost.
+- A statement is issued only if some booking's commission has changed since the last one.
+- The agency has one currency, which is fixed once a statement has been issued. Changing it before then converts nothing.

@@ -1,0 +1,42 @@
+// What a booking is, as both the server and the page know it.
+import time { Date, YearMonth }
+import ./money { Price }
+
+// Only ASCII is allowed, so that a letter from another alphabet can't pass a taken reference off as
+// a new one.
+pub type Reference = Text
+  where is_reference(it), "Enter a reference of up to 30 letters and digits, such as TX-48213."
+
+pub type Label = Text
+  where not it.is_blank() and it.char_count() <= 80, "Fill this in, with up to 80 characters."
+
+// What an adviser hands in.
+pub data Details {
+  reference: Reference,
+  traveler: Label,
+  trip: Label,
+  value: Price,
+  sold_on: Date,
+  departs_on: Date,
+} where sold_on <= departs_on, "A trip can't depart before it's sold."
+
+pub fn Details.month(self) -> YearMonth { @sold_on.year_month() }
+
+fn is_letter_or_digit(byte: u8) -> Bool { byte is 'a'..='z' | 'A'..='Z' | '0'..='9' }
+
+fn is_reference(text: Str) -> Bool {
+  text.size <= 30
+    and text.bytes.any(is_letter_or_digit)
+    and text.bytes.all(
+      byte => is_letter_or_digit(byte) or byte is ' ' | '-' | '_' | '/' | '.' | '#'
+    )
+}
+
+// Two references are the same booking if they have the same key.
+pub fn reference_key(reference: Str) -> Text {
+  reference.bytes.filter(is_letter_or_digit).utf8_lossy().upper_ascii()
+}
+
+expect reference_key(" tx-482/13 ") == "TX48213"
+expect is_reference("TX-48213") and is_reference("#7")
+expect not is_reference(each("", " - ", "ТХ-48213", "TX\n1", "1234567890123456789012345678901"))

@@ -1,13 +1,13 @@
 import tasks
 import test_tabs { BrowserTab, css }
 import server/scenarios { anonymous, kill, start }
-import ./account { joined }
 import ./helpers { details }
 import ./main { play }
+import ./people { invited }
 
 test "a reference is claimed once, however it's spelled" with scenarios {
   play(() => {
-    (ann, bo) = (joined("ann"), joined("bo"))
+    (ann, bo) = (invited("ann"), invited("bo"))
     _ = ann.send(Server.bookings.hand_in(details("TX-100")))
     for spelling in ["TX-100", "tx100", " T.X 1/0/0 "] {
       again = Server.bookings.hand_in(details(spelling))
@@ -22,7 +22,7 @@ test "a reference is claimed once, however it's spelled" with scenarios {
 
 test "of advisers who claim a reference at the same moment, just one gets it" with scenarios {
   play(() => {
-    advisers = [joined("ann"), joined("bo"), joined("cy")]
+    advisers = [invited("ann"), invited("bo"), invited("cy")]
     claiming = Server.bookings.hand_in(details("TX-100"))
     statuses = tasks.map(advisers, adviser => adviser.post_call(claiming).status())
     expect statuses.sorted() == [200, 400, 400]
@@ -32,7 +32,7 @@ test "of advisers who claim a reference at the same moment, just one gets it" wi
 
 test "a booking is handed in once, even if it's sent again after a crash" with scenarios {
   play(() => {
-    ann = joined("ann")
+    ann = invited("ann")
     same_call = ann.with_header("idempotency-key", "k1")
     id = same_call.send(Server.bookings.hand_in(details("A1")))
     kill()
@@ -55,7 +55,7 @@ fn fill_in(tab: BrowserTab, reference: Str, value: Str, sold: Str, departs: Str)
 
 test "the form explains each mistake, and then hands the booking in" with scenarios, test_tabs {
   play(() => {
-    tab = joined("ann").open_tab("/")
+    tab = invited("ann").open_tab("/")
     fill_in(tab, "A1", "0", "2027-02-10", "2027-06-01")
     tab.click("Hand in")
     expect tab.is_visible("Enter a value from 0.01 to 10,000,000.")
@@ -64,6 +64,6 @@ test "the form explains each mistake, and then hands the booking in" with scenar
     expect tab.has_text(css("form"), "A trip can't depart before it's sold.")
     tab.type("Departure date", "2027-02-10")
     tab.click("Hand in")
-    expect tab.texts(css("li")) == ["A1: 1250.50"]
+    expect tab.texts(css("main li")) == ["A1: 1250.50"]
   })
 }

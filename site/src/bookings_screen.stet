@@ -1,14 +1,12 @@
 // An adviser's bookings.
-import ../../src/account
 import ../../src/bookings
-import ./layout { Field, Layout }
+import ./layout { Field, Shell }
 
-view BookingsScreen() at "/" in Layout {
+view BookingsScreen() at "/" in Shell {
   live mine = await Server.bookings.mine()
 
   <header>
     <h1>"Bookings"</h1>
-    <button on.click={Server.sign_out("/")}>"Sign out"</button>
   </header>
   <form
     on.submit={

@@ -1,4 +1,10 @@
-// What the screens share.
+// What goes around the screens.
+import avatar { Avatar }
+import icons { Icon }
+import router
+import widgets/dialog
+import widgets/toasts
+import ../../src/account
 import ./sign_in { SignInAgain }
 
 // Goes around every screen.
@@ -6,13 +12,60 @@ pub view Layout(children: view()) {
   <title>"When They Travel"</title>
   if Server.session_ended { <SignInAgain/> }
 
-  // Put any header in here too. An invisible screen keeps its typing and its scroll position.
-  <div class.signed-out={Server.session_ended}>
-    <main class="flow narrow">children()</main>
-  </div>
+  // An invisible screen keeps its typing and its scroll position.
+  <div class.signed-out={Server.session_ended}>children()</div>
+  <dialog.ConfirmDialog/>
+  <toasts.ToastList/>
 
   // The last title wins, and the screen's may be private.
   if Server.session_ended { <title>"Sign in again"</title> }
+}
+
+// Goes around the screens that need no account.
+pub view PlainLayout(children: view()) in Layout {
+  <main class="flow narrow">children()</main>
+}
+
+// Goes around the screens that need an account.
+pub view Shell(children: view()) in Layout {
+  live me = await Server.account.me()
+
+  task live { await Server.follow_changes() }
+
+  <div class="shell side">
+    <header>
+      <a class="brand" href="/"><Icon name={icons.plane_takeoff}/>"When They Travel"</a>
+      <nav>
+        <NavLink section=""><Icon name={icons.luggage}/>"Bookings"</NavLink>
+        if @me.role is :manager {
+          <NavLink section="people"><Icon name={icons.users}/>"People"</NavLink>
+        }
+      </nav>
+      <div class="row whoami">
+        <a href="/account" aria-label="Your account">
+          <Avatar name={@me.name}/>
+          <span class="wide-only">{@me.name}<small>{@me.role.label}</small></span>
+        </a>
+        <button
+          class="ghost icon"
+          aria-label="Sign out"
+          title="Sign out"
+          on.click={Server.sign_out("/")}
+        >
+          <Icon name={icons.log_out}/>
+        </button>
+      </div>
+    </header>
+    <main class="flow">children()</main>
+  </div>
+}
+
+view NavLink(section: Str, children: view()) {
+  live is_current = (router.segments().first() else "") == section
+
+  <a href="/{section}" aria-current={if @is_current { "page" }}>
+    children()
+  </a>
 }
 
 // An input and its label. If what's typed is refused, Stet puts the reason after the label, inside

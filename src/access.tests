@@ -35,7 +35,11 @@ fn set_up_users(name: Str) -> Customer {
   Customer {
     people: [adviser],
     staff: [copy mia],  // A manager may see every adviser's data.
-    staff_only: ["/_calls/people/*", "/_calls/account/rename"],
+    staff_only: [
+      "/_calls/people/*",
+      "/_calls/account/rename",
+      "/_calls/agency/* except /_calls/agency/get",
+    ],
     refused: [(signed_out, "/_calls/account/me")],
     leavers: [(copy leaver, mia.new_call(Server.people.set_disabled(id_of(leaver), true)))],
   }

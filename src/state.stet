@@ -1,15 +1,20 @@
 // What the server saves, and the rules that it follows. Rows are held in memory, and each change is
 // synced to a log on disk before the reply is sent.
+import time { Date }
+import tzdata
 import server/members
 import server/private_rows { Private }
 import server/saved_state
 import server/store
 import ../share/booking { Details, reference_key }
+import ../share/money { Currency }
 import ./roles { Role }
 
 // A form shows the message that follows each `where`.
 pub type UserName = Text
   where not it.is_blank() and it.char_count() <= 100, "Enter a name of up to 100 characters."
+
+pub data Settings { currency: Currency = :usd, zone: Text = "UTC" }
 
 pub data Booking { details: Details }
 
@@ -26,12 +31,20 @@ pub BookingIndexes is store.Indexes<Text, Private<Booking>> {
 
 // A private row's owner is its adviser. access.stet says who else may look inside it.
 pub type State {
+  pub settings: Settings = Settings {},
+
   // By user id. Show these to others, and not email addresses.
   pub names: store.Table<Text, UserName> = store.Table(),
   pub bookings: store.Table<Text, Private<Booking>, store.InMemory, BookingIndexes> = store.Table(),
 }
 
 pub State is store.Tables
+
+// The date at the agency, which decides whether a trip has departed and whether a month has ended.
+pub fn State.today(self, now: Moment) -> Date {
+  zone = tzdata.load(@settings.zone) else panic("only a known zone is saved")
+  zone.to_local(now).date
+}
 
 pub const database = saved_state.Database<State>.new()
 
@@ -53,13 +66,17 @@ pub State is saved_state.Stored {
   // This runs after every change, whichever mutation, job or sign-up made it. If a rule is broken,
   // nothing is saved. state.tests breaks each on purpose.
   fn rules(before: State, after: State, edit tx: saved_state.Tx) {
-    State { names, bookings } = after
+    State { settings, names, bookings } = after
+    is_manager = tx.role >= Role.manager.rank()
+
+    kept_settings = tx.keeps_rule(
+      "only a manager changes the settings",
+      is_manager or settings == before.settings,
+    )
+    proved require kept_settings
 
     only_own_name = names.all_changes(before.names, (member_id, _, _) => member_id == tx.user_id)
-    tx.guard_rule(
-      "only a manager can set someone else's name",
-      only_own_name or tx.role >= Role.manager.rank(),
-    )
+    tx.guard_rule("only a manager can set someone else's name", only_own_name or is_manager)
 
     stay_with_adviser = bookings.all_changes(before.bookings, (_, old_row, new_row) => {
       new_row?.owner == (old_row?.owner else tx.user_id)

@@ -23,6 +23,11 @@ test "only a manager can set someone else's name" {
   expect is_allowed("bo", Role.manager.rank(), current => current.names.put("ann", "Ann"))
 }
 
+test "only a manager changes the settings" {
+  expect is_allowed("mia", Role.manager.rank(), current => current.settings.currency = :eur)
+  expect not is_allowed("ann", current => current.settings.currency = :eur)
+}
+
 test "a booking stays with the adviser who handed it in" {
   expect is_allowed("ann", current => current.bookings.put("2", row("ann", "A2")))
   expect not is_allowed("bo", current => current.bookings.put("2", row("ann", "A2")))

@@ -37,6 +37,7 @@ pub view Shell(children: view()) in Layout {
       <a class="brand" href="/"><Icon name={icons.plane_takeoff}/>"When They Travel"</a>
       <nav>
         <NavLink section=""><Icon name={icons.luggage}/>"Bookings"</NavLink>
+        <NavLink section="plan"><Icon name={icons.layers}/>"Plan"</NavLink>
         if @me.role is :manager {
           <NavLink section="people"><Icon name={icons.users}/>"People"</NavLink>
         }

@@ -1,0 +1,29 @@
+// The agency's currency and time zone.
+import calls { Edit }
+import time { Date }
+import tzdata
+import server/backend { Now, Staff, User }
+import ../share/money { Currency }
+import ./state { State }
+
+pub data Agency { currency: Currency, zone: Text, today: Date }
+
+export query get(_: User, db: State, now: Now) -> Agency {
+  Agency { currency: db.settings.currency, zone: db.settings.zone, today: db.today(now) }
+}
+
+export query zones(_: Staff) -> List<Text> { tzdata.names() }
+
+// What the manager's form edits. `zone` is none while that field is blank.
+pub data Settings { currency: Currency, zone: Text? }
+
+export mutation update(_: Staff, edit db: State, change: Edit<Settings>) -> Settings {
+  typed = change.over(Settings { currency: db.settings.currency, zone: db.settings.zone })
+  zone = typed.zone else ""
+  if tzdata.load(zone) is none {
+    fail calls.invalid("Choose a time zone from the list.", field: "zone")
+  }
+
+  db.settings = state.Settings { currency: typed.currency, zone }
+  typed
+}

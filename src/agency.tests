@@ -1,0 +1,37 @@
+import test_tabs
+import server/scenarios { wait }
+import ./account { signed_in }
+import ./helpers { day, details }
+import ./main { play }
+import ./people { invited }
+import ./bookings
+
+test "today is the date in the agency's time zone, and nothing is sold after it"
+    with scenarios, test_tabs {
+  play(() => {
+    (ann, tab) = (invited("ann"), signed_in("mia").open_tab("/plan"))
+    wait(3h)
+    tomorrow = Server.bookings.hand_in(details("A1", sold: "2027-03-02"))
+    expect ann.send(tomorrow) fails e and e.message == "A sale can't be dated in the future."
+
+    tab.type("Currency", "nzd")
+    tab.type("Time zone", "auck")
+    tab.click("Pacific/Auckland")
+    tab.click("Save settings")
+    expect ann.send(Server.agency.get())
+      == Agency { currency: :nzd, zone: "Pacific/Auckland", today: day("2027-03-02") }
+    _ = ann.send(tomorrow)
+  })
+}
+
+test "only a manager changes the settings, and only to a real time zone" with scenarios, test_tabs {
+  play(() => {
+    (ann, mia) = (invited("ann"), signed_in("mia"))
+    expect not ann.open_tab("/plan").is_visible("Save settings")
+    at_first = Settings { currency: :usd, zone: "UTC" }
+    to_euros = Server.agency.update(Edit.of(at_first, Settings { ..at_first, currency: :eur }))
+    expect ann.send(to_euros) fails e and e.kind is :forbidden
+    to_mars = Server.agency.update(Edit.of(at_first, Settings { ..at_first, zone: "Mars/Olympus" }))
+    expect mia.send(to_mars) fails e and e.message == "Choose a time zone from the list."
+  })
+}

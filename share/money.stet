@@ -1,9 +1,23 @@
-// Amounts of money. They're exact, and in the agency's one currency.
+// Amounts and rates. Amounts are exact, and in the agency's one currency.
 
 pub type Money = Decimal(2)
 
 // What a booking sold for. A form shows the message that follows each `where`.
 pub type Price = Money where 0.01 <= it <= 10_000_000, "Enter a value from 0.01 to 10,000,000."
+
+pub type Percentage = Decimal(2)
+pub type Rate = Percentage where 0 <= it <= 100, "Enter a rate from 0 to 100."
+
+pub fn commission_on(value: Price, rate: Rate) -> Money {
+  // It's the nearest cent, and a half goes up.
+  claim -5_000 < result.units * 10_000 - value.units * rate.units <= 5_000
+  claim 0 <= result <= value
+
+  Money.units((value.units * rate.units + 5_000) / 10_000)
+}
+
+expect commission_on(1_234.56, 7.5) == 92.59
+expect commission_on(0.10, 5) == 0.01 and commission_on(0.09, 5) == 0
 
 // Each of these is counted in hundredths, as Money is.
 pub table Currency | code: Str | label: Str {

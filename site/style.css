@@ -6,6 +6,7 @@
 :root { --font-heading: "Iowan Old Style", Charter, Georgia, "Noto Serif", serif }
 
 .columns { align-items: start }
+.pair { display: grid; grid-template-columns: 1fr 1fr; gap: 1rem; align-items: start }
 
 /* The frame */
 .whoami { flex-wrap: nowrap; justify-content: space-between }
@@ -23,3 +24,8 @@
 .sign-in-again[open] { display: grid; gap: 1rem }
 .sign-in-again > .row { order: -1 }
 .sign-in-again::backdrop { background: var(--background) }
+
+/* The plan */
+.staircase { display: flex; flex-wrap: wrap; align-items: end; gap: 4px; margin: 0; padding: 0; list-style: none }
+.staircase li { flex: 1 1 5.5rem; padding: .75rem; border-top: 3px solid var(--primary); border-radius: 0 0 4px 4px; color: var(--muted-foreground); background: color-mix(in srgb, var(--primary) 9%, transparent) }
+.staircase strong { display: block; font: 600 1.5rem var(--font-heading); color: var(--foreground) }

@@ -1,6 +1,6 @@
 // What the server saves, and the rules that it follows. Rows are held in memory, and each change is
 // synced to a log on disk before the reply is sent.
-import time { Date }
+import time { Date, YearMonth }
 import tzdata
 import server/members
 import server/private_rows { Private }
@@ -8,6 +8,7 @@ import server/saved_state
 import server/store
 import ../share/booking { Details, reference_key }
 import ../share/money { Currency }
+import ../share/tiers { Plan, Tiers }
 import ./roles { Role }
 
 // A form shows the message that follows each `where`.
@@ -15,6 +16,8 @@ pub type UserName = Text
   where not it.is_blank() and it.char_count() <= 100, "Enter a name of up to 100 characters."
 
 pub data Settings { currency: Currency = :usd, zone: Text = "UTC" }
+
+pub data PlanRow { tiers: Tiers }
 
 pub data Booking { details: Details }
 
@@ -32,6 +35,7 @@ pub BookingIndexes is store.Indexes<Text, Private<Booking>> {
 // A private row's owner is its adviser. access.stet says who else may look inside it.
 pub type State {
   pub settings: Settings = Settings {},
+  pub plans: store.Table<YearMonth, PlanRow> = store.Table(),  // by first month
 
   // By user id. Show these to others, and not email addresses.
   pub names: store.Table<Text, UserName> = store.Table(),
@@ -44,6 +48,14 @@ pub State is store.Tables
 pub fn State.today(self, now: Moment) -> Date {
   zone = tzdata.load(@settings.zone) else panic("only a known zone is saved")
   zone.to_local(now).date
+}
+
+pub fn State.all_plans(self) -> List<Plan> {
+  @plans.all().to_list().map(((starts, row)) => Plan { starts, tiers: row.tiers })
+}
+
+pub fn State.next_plan_start(self, after: YearMonth) -> YearMonth? {
+  @plans.all().after(after).limit(1).keys().first()
 }
 
 pub const database = saved_state.Database<State>.new()
@@ -66,14 +78,16 @@ pub State is saved_state.Stored {
   // This runs after every change, whichever mutation, job or sign-up made it. If a rule is broken,
   // nothing is saved. state.tests breaks each on purpose.
   fn rules(before: State, after: State, edit tx: saved_state.Tx) {
-    State { settings, names, bookings } = after
+    State { settings, plans, names, bookings } = after
     is_manager = tx.role >= Role.manager.rank()
 
-    kept_settings = tx.keeps_rule(
-      "only a manager changes the settings",
-      is_manager or settings == before.settings,
+    is_plan_unchanged =
+      settings == before.settings and plans.all_changes(before.plans, (_, _, _) => false)
+    kept_plan = tx.keeps_rule(
+      "only a manager changes the tiers or the settings",
+      is_manager or is_plan_unchanged,
     )
-    proved require kept_settings
+    proved require kept_plan
 
     only_own_name = names.all_changes(before.names, (member_id, _, _) => member_id == tx.user_id)
     tx.guard_rule("only a manager can set someone else's name", only_own_name or is_manager)

@@ -1,6 +1,6 @@
 // These tests break each rule in `State.rules` on purpose. The mutations never do, so nothing else
 // would notice if a rule were weakened or removed.
-import ./helpers { details }
+import ./helpers { details, month, usual_plan }
 
 fn row(adviser: Str, reference: Str) -> Private<Booking> {
   Private(adviser, Booking { details: details(reference) })
@@ -23,7 +23,10 @@ test "only a manager can set someone else's name" {
   expect is_allowed("bo", Role.manager.rank(), current => current.names.put("ann", "Ann"))
 }
 
-test "only a manager changes the settings" {
+test "only a manager changes the tiers or the settings" {
+  row = PlanRow { tiers: usual_plan.tiers }
+  expect is_allowed("mia", Role.manager.rank(), current => current.plans.put(month("2027-04"), row))
+  expect not is_allowed("ann", current => current.plans.put(month("2027-04"), row))
   expect is_allowed("mia", Role.manager.rank(), current => current.settings.currency = :eur)
   expect not is_allowed("ann", current => current.settings.currency = :eur)
 }

@@ -1,0 +1,15 @@
+// How figures are written, so that they read the same on every screen.
+import locale
+import time { YearMonth }
+import ../../share/money { Currency, Money, Rate }
+
+pub fn money(amount: Money, currency: Currency) -> Text { locale.money(amount, currency.code) }
+
+// For a threshold, which is nearly always a round figure.
+pub fn round_money(amount: Money, currency: Currency) -> Text {
+  locale.money(amount, currency.code, decimals: if amount.units % 100 == 0 { 0 } else { 2 })
+}
+
+pub fn rate(percent: Rate) -> Text { "{locale.number(percent)}%" }
+
+pub fn month(which: YearMonth) -> Text { locale.date(which.first_day(), :month_and_year) }

@@ -1,0 +1,65 @@
+import test_tabs { css }
+import server/scenarios { wait }
+import ../share/tiers { Tier }
+import ./account { signed_in }
+import ./helpers { month, usual_plan }
+import ./main { play }
+import ./people { invited }
+
+test "a manager sets tiers, which an adviser can read but not change" with scenarios, test_tabs {
+  play(() => {
+    (ann, office) = (invited("ann"), signed_in("mia").open_tab("/plan"))
+    office.click("New tiers")
+    office.click("Add a tier")
+    office.type("Tier 4 starts at", "60000")
+    office.type("Tier 4 rate (%)", "8")
+    office.click("Save tiers")
+    expect office.has_text(css("dialog"), "a higher rate than the one before")
+    office.type("Tier 4 rate (%)", "10.25")
+    office.click("Save tiers")
+
+    tab = ann.open_tab("/plan")
+    expect tab.texts(css(".plan h2")) == ["From March 2027"]
+    expect tab.texts(css(".plan li"))
+      == ["5% from $0", "7% from $20,000", "9% from $40,000", "10.25% from $60,000"]
+    expect tab.count(css("main button")) == 0
+
+    office.click("Change the tiers from March 2027")
+    office.click("Remove the top tier")
+    office.type("Tier 1 rate (%)", "4.5")
+    office.click("Save tiers")
+    wait(2s)  // Someone else's change takes a moment to reach an open page.
+    expect tab.texts(css(".plan li")) == ["4.5% from $0", "7% from $20,000", "9% from $40,000"]
+
+    plan = copy ann.send(Server.plans.list())[0].plan
+    expect ann.send(Server.plans.add(usual_plan)) fails e and e.kind is :forbidden
+    expect ann.send(Server.plans.remove(Seen.of(plan))) fails e and e.kind is :forbidden
+    expect ann.send(Server.plans.update(plan.starts, Edit.of(plan.tiers, usual_plan.tiers))) fails e
+      and e.kind is :forbidden
+  })
+}
+
+test "a plan lasts until the next, and can be removed only before it begins"
+    with scenarios, test_tabs {
+  play(() => {
+    mia = signed_in("mia")
+    current = Plan { starts: month("2027-03"), tiers: [Tier { from: 0, rate: 6 }] }
+    mia.send(Server.plans.add(usual_plan))
+    mia.send(Server.plans.add(current))
+    expect mia.send(Server.plans.add(current)) fails e
+      and e.message.starts_with("Other tiers start")
+
+    tab = mia.open_tab("/plan")
+    tab.click("New tiers")
+    tab.click("Save tiers")
+    expect tab.texts(css(".plan h2"))
+      == ["From April 2027", "March 2027", "January 2027 to February 2027"]
+    expect tab.texts(css(".plan:has(.badge.success) h2")) == ["March 2027"]
+
+    expect not tab.is_visible("Remove the tiers from March 2027")
+    expect mia.send(Server.plans.remove(Seen.of(current))) fails e and e.message.contains("begun")
+    tab.click("Remove the tiers from April 2027")
+    tab.click(css("dialog button", text: "Remove"))
+    expect tab.texts(css(".plan h2")) == ["From March 2027", "January 2027 to February 2027"]
+  })
+}

@@ -40,3 +40,36 @@ pub fn reference_key(reference: Str) -> Text {
 expect reference_key(" tx-482/13 ") == "TX48213"
 expect is_reference("TX-48213") and is_reference("#7")
 expect not is_reference(each("", " - ", "ТХ-48213", "TX\n1", "1234567890123456789012345678901"))
+
+pub table Status | label: Str {
+  submitted      | "In review"
+  returned       | "Returned"
+  accepted       | "Accepted"
+  canceled       | "Canceled"
+  withdrawn      | "Withdrawn"
+}
+
+pub table Action | done: Str {
+  hand_in        | "handed in"
+  revise         | "changed"
+  withdraw       | "withdrawn"
+  accept         | "accepted"
+  send_back      | "returned"
+  correct        | "corrected"
+  cancel         | "canceled"
+  reinstate      | "reinstated"
+}
+
+// Gives a booking's status after an action, or none if the action doesn't apply to it.
+pub table Status.after(self, action: Action) -> Status? {
+  :submitted or :returned | :revise    => :submitted
+  :submitted or :returned | :withdraw  => :withdrawn
+  :submitted              | :accept    => :accepted
+  :submitted or :accepted | :send_back => :returned
+  :accepted               | :correct   => :accepted
+  :accepted               | :cancel    => :canceled
+  :canceled               | :reinstate => :accepted
+  _                       | _          => none
+}
+
+pub type Note = Text where it.char_count() <= 500, "Keep this to 500 characters."

@@ -1,10 +1,61 @@
 // Who may see and do what. Queries and mutations get their rows from these functions, and don't
 // test the user themselves.
-import server/backend { User }
-import server/private_rows
+import calls
+import server/backend { Tx, User }
+import server/private_rows { Reader }
+import ../share/booking { Action }
+import ./roles { Role }
 import ./state { Booking, State }
 
-pub fn own_bookings(db: State, user: User) -> List<Booking> {
-  reader = private_rows.read_as(user.id)
-  db.bookings.all_with_key(it => it.adviser, user.id).values().filter_map(row => row.read(reader))
+// Who is asking. Only this module can make one, so a query can't ask as someone else.
+pub check Viewer { pub readonly id: Text, pub readonly is_manager: Bool }
+
+pub fn viewer(user: User) -> Viewer {
+  Viewer { id: user.id, is_manager: user.role >= Role.manager.rank() }
+}
+
+// Who is making a change, as `State.rules` knows them.
+pub fn actor(tx: Tx) -> Viewer {
+  Viewer { id: tx.user_id, is_manager: tx.role >= Role.manager.rank() }
+}
+
+// This is the only way to look inside an adviser's rows, as main.stet claims.
+pub fn Viewer.reader_for(self, adviser_id: Str) -> Reader {
+  claim succeeds == (@is_manager or @id == adviser_id)
+  claim if succeeds { result.owner == adviser_id }
+
+  if not @is_manager and @id != adviser_id { fail nothing_there() }
+  private_rows.read_as(adviser_id)
+}
+
+// Someone else's row is refused just as a missing one is, so nobody can tell what exists.
+pub fn nothing_there() -> calls.CallError {
+  calls.not_found("There's nothing of yours at this address.")
+}
+
+// Returns a booking's adviser, and the booking.
+pub fn find_booking(db: State, viewer: Viewer, id: Str) -> (Text, Booking) {
+  row = db.bookings.get(id) else fail nothing_there()
+  (row.owner, row.read(viewer.reader_for(row.owner)) else fail nothing_there())
+}
+
+// Returns why the viewer may not do this to one of an adviser's bookings, or none if they may. The
+// screens ask this too, so they offer only what the server would allow.
+pub fn Viewer.refusal(self, action: Action, adviser_id: Str) -> Str? {
+  booking_rules(action, is_own: @id == adviser_id, is_manager: @is_manager)
+}
+
+pub fn Viewer.permit(self, action: Action, adviser_id: Str) {
+  if @refusal(action, adviser_id) is some(reason) { fail calls.forbidden(reason) }
+}
+
+// The first row that matches wins.
+table booking_rules(action: Action, is_own: Bool, is_manager: Bool) -> Str? {
+  :hand_in             | _     | true  => "Managers don't hand in bookings."
+  :hand_in or :revise  | true  | _     => none
+  :hand_in or :revise  | false | _     => "Only its adviser can do that."
+  :withdraw or :cancel | true  | _     => none
+  _                    | _     | false => "Only a manager can do that."
+  _                    | true  | true  => "Another manager has to do that for your own booking."
+  _                    | false | true  => none
 }

@@ -38,6 +38,7 @@ fn set_up_users(name: Str) -> Customer {
     staff_only: [
       "/_calls/people/*",
       "/_calls/account/rename",
+      "/_calls/review/*",
       "/_calls/plans/* except /_calls/plans/list",
       "/_calls/agency/* except /_calls/agency/get",
     ],

@@ -1,40 +1,65 @@
-// Handing in bookings.
-import calls
-import time { Date }
+// One booking, and what its adviser can do to it. What only a manager can do is in review.stet.
+import calls { Edit, Seen }
 import server/backend { Tx, User }
-import server/private_rows { Private }
-import ../share/booking { Details, reference_key }
+import ../share/booking { Action, Details, Note }
 import ./access
-import ./state { Booking, State }
+import ./account
+import ./booking_steps { Shown, shown }
+import ./state { State }
+
+// `replaced` is what the details were before this step, if it changed them.
+pub data Step { at: Moment, by: Text, action: Action, note: Text, replaced: Details? }
+
+pub data BookingPage {
+  booking: Shown,
+  adviser_id: Text,
+  adviser: Text,
+  actions: List<Action>,
+  history: List<Step>,
+}
 
 export query mine(user: User, db: State) -> List<Details> {
-  access.own_bookings(db, user).map(booking => booking.details)
+  reader = access.viewer(user).reader_for(user.id)
+  db.bookings
+    .all_with_key(it => it.adviser, user.id)
+    .values()
+    .filter_map(row => row.read(reader)?.details)
+}
+
+export query get(user: User, db: State, id: Text) -> BookingPage {
+  viewer = access.viewer(user)
+  (adviser_id, booking) = access.find_booking(db, viewer, id)
+  BookingPage {
+    booking: shown(booking),
+    adviser_id,
+    adviser: account.name_of(db, adviser_id),
+    actions: Action.all.filter(action => {
+      booking.status.after(action) is not none and viewer.refusal(action, adviser_id) is none
+    }),
+    history: booking.history.map(event => Step {
+      at: event.at,
+      by: account.name_of(db, event.by),
+      action: event.action,
+      note: event.note,
+      replaced: event.replaced,
+    }),
+  }
 }
 
 // Returns the new booking's id.
 export mutation hand_in(edit db: State, edit tx: Tx, details: Details) -> Text {
-  id = tx.new_id()
-  check_sale_date(details.sold_on, db.today(tx.now))
-  check_reference(db, tx.user_id, id, details.reference)
-  db.bookings.insert(id, Private(tx.user_id, Booking { details }))
-  id
+  booking_steps.add(edit db, edit tx, details)
 }
 
-fn check_sale_date(sold_on: Date, today: Date) {
-  if sold_on > today {
-    fail calls.invalid("A sale can't be dated in the future.", field: "sold_on")
-  }
+// This also hands a returned booking in again.
+export mutation revise(edit db: State, edit tx: Tx, id: Text, change: Edit<Details>) -> Details {
+  booking_steps.rewrite(edit db, tx, id, change, :revise)
 }
 
-// This doesn't say who has the reference, since their bookings are private.
-fn check_reference(db: State, adviser_id: Str, id: Str, reference: Str) {
-  (holder_id, holder) = db.bookings.find(it => it.reference, reference_key(reference)) else return
-  if holder_id == id { return }
-  message = if holder.owner == adviser_id {
-    "You've already handed in that reference."
-  } else {
-    "Another adviser has claimed that reference. If the sale is yours, ask your manager."
-  }
+export mutation withdraw(edit db: State, edit tx: Tx, seen: Seen<Shown>, note: Note) {
+  booking_steps.decide(edit db, tx, seen, :withdraw, note)
+}
 
-  fail calls.invalid(message, field: "reference")
+export mutation cancel(edit db: State, edit tx: Tx, seen: Seen<Shown>, note: Note) {
+  booking_steps.decide(edit db, tx, seen, :cancel, note)
 }

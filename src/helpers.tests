@@ -1,8 +1,15 @@
 // What the tests share. A scene starts on 2027-03-01, just after 09:00 UTC.
+import calls { Seen }
 import time { Date, YearMonth }
-import ../share/booking { Details, Reference }
+import server/scenarios { TestClient }
+import ../share/booking { Details, Reference, Status }
 import ../share/money { Price }
 import ../share/tiers { Plan, Tier }
+import ./account { signed_in }
+import ./booking_steps { Shown }
+import ./bookings
+import ./plans
+import ./review
 
 pub const usual_plan = Plan {
   starts: YearMonth { year: 2027, month: 1 },
@@ -31,4 +38,29 @@ pub fn details(
     sold_on: day(sold),
     departs_on: day(departs),
   }
+}
+
+// ## Steps in a scene
+
+pub fn manager_with_plan() -> TestClient {
+  mia = signed_in("mia")
+  mia.send(Server.plans.add(usual_plan))
+  mia
+}
+
+pub fn seen(person: TestClient, id: Str) -> Seen<Shown> {
+  Seen.of(person.send(Server.bookings.get(id)).booking)
+}
+
+pub fn status_of(person: TestClient, id: Str) -> Status { seen(person, id).value.status }
+
+// These two return the booking's id.
+pub fn handed_in(adviser: TestClient, booking: Details) -> Text {
+  adviser.send(Server.bookings.hand_in(booking))
+}
+
+pub fn accepted(adviser: TestClient, manager: TestClient, booking: Details) -> Text {
+  id = handed_in(adviser, booking)
+  manager.send(Server.review.accept(seen(manager, id)))
+  id
 }

@@ -6,7 +6,7 @@ import server/members
 import server/private_rows { Private }
 import server/saved_state
 import server/store
-import ../share/booking { Details, reference_key }
+import ../share/booking { Action, Details, Note, Status, reference_key }
 import ../share/money { Currency }
 import ../share/tiers { Plan, Tiers }
 import ./roles { Role }
@@ -19,16 +19,21 @@ pub data Settings { currency: Currency = :usd, zone: Text = "UTC" }
 
 pub data PlanRow { tiers: Tiers }
 
-pub data Booking { details: Details }
+// `by` is a user's id, and `replaced` is what the details were before, if this event changed them.
+pub data Event { at: Moment, by: Text, action: Action, note: Note = "", replaced: Details? = none }
+
+pub data Booking { id: Text, details: Details, status: Status, history: List<Event> }
 
 pub data BookingIndexes { adviser: store.Index<Text>, reference: store.Index<Text> }
 
 pub BookingIndexes is store.Indexes<Text, Private<Booking>> {
   fn add_keys(edit self, _id: Text, stored: Private<Booking>) {
     @adviser.add(stored.owner)
+    booking = stored.read_for_index(@reference)
+    if booking.status is :withdrawn { return }
 
     // The store refuses any change that would give a reference to a second booking.
-    @reference.add_unique(reference_key(stored.read_for_index(@reference).details.reference))
+    @reference.add_unique(reference_key(booking.details.reference))
   }
 }
 

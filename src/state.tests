@@ -3,7 +3,12 @@
 import ./helpers { details, month, usual_plan }
 
 fn row(adviser: Str, reference: Str) -> Private<Booking> {
-  Private(adviser, Booking { details: details(reference) })
+  Private(adviser, Booking {
+    id: reference,
+    details: details(reference),
+    status: :submitted,
+    history: [],
+  })
 }
 
 // Returns whether the rules let `user_id` make this edit, starting from a State in which Ann has

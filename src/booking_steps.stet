@@ -1,0 +1,103 @@
+// The checks and the record keeping that every change to a booking shares.
+import calls { Edit, Seen }
+import server/backend { Tx }
+import server/private_rows { Private }
+import ../share/booking { Action, Details, Note, Status, reference_key }
+import ../share/tiers { plan_for }
+import ./access
+import ./state { Booking, Event, State }
+
+// A booking as someone saw it when they decided about it. Their screen may be out of date, so the
+// page passes this back in place of an id. `revision` catches a change that was later undone.
+pub data Shown { key id: Text, details: Details, status: Status, revision: Int }
+
+pub fn shown(booking: Booking) -> Shown {
+  Shown {
+    id: booking.id,
+    details: booking.details,
+    status: booking.status,
+    revision: booking.history.size,
+  }
+}
+
+// Returns the new booking's id.
+pub fn add(edit db: State, edit tx: Tx, details: Details) -> Text {
+  access.actor(tx).permit(:hand_in, tx.user_id)
+  id = tx.new_id()
+  check_details(db, tx, id, details)
+  event = Event { at: tx.now, by: tx.user_id, action: :hand_in }
+  db.bookings.insert(id, Private(tx.user_id, Booking {
+    id,
+    details,
+    status: :submitted,
+    history: [event],
+  }))
+
+  id
+}
+
+// For an action that changes only the status.
+pub fn decide(edit db: State, tx: Tx, seen: Seen<Shown>, action: Action, note: Note = "") {
+  (adviser_id, booking) = find_for(db, tx, seen.value.id, action)
+  seen.check_unchanged(shown(booking))
+  status = next_status(booking, action)
+  event = Event { at: tx.now, by: tx.user_id, action, note }
+  save(edit db, adviser_id, Booking { ..booking, status }, event)
+}
+
+// For an action that replaces the details. Returns them as they were saved.
+pub fn rewrite(edit db: State, tx: Tx, id: Str, change: Edit<Details>, action: Action) -> Details {
+  (adviser_id, booking) = find_for(db, tx, id, action)
+  status = next_status(booking, action)
+  details = change.over(booking.details)
+  if details == booking.details and status == booking.status { return details }
+  check_details(db, tx, id, details)
+  event = Event { at: tx.now, by: tx.user_id, action, replaced: booking.details }
+  save(edit db, adviser_id, Booking { ..booking, details, status }, event)
+  details
+}
+
+fn find_for(db: State, tx: Tx, id: Str, action: Action) -> (Text, Booking) {
+  actor = access.actor(tx)
+  (adviser_id, booking) = access.find_booking(db, actor, id)
+  actor.permit(action, adviser_id)
+  (adviser_id, booking)
+}
+
+fn next_status(booking: Booking, action: Action) -> Status {
+  booking.status.after(action) else {
+    status = booking.status.label.lower_ascii()
+    fail calls.invalid("This booking is {status}, so it can't be {action.done}.")
+  }
+}
+
+fn save(edit db: State, adviser_id: Str, take booking: Booking, take event: Event) {
+  if booking.status is :accepted and plan_for(db.all_plans(), booking.details.month()) is none {
+    fail calls.invalid("The month of this sale has no tiers. Set them on the Plan screen first.")
+  }
+
+  booking.history.push(event)
+  db.bookings.put(booking.id, Private(adviser_id, booking))
+}
+
+fn check_details(db: State, tx: Tx, id: Str, details: Details) {
+  if details.sold_on > db.today(tx.now) {
+    fail calls.invalid("A sale can't be dated in the future.", field: "sold_on")
+  }
+
+  holder = db.bookings.find(it => it.reference, reference_key(details.reference))
+  if holder is some((holder_id, row)) and holder_id != id {
+    fail calls.invalid(taken_message(access.actor(tx), row.owner), field: "reference")
+  }
+}
+
+// This doesn't say who has the reference, since their bookings are private.
+fn taken_message(actor: access.Viewer, holder_id: Str) -> Str {
+  if holder_id == actor.id {
+    "You've already handed in that reference."
+  } else if actor.is_manager {
+    "Another booking has that reference."
+  } else {
+    "Another adviser has claimed that reference. If the sale is yours, ask your manager."
+  }
+}

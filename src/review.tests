@@ -1,0 +1,145 @@
+import tasks
+import server/scenarios
+import ../share/booking { Action, Status }
+import ./bookings
+import ./helpers { accepted, details, handed_in, manager_with_plan, seen, status_of }
+import ./main { play }
+import ./people { id_of, invited }
+
+test "a booking is returned, fixed and accepted, and each step is recorded" with scenarios {
+  play(() => {
+    (mia, ann) = (manager_with_plan(), invited("ann"))
+    id = handed_in(ann, details("A1", 9_000))
+    expect mia.send(Server.review.send_back(seen(mia, id), " ")) fails e
+      and e.message == "Tell the adviser what's wrong."
+    mia.send(Server.review.send_back(seen(mia, id), "The invoice says 900."))
+    expect mia.send(Server.review.accept(seen(mia, id))) fails e
+      and e.message == "This booking is returned, so it can't be accepted."
+    _ = ann.send(Server.bookings.revise(id, Edit.of(details("A1", 9_000), details("A1", 900))))
+    mia.send(Server.review.accept(seen(mia, id)))
+
+    history = ann.send(Server.bookings.get(id)).history
+    expect history.map(step => "{step.by} {step.action.name} {step.note}") == [
+      "ann hand_in ",
+      "Manager send_back The invoice says 900.",
+      "ann revise ",
+      "Manager accept ",
+    ]
+    expect history[2].replaced == details("A1", 9_000)
+  })
+}
+
+test "a manager never accepts figures that they haven't seen" with scenarios {
+  play(() => {
+    (mia, ann) = (manager_with_plan(), invited("ann"))
+    id = handed_in(ann, details("A1", 80))
+    stale = seen(mia, id)
+    _ = ann.send(Server.bookings.revise(id, Edit.of(details("A1", 80), details("A1", 8_000))))
+    expect mia.send(Server.review.accept(stale)) fails e and e.message.contains("changed since")
+    expect status_of(ann, id) == :submitted
+  })
+}
+
+test "if a booking is accepted and withdrawn at once, only one of those happens" with scenarios {
+  play(() => {
+    (mia, ann) = (manager_with_plan(), invited("ann"))
+    id = handed_in(ann, details("A1"))
+    racing = [
+      mia.new_call(Server.review.accept(seen(mia, id))),
+      ann.new_call(Server.bookings.withdraw(seen(ann, id), "")),
+    ]
+
+    worked = tasks.map(racing, call => call.send().status() < 300)
+    expect worked[0] != worked[1]
+    expect status_of(ann, id) == if worked[0] { Status.accepted } else { :withdrawn }
+  })
+}
+
+test "a booking isn't accepted, or moved, into a month that has no tiers" with scenarios {
+  play(() => {
+    (mia, ann) = (manager_with_plan(), invited("ann"))
+    early = handed_in(ann, details("A1", sold: "2026-12-31"))
+    expect mia.send(Server.review.accept(seen(mia, early))) fails e
+      and e.message.contains("no tiers")
+    id = accepted(ann, mia, details("A2"))
+    moving = Server.review.correct(id, Edit.of(details("A2"), details("A2", sold: "2026-12-31")))
+    expect mia.send(moving) fails e and e.message.contains("no tiers")
+  })
+}
+
+test "a withdrawn booking frees its reference, and a canceled one doesn't" with scenarios {
+  play(() => {
+    (mia, ann, bo) = (manager_with_plan(), invited("ann"), invited("bo"))
+    (mistaken, canceled) = (accepted(ann, mia, details("A1")), accepted(ann, mia, details("A2")))
+    ann.send(Server.bookings.cancel(seen(ann, canceled), ""))
+    expect bo.send(Server.bookings.hand_in(details("A2"))) fails e and e.field == "reference"
+
+    mia.send(Server.review.send_back(seen(mia, mistaken), "This is Bo's."))
+    expect bo.send(Server.bookings.hand_in(details("A1"))) fails e and e.field == "reference"
+    mia.send(Server.bookings.withdraw(seen(mia, mistaken), ""))
+    id = handed_in(bo, details("A1"))
+    expect bo.send(Server.bookings.revise(id, Edit.of(details("A1"), details("a-2")))) fails e
+      and e.field == "reference"
+  })
+}
+
+fn try_action(person: scenarios.TestClient, booking: Shown, action: Action) -> Bool {
+  (it, change) =
+    (Seen.of(booking), Edit.of(booking.details, Details { ..booking.details, value: 7 }))
+  reply = match action {
+    :hand_in => return false
+    :revise => person.post_call(Server.bookings.revise(booking.id, change))
+    :withdraw => person.post_call(Server.bookings.withdraw(it, ""))
+    :cancel => person.post_call(Server.bookings.cancel(it, ""))
+    :accept => person.post_call(Server.review.accept(it))
+    :send_back => person.post_call(Server.review.send_back(it, "Why"))
+    :correct => person.post_call(Server.review.correct(booking.id, change))
+    :reinstate => person.post_call(Server.review.reinstate(it, ""))
+  }
+
+  expect reply.status() < 500
+  reply.status() < 300
+}
+
+// Each row has the manager's steps that lead to a status, and then what its adviser and a manager
+// may do to such a booking.
+const allowed: List<(List<Action>, List<Action>, List<Action>)> = [
+  ([], [:revise, :withdraw], [:withdraw, :accept, :send_back]),
+  ([:send_back], [:revise, :withdraw], [:withdraw]),
+  ([:accept], [:cancel], [:send_back, :correct, :cancel]),
+  ([:accept, :cancel], [], [:reinstate]),
+  ([:withdraw], [], []),
+]
+
+test "the server allows each person just the actions that it offers them" with scenarios {
+  set_time_limit(2m)
+  play(() => {
+    (mia, ann, bo) = (manager_with_plan(), invited("ann"), invited("bo"))
+    for row, (steps, for_adviser, for_manager) in allowed {
+      for who, (person, expected) in [
+        (ann, for_adviser),
+        (mia, for_manager),
+        (bo, List<Action>()),
+      ] {
+        for action in Action.all {
+          id = handed_in(ann, details("R{row}{who}{action.name}"))
+          for step in steps { expect try_action(mia, seen(mia, id).value, step) }
+          expect (person.send(Server.bookings.get(id)).actions catch _ { [] }) == expected
+          expect try_action(person, seen(mia, id).value, action) == expected.has(action)
+        }
+      }
+    }
+  })
+}
+
+test "an adviser who becomes a manager can't accept their own booking" with scenarios {
+  play(() => {
+    (mia, ann) = (manager_with_plan(), invited("ann"))
+    id = handed_in(ann, details("A1"))
+    mia.send(Server.people.set_role(id_of(ann), :manager))
+    expect ann.send(Server.review.accept(seen(ann, id))) fails e
+      and e.message == "Another manager has to do that for your own booking."
+    expect ann.send(Server.bookings.hand_in(details("A2"))) fails e
+      and e.message == "Managers don't hand in bookings."
+  })
+}

@@ -42,7 +42,7 @@ pub fn decide(edit db: State, tx: Tx, seen: Seen<Shown>, action: Action, note: N
   seen.check_unchanged(shown(booking))
   status = next_status(booking, action)
   event = Event { at: tx.now, by: tx.user_id, action, note }
-  save(edit db, adviser_id, Booking { ..booking, status }, event)
+  save(edit db, seen.value.id, adviser_id, Booking { ..booking, status }, event)
 }
 
 // For an action that replaces the details. Returns them as they were saved.
@@ -53,7 +53,7 @@ pub fn rewrite(edit db: State, tx: Tx, id: Str, change: Edit<Details>, action: A
   if details == booking.details and status == booking.status { return details }
   check_details(db, tx, id, details)
   event = Event { at: tx.now, by: tx.user_id, action, replaced: booking.details }
-  save(edit db, adviser_id, Booking { ..booking, details, status }, event)
+  save(edit db, id, adviser_id, Booking { ..booking, details, status }, event)
   details
 }
 
@@ -71,13 +71,13 @@ fn next_status(booking: Booking, action: Action) -> Status {
   }
 }
 
-fn save(edit db: State, adviser_id: Str, take booking: Booking, take event: Event) {
+fn save(edit db: State, id: Str, adviser_id: Str, take booking: Booking, take event: Event) {
   if booking.status is :accepted and plan_for(db.all_plans(), booking.details.month()) is none {
     fail calls.invalid("The month of this sale has no tiers. Set them on the Plan screen first.")
   }
 
   booking.history.push(event)
-  db.bookings.put(booking.id, Private(adviser_id, booking))
+  db.bookings.put(id, Private(adviser_id, booking))
 }
 
 fn check_details(db: State, tx: Tx, id: Str, details: Details) {

@@ -18,7 +18,7 @@ import ./routes
 import ./state { database }
 
 // Nothing else can look inside an adviser's rows, so no query can show them to another adviser.
-claim never uses private_rows.read_as except [access.Viewer.reader_for]
+claim never uses private_rows.read_as except [access.Viewer.reader_for, state.State.rules]
 
 fn main() {
   system.private_file_modes()  // so that this machine's other users can't read what it saves

@@ -6,7 +6,7 @@ import ../share/tiers { Plan, Tiers }
 import ./state { State }
 
 pub type Period = past | current | future
-pub data ListedPlan { plan: Plan, last_month: YearMonth?, period: Period }
+pub data ListedPlan { plan: Plan, last_month: YearMonth?, period: Period, is_fixed: Bool }
 
 // Gives the latest plan first.
 export query list(_: User, db: State, now: Now) -> List<ListedPlan> {
@@ -21,22 +21,28 @@ export query list(_: User, db: State, now: Now) -> List<ListedPlan> {
       :current
     }
 
-    ListedPlan { plan, last_month, period }
+    ListedPlan { plan, last_month, period, is_fixed: db.is_plan_fixed(plan.starts, now) }
   })
 }
 
-export mutation add(_: Staff, edit db: State, plan: Plan) {
+export mutation add(_: Staff, edit db: State, edit tx: Tx, plan: Plan) {
   if db.plans.has(plan.starts) {
     fail calls.invalid("Other tiers start in that month. Change those instead.", field: "starts")
   }
 
-  db.plans.insert(plan.starts, state.PlanRow { tiers: plan.tiers })
+  save(edit db, tx, plan.starts, plan.tiers)
 }
 
-export mutation update(_: Staff, edit db: State, starts: YearMonth, change: Edit<Tiers>) -> Tiers {
+export mutation update(
+  _: Staff,
+  edit db: State,
+  edit tx: Tx,
+  starts: YearMonth,
+  change: Edit<Tiers>,
+) -> Tiers {
   saved = db.plans.get(starts) else fail calls.not_found("Those tiers have been removed.")
   tiers = change.over(saved.tiers)
-  db.plans.put(starts, state.PlanRow { tiers })
+  save(edit db, tx, starts, tiers)
   tiers
 }
 
@@ -48,5 +54,19 @@ export mutation remove(_: Staff, edit db: State, edit tx: Tx, seen: Seen<Plan>) 
     fail calls.invalid("These tiers have begun, so they can't be removed.")
   }
 
+  check_not_fixed(db, tx, starts)
   db.plans.remove(starts)
+}
+
+fn save(edit db: State, tx: Tx, starts: YearMonth, tiers: Tiers) {
+  check_not_fixed(db, tx, starts)
+  db.plans.put(starts, state.PlanRow { tiers })
+}
+
+fn check_not_fixed(db: State, tx: Tx, starts: YearMonth) {
+  if db.is_plan_fixed(starts, tx.now) {
+    fail calls.invalid(
+      "That would reprice a month that has ended. Start new tiers from this month or later."
+    )
+  }
 }

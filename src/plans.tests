@@ -1,8 +1,8 @@
 import test_tabs { css }
-import server/scenarios { wait }
+import server/scenarios { move_clock, wait }
 import ../share/tiers { Tier }
 import ./account { signed_in }
-import ./helpers { month, usual_plan }
+import ./helpers { accepted, details, manager_with_plan, month, usual_plan }
 import ./main { play }
 import ./people { invited }
 
@@ -61,5 +61,27 @@ test "a plan lasts until the next, and can be removed only before it begins"
     tab.click("Remove the tiers from April 2027")
     tab.click(css("dialog button", text: "Remove"))
     expect tab.texts(css(".plan h2")) == ["From March 2027", "January 2027 to February 2027"]
+  })
+}
+
+test "once a month with sales has ended, no change to the plan reprices it"
+    with scenarios, test_tabs {
+  play(() => {
+    (mia, ann) = (manager_with_plan(), invited("ann"))
+    flat: Tiers = [Tier { from: 0, rate: 1 }]
+    _ = accepted(ann, mia, details("A1", sold: "2027-02-28"))
+    _ = accepted(ann, mia, details("A2", sold: "2027-03-01"))
+    expect not mia.open_tab("/plan").is_visible("Change the tiers from January 2027")
+    expect mia.send(Server.plans.update(month("2027-01"), Edit.of(usual_plan.tiers, flat))) fails e
+      and e.message.starts_with("That would reprice a month that has ended.")
+    expect mia.send(Server.plans.add(Plan { starts: month("2027-02"), tiers: flat })) fails e
+      and e.message.starts_with("That would reprice a month that has ended.")
+
+    // Neither of these reaches February.
+    mia.send(Server.plans.add(Plan { starts: month("2026-06"), tiers: flat }))
+    mia.send(Server.plans.add(Plan { starts: month("2027-03"), tiers: flat }))
+    expect mia.send(Server.plans.list()).map(it => it.is_fixed) == [false, true, false]
+    move_clock(31 * 24h)
+    expect signed_in("mia").send(Server.plans.list()).map(it => it.is_fixed) == [true, true, false]
   })
 }

@@ -1,5 +1,7 @@
-// What the server saves, and the rules that it follows. Rows are held in memory, and each change is
-// synced to a log on disk before the reply is sent.
+// What the server saves. Rows are held in memory, and each change is synced to a log on disk before
+// the reply is sent.
+part rules
+
 import time { Date, YearMonth }
 import tzdata
 import server/members
@@ -24,12 +26,19 @@ pub data Event { at: Moment, by: Text, action: Action, note: Note = "", replaced
 
 pub data Booking { id: Text, details: Details, status: Status, history: List<Event> }
 
-pub data BookingIndexes { adviser: store.Index<Text>, reference: store.Index<Text> }
+pub data BookingIndexes {
+  adviser: store.Index<Text>,
+  reference: store.Index<Text>,
+  priced_month: store.Index<YearMonth>,
+}
 
 pub BookingIndexes is store.Indexes<Text, Private<Booking>> {
   fn add_keys(edit self, _id: Text, stored: Private<Booking>) {
     @adviser.add(stored.owner)
     booking = stored.read_for_index(@reference)
+
+    // A canceled booking is included, since it may be reinstated.
+    if booking.status is :accepted | :canceled { @priced_month.add(booking.details.month()) }
     if booking.status is :withdrawn { return }
 
     // The store refuses any change that would give a reference to a second booking.
@@ -60,7 +69,18 @@ pub fn State.all_plans(self) -> List<Plan> {
 }
 
 pub fn State.next_plan_start(self, after: YearMonth) -> YearMonth? {
-  @plans.all().after(after).limit(1).keys().first()
+  @plans.all().keys().first_where(starts => starts > after)
+}
+
+// Whether tiers that start in this month would price a month that has sales and has ended.
+pub fn State.is_plan_fixed(self, starts: YearMonth, now: Moment) -> Bool {
+  next = @next_plan_start(starts)
+  this_month = @today(now).year_month()
+  starts.through(this_month).any(month => {
+    month < this_month
+      and month < (next else this_month)
+      and @bookings.count_by(it => it.priced_month, month) > 0
+  })
 }
 
 pub const database = saved_state.Database<State>.new()
@@ -73,36 +93,4 @@ pub const store_options: saved_state.Options = saved_state.Options {
     // So that a manager who leaves can be disabled by another.
     top_role: Role.manager.rank(),
   },
-}
-
-pub State is saved_state.Stored {
-  keeps_members = true
-  keeps_jobs = true
-  staff_role = Role.manager.rank()  // The lowest rank for an export that takes `Staff`.
-
-  // This runs after every change, whichever mutation, job or sign-up made it. If a rule is broken,
-  // nothing is saved. state.tests breaks each on purpose.
-  fn rules(before: State, after: State, edit tx: saved_state.Tx) {
-    State { settings, plans, names, bookings } = after
-    is_manager = tx.role >= Role.manager.rank()
-
-    is_plan_unchanged =
-      settings == before.settings and plans.all_changes(before.plans, (_, _, _) => false)
-    kept_plan = tx.keeps_rule(
-      "only a manager changes the tiers or the settings",
-      is_manager or is_plan_unchanged,
-    )
-    proved require kept_plan
-
-    only_own_name = names.all_changes(before.names, (member_id, _, _) => member_id == tx.user_id)
-    tx.guard_rule("only a manager can set someone else's name", only_own_name or is_manager)
-
-    stay_with_adviser = bookings.all_changes(before.bookings, (_, old_row, new_row) => {
-      new_row?.owner == (old_row?.owner else tx.user_id)
-    })
-
-    kept_advisers =
-      tx.keeps_rule("a booking stays with the adviser who handed it in", stay_with_adviser)
-    proved require kept_advisers
-  }
 }

@@ -1,44 +1,84 @@
-// These tests break each rule in `State.rules` on purpose. The mutations never do, so nothing else
+// These tests break each rule in rules.stet on purpose. The mutations never do, so nothing else
 // would notice if a rule were weakened or removed.
-import ./helpers { details, month, usual_plan }
+import ../share/money { Price }
+import ./helpers { day, details, month, usual_plan }
 
-fn row(adviser: Str, reference: Str) -> Private<Booking> {
-  Private(adviser, Booking {
-    id: reference,
-    details: details(reference),
-    status: :submitted,
-    history: [],
-  })
+fn row(
+  adviser: Str,
+  id: Str,
+  status: Status,
+  value: Price = 1_000,
+  sold: Str = "2027-02-10",
+) -> Private<Booking> {
+  booking_details = details(id, value, sold, departs: "2027-03-02")
+  Private(adviser, Booking { id, details: booking_details, status, history: [] })
 }
 
-// Returns whether the rules let `user_id` make this edit, starting from a State in which Ann has
-// one booking.
-fn is_allowed(user_id: Str, role: Int = 0, make_edit: fn(edit State)) -> Bool {
+// Returns the name of the rule that this edit breaks, or "" if there's none. It's March 1, and Ann
+// has a booking in review and an accepted one. Mia is a manager, and was once an adviser.
+fn broken_rule(user_id: Str, make_edit: fn(edit State)) -> Text {
   var before = State {}
-  before.bookings.insert("1", row("ann", "A1"))
-  var after = copy before, tx = saved_state.fake_tx(user_id, Moment.epoch(), role)
+  before.plans.insert(usual_plan.starts, PlanRow { tiers: usual_plan.tiers })
+  before.bookings.insert("1", row("ann", "1", :submitted))
+  before.bookings.insert("2", row("ann", "2", :accepted))
+  before.bookings.insert("3", row("mia", "3", :submitted))
+  role: Role = if user_id == "mia" { :manager } else { :adviser }
+  var after = copy before
+  var tx = saved_state.fake_tx(user_id, day("2027-03-01").start_of_day(), role.rank())
   make_edit(edit after)
   saved_state.run_rules(before, after, edit tx)
-  tx.broken_rule is none  // It's an Error, whose text() is the rule's message, or else its name.
+  tx.broken_rule.map(rule => "{rule.text()}") else ""
 }
 
 test "only a manager can set someone else's name" {
-  expect is_allowed("ann", current => current.names.put("ann", "Ann"))
-  expect not is_allowed("bo", current => current.names.put("ann", "Ann"))
-  expect is_allowed("bo", Role.manager.rank(), current => current.names.put("ann", "Ann"))
+  expect broken_rule(each("ann", "mia"), db => db.names.put("ann", "Ann")) == ""
+  expect broken_rule("bo", db => db.names.put("ann", "Ann")).contains("someone else's name")
 }
 
 test "only a manager changes the tiers or the settings" {
-  row = PlanRow { tiers: usual_plan.tiers }
-  expect is_allowed("mia", Role.manager.rank(), current => current.plans.put(month("2027-04"), row))
-  expect not is_allowed("ann", current => current.plans.put(month("2027-04"), row))
-  expect is_allowed("mia", Role.manager.rank(), current => current.settings.currency = :eur)
-  expect not is_allowed("ann", current => current.settings.currency = :eur)
+  plan = PlanRow { tiers: usual_plan.tiers }
+  expect broken_rule("mia", db => db.plans.put(month("2027-04"), plan)) == ""
+  expect broken_rule("ann", db => db.plans.put(month("2027-04"), plan)).contains("only a manager")
+  expect broken_rule("mia", db => db.settings.currency = :eur) == ""
+  expect broken_rule("ann", db => db.settings.currency = :eur).contains("only a manager")
+}
+
+test "a month that has ended keeps its tiers" {
+  plan = PlanRow { tiers: usual_plan.tiers }
+  expect broken_rule("mia", db => db.plans.put(month("2027-03"), plan)) == ""
+  expect broken_rule("mia", db => db.plans.put(month("2027-02"), plan)).contains("keeps its tiers")
+  expect broken_rule("mia", db => db.plans.remove(month("2027-01"))).contains("keeps its tiers")
 }
 
 test "a booking stays with the adviser who handed it in" {
-  expect is_allowed("ann", current => current.bookings.put("2", row("ann", "A2")))
-  expect not is_allowed("bo", current => current.bookings.put("2", row("ann", "A2")))
-  expect not is_allowed(each("ann", "bo"), current => current.bookings.put("1", row("bo", "A1")))
-  expect not is_allowed("ann", current => current.bookings.remove("1"))
+  expect broken_rule("ann", db => db.bookings.put("4", row("ann", "4", :submitted))) == ""
+  expect broken_rule("bo", db => db.bookings.put("4", row("ann", "4", :submitted)))
+    .contains("stays")
+  expect broken_rule("mia", db => db.bookings.put("1", row("bo", "1", :submitted)))
+    .contains("stays")
+  expect broken_rule(each("ann", "mia"), db => db.bookings.remove("1")).contains("stays")
+}
+
+test "an adviser changes only their own bookings" {
+  canceled = row("ann", "2", :canceled)
+  expect broken_rule(each("ann", "mia"), db => db.bookings.put("2", canceled)) == ""
+  expect broken_rule("bo", db => db.bookings.put("2", canceled)).contains("only their own")
+}
+
+test "figures count only once a manager, who isn't their adviser, accepts them" {
+  id = each("1", "2")
+  accepted = row("ann", id, :accepted, value: 9_000)
+  expect broken_rule("mia", db => db.bookings.put(id, accepted)) == ""
+  expect broken_rule("ann", db => db.bookings.put(id, accepted)).contains("figures count")
+  expect broken_rule("ann", db => db.bookings.put("4", row("ann", "4", :accepted)))
+    .contains("figures count")
+  expect broken_rule("mia", db => db.bookings.put("3", row("mia", "3", :accepted)))
+    .contains("figures count")
+}
+
+test "a sale isn't dated in the future" {
+  today = row("ann", "1", :submitted, sold: "2027-03-01")
+  tomorrow = row("ann", "1", :submitted, sold: "2027-03-02")
+  expect broken_rule("ann", db => db.bookings.put("1", today)) == ""
+  expect broken_rule("ann", db => db.bookings.put("1", tomorrow)).contains("in the future")
 }

@@ -22,7 +22,7 @@ fn suggested_plan(latest: Plan?, today: Date) -> Plan {
 }
 
 pub view NewPlanDialog(latest: Plan?, today: Date, on.close) {
-  var draft = Draft.of(suggested_plan(latest, today))
+  var draft = Draft<Plan>.blank().preset((edit new) => new.set(suggested_plan(latest, today)))
 
   <dialog.Dialog aria-label="New tiers" on.close={on.close()}>
     <form

@@ -64,7 +64,9 @@ view PlanCard(listed: ListedPlan, currency: Currency, is_manager: Bool) {
         }
       </h2>
       if listed.period is :current { <span class="badge success">"In force"</span> }
-      if is_manager {
+      if listed.is_fixed {
+        <span class="muted end">"Fixed, since a month has ended on these tiers"</span>
+      } else if is_manager {
         <button
           class="end"
           aria-label="Change the tiers from {@starts}"

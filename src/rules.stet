@@ -1,0 +1,81 @@
+// The rules that every change has to follow, whichever mutation makes it. One that breaks a rule
+// saves nothing. Each `proved require` is shown for every mutation, including any that's added
+// later, and state.tests breaks each rule on purpose.
+part of state
+
+pub State is saved_state.Stored {
+  keeps_members = true
+  keeps_jobs = true
+  staff_role = Role.manager.rank()  // The lowest rank for an export that takes `Staff`.
+
+  fn rules(before: State, after: State, edit tx: saved_state.Tx) {
+    State { settings, plans, names, bookings: _ } = after
+    is_manager = tx.role >= Role.manager.rank()
+
+    only_own_name = names.all_changes(before.names, (member_id, _, _) => member_id == tx.user_id)
+    tx.guard_rule("only a manager can set someone else's name", is_manager or only_own_name)
+
+    is_plan_unchanged =
+      settings == before.settings and plans.all_changes(before.plans, (_, _, _) => false)
+    kept_plan = tx.keeps_rule(
+      "only a manager changes the tiers or the settings",
+      is_manager or is_plan_unchanged,
+    )
+    proved require kept_plan
+
+    only_open_plans =
+      plans.all_changes(before.plans, (starts, _, _) => not before.is_plan_fixed(starts, tx.now))
+    kept_ended_months = tx.keeps_rule("a month that has ended keeps its tiers", only_open_plans)
+    proved require kept_ended_months
+
+    booking_rules(before, after, is_manager, edit tx)
+  }
+}
+
+fn booking_rules(before: State, after: State, is_manager: Bool, edit tx: saved_state.Tx) {
+  stay_with_adviser = after.bookings.all_changes(before.bookings, (_, old_row, new_row) => {
+    new_row?.owner == (old_row?.owner else tx.user_id)
+  })
+
+  kept_advisers =
+    tx.keeps_rule("a booking stays with the adviser who handed it in", stay_with_adviser)
+  proved require kept_advisers
+
+  only_own = after.bookings.all_old_rows(before.bookings, row => row.owner == tx.user_id)
+  kept_own = tx.keeps_rule("an adviser changes only their own bookings", is_manager or only_own)
+  proved require kept_own
+
+  is_approved = after.bookings.all_changes(before.bookings, (_, old_row, new_row) => {
+    row = new_row else return true
+    counted = counted_details(row)
+    counted is none
+      or (old_row is some(previous) and counted_details(previous) == counted)
+      or (is_manager and row.owner != tx.user_id)
+  })
+
+  kept_approval = tx.keeps_rule(
+    "figures count only once a manager, who isn't their adviser, accepts them",
+    is_approved,
+  )
+  proved require kept_approval
+
+  not_in_future = after.bookings.all_new_values(
+    before.bookings,
+    row => inside(row).details.sold_on,
+    sold_on => sold_on <= before.today(tx.now),
+  )
+  kept_sale_dates = tx.keeps_rule("a sale isn't dated in the future", not_in_future)
+  proved require kept_sale_dates
+}
+
+fn counted_details(row: Private<Booking>) -> Details? {
+  booking = inside(row)
+  if booking.status is :accepted { booking.details } else { none }
+}
+
+// Only the rules may call this, as main.stet claims.
+fn inside<T>(row: Private<T>) -> read T {
+  from row
+
+  row.read(private_rows.read_as(row.owner)) else panic("that's its owner's Reader")
+}

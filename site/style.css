@@ -29,3 +29,11 @@
 .staircase { display: flex; flex-wrap: wrap; align-items: end; gap: 4px; margin: 0; padding: 0; list-style: none }
 .staircase li { flex: 1 1 5.5rem; padding: .75rem; border-top: 3px solid var(--primary); border-radius: 0 0 4px 4px; color: var(--muted-foreground); background: color-mix(in srgb, var(--primary) 9%, transparent) }
 .staircase strong { display: block; font: 600 1.5rem var(--font-heading); color: var(--foreground) }
+
+/* A booking's history */
+.timeline { display: grid; margin: 0; padding: 0; list-style: none }
+.timeline li { position: relative; display: grid; gap: .15rem; margin-inline-start: .3rem; padding: 0 0 1rem 1.25rem; border-inline-start: 2px solid var(--border) }
+.timeline li:last-child { border-color: transparent }
+.timeline li::before { content: ""; position: absolute; inset: .3rem auto auto -6px; width: 10px; height: 10px; border-radius: 50%; background: var(--primary) }
+.timeline p { margin: 0 }
+.timeline q { font-style: italic; overflow-wrap: anywhere }

@@ -1,9 +1,10 @@
 import tasks
 import test_tabs { BrowserTab, css }
-import server/scenarios { anonymous, kill, start }
-import ./helpers { details }
+import server/scenarios { anonymous, kill, start, wait }
+import ./helpers { accepted, details, handed_in, manager_with_plan, seen, status_of }
 import ./main { play }
 import ./people { invited }
+import ./review
 
 test "a reference is claimed once, however it's spelled" with scenarios {
   play(() => {
@@ -48,7 +49,7 @@ fn fill_in(tab: BrowserTab, reference: Str, value: Str, sold: Str, departs: Str)
   tab.type("Booking reference", reference)
   tab.type("Traveler", "The Lees")
   tab.type("Trip", "Lisbon")
-  tab.type("Value", value)
+  tab.type("Value (USD)", value)
   tab.type("Sale date", sold)
   tab.type("Departure date", departs)
 }
@@ -56,6 +57,8 @@ fn fill_in(tab: BrowserTab, reference: Str, value: Str, sold: Str, departs: Str)
 test "the form explains each mistake, and then hands the booking in" with scenarios, test_tabs {
   play(() => {
     tab = invited("ann").open_tab("/")
+    tab.click("Hand in a booking")
+    expect tab.value("Sale date") == "2027-03-01"
     fill_in(tab, "A1", "0", "2027-02-10", "2027-06-01")
     tab.click("Hand in")
     expect tab.is_visible("Enter a value from 0.01 to 10,000,000.")
@@ -65,5 +68,91 @@ test "the form explains each mistake, and then hands the booking in" with scenar
     tab.type("Departure date", "2027-02-10")
     tab.click("Hand in")
     expect tab.texts(css("main li")) == ["A1: 1250.50"]
+  })
+}
+
+test "a booking whose reply is lost is handed in once, with no complaint"
+    with scenarios, test_tabs {
+  play(() => {
+    ann = invited("ann")
+    tab = ann.open_tab("/")
+    tab.click("Hand in a booking")
+    fill_in(tab, "A1", "500", "2027-02-10", "2027-06-01")
+    tab.set_network(:lost_reply(1))
+    tab.click("Hand in")
+    wait(30s)
+    expect tab.count(css("dialog")) == 0 and ann.send(Server.bookings.mine()).size == 1
+  })
+}
+
+test "an adviser reads why a booking was returned, and hands it in again"
+    with scenarios, test_tabs {
+  play(() => {
+    (mia, ann) = (manager_with_plan(), invited("ann"))
+    id = handed_in(ann, details("A1", 9_000))
+    office = mia.open_tab("/bookings/{id}")
+    expect office.texts(css("main header button")) == ["Accept", "Return", "Withdraw"]
+    office.click("Return")
+    office.click("Return the booking")
+    expect office.is_visible("Tell the adviser what's wrong.")
+    office.type("What should the adviser fix?", "The invoice says 900.")
+    office.click("Return the booking")
+
+    tab = ann.open_tab("/bookings/{id}")
+    expect tab.is_visible("Returned by Manager: The invoice says 900.")
+    tab.click("Change")
+    tab.type("Value (USD)", "900")
+    tab.click("Hand in again")
+    tab.click("Change")
+    tab.type("Departure date", "2027-07-04")
+    tab.click("Save")
+    expect tab.texts(css(".stats dd")) == ["$900.00", "Feb 10, 2027", "Jul 4, 2027", "In review"]
+    expect tab.texts(css(".timeline p")) == [
+      "ann changed it",
+      "Departure: Jun 1, 2027 → Jul 4, 2027",
+      "ann changed it",
+      "Value: $9,000.00 → $900.00",
+      "Manager returned it",
+      "ann handed in this booking",
+    ]
+  })
+}
+
+test "a change that was begun before the booking was accepted isn't saved"
+    with scenarios, test_tabs {
+  play(() => {
+    (mia, ann) = (manager_with_plan(), invited("ann"))
+    id = handed_in(ann, details("A1", 900))
+    tab = ann.open_tab("/bookings/{id}")
+    tab.click("Change")
+    tab.type("Value (USD)", "9000")
+    mia.send(Server.review.accept(seen(mia, id)))
+    wait(2s)
+    tab.click("Save")
+    expect tab.is_visible("This booking is accepted, so it can't be changed.")
+    expect seen(ann, id).value.details.value == 900
+  })
+}
+
+test "an adviser records a cancellation, which a manager undoes and corrects"
+    with scenarios, test_tabs {
+  play(() => {
+    (mia, ann) = (manager_with_plan(), invited("ann"))
+    id = accepted(ann, mia, details("A1"))
+    tab = ann.open_tab("/bookings/{id}")
+    tab.click("Trip canceled")
+    tab.click("Cancel the booking")
+    expect status_of(ann, id) == :canceled and tab.count(css("main button")) == 0
+
+    office = mia.open_tab("/bookings/{id}")
+    office.click("Reinstate")
+    office.click("Reinstate the booking")
+    office.click("Change")
+    office.type("Value (USD)", "750")
+    office.click("Save")
+    expect status_of(ann, id) == :accepted and seen(ann, id).value.details.value == 750
+    expect invited("bo")
+      .open_tab("/bookings/{id}")
+      .is_visible("There's nothing of yours at this address.")
   })
 }

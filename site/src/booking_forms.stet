@@ -1,0 +1,137 @@
+// The dialogs for handing in a booking, for changing one, and for a decision that takes a note.
+import editing { Draft }
+import icons
+import widgets/dialog
+import widgets/toasts
+import ../../share/booking { Action, Details, Note }
+import ../../src/agency { Agency }
+import ../../src/booking_steps { Shown }
+import ../../src/bookings
+import ../../src/review
+import ./layout { Field }
+
+pub view HandInButton(agency: Agency) {
+  var is_open = false
+
+  <button class="primary" on.click={@is_open = true}>
+    <icons.Icon name={icons.plus}/>"Hand in a booking"
+  </button>
+  if @is_open {
+    <HandInDialog agency={agency} on.close={@is_open = false}/>
+  }
+}
+
+view HandInDialog(agency: Agency, on.close) {
+  var draft = Draft<Details>.blank().preset((edit new) => new.sold_on.set(agency.today))
+
+  <dialog.AlertDialog aria-label="New booking" on.close={on.close()}>
+    <form
+      edits={edit @draft}
+      key="new"
+      on.submit={
+        _ = await Server.bookings.hand_in(form)
+        toasts.show("Handed in. It counts once a manager accepts it.", kind: :success)
+        on.close()
+      }
+    >
+      <h2>"New booking"</h2>
+      <DetailsFields details={edit @draft} agency={agency}/>
+      <footer>
+        <button class="primary">"Hand in"</button>
+        <button type="button" on.click={on.close()}>"Close"</button>
+      </footer>
+    </form>
+  </dialog.AlertDialog>
+}
+
+// An adviser revises a booking until it's accepted, and a manager corrects it after that.
+pub view BookingEditor(booking: Shown, agency: Agency, is_correction: Bool, on.close) {
+  var draft = Draft.of(booking.details)
+
+  <dialog.AlertDialog aria-label="Change the booking" on.close={on.close()}>
+    <form
+      edits={edit @draft}
+      key={booking.id}
+      on.submit={
+        if is_correction {
+          await Server.review.correct(booking.id, form)
+        } else {
+          await Server.bookings.revise(booking.id, form)
+        }
+
+        on.close()
+      }
+    >
+      <h2>"Change {booking.details.reference}"</h2>
+      if is_correction {
+        <p class="muted">"A new value or sale date reprices the months that it touches."</p>
+      }
+      <DetailsFields details={edit @draft} agency={agency}/>
+      <footer>
+        <button class="primary">
+          if booking.status is :returned { "Hand in again" } else { "Save" }
+        </button>
+        <button type="button" on.click={on.close()}>"Close"</button>
+      </footer>
+    </form>
+  </dialog.AlertDialog>
+}
+
+view DetailsFields(edit details: Draft<Details>, agency: Agency) {
+  <div class="pair">
+    <Field label="Booking reference" value={edit @details.reference} required autocomplete="off"/>
+    <Field
+      label="Value ({agency.currency.code})"
+      value={edit @details.value}
+      inputmode="decimal"
+      required
+    />
+  </div>
+  <Field label="Traveler" value={edit @details.traveler} required autocomplete="off"/>
+  <Field label="Trip" value={edit @details.trip} placeholder="Kyoto, 10 nights" required/>
+  <div class="pair">
+    <Field label="Sale date" type="date" value={edit @details.sold_on} required/>
+    <Field label="Departure date" type="date" value={edit @details.departs_on} required/>
+  </div>
+}
+
+// The decisions that are confirmed first, with a note for the booking's history.
+pub table Decision | action: Action | button: Str     | verb: Str {
+  send_back        | :send_back     | "Return"        | "Return"
+  withdraw         | :withdraw      | "Withdraw"      | "Withdraw"
+  cancel           | :cancel        | "Trip canceled" | "Cancel"
+  reinstate        | :reinstate     | "Reinstate"     | "Reinstate"
+}
+
+// `children` says what the decision will do.
+pub view DecisionDialog(
+  decision: Decision,
+  reference: Str,
+  children: view(),
+  on.decide: Note,
+  on.close,
+) {
+  fn decide(note: Note) {
+    await on.decide(note)
+    await on.close()
+  }
+
+  <dialog.Dialog aria-label="{decision.verb} {reference}?" on.close={on.close()}>
+    <form key={reference} on.submit={await decide(form)}>
+      <h2>"{decision.verb} {reference}?"</h2>
+      children()
+      <div>
+        <label>
+          if decision is :send_back { "What should the adviser fix?" } else { "Note (optional)" }
+          <textarea name="note" rows="2"></textarea>
+        </label>
+      </div>
+      <footer>
+        <button class={if decision is :cancel | :withdraw { "danger" } else { "primary" }}>
+          "{decision.verb} the booking"
+        </button>
+        <button type="button" on.click={on.close()}>"Go back"</button>
+      </footer>
+    </form>
+  </dialog.Dialog>
+}

@@ -1,0 +1,146 @@
+// One adviser's commission on one day. It's always worked out afresh from their bookings, so no
+// saved total can go stale when a trip is canceled.
+import time { Date, YearMonth }
+import ../share/booking { Details }
+import ../share/money { Money, Rate, commission_on }
+import ../share/tiers { Plan, Tiers, rate_for, tiers_for }
+import ./state { Booking }
+
+pub type Ledger {
+  pub readonly bookings: List<Booking>,
+  pub readonly plans: List<Plan>,
+  pub readonly today: Date,
+  sales: Map<YearMonth, Money>,
+}
+  claim every month: YearMonth {
+    (@sales.get(month) else 0).units == cents_sold(@bookings, month)
+  }
+
+// A month's sales, as the brief has them: the accepted bookings that were sold in it.
+pub spec fn cents_sold(bookings: [Booking], month: YearMonth) -> Int {
+  bookings.sum(booking => {
+    Details { sold_on, value, .. } = booking.details
+    is_in_month = sold_on.year == month.year and sold_on.month == month.month
+    if booking.status == :accepted and is_in_month { value.units } else { 0 }
+  })
+}
+
+pub fn Ledger.new(take bookings: List<Booking>, take plans: List<Plan>, today: Date) -> Ledger {
+  var sales = Map<YearMonth, Money>()
+  for booking in bookings {
+    if booking.status is :accepted {
+      sales.get_or_insert(booking.details.month(), 0) += booking.details.value
+    }
+  }
+
+  Ledger { bookings, plans, today, sales }
+}
+
+pub fn Ledger.sales_in(self, month: YearMonth) -> Money {
+  claim result.units == cents_sold(@bookings, month)
+
+  @sales.get(month) else 0
+}
+
+pub fn Ledger.tiers_in(self, month: YearMonth) -> Tiers { tiers_for(@plans, month) }
+
+pub fn Ledger.rate_in(self, month: YearMonth) -> Rate {
+  rate_for(@tiers_in(month), @sales_in(month))
+}
+
+pub fn Ledger.has_departed(self, booking: Booking) -> Bool { booking.details.departs_on < @today }
+
+// What a booking earns in all, whether or not its trip has departed.
+pub fn Ledger.commission(self, booking: Booking) -> Money {
+  claim if booking.status == :accepted {
+    result == commission_on(booking.details.value, @rate_in(booking.details.sold_on.year_month()))
+  } else {
+    result == 0
+  }
+
+  if booking.status is not :accepted { return 0 }
+  commission_on(booking.details.value, @rate_in(booking.details.month()))
+}
+
+pub fn Ledger.earned_on(self, booking: Booking) -> Money {
+  claim if booking.details.departs_on < @today { result == @commission(booking) }
+
+  // Nothing is payable on a trip that hasn't left, or that doesn't stand accepted.
+  claim if result != 0 {
+    booking.status == :accepted and @today > booking.details.departs_on
+  }
+
+  if @has_departed(booking) { @commission(booking) } else { 0 }
+}
+
+pub fn Ledger.waiting_on(self, booking: Booking) -> Money {
+  @commission(booking) - @earned_on(booking)
+}
+
+// The commission on departed trips, including any that's already on statements.
+pub fn Ledger.earned(self) -> Money { @bookings.sum(booking => @earned_on(booking)) }
+
+pub fn Ledger.waiting(self) -> Money { @bookings.sum(booking => @waiting_on(booking)) }
+
+// ## What a cancellation would do
+
+// `own` is the commission on the booking itself, and `repriced` is what the month's other bookings
+// would lose. `from_departed` is the part of that on trips that have left, which may have been
+// paid.
+pub data Loss { rate: Rate, rate_after: Rate, own: Money, repriced: Money, from_departed: Money }
+
+// The rate that an accepted booking's month would have without it.
+pub fn Ledger.rate_without(self, booking: Booking) -> Rate {
+  month = booking.details.month()
+  rate_for(@tiers_in(month), @sales_in(month) - booking.details.value)
+}
+
+pub fn Ledger.holds_up_tier(self, booking: Booking) -> Bool {
+  booking.status is :accepted and @rate_without(booking) < @rate_in(booking.details.month())
+}
+
+pub fn Ledger.loss_if_canceled(self, booking: Booking) -> Loss {
+  month = booking.details.month()
+  var loss = Loss {
+    rate: @rate_in(month),
+    rate_after: @rate_without(booking),
+    own: @commission(booking),
+    repriced: 0,
+    from_departed: 0,
+  }
+
+  for other in @bookings {
+    if other.status is not :accepted or other.details.month() != month or other.id == booking.id {
+      continue
+    }
+
+    lost = @commission(other) - commission_on(other.details.value, loss.rate_after)
+    loss.repriced += lost
+    if @has_departed(other) { loss.from_departed += lost }
+  }
+
+  loss
+}
+
+// `after` is any ledger that's like `before`, but with one accepted booking canceled.
+pub proof fn canceling(before: Ledger, after: Ledger, at: Size, other: Booking) {
+  require at < before.bookings.size and before.bookings[at].status == :accepted
+  require identical(after.plans, before.plans)
+  require identical(
+    after.bookings,
+    before.bookings[..at]
+      + [Booking { ..before.bookings[at], status: :canceled }]
+      + before.bookings[at + 1..],
+  )
+
+  spec canceled = before.bookings[at]
+  spec month = canceled.details.month()
+
+  // The month of the sale is repriced as was foretold, and no other month is touched.
+  claim after.rate_in(month) == before.rate_without(canceled)
+  claim before.holds_up_tier(canceled) == (after.rate_in(month) < before.rate_in(month))
+  claim if other.details.month() != month { after.commission(other) == before.commission(other) }
+
+  // Nobody gains by a cancellation.
+  claim after.commission(other) <= before.commission(other)
+}

@@ -10,6 +10,7 @@ import server/saved_state
 import server/store
 import ../share/booking { Action, Details, Note, Status, reference_key }
 import ../share/money { Currency }
+import ../share/statement { Statement }
 import ../share/tiers { Plan, Tiers }
 import ./roles { Role }
 
@@ -45,6 +46,9 @@ pub BookingIndexes is store.Indexes<Text, Private<Booking>> {
     @reference.add_unique(reference_key(booking.details.reference))
   }
 }
+
+// `issued_by` is the manager's id.
+pub data Issued { statement: Statement, issued_on: Date, issued_by: Text }
 
 // A private row's owner is its adviser. access.stet says who else may look inside it.
 pub type State {

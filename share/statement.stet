@@ -1,0 +1,32 @@
+// What a statement says. It holds its own copy of each figure, so nothing that happens to a booking
+// later can change it.
+import ./booking { Details }
+import ./money { Money, Rate }
+
+// Why a booking's commission differs from what the earlier statements gave it.
+pub table Reason | label: Str {
+  departed  | "Departed"
+  repriced  | "Month repriced"
+  corrected | "Value corrected"
+  canceled  | "Canceled"
+  returned  | "No longer accepted"
+  postponed | "Departure postponed"
+}
+
+// `earned` is all that the booking has now earned, and `earlier` is what earlier statements gave it.
+pub data Line {
+  key booking_id: Text,
+  details: Details,
+  reason: Reason,
+  rate: Rate,
+  earlier_rate: Rate?,
+  earned: Money,
+  earlier: Money,
+}
+
+pub fn Line.change(self) -> Money { @earned - @earlier }
+
+// `earned` is the commission on all of the adviser's departed trips, and `earlier` is the total of
+// their earlier statements. There's a line for each booking whose commission has changed.
+pub data Statement { number: Int, earned: Money, earlier: Money, amount: Money, lines: List<Line> }
+  where amount == earned - earlier and amount == lines.sum(line => line.change())

@@ -1,0 +1,64 @@
+import ../share/booking { Status }
+import ../share/money { Price }
+import ./helpers { day, details, usual_plan }
+import ./slow_model { Drawn, booking_from, date_at }
+
+// Issues the next statement, and returns it.
+fn issue(edit statements: List<Issued>, ledger: Ledger) -> Statement {
+  statement = Books { ledger, statements }.next_statement()
+  statements.push(Issued { statement, issued_on: ledger.today, issued_by: "mia" })
+  statement
+}
+
+fn sale(id: Str, value: Price, departs: Str) -> Booking {
+  Booking { id, details: details(id, value, "2027-02-10", departs), status: :accepted, history: [] }
+}
+
+test "each line says why a booking's commission has changed" {
+  var bookings: List<Booking> = [sale("a", 6_000, "2027-02-20"), sale("b", 4_000, "2027-02-21")]
+  var statements = List<Issued>()
+  expect next_lines(edit statements, bookings) == ["a departed 480.00", "b departed 320.00"]
+  expect next_lines(edit statements, bookings) == []
+  bookings[1].status = :canceled
+  expect next_lines(edit statements, bookings) == ["a repriced -180.00", "b canceled -320.00"]
+  bookings[1].status = :accepted
+  expect next_lines(edit statements, bookings) == ["a repriced 180.00", "b departed 320.00"]
+  bookings[0].details.value = 7_000
+  bookings[1].details.departs_on = day("2027-09-01")
+  expect next_lines(edit statements, bookings) == ["a corrected 80.00", "b postponed -320.00"]
+  bookings[0].status = :returned
+  expect next_lines(edit statements, bookings) == ["a returned -560.00"]
+}
+
+fn next_lines(edit statements: List<Issued>, bookings: [Booking]) -> List<Text> {
+  statement = issue(edit statements, Ledger(bookings, [usual_plan], day("2027-03-01")))
+  statement.lines.map(line => "{line.booking_id} {line.reason.name} {line.change()}")
+}
+
+type Happening = add(Drawn) | replace(u8, Drawn) | set_status(u8, Status) | time_passes | issue
+
+test "whatever happens between statements, they add up to what the slow model has earned" (
+  happenings: List<Happening>,
+) {
+  var bookings = List<Booking>(), statements = List<Issued>(), step = 2, paid = 0
+  for happening in happenings + [Happening.issue] {
+    match happening {
+      :add(drawn) => bookings.push(booking_from(bookings.size, drawn))
+      :replace(n, drawn) => if bookings.size > 0 {
+        at = Int(n) % bookings.size
+        bookings[at] = booking_from(at, drawn)
+      }
+      :set_status(n, status) => if bookings.size > 0 {
+        bookings[Int(n) % bookings.size].status = status
+      }
+      :time_passes => step += 1
+      :issue => {
+        paid += issue(
+          edit statements,
+          Ledger(bookings, slow_model.plans, date_at(step)),
+        ).amount.units
+        expect paid == slow_model.earned(bookings, date_at(step))
+      }
+    }
+  }
+}

@@ -5,15 +5,16 @@ import ./money { Money, Rate }
 
 // Why a booking's commission differs from what the earlier statements gave it.
 pub table Reason | label: Str {
-  departed  | "Departed"
-  repriced  | "Month repriced"
-  corrected | "Value corrected"
-  canceled  | "Canceled"
-  returned  | "No longer accepted"
-  postponed | "Departure postponed"
+  departed       | "Departed"
+  repriced       | "Month repriced"
+  corrected      | "Value corrected"
+  canceled       | "Canceled"
+  returned       | "No longer accepted"
+  postponed      | "Departure postponed"
 }
 
-// `earned` is all that the booking has now earned, and `earlier` is what earlier statements gave it.
+// `earned` is all that the booking has now earned, and `earlier` is what earlier statements gave
+// it.
 pub data Line {
   key booking_id: Text,
   details: Details,

@@ -4,6 +4,7 @@ import calls
 import server/backend { Tx, User }
 import server/private_rows { Reader }
 import ../share/booking { Action }
+import ./books { Books }
 import ./roles { Role }
 import ./state { Booking, State }
 
@@ -32,6 +33,20 @@ pub fn Viewer.reader_for(self, adviser_id: Str) -> Reader {
 pub fn nothing_there() -> calls.CallError {
   calls.not_found("There's nothing of yours at this address.")
 }
+
+// The ids of the advisers whose earnings the viewer may see. For a manager, that's everyone who has
+// handed in a booking, even if they've since left or been promoted.
+pub fn advisers(db: State, viewer: Viewer) -> List<Text> {
+  if not viewer.is_manager { return [viewer.id] }
+  db.names.all().keys().filter(id => db.bookings.count_by(it => it.adviser, id) > 0)
+}
+
+pub fn books(db: State, viewer: Viewer, adviser_id: Str, now: Moment) -> Books {
+  if not db.names.has(adviser_id) { fail nothing_there() }
+  db.books(viewer.reader_for(adviser_id), now)
+}
+
+pub fn Viewer.may_issue(self, adviser_id: Str) -> Bool { @is_manager and @id != adviser_id }
 
 // Returns a booking's adviser, and the booking.
 pub fn find_booking(db: State, viewer: Viewer, id: Str) -> (Text, Booking) {

@@ -39,6 +39,7 @@ fn set_up_users(name: Str) -> Customer {
       "/_calls/people/*",
       "/_calls/account/rename",
       "/_calls/review/*",
+      "/_calls/statements/issue",
       "/_calls/plans/* except /_calls/plans/list",
       "/_calls/agency/* except /_calls/agency/get",
     ],

@@ -24,6 +24,14 @@ export mutation update(_: Staff, edit db: State, change: Edit<Settings>) -> Sett
     fail calls.invalid("Choose a time zone from the list.", field: "zone")
   }
 
+  if typed.currency != db.settings.currency and db.statements.size() > 0 {
+    code = db.settings.currency.code
+    fail calls.invalid(
+      "Statements have been issued in {code}, so the currency can't change.",
+      field: "currency",
+    )
+  }
+
   db.settings = state.Settings { currency: typed.currency, zone }
   typed
 }

@@ -10,12 +10,16 @@ pub data Books { ledger: Ledger, statements: List<Issued> }
 pub fn Books.stated(self) -> Money { @statements.sum(issued => issued.statement.amount) }
 
 // This is negative if cancellations have taken back more than has been earned since.
-pub fn Books.payable(self) -> Money { @ledger.earned() - @stated() }
-
-pub fn Books.next_statement(self) -> Statement {
-  claim result.amount.units
+pub fn Books.payable(self) -> Money {
+  claim result.units
     == @ledger.bookings.sum(booking => @ledger.earned_on(booking).units)
       - @statements.sum(issued => issued.statement.amount.units)
+
+  @ledger.earned() - @stated()
+}
+
+pub fn Books.next_statement(self) -> Statement {
+  claim result.amount == @payable() and result.number == @statements.size + 1
 
   latest = @latest_lines()
   lines = @ledger.bookings.filter_map(booking => line_for(@ledger, booking, latest.get(booking.id)))

@@ -3,13 +3,15 @@ import calls { Seen }
 import time { Date, YearMonth }
 import server/scenarios { TestClient }
 import ../share/booking { Details, Reference, Status }
-import ../share/money { Price }
+import ../share/money { Money, Price }
 import ../share/tiers { Plan, Tier }
 import ./account { signed_in }
 import ./booking_steps { Shown }
 import ./bookings
+import ./people { id_of }
 import ./plans
 import ./review
+import ./statements { Due }
 
 pub const usual_plan = Plan {
   starts: YearMonth { year: 2027, month: 1 },
@@ -63,4 +65,16 @@ pub fn accepted(adviser: TestClient, manager: TestClient, booking: Details) -> T
   id = handed_in(adviser, booking)
   manager.send(Server.review.accept(seen(manager, id)))
   id
+}
+
+pub fn next_due(adviser: TestClient) -> Seen<Due> {
+  number = adviser.send(Server.statements.list()).issued.size + 1
+  Seen.of(adviser.send(Server.statements.get(id_of(adviser), number)).due)
+}
+
+// Returns the statement's amount.
+pub fn issue_next(manager: TestClient, adviser: TestClient) -> Money {
+  due = next_due(adviser)
+  manager.send(Server.statements.issue(due))
+  adviser.send(Server.statements.get(due.value.adviser_id, due.value.number)).statement.amount
 }

@@ -26,6 +26,9 @@ pub spec fn cents_sold(bookings: [Booking], month: YearMonth) -> Int {
 }
 
 pub fn Ledger.new(take bookings: List<Booking>, take plans: List<Plan>, today: Date) -> Ledger {
+  claim identical(result.bookings, old bookings) and identical(result.plans, old plans)
+  claim result.today == today
+
   var sales = Map<YearMonth, Money>()
   for booking in bookings {
     if booking.status is :accepted {

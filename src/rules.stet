@@ -9,7 +9,7 @@ pub State is saved_state.Stored {
   staff_role = Role.manager.rank()  // The lowest rank for an export that takes `Staff`.
 
   fn rules(before: State, after: State, edit tx: saved_state.Tx) {
-    State { settings, plans, names, bookings: _ } = after
+    State { settings, plans, names, bookings: _, statements: _ } = after
     is_manager = tx.role >= Role.manager.rank()
 
     only_own_name = names.all_changes(before.names, (member_id, _, _) => member_id == tx.user_id)
@@ -29,6 +29,7 @@ pub State is saved_state.Stored {
     proved require kept_ended_months
 
     booking_rules(before, after, is_manager, edit tx)
+    statement_rules(before, after, is_manager, edit tx)
   }
 }
 
@@ -66,6 +67,34 @@ fn booking_rules(before: State, after: State, is_manager: Bool, edit tx: saved_s
   )
   kept_sale_dates = tx.keeps_rule("a sale isn't dated in the future", not_in_future)
   proved require kept_sale_dates
+}
+
+fn statement_rules(before: State, after: State, is_manager: Bool, edit tx: saved_state.Tx) {
+  are_fixed = after.statements.all_old_rows(before.statements, _ => false)
+    and (after.settings.currency == before.settings.currency or after.statements.size() == 0)
+  kept_fixed = tx.keeps_rule("a statement never changes, and nor does its currency", are_fixed)
+  proved require kept_fixed
+
+  by_manager = after.statements.all_new_values(
+    before.statements,
+    row => row.owner,
+    owner => is_manager and owner != tx.user_id,
+  )
+  kept_issuer =
+    tx.keeps_rule("a statement is issued by a manager who isn't its adviser", by_manager)
+  proved require kept_issuer
+
+  // Testing the number stops one change from adding two statements that are each right alone.
+  settles = after.statements.all_changes(before.statements, (key, _, new_row) => {
+    row = new_row else return true
+    books = before.books(private_rows.read_as(row.owner), tx.now)
+    key == (row.owner, books.statements.size + 1)
+      and inside(row).statement.amount == books.payable()
+  })
+
+  kept_amounts =
+    tx.keeps_rule("a statement is what's earned, minus the earlier statements", settles)
+  proved require kept_amounts
 }
 
 fn counted_details(row: Private<Booking>) -> Details? {

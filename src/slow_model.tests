@@ -34,7 +34,8 @@ pub fn booking_from(number: Int, drawn: Drawn) -> Booking {
     history: [],
     details: Details {
       ..helpers.details("R{number}"),
-      value: Price.of(Money.units(drawn.quarter_tiers * 250_000 + drawn.cents)) else panic("too much"),
+      value: Price.of(Money.units(drawn.quarter_tiers * 250_000 + drawn.cents))
+        else panic("too much"),
       sold_on: date_at(drawn.sold),
       departs_on: date_at(drawn.sold + drawn.departs),
     },
@@ -57,7 +58,10 @@ pub fn rate(bookings: [Booking], sold_on: Date) -> Int {
     if booking.status == :accepted and is_same_month { total += booking.details.value.units }
   }
 
-  if sold_on >= day("2027-03-01") { return if total >= 750_000 { 3_333 } else { 0 } }
+  if sold_on >= day("2027-03-01") {
+    return if total >= 750_000 { 3_333 } else { 0 }
+  }
+
   if total >= 2_000_000 { 1_000 } else if total >= 1_000_000 { 800 } else { 500 }
 }
 

@@ -5,13 +5,15 @@ part rules
 import time { Date, YearMonth }
 import tzdata
 import server/members
-import server/private_rows { Private }
+import server/private_rows { Private, Reader }
 import server/saved_state
 import server/store
 import ../share/booking { Action, Details, Note, Status, reference_key }
 import ../share/money { Currency }
 import ../share/statement { Statement }
 import ../share/tiers { Plan, Tiers }
+import ./books { Books }
+import ./ledger { Ledger }
 import ./roles { Role }
 
 // A form shows the message that follows each `where`.
@@ -50,6 +52,13 @@ pub BookingIndexes is store.Indexes<Text, Private<Booking>> {
 // `issued_by` is the manager's id.
 pub data Issued { statement: Statement, issued_on: Date, issued_by: Text }
 
+// The key begins with the adviser too, but the rule about amounts is only proved through an index.
+pub data IssuedIndexes { adviser: store.Index<Text> }
+
+pub IssuedIndexes is store.Indexes<(Text, Int), Private<Issued>> {
+  fn add_keys(edit self, _key: (Text, Int), stored: Private<Issued>) { @adviser.add(stored.owner) }
+}
+
 // A private row's owner is its adviser. access.stet says who else may look inside it.
 pub type State {
   pub settings: Settings = Settings {},
@@ -58,6 +67,10 @@ pub type State {
   // By user id. Show these to others, and not email addresses.
   pub names: store.Table<Text, UserName> = store.Table(),
   pub bookings: store.Table<Text, Private<Booking>, store.InMemory, BookingIndexes> = store.Table(),
+
+  // By adviser and number. Each adviser's are numbered from 1.
+  pub statements: store.Table<(Text, Int), Private<Issued>, store.InMemory, IssuedIndexes> =
+    store.Table(),
 }
 
 pub State is store.Tables
@@ -66,6 +79,20 @@ pub State is store.Tables
 pub fn State.today(self, now: Moment) -> Date {
   zone = tzdata.load(@settings.zone) else panic("only a known zone is saved")
   zone.to_local(now).date
+}
+
+// The books of the adviser whom `reader` is for.
+pub fn State.books(self, reader: Reader, now: Moment) -> Books {
+  bookings = @bookings.all_with_key(it => it.adviser, reader.owner).values()
+  statements = @statements.all_with_key(it => it.adviser, reader.owner).values()
+  Books {
+    ledger: Ledger(opened(bookings, reader), @all_plans(), @today(now)),
+    statements: opened(statements, reader),
+  }
+}
+
+fn opened<T: Copy + Owned>(rows: [Private<T>], reader: Reader) -> List<T> {
+  rows.map(row => copy (row.read(reader) else panic("these rows were found by their owner")))
 }
 
 pub fn State.all_plans(self) -> List<Plan> {

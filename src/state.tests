@@ -1,6 +1,7 @@
 // These tests break each rule in rules.stet on purpose. The mutations never do, so nothing else
 // would notice if a rule were weakened or removed.
-import ../share/money { Price }
+import ../share/money { Money, Price }
+import ../share/statement { Line }
 import ./helpers { day, details, month, usual_plan }
 
 fn row(
@@ -9,19 +10,38 @@ fn row(
   status: Status,
   value: Price = 1_000,
   sold: Str = "2027-02-10",
+  departs: Str = "2027-03-02",
 ) -> Private<Booking> {
-  booking_details = details(id, value, sold, departs: "2027-03-02")
+  booking_details = details(id, value, sold, departs)
   Private(adviser, Booking { id, details: booking_details, status, history: [] })
 }
 
+fn issued(adviser: Str, amount: Money) -> Private<Issued> {
+  line = Line {
+    booking_id: "5",
+    details: details("5"),
+    reason: :departed,
+    rate: 5,
+    earlier_rate: none,
+    earned: amount,
+    earlier: 0,
+  }
+
+  statement = Statement { number: 1, earned: amount, earlier: 0, amount, lines: [line] }
+  Private(adviser, Issued { statement, issued_on: day("2027-02-21"), issued_by: "mia" })
+}
+
 // Returns the name of the rule that this edit breaks, or "" if there's none. It's March 1, and Ann
-// has a booking in review and an accepted one. Mia is a manager, and was once an adviser.
+// has a booking in review and an accepted one. Bo has earned 50, and been paid 20. Mia is a
+// manager, and was once an adviser.
 fn broken_rule(user_id: Str, make_edit: fn(edit State)) -> Text {
   var before = State {}
   before.plans.insert(usual_plan.starts, PlanRow { tiers: usual_plan.tiers })
   before.bookings.insert("1", row("ann", "1", :submitted))
   before.bookings.insert("2", row("ann", "2", :accepted))
   before.bookings.insert("3", row("mia", "3", :submitted))
+  before.bookings.insert("5", row("bo", "5", :accepted, departs: "2027-02-20"))
+  before.statements.insert(("bo", 1), issued("bo", 20))
   role: Role = if user_id == "mia" { :manager } else { :adviser }
   var after = copy before
   var tx = saved_state.fake_tx(user_id, day("2027-03-01").start_of_day(), role.rank())
@@ -39,8 +59,8 @@ test "only a manager changes the tiers or the settings" {
   plan = PlanRow { tiers: usual_plan.tiers }
   expect broken_rule("mia", db => db.plans.put(month("2027-04"), plan)) == ""
   expect broken_rule("ann", db => db.plans.put(month("2027-04"), plan)).contains("only a manager")
-  expect broken_rule("mia", db => db.settings.currency = :eur) == ""
-  expect broken_rule("ann", db => db.settings.currency = :eur).contains("only a manager")
+  expect broken_rule("mia", db => db.settings.zone = "Europe/Rome") == ""
+  expect broken_rule("ann", db => db.settings.zone = "Europe/Rome").contains("only a manager")
 }
 
 test "a month that has ended keeps its tiers" {
@@ -81,4 +101,32 @@ test "a sale isn't dated in the future" {
   tomorrow = row("ann", "1", :submitted, sold: "2027-03-02")
   expect broken_rule("ann", db => db.bookings.put("1", today)) == ""
   expect broken_rule("ann", db => db.bookings.put("1", tomorrow)).contains("in the future")
+}
+
+test "a statement never changes, and nor does its currency" {
+  expect broken_rule("mia", db => db.statements.put(("bo", 1), issued("bo", 30)))
+    .contains("never changes")
+  expect broken_rule("mia", db => db.statements.remove(("bo", 1))).contains("never changes")
+  expect broken_rule("mia", db => db.settings.currency = :eur).contains("never changes")
+}
+
+test "a statement is issued by a manager who isn't its adviser" {
+  expect broken_rule(each("ann", "bo"), db => db.statements.put(("bo", 2), issued("bo", 30)))
+    .contains("by a manager")
+  expect broken_rule("mia", db => db.statements.put(("mia", 1), issued("mia", 0)))
+    .contains("by a manager")
+}
+
+test "a statement is what's earned, minus the earlier statements" {
+  expect broken_rule("mia", db => db.statements.put(("bo", 2), issued("bo", 30))) == ""
+  wrong = issued("bo", each(29.99, 30.01, 50))
+  expect broken_rule("mia", db => db.statements.put(("bo", 2), wrong)).contains("what's earned")
+  expect broken_rule("mia", db => db.statements.put(("ann", 1), issued("ann", 50)))
+    .contains("what's earned")
+  paid_twice = broken_rule("mia", db => {
+    db.statements.put(("bo", 2), issued("bo", 30))
+    db.statements.put(("bo", 3), issued("bo", 30))
+  })
+
+  expect paid_twice.contains("what's earned")
 }

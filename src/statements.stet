@@ -1,0 +1,108 @@
+// Issuing statements, and reading them.
+import calls { Seen }
+import time { Date }
+import server/backend { Now, Staff, Tx, User }
+import server/private_rows { Private }
+import ../share/money { Money }
+import ../share/statement { Statement }
+import ./access
+import ./account
+import ./state { Issued, State }
+
+// A next statement, as a manager saw it when they chose to issue it.
+pub data Due { key adviser_id: Text, number: Int, amount: Money, line_count: Int }
+
+pub type Stage = preview(may_issue: Bool) | issued(on: Date, by: Text)
+pub data StatementPage { adviser: Text, statement: Statement, stage: Stage, due: Due }
+
+pub data ListedStatement {
+  adviser_id: Text,
+  adviser: Text,
+  number: Int,
+  issued_on: Date,
+  amount: Money,
+}
+
+pub data ListedDue { due: Due, adviser: Text, may_issue: Bool }
+pub data StatementList { next: List<ListedDue>, issued: List<ListedStatement> }
+
+fn due(adviser_id: Str, statement: Statement) -> Due {
+  Due {
+    adviser_id,
+    number: statement.number,
+    amount: statement.amount,
+    line_count: statement.lines.size,
+  }
+}
+
+export query list(user: User, db: State, now: Now) -> StatementList {
+  viewer = access.viewer(user)
+  var list = StatementList { next: [], issued: [] }
+  for adviser_id in access.advisers(db, viewer) {
+    (books, adviser) = (access.books(db, viewer, adviser_id, now), account.name_of(db, adviser_id))
+    next = books.next_statement()
+    if not next.lines.is_empty() {
+      list.next.push(ListedDue {
+        due: due(adviser_id, next),
+        adviser,
+        may_issue: viewer.may_issue(adviser_id),
+      })
+    }
+
+    for Issued { statement, issued_on, .. } in books.statements {
+      list.issued.push(ListedStatement {
+        adviser_id,
+        adviser,
+        number: statement.number,
+        issued_on,
+        amount: statement.amount,
+      })
+    }
+  }
+
+  list
+}
+
+// The number after an adviser's last statement gives their next one, as it would be if it were
+// issued now. So a preview's address becomes the statement's.
+export query get(user: User, db: State, now: Now, adviser_id: Text, number: Int) -> StatementPage {
+  viewer = access.viewer(user)
+  books = access.books(db, viewer, adviser_id, now)
+  if not (1 <= number <= books.statements.size + 1) { fail access.nothing_there() }
+  (statement, stage) = if books.statements.get(number - 1) is some(issued) {
+    (issued.statement, Stage.issued(issued.issued_on, account.name_of(db, issued.issued_by)))
+  } else {
+    (books.next_statement(), Stage.preview(viewer.may_issue(adviser_id)))
+  }
+
+  StatementPage {
+    adviser: account.name_of(db, adviser_id),
+    statement,
+    stage,
+    due: due(adviser_id, statement),
+  }
+}
+
+export mutation issue(_: Staff, edit db: State, edit tx: Tx, seen: Seen<Due>) {
+  (actor, adviser_id) = (access.actor(tx), seen.value.adviser_id)
+  if not actor.may_issue(adviser_id) {
+    fail calls.forbidden("Another manager has to issue your own statement.")
+  }
+
+  books = access.books(db, actor, adviser_id, tx.now)
+  statement = books.next_statement()
+  if seen.value.number < statement.number {
+    fail calls.invalid("That statement has already been issued.")
+  }
+
+  seen.check_unchanged(
+    due(adviser_id, statement),
+    message: "This statement has changed since you saw it. Check the new amount, and try again.",
+  )
+  if statement.lines.is_empty() {
+    fail calls.invalid("Nothing has changed since the last statement.")
+  }
+
+  issued = Issued { statement, issued_on: books.ledger.today, issued_by: tx.user_id }
+  db.statements.insert((adviser_id, statement.number), Private(adviser_id, issued))
+}

@@ -8,6 +8,9 @@
 .columns { align-items: start }
 .pair { display: grid; grid-template-columns: 1fr 1fr; gap: 1rem; align-items: start }
 
+.two-lines small { display: block; font-weight: 400; color: var(--muted-foreground) }
+@media print { .no-print { display: none } }
+
 /* The frame */
 .whoami { flex-wrap: nowrap; justify-content: space-between }
 .whoami > a { display: flex; align-items: center; gap: .6rem; min-width: 0; color: inherit; text-decoration: none }

@@ -1,5 +1,6 @@
 // What the tests share. A scene starts on 2027-03-01, just after 09:00 UTC.
 import calls { Seen }
+import test_tabs { BrowserTab, css }
 import time { Date, YearMonth }
 import server/scenarios { TestClient }
 import ../share/booking { Details, Reference, Status }
@@ -77,4 +78,11 @@ pub fn issue_next(manager: TestClient, adviser: TestClient) -> Money {
   due = next_due(adviser)
   manager.send(Server.statements.issue(due))
   adviser.send(Server.statements.get(due.value.adviser_id, due.value.number)).statement.amount
+}
+
+// Gives each row of the screen's table, with " | " between its cells.
+pub fn table_rows(tab: BrowserTab) -> List<Text> {
+  List.filled_by(tab.count(css("tbody tr:has(a)")), i => {
+    tab.texts(css("tbody tr:nth-child({i + 1} of :has(a)) :is(td, th)")).join(" | ")
+  })
 }

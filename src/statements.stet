@@ -1,5 +1,6 @@
 // Issuing statements, and reading them.
 import calls { Seen }
+import fields
 import time { Date }
 import server/backend { Now, Staff, Tx, User }
 import server/private_rows { Private }
@@ -22,6 +23,8 @@ pub data ListedStatement {
   issued_on: Date,
   amount: Money,
 }
+
+pub ListedStatement is fields.Fields
 
 pub data ListedDue { due: Due, adviser: Text, may_issue: Bool }
 pub data StatementList { next: List<ListedDue>, issued: List<ListedStatement> }

@@ -1,10 +1,12 @@
 import tasks
+import test_tabs { css }
 import server/scenarios { kill, start, wait }
 import ./agency
 import ./bookings
-import ./helpers { accepted, details, issue_next, manager_with_plan, next_due, seen }
+import ./helpers { accepted, details, issue_next, manager_with_plan, next_due, seen, table_rows }
 import ./main { play }
 import ./people { id_of, invited }
+import ./sample_agency { SampleAgency, sample_agency }
 
 test "a later cancellation reprices a paid month on the next statement, and the first stays as it was"
     with scenarios {
@@ -87,5 +89,67 @@ test "the currency is fixed once a statement has been issued" with scenarios {
       ..saved,
       zone: "Europe/Rome",
     })))
+  })
+}
+
+// ## Through the page
+
+test "a statement shows its sum, and why each line is on it" with scenarios, test_tabs {
+  play(() => {
+    SampleAgency { mia, ann, ids, .. } = sample_agency()
+    office = mia.open_tab("/statements")
+    office.click("Statement 1 for ann")
+    expect office.texts(css(".stats dd")) == ["$1,350.00", "$0.00", "$1,350.00"]
+    office.click("Issue ann's statement")
+    expect office.is_visible("Issue ann a statement for $1,350.00?")
+    office.click("Issue it")
+    expect office.is_visible("Issued on March 1, 2027 by Manager. It will never change.")
+
+    ann.send(Server.bookings.cancel(seen(ann, ids["J2"]), ""))
+    ann.send(Server.bookings.cancel(seen(ann, ids["F1"]), ""))
+    wait(15h)
+    tab = ann.open_tab("/statements")
+    tab.click("Statement 2 for ann")
+    expect tab.texts(css(".stats dd")) == ["$1,024.00", "$1,350.00", "-$326.00"]
+    expect tab.has_text(css(".alert"), "owed back") and not tab.is_visible("Issue ann's statement")
+    expect table_rows(tab) == [
+      "The Lees J1 | Month repriced | Jan 5, 2027 | $12,000.00 | 10% → 8% | $960.00 | $1,200.00 | -$240.00",
+      "The Lees J3 | Departed | Jan 31, 2027 | $800.00 | 8% | $64.00 | $0.00 | $64.00",
+      "The Lees F1 | Canceled | Feb 2, 2027 | $3,000.00 | – | $0.00 | $150.00 | -$150.00",
+    ]
+  })
+}
+
+test "a manager issues everyone's statements, and downloads them for payroll"
+    with scenarios, test_tabs {
+  play(() => {
+    SampleAgency { mia, bo, .. } = sample_agency()
+    office = mia.open_tab("/statements")
+    expect office.texts(css(".due strong")).sorted() == ["$1,200.00", "$1,350.00"]
+    office.click("Issue all")
+    expect office.is_visible("Issue 2 statements, for $2,550.00 in all?")
+    office.set_network(:lost_reply(1))
+    office.click("Issue them")
+    wait(30s)
+    expect office.count(css(".due li")) == 0 and office.count(css(".toast")) == 0
+    office.click("Download CSV")
+    expect office.downloads()[0].text().lines()[1..].sorted()
+      == ["ann,1,2027-03-01,1350.00", "bo,1,2027-03-01,1200.00"]
+    expect table_rows(bo.open_tab("/statements")) == ["Statement 1 | Mar 1, 2027 | $1,200.00"]
+  })
+}
+
+test "Issue all skips a statement that changed while the question was open"
+    with scenarios, test_tabs {
+  play(() => {
+    SampleAgency { mia, ann, ids, .. } = sample_agency()
+    office = mia.open_tab("/statements")
+    office.click("Issue all")
+    ann.send(Server.bookings.cancel(seen(ann, ids["J2"]), ""))
+    wait(2s)
+    office.click("Issue them")
+    expect office.has_text(css(".toast"), "ann: This statement has changed since you saw it.")
+    expect office.texts(css(".due strong")) == ["$1,110.00"]
+    expect table_rows(office) == ["Statement 1 | bo | Mar 1, 2027 | $1,200.00"]
   })
 }

@@ -10,6 +10,8 @@ import ./people_screen
 import ./plan_screen
 import ./reset_screens
 import ./sign_in { Welcome }
+import ./statement_screen
+import ./statements_screen
 
 const config = site.Config {}
 

@@ -1,10 +1,12 @@
-// What goes around the screens.
+// What goes around the screens, and the small parts that they share.
 import avatar { Avatar }
 import icons { Icon }
 import router
 import widgets/dialog
 import widgets/toasts
+import ../../share/money { Currency, Money }
 import ../../src/account
+import ./show
 import ./sign_in { SignInAgain }
 
 // Goes around every screen.
@@ -37,6 +39,7 @@ pub view Shell(children: view()) in Layout {
       <a class="brand" href="/"><Icon name={icons.plane_takeoff}/>"When They Travel"</a>
       <nav>
         <NavLink section=""><Icon name={icons.luggage}/>"Bookings"</NavLink>
+        <NavLink section="statements"><Icon name={icons.receipt_text}/>"Statements"</NavLink>
         <NavLink section="plan"><Icon name={icons.layers}/>"Plan"</NavLink>
         if @me.role is :manager {
           <NavLink section="people"><Icon name={icons.users}/>"People"</NavLink>
@@ -72,3 +75,8 @@ view NavLink(section: Str, children: view()) {
 // An input and its label. If what's typed is refused, Stet puts the reason after the label, inside
 // the div.
 pub view Field(label: Str, ...input) {<div><label>{label} <input .../></label></div>}
+
+// For an amount that may be negative, which then stands out.
+pub view Amount(value: Money, currency: Currency) {
+  <span class="number" class.danger={value < 0}>{show.money(value, currency)}</span>
+}

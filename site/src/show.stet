@@ -12,4 +12,8 @@ pub fn round_money(amount: Money, currency: Currency) -> Text {
 
 pub fn rate(percent: Rate) -> Text { "{locale.number(percent)}%" }
 
+pub fn rate_change(from: Rate, to: Rate) -> Text {
+  if from == to { rate(to) } else { "{rate(from)} → {rate(to)}" }
+}
+
 pub fn month(which: YearMonth) -> Text { locale.date(which.first_day(), :month_and_year) }

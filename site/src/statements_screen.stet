@@ -1,0 +1,138 @@
+// The statements that are ready to issue, and those that have been. A manager sees everyone's.
+import avatar { Avatar }
+import calls
+import csv
+import icons { Icon }
+import locale
+import extra/data_table { DataTable }
+import widgets/dialog
+import widgets/toasts
+import ../../share/money { Currency }
+import ../../src/account
+import ../../src/agency
+import ../../src/statements { ListedDue, ListedStatement }
+import ./layout { Amount, Shell }
+import ./show
+import ./statement_screen { IssueButton }
+
+view StatementsScreen() at "/statements" in Shell {
+  live me = await Server.account.me()
+  live agency = await Server.agency.get()
+  live list = await Server.statements.list()
+  live issuable = @list.next.filter(listed => listed.may_issue)
+
+  <title>"Statements"</title>
+  <header>
+    <hgroup>
+      <h1>"Statements"</h1>
+      <p>
+        "Each is the commission now earned on departed trips, minus everything on earlier statements."
+      </p>
+    </hgroup>
+    if @issuable.size > 1 {
+      <button class="primary" on.click={await issue_all(@issuable, @agency.currency)}>
+        "Issue all"
+      </button>
+    }
+  </header>
+  <section>
+    <h2>"Not issued yet"</h2>
+    if @list.next.is_empty() {
+      <p class="muted">"Nothing has changed since the last statement."</p>
+    }
+    <ul class="list due">
+      for listed in @list.next key listed.due.adviser_id {
+        <DueRow listed={listed} currency={@agency.currency}/>
+      }
+    </ul>
+  </section>
+  <section>
+    <h2>"Issued"</h2>
+    <IssuedTable
+      issued={@list.issued}
+      currency={@agency.currency}
+      is_manager={@me.role is :manager}
+    />
+  </section>
+}
+
+// `shown` is what the question totals, so a statement that has changed since then is refused.
+fn issue_all(take shown: List<ListedDue>, currency: Currency) {
+  total = show.money(shown.sum(listed => listed.due.amount), currency)
+  question = "Issue {shown.size} statements, for {total} in all?"
+  if not await dialog.confirm(
+    question,
+    detail: "They can't be changed afterward.",
+    accept: "Issue them",
+  ) {
+    return
+  }
+
+  for listed in shown {
+    await Server.statements.issue(calls.Seen.of(listed.due)) catch error {
+      toasts.show("{listed.adviser}: {error.message}", kind: :error, duration: 0s)
+    }
+  }
+}
+
+view DueRow(listed: ListedDue, currency: Currency) {
+  live due = listed.due
+
+  <li>
+    <Avatar name={listed.adviser}/>
+    <div>
+      <a href="/statements/{@due.adviser_id}/{@due.number}">
+        "Statement {@due.number} for {listed.adviser}"
+      </a>
+      <small>{@due.line_count.with_noun("booking", "bookings")}</small>
+    </div>
+    <strong><Amount value={@due.amount} currency={currency}/></strong>
+    if listed.may_issue {
+      <IssueButton due={@due} adviser={listed.adviser} currency={currency}/>
+    }
+  </li>
+}
+
+view IssuedTable(issued: List<ListedStatement>, currency: Currency, is_manager: Bool) {
+  live columns = [
+    data_table.column("number", "Statement", numeric: false),
+    data_table.column("adviser", "Adviser", filter: is_manager, hidden: not is_manager),
+    data_table.column("issued_on", "Issued"),
+    data_table.column("amount", "Amount"),
+  ]
+  live table = data_table.table(
+    issued.reversed(),  // so that the later of two on one day comes first
+    row => "{row.adviser_id}/{row.number}",
+    @columns,
+    default_sort: "-issued_on",
+  )
+
+  <DataTable table={@table} label="Issued statements" empty="No statements have been issued yet.">
+    view buttons() {
+      <button disabled={issued.is_empty()} on.click={download(@table.matching_rows(), currency)}>
+        <Icon name={icons.download}/>"Download CSV"
+      </button>
+    }
+    view cell(row, field) {
+      match field {
+        "number" => <a class="row-link" href="/statements/{row.adviser_id}/{row.number}">
+          "Statement {row.number}"
+        </a>
+        "issued_on" => "{locale.date(row.issued_on)}"
+        "amount" => <Amount value={row.amount} currency={currency}/>
+        else => "{@table.cell_text(row, field)}"
+      }
+    }
+  </DataTable>
+}
+
+fn download(rows: [ListedStatement], currency: Currency) {
+  var sheet = csv.Writer.for_people(',', [:words])
+  sheet.write_row(["Adviser", "Statement", "Issued", "Amount ({currency.code})"])
+  for row in rows {
+    sheet.write_row([row.adviser, "{row.number}", "{row.issued_on}", "{row.amount}"])
+  }
+
+  // Excel needs the mark at the start to read accented names.
+  Files.download(Files.from_bytes("statements.csv", "text/csv", "\u{feff}{sheet.take_text()}"))
+}

@@ -1,0 +1,37 @@
+// An agency for the tests of screens, chosen so that a likely mistake gives a different figure.
+// It's March 1, and the tiers are 5%, 8% from 10,000 and 10% from 20,000.
+//
+// Ann's January is 21,800 at 10%. J1 has departed, J2 leaves in May, and J3 leaves today.
+// Her February is 3,000 at 5%, since F2 is canceled, F3 is in review and F4 has been returned.
+// Her March is 4,000 at 5%. So she has earned 1,200 + 150, and 900 + 80 + 200 is waiting.
+// Bo's February is 15,000 at 8%, and he has earned 1,200.
+import server/scenarios { TestClient }
+import ./bookings
+import ./helpers { accepted, details, handed_in, manager_with_plan, seen }
+import ./people { invited }
+import ./review
+
+// `ids` has each booking's id, by its reference.
+pub data SampleAgency { mia: TestClient, ann: TestClient, bo: TestClient, ids: Map<Text, Text> }
+
+pub fn sample_agency() -> SampleAgency {
+  (mia, ann, bo) = (manager_with_plan(), invited("ann"), invited("bo"))
+  var ids = Map<Text, Text>()
+  for sale in [
+    details("J1", 12_000, "2027-01-05", "2027-02-01"),
+    details("J2", 9_000, "2027-01-20", "2027-05-10"),
+    details("J3", 800, "2027-01-31", "2027-03-01"),
+    details("F1", 3_000, "2027-02-02", "2027-02-25"),
+    details("F2", 8_000, "2027-02-10", "2027-02-26"),
+    details("M1", 4_000, "2027-03-01", "2027-05-20"),
+  ] {
+    ids[sale.reference] = accepted(ann, mia, sale)
+  }
+
+  ids["F3"] = handed_in(ann, details("F3", 7_500, "2027-02-12", "2027-02-27"))
+  ids["F4"] = handed_in(ann, details("F4", 2_000, "2027-02-14", "2027-09-01"))
+  ids["B1"] = accepted(bo, mia, details("B1", 15_000, "2027-02-15", "2027-02-27"))
+  ann.send(Server.bookings.cancel(seen(ann, ids["F2"]), "Illness"))
+  mia.send(Server.review.send_back(seen(mia, ids["F4"]), "No deposit yet."))
+  SampleAgency { mia, ann, bo, ids }
+}

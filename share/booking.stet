@@ -49,6 +49,25 @@ pub table Status | label: Str {
   withdrawn      | "Withdrawn"
 }
 
+// A status as the screens show it, which tells an accepted trip that has left from one that hasn't.
+pub table Stage | label: Str {
+  in_review     | "In review"
+  returned      | "Returned"
+  waiting       | "Waiting"
+  departed      | "Departed"
+  canceled      | "Canceled"
+  withdrawn     | "Withdrawn"
+}
+
+pub table Status.stage(self, has_departed: Bool) -> Stage {
+  :submitted | _     => :in_review
+  :returned  | _     => :returned
+  :accepted  | false => :waiting
+  :accepted  | true  => :departed
+  :canceled  | _     => :canceled
+  :withdrawn | _     => :withdrawn
+}
+
 pub table Action | done: Str {
   hand_in        | "handed in"
   revise         | "changed"

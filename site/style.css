@@ -3,7 +3,11 @@
 /* Deep sea on warm sand. The build works out the page's other colors from these. */
 @palette { color: #0b6285; gray: warm }
 
-:root { --font-heading: "Iowan Old Style", Charter, Georgia, "Noto Serif", serif }
+:root {
+  --font-heading: "Iowan Old Style", Charter, Georgia, "Noto Serif", serif;
+  --waiting: color-mix(in srgb, var(--primary) 45%, var(--background));
+  --at-risk: #e9a13b;
+}
 
 .columns { align-items: start }
 .pair { display: grid; grid-template-columns: 1fr 1fr; gap: 1rem; align-items: start }
@@ -40,3 +44,7 @@
 .timeline li::before { content: ""; position: absolute; inset: .3rem auto auto -6px; width: 10px; height: 10px; border-radius: 50%; background: var(--primary) }
 .timeline p { margin: 0 }
 .timeline q { font-style: italic; overflow-wrap: anywhere }
+
+/* What a cancellation would cost */
+.cost { margin: 0; text-align: end; font-variant-numeric: tabular-nums }
+.cost small { display: block; color: var(--muted-foreground) }

@@ -5,6 +5,7 @@ import ./account
 import ./account_mail
 import ./agency
 import ./bookings
+import ./months
 import ./people
 import ./plans
 import ./reset
@@ -24,6 +25,7 @@ pub fn add(edit router: backend.Router) {
   account.add_routes(edit router)
   agency.add_routes(edit router)
   bookings.add_routes(edit router)
+  months.add_routes(edit router)
   people.add_routes(edit router)
   plans.add_routes(edit router)
   reset.add_routes(edit router)

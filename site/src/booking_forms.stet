@@ -8,7 +8,7 @@ import ../../src/agency { Agency }
 import ../../src/booking_steps { Shown }
 import ../../src/bookings
 import ../../src/review
-import ./layout { Field }
+import ./parts { Field }
 
 pub view HandInButton(agency: Agency) {
   var is_open = false

@@ -1,12 +1,10 @@
-// What goes around the screens, and the small parts that they share.
+// What goes around the screens.
 import avatar { Avatar }
 import icons { Icon }
 import router
 import widgets/dialog
 import widgets/toasts
-import ../../share/money { Currency, Money }
 import ../../src/account
-import ./show
 import ./sign_in { SignInAgain }
 
 // Goes around every screen.
@@ -70,13 +68,4 @@ view NavLink(section: Str, children: view()) {
   <a href="/{section}" aria-current={if @is_current { "page" }}>
     children()
   </a>
-}
-
-// An input and its label. If what's typed is refused, Stet puts the reason after the label, inside
-// the div.
-pub view Field(label: Str, ...input) {<div><label>{label} <input .../></label></div>}
-
-// For an amount that may be negative, which then stands out.
-pub view Amount(value: Money, currency: Currency) {
-  <span class="number" class.danger={value < 0}>{show.money(value, currency)}</span>
 }

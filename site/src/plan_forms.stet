@@ -5,7 +5,7 @@ import time { Date }
 import widgets/dialog
 import ../../share/tiers { Plan, Tier, Tiers, max_tiers }
 import ../../src/plans
-import ./layout { Field }
+import ./parts { Field }
 import ./show
 
 const example_tiers: Tiers = [

@@ -10,7 +10,8 @@ import ../../share/money { Currency, Money }
 import ../../share/statement { Line, Statement }
 import ../../src/agency
 import ../../src/statements { Due }
-import ./layout { Amount, Shell }
+import ./layout { Shell }
+import ./parts { Amount, BookingLink }
 import ./show
 
 view StatementScreen(
@@ -138,9 +139,7 @@ view Lines(statement: Statement, currency: Currency) {
   <data_table.Table table={@table} label="Lines" empty="Nothing has changed yet.">
     view cell(row, field) {
       match field {
-        "traveler" => <a class="row-link two-lines" href="/bookings/{row.id}">
-          {row.traveler}<small>{row.reference}</small>
-        </a>
+        "traveler" => <BookingLink id={row.id} title={row.traveler} detail={row.reference}/>
         "sold_on" => "{locale.date(row.sold_on)}"
         "value" => "{show.money(row.value, currency)}"
         "earned" => "{show.money(row.earned, currency)}"

@@ -11,7 +11,8 @@ import ../../share/money { Currency }
 import ../../src/account
 import ../../src/agency
 import ../../src/statements { ListedDue, ListedStatement }
-import ./layout { Amount, Shell }
+import ./layout { Shell }
+import ./parts { Amount }
 import ./show
 import ./statement_screen { IssueButton }
 

@@ -1,0 +1,19 @@
+.ladder { display: grid; gap: .5rem; margin: 0 }
+.ladder :is(ol, ul) { display: flex; margin: 0; padding: 0; list-style: none }
+
+.bands { margin-bottom: -.5rem !important }
+.bands li { flex: 1 1 0; min-width: 0; overflow: hidden; padding: .25rem .5rem .6rem; border-inline-start: 2px solid var(--border); font-size: .85em; color: var(--muted-foreground) }
+.bands strong { display: block; font: 600 1.35rem var(--font-heading) }
+.bands [aria-current] { border-color: var(--primary); color: var(--primary-text) }
+
+.track { display: flex; height: 2rem; overflow: hidden; border-radius: 0 6px 6px 0; background: var(--muted) }
+.track span { flex: none; box-shadow: inset -1.5px 0 var(--background) }
+
+.legend { flex-wrap: wrap; gap: .25rem 1rem; font-size: .85em; color: var(--muted-foreground) }
+.legend i { display: inline-block; width: .7em; height: .7em; margin-inline-end: .4em; border-radius: 2px }
+figcaption { font-size: 1em; font-weight: 500; color: var(--foreground) }
+
+.departed { background: var(--primary) }
+.waiting { background: var(--waiting) }
+.at-risk { background: var(--at-risk) }
+.in-review { background: repeating-linear-gradient(135deg, var(--waiting) 0 2px, transparent 2px 5px) }

@@ -1,0 +1,79 @@
+// A month's bookings laid end to end across its tiers, with a sentence on how far the next tier is.
+import ../../share/money { Currency, Money }
+import ../../share/tiers { Tiers, rate_for, tier_reached }
+import ../../src/months { Month, Sale }
+import ./show
+
+pub view Ladder(month: Month, currency: Currency) {
+  tiers = month.tiers else return
+  reached = tier_reached(tiers, month.total)
+  scale = Scale { tiers, most: month.total + month.in_review }
+
+  <figure class="ladder">
+    <ol class="bands">
+      for i, tier in tiers key i {
+        <li aria-current={if i == reached { "step" }}>
+          <strong>{show.rate(tier.rate)}</strong>
+          " {show.round_money(tier.from, currency)}"
+        </li>
+      }
+    </ol>
+    <div
+      class="track"
+      role="img"
+      aria-label="{show.money(month.total, currency)} of accepted sales"
+    >
+      for i, sale in month.sales {
+        from = month.sales[..i].sum(earlier => earlier.details.value)
+        <span
+          class={kind_of(sale)}
+          style.width="{scale.width(from, from + sale.details.value)}%"
+          title="{sale.details.traveler}, {show.money(sale.details.value, currency)}"
+        ></span>
+      }
+      if month.in_review > 0 {
+        <span class="in-review" style.width="{scale.width(month.total, scale.most)}%"></span>
+      }
+    </div>
+    <ul class="legend">
+      <li><i class="departed"></i>"Departed"</li>
+      <li><i class="waiting"></i>"Waiting"</li>
+      <li><i class="at-risk"></i>"Holds up the tier"</li>
+      <li><i class="in-review"></i>"In review"</li>
+    </ul>
+    <figcaption>{outlook(month, tiers, currency)}</figcaption>
+  </figure>
+}
+
+table kind_of(sale: Sale) -> Literal {
+  Sale { has_departed: true, .. } => "departed"
+  Sale { risk: some(_), .. }      => "at-risk"
+  else                            => "waiting"
+}
+
+fn outlook(month: Month, tiers: Tiers, currency: Currency) -> Text {
+  next = tiers.get(tier_reached(tiers, month.total) + 1) else return "This is the top tier."
+  gap = "{show.money(next.from - month.total, currency)} short of {show.rate(next.rate)}."
+  if_accepted = rate_for(tiers, month.total + month.in_review)
+  if if_accepted == month.rate { return gap }
+  "{gap} The {show.money(month.in_review, currency)} in review would take it to {show.rate(if_accepted)}."
+}
+
+// Every tier gets the same width, so that their labels never crowd each other. The top tier has no
+// end, so it's drawn as long as the one below it, or long enough to hold `most`.
+data Scale { tiers: Tiers, most: Money }
+
+fn Scale.percent(self, amount: Money) -> F64 {
+  at = tier_reached(@tiers, amount)
+  from = @tiers[at].from
+  below = if at > 0 { from - @tiers[at - 1].from } else { Money(1) }
+  length = if @tiers.get(at + 1) is some(next) {
+    next.from - from
+  } else {
+    max(below, @most - from)
+  }
+
+  100.0 * (F64(at) + F64(amount - from) / F64(length)) / F64(@tiers.size)
+}
+
+fn Scale.width(self, from: Money, to: Money) -> F64 { @percent(to) - @percent(from) }

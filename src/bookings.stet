@@ -18,14 +18,6 @@ pub data BookingPage {
   history: List<Step>,
 }
 
-export query mine(user: User, db: State) -> List<Details> {
-  reader = access.viewer(user).reader_for(user.id)
-  db.bookings
-    .all_with_key(it => it.adviser, user.id)
-    .values()
-    .filter_map(row => row.read(reader)?.details)
-}
-
 export query get(user: User, db: State, id: Text) -> BookingPage {
   viewer = access.viewer(user)
   (adviser_id, booking) = access.find_booking(db, viewer, id)

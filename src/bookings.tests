@@ -1,10 +1,16 @@
 import tasks
 import test_tabs { BrowserTab, css }
-import server/scenarios { anonymous, kill, start, wait }
-import ./helpers { accepted, details, handed_in, manager_with_plan, seen, status_of }
+import extra/data_table
+import server/scenarios { TestClient, anonymous, kill, start, wait }
+import ./booking_list
+import ./helpers { accepted, details, handed_in, manager_with_plan, seen, status_of, table_rows }
 import ./main { play }
 import ./people { invited }
 import ./review
+
+fn booking_count(adviser: TestClient) -> Int {
+  adviser.send(Server.booking_list.search(data_table.Query {})).page.total
+}
 
 test "a reference is claimed once, however it's spelled" with scenarios {
   play(() => {
@@ -27,7 +33,7 @@ test "of advisers who claim a reference at the same moment, just one gets it" wi
     claiming = Server.bookings.hand_in(details("TX-100"))
     statuses = tasks.map(advisers, adviser => adviser.post_call(claiming).status())
     expect statuses.sorted() == [200, 400, 400]
-    expect advisers.sum(adviser => adviser.send(Server.bookings.mine()).size) == 1
+    expect advisers.sum(adviser => booking_count(adviser)) == 1
   })
 }
 
@@ -39,7 +45,7 @@ test "a booking is handed in once, even if it's sent again after a crash" with s
     kill()
     start([])
     expect same_call.send(Server.bookings.hand_in(details("A1"))) == id
-    expect ann.send(Server.bookings.mine()).size == 1
+    expect booking_count(ann) == 1
   })
 }
 
@@ -67,7 +73,8 @@ test "the form explains each mistake, and then hands the booking in" with scenar
     expect tab.has_text(css("form"), "A trip can't depart before it's sold.")
     tab.type("Departure date", "2027-02-10")
     tab.click("Hand in")
-    expect tab.texts(css("main li")) == ["A1: 1250.50"]
+    expect table_rows(tab)
+      == ["The Lees Lisbon | A1 | Feb 10, 2027 | Feb 10, 2027 | In review | $1,250.50 | –"]
   })
 }
 
@@ -81,7 +88,7 @@ test "a booking whose reply is lost is handed in once, with no complaint"
     tab.set_network(:lost_reply(1))
     tab.click("Hand in")
     wait(30s)
-    expect tab.count(css("dialog")) == 0 and ann.send(Server.bookings.mine()).size == 1
+    expect tab.count(css("dialog")) == 0 and booking_count(ann) == 1
   })
 }
 

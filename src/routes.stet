@@ -4,6 +4,7 @@ import server/http
 import ./account
 import ./account_mail
 import ./agency
+import ./booking_list
 import ./bookings
 import ./months
 import ./people
@@ -24,6 +25,7 @@ pub fn config() -> http.Config {
 pub fn add(edit router: backend.Router) {
   account.add_routes(edit router)
   agency.add_routes(edit router)
+  booking_list.add_routes(edit router)
   bookings.add_routes(edit router)
   months.add_routes(edit router)
   people.add_routes(edit router)

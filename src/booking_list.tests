@@ -1,0 +1,52 @@
+import test_tabs { BrowserTab, css }
+import server/scenarios { wait }
+import ./helpers { table_rows }
+import ./main { play }
+import ./people { id_of }
+import ./sample_agency { SampleAgency, sample_agency }
+
+fn references(tab: BrowserTab) -> List<Text> { tab.texts(css("tbody tr:has(a) > :nth-child(2)")) }
+
+test "an adviser's list has their own bookings, with the latest sale first"
+    with scenarios, test_tabs {
+  play(() => {
+    SampleAgency { ann, bo, .. } = sample_agency()
+    tab = ann.open_tab("/")
+    expect references(tab) == ["M1", "F4", "F3", "F2", "F1", "J3", "J2", "J1"]
+    expect table_rows(tab)[..5] == [
+      "The Lees Lisbon | M1 | Mar 1, 2027 | May 20, 2027 | Waiting | $4,000.00 | $200.00",
+      "The Lees Lisbon | F4 | Feb 14, 2027 | Sep 1, 2027 | Returned | $2,000.00 | –",
+      "The Lees Lisbon | F3 | Feb 12, 2027 | Feb 27, 2027 | In review | $7,500.00 | –",
+      "The Lees Lisbon | F2 | Feb 10, 2027 | Feb 26, 2027 | Canceled | $8,000.00 | –",
+      "The Lees Lisbon | F1 | Feb 2, 2027 | Feb 25, 2027 | Departed | $3,000.00 | $150.00",
+    ]
+
+    expect references(ann.open_tab("/?filter=stage:waiting&sort=value")) == ["J3", "M1", "J2"]
+    expect bo.send(Server.booking_list.search(Query { filter: "adviser:{id_of(ann)}" })).page.total
+      == 0
+    expect bo.send(Server.booking_list.search(Query {})).advisers.map(it => it.label) == ["bo"]
+  })
+}
+
+test "a manager searches everyone's bookings" with scenarios, test_tabs {
+  play(() => {
+    SampleAgency { mia, bo, .. } = sample_agency()
+    tab = mia.open_tab("/?sort=-commission")
+    expect references(tab)[..3].sorted() == ["B1", "J1", "J2"] and references(tab).size == 9
+    expect not tab.is_visible("Hand in a booking")
+    tab.type("Search", "lisbon j-2")
+    wait(2s)
+    expect references(tab) == ["J2"]
+    expect references(mia.open_tab("/?filter=adviser:{id_of(bo)}")) == ["B1"]
+  })
+}
+
+test "a query that no page would send still gets an answer" with scenarios {
+  play(() => {
+    SampleAgency { ann, .. } = sample_agency()
+    for page in [Int.min_value(), 0, Int.max_value()] {
+      odd = Query { search: "", filter: ":,%", sort: "-", page, page_size: page }
+      expect ann.send(Server.booking_list.search(odd)).page.total == 8
+    }
+  })
+}

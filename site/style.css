@@ -48,3 +48,9 @@
 /* What a cancellation would cost */
 .cost { margin: 0; text-align: end; font-variant-numeric: tabular-nums }
 .cost small { display: block; color: var(--muted-foreground) }
+.month-at-risk > p { margin: 0 0 .25rem }
+
+/* Commission that's waiting, by month */
+.bars { display: grid; gap: .75rem; margin: 0; padding: 0; list-style: none }
+.bars li { display: grid; grid-template-columns: 1fr auto; gap: .25rem }
+.bars i { grid-column: 1 / -1; min-width: 3px; height: .5rem; border-radius: 0 4px 4px 0; background: var(--waiting) }

@@ -6,6 +6,7 @@ import ./account_mail
 import ./agency
 import ./booking_list
 import ./bookings
+import ./earnings
 import ./months
 import ./people
 import ./plans
@@ -27,6 +28,7 @@ pub fn add(edit router: backend.Router) {
   agency.add_routes(edit router)
   booking_list.add_routes(edit router)
   bookings.add_routes(edit router)
+  earnings.add_routes(edit router)
   months.add_routes(edit router)
   people.add_routes(edit router)
   plans.add_routes(edit router)

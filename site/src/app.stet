@@ -6,6 +6,7 @@ import ./layout { Layout }
 import ./account_screen
 import ./booking_screen
 import ./bookings_screen
+import ./earnings_screen
 import ./month_screen
 import ./people_screen
 import ./plan_screen

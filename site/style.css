@@ -20,6 +20,8 @@
 .whoami > a { display: flex; align-items: center; gap: .6rem; min-width: 0; color: inherit; text-decoration: none }
 .whoami small { display: block; color: var(--muted-foreground) }
 
+nav .count { margin-inline-start: auto }
+
 /* Signing in */
 .welcome { display: grid; grid-template-columns: repeat(auto-fit, minmax(min(24rem, 100%), 1fr)); align-items: center; gap: 2rem; min-height: 100dvh; padding: 0 }
 .pitch { display: grid; align-content: center; gap: 1.25rem; height: 100%; padding: clamp(1.5rem, 6vw, 5rem); color: #fff; background: linear-gradient(165deg, #06364c, #0b6285 70%, #2a8c9b) }

@@ -1,28 +1,54 @@
 // One booking, and what its adviser can do to it. What only a manager can do is in review.stet.
 import calls { Edit, Seen }
-import server/backend { Tx, User }
-import ../share/booking { Action, Details, Note }
+import time { YearMonth }
+import server/backend { Now, Tx, User }
+import ../share/booking { Action, Details, Note, Stage }
+import ../share/money { Money, Rate }
+import ../share/tiers { plan_for }
 import ./access
 import ./account
 import ./booking_steps { Shown, shown }
-import ./state { State }
+import ./ledger { Ledger, Loss }
+import ./state { Booking, State }
 
 // `replaced` is what the details were before this step, if it changed them.
 pub data Step { at: Moment, by: Text, action: Action, note: Text, replaced: Details? }
 
+// What accepting a booking would do to its month.
+pub data Effect {
+  month: YearMonth,
+  has_tiers: Bool,
+  total_after: Money,
+  rate: Rate,
+  rate_after: Rate,
+}
+
+// What an accepted booking earns, and what canceling it would cost.
+pub data Pricing { commission: Money, if_canceled: Loss }
+
+// `stated` is all that the statements so far have given this booking.
 pub data BookingPage {
   booking: Shown,
+  stage: Stage,
+  effect: Effect?,
+  pricing: Pricing?,
+  stated: Money,
   adviser_id: Text,
   adviser: Text,
   actions: List<Action>,
   history: List<Step>,
 }
 
-export query get(user: User, db: State, id: Text) -> BookingPage {
+export query get(user: User, db: State, now: Now, id: Text) -> BookingPage {
   viewer = access.viewer(user)
   (adviser_id, booking) = access.find_booking(db, viewer, id)
+  books = access.books(db, viewer, adviser_id, now)
   BookingPage {
     booking: shown(booking),
+    stage: booking.status.stage(books.ledger.has_departed(booking)),
+    effect: if booking.status is :submitted { effect(books.ledger, booking) } else { none },
+    pricing: pricing(books.ledger, booking),
+    stated: books.latest_lines().get(id)?.earned else 0,
     adviser_id,
     adviser: account.name_of(db, adviser_id),
     actions: Action.all.filter(action => {
@@ -36,6 +62,22 @@ export query get(user: User, db: State, id: Text) -> BookingPage {
       replaced: event.replaced,
     }),
   }
+}
+
+pub fn effect(ledger: Ledger, booking: Booking) -> Effect {
+  month = booking.details.month()
+  Effect {
+    month,
+    has_tiers: plan_for(ledger.plans, month) is not none,
+    total_after: ledger.sales_in(month) + booking.details.value,
+    rate: ledger.rate_in(month),
+    rate_after: ledger.rate_with(booking),
+  }
+}
+
+fn pricing(ledger: Ledger, booking: Booking) -> Pricing? {
+  if booking.status is not :accepted { return none }
+  Pricing { commission: ledger.commission(booking), if_canceled: ledger.loss_if_canceled(booking) }
 }
 
 // Returns the new booking's id.

@@ -3,9 +3,12 @@ import test_tabs { BrowserTab, css }
 import extra/data_table
 import server/scenarios { TestClient, anonymous, kill, start, wait }
 import ./booking_list
-import ./helpers { accepted, details, handed_in, manager_with_plan, seen, status_of, table_rows }
+import ./helpers {
+  accepted, details, handed_in, issue_next, manager_with_plan, seen, status_of, table_rows,
+}
 import ./main { play }
 import ./people { invited }
+import ./sample_agency { SampleAgency, sample_agency }
 import ./review
 
 fn booking_count(adviser: TestClient) -> Int {
@@ -161,5 +164,33 @@ test "an adviser records a cancellation, which a manager undoes and corrects"
     expect invited("bo")
       .open_tab("/bookings/{id}")
       .is_visible("There's nothing of yours at this address.")
+  })
+}
+
+test "a booking says what it earns, and what canceling it would cost" with scenarios, test_tabs {
+  play(() => {
+    SampleAgency { mia, ann, ids, .. } = sample_agency()
+    _ = issue_next(mia, ann)
+    tab = ann.open_tab("/bookings/{ids["J3"]}")
+    expect tab.texts(css(".commission p")) == [
+      "$80.00, at the 10% rate of January 2027. It's payable after the trip departs.",
+      "Its $80.00 of commission would be lost.",
+      "January 2027 would stay at 10%.",
+    ]
+
+    tab.visit("/bookings/{ids["J2"]}")
+    tab.click("Trip canceled")
+    expect tab.texts(css("dialog .loss p")) == [
+      "Its $900.00 of commission would be lost.",
+      "January 2027 would drop from 10% to 8%, which takes $256.00 off its other bookings. Of that, $240.00 is on trips that have departed, and comes off the next statement.",
+    ]
+    tab.click("Cancel the booking")
+    expect tab.texts(css(".commission p")) == ["A booking that's canceled earns nothing."]
+
+    tab.visit("/bookings/{ids["J1"]}")
+    expect tab.texts(css(".commission > p")) == [
+      "$960.00, at the 8% rate of January 2027.",
+      "Statements have paid $1,200.00 on it so far.",
+    ]
   })
 }

@@ -85,6 +85,12 @@ pub fn Ledger.earned(self) -> Money { @bookings.sum(booking => @earned_on(bookin
 
 pub fn Ledger.waiting(self) -> Money { @bookings.sum(booking => @waiting_on(booking)) }
 
+// The rate that a booking's month would have if it were accepted too.
+pub fn Ledger.rate_with(self, booking: Booking) -> Rate {
+  month = booking.details.month()
+  rate_for(@tiers_in(month), @sales_in(month) + booking.details.value)
+}
+
 // ## What a cancellation would do
 
 // `own` is the commission on the booking itself, and `repriced` is what the month's other bookings

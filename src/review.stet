@@ -1,9 +1,43 @@
 // What only a manager can do to a booking.
 import calls { Edit, Seen }
-import server/backend { Staff, Tx }
+import server/backend { Now, Staff, Tx, User }
 import ../share/booking { Details, Note }
-import ./booking_steps { Shown }
+import ./access
+import ./account
+import ./booking_steps { Shown, shown }
+import ./bookings { Effect, effect }
 import ./state { State }
+
+// `returned_for` is the reason that a manager gave, if it has been returned before.
+pub data Queued {
+  booking: Shown,
+  adviser: Text,
+  returned_for: Text?,
+  effect: Effect,
+  may_decide: Bool,
+}
+
+export query count(_: Staff, db: State) -> Int { db.bookings.all_by(it => it.in_review).count() }
+
+export query queue(staff: Staff, db: State, now: Now) -> List<Queued> {
+  viewer = access.viewer(User.of_staff(staff))
+  var queued = List<Queued>()
+  for adviser_id in access.advisers(db, viewer) {
+    if db.bookings.count_by(it => it.in_review, adviser_id) == 0 { continue }
+    ledger = access.books(db, viewer, adviser_id, now).ledger
+    for booking in ledger.bookings.filter(it => it.status is :submitted) {
+      queued.push(Queued {
+        booking: shown(booking),
+        adviser: account.name_of(db, adviser_id),
+        returned_for: booking.history.last_where(event => event.action is :send_back)?.note,
+        effect: effect(ledger, booking),
+        may_decide: viewer.refusal(:accept, adviser_id) is none,
+      })
+    }
+  }
+
+  queued.sorted_by(it => it.booking.id[..])  // Ids are in the order that they were given out.
+}
 
 export mutation accept(_: Staff, edit db: State, edit tx: Tx, seen: Seen<Shown>) {
   booking_steps.decide(edit db, tx, seen, :accept)

@@ -1,10 +1,12 @@
 import tasks
-import server/scenarios
+import test_tabs { css }
+import server/scenarios { wait }
 import ../share/booking { Action, Status }
 import ./bookings
 import ./helpers { accepted, details, handed_in, manager_with_plan, seen, status_of }
 import ./main { play }
 import ./people { id_of, invited }
+import ./sample_agency { SampleAgency, sample_agency }
 
 test "a booking is returned, fixed and accepted, and each step is recorded" with scenarios {
   play(() => {
@@ -141,5 +143,45 @@ test "an adviser who becomes a manager can't accept their own booking" with scen
       and e.message == "Another manager has to do that for your own booking."
     expect ann.send(Server.bookings.hand_in(details("A2"))) fails e
       and e.message == "Managers don't hand in bookings."
+  })
+}
+
+// ## Through the page
+
+test "the queue says what accepting each booking would do" with scenarios, test_tabs {
+  play(() => {
+    SampleAgency { mia, ann, bo, ids } = sample_agency()
+    _ = handed_in(bo, details("B2", 100))
+    early = handed_in(ann, details("D1", sold: "2026-12-01"))
+    tab = mia.open_tab("/review")
+    expect tab.texts(css("nav .count")) == ["3"]
+    expect tab.texts(css(".effect")) == [
+      "Takes February 2027 to $10,500.00, up a tier: 5% → 8%",
+      "Takes February 2027 to $15,100.00, at 8%.",
+      "December 2026 has no tiers yet, so this can't be accepted. See the plan",
+    ]
+
+    tab.click("Accept F3")
+    tab.click("Return D1")
+    tab.type("What should the adviser fix?", "Wrong year")
+    tab.click("Return the booking")
+    expect tab.texts(css("nav .count")) == ["1"] and tab.count(css(".queue li")) == 1
+    expect status_of(ann, ids["F3"]) == :accepted and status_of(ann, early) == :returned
+    expect ann.open_tab("/review").count(css(".queue li")) == 0
+  })
+}
+
+test "Accept is stopped once if the adviser has changed the value meanwhile"
+    with scenarios, test_tabs {
+  play(() => {
+    (mia, ann) = (manager_with_plan(), invited("ann"))
+    id = handed_in(ann, details("A1", 80))
+    tab = mia.open_tab("/review")
+    _ = ann.send(Server.bookings.revise(id, Edit.of(details("A1", 80), details("A1", 8_000))))
+    wait(2s)
+    tab.click("Accept A1")
+    expect tab.has_text(css("body"), "has changed since") and status_of(ann, id) == :submitted
+    tab.click("Accept A1")
+    expect tab.is_visible("Nothing is waiting for review.")
   })
 }

@@ -31,6 +31,7 @@ pub data Booking { id: Text, details: Details, status: Status, history: List<Eve
 
 pub data BookingIndexes {
   adviser: store.Index<Text>,
+  in_review: store.Index<Text>,  // by adviser
   reference: store.Index<Text>,
   priced_month: store.Index<YearMonth>,
 }
@@ -39,6 +40,7 @@ pub BookingIndexes is store.Indexes<Text, Private<Booking>> {
   fn add_keys(edit self, _id: Text, stored: Private<Booking>) {
     @adviser.add(stored.owner)
     booking = stored.read_for_index(@reference)
+    if booking.status is :submitted { @in_review.add(stored.owner) }
 
     // A canceled booking is included, since it may be reinstated.
     if booking.status is :accepted | :canceled { @priced_month.add(booking.details.month()) }

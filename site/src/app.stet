@@ -11,6 +11,7 @@ import ./month_screen
 import ./people_screen
 import ./plan_screen
 import ./reset_screens
+import ./review_screen
 import ./sign_in { Welcome }
 import ./statement_screen
 import ./statements_screen

@@ -8,6 +8,7 @@ import ../../src/bookings { BookingPage }
 import ../../src/review
 import ./booking_forms { BookingEditor, Decision, DecisionDialog }
 import ./layout { Shell }
+import ./pricing { EffectText, LossText }
 import ./show
 
 view BookingScreen(id: Text) at "/bookings/{id}" in Shell {
@@ -30,9 +31,40 @@ view BookingScreen(id: Text) at "/bookings/{id}" in Shell {
     <div><dt>"Value"</dt><dd>{show.money(@details.value, @agency.currency)}</dd></div>
     <div><dt>"Sold"</dt><dd>{locale.date(@details.sold_on)}</dd></div>
     <div><dt>"Departure"</dt><dd>{locale.date(@details.departs_on)}</dd></div>
-    <div><dt>"Status"</dt><dd>{@page.booking.status.label}</dd></div>
+    <div><dt>"Status"</dt><dd>{@page.stage.label}</dd></div>
   </dl>
-  <History page={@page} agency={@agency}/>
+  <div class="columns">
+    <Commission page={@page} currency={@agency.currency}/>
+    <History page={@page} agency={@agency}/>
+  </div>
+}
+
+view Commission(page: BookingPage, currency: Currency) {
+  live month = page.booking.details.month()
+
+  <section class="commission">
+    <h2>"Commission"</h2>
+    if page.pricing is some(pricing) {
+      <p>
+        <strong>{show.money(pricing.commission, currency)}</strong>
+        ", at the {show.rate(pricing.if_canceled.rate)} rate of "
+        <a href="/months/{page.adviser_id}/{@month}">{show.month(@month)}</a>
+        if page.stage is :departed { "." } else { ". It's payable after the trip departs." }
+      </p>
+    } else if page.effect is some(effect) {
+      <p>"This counts once a manager accepts it."</p>
+      <EffectText effect={effect} currency={currency}/>
+    } else {
+      <p>"A booking that's {page.stage.label.lower_ascii()} earns nothing."</p>
+    }
+    if page.stated != 0 {
+      <p>"Statements have paid {show.money(page.stated, currency)} on it so far."</p>
+    }
+    if page.pricing is some(pricing) {
+      <h3>"If this trip were canceled"</h3>
+      <LossText loss={pricing.if_canceled} month={@month} currency={currency}/>
+    }
+  </section>
 }
 
 view Buttons(page: BookingPage, agency: Agency) {
@@ -83,6 +115,13 @@ view Buttons(page: BookingPage, agency: Agency) {
       on.decide={await decide(chosen, value)}
       on.close={@asking = none}
     >
+      if page.pricing is some(pricing) {
+        <LossText
+          loss={pricing.if_canceled}
+          month={page.booking.details.month()}
+          currency={agency.currency}
+        />
+      }
       if chosen is :withdraw {
         <p>"This can't be undone, and anyone can then claim the reference."</p>
       }

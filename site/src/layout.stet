@@ -5,6 +5,7 @@ import router
 import widgets/dialog
 import widgets/toasts
 import ../../src/account
+import ../../src/review
 import ./sign_in { SignInAgain }
 
 // Goes around every screen.
@@ -37,6 +38,7 @@ pub view Shell(children: view()) in Layout {
       <a class="brand" href="/"><Icon name={icons.plane_takeoff}/>"When They Travel"</a>
       <nav>
         <NavLink section=""><Icon name={icons.luggage}/>"Bookings"</NavLink>
+        if @me.role is :manager { <ReviewLink/> }
         <NavLink section="statements"><Icon name={icons.receipt_text}/>"Statements"</NavLink>
         <NavLink section="plan"><Icon name={icons.layers}/>"Plan"</NavLink>
         if @me.role is :manager {
@@ -60,6 +62,18 @@ pub view Shell(children: view()) in Layout {
     </header>
     <main class="flow">children()</main>
   </div>
+}
+
+view ReviewLink() {
+  live count = Server.review.count()
+
+  <NavLink section="review">
+    <Icon name={icons.inbox}/>
+    "Review"
+    if @count is some(waiting) and waiting > 0 {
+      <span class="badge primary count">"{waiting}"</span>
+    }
+  </NavLink>
 }
 
 view NavLink(section: Str, children: view()) {

@@ -13,6 +13,7 @@
 .pair { display: grid; grid-template-columns: 1fr 1fr; gap: 1rem; align-items: start }
 
 .two-lines small { display: block; font-weight: 400; color: var(--muted-foreground) }
+.person { display: inline-flex; align-items: center; gap: .6rem }
 @media print { .no-print { display: none } }
 
 /* The frame */

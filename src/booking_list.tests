@@ -11,7 +11,7 @@ test "an adviser's list has their own bookings, with the latest sale first"
     with scenarios, test_tabs {
   play(() => {
     SampleAgency { ann, bo, .. } = sample_agency()
-    tab = ann.open_tab("/")
+    tab = ann.open_tab("/bookings")
     expect references(tab) == ["M1", "F4", "F3", "F2", "F1", "J3", "J2", "J1"]
     expect table_rows(tab)[..5] == [
       "The Lees Lisbon | M1 | Mar 1, 2027 | May 20, 2027 | Waiting | $4,000.00 | $200.00",
@@ -21,7 +21,8 @@ test "an adviser's list has their own bookings, with the latest sale first"
       "The Lees Lisbon | F1 | Feb 2, 2027 | Feb 25, 2027 | Departed | $3,000.00 | $150.00",
     ]
 
-    expect references(ann.open_tab("/?filter=stage:waiting&sort=value")) == ["J3", "M1", "J2"]
+    expect references(ann.open_tab("/bookings?filter=stage:waiting&sort=value"))
+      == ["J3", "M1", "J2"]
     expect bo.send(Server.booking_list.search(Query { filter: "adviser:{id_of(ann)}" })).page.total
       == 0
     expect bo.send(Server.booking_list.search(Query {})).advisers.map(it => it.label) == ["bo"]
@@ -31,13 +32,13 @@ test "an adviser's list has their own bookings, with the latest sale first"
 test "a manager searches everyone's bookings" with scenarios, test_tabs {
   play(() => {
     SampleAgency { mia, bo, .. } = sample_agency()
-    tab = mia.open_tab("/?sort=-commission")
+    tab = mia.open_tab("/bookings?sort=-commission")
     expect references(tab)[..3].sorted() == ["B1", "J1", "J2"] and references(tab).size == 9
     expect not tab.is_visible("Hand in a booking")
     tab.type("Search", "lisbon j-2")
     wait(2s)
     expect references(tab) == ["J2"]
-    expect references(mia.open_tab("/?filter=adviser:{id_of(bo)}")) == ["B1"]
+    expect references(mia.open_tab("/bookings?filter=adviser:{id_of(bo)}")) == ["B1"]
   })
 }
 

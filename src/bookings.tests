@@ -65,7 +65,7 @@ fn fill_in(tab: BrowserTab, reference: Str, value: Str, sold: Str, departs: Str)
 
 test "the form explains each mistake, and then hands the booking in" with scenarios, test_tabs {
   play(() => {
-    tab = invited("ann").open_tab("/")
+    tab = invited("ann").open_tab("/bookings")
     tab.click("Hand in a booking")
     expect tab.value("Sale date") == "2027-03-01"
     fill_in(tab, "A1", "0", "2027-02-10", "2027-06-01")
@@ -85,7 +85,7 @@ test "a booking whose reply is lost is handed in once, with no complaint"
     with scenarios, test_tabs {
   play(() => {
     ann = invited("ann")
-    tab = ann.open_tab("/")
+    tab = ann.open_tab("/bookings")
     tab.click("Hand in a booking")
     fill_in(tab, "A1", "500", "2027-02-10", "2027-06-01")
     tab.set_network(:lost_reply(1))

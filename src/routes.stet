@@ -7,6 +7,7 @@ import ./agency
 import ./booking_list
 import ./bookings
 import ./earnings
+import ./home
 import ./months
 import ./people
 import ./plans
@@ -29,6 +30,7 @@ pub fn add(edit router: backend.Router) {
   booking_list.add_routes(edit router)
   bookings.add_routes(edit router)
   earnings.add_routes(edit router)
+  home.add_routes(edit router)
   months.add_routes(edit router)
   people.add_routes(edit router)
   plans.add_routes(edit router)

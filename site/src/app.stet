@@ -7,6 +7,7 @@ import ./account_screen
 import ./booking_screen
 import ./bookings_screen
 import ./earnings_screen
+import ./home_screen
 import ./month_screen
 import ./people_screen
 import ./plan_screen

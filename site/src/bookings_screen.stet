@@ -17,7 +17,7 @@ view BookingsScreen(
   edit sort: Text = "",
   edit page: Int = 1,
   edit page_size: Int = 25,
-) at "/" in Shell {
+) at "/bookings" in Shell {
   live me = await Server.account.me()
   live agency = await Server.agency.get()
   live found = await Server.booking_list.search(Query {

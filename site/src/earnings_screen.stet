@@ -21,6 +21,7 @@ view AdviserScreen(id: Text) at "/advisers/{id}" in Shell {
     <hgroup>
       <h1>{@earnings.adviser}</h1><p>"Earnings on {locale.date(@agency.today, :long)}"</p>
     </hgroup>
+    <a class="button" href="/bookings?filter=adviser:{id}">"See bookings"</a>
   </header>
   <EarningsView earnings={@earnings} agency={@agency}/>
 }

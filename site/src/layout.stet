@@ -37,8 +37,13 @@ pub view Shell(children: view()) in Layout {
     <header>
       <a class="brand" href="/"><Icon name={icons.plane_takeoff}/>"When They Travel"</a>
       <nav>
-        <NavLink section=""><Icon name={icons.luggage}/>"Bookings"</NavLink>
-        if @me.role is :manager { <ReviewLink/> }
+        if @me.role is :manager {
+          <NavLink section=""><Icon name={icons.chart_column}/>"Team"</NavLink>
+          <ReviewLink/>
+        } else {
+          <NavLink section=""><Icon name={icons.wallet}/>"Earnings"</NavLink>
+        }
+        <NavLink section="bookings"><Icon name={icons.luggage}/>"Bookings"</NavLink>
         <NavLink section="statements"><Icon name={icons.receipt_text}/>"Statements"</NavLink>
         <NavLink section="plan"><Icon name={icons.layers}/>"Plan"</NavLink>
         if @me.role is :manager {
@@ -77,7 +82,10 @@ view ReviewLink() {
 }
 
 view NavLink(section: Str, children: view()) {
-  live is_current = (router.segments().first() else "") == section
+  live first = router.segments().first() else ""
+
+  // An adviser's screen and a month's are reached from the first screen.
+  live is_current = section == if @first is "advisers" | "months" { "" } else { @first }
 
   <a href="/{section}" aria-current={if @is_current { "page" }}>
     children()

@@ -1,0 +1,39 @@
+// The first screen: an adviser's own earnings, or a manager's view of everyone's.
+import fields
+import server/backend { Now, User }
+import ../share/money { Money, Rate }
+import ../share/tiers { plan_for }
+import ./access { Viewer }
+import ./account
+import ./earnings { Earnings, Totals, earnings_of, totals }
+import ./state { State }
+
+// `sold` and `rate` are this month's.
+pub data TeamRow { id: Text, name: Text, sold: Money, rate: Rate, totals: Totals }
+
+pub TeamRow is fields.Fields
+
+pub data Team { advisers: List<TeamRow>, has_tiers: Bool, has_invited: Bool }
+pub type Home = adviser(Earnings) | manager(Team)
+
+export query get(user: User, db: State, now: Now) -> Home {
+  viewer = access.viewer(user)
+  if not viewer.is_manager { return :adviser(earnings_of(db, viewer, viewer.id, now)) }
+  :manager(Team {
+    advisers: access.advisers(db, viewer).map(id => team_row(db, viewer, id, now)),
+    has_tiers: plan_for(db.all_plans(), db.today(now).year_month()) is not none,
+    has_invited: db.names.size() > 1,
+  })
+}
+
+fn team_row(db: State, viewer: Viewer, id: Str, now: Moment) -> TeamRow {
+  books = access.books(db, viewer, id, now)
+  this_month = books.ledger.today.year_month()
+  TeamRow {
+    id,
+    name: account.name_of(db, id),
+    sold: books.ledger.sales_in(this_month),
+    rate: books.ledger.rate_in(this_month),
+    totals: totals(books),
+  }
+}

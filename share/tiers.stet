@@ -34,6 +34,8 @@ pub fn tier_reached(tiers: Tiers, sales: Money) -> Size {
 
 pub fn rate_for(tiers: Tiers, sales: Money) -> Rate { tiers[tier_reached(tiers, sales)].rate }
 
+pub fn next_tier(tiers: Tiers, sales: Money) -> Tier? { tiers.get(tier_reached(tiers, sales) + 1) }
+
 pub proof fn selling_more_never_lowers_the_rate(tiers: Tiers, less: Money, more: Money) {
   claim if less <= more { rate_for(tiers, less) <= rate_for(tiers, more) }
 }

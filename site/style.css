@@ -5,27 +5,32 @@
 
 :root {
   --font-heading: "Iowan Old Style", Charter, Georgia, "Noto Serif", serif;
-  --waiting: color-mix(in srgb, var(--primary) 45%, var(--background));
+  --departed: var(--primary-text);
+  --waiting: color-mix(in srgb, var(--departed) 45%, var(--background));
   --at-risk: #e9a13b;
 }
 
+main > .stats { margin-block: 1.5rem 2rem }
+main > .alert { max-width: none }
+main :is(h1, h2, hgroup p, .alert) { overflow-wrap: anywhere }
 .columns { align-items: start }
+.columns:has(> .wide) { --column-width: 19rem }
 .pair { display: grid; grid-template-columns: 1fr 1fr; gap: 1rem; align-items: start }
 
-.two-lines small { display: block; font-weight: 400; color: var(--muted-foreground) }
+.two-lines small { display: block; overflow: hidden; text-overflow: ellipsis; font-weight: 400; color: var(--muted-foreground) }
 .person { display: inline-flex; align-items: center; gap: .6rem }
-@media print { .no-print { display: none } }
+@media print { .no-print, .whoami { display: none } }
 
 /* The frame */
 .whoami { flex-wrap: nowrap; justify-content: space-between }
 .whoami > a { display: flex; align-items: center; gap: .6rem; min-width: 0; color: inherit; text-decoration: none }
 .whoami small { display: block; color: var(--muted-foreground) }
 
-nav .count { margin-inline-start: auto }
 
 /* Signing in */
 .welcome { display: grid; grid-template-columns: repeat(auto-fit, minmax(min(24rem, 100%), 1fr)); align-items: center; gap: 2rem; min-height: 100dvh; padding: 0 }
 .pitch { display: grid; align-content: center; gap: 1.25rem; height: 100%; padding: clamp(1.5rem, 6vw, 5rem); color: #fff; background: linear-gradient(165deg, #06364c, #0b6285 70%, #2a8c9b) }
+.pitch > * { margin: 0 }
 .pitch h1 { font-size: clamp(1.9rem, 4vw, 3rem); line-height: 1.1 }
 .pitch .brand { display: flex; align-items: center; gap: .5rem; font-weight: 600; color: #ffd9a0 }
 .sign-in { width: calc(100% - 2rem); max-width: 24rem; margin: 0 auto 2rem }
@@ -39,6 +44,10 @@ nav .count { margin-inline-start: auto }
 .staircase { display: flex; flex-wrap: wrap; align-items: end; gap: 4px; margin: 0; padding: 0; list-style: none }
 .staircase li { flex: 1 1 5.5rem; padding: .75rem; border-top: 3px solid var(--primary); border-radius: 0 0 4px 4px; color: var(--muted-foreground); background: color-mix(in srgb, var(--primary) 9%, transparent) }
 .staircase strong { display: block; font: 600 1.5rem var(--font-heading); color: var(--foreground) }
+@media (max-width: 40rem) {
+  .staircase { display: grid }
+  .staircase li { display: flex; align-items: baseline; justify-content: space-between; padding: .5rem .75rem !important; border-top: 0; border-inline-start: 3px solid var(--primary) }
+}
 
 /* A booking's history */
 .timeline { display: grid; margin: 0; padding: 0; list-style: none }
@@ -48,10 +57,8 @@ nav .count { margin-inline-start: auto }
 .timeline p { margin: 0 }
 .timeline q { font-style: italic; overflow-wrap: anywhere }
 
-/* What a cancellation would cost */
-.cost { margin: 0; text-align: end; font-variant-numeric: tabular-nums }
-.cost small { display: block; color: var(--muted-foreground) }
-.month-at-risk > p { margin: 0 0 .25rem }
+/* The months that a cancellation would drop */
+.month-at-risk > p { max-width: none; margin: 0; padding: .4rem .6rem; border-radius: var(--radius); background: var(--muted) }
 
 /* Commission that's waiting, by month */
 .bars { display: grid; gap: .75rem; margin: 0; padding: 0; list-style: none }

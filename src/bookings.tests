@@ -150,7 +150,7 @@ test "an adviser records a cancellation, which a manager undoes and corrects"
     (mia, ann) = (manager_with_plan(), invited("ann"))
     id = accepted(ann, mia, details("A1"))
     tab = ann.open_tab("/bookings/{id}")
-    tab.click("Trip canceled")
+    tab.click("Record a cancellation")
     tab.click("Cancel the booking")
     expect status_of(ann, id) == :canceled and tab.count(css("main button")) == 0
 
@@ -179,7 +179,7 @@ test "a booking says what it earns, and what canceling it would cost" with scena
     ]
 
     tab.visit("/bookings/{ids["J2"]}")
-    tab.click("Trip canceled")
+    tab.click("Record a cancellation")
     expect tab.texts(css("dialog .loss p")) == [
       "Its $900.00 of commission would be lost.",
       "January 2027 would drop from 10% to 8%, which takes $256.00 off its other bookings. Of that, $240.00 is on trips that have departed, and comes off the next statement.",

@@ -23,7 +23,7 @@ test "an adviser sees what's payable, what's waiting, and what would drop a tier
     expect tab.is_visible("March 2027: $4,000.00 sold") and tab.is_visible("$6,000.00 short of 8%.")
     expect tab.texts(css(".month-at-risk > p"))
       == ["January 2027 holds 10% with $1,800.00 to spare."]
-    expect tab.texts(css(".risks strong")) == ["$1,156.00 lost"]
+    expect tab.texts(css(".risks strong")) == ["$1,156.00 at stake"]
     expect tab.texts(css(".bars li")) == ["March 2027 1 trip $80.00", "May 2027 2 trips $1,100.00"]
     bars = tab.bounding_boxes(css(".bars i"))
     expect (100.0 * bars[0].width / bars[1].width).to_fixed(0) == "7"
@@ -69,8 +69,9 @@ test "the costliest cancellations come first, and the rest are on the month's sc
     values: List<Price> = [1_000, 4_000, 2_000, 3_000]
     for i, value in values { _ = accepted(ann, mia, details("A{i}", value)) }
     wait(2s)
-    expect tab.texts(css(".risks strong")) == ["$500.00 lost", "$450.00 lost", "$400.00 lost"]
+    expect tab.texts(css(".risks strong"))
+      == ["$500.00 at stake", "$450.00 at stake", "$400.00 at stake"]
     tab.click("And 1 more")
-    expect tab.texts(css(".risks strong")).last() == "$350.00 lost"
+    expect tab.texts(css(".risks strong")).last() == "$350.00 at stake"
   })
 }

@@ -2,14 +2,14 @@
 import fields
 import server/backend { Now, User }
 import ../share/money { Money, Rate }
-import ../share/tiers { plan_for }
+import ../share/tiers { next_tier, plan_for }
 import ./access { Viewer }
 import ./account
 import ./earnings { Earnings, Totals, earnings_of, totals }
 import ./state { State }
 
-// `sold` and `rate` are this month's.
-pub data TeamRow { id: Text, name: Text, sold: Money, rate: Rate, totals: Totals }
+// `sold`, `rate` and `short_by` are this month's. `short_by` is none in the top tier.
+pub data TeamRow { id: Text, name: Text, sold: Money, rate: Rate, short_by: Money?, totals: Totals }
 
 pub TeamRow is fields.Fields
 
@@ -29,11 +29,13 @@ export query get(user: User, db: State, now: Now) -> Home {
 fn team_row(db: State, viewer: Viewer, id: Str, now: Moment) -> TeamRow {
   books = access.books(db, viewer, id, now)
   this_month = books.ledger.today.year_month()
+  sold = books.ledger.sales_in(this_month)
   TeamRow {
     id,
     name: account.name_of(db, id),
-    sold: books.ledger.sales_in(this_month),
+    sold,
     rate: books.ledger.rate_in(this_month),
+    short_by: next_tier(books.ledger.tiers_in(this_month), sold).map(tier => tier.from - sold),
     totals: totals(books),
   }
 }

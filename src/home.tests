@@ -15,8 +15,8 @@ test "a manager sees the whole team, and an adviser only themselves" with scenar
     _ = issue_next(mia, bo)
     wait(2s)
     expect table_rows(tab) == [
-      "a ann | $4,000.00 | 5% | $7,500.00 | $1,350.00 | $1,180.00",
-      "b bo | $0.00 | 5% | $0.00 | $0.00 | $0.00",
+      "a ann | $4,000.00 | 5% | $6,000.00 | $7,500.00 | $1,350.00 | $1,180.00",
+      "b bo | $0.00 | 5% | $10,000.00 | $0.00 | $0.00 | $0.00",
     ]
 
     tab.click(css("tbody a", showing: "ann"))

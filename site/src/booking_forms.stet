@@ -96,11 +96,11 @@ view DetailsFields(edit details: Draft<Details>, agency: Agency) {
 }
 
 // The decisions that are confirmed first, with a note for the booking's history.
-pub table Decision | action: Action | button: Str     | verb: Str {
-  send_back        | :send_back     | "Return"        | "Return"
-  withdraw         | :withdraw      | "Withdraw"      | "Withdraw"
-  cancel           | :cancel        | "Trip canceled" | "Cancel"
-  reinstate        | :reinstate     | "Reinstate"     | "Reinstate"
+pub table Decision | action: Action | button: Str             | verb: Str {
+  send_back        | :send_back     | "Return"                | "Return"
+  withdraw         | :withdraw      | "Withdraw"              | "Withdraw"
+  cancel           | :cancel        | "Record a cancellation" | "Cancel"
+  reinstate        | :reinstate     | "Reinstate"             | "Reinstate"
 }
 
 // `children` says what the decision will do.

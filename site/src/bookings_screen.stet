@@ -63,11 +63,11 @@ view BookingsScreen(
 fn columns(advisers: List<FilterOption>?) -> List<data_table.Column> {
   stages = Stage.all.map(stage => FilterOption { value: stage.name, label: stage.label })
   var all: List<data_table.Column> = [
-    data_table.column("traveler", "Booking"),
+    data_table.column("traveler", "Booking", cell_class: "wrap"),
     data_table.column("reference", "Reference"),
-    data_table.column("sold_on", "Sold"),
+    data_table.column("sold_on", "Sold", cell_class: "wide-only"),
     data_table.column("departs_on", "Departure"),
-    data_table.column("stage", "Status", options: stages),
+    data_table.column("stage", "Status", options: stages, cell_class: "card-top"),
     data_table.column("value", "Value"),
     data_table.column("commission", "Commission"),
   ]

@@ -8,7 +8,7 @@ import ../../src/earnings { Departures, Earnings, MonthTotals, Returned }
 import ../../src/months { Month }
 import ./ladder { Ladder }
 import ./layout { Shell }
-import ./parts { Amount }
+import ./parts { Amount, one_page }
 import ./risks { RiskList }
 import ./show
 
@@ -146,14 +146,16 @@ view DepartureBars(departures: List<Departures>, currency: Currency) {
 }
 
 view MonthsTable(adviser_id: Str, months: List<MonthTotals>, currency: Currency) {
+  var query = one_page
   live columns = [
     data_table.column("month", "Month"),
     data_table.column("total", "Sales"),
-    data_table.column("rate", "Rate"),
+    data_table.column("rate", "Rate", cell_class: "card-top"),
     data_table.column("earned", "Earned"),
     data_table.column("waiting", "Waiting"),
   ]
-  live table = data_table.table(months, row => "{row.month}", @columns, is_paged: false)
+  live table =
+    data_table.table(months, row => "{row.month}", @columns, @query, on.query: @query = value)
 
   <data_table.Table table={@table} label="Months" empty="No bookings have been accepted yet.">
     view cell(row, field) {

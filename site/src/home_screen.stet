@@ -9,7 +9,7 @@ import ../../src/home { Team, TeamRow }
 import ./booking_forms { HandInButton }
 import ./earnings_screen { EarningsView }
 import ./layout { Shell }
-import ./parts { Amount }
+import ./parts { Amount, one_page }
 import ./show
 
 view HomeScreen() at "/" in Shell {
@@ -55,7 +55,10 @@ view TeamView(team: Team, agency: Agency) {
       <dd>"Commission still to come"</dd>
     </div>
   </dl>
-  <TeamTable rows={rows} currency={currency}/>
+  <section>
+    <h2>"Advisers"</h2>
+    <TeamTable rows={rows} currency={currency}/>
+  </section>
 }
 
 view GettingStarted(team: Team) {
@@ -79,16 +82,24 @@ view SetupStep(href: Href, is_done: Bool, children: view()) {
 }
 
 view TeamTable(rows: List<TeamRow>, currency: Currency) {
+  var query = one_page
   live columns = [
     data_table.column("name", "Adviser"),
     data_table.column("sold", "Sold this month"),
-    data_table.column("rate", "Rate"),
+    data_table.column("rate", "Rate", cell_class: "card-top"),
+    data_table.column("short_by", "To next tier", numeric: true),
     data_table.column("totals.in_review", "In review"),
     data_table.column("totals.payable", "Payable"),
     data_table.column("totals.waiting", "Waiting"),
   ]
-  live table =
-    data_table.table(rows, row => row.id, @columns, default_sort: "name", is_paged: false)
+  live table = data_table.table(
+    rows,
+    row => row.id,
+    @columns,
+    @query,
+    default_sort: "name",
+    on.query: @query = value,
+  )
 
   <data_table.Table
     table={@table}
@@ -102,6 +113,7 @@ view TeamTable(rows: List<TeamRow>, currency: Currency) {
         </a>
         "sold" => "{show.money(row.sold, currency)}"
         "rate" => "{show.rate(row.rate)}"
+        "short_by" => "{row.short_by.map(gap => show.money(gap, currency)) else "–"}"
         "totals.in_review" => "{show.money(row.totals.in_review, currency)}"
         "totals.payable" => <Amount value={row.totals.payable} currency={currency}/>
         else => "{show.money(row.totals.waiting, currency)}"

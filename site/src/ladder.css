@@ -1,7 +1,7 @@
 .ladder { display: grid; gap: .5rem; margin: 0 }
-.ladder :is(ol, ul) { display: flex; margin: 0; padding: 0; list-style: none }
+ol, ul { display: flex; margin: 0; padding: 0; list-style: none }
 
-.bands { margin-bottom: -.5rem !important }
+.bands { margin-bottom: -.5rem }
 .bands li { flex: 1 1 0; min-width: 0; overflow: hidden; padding: .25rem .5rem .6rem; border-inline-start: 2px solid var(--border); font-size: .85em; color: var(--muted-foreground) }
 .bands strong { display: block; font: 600 1.35rem var(--font-heading) }
 .bands [aria-current] { border-color: var(--primary); color: var(--primary-text) }
@@ -13,7 +13,7 @@
 .legend i { display: inline-block; width: .7em; height: .7em; margin-inline-end: .4em; border-radius: 2px }
 figcaption { font-size: 1em; font-weight: 500; color: var(--foreground) }
 
-.departed { background: var(--primary) }
+.departed { background: var(--departed) }
 .waiting { background: var(--waiting) }
 .at-risk { background: var(--at-risk) }
 .in-review { background: repeating-linear-gradient(135deg, var(--waiting) 0 2px, transparent 2px 5px) }

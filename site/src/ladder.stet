@@ -1,6 +1,6 @@
 // A month's bookings laid end to end across its tiers, with a sentence on how far the next tier is.
 import ../../share/money { Currency, Money }
-import ../../share/tiers { Tiers, rate_for, tier_reached }
+import ../../share/tiers { Tiers, next_tier, rate_for, tier_reached }
 import ../../src/months { Month, Sale }
 import ./show
 
@@ -52,7 +52,7 @@ table kind_of(sale: Sale) -> Literal {
 }
 
 fn outlook(month: Month, tiers: Tiers, currency: Currency) -> Text {
-  next = tiers.get(tier_reached(tiers, month.total) + 1) else return "This is the top tier."
+  next = next_tier(tiers, month.total) else return "This is the top tier."
   gap = "{show.money(next.from - month.total, currency)} short of {show.rate(next.rate)}."
   if_accepted = rate_for(tiers, month.total + month.in_review)
   if if_accepted == month.rate { return gap }

@@ -10,7 +10,7 @@ import ../../src/agency
 import ../../src/months { Sale }
 import ./ladder { Ladder }
 import ./layout { Shell }
-import ./parts { BookingLink, StageBadge }
+import ./parts { BookingLink, StageBadge, one_page }
 import ./risks { RiskList }
 import ./show
 
@@ -54,7 +54,9 @@ view MonthScreen(adviser_id: Text, which: YearMonth) at "/months/{adviser_id}/{w
     <div><dt>"Earned on departed trips"</dt><dd>{show.money(@month.earned, @currency)}</dd></div>
     <div><dt>"Waiting for departure"</dt><dd>{show.money(@month.waiting, @currency)}</dd></div>
   </dl>
-  <Ladder month={@month} currency={@currency}/>
+  if @month.tiers is not none {
+    <div class="card"><Ladder month={@month} currency={@currency}/></div>
+  }
   if not @at_risk.is_empty() {
     <section>
       <h2>"Any one of these cancellations would drop the tier"</h2>
@@ -87,15 +89,17 @@ fn sale_row(sale: Sale) -> SaleRow {
 }
 
 view SalesTable(sales: List<Sale>, currency: Currency) {
+  var query = one_page
   live columns = [
-    data_table.column("traveler", "Booking"),
-    data_table.column("sold_on", "Sold"),
+    data_table.column("traveler", "Booking", cell_class: "wrap"),
+    data_table.column("sold_on", "Sold", cell_class: "wide-only"),
     data_table.column("departs_on", "Departure"),
-    data_table.column("has_departed", "Status"),
+    data_table.column("has_departed", "Status", cell_class: "card-top"),
     data_table.column("value", "Value"),
     data_table.column("commission", "Commission"),
   ]
-  live table = data_table.table(sales.map(sale_row), row => row.id, @columns, is_paged: false)
+  live table =
+    data_table.table(sales.map(sale_row), row => row.id, @columns, @query, on.query: @query = value)
 
   <data_table.Table table={@table} label="Accepted bookings" empty="There are none in this month.">
     view cell(row, field) {

@@ -1,4 +1,5 @@
 // Small parts that several screens draw.
+import extra/data_table
 import ../../share/booking { Stage }
 import ../../share/money { Currency, Money }
 import ./show
@@ -28,3 +29,7 @@ table tone(stage: Stage) -> Literal {
   :canceled                => "danger"
   :in_review or :withdrawn => ""
 }
+
+// For a table that shows every row. With `is_paged: false`, its columns would have fixed widths and
+// be cut off in a narrow window.
+pub const one_page = data_table.Query { page_size: 1_000_000 }

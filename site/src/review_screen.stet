@@ -20,7 +20,7 @@ view ReviewScreen() at "/review" in Shell {
     <hgroup>
       <h1>"Review"</h1>
       <p>
-        "A booking counts toward its adviser's month once you accept it. The longest wait comes first."
+        "A booking counts toward its adviser's month once you accept it. The oldest comes first."
       </p>
     </hgroup>
   </header>

@@ -7,21 +7,20 @@ import ./show
 
 // Lists the sales that hold up their tier, up to `limit` of them, with the costliest first.
 pub view RiskList(sales: List<Sale>, currency: Currency, limit: Int = Int.max_value()) {
-  <ul class="list risks">
+  <ul class="risks">
     for i, sale in sales.sorted_by(it => -cost(it.risk)) if i < limit {
       loss = sale.risk else continue
       <li>
-        <div>
+        <p>
           <a href="/bookings/{sale.id}">{sale.details.traveler}</a>
-          <small>
-            "{show.money(sale.details.value, currency)} · departs {locale.date(sale.details.departs_on)}"
-          </small>
-        </div>
-        <span class="badge warning">{show.rate_change(loss.rate, loss.rate_after)}</span>
-        <p class="cost">
-          <strong>"{show.money(cost(loss), currency)} lost"</strong>
-          <small>"{show.money(loss.repriced, currency)} of it on other trips"</small>
+          " "
+          <span class="badge warning">{show.rate_change(loss.rate, loss.rate_after)}</span>
         </p>
+        <strong>"{show.money(cost(loss), currency)} at stake"</strong>
+        <small>
+          "{show.money(sale.details.value, currency)} · departs {locale.date(sale.details.departs_on)}"
+        </small>
+        <small>"{show.money(loss.repriced, currency)} of it on other trips"</small>
       </li>
     }
   </ul>

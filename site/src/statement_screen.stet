@@ -11,7 +11,7 @@ import ../../share/statement { Line, Statement }
 import ../../src/agency
 import ../../src/statements { Due }
 import ./layout { Shell }
-import ./parts { Amount, BookingLink }
+import ./parts { Amount, BookingLink, one_page }
 import ./show
 
 view StatementScreen(
@@ -45,7 +45,7 @@ view StatementScreen(
       }
     }
   </header>
-  <dl class="stats sum">
+  <dl class="stats">
     <div>
       <dt>"Earned on departed trips"</dt><dd>{show.money(@statement.earned, @currency)}</dd>
     </div>
@@ -123,18 +123,24 @@ fn line_row(line: Line) -> LineRow {
 }
 
 view Lines(statement: Statement, currency: Currency) {
+  var query = one_page
   live columns = [
-    data_table.column("traveler", "Booking"),
-    data_table.column("reason", "Why"),
+    data_table.column("traveler", "Booking", cell_class: "wrap"),
+    data_table.column("reason", "Why", cell_class: "wrap"),
     data_table.column("sold_on", "Sold"),
     data_table.column("value", "Value"),
     data_table.column("rate", "Rate", sortable: false, numeric: true),
     data_table.column("earned", "Earned"),
     data_table.column("earlier", "Earlier"),
-    data_table.column("change", "Amount"),
+    data_table.column("change", "Amount", cell_class: "card-top"),
   ]
-  live table =
-    data_table.table(statement.lines.map(line_row), row => row.id, @columns, is_paged: false)
+  live table = data_table.table(
+    statement.lines.map(line_row),
+    row => row.id,
+    @columns,
+    @query,
+    on.query: @query = value,
+  )
 
   <data_table.Table table={@table} label="Lines" empty="Nothing has changed yet.">
     view cell(row, field) {

@@ -96,7 +96,7 @@ view DueRow(listed: ListedDue, currency: Currency) {
 
 view IssuedTable(issued: List<ListedStatement>, currency: Currency, is_manager: Bool) {
   live columns = [
-    data_table.column("number", "Statement", numeric: false),
+    data_table.column("title", "Statement", has_data: false),
     data_table.column("adviser", "Adviser", filter: is_manager, hidden: not is_manager),
     data_table.column("issued_on", "Issued"),
     data_table.column("amount", "Amount"),
@@ -116,7 +116,7 @@ view IssuedTable(issued: List<ListedStatement>, currency: Currency, is_manager: 
     }
     view cell(row, field) {
       match field {
-        "number" => <a class="row-link" href="/statements/{row.adviser_id}/{row.number}">
+        "title" => <a class="row-link" href="/statements/{row.adviser_id}/{row.number}">
           "Statement {row.number}"
         </a>
         "issued_on" => "{locale.date(row.issued_on)}"

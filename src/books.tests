@@ -6,7 +6,7 @@ import ./slow_model { Drawn, booking_from, date_at }
 // Issues the next statement, and returns it.
 fn issue(edit statements: List<Issued>, ledger: Ledger) -> Statement {
   statement = Books { ledger, statements }.next_statement()
-  statements.push(Issued { statement, issued_on: ledger.today, issued_by: "mia" })
+  statements.push(Issued { statement, adviser: "ann", issued_on: ledger.today, issued_by: "mia" })
   statement
 }
 

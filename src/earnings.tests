@@ -75,3 +75,16 @@ test "the costliest cancellations come first, and the rest are on the month's sc
     expect tab.texts(css(".risks strong")).last() == "$350.00 at stake"
   })
 }
+
+test "a page that's left open overnight moves on to the new day" with scenarios, test_tabs {
+  play(() => {
+    SampleAgency { ann, .. } = sample_agency()
+    wait(14h + 55m)
+    tab = ann.open_tab("/")
+    expect figures(tab)[..2] == ["Payable now", "$1,350.00"]
+    wait(7m)
+    expect figures(tab)[..2] == ["Payable now", "$1,430.00"]
+    tab.click("Hand in a booking")
+    expect tab.value("Sale date") == "2027-03-02"
+  })
+}

@@ -51,8 +51,8 @@ pub BookingIndexes is store.Indexes<Text, Private<Booking>> {
   }
 }
 
-// `issued_by` is the manager's id.
-pub data Issued { statement: Statement, issued_on: Date, issued_by: Text }
+// `adviser` and `issued_by` are their names on that day, since a name can be changed later.
+pub data Issued { statement: Statement, adviser: Text, issued_on: Date, issued_by: Text }
 
 // The key begins with the adviser too, but the rule about amounts is only proved through an index.
 pub data IssuedIndexes { adviser: store.Index<Text> }

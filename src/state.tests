@@ -28,7 +28,7 @@ fn issued(adviser: Str, amount: Money) -> Private<Issued> {
   }
 
   statement = Statement { number: 1, earned: amount, earlier: 0, amount, lines: [line] }
-  Private(adviser, Issued { statement, issued_on: day("2027-02-21"), issued_by: "mia" })
+  Private(adviser, Issued { statement, adviser, issued_on: day("2027-02-21"), issued_by: "mia" })
 }
 
 // Returns the name of the rule that this edit breaks, or "" if there's none. It's March 1, and Ann

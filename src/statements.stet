@@ -13,8 +13,8 @@ import ./state { Issued, State }
 // A next statement, as a manager saw it when they chose to issue it.
 pub data Due { key adviser_id: Text, number: Int, amount: Money, line_count: Int }
 
-pub type Stage = preview(may_issue: Bool) | issued(on: Date, by: Text)
-pub data StatementPage { adviser: Text, statement: Statement, stage: Stage, due: Due }
+pub type Standing = preview(may_issue: Bool) | issued(on: Date, by: Text)
+pub data StatementPage { adviser: Text, statement: Statement, standing: Standing, due: Due }
 
 pub data ListedStatement {
   adviser_id: Text,
@@ -72,17 +72,21 @@ export query get(user: User, db: State, now: Now, adviser_id: Text, number: Int)
   viewer = access.viewer(user)
   books = access.books(db, viewer, adviser_id, now)
   if not (1 <= number <= books.statements.size + 1) { fail access.nothing_there() }
-  (statement, stage) = if books.statements.get(number - 1) is some(issued) {
-    (issued.statement, Stage.issued(issued.issued_on, account.name_of(db, issued.issued_by)))
-  } else {
-    (books.next_statement(), Stage.preview(viewer.may_issue(adviser_id)))
+  if books.statements.get(number - 1) is some(Issued { statement, adviser, issued_on, issued_by }) {
+    return StatementPage {
+      adviser,
+      statement,
+      standing: :issued(issued_on, issued_by),
+      due: due(adviser_id, statement),
+    }
   }
 
+  next = books.next_statement()
   StatementPage {
     adviser: account.name_of(db, adviser_id),
-    statement,
-    stage,
-    due: due(adviser_id, statement),
+    statement: next,
+    standing: :preview(viewer.may_issue(adviser_id)),
+    due: due(adviser_id, next),
   }
 }
 
@@ -106,6 +110,12 @@ export mutation issue(_: Staff, edit db: State, edit tx: Tx, seen: Seen<Due>) {
     fail calls.invalid("Nothing has changed since the last statement.")
   }
 
-  issued = Issued { statement, issued_on: books.ledger.today, issued_by: tx.user_id }
+  issued = Issued {
+    statement,
+    adviser: account.name_of(db, adviser_id),
+    issued_on: books.ledger.today,
+    issued_by: account.name_of(db, actor.id),
+  }
+
   db.statements.insert((adviser_id, statement.number), Private(adviser_id, issued))
 }

@@ -23,6 +23,7 @@ test "a later cancellation reprices a paid month on the next statement, and the 
     wait(15h)
     expect issue_next(mia, ann) == 50
 
+    _ = mia.send(Server.account.rename(calls.Edit.of("Manager", "Mia")))
     kill()
     start([])
     expect ann.send(Server.statements.get(id_of(ann), 1)) == first

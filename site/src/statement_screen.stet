@@ -28,7 +28,7 @@ view StatementScreen(
     <hgroup>
       <h1>"Statement {number} for {@page.adviser}"</h1>
       <p>
-        match @page.stage {
+        match @page.standing {
           :issued(on, by) => "Issued on {locale.date(on, :long)} by {by}. It will never change."
           :preview(
             _
@@ -36,7 +36,7 @@ view StatementScreen(
         }
       </p>
     </hgroup>
-    match @page.stage {
+    match @page.standing {
       :issued(_, _) => <button class="no-print" on.click={Window.print()}>
         <Icon name={icons.printer}/>"Print"
       </button>

@@ -1,15 +1,27 @@
+import calls
 import server/access_test { Customer }
-import server/scenarios { anonymous }
+import server/scenarios { TestClient, anonymous }
 import server/two_worlds
+import ../share/booking { Details, Label }
 import ./account { signed_in }
+import ./booking_steps { Shown }
+import ./bookings
+import ./helpers {
+  accepted, details, handed_in, issue_next, manager_with_plan, next_due, seen, usual_plan,
+}
 import ./main { play }
 import ./people { id_of, invited }
+import ./plans
+import ./review
+import ./statements
 
 // This fails if an adviser can see or change what's another's, or use what's only for managers. It
 // finds each export by itself.
 test "each route keeps users apart" with scenarios {
   set_time_limit(5m)
-  access_test.run(play, set_up_users, [:shared("/_calls/reset/*")])
+  access_test.run(play_with_plan, set_up_users, [
+    :shared("/_calls/reset/*"), :shared_reply("/_calls/plans/list"),
+  ])
 }
 
 // The test above lets a `:shared` route send anything. This one plays a scene twice, changing only
@@ -27,11 +39,62 @@ test "only a manager can tell what an adviser's email address is" with scenarios
   })
 }
 
+test "an adviser can't tell how much another has sold, earned or been paid" with scenarios {
+  set_time_limit(5m)
+  two_worlds.run(play, worlds => {
+    (mia, ann, bo) = (manager_with_plan(), invited("ann"), invited("bo"))
+    own = accepted(bo, mia, details("B1", 4_000, departs: "2027-02-20"))
+    handing_in = worlds.secretly_either(
+      owner: ann,
+      outsiders: [bo, anonymous()],
+      () => ann.post_call(Server.bookings.hand_in(details("A1", 3_000, departs: "2027-02-20"))),
+      () => ann.post_call(Server.bookings.hand_in(details("A1", 25_000, departs: "2027-02-25"))),
+    )
+
+    id = handing_in.text_at("")
+    mia.send(Server.review.accept(seen(mia, id)))
+    _ = issue_next(mia, ann)
+
+    // These guesses are right in one world only, so they mustn't get different refusals.
+    guessed = details("A1", 3_000, departs: "2027-02-20")
+    guess = calls.Seen.of(Shown { id, details: guessed, status: :accepted, revision: 2 })
+    _ = bo.post_call(Server.bookings.cancel(guess, ""))
+    _ = bo.post_call(Server.bookings.withdraw(guess, ""))
+    _ = bo.post_call(Server.bookings.revise(id, calls.Edit.of(guessed, guessed)))
+    _ = bo.post_call(Server.bookings.hand_in(guessed))
+    _ = bo.post_call(Server.bookings.cancel(seen(bo, own), ""))
+  })
+}
+
+fn play_with_plan(scene: fn()) {
+  play(() => {
+    _ = manager_with_plan()
+    scene()
+  })
+}
+
+// Gives an adviser a statement and bookings in several states, with their name in each.
+fn give_earnings(name: Str, adviser: TestClient, mia: TestClient) {
+  traveler = Label.of("{name}'s client") else panic("that's short enough")
+  var ids = List<Text>()
+  for i, departs in ["2027-02-20", "2027-06-01", "2027-06-02"] {
+    ids.push(accepted(adviser, mia, Details {
+      ..details("{name}-{i}", 6_000, departs: departs),
+      traveler,
+    }))
+  }
+
+  _ = issue_next(mia, adviser)
+  _ = handed_in(adviser, Details { ..details("{name}-3"), traveler })
+  adviser.send(Server.bookings.cancel(seen(adviser, ids[2]), "{name}'s note"))
+}
+
 // This is called for each of two advisers, on one server.
 fn set_up_users(name: Str) -> Customer {
   (adviser, signed_out, mia) = (invited(name), invited("old-{name}"), signed_in("mia"))
   expect signed_out.post("/_calls/sign_out", "").status() == 204
   leaver = invited("left-{name}", :manager)
+  give_earnings(name, adviser, mia)
   Customer {
     people: [adviser],
     staff: [copy mia],  // A manager may see every adviser's data.

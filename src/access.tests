@@ -11,9 +11,7 @@ import ./helpers {
 }
 import ./main { play }
 import ./people { id_of, invited }
-import ./plans
 import ./review
-import ./statements
 
 // This fails if an adviser can see or change what's another's, or use what's only for managers. It
 // finds each export by itself.

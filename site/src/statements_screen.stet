@@ -70,6 +70,7 @@ fn issue_all(take shown: List<ListedDue>, currency: Currency) {
   }
 
   for listed in shown {
+    // allow(unchecked-edit): This is the copy that the question totaled, and no refresh changes it.
     await Server.statements.issue(calls.Seen.of(listed.due)) catch error {
       toasts.show("{listed.adviser}: {error.message}", kind: :error, duration: 0s)
     }

@@ -20,7 +20,8 @@ test "today is the date in the agency's time zone, and nothing is sold after it"
     tab.click("Save settings")
     expect ann.send(Server.agency.get())
       == Agency { currency: :nzd, zone: "Pacific/Auckland", today: day("2027-03-02") }
-    _ = ann.send(tomorrow)
+    id = ann.send(tomorrow)
+    expect ann.open_tab("/bookings/{id}").is_visible("NZ$1,000.00")
   })
 }
 

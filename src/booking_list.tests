@@ -1,8 +1,9 @@
 import test_tabs { BrowserTab, css }
 import server/scenarios { wait }
-import ./helpers { table_rows }
+import ../share/booking { Details }
+import ./helpers { accepted, details, handed_in, manager_with_plan, table_rows }
 import ./main { play }
-import ./people { id_of }
+import ./people { id_of, invited }
 import ./sample_agency { SampleAgency, sample_agency }
 
 fn references(tab: BrowserTab) -> List<Text> { tab.texts(css("tbody tr:has(a) > :nth-child(2)")) }
@@ -48,6 +49,36 @@ test "a query that no page would send still gets an answer" with scenarios {
     for page in [Int.min_value(), 0, Int.max_value()] {
       odd = Query { search: "", filter: ":,%", sort: "-", page, page_size: page }
       expect ann.send(Server.booking_list.search(odd)).page.total == 8
+    }
+  })
+}
+
+test "each column sorts by its own field, and a page goes on from the one before" with scenarios {
+  play(() => {
+    (mia, ann, bo) = (manager_with_plan(), invited("ann"), invited("bo"))
+    _ = handed_in(bo, Details { ..details("B", 300, "2027-01-02", "2027-04-01"), traveler: "Abe" })
+    _ = accepted(ann, mia, Details {
+      ..details("C", 100, "2027-01-01", "2027-05-01"),
+      traveler: "Émile",
+    })
+
+    _ = accepted(ann, mia, Details {
+      ..details("A", 200, "2027-01-03", "2027-02-01"),
+      traveler: "Zoe",
+    })
+
+    for (order, expected) in [
+      ("traveler", "BCA"), ("reference", "ABC"), ("adviser", "CAB"), ("sold_on", "CBA"),
+      ("departs_on", "ABC"), ("stage", "BCA"), ("-value", "BAC"), ("-commission", "ACB"),
+    ] {
+      rows = [1, 2].flat_map(
+        page => mia.send(Server.booking_list.search(Query {
+          sort: order,
+          page,
+          page_size: 2,
+        })).page.rows
+      )
+      expect rows.map(row => row.reference).join("") == expected
     }
   })
 }

@@ -192,5 +192,9 @@ test "a booking says what it earns, and what canceling it would cost" with scena
       "$960.00, at the 8% rate of January 2027.",
       "Statements have paid $1,200.00 on it so far.",
     ]
+
+    _ = issue_next(mia, ann)
+    wait(2s)
+    expect tab.is_visible("Statements have paid $960.00 on it so far.")
   })
 }

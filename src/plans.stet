@@ -54,7 +54,7 @@ export mutation remove(_: Staff, edit db: State, edit tx: Tx, seen: Seen<Plan>) 
     fail calls.invalid("These tiers have begun, so they can't be removed.")
   }
 
-  check_not_fixed(db, tx, starts)
+  check_not_fixed(db, tx, starts)  // This can't fail here, but the rule's proof needs it.
   db.plans.remove(starts)
 }
 

@@ -42,6 +42,17 @@ test "a manager never accepts figures that they haven't seen" with scenarios {
   })
 }
 
+test "a cancellation that arrives late doesn't undo a reinstatement" with scenarios {
+  play(() => {
+    (mia, ann) = (manager_with_plan(), invited("ann"))
+    id = accepted(ann, mia, details("A1"))
+    late = Server.bookings.cancel(seen(ann, id), "")
+    mia.send(Server.bookings.cancel(seen(mia, id), ""))
+    mia.send(Server.review.reinstate(seen(mia, id), "They're going after all."))
+    expect ann.send(late) fails e and e.message.contains("changed since")
+  })
+}
+
 test "if a booking is accepted and withdrawn at once, only one of those happens" with scenarios {
   play(() => {
     (mia, ann) = (manager_with_plan(), invited("ann"))
@@ -167,6 +178,11 @@ test "the queue says what accepting each booking would do" with scenarios, test_
     tab.click("Return the booking")
     expect tab.texts(css("nav .count")) == ["1"] and tab.count(css(".queue li")) == 1
     expect status_of(ann, ids["F3"]) == :accepted and status_of(ann, early) == :returned
+
+    was = details("D1", sold: "2026-12-01")
+    _ = ann.send(Server.bookings.revise(early, Edit.of(was, details("D1"))))
+    wait(2s)
+    expect tab.is_visible("Returned before: Wrong year")
     expect ann.open_tab("/review").count(css(".queue li")) == 0
   })
 }

@@ -110,6 +110,7 @@ test "a statement shows its sum, and why each line is on it" with scenarios, tes
     ann.send(Server.bookings.cancel(seen(ann, ids["F1"]), ""))
     wait(15h)
     tab = ann.open_tab("/statements")
+    expect not tab.is_visible("Issue ann's statement")
     tab.click("Statement 2 for ann")
     expect tab.texts(css(".stats dd")) == ["$1,024.00", "$1,350.00", "-$326.00"]
     expect tab.has_text(css(".alert"), "owed back") and not tab.is_visible("Issue ann's statement")
@@ -136,6 +137,10 @@ test "a manager issues everyone's statements, and downloads them for payroll"
     office.click("Download CSV")
     expect office.downloads()[0].text().lines()[1..].sorted()
       == ["ann,1,2027-03-01,1350.00", "bo,1,2027-03-01,1200.00"]
+    office.type("Search", "bo")
+    wait(2s)
+    office.click("Download CSV")
+    expect office.downloads()[1].text().lines()[1..] == ["bo,1,2027-03-01,1200.00"]
     expect table_rows(bo.open_tab("/statements")) == ["Statement 1 | Mar 1, 2027 | $1,200.00"]
   })
 }

@@ -3,7 +3,7 @@
 import time { Date, YearMonth }
 import ../share/booking { Details }
 import ../share/money { Money, Rate, commission_on }
-import ../share/tiers { Plan, Tiers, rate_for, tiers_for }
+import ../share/tiers { Plan, Tiers, plan_for, rate_for, tiers_for }
 import ./state { Booking }
 
 pub type Ledger {
@@ -48,6 +48,16 @@ pub fn Ledger.sales_in(self, month: YearMonth) -> Money {
 pub fn Ledger.tiers_in(self, month: YearMonth) -> Tiers { tiers_for(@plans, month) }
 
 pub fn Ledger.rate_in(self, month: YearMonth) -> Rate {
+  // It's the best rate of the month's plan that the month's sales have reached.
+  claim if plan_for(@plans, month) is some(plan) {
+    (any tier in plan.tiers {
+      tier.rate == result and tier.from.units <= cents_sold(@bookings, month)
+    })
+      and every tier in plan.tiers {
+        tier.rate <= result or tier.from.units > cents_sold(@bookings, month)
+      }
+  }
+
   rate_for(@tiers_in(month), @sales_in(month))
 }
 

@@ -25,6 +25,9 @@ test "a month shows its tier and what would drop it, and is repriced by a cancel
     expect bars(tab) == ["departed 40", "at-risk 30", "waiting 3"]
     expect tab.texts(css(".bands [aria-current]")) == ["10% $20,000"]
     expect tab.is_visible("This is the top tier.")
+    tab.hover(css(".track .at-risk"))
+    wait(1s)
+    expect tab.is_visible("The Lees, $9,000.00")
     expect tab.texts(css(".risks li")) == [
       "The Lees 10% → 8% $1,156.00 at stake $9,000.00 · departs May 10, 2027 $256.00 of it on other trips",
     ]

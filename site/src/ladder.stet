@@ -28,7 +28,7 @@ pub view Ladder(month: Month, currency: Currency) {
         <span
           class={kind_of(sale)}
           style.width="{scale.width(from, from + sale.details.value)}%"
-          title="{sale.details.traveler}, {show.money(sale.details.value, currency)}"
+          data-tip="{sale.details.traveler}, {show.money(sale.details.value, currency)}"
         ></span>
       }
       if month.in_review > 0 {

@@ -45,4 +45,6 @@ The brief is silent on these. Each has the answer that the app gives today.
 - Commission is rounded for each booking, to the nearest cent, with halves going up.
 - The warnings about dropping a tier name only trips that haven't departed. Any accepted booking's own page says what canceling it would cost.
 - A statement is issued only if some booking's commission has changed since the last one.
+- A manager's lists include everyone who has ever handed in a booking, so someone who has left still gets statements as their trips depart.
+- Only a manager can change their own name. An adviser's is the one on their invitation.
 - The agency has one currency, which is fixed once a statement has been issued. Changing it before then converts nothing.

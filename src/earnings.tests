@@ -12,6 +12,7 @@ fn figures(tab: BrowserTab) -> List<Text> { tab.texts(css(".stats :is(dt, dt + d
 
 test "an adviser sees what's payable, what's waiting, and what would drop a tier"
     with scenarios, test_tabs {
+  set_time_limit(2m)  // Measuring the bars takes Chromium, which is slow to start.
   play(() => {
     SampleAgency { ann, .. } = sample_agency()
     tab = ann.open_tab("/advisers/{id_of(ann)}")

@@ -18,6 +18,7 @@ fn bars(tab: BrowserTab) -> List<Text> {
 
 test "a month shows its tier and what would drop it, and is repriced by a cancellation"
     with scenarios, test_tabs {
+  set_time_limit(2m)  // Measuring the bars takes Chromium, which is slow to start.
   play(() => {
     SampleAgency { ann, ids, .. } = sample_agency()
     tab = ann.open_tab("/months/{id_of(ann)}/2027-01")
@@ -47,6 +48,7 @@ test "a month shows its tier and what would drop it, and is repriced by a cancel
 
 test "only accepted bookings count, and only the adviser and managers see the month"
     with scenarios, test_tabs {
+  set_time_limit(2m)  // Measuring the bars takes Chromium, which is slow to start.
   play(() => {
     SampleAgency { mia, ann, bo, .. } = sample_agency()
     address = "/months/{id_of(ann)}/2027-02"

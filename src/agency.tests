@@ -1,7 +1,7 @@
 import test_tabs
-import server/scenarios { wait }
+import server/scenarios { move_clock, wait }
 import ./account { signed_in }
-import ./helpers { day, details }
+import ./helpers { accepted, day, details, issue_next, manager_with_plan, next_due, set_zone }
 import ./main { play }
 import ./people { invited }
 import ./bookings
@@ -22,6 +22,26 @@ test "today is the date in the agency's time zone, and nothing is sold after it"
       == Agency { currency: :nzd, zone: "Pacific/Auckland", today: day("2027-03-02") }
     id = ann.send(tomorrow)
     expect ann.open_tab("/bookings/{id}").is_visible("NZ$1,000.00")
+  })
+}
+
+// A scene starts at 09:00 UTC. Los Angeles has put its clocks forward by March 15.
+test "a trip becomes payable at midnight in the agency's time zone" with scenarios {
+  (zone, departs, until_midnight) = each(
+    ("Pacific/Auckland", "2027-03-01", 2h),
+    ("Asia/Kolkata", "2027-03-01", 9h + 30m),
+    ("America/Los_Angeles", "2027-03-01", 23h),
+    ("America/Los_Angeles", "2027-03-14", 13 * 24h + 22h),
+  )
+
+  play(() => {
+    (mia, ann) = (manager_with_plan(), invited("ann"))
+    set_zone(mia, zone)
+    _ = accepted(ann, mia, details("A1", departs: departs))
+    move_clock(until_midnight - 2m)
+    expect next_due(ann).value.amount == 0
+    move_clock(3m)
+    expect issue_next(mia, ann) == 50
   })
 }
 

@@ -1,5 +1,5 @@
 // What the tests share. A scene starts on 2027-03-01, just after 09:00 UTC.
-import calls { Seen }
+import calls { Edit, Seen }
 import test_tabs { BrowserTab, css }
 import time { Date, YearMonth }
 import server/scenarios { TestClient }
@@ -7,6 +7,7 @@ import ../share/booking { Details, Reference, Status }
 import ../share/money { Money, Price }
 import ../share/tiers { Plan, Tier }
 import ./account { signed_in }
+import ./agency
 import ./booking_steps { Shown }
 import ./bookings
 import ./people { id_of }
@@ -49,6 +50,12 @@ pub fn manager_with_plan() -> TestClient {
   mia = signed_in("mia")
   mia.send(Server.plans.add(usual_plan))
   mia
+}
+
+pub fn set_zone(manager: TestClient, zone: Str) {
+  agency.Agency { currency, zone: saved_zone, .. } = manager.send(Server.agency.get())
+  saved = agency.Settings { currency, zone: saved_zone }
+  _ = manager.send(Server.agency.update(Edit.of(saved, agency.Settings { currency, zone })))
 }
 
 pub fn seen(person: TestClient, id: Str) -> Seen<Shown> {

@@ -1,6 +1,7 @@
 // What the server saves. Rows are held in memory, and each change is synced to a log on disk before
 // the reply is sent.
 part rules
+part proofs/state
 
 import time { Date, YearMonth }
 import tzdata
@@ -79,25 +80,47 @@ pub State is store.Tables
 
 // The date at the agency, which decides whether a trip has departed and whether a month has ended.
 pub fn State.today(self, now: Moment) -> Date {
+  claim tzdata.load(@settings.zone) is some(agency) and result == agency.to_local(now).date
+
   zone = tzdata.load(@settings.zone) else panic("only a known zone is saved")
   zone.to_local(now).date
 }
 
 // The books of the adviser whom `reader` is for.
 pub fn State.books(self, reader: Reader, now: Moment) -> Books {
-  bookings = @bookings.all_with_key(it => it.adviser, reader.owner).values()
-  statements = @statements.all_with_key(it => it.adviser, reader.owner).values()
+  claim result.ledger.today == @today(now)
+  claim identical(result.ledger.plans, @saved_plans())
+
+  // They have each of that adviser's rows once, in the order of their keys, and no others.
+  claim identical(result.ledger.bookings, owned(@bookings.entries(), reader))
+  claim identical(result.statements, owned(@statements.entries(), reader))
+
+  bookings = @bookings.all_with_key(it => it.adviser, reader.owner).to_list()
+  statements = @statements.all_with_key(it => it.adviser, reader.owner).to_list()
+  proof index_finds_owned(bookings, @bookings.entries(), reader)
+  proof index_finds_owned(statements, @statements.entries(), reader)
   Books {
     ledger: Ledger(opened(bookings, reader), @all_plans(), @today(now)),
     statements: opened(statements, reader),
   }
 }
 
-fn opened<T: Copy + Owned>(rows: [Private<T>], reader: Reader) -> List<T> {
-  rows.map(row => copy (row.read(reader) else panic("these rows were found by their owner")))
+// What's inside those of a table's rows that belong to the adviser whom `reader` is for.
+pub spec fn owned<K, T>(entries: [(K, Private<T>)], reader: Reader) -> List<T> {
+  entries.filter(entry => entry.1.owner == reader.owner).map(entry => entry.1.read(reader) else never)
+}
+
+fn opened<K, T: Copy + Owned>(rows: [(K, Private<T>)], reader: Reader) -> List<T> {
+  rows.map(((_, row)) => copy (row.read(reader) else panic("these rows were found by their owner")))
+}
+
+pub spec fn State.saved_plans(self) -> List<Plan> {
+  @plans.entries().map(((starts, row)) => Plan { starts, tiers: row.tiers })
 }
 
 pub fn State.all_plans(self) -> List<Plan> {
+  claim identical(result, @saved_plans())
+
   @plans.all().to_list().map(((starts, row)) => Plan { starts, tiers: row.tiers })
 }
 

@@ -31,3 +31,10 @@ pub fn Line.change(self) -> Money { @earned - @earlier }
 // their earlier statements. There's a line for each booking whose commission has changed.
 pub data Statement { number: Int, earned: Money, earlier: Money, amount: Money, lines: List<Line> }
   where amount == earned - earlier and amount == lines.sum(line => line.change())
+
+// This fails if the `where` above is weakened, which no correct statement would show.
+pub proof fn every_statement_adds_up(statement: Statement) {
+  claim statement.amount.units == statement.earned.units - statement.earlier.units
+  claim statement.amount.units
+    == statement.lines.sum(line => line.earned.units - line.earlier.units)
+}

@@ -1,4 +1,6 @@
 // An adviser's ledger and their statements, from which their next statement follows.
+part proofs/books
+
 import ../share/money { Money }
 import ../share/statement { Line, Reason, Statement }
 import ./ledger { Ledger }
@@ -20,6 +22,24 @@ pub fn Books.payable(self) -> Money {
 
 pub fn Books.next_statement(self) -> Statement {
   claim result.amount == @payable() and result.number == @statements.size + 1
+  claim result.earned.units == @ledger.bookings.sum(booking => @ledger.earned_on(booking).units)
+  claim result.earlier.units == @statements.sum(issued => issued.statement.amount.units)
+
+  // It has one line for each booking whose commission has changed, and no others.
+  claim every id: Text {
+    result.lines.count(line => line.booking_id == id)
+      == @ledger.bookings.count(booking => booking.id == id and @has_changed(booking))
+  }
+
+  claim every line in result.lines {
+    any booking in @ledger.bookings { @has_changed(booking) and @is_line_for(line, booking) }
+  }
+
+  claim every booking in @ledger.bookings {
+    if @has_changed(booking) {
+      any line in result.lines { @is_line_for(line, booking) }
+    }
+  }
 
   latest = @latest_lines()
   lines = @ledger.bookings.filter_map(booking => line_for(@ledger, booking, latest.get(booking.id)))
@@ -35,9 +55,24 @@ pub fn Books.next_statement(self) -> Statement {
 // Gives the last line about each booking, by its id. That line's `earned` is all that the
 // statements have given the booking.
 pub fn Books.latest_lines(self) -> Map<Text, Line> {
+  claim every id: Text { identical(result.get(id), @last_line(id)) }
+
   var latest = Map<Text, Line>()
-  for issued in @statements {
-    for line in issued.statement.lines { latest[line.booking_id] = line }
+  for done, issued in @statements {
+    invariant every id: Text {
+      identical(latest.get(id), last_about(lines_of(@statements[..done]), id))
+    }
+
+    for at, line in issued.statement.lines {
+      invariant every id: Text {
+        identical(
+          latest.get(id),
+          last_about(lines_of(@statements[..done]) + issued.statement.lines[..at], id),
+        )
+      }
+
+      latest[line.booking_id] = line
+    }
   }
 
   latest
@@ -75,4 +110,73 @@ pub proof fn issuing_settles(before: Books, after: Books, issued: Issued) {
 
   claim after.stated() == after.ledger.earned()
   claim after.payable() == 0
+}
+
+// It's so for each booking too. A statement's lines move a booking from what it had been given to
+// what it has earned, and that's what the next statement starts from.
+pub proof fn issuing_settles_each_booking(before: Books, after: Books, issued: Issued, at: Size) {
+  spec bookings = before.ledger.bookings
+
+  require at < bookings.size
+  require every i, other in bookings { i == at or other.id != bookings[at].id }
+  require identical(issued.statement, before.next_statement())
+  require identical(after.ledger, before.ledger)
+  require identical(after.statements, before.statements + [issued])
+
+  spec booking = bookings[at]
+  spec lines = issued.statement.lines
+  claim before.given_to(booking.id).units + cents_on(lines, booking.id)
+    == after.given_to(booking.id).units
+  claim after.given_to(booking.id) == after.ledger.earned_on(booking)
+
+  last_about_join(lines_of(before.statements), lines, booking.id)
+  prove identical(lines_of(after.statements), lines_of(before.statements) + lines)
+  prove bookings.count(it => it.id == booking.id and before.has_changed(it))
+    == if before.has_changed(booking) { 1 } else { 0 }
+  prove lines.count(it => it.booking_id == booking.id)
+    == if before.has_changed(booking) { 1 } else { 0 }
+  prove every line in lines {
+    if line.booking_id == booking.id { before.is_line_for(line, booking) }
+  }
+
+  only_line(lines, booking.id)
+}
+
+// ## What the claims mean
+
+pub spec fn lines_of(statements: [Issued]) -> [Line] {
+  statements.flat_map(issued => issued.statement.lines)
+}
+
+pub spec fn last_about(lines: [Line], booking_id: Str) -> Line? {
+  line = try lines.last()
+  if line.booking_id == booking_id { line } else { last_about(lines[..lines.size - 1], booking_id) }
+}
+
+// What these lines pay on one booking.
+pub spec fn cents_on(lines: [Line], booking_id: Str) -> Int {
+  lines.sum(line => if line.booking_id == booking_id {
+    line.earned.units - line.earlier.units
+  } else {
+    0
+  })
+}
+
+pub spec fn Books.last_line(self, booking_id: Str) -> Line? {
+  last_about(lines_of(@statements), booking_id)
+}
+
+pub spec fn Books.given_to(self, booking_id: Str) -> Money { @last_line(booking_id)?.earned else 0 }
+
+pub spec fn Books.has_changed(self, booking: Booking) -> Bool {
+  @ledger.earned_on(booking) != @given_to(booking.id)
+}
+
+pub spec fn Books.is_line_for(self, line: Line, booking: Booking) -> Bool {
+  line.booking_id == booking.id
+    and line.details == booking.details
+    and line.earned == @ledger.earned_on(booking)
+    and line.earlier == @given_to(booking.id)
+    and line.rate == @ledger.rate_in(booking.details.sold_on.year_month())
+    and line.earlier_rate == @last_line(booking.id)?.rate
 }

@@ -88,12 +88,17 @@ fn statement_rules(before: State, after: State, is_manager: Bool, edit tx: saved
   settles = after.statements.all_changes(before.statements, (key, _, new_row) => {
     row = new_row else return true
     books = before.books(private_rows.read_as(row.owner), tx.now)
+    Issued { statement, issued_on, .. } = inside(row)
     key == (row.owner, books.statements.size + 1)
-      and inside(row).statement.amount == books.payable()
+      and statement.amount == books.payable()
+      and statement == books.next_statement()  // Its claims say what each figure and line is.
+      and issued_on == before.today(tx.now)
   })
 
-  kept_amounts =
-    tx.keeps_rule("a statement is what's earned, minus the earlier statements", settles)
+  kept_amounts = tx.keeps_rule(
+    "a statement is what's earned, minus the earlier statements, line by line",
+    settles,
+  )
   proved require kept_amounts
 }
 

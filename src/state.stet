@@ -107,7 +107,9 @@ pub fn State.books(self, reader: Reader, now: Moment) -> Books {
 
 // What's inside those of a table's rows that belong to the adviser whom `reader` is for.
 pub spec fn owned<K, T>(entries: [(K, Private<T>)], reader: Reader) -> List<T> {
-  entries.filter(entry => entry.1.owner == reader.owner).map(entry => entry.1.read(reader) else never)
+  entries
+    .filter(entry => entry.1.owner == reader.owner)
+    .map(entry => entry.1.read(reader) else never)
 }
 
 fn opened<K, T: Copy + Owned>(rows: [(K, Private<T>)], reader: Reader) -> List<T> {

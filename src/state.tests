@@ -16,19 +16,27 @@ fn row(
   Private(adviser, Booking { id, details: booking_details, status, history: [] })
 }
 
-fn issued(adviser: Str, amount: Money) -> Private<Issued> {
+// With an amount of 30, this is the right second statement for Bo in `broken_rule`.
+fn statement_of(amount: Money, number: Int = 2, earlier: Money = 20) -> Statement {
   line = Line {
     booking_id: "5",
-    details: details("5"),
-    reason: :departed,
+    details: details("5", departs: "2027-02-20"),
+    reason: if number == 1 { :departed } else { :repriced },
     rate: 5,
-    earlier_rate: none,
-    earned: amount,
-    earlier: 0,
+    earlier_rate: if number == 1 { none } else { 5 },
+    earned: earlier + amount,
+    earlier,
   }
 
-  statement = Statement { number: 1, earned: amount, earlier: 0, amount, lines: [line] }
-  Private(adviser, Issued { statement, adviser, issued_on: day("2027-02-21"), issued_by: "mia" })
+  Statement { number, earned: line.earned, earlier, amount, lines: [line] }
+}
+
+fn issued_as(adviser: Str, statement: Statement, on: Str = "2027-03-01") -> Private<Issued> {
+  Private(adviser, Issued { statement, adviser, issued_on: day(on), issued_by: "mia" })
+}
+
+fn issued(adviser: Str, amount: Money) -> Private<Issued> {
+  issued_as(adviser, statement_of(amount))
 }
 
 // Returns the name of the rule that this edit breaks, or "" if there's none. It's March 1, and Ann
@@ -41,7 +49,7 @@ fn broken_rule(user_id: Str, make_edit: fn(edit State)) -> Text {
   before.bookings.insert("2", row("ann", "2", :accepted))
   before.bookings.insert("3", row("mia", "3", :submitted))
   before.bookings.insert("5", row("bo", "5", :accepted, departs: "2027-02-20"))
-  before.statements.insert(("bo", 1), issued("bo", 20))
+  before.statements.insert(("bo", 1), issued_as("bo", statement_of(20, number: 1, earlier: 0)))
   role: Role = if user_id == "mia" { :manager } else { :adviser }
   var after = copy before
   var tx = saved_state.fake_tx(user_id, day("2027-03-01").start_of_day(), role.rank())
@@ -129,4 +137,27 @@ test "a statement is what's earned, minus the earlier statements" {
   })
 
   expect paid_twice.contains("what's earned")
+}
+
+test "a statement for the right amount still has to show the right number, totals and lines" {
+  right = statement_of(30)
+  line = right.lines[0]
+  wrong = each(
+    Statement { ..right, number: 1 },
+    Statement { ..right, earned: 30, earlier: 0 },
+    Statement { ..right, lines: [Line { ..line, earned: 30, earlier: 0 }] },
+    Statement { ..right, lines: [Line { ..line, booking_id: "2" }] },
+    Statement { ..right, lines: [Line { ..line, details: details("5", 2_000) }] },
+    Statement { ..right, lines: [Line { ..line, rate: 8 }] },
+    Statement { ..right, lines: [Line { ..line, reason: :canceled }] },
+    Statement { ..right, lines: [line, Line { ..line, earned: 0, earlier: 0 }] },
+  )
+
+  expect broken_rule("mia", db => db.statements.put(("bo", 2), issued_as("bo", wrong)))
+    .contains("line by line")
+}
+
+test "a statement is dated on the day that it's issued" {
+  misdated = issued_as("bo", statement_of(30), on: each("2027-02-28", "2027-03-02"))
+  expect broken_rule("mia", db => db.statements.put(("bo", 2), misdated)).contains("line by line")
 }

@@ -91,4 +91,20 @@ pub table Status.after(self, action: Action) -> Status? {
   _                       | _          => none
 }
 
+// What must never happen to a booking, whatever the rows above say.
+pub proof fn no_step_does_harm(status: Status, action: Action) {
+  spec next = status.after(action)
+
+  // Once it's accepted, its adviser can't change it, or free its reference by withdrawing it.
+  claim if status is :accepted | :canceled and action is :revise | :withdraw { next is none }
+
+  // It doesn't begin to count without a manager's decision, or come back once it's withdrawn.
+  claim if next == some(:accepted) and status != :accepted { action is :accept | :reinstate }
+  claim if status == :withdrawn { next is none }
+
+  // Canceling and reinstating isn't a way around the review.
+  claim if next == some(:canceled) { status == :accepted }
+  claim if action == :reinstate and next is not none { status == :canceled }
+}
+
 pub type Note = Text where it.char_count() <= 500, "Keep this to 500 characters."

@@ -38,6 +38,14 @@ pub fn add(edit db: State, edit tx: Tx, details: Details) -> Text {
 
 // For an action that changes only the status.
 pub fn decide(edit db: State, tx: Tx, seen: Seen<Shown>, action: Action, note: Note = "") {
+  // Nobody decides about a booking that has changed since they saw it.
+  claim if succeeds {
+    access.find_booking(old db, access.actor(tx), seen.value.id) returns (_, saved)
+      and saved.details == seen.value.details
+      and saved.status == seen.value.status
+      and saved.history.size == seen.value.revision
+  }
+
   (adviser_id, booking) = find_for(db, tx, seen.value.id, action)
   seen.check_unchanged(shown(booking))
   status = next_status(booking, action)

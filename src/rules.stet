@@ -29,6 +29,7 @@ pub State is saved_state.Stored {
     proved require kept_ended_months
 
     booking_rules(before, after, is_manager, edit tx)
+    step_rules(before, after, is_manager, edit tx)
     statement_rules(before, after, is_manager, edit tx)
   }
 }
@@ -67,6 +68,79 @@ fn booking_rules(before: State, after: State, is_manager: Bool, edit tx: saved_s
   )
   kept_sale_dates = tx.keeps_rule("a sale isn't dated in the future", not_in_future)
   proved require kept_sale_dates
+}
+
+// Each change to a booking is one step, which the last event of its history describes.
+fn step_rules(before: State, after: State, is_manager: Bool, edit tx: saved_state.Tx) {
+  keep_ids = after.bookings.all_changes(before.bookings, (id, old_row, new_row) => {
+    row = new_row else return true
+    if old_row is some(previous) {
+      inside(row).id == inside(previous).id
+    } else {
+      inside(row).id == id
+    }
+  })
+
+  kept_ids = tx.keeps_rule("a booking's id is its key", keep_ids)
+  proved require kept_ids
+
+  is_recorded = after.bookings.all_changes(before.bookings, (_, old_row, new_row) => {
+    row = new_row else return true
+    history = inside(row).history
+    event = history.last() else return false
+    earlier = history[..history.size - 1]
+    event.by == tx.user_id
+      and event.at == tx.now
+      and if old_row is some(previous) {
+        earlier == inside(previous).history
+      } else {
+        earlier.is_empty()
+      }
+  })
+
+  kept_history =
+    tx.keeps_rule("a history is only added to, with who made each change and when", is_recorded)
+  proved require kept_history
+
+  in_order = after.bookings.all_changes(before.bookings, (_, old_row, new_row) => {
+    row = new_row else return true
+    event = inside(row).history.last() else return false
+    previous = old_row else return event.action is :hand_in and inside(row).status is :submitted
+    inside(previous).status.after(event.action) == inside(row).status
+  })
+
+  kept_order = tx.keeps_rule("a status moves only as its step allows", in_order)
+  proved require kept_order
+
+  keep_details = after.bookings.all_changes(before.bookings, (_, old_row, new_row) => {
+    (some(previous), some(row)) = (old_row, new_row) else return true
+    event = inside(row).history.last() else return false
+    if event.action is :revise | :correct {
+      event.replaced == inside(previous).details
+    } else {
+      event.replaced is none and inside(row).details == inside(previous).details
+    }
+  })
+
+  kept_details =
+    tx.keeps_rule("details change only by a step that records the old ones", keep_details)
+  proved require kept_details
+
+  // This doesn't ask access.stet, or a mistake there would change the rule too.
+  is_allowed = after.bookings.all_changes(before.bookings, (_, _, new_row) => {
+    row = new_row else return true
+    event = inside(row).history.last() else return false
+    is_own = row.owner == tx.user_id
+    match event.action {
+      :hand_in => is_own and not is_manager
+      :revise => is_own
+      :withdraw | :cancel => is_own or is_manager
+      :accept | :send_back | :correct | :reinstate => is_manager and not is_own
+    }
+  })
+
+  kept_roles = tx.keeps_rule("each step is taken by someone who may take it", is_allowed)
+  proved require kept_roles
 }
 
 fn statement_rules(before: State, after: State, is_manager: Bool, edit tx: saved_state.Tx) {

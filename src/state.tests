@@ -4,6 +4,8 @@ import ../share/money { Money, Price }
 import ../share/statement { Line }
 import ./helpers { day, details, month, usual_plan }
 
+const change_time = day("2027-03-01").start_of_day()
+
 fn row(
   adviser: Str,
   id: Str,
@@ -14,6 +16,48 @@ fn row(
 ) -> Private<Booking> {
   booking_details = details(id, value, sold, departs)
   Private(adviser, Booking { id, details: booking_details, status, history: [] })
+}
+
+// Gives a booking after a step that's truly recorded, at the time of `broken_rule`'s change.
+fn after_step(
+  stored: Private<Booking>,
+  by: Str,
+  action: Action,
+  status: Status,
+  changed: Details? = none,
+) -> Private<Booking> {
+  booking = inside(stored)
+  replaced = if action is :revise | :correct { some(copy booking.details) } else { none }
+  event = Event { at: change_time, by, action, replaced }
+  Private(stored.owner, Booking {
+    ..booking,
+    status,
+    details: changed else booking.details,
+    history: booking.history + [event],
+  })
+}
+
+fn take_step(
+  edit db: State,
+  id: Str,
+  by: Str,
+  action: Action,
+  status: Status,
+  changed: Details? = none,
+) {
+  stored = db.bookings.get(id) else panic("no such booking")
+  db.bookings.put(id, after_step(stored, by, action, status, changed))
+}
+
+fn rewrite(edit db: State, id: Str, change: fn(edit Booking)) {
+  stored = db.bookings.get(id) else panic("no such booking")
+  var booking = copy inside(stored)
+  change(edit booking)
+  db.bookings.put(id, Private(stored.owner, booking))
+}
+
+fn new_row(adviser: Str, id: Str) -> Private<Booking> {
+  after_step(row(adviser, id, :submitted), adviser, :hand_in, :submitted)
 }
 
 // With an amount of 30, this is the right second statement for Bo in `broken_rule`.
@@ -45,14 +89,14 @@ fn issued(adviser: Str, amount: Money) -> Private<Issued> {
 fn broken_rule(user_id: Str, make_edit: fn(edit State)) -> Text {
   var before = State {}
   before.plans.insert(usual_plan.starts, PlanRow { tiers: usual_plan.tiers })
-  before.bookings.insert("1", row("ann", "1", :submitted))
+  before.bookings.insert("1", new_row("ann", "1"))
   before.bookings.insert("2", row("ann", "2", :accepted))
   before.bookings.insert("3", row("mia", "3", :submitted))
   before.bookings.insert("5", row("bo", "5", :accepted, departs: "2027-02-20"))
   before.statements.insert(("bo", 1), issued_as("bo", statement_of(20, number: 1, earlier: 0)))
   role: Role = if user_id == "mia" { :manager } else { :adviser }
   var after = copy before
-  var tx = saved_state.fake_tx(user_id, day("2027-03-01").start_of_day(), role.rank())
+  var tx = saved_state.fake_tx(user_id, change_time, role.rank())
   make_edit(edit after)
   saved_state.run_rules(before, after, edit tx)
   tx.broken_rule.map(rule => "{rule.text()}") else ""
@@ -79,7 +123,7 @@ test "a month that has ended keeps its tiers" {
 }
 
 test "a booking stays with the adviser who handed it in" {
-  expect broken_rule("ann", db => db.bookings.put("4", row("ann", "4", :submitted))) == ""
+  expect broken_rule("ann", db => db.bookings.put("4", new_row("ann", "4"))) == ""
   expect broken_rule("bo", db => db.bookings.put("4", row("ann", "4", :submitted)))
     .contains("stays")
   expect broken_rule("mia", db => db.bookings.put("1", row("bo", "1", :submitted)))
@@ -89,14 +133,19 @@ test "a booking stays with the adviser who handed it in" {
 
 test "an adviser changes only their own bookings" {
   canceled = row("ann", "2", :canceled)
-  expect broken_rule(each("ann", "mia"), db => db.bookings.put("2", canceled)) == ""
+  who = each("ann", "mia")
+  expect broken_rule(who, db => take_step(edit db, "2", who, :cancel, :canceled)) == ""
   expect broken_rule("bo", db => db.bookings.put("2", canceled)).contains("only their own")
 }
 
 test "figures count only once a manager, who isn't their adviser, accepts them" {
   id = each("1", "2")
   accepted = row("ann", id, :accepted, value: 9_000)
-  expect broken_rule("mia", db => db.bookings.put(id, accepted)) == ""
+  expect broken_rule("mia", db => take_step(edit db, "1", "mia", :accept, :accepted)) == ""
+  expect broken_rule(
+    "mia",
+    db => take_step(edit db, "2", "mia", :correct, :accepted, details("2", 9_000)),
+  ) == ""
   expect broken_rule("ann", db => db.bookings.put(id, accepted)).contains("figures count")
   expect broken_rule("ann", db => db.bookings.put("4", row("ann", "4", :accepted)))
     .contains("figures count")
@@ -105,10 +154,75 @@ test "figures count only once a manager, who isn't their adviser, accepts them" 
 }
 
 test "a sale isn't dated in the future" {
-  today = row("ann", "1", :submitted, sold: "2027-03-01")
+  today = details("1", sold: "2027-03-01")
   tomorrow = row("ann", "1", :submitted, sold: "2027-03-02")
-  expect broken_rule("ann", db => db.bookings.put("1", today)) == ""
+  expect broken_rule("ann", db => take_step(edit db, "1", "ann", :revise, :submitted, today)) == ""
   expect broken_rule("ann", db => db.bookings.put("1", tomorrow)).contains("in the future")
+}
+
+test "a booking's id is its key" {
+  expect broken_rule("ann", db => db.bookings.put("4", new_row("ann", "6"))).contains("its key")
+  expect broken_rule("ann", db => rewrite(edit db, "1", it => it.id = "2")).contains("its key")
+}
+
+type Forgery = unrecorded | erased | reworded | blamed | backdated | padded
+
+test "a history is only added to, with who made each change and when" {
+  forgery = each(Forgery.all)
+  broken = broken_rule("ann", db => {
+    take_step(edit db, "1", "ann", :withdraw, :withdrawn)
+    rewrite(edit db, "1", it => match forgery {
+      :unrecorded => it.history.truncate(1)
+      :erased => it.history.remove_range(0, 1)
+      :reworded => it.history[0].note = "Urgent"
+      :blamed => it.history[1].by = "mia"
+      :backdated => it.history[1].at -= 1h
+      :padded => it.history.push(copy it.history[1])
+    })
+  })
+
+  expect broken.contains("only added to")
+  with_a_past = after_step(new_row("ann", "4"), "ann", :hand_in, :submitted)
+  expect broken_rule("ann", db => db.bookings.put("4", with_a_past)).contains("only added to")
+}
+
+test "a status moves only as its step allows" {
+  (id, action, status) = each(
+    ("1", Action.cancel, Status.canceled),
+    ("1", :withdraw, :returned),
+    ("1", :hand_in, :submitted),
+    ("2", :withdraw, :withdrawn),
+    ("2", :revise, :submitted),
+  )
+
+  expect broken_rule("ann", db => take_step(edit db, id, "ann", action, status))
+    .contains("a status moves")
+  born_canceled = after_step(row("ann", "4", :submitted), "ann", :hand_in, :canceled)
+  expect broken_rule("ann", db => db.bookings.put("4", born_canceled)).contains("a status moves")
+}
+
+test "details change only by a step that records the old ones" {
+  raised = details("1", 9_000)
+  expect broken_rule("mia", db => take_step(edit db, "1", "mia", :accept, :accepted, raised))
+    .contains("details change")
+  unrecorded = broken_rule("ann", db => {
+    take_step(edit db, "1", "ann", :revise, :submitted, raised)
+    rewrite(edit db, "1", it => it.history[1].replaced = raised)
+  })
+
+  expect unrecorded.contains("details change")
+}
+
+test "each step is taken by someone who may take it" {
+  (who, id, action, status) = each(
+    ("ann", "2", Action.send_back, Status.returned),
+    ("ann", "2", :correct, :accepted),
+    ("mia", "1", :revise, :submitted),
+    ("mia", "3", :send_back, :returned),
+  )
+
+  expect broken_rule(who, db => take_step(edit db, id, who, action, status)).contains("who may")
+  expect broken_rule("mia", db => db.bookings.put("4", new_row("mia", "4"))).contains("who may")
 }
 
 test "a statement never changes, and nor does its currency" {

@@ -3,7 +3,6 @@ import calls { Edit, Seen }
 import server/backend { Tx }
 import server/private_rows { Private }
 import ../share/booking { Action, Details, Note, Status, reference_key }
-import ../share/tiers { plan_for }
 import ./access
 import ./state { Booking, Event, State }
 
@@ -80,7 +79,7 @@ fn next_status(booking: Booking, action: Action) -> Status {
 }
 
 fn save(edit db: State, id: Str, adviser_id: Str, take booking: Booking, take event: Event) {
-  if booking.status is :accepted and plan_for(db.all_plans(), booking.details.month()) is none {
+  if booking.status is :accepted and not db.has_tiers(booking.details.month()) {
     fail calls.invalid("The month of this sale has no tiers. Set them on the Plan screen first.")
   }
 

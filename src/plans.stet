@@ -50,7 +50,10 @@ export mutation remove(_: Staff, edit db: State, edit tx: Tx, seen: Seen<Plan>) 
   starts = seen.value.starts
   saved = db.plans.get(starts) else return
   seen.check_unchanged(Plan { starts, tiers: saved.tiers })
-  if starts <= db.today(tx.now).year_month() {
+
+  // If a sale has been accepted, the first tiers have begun, even if the clock has since gone back.
+  is_first = not db.plans.all().keys().any(other => other < starts)
+  if starts <= db.today(tx.now).year_month() or (is_first and db.has_any_sales()) {
     fail calls.invalid("These tiers have begun, so they can't be removed.")
   }
 

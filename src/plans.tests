@@ -85,3 +85,15 @@ test "once a month with sales has ended, no change to the plan reprices it"
     expect signed_in("mia").send(Server.plans.list()).map(it => it.is_fixed) == [true, true, false]
   })
 }
+
+test "tiers aren't removed from under an accepted booking when the clock is set back"
+    with scenarios {
+  play(() => {
+    (mia, ann) = (signed_in("mia"), invited("ann"))
+    plan = Plan { ..usual_plan, starts: month("2027-03") }
+    mia.send(Server.plans.add(plan))
+    _ = accepted(ann, mia, details("A1", sold: "2027-03-01"))
+    move_clock(-10h)
+    expect mia.send(Server.plans.remove(Seen.of(plan))) fails e and e.message.contains("begun")
+  })
+}

@@ -23,13 +23,9 @@ pub State is saved_state.Stored {
     )
     proved require kept_plan
 
-    only_open_plans =
-      plans.all_changes(before.plans, (starts, _, _) => not before.is_plan_fixed(starts, tx.now))
-    kept_ended_months = tx.keeps_rule("a month that has ended keeps its tiers", only_open_plans)
-    proved require kept_ended_months
-
     booking_rules(before, after, is_manager, edit tx)
     step_rules(before, after, is_manager, edit tx)
+    tier_rules(before, after, edit tx)
     statement_rules(before, after, is_manager, edit tx)
   }
 }
@@ -141,6 +137,34 @@ fn step_rules(before: State, after: State, is_manager: Bool, edit tx: saved_stat
 
   kept_roles = tx.keeps_rule("each step is taken by someone who may take it", is_allowed)
   proved require kept_roles
+}
+
+fn tier_rules(before: State, after: State, edit tx: saved_state.Tx) {
+  this_month = before.today(tx.now).year_month()
+  only_open_plans = after.plans.all_changes(
+    before.plans,
+    (starts, _, _) => not before.is_plan_fixed(starts, tx.now),
+  )
+  kept_ended_months = tx.keeps_rule("a month that has ended keeps its tiers", only_open_plans)
+  proved require kept_ended_months
+
+  // The second half stops the first tiers from being removed from under a booking.
+  are_priced = after.bookings.all_changes(before.bookings, (_, _, new_row) => {
+    details = counted_details(new_row else return true) else return true
+    after.has_tiers(details.month())
+  })
+    and after.plans.all_changes(
+      before.plans,
+      (starts, _, _) => after.has_tiers(starts) or not before.has_any_sales(),
+    )
+  kept_priced = tx.keeps_rule("an accepted booking's month has tiers", are_priced)
+  proved require kept_priced
+
+  // Those two test just what has changed. This is what they come to, for every month and booking.
+  if not tx.skips_proof {
+    proved require leaves_closed_months(before, after, this_month)
+    proved require if before.are_sales_priced() { after.are_sales_priced() }
+  }
 }
 
 fn statement_rules(before: State, after: State, is_manager: Bool, edit tx: saved_state.Tx) {

@@ -1,5 +1,6 @@
 // What the server saves. Rows are held in memory, and each change is synced to a log on disk before
 // the reply is sent.
+part closed_months
 part rules
 part proofs/state
 
@@ -12,7 +13,7 @@ import server/store
 import ../share/booking { Action, Details, Note, Status, reference_key }
 import ../share/money { Currency }
 import ../share/statement { Statement }
-import ../share/tiers { Plan, Tiers }
+import ../share/tiers { Plan, Tiers, plan_for }
 import ./books { Books }
 import ./ledger { Ledger }
 import ./roles { Role }
@@ -124,21 +125,6 @@ pub fn State.all_plans(self) -> List<Plan> {
   claim identical(result, @saved_plans())
 
   @plans.all().to_list().map(((starts, row)) => Plan { starts, tiers: row.tiers })
-}
-
-pub fn State.next_plan_start(self, after: YearMonth) -> YearMonth? {
-  @plans.all().keys().first_where(starts => starts > after)
-}
-
-// Whether tiers that start in this month would price a month that has sales and has ended.
-pub fn State.is_plan_fixed(self, starts: YearMonth, now: Moment) -> Bool {
-  next = @next_plan_start(starts)
-  this_month = @today(now).year_month()
-  starts.through(this_month).any(month => {
-    month < this_month
-      and month < (next else this_month)
-      and @bookings.count_by(it => it.priced_month, month) > 0
-  })
 }
 
 pub const database = saved_state.Database<State>.new()

@@ -94,6 +94,10 @@ fn broken_rule(user_id: Str, make_edit: fn(edit State)) -> Text {
   before.bookings.insert("3", row("mia", "3", :submitted))
   before.bookings.insert("5", row("bo", "5", :accepted, departs: "2027-02-20"))
   before.statements.insert(("bo", 1), issued_as("bo", statement_of(20, number: 1, earlier: 0)))
+  rule_broken_from(before, user_id, make_edit)
+}
+
+fn rule_broken_from(before: State, user_id: Str, make_edit: fn(edit State)) -> Text {
   role: Role = if user_id == "mia" { :manager } else { :adviser }
   var after = copy before
   var tx = saved_state.fake_tx(user_id, change_time, role.rank())
@@ -120,6 +124,27 @@ test "a month that has ended keeps its tiers" {
   expect broken_rule("mia", db => db.plans.put(month("2027-03"), plan)) == ""
   expect broken_rule("mia", db => db.plans.put(month("2027-02"), plan)).contains("keeps its tiers")
   expect broken_rule("mia", db => db.plans.remove(month("2027-01"))).contains("keeps its tiers")
+}
+
+test "a month whose only sale is canceled keeps its tiers too" {
+  var db = State {}
+  status = each(Status.all)
+  db.bookings.insert("1", row("ann", "1", status))
+  expect db.is_plan_fixed(month("2027-02"), change_time) == (status is :accepted | :canceled)
+  expect not db.is_plan_fixed(month("2027-02"), change_time - 1s)
+}
+
+test "an accepted booking's month has tiers" {
+  too_early = details("2", sold: "2026-12-31")
+  expect broken_rule("mia", db => take_step(edit db, "2", "mia", :correct, :accepted, too_early))
+    .contains("has tiers")
+
+  var before = State {}
+  before.plans.insert(month("2027-03"), PlanRow { tiers: usual_plan.tiers })
+  expect rule_broken_from(before, "mia", db => db.plans.remove(month("2027-03"))) == ""
+  before.bookings.insert("1", row("ann", "1", :accepted, sold: "2027-03-01"))
+  expect rule_broken_from(before, "mia", db => db.plans.remove(month("2027-03")))
+    .contains("has tiers")
 }
 
 test "a booking stays with the adviser who handed it in" {

@@ -26,3 +26,12 @@ proof fn index_finds_owned<K: Ordered, T>(
     (a, b) => a.0 < b.0,
   )
 }
+
+proof fn finds_plan_in_force(db: State, month: YearMonth) {
+  claim if plan_for(db.all_plans(), month) is some(plan) {
+    db.plans.row(plan.starts) == PlanRow { tiers: plan.tiers }
+      and db.would_price(plan.starts, month)
+  } else {
+    every starts: YearMonth { db.plans.row(starts) is none or month < starts }
+  }
+}

@@ -1,0 +1,120 @@
+// Which months have sales, and so which tiers can no longer be changed. The spec functions read the
+// rows themselves, so the claims also show that the index of months misses none.
+part of state
+
+// A canceled booking is included, since it may be reinstated.
+pub spec fn State.has_sales_in(self, month: YearMonth) -> Bool {
+  any id: Text {
+    @bookings.row(id) is some(row) and is_sale_in(inside(row), month)
+  }
+}
+
+pub spec fn is_sale_in(booking: Booking, month: YearMonth) -> Bool {
+  sold_on = booking.details.sold_on
+  booking.status is :accepted | :canceled
+    and sold_on.year == month.year
+    and sold_on.month == month.month
+}
+
+// A closed month is one that has ended with sales.
+pub spec fn State.is_closed(self, month: YearMonth, this_month: YearMonth) -> Bool {
+  month < this_month and @has_sales_in(month)
+}
+
+// Whether tiers that start in one month would last until another.
+pub spec fn State.would_price(self, starts: YearMonth, month: YearMonth) -> Bool {
+  starts <= month and every other: YearMonth {
+    @plans.row(other) is none or other <= starts or other > month
+  }
+}
+
+// Whether tiers that start in this month would price a month that's closed.
+pub fn State.is_plan_fixed(self, starts: YearMonth, now: Moment) -> Bool {
+  claim result == any month: YearMonth {
+    @is_closed(month, @today(now).year_month()) and @would_price(starts, month)
+  }
+
+  this_month = @today(now).year_month()
+  end = min(@next_plan_start(starts) else this_month, this_month)
+  var month = starts
+  while month < end {
+    invariant starts <= month
+    invariant every earlier: YearMonth {
+      not (starts <= earlier < month and @has_sales_in(earlier))
+    }
+
+    if @has_sales(month) { return true }
+    month = month.plus_months(1) else panic("there's a later month")
+  }
+
+  false
+}
+
+pub fn State.next_plan_start(self, after: YearMonth) -> YearMonth? {
+  claim if result is some(next) { next > after and @plans.row(next) is not none }
+  claim every starts: YearMonth {
+    if starts > after and @plans.row(starts) is not none { result is some(next) and next <= starts }
+  }
+
+  @plans.all().keys().first_where(starts => starts > after)
+}
+
+fn State.has_sales(self, month: YearMonth) -> Bool {
+  claim result == @has_sales_in(month)
+
+  @bookings.count_by(it => it.priced_month, month) > 0
+}
+
+pub fn State.has_any_sales(self) -> Bool {
+  claim every id: Text {
+    if @bookings.row(id) is some(row) and inside(row).status is :accepted { result }
+  }
+
+  not @bookings.all_by(it => it.priced_month).limit(1).keys().is_empty()
+}
+
+// Whether any tiers have begun by this month, and so price it.
+pub fn State.has_tiers(self, month: YearMonth) -> Bool {
+  claim result == any starts: YearMonth { starts <= month and @plans.row(starts) is not none }
+  claim result == (plan_for(@all_plans(), month) is not none)
+
+  @plans.all().keys().any(starts => starts <= month)
+}
+
+// No set of tiers that prices a closed month, or that would, has been added, changed or removed.
+pub spec fn leaves_closed_months(before: State, after: State, this_month: YearMonth) -> Bool {
+  every month: YearMonth {
+    every starts: YearMonth {
+      if before.is_closed(month, this_month) and before.would_price(starts, month) {
+        after.plans.row(starts) == before.plans.row(starts)
+      }
+    }
+  }
+}
+
+// So the ledger finds the same tiers for a closed month as it did before.
+pub proof fn closed_month_keeps_tiers(
+  before: State,
+  after: State,
+  this_month: YearMonth,
+  month: YearMonth,
+) {
+  require leaves_closed_months(before, after, this_month) and before.is_closed(month, this_month)
+
+  claim plan_for(after.all_plans(), month) == plan_for(before.all_plans(), month)
+
+  finds_plan_in_force(before, month)
+  finds_plan_in_force(after, month)
+}
+
+spec fn State.are_sales_priced(self) -> Bool {
+  every id: Text {
+    if @bookings.row(id) is some(row) and inside(row).status is :accepted {
+      any starts: YearMonth {
+        starts <= inside(row).details.month() and @plans.row(starts) is not none
+      }
+    }
+  }
+}
+
+pub proof fn new_agency_is_priced() { claim State {}.are_sales_priced() }

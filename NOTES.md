@@ -6,6 +6,7 @@ The brief is silent on these. Each has the answer that the app gives today.
 - **What if a cancellation takes back more than has newly been earned?** The statement is negative, as the brief's formula says, and shows what the adviser owes. It's on the record like any other, so later statements don't deduct it again.
 - **Can a trip be canceled after its departure date?** Yes, since the news may come late. Its commission comes back on the next statement.
 - **Is a trip payable on the day that it departs?** No, from the day after, in the agency's time zone.
+- **Can an ended month's tiers be mended if they were wrong?** No, not even by returning all of its sales.
 - **Can a manager sell too?** No. An adviser who becomes a manager keeps their bookings, and another manager handles those and their statements.
 
 ## Rules that always hold
@@ -20,6 +21,7 @@ The brief is silent on these. Each has the answer that the app gives today.
 ### Bookings
 - A booking reference belongs to only one adviser, and is only claimed once.
 - A booking stays with the adviser who handed it in, and is never deleted.
+- Each change to a booking is one step that its status allows, and is added to its history with who made it and when. A history is never rewritten.
 - A trip isn't sold in the future, and doesn't depart before it's sold.
 - Only bookings that a manager has accepted count, and a manager never accepts figures that they haven't seen.
 
@@ -28,12 +30,13 @@ The brief is silent on these. Each has the answer that the app gives today.
 - Nothing is payable on a trip until it has departed.
 - A canceled trip earns nothing, and the month in which it was sold is repriced without it.
 - Selling more never lowers a rate, and a cancellation never raises anyone's commission.
-- Once a month with accepted sales has ended, its tiers don't change.
+- Once a month with accepted sales has ended, its tiers don't change, even if those sales are later canceled, returned or moved to another month.
+- An accepted booking's month always has tiers.
 
 ### Statements
 - Each new statement equals the commission now earned on departed trips, minus everything on earlier statements. So nobody is paid twice.
 - A statement never changes and is never removed.
-- A statement's lines add up to its amount.
+- A statement's lines add up to its amount. There's one for each booking whose commission has changed.
 
 ## Other rules that you'd notice
 - References are compared by their letters and digits alone, so `ab-123` is `AB 123`. An adviser who tries a taken one learns that it's taken, but not by whom.
@@ -41,6 +44,7 @@ The brief is silent on these. Each has the answer that the app gives today.
 - Returning a booking takes a reason. Returning an accepted one takes it out of its month until it's accepted again.
 - A booking that's accepted late still counts toward the month of its sale, and may raise the rate of trips that have been paid.
 - A booking can't be accepted until its month has tiers. A set of tiers lasts from its first month until the next set begins. The current month's can still be changed, and only a set that hasn't begun can be removed.
+- The time zone can't be changed to one where it's still last month, if that month has ended with sales.
 - A total that's exactly on a tier's threshold reaches that tier.
 - Commission is rounded for each booking, to the nearest cent, with halves going up.
 - The warnings about dropping a tier name only trips that haven't departed. Any accepted booking's own page says what canceling it would cost.

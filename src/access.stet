@@ -6,7 +6,7 @@ import server/private_rows { Reader }
 import ../share/booking { Action }
 import ./books { Books }
 import ./roles { Role }
-import ./state { Booking, State }
+import ./state { Booking, State, contents }
 
 // Who is asking. Only this module can make one, so a query can't ask as someone else.
 pub check Viewer { pub readonly id: Text, pub readonly is_manager: Bool }
@@ -50,6 +50,12 @@ pub fn Viewer.may_issue(self, adviser_id: Str) -> Bool { @is_manager and @id != 
 
 // Returns a booking's adviser, and the booking.
 pub fn find_booking(db: State, viewer: Viewer, id: Str) -> (Text, Booking) {
+  claim succeeds
+    == (db.bookings.row(id) is some(row) and (viewer.is_manager or viewer.id == row.owner))
+  claim if succeeds {
+    db.bookings.row(id) is some(row) and identical(result, (row.owner, contents(row)))
+  }
+
   row = db.bookings.get(id) else fail nothing_there()
   (row.owner, row.read(viewer.reader_for(row.owner)) else fail nothing_there())
 }

@@ -2,7 +2,7 @@
 import calls { Edit }
 import time { Date }
 import tzdata
-import server/backend { Now, Staff, User }
+import server/backend { Now, Staff, Tx, User }
 import ../share/money { Currency }
 import ./state { State }
 
@@ -17,11 +17,18 @@ export query zones(_: Staff) -> List<Text> { tzdata.names() }
 // What the manager's form edits. `zone` is none while that field is blank.
 pub data Settings { currency: Currency, zone: Text? }
 
-export mutation update(_: Staff, edit db: State, change: Edit<Settings>) -> Settings {
+export mutation update(_: Staff, edit db: State, edit tx: Tx, change: Edit<Settings>) -> Settings {
   typed = change.over(Settings { currency: db.settings.currency, zone: db.settings.zone })
   zone = typed.zone else ""
   if tzdata.load(zone) is none {
     fail calls.invalid("Choose a time zone from the list.", field: "zone")
+  }
+
+  if db.would_reopen(zone, tx.now) {
+    fail calls.invalid(
+      "It's still last month there, and that month has been closed. Try again tomorrow.",
+      field: "zone",
+    )
   }
 
   if typed.currency != db.settings.currency and db.statements.size() > 0 {

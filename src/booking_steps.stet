@@ -4,7 +4,7 @@ import server/backend { Tx }
 import server/private_rows { Private }
 import ../share/booking { Action, Details, Note, Status, reference_key }
 import ./access
-import ./state { Booking, Event, State }
+import ./state { Booking, Event, State, contents, have_begun }
 
 // A booking as someone saw it when they decided about it. Their screen may be out of date, so the
 // page passes this back in place of an id. `revision` catches a change that was later undone.
@@ -39,17 +39,19 @@ pub fn add(edit db: State, edit tx: Tx, details: Details) -> Text {
 pub fn decide(edit db: State, tx: Tx, seen: Seen<Shown>, action: Action, note: Note = "") {
   // Nobody decides about a booking that has changed since they saw it.
   claim if succeeds {
-    access.find_booking(old db, access.actor(tx), seen.value.id) returns (_, saved)
-      and saved.details == seen.value.details
-      and saved.status == seen.value.status
-      and saved.history.size == seen.value.revision
+    (old db).bookings.row(seen.value.id) is some(row)
+      and contents(row).details == seen.value.details
+      and contents(row).status == seen.value.status
+      and contents(row).history.size == seen.value.revision
   }
 
   (adviser_id, booking) = find_for(db, tx, seen.value.id, action)
   seen.check_unchanged(shown(booking))
   status = next_status(booking, action)
+  this_month = db.today(tx.now).year_month()
   event = Event { at: tx.now, by: tx.user_id, action, note }
   save(edit db, seen.value.id, adviser_id, Booking { ..booking, status }, event)
+  db.keep_month_closed(booking, this_month)
 }
 
 // For an action that replaces the details. Returns them as they were saved.
@@ -59,12 +61,20 @@ pub fn rewrite(edit db: State, tx: Tx, id: Str, change: Edit<Details>, action: A
   details = change.over(booking.details)
   if details == booking.details and status == booking.status { return details }
   check_details(db, tx, id, details)
+  this_month = db.today(tx.now).year_month()
   event = Event { at: tx.now, by: tx.user_id, action, replaced: booking.details }
   save(edit db, id, adviser_id, Booking { ..booking, details, status }, event)
+  db.keep_month_closed(booking, this_month)
   details
 }
 
 fn find_for(db: State, tx: Tx, id: Str, action: Action) -> (Text, Booking) {
+  claim if succeeds {
+    db.bookings.row(id) is some(row)
+      and identical(result, (row.owner, contents(row)))
+      and access.actor(tx).refusal(action, row.owner) is none
+  }
+
   actor = access.actor(tx)
   (adviser_id, booking) = access.find_booking(db, actor, id)
   actor.permit(action, adviser_id)
@@ -72,6 +82,8 @@ fn find_for(db: State, tx: Tx, id: Str, action: Action) -> (Text, Booking) {
 }
 
 fn next_status(booking: Booking, action: Action) -> Status {
+  claim if succeeds { booking.status.after(action) == result }
+
   booking.status.after(action) else {
     status = booking.status.label.lower_ascii()
     fail calls.invalid("This booking is {status}, so it can't be {action.done}.")
@@ -79,6 +91,18 @@ fn next_status(booking: Booking, action: Action) -> Status {
 }
 
 fn save(edit db: State, id: Str, adviser_id: Str, take booking: Booking, take event: Event) {
+  claim db.bookings.differs_only_at((old db).bookings, id)
+  claim if succeeds {
+    db.bookings.row(id) is some(row)
+      and row.owner == adviser_id
+      and identical(contents(row), Booking { ..old booking, history: contents(row).history })
+      and identical(contents(row).history, old booking.history + [old event])
+  }
+
+  claim if succeeds and old booking.status is :accepted {
+    have_begun(db.plans, old booking.details.month())
+  }
+
   if booking.status is :accepted and not db.has_tiers(booking.details.month()) {
     fail calls.invalid("The month of this sale has no tiers. Set them on the Plan screen first.")
   }
@@ -88,6 +112,8 @@ fn save(edit db: State, id: Str, adviser_id: Str, take booking: Booking, take ev
 }
 
 fn check_details(db: State, tx: Tx, id: Str, details: Details) {
+  claim if succeeds { details.sold_on <= db.today(tx.now) }
+
   if details.sold_on > db.today(tx.now) {
     fail calls.invalid("A sale can't be dated in the future.", field: "sold_on")
   }

@@ -16,9 +16,13 @@ pub spec fn is_sale_in(booking: Booking, month: YearMonth) -> Bool {
     and sold_on.month == month.month
 }
 
-// A closed month is one that has ended with sales.
+// A closed month is one that has ended with sales, even if they've since been returned or moved.
 pub spec fn State.is_closed(self, month: YearMonth, this_month: YearMonth) -> Bool {
-  month < this_month and @has_sales_in(month)
+  month < this_month and @has_had_sales_in(month)
+}
+
+pub spec fn State.has_had_sales_in(self, month: YearMonth) -> Bool {
+  @has_sales_in(month) or @closed_months.row(month) is not none
 }
 
 // Whether tiers that start in one month would last until another.
@@ -35,15 +39,42 @@ pub fn State.is_plan_fixed(self, starts: YearMonth, now: Moment) -> Bool {
   }
 
   this_month = @today(now).year_month()
-  end = min(@next_plan_start(starts) else this_month, this_month)
-  var month = starts
+  @has_had_sales(starts, min(@next_plan_start(starts) else this_month, this_month))
+}
+
+// Whether it's still a closed month in this zone, as it may be in the first hours of the next.
+pub fn State.would_reopen(self, zone: Str, now: Moment) -> Bool {
+  @has_had_sales(date_in(zone, now).year_month(), @today(now).year_month())
+}
+
+// Pass this a booking as it was before it was changed, so that its month stays closed without it.
+pub fn State.keep_month_closed(edit self, booking: Booking, this_month: YearMonth) {
+  claim every month: YearMonth {
+    (@closed_months.row(month) is not none)
+      == ((old self).closed_months.row(month) is not none
+        or ended_month(booking, this_month) == month)
+  }
+
+  if ended_month(booking, this_month) is some(month) { @closed_months.put(month, ClosedMonth {}) }
+}
+
+// Gives the month that this booking closes, if there is one.
+fn ended_month(booking: Booking, this_month: YearMonth) -> YearMonth? {
+  month = booking.details.month()
+  if booking.status is :accepted | :canceled and month < this_month { month } else { none }
+}
+
+fn State.has_had_sales(self, from: YearMonth, end: YearMonth) -> Bool {
+  claim result == any month: YearMonth { from <= month < end and @has_had_sales_in(month) }
+
+  var month = from
   while month < end {
-    invariant starts <= month
+    invariant from <= month
     invariant every earlier: YearMonth {
-      not (starts <= earlier < month and @has_sales_in(earlier))
+      not (from <= earlier < month and @has_had_sales_in(earlier))
     }
 
-    if @has_sales(month) { return true }
+    if @has_sales(month) or @closed_months.has(month) { return true }
     month = month.plus_months(1) else panic("there's a later month")
   }
 
@@ -73,9 +104,15 @@ pub fn State.has_any_sales(self) -> Bool {
   not @bookings.all_by(it => it.priced_month).limit(1).keys().is_empty()
 }
 
+pub spec fn have_begun(plans: store.Table<YearMonth, PlanRow>, month: YearMonth) -> Bool {
+  opaque
+
+  any starts: YearMonth { starts <= month and plans.row(starts) is not none }
+}
+
 // Whether any tiers have begun by this month, and so price it.
 pub fn State.has_tiers(self, month: YearMonth) -> Bool {
-  claim result == any starts: YearMonth { starts <= month and @plans.row(starts) is not none }
+  claim result == have_begun(@plans, month)
   claim result == (plan_for(@all_plans(), month) is not none)
 
   @plans.all().keys().any(starts => starts <= month)
@@ -110,9 +147,7 @@ pub proof fn closed_month_keeps_tiers(
 spec fn State.are_sales_priced(self) -> Bool {
   every id: Text {
     if @bookings.row(id) is some(row) and inside(row).status is :accepted {
-      any starts: YearMonth {
-        starts <= inside(row).details.month() and @plans.row(starts) is not none
-      }
+      have_begun(@plans, inside(row).details.month())
     }
   }
 }

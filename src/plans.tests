@@ -2,9 +2,10 @@ import test_tabs { css }
 import server/scenarios { move_clock, wait }
 import ../share/tiers { Tier }
 import ./account { signed_in }
-import ./helpers { accepted, details, manager_with_plan, month, usual_plan }
+import ./helpers { accepted, details, manager_with_plan, month, seen, set_zone, usual_plan }
 import ./main { play }
 import ./people { invited }
+import ./review
 
 test "a manager sets tiers, which an adviser can read but not change" with scenarios, test_tabs {
   play(() => {
@@ -83,6 +84,49 @@ test "once a month with sales has ended, no change to the plan reprices it"
     expect mia.send(Server.plans.list()).map(it => it.is_fixed) == [false, true, false]
     move_clock(31 * 24h)
     expect signed_in("mia").send(Server.plans.list()).map(it => it.is_fixed) == [true, true, false]
+  })
+}
+
+test "an ended month keeps its tiers even if its only sale is returned, or moved out of it"
+    with scenarios {
+  is_moved = each(false, true)
+  play(() => {
+    (mia, ann) = (manager_with_plan(), invited("ann"))
+    sale = details("A1", sold: "2027-02-28")
+    id = accepted(ann, mia, sale)
+    if is_moved {
+      _ = mia.send(Server.review.correct(id, Edit.of(sale, details("A1", sold: "2027-03-01"))))
+    } else {
+      mia.send(Server.review.send_back(seen(mia, id), "Check the price."))
+    }
+
+    flat: Tiers = [Tier { from: 0, rate: 1 }]
+    expect mia.send(Server.plans.update(month("2027-01"), Edit.of(usual_plan.tiers, flat))) fails e
+      and e.message.starts_with("That would reprice a month that has ended.")
+  })
+}
+
+test "a sale that's returned before its month ends doesn't fix the tiers" with scenarios {
+  play(() => {
+    (mia, ann) = (manager_with_plan(), invited("ann"))
+    id = accepted(ann, mia, details("A1", sold: "2027-03-01"))
+    mia.send(Server.review.send_back(seen(mia, id), "Check the price."))
+    move_clock(31 * 24h)
+    expect signed_in("mia").send(Server.plans.list()).map(it => it.is_fixed) == [false]
+  })
+}
+
+// It's still February in Honolulu until 10:00 UTC.
+test "a change of time zone doesn't reopen a month that has ended with sales" with scenarios {
+  play(() => {
+    (mia, ann) = (manager_with_plan(), invited("ann"))
+    set_zone(mia, "Pacific/Honolulu")
+    set_zone(mia, "UTC")
+    _ = accepted(ann, mia, details("A1", sold: "2027-02-28"))
+    expect set_zone(mia, "Pacific/Honolulu") fails e
+      and e.message.starts_with("It's still last month")
+    wait(1h)
+    set_zone(mia, "Pacific/Honolulu")
   })
 }
 

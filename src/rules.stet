@@ -9,8 +9,8 @@ pub State is saved_state.Stored {
   staff_role = Role.manager.rank()  // The lowest rank for an export that takes `Staff`.
 
   fn rules(before: State, after: State, edit tx: saved_state.Tx) {
-    State { settings, plans, names, bookings: _, statements: _ } = after
-    is_manager = tx.role >= Role.manager.rank()
+    State { settings, plans, names, closed_months: _, bookings: _, statements: _ } = after
+    (is_manager, today) = (tx.role >= Role.manager.rank(), before.today(tx.now))
 
     only_own_name = names.all_changes(before.names, (member_id, _, _) => member_id == tx.user_id)
     tx.guard_rule("only a manager can set someone else's name", is_manager or only_own_name)
@@ -23,14 +23,20 @@ pub State is saved_state.Stored {
     )
     proved require kept_plan
 
-    booking_rules(before, after, is_manager, edit tx)
+    booking_rules(before, after, is_manager, today, edit tx)
     step_rules(before, after, is_manager, edit tx)
-    tier_rules(before, after, edit tx)
+    tier_rules(before, after, today.year_month(), edit tx)
     statement_rules(before, after, is_manager, edit tx)
   }
 }
 
-fn booking_rules(before: State, after: State, is_manager: Bool, edit tx: saved_state.Tx) {
+fn booking_rules(
+  before: State,
+  after: State,
+  is_manager: Bool,
+  today: Date,
+  edit tx: saved_state.Tx,
+) {
   stay_with_adviser = after.bookings.all_changes(before.bookings, (_, old_row, new_row) => {
     new_row?.owner == (old_row?.owner else tx.user_id)
   })
@@ -57,11 +63,11 @@ fn booking_rules(before: State, after: State, is_manager: Bool, edit tx: saved_s
   )
   proved require kept_approval
 
-  not_in_future = after.bookings.all_new_values(
-    before.bookings,
-    row => inside(row).details.sold_on,
-    sold_on => sold_on <= before.today(tx.now),
-  )
+  not_in_future = after.bookings.all_changes(before.bookings, (_, old_row, new_row) => {
+    sold_on = inside(new_row else return true).details.sold_on
+    (old_row is some(previous) and inside(previous).details.sold_on == sold_on) or sold_on <= today
+  })
+
   kept_sale_dates = tx.keeps_rule("a sale isn't dated in the future", not_in_future)
   proved require kept_sale_dates
 }
@@ -139,14 +145,28 @@ fn step_rules(before: State, after: State, is_manager: Bool, edit tx: saved_stat
   proved require kept_roles
 }
 
-fn tier_rules(before: State, after: State, edit tx: saved_state.Tx) {
-  this_month = before.today(tx.now).year_month()
+fn tier_rules(before: State, after: State, this_month: YearMonth, edit tx: saved_state.Tx) {
   only_open_plans = after.plans.all_changes(
     before.plans,
     (starts, _, _) => not before.is_plan_fixed(starts, tx.now),
   )
   kept_ended_months = tx.keeps_rule("a month that has ended keeps its tiers", only_open_plans)
   proved require kept_ended_months
+
+  is_same_zone = after.settings.zone == before.settings.zone
+  month_after = if is_same_zone { this_month } else { after.today(tx.now).year_month() }
+  stay_closed = not before.has_had_sales(month_after, this_month)
+    and after.closed_months.all_changes(
+      before.closed_months,
+      (month, _, noted) => noted is not none and month < this_month,
+    )
+    and after.bookings.all_old_rows(before.bookings, row => {
+      month = ended_month(inside(row), this_month) else return true
+      after.closed_months.has(month)
+    })
+
+  kept_closed = tx.keeps_rule("a month that has ended with sales isn't reopened", stay_closed)
+  proved require kept_closed
 
   // The second half stops the first tiers from being removed from under a booking.
   are_priced = after.bookings.all_changes(before.bookings, (_, _, new_row) => {
@@ -160,9 +180,13 @@ fn tier_rules(before: State, after: State, edit tx: saved_state.Tx) {
   kept_priced = tx.keeps_rule("an accepted booking's month has tiers", are_priced)
   proved require kept_priced
 
-  // Those two test just what has changed. This is what they come to, for every month and booking.
+  // Those test just what has changed. This is what they come to, for every month and booking.
   if not tx.skips_proof {
     proved require leaves_closed_months(before, after, this_month)
+    proved require every month: YearMonth {
+      if before.is_closed(month, this_month) { after.is_closed(month, month_after) }
+    }
+
     proved require if before.are_sales_priced() { after.are_sales_priced() }
   }
 }

@@ -26,6 +26,8 @@ pub data Settings { currency: Currency = :usd, zone: Text = "UTC" }
 
 pub data PlanRow { tiers: Tiers }
 
+pub data ClosedMonth {}
+
 // `by` is a user's id, and `replaced` is what the details were before, if this event changed them.
 pub data Event { at: Moment, by: Text, action: Action, note: Note = "", replaced: Details? = none }
 
@@ -68,6 +70,9 @@ pub type State {
   pub settings: Settings = Settings {},
   pub plans: store.Table<YearMonth, PlanRow> = store.Table(),  // by first month
 
+  // An ended month is noted here when one of its sales is changed, which may leave it with none.
+  closed_months: store.Table<YearMonth, ClosedMonth> = store.Table(),
+
   // By user id. Show these to others, and not email addresses.
   pub names: store.Table<Text, UserName> = store.Table(),
   pub bookings: store.Table<Text, Private<Booking>, store.InMemory, BookingIndexes> = store.Table(),
@@ -83,7 +88,11 @@ pub State is store.Tables
 pub fn State.today(self, now: Moment) -> Date {
   claim tzdata.load(@settings.zone) is some(agency) and result == agency.to_local(now).date
 
-  zone = tzdata.load(@settings.zone) else panic("only a known zone is saved")
+  date_in(@settings.zone, now)
+}
+
+fn date_in(zone_name: Str, now: Moment) -> Date {
+  zone = tzdata.load(zone_name) else panic("only a known zone is saved")
   zone.to_local(now).date
 }
 
@@ -105,6 +114,9 @@ pub fn State.books(self, reader: Reader, now: Moment) -> Books {
     statements: opened(statements, reader),
   }
 }
+
+// Claims may look inside any row, since they never run.
+pub spec fn contents<T>(row: Private<T>) -> T { inside(row) }
 
 // What's inside those of a table's rows that belong to the adviser whom `reader` is for.
 pub spec fn owned<K, T>(entries: [(K, Private<T>)], reader: Reader) -> List<T> {

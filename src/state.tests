@@ -46,6 +46,7 @@ fn take_step(
   changed: Details? = none,
 ) {
   stored = db.bookings.get(id) else panic("no such booking")
+  db.keep_month_closed(inside(stored), month("2027-03"))
   db.bookings.put(id, after_step(stored, by, action, status, changed))
 }
 
@@ -132,6 +133,19 @@ test "a month whose only sale is canceled keeps its tiers too" {
   db.bookings.insert("1", row("ann", "1", status))
   expect db.is_plan_fixed(month("2027-02"), change_time) == (status is :accepted | :canceled)
   expect not db.is_plan_fixed(month("2027-02"), change_time - 1s)
+}
+
+test "a month that has ended with sales isn't reopened" {
+  returned = after_step(row("ann", "2", :accepted), "mia", :send_back, :returned)
+  expect broken_rule("mia", db => db.bookings.put("2", returned)).contains("reopened")
+  expect broken_rule("mia", db => db.settings.zone = "America/Lima").contains("reopened")
+  expect broken_rule("ann", db => db.closed_months.put(month("2027-03"), ClosedMonth {}))
+    .contains("reopened")
+
+  var before = State {}
+  before.closed_months.insert(month("2027-02"), ClosedMonth {})
+  expect rule_broken_from(before, "mia", db => db.closed_months.remove(month("2027-02")))
+    .contains("reopened")
 }
 
 test "an accepted booking's month has tiers" {

@@ -199,6 +199,15 @@ test "a sale isn't dated in the future" {
   expect broken_rule("ann", db => db.bookings.put("1", tomorrow)).contains("in the future")
 }
 
+// The mutations look before they save, so they never show whether the store would have refused.
+test "the store refuses a second claim to a reference, unless either is withdrawn" {
+  (first, second) = (each(Status.all), each(Status.all))
+  var db = State {}
+  db.bookings.insert("1", row("ann", "TX-1", first))
+  expect db.bookings.has_conflict("2", row("bo", "tx 1", second))
+    == (first != :withdrawn and second != :withdrawn)
+}
+
 test "a booking's id is its key" {
   expect broken_rule("ann", db => db.bookings.put("4", new_row("ann", "6"))).contains("its key")
   expect broken_rule("ann", db => rewrite(edit db, "1", it => it.id = "2")).contains("its key")

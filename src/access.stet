@@ -12,6 +12,8 @@ import ./state { Booking, State, contents }
 pub check Viewer { pub readonly id: Text, pub readonly is_manager: Bool }
 
 pub fn viewer(user: User) -> Viewer {
+  claim result.id == user.id and result.is_manager == (user.role >= Role.manager.rank())
+
   Viewer { id: user.id, is_manager: user.role >= Role.manager.rank() }
 }
 
@@ -42,6 +44,9 @@ pub fn advisers(db: State, viewer: Viewer) -> List<Text> {
 }
 
 pub fn books(db: State, viewer: Viewer, adviser_id: Str, now: Moment) -> Books {
+  claim succeeds == (db.names.has(adviser_id) and (viewer.is_manager or viewer.id == adviser_id))
+  claim if succeeds { db.are_books_of(result, adviser_id, now) }
+
   if not db.names.has(adviser_id) { fail nothing_there() }
   db.books(viewer.reader_for(adviser_id), now)
 }

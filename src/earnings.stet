@@ -8,7 +8,7 @@ import ./access { Viewer }
 import ./account
 import ./books { Books }
 import ./ledger { Ledger }
-import ./months { Month, summarize, value_of }
+import ./months { Month, describes, is_at_risk, summarize, value_of }
 import ./state { State }
 
 // `payable` is what the next statement would come to. `in_review` is sales, and not commission.
@@ -38,13 +38,36 @@ pub data Earnings {
 }
 
 export query get(user: User, db: State, now: Now, adviser_id: Text) -> Earnings {
+  claim if succeeds {
+    are_earnings_of(result, access.books(db, access.viewer(user), adviser_id, now))
+  }
+
   earnings_of(db, access.viewer(user), adviser_id, now)
 }
 
 pub fn earnings_of(db: State, viewer: Viewer, adviser_id: Str, now: Moment) -> Earnings {
+  claim if succeeds {
+    are_earnings_of(result, access.books(db, viewer, adviser_id, now))
+  }
+
   books = access.books(db, viewer, adviser_id, now)
   ledger = books.ledger
   sold = months_sold(ledger).map(month => summarize(ledger, month))
+  at_risk = sold.filter(month => month.sales.any(sale => sale.risk is not none))
+  prove every month in sold { describes(month, ledger, month.month) }
+  prove every booking in ledger.bookings {
+    if is_at_risk(ledger, booking) {
+      any month in at_risk { month.month == booking.details.month() }
+    }
+  } by {
+    prove any month in sold { month.month == booking.details.month() }
+    prove every month in sold {
+      if month.month == booking.details.month() {
+        any sale in month.sales { sale.risk is not none }
+      }
+    }
+  }
+
   Earnings {
     adviser_id,
     adviser: account.name_of(db, adviser_id),
@@ -52,7 +75,7 @@ pub fn earnings_of(db: State, viewer: Viewer, adviser_id: Str, now: Moment) -> E
     next_statement: books.statements.size + 1,
     returned: returned(ledger),
     this_month: summarize(ledger, ledger.today.year_month()),
-    at_risk: sold.filter(month => month.sales.any(sale => sale.risk is not none)),
+    at_risk,
     departures: departures(ledger),
     months: sold.map(it => MonthTotals {
       month: it.month,
@@ -65,6 +88,8 @@ pub fn earnings_of(db: State, viewer: Viewer, adviser_id: Str, now: Moment) -> E
 }
 
 pub fn totals(books: Books) -> Totals {
+  claim are_totals_of(result, books)
+
   Totals {
     payable: books.payable(),
     waiting: books.ledger.waiting(),
@@ -74,8 +99,16 @@ pub fn totals(books: Books) -> Totals {
 }
 
 fn months_sold(ledger: Ledger) -> List<YearMonth> {
+  claim every booking in ledger.bookings {
+    if booking.status == :accepted { result.has(booking.details.month()) }
+  }
+
   var found = Map<YearMonth, Bool>()
-  for booking in ledger.bookings {
+  for at, booking in ledger.bookings {
+    invariant every done in ledger.bookings[..at] {
+      if done.status == :accepted { found.has(done.details.month()) }
+    }
+
     if booking.status is :accepted | :canceled { found[booking.details.month()] = true }
   }
 
@@ -101,4 +134,32 @@ fn departures(ledger: Ledger) -> List<Departures> {
   }
 
   by_month.values().sorted_by(entry => entry.month)
+}
+
+// ## What the claims mean
+
+// Each month that's shown as at risk has a true warning, and no trip at risk is left out.
+pub spec fn are_earnings_of(shown: Earnings, books: Books) -> Bool {
+  ledger = books.ledger
+  are_totals_of(shown.totals, books)
+    and (every month in shown.at_risk {
+      describes(month, ledger, month.month) and any sale in month.sales { sale.risk is not none }
+    })
+    and every booking in ledger.bookings {
+      if is_at_risk(ledger, booking) {
+        any month in shown.at_risk { month.month == booking.details.month() }
+      }
+    }
+}
+
+pub spec fn are_totals_of(shown: Totals, books: Books) -> Bool {
+  ledger = books.ledger
+  shown.payable == books.payable()
+    and shown.stated.units == books.statements.sum(issued => issued.statement.amount.units)
+    and shown.waiting.units
+      == ledger.bookings.sum(booking => if booking.details.departs_on < ledger.today {
+        0
+      } else {
+        ledger.commission(booking).units
+      })
 }

@@ -5,7 +5,7 @@ import ../share/money { Money, Rate }
 import ../share/tiers { next_tier, plan_for }
 import ./access { Viewer }
 import ./account
-import ./earnings { Earnings, Totals, earnings_of, totals }
+import ./earnings { Earnings, Totals, are_earnings_of, earnings_of, totals }
 import ./state { State }
 
 // `sold`, `rate` and `short_by` are this month's. `short_by` is none in the top tier.
@@ -17,6 +17,11 @@ pub data Team { advisers: List<TeamRow>, has_tiers: Bool, has_invited: Bool }
 pub type Home = adviser(Earnings) | manager(Team)
 
 export query get(user: User, db: State, now: Now) -> Home {
+  claim if succeeds and not access.viewer(user).is_manager {
+    result is :adviser(own)
+      and are_earnings_of(own, access.books(db, access.viewer(user), user.id, now))
+  }
+
   viewer = access.viewer(user)
   if not viewer.is_manager { return :adviser(earnings_of(db, viewer, viewer.id, now)) }
   :manager(Team {

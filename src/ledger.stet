@@ -87,6 +87,8 @@ pub fn Ledger.earned_on(self, booking: Booking) -> Money {
 }
 
 pub fn Ledger.waiting_on(self, booking: Booking) -> Money {
+  claim result == if booking.details.departs_on < @today { 0 } else { @commission(booking) }
+
   @commission(booking) - @earned_on(booking)
 }
 
@@ -119,6 +121,8 @@ pub fn Ledger.holds_up_tier(self, booking: Booking) -> Bool {
 }
 
 pub fn Ledger.loss_if_canceled(self, booking: Booking) -> Loss {
+  claim @is_loss_for(result, booking)
+
   month = booking.details.month()
   var loss = Loss {
     rate: @rate_in(month),
@@ -139,6 +143,29 @@ pub fn Ledger.loss_if_canceled(self, booking: Booking) -> Loss {
   }
 
   loss
+}
+
+pub spec fn Ledger.is_loss_for(self, loss: Loss, booking: Booking) -> Bool {
+  loss.rate == @rate_in(booking.details.month())
+    and loss.rate_after == @rate_without(booking)
+    and loss.own == @commission(booking)
+    and loss.repriced.units == @bookings.sum(other => @cents_lost(other, booking, loss.rate_after))
+    and loss.from_departed.units == @bookings.sum(other => if other.details.departs_on < @today {
+      @cents_lost(other, booking, loss.rate_after)
+    } else {
+      0
+    })
+}
+
+// What one booking loses when another is canceled.
+pub spec fn Ledger.cents_lost(self, other: Booking, canceled: Booking, rate_after: Rate) -> Int {
+  if other.status == :accepted
+      and other.id != canceled.id
+      and other.details.month() == canceled.details.month() {
+    @commission(other).units - commission_on(other.details.value, rate_after).units
+  } else {
+    0
+  }
 }
 
 // `after` is any ledger that's like `before`, but with one accepted booking canceled.
@@ -162,4 +189,30 @@ pub proof fn canceling(before: Ledger, after: Ledger, at: Size, other: Booking) 
 
   // Nobody gains by a cancellation.
   claim after.commission(other) <= before.commission(other)
+}
+
+// The cost that's foretold is all that the adviser would lose, to the cent.
+pub proof fn loss_is_foretold(before: Ledger, after: Ledger, at: Size, loss: Loss) {
+  require at < before.bookings.size and before.bookings[at].status == :accepted
+  require every i, other in before.bookings { i == at or other.id != before.bookings[at].id }
+  require identical(after.plans, before.plans) and after.today == before.today
+  require identical(
+    after.bookings,
+    before.bookings[..at]
+      + [Booking { ..before.bookings[at], status: :canceled }]
+      + before.bookings[at + 1..],
+  )
+  require before.is_loss_for(loss, before.bookings[at])
+
+  claim loss.own.units + loss.repriced.units
+    == before.bookings.sum(it => before.commission(it).units)
+      - after.bookings.sum(it => after.commission(it).units)
+
+  spec canceled = before.bookings[at]
+  prove every i, other in before.bookings {
+    before.commission(other).units - after.commission(after.bookings[i]).units
+      == if i == at { loss.own.units } else { before.cents_lost(other, canceled, loss.rate_after) }
+  } by {
+    canceling(before, after, at, other)
+  }
 }

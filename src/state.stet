@@ -98,12 +98,7 @@ fn date_in(zone_name: Str, now: Moment) -> Date {
 
 // The books of the adviser whom `reader` is for.
 pub fn State.books(self, reader: Reader, now: Moment) -> Books {
-  claim result.ledger.today == @today(now)
-  claim identical(result.ledger.plans, @saved_plans())
-
-  // They have each of that adviser's rows once, in the order of their keys, and no others.
-  claim identical(result.ledger.bookings, owned(@bookings.entries(), reader))
-  claim identical(result.statements, owned(@statements.entries(), reader))
+  claim @are_books_of(result, reader.owner, now)
 
   bookings = @bookings.all_with_key(it => it.adviser, reader.owner).to_list()
   statements = @statements.all_with_key(it => it.adviser, reader.owner).to_list()
@@ -115,15 +110,21 @@ pub fn State.books(self, reader: Reader, now: Moment) -> Books {
   }
 }
 
+// They have the agency's date and tiers, and each of that adviser's rows once, in the order of
+// their keys.
+pub spec fn State.are_books_of(self, books: Books, adviser_id: Str, now: Moment) -> Bool {
+  books.ledger.today == @today(now)
+    and identical(books.ledger.plans, @saved_plans())
+    and identical(books.ledger.bookings, owned(@bookings.entries(), adviser_id))
+    and identical(books.statements, owned(@statements.entries(), adviser_id))
+}
+
+pub spec fn owned<K, T>(entries: [(K, Private<T>)], adviser_id: Str) -> List<T> {
+  entries.filter(entry => entry.1.owner == adviser_id).map(entry => contents(entry.1))
+}
+
 // Claims may look inside any row, since they never run.
 pub spec fn contents<T>(row: Private<T>) -> T { inside(row) }
-
-// What's inside those of a table's rows that belong to the adviser whom `reader` is for.
-pub spec fn owned<K, T>(entries: [(K, Private<T>)], reader: Reader) -> List<T> {
-  entries
-    .filter(entry => entry.1.owner == reader.owner)
-    .map(entry => entry.1.read(reader) else never)
-}
 
 fn opened<K, T: Copy + Owned>(rows: [(K, Private<T>)], reader: Reader) -> List<T> {
   rows.map(((_, row)) => copy (row.read(reader) else panic("these rows were found by their owner")))

@@ -51,6 +51,25 @@ pub fn books(db: State, viewer: Viewer, adviser_id: Str, now: Moment) -> Books {
   db.books(viewer.reader_for(adviser_id), now)
 }
 
+// Gives what `f` makes of each of those advisers' id and books, or of just the chosen ones. An
+// adviser has a case of their own, since privacy.stet can't follow a loop that reads the tables.
+pub fn map_books<T: Owned>(
+  db: State,
+  viewer: Viewer,
+  now: Moment,
+  f: fn(Str, Books) -> T,
+  chosen: [Text] = [],
+) -> List<T> {
+  if not viewer.is_manager {
+    if not chosen.is_empty() and not chosen.has(viewer.id) { return [] }
+    return [f(viewer.id, books(db, viewer, viewer.id, now))]
+  }
+
+  advisers(db, viewer)
+    .filter(id => chosen.is_empty() or chosen.has(id))
+    .map(id => f(id, books(db, viewer, id, now)))
+}
+
 pub fn Viewer.may_issue(self, adviser_id: Str) -> Bool { @is_manager and @id != adviser_id }
 
 // Returns a booking's adviser, and the booking.

@@ -4,13 +4,16 @@ import server/scenarios { TestClient, anonymous }
 import server/two_worlds
 import ../share/booking { Details, Label }
 import ./account { signed_in }
+import ./agency
 import ./booking_steps { Shown }
 import ./bookings
 import ./helpers {
   accepted, details, handed_in, issue_next, manager_with_plan, next_due, seen, usual_plan,
 }
 import ./main { play }
+import ./months
 import ./people { id_of, invited }
+import ./plans
 import ./review
 
 // This fails if an adviser can see or change what's another's, or use what's only for managers. It
@@ -27,13 +30,16 @@ test "each route keeps users apart" with scenarios {
 test "only a manager can tell what an adviser's email address is" with scenarios {
   set_time_limit(5m)
   two_worlds.run(play, worlds => {
-    (mia, bo) = (signed_in("mia"), invited("bo"))
+    (mia, bo) = (manager_with_plan(), invited("bo"))
+    own = [accepted(bo, mia, details("B1")), handed_in(bo, details("B2"))]
     _ = worlds.secretly_either(
       owner: mia,
       outsiders: [bo, anonymous()],
       () => mia.post_call(Server.people.invite("Ann", "ann@example.com", :adviser)),
       () => mia.post_call(Server.people.invite("Ann", "amy@example.com", :adviser)),
     )
+
+    for id in own { probe([bo, anonymous()], id_of(bo), seen(bo, id)) }
   })
 }
 
@@ -62,6 +68,40 @@ test "an adviser can't tell how much another has sold, earned or been paid" with
     _ = bo.post_call(Server.bookings.hand_in(guessed))
     _ = bo.post_call(Server.bookings.cancel(seen(bo, own), ""))
   })
+}
+
+test "an adviser can't tell whether anyone else has had a sale accepted" with scenarios {
+  set_time_limit(5m)
+  two_worlds.run(play, worlds => {
+    (mia, ann, bo) = (manager_with_plan(), invited("ann"), invited("bo"))
+    own = accepted(bo, mia, details("B1", sold: "2027-03-01"))
+    anns = seen(mia, handed_in(ann, details("A1")))
+    accepting = Server.review.accept(anns)
+    _ = worlds.secretly(owner: mia, outsiders: [bo, anonymous()], () => mia.post_call(accepting))
+    probe([bo, anonymous()], id_of(ann), anns)
+    probe([bo, anonymous()], id_of(bo), seen(bo, own))
+  })
+}
+
+// two_worlds can't make up these calls. The writes have to quote what's saved, and the query has
+// too many combinations of inputs.
+fn probe(outsiders: [TestClient], adviser_id: Str, booking: calls.Seen<Shown>) {
+  Shown { id, details: saved, .. } = booking.value
+  settings = agency.Settings { currency: :usd, zone: "UTC" }
+  same_tiers = calls.Edit.of(usual_plan.tiers, usual_plan.tiers)
+  for outsider in outsiders {
+    _ = outsider.post_call(Server.months.get(adviser_id, saved.month()))
+    _ = outsider.post_call(Server.agency.update(calls.Edit.of(settings, settings)))
+    _ = outsider.post_call(Server.plans.update(usual_plan.starts, same_tiers))
+    _ = outsider.post_call(Server.plans.remove(calls.Seen.of(usual_plan)))
+    _ = outsider.post_call(Server.review.accept(booking))
+    _ = outsider.post_call(Server.review.send_back(booking, "Why?"))
+    _ = outsider.post_call(Server.review.correct(id, calls.Edit.of(saved, saved)))
+    _ = outsider.post_call(Server.review.reinstate(booking, ""))
+    _ = outsider.post_call(Server.bookings.revise(id, calls.Edit.of(saved, saved)))
+    _ = outsider.post_call(Server.bookings.withdraw(booking, ""))
+    _ = outsider.post_call(Server.bookings.cancel(booking, ""))
+  }
 }
 
 fn play_with_plan(scene: fn()) {

@@ -35,18 +35,31 @@ export query search(user: User, db: State, now: Now, query: Query) -> BookingLis
   viewer = access.viewer(user)
   advisers = access.advisers(db, viewer)
     .map(id => FilterOption { value: id, label: account.name_of(db, id) })
-  (chosen, stages, words) =
-    (query.filter_values("adviser"), query.filter_values("stage"), query.search_words())
-  var found = List<ListedBooking>()
-  for adviser in advisers {
-    if not chosen.is_empty() and not chosen.has(adviser.value) { continue }
-    ledger = access.books(db, viewer, adviser.value, now).ledger
-    found.append(ledger.bookings.map(booking => listed(ledger, booking, adviser.label)))
-  }
+  rows = access.map_books(
+    db,
+    viewer,
+    now,
+    (id, books) => rows_for(books.ledger, account.name_of(db, id)),
+    chosen: query.filter_values("adviser"),
+  )
 
+  BookingList { page: matching_page(rows, query), advisers }
+}
+
+fn rows_for(ledger: Ledger, adviser: Str) -> List<ListedBooking> {
+  ledger.bookings.map(booking => listed(ledger, booking, adviser))
+}
+
+fn matching_page(
+  take by_adviser: List<List<ListedBooking>>,
+  query: Query,
+) -> ServerPage<ListedBooking> {
+  (stages, words) = (query.filter_values("stage"), query.search_words())
+  var found = List<ListedBooking>()
+  for rows in take by_adviser { found.append(rows) }
   found.retain(row => (stages.is_empty() or stages.has(row.stage.name)) and has_words(row, words))
   sort(edit found, query.order("-sold_on"))
-  BookingList { page: query.page_of(found), advisers }
+  query.page_of(found)
 }
 
 fn listed(ledger: Ledger, booking: Booking, adviser: Str) -> ListedBooking {

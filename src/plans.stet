@@ -3,13 +3,16 @@ import calls { Edit, Seen }
 import time { YearMonth }
 import server/backend { Now, Staff, Tx, User }
 import ../share/tiers { Plan, Tiers }
+import ./access
 import ./state { State }
 
 pub type Period = past | current | future
+
+// Only a manager is told that tiers are fixed, since that shows that someone has made a sale.
 pub data ListedPlan { plan: Plan, last_month: YearMonth?, period: Period, is_fixed: Bool }
 
 // Gives the latest plan first.
-export query list(_: User, db: State, now: Now) -> List<ListedPlan> {
+export query list(user: User, db: State, now: Now) -> List<ListedPlan> {
   this_month = db.today(now).year_month()
   db.all_plans().reversed().map(plan => {
     last_month = db.next_plan_start(plan.starts)?.plus_months(-1)
@@ -21,7 +24,12 @@ export query list(_: User, db: State, now: Now) -> List<ListedPlan> {
       :current
     }
 
-    ListedPlan { plan, last_month, period, is_fixed: db.is_plan_fixed(plan.starts, now) }
+    ListedPlan {
+      plan,
+      last_month,
+      period,
+      is_fixed: access.viewer(user).is_manager and db.is_plan_fixed(plan.starts, now),
+    }
   })
 }
 

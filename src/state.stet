@@ -102,8 +102,8 @@ pub fn State.books(self, reader: Reader, now: Moment) -> Books {
 
   bookings = @bookings.all_with_key(it => it.adviser, reader.owner).to_list()
   statements = @statements.all_with_key(it => it.adviser, reader.owner).to_list()
-  proof index_finds_owned(bookings, @bookings.entries(), reader)
-  proof index_finds_owned(statements, @statements.entries(), reader)
+  proof index_finds_owned(bookings, @bookings.entries(), reader.owner)
+  proof index_finds_owned(statements, @statements.entries(), reader.owner)
   Books {
     ledger: Ledger(opened(bookings, reader), @all_plans(), @today(now)),
     statements: opened(statements, reader),
@@ -114,6 +114,10 @@ pub fn State.books(self, reader: Reader, now: Moment) -> Books {
 // their keys.
 pub spec fn State.are_books_of(self, books: Books, adviser_id: Str, now: Moment) -> Bool {
   books.ledger.today == @today(now)
+    and identical(
+      books.ledger,
+      Ledger(books.ledger.bookings, books.ledger.plans, books.ledger.today),
+    )
     and identical(books.ledger.plans, @saved_plans())
     and identical(books.ledger.bookings, owned(@bookings.entries(), adviser_id))
     and identical(books.statements, owned(@statements.entries(), adviser_id))

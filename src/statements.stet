@@ -8,6 +8,7 @@ import ../share/money { Money }
 import ../share/statement { Statement }
 import ./access
 import ./account
+import ./books { Books }
 import ./state { Issued, State }
 
 // A next statement, as a manager saw it when they chose to issue it.
@@ -40,27 +41,32 @@ fn due(adviser_id: Str, statement: Statement) -> Due {
 
 export query list(user: User, db: State, now: Now) -> StatementList {
   viewer = access.viewer(user)
-  var list = StatementList { next: [], issued: [] }
-  for adviser_id in access.advisers(db, viewer) {
-    (books, adviser) = (access.books(db, viewer, adviser_id, now), account.name_of(db, adviser_id))
-    next = books.next_statement()
-    if not next.lines.is_empty() {
-      list.next.push(ListedDue {
-        due: due(adviser_id, next),
-        adviser,
-        may_issue: viewer.may_issue(adviser_id),
-      })
-    }
+  lists = access.map_books(db, viewer, now, (id, books) => {
+    list_for(viewer, id, account.name_of(db, id), books)
+  })
 
-    for Issued { statement, issued_on, .. } in books.statements {
-      list.issued.push(ListedStatement {
-        adviser_id,
-        adviser,
-        number: statement.number,
-        issued_on,
-        amount: statement.amount,
-      })
-    }
+  StatementList { next: lists.flat_map(it => it.next), issued: lists.flat_map(it => it.issued) }
+}
+
+fn list_for(viewer: access.Viewer, adviser_id: Str, adviser: Str, books: Books) -> StatementList {
+  var list = StatementList { next: [], issued: [] }
+  next = books.next_statement()
+  if not next.lines.is_empty() {
+    list.next.push(ListedDue {
+      due: due(adviser_id, next),
+      adviser,
+      may_issue: viewer.may_issue(adviser_id),
+    })
+  }
+
+  for Issued { statement, issued_on, .. } in books.statements {
+    list.issued.push(ListedStatement {
+      adviser_id,
+      adviser,
+      number: statement.number,
+      issued_on,
+      amount: statement.amount,
+    })
   }
 
   list

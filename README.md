@@ -15,33 +15,41 @@ Open http://127.0.0.1:8080 and sign in with those. That makes you the first mana
     stet accept                         # records the saved types, after they change
 
 ## What's proved
-For every mutation, including any that's added later (src/rules.stet):
-- A new statement's amount is the commission earned on departed trips, minus the earlier statements. Gathering an adviser's rows for that sum, and finding today's date, are only tested.
-- A statement is never changed or removed, and is issued by a manager who isn't its adviser.
-- A booking's figures count only once a manager who isn't its adviser has accepted them.
-- A booking stays with the adviser who handed it in, and no other adviser can change it.
-- Only a manager changes the tiers, and never those that are found to price a month that has ended. Finding those is only tested.
+The proofs take Stet's store, sign-in and time zone data on trust, and say nothing of a call that panics.
 
-For any bookings and tiers (src/ledger.stet, src/books.stet and share/):
+**For every mutation,** including any that's added later (src/rules.stet). These are about changes, so they don't cover rows that another release saved.
+- A new statement's amount is the commission earned on its adviser's departed trips, minus their earlier statements. Its number, date and two totals are right, and it has one line for each booking whose commission has changed, with that booking's details, rate and figures. The reason on a line and the names on a statement are only tested.
+- A statement is never changed or removed, and is issued by a manager who isn't its adviser. The currency is fixed once there is one.
+- A booking's figures count only once a manager who isn't its adviser has accepted them.
+- A booking stays with the adviser who handed it in, and no other adviser can change it. Its sale isn't dated in the future.
+- Each change to a booking is one step that its status allows, by someone who may take it. The step is added to its history, with who took it and when, and nothing there is ever rewritten.
+- An accepted booking's month has tiers, and only a manager changes the tiers.
+- A month that has ended with accepted or canceled sales keeps its tiers. Returning or moving those sales doesn't reopen it, and nor does a new time zone. Setting the server's clock back into that month would.
+
+**For any bookings and tiers** (src/state.stet, src/ledger.stet, src/books.stet and share/):
+- An adviser's sums are made from all of their bookings and statements and nobody else's, with the saved tiers and the date in the agency's time zone.
 - A month's rate is the best one in its plan that its accepted sales reach, and a booking's commission is its value at that rate, to the nearest cent.
 - Nothing is earned on a trip that hasn't departed or isn't accepted.
 - A cancellation reprices only the month of the sale, and never raises a commission.
-- The test of whether a booking holds up its tier is true just when canceling it would lower the rate. Which of those bookings a screen lists, and the costs beside them, are only tested.
-- Once a statement is issued, the statements add up to exactly what's been earned.
+- Once a statement is issued, the statements add up to exactly what's been earned, and the next starts from what each booking has earned.
 
-Apart from the rules themselves, one function gives access to an adviser's bookings and statements, and it's proved to admit only that adviser and managers. That each query passes it the real caller is only tested.
+**For what the server sends** (src/earnings.stet, src/months.stet, src/home.stet and src/privacy.stet):
+- An adviser's earnings and each of their months warn of exactly those accepted trips that haven't departed and whose cancellation would drop the tier. The cost in a warning is all the commission that would be lost.
+- Their earnings give the right totals for what's payable, what's waiting and what's on statements. The other figures, such as the tables by month and a manager's view of the team, are only tested.
+- Nothing that an adviser can read depends on anyone else's bookings or statements, not even a count or a refusal. That covers the ten queries that advisers may call today, which src/privacy.stet lists by hand. What a mutation's reply gives away, and that the other queries are refused to advisers, are only tested. Timing is neither proved nor tested.
 
 ## What's checked or tested
-- **Checked on every save:** a reference belongs to one booking at a time, by the store's unique index, and a statement's lines add up to its amount.
+- **Checked on every save:** a reference belongs to one booking at a time, by the store's unique index, and only a manager sets someone else's name.
+- **Checked whenever a statement is made:** its lines add up to its amount. It's proved that none exists without that, and only tested that the real ones pass.
 - **Tested against separate sums:** totals, statements and the cost of each cancellation, on generated histories (src/slow_model.tests), and on 8,000 bookings in the built server (test/large_agency.py).
-- **Tested in scenes:** each person's actions and refusals, stale screens, people acting at once, lost replies and restarts. Two runs that differ only in one adviser's sales send another adviser the same replies.
-- Nothing about the page is proved. Its tests read back the figures, lists and bars, and compare them with answers that were worked out by hand.
+- **Tested in scenes:** that each person's fair actions go through and the rest are refused, that nobody gets in uninvited, stale screens, people acting at once, lost replies and restarts. Two runs that differ only in one adviser's sales send another adviser the same replies, from every route.
+- Nothing about the page is proved. Its tests read back the figures, lists and bars, and compare them with answers that were worked out by hand. An adviser's first screen shows the three costliest warnings of each month, and links to the rest.
 
 The app records what's owed, and doesn't move money. An adviser can learn that a reference is taken, though not by whom. Any manager can demote or disable any other.
 
 ## Finding your way
 - share/ has what both sides know: money, tiers, a booking's life and a statement's shape.
-- src/ is the server. Start with state.stet, rules.stet and access.stet, and then ledger.stet and books.stet, which do the sums. Most of the other files export what the screens call.
+- src/ is the server. Start with state.stet, rules.stet and access.stet, and then ledger.stet and books.stet, which do the sums. closed_months.stet says which tiers are fixed, and privacy.stet and src/proofs/ have only proofs. Most of the other files export what the screens call.
 - site/src/ is the page, with a file for each screen.
 
 The page uses Stet's look, data tables, dialogs, menus, toasts, tooltips and combobox. The review queue and the short lists of people, risks and pending statements aren't data tables, since each entry is a few lines with its own buttons or links, and has no columns to sort. Stet has no part for charts, so the tier ladder and the bars are drawn by hand.

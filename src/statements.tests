@@ -60,6 +60,24 @@ test "a statement isn't issued if a trip has departed since the manager saw it" 
   })
 }
 
+test "a statement isn't issued if its lines have changed, even for the same amount" with scenarios {
+  play(() => {
+    (mia, ann) = (manager_with_plan(), invited("ann"))
+    first = accepted(ann, mia, details("A1", departs: "2027-02-20"))
+    _ = accepted(ann, mia, details("A2", departs: "2027-03-01"))
+    stale = next_due(ann)
+    ann.send(Server.bookings.cancel(seen(ann, first), ""))
+    wait(15h)
+    expect mia.send(Server.statements.issue(stale)) fails e
+      and e.message.starts_with("This statement has changed")
+
+    // A booking that isn't on the statement doesn't stop it.
+    fresh = next_due(ann)
+    _ = accepted(ann, mia, details("A3"))
+    mia.send(Server.statements.issue(fresh))
+  })
+}
+
 test "nobody issues their own statement, or reads another adviser's" with scenarios {
   play(() => {
     (mia, ann, bo) = (manager_with_plan(), invited("ann"), invited("bo"))
@@ -157,5 +175,22 @@ test "Issue all skips a statement that changed while the question was open"
     expect office.has_text(css(".toast"), "ann: This statement has changed since you saw it.")
     expect office.texts(css(".due strong")) == ["$1,110.00"]
     expect table_rows(office) == ["Statement 1 | bo | Mar 1, 2027 | $1,200.00"]
+  })
+}
+
+test "a statement that was approved in dollars isn't issued in rupees" with scenarios, test_tabs {
+  (asking, agreeing) = each(("Issue ann's statement", "Issue it"), ("Issue all", "Issue them"))
+  play(() => {
+    SampleAgency { mia, .. } = sample_agency()
+    (max, office) = (invited("max", :manager), mia.open_tab("/statements"))
+    office.click(asking)
+    saved = agency.Settings { currency: :usd, zone: "UTC" }
+    in_rupees = agency.Settings { ..saved, currency: :inr }
+    _ = max.send(Server.agency.update(calls.Edit.of(saved, in_rupees)))
+    wait(2s)
+    expect office.has_text(css("dialog"), "$")
+    office.click(agreeing)
+    expect mia.send(Server.statements.list()).issued == []
+    expect office.has_text(css("body"), "has changed since")
   })
 }

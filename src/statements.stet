@@ -4,15 +4,21 @@ import fields
 import time { Date }
 import server/backend { Now, Staff, Tx, User }
 import server/private_rows { Private }
-import ../share/money { Money }
-import ../share/statement { Statement }
+import ../share/money { Currency, Money }
+import ../share/statement { Line, Statement }
 import ./access
 import ./account
 import ./books { Books }
-import ./state { Issued, State }
+import ./state { Issued, State, contents }
 
 // A next statement, as a manager saw it when they chose to issue it.
-pub data Due { key adviser_id: Text, number: Int, amount: Money, line_count: Int }
+pub data Due {
+  key adviser_id: Text,
+  number: Int,
+  amount: Money,
+  currency: Currency,
+  lines: List<Line>,
+}
 
 pub type Standing = preview(may_issue: Bool) | issued(on: Date, by: Text)
 pub data StatementPage { adviser: Text, statement: Statement, standing: Standing, due: Due }
@@ -30,30 +36,37 @@ pub ListedStatement is fields.Fields
 pub data ListedDue { due: Due, adviser: Text, may_issue: Bool }
 pub data StatementList { next: List<ListedDue>, issued: List<ListedStatement> }
 
-fn due(adviser_id: Str, statement: Statement) -> Due {
+fn due(adviser_id: Str, statement: Statement, currency: Currency) -> Due {
   Due {
     adviser_id,
     number: statement.number,
     amount: statement.amount,
-    line_count: statement.lines.size,
+    currency,
+    lines: statement.lines,
   }
 }
 
 export query list(user: User, db: State, now: Now) -> StatementList {
   viewer = access.viewer(user)
   lists = access.map_books(db, viewer, now, (id, books) => {
-    list_for(viewer, id, account.name_of(db, id), books)
+    list_for(viewer, id, account.name_of(db, id), books, db.settings.currency)
   })
 
   StatementList { next: lists.flat_map(it => it.next), issued: lists.flat_map(it => it.issued) }
 }
 
-fn list_for(viewer: access.Viewer, adviser_id: Str, adviser: Str, books: Books) -> StatementList {
+fn list_for(
+  viewer: access.Viewer,
+  adviser_id: Str,
+  adviser: Str,
+  books: Books,
+  currency: Currency,
+) -> StatementList {
   var list = StatementList { next: [], issued: [] }
   next = books.next_statement()
   if not next.lines.is_empty() {
     list.next.push(ListedDue {
-      due: due(adviser_id, next),
+      due: due(adviser_id, next, currency),
       adviser,
       may_issue: viewer.may_issue(adviser_id),
     })
@@ -83,7 +96,7 @@ export query get(user: User, db: State, now: Now, adviser_id: Text, number: Int)
       adviser,
       statement,
       standing: :issued(issued_on, issued_by),
-      due: due(adviser_id, statement),
+      due: due(adviser_id, statement, db.settings.currency),
     }
   }
 
@@ -92,11 +105,19 @@ export query get(user: User, db: State, now: Now, adviser_id: Text, number: Int)
     adviser: account.name_of(db, adviser_id),
     statement: next,
     standing: :preview(viewer.may_issue(adviser_id)),
-    due: due(adviser_id, next),
+    due: due(adviser_id, next, db.settings.currency),
   }
 }
 
 export mutation issue(_: Staff, edit db: State, edit tx: Tx, seen: Seen<Due>) {
+  // What goes on the record is what the manager saw, line by line, and in the same currency.
+  claim if succeeds {
+    db.settings.currency == seen.value.currency
+      and db.statements.row((seen.value.adviser_id, seen.value.number)) is some(row)
+      and contents(row).statement.amount == seen.value.amount
+      and contents(row).statement.lines == seen.value.lines
+  }
+
   (actor, adviser_id) = (access.actor(tx), seen.value.adviser_id)
   if not actor.may_issue(adviser_id) {
     fail calls.forbidden("Another manager has to issue your own statement.")
@@ -109,7 +130,7 @@ export mutation issue(_: Staff, edit db: State, edit tx: Tx, seen: Seen<Due>) {
   }
 
   seen.check_unchanged(
-    due(adviser_id, statement),
+    Due { ..seen.value, number: statement.number, amount: statement.amount },
     message: "This statement has changed since you saw it. Check the new amount, and try again.",
   )
   if statement.lines.is_empty() {

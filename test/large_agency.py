@@ -89,7 +89,7 @@ def sell(manager, adviser, number):
             adviser.call("bookings/cancel", seen=seen, note="")
         if i % 33 == 32:
             due = manager.call("statements/get", adviser_id=adviser_id, number=statements + 1)["due"]
-            if due["line_count"] > 0:
+            if due["lines"]:
                 manager.call("statements/issue", seen=due)
                 paid, statements = paid + round(due["amount"] * 100), statements + 1
             assert paid == earned_cents(standing.values())

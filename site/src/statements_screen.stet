@@ -86,7 +86,7 @@ view DueRow(listed: ListedDue, currency: Currency) {
       <a href="/statements/{@due.adviser_id}/{@due.number}">
         "Statement {@due.number} for {listed.adviser}"
       </a>
-      <small>{@due.line_count.with_noun("booking", "bookings")}</small>
+      <small>{@due.lines.size.with_noun("booking", "bookings")}</small>
     </div>
     <strong><Amount value={@due.amount} currency={currency}/></strong>
     if listed.may_issue {

@@ -35,7 +35,7 @@ The brief is silent on these. Each has the answer that the app gives today.
 
 ### Statements
 - Each new statement equals the commission now earned on departed trips, minus everything on earlier statements. So nobody is paid twice.
-- A statement never changes and is never removed.
+- A statement never changes and is never removed, and a manager never issues one that has changed since they saw it.
 - A statement's lines add up to its amount. There's one for each booking whose commission has changed.
 
 ## Other rules that you'd notice

@@ -130,8 +130,8 @@ export mutation issue(_: Staff, edit db: State, edit tx: Tx, seen: Seen<Due>) {
   }
 
   seen.check_unchanged(
-    Due { ..seen.value, number: statement.number, amount: statement.amount },
-    message: "This statement has changed since you saw it. Check the new amount, and try again.",
+    due(adviser_id, statement, db.settings.currency),
+    message: "This statement has changed since you saw it. Check it, and try again.",
   )
   if statement.lines.is_empty() {
     fail calls.invalid("Nothing has changed since the last statement.")

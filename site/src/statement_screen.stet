@@ -41,7 +41,7 @@ view StatementScreen(
         <Icon name={icons.printer}/>"Print"
       </button>
       :preview(may_issue) => if may_issue and not @statement.lines.is_empty() {
-        <IssueButton class="primary" due={@page.due} adviser={@page.adviser} currency={@currency}/>
+        <IssueButton class="primary" due={@page.due} adviser={@page.adviser}/>
       }
     }
   </header>
@@ -67,13 +67,13 @@ view StatementScreen(
   </section>
 }
 
-pub view IssueButton(due: Due, adviser: Str, currency: Currency, ...button) {
+pub view IssueButton(due: Due, adviser: Str, ...button) {
   live decision = calls.deciding_on(due)
 
   <button
     aria-label="Issue {adviser}'s statement"
     on.click={
-      question = "Issue {adviser} a statement for {show.money(due.amount, currency)}?"
+      question = "Issue {adviser} a statement for {show.money(due.amount, due.currency)}?"
       if await dialog.confirm(
         question,
         detail: "It can't be changed afterward.",

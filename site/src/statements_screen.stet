@@ -31,7 +31,7 @@ view StatementsScreen() at "/statements" in Shell {
       </p>
     </hgroup>
     if @issuable.size > 1 {
-      <button class="primary" on.click={await issue_all(@issuable, @agency.currency)}>
+      <button class="primary" on.click={await issue_all(@issuable)}>
         "Issue all"
       </button>
     }
@@ -43,7 +43,7 @@ view StatementsScreen() at "/statements" in Shell {
     }
     <ul class="list due">
       for listed in @list.next key listed.due.adviser_id {
-        <DueRow listed={listed} currency={@agency.currency}/>
+        <DueRow listed={listed}/>
       }
     </ul>
   </section>
@@ -58,8 +58,8 @@ view StatementsScreen() at "/statements" in Shell {
 }
 
 // `shown` is what the question totals, so a statement that has changed since then is refused.
-fn issue_all(take shown: List<ListedDue>, currency: Currency) {
-  total = show.money(shown.sum(listed => listed.due.amount), currency)
+fn issue_all(take shown: List<ListedDue>) {
+  total = show.money(shown.sum(listed => listed.due.amount), shown[0].due.currency)
   question = "Issue {shown.size} statements, for {total} in all?"
   if not await dialog.confirm(
     question,
@@ -77,7 +77,7 @@ fn issue_all(take shown: List<ListedDue>, currency: Currency) {
   }
 }
 
-view DueRow(listed: ListedDue, currency: Currency) {
+view DueRow(listed: ListedDue) {
   live due = listed.due
 
   <li>
@@ -88,9 +88,9 @@ view DueRow(listed: ListedDue, currency: Currency) {
       </a>
       <small>{@due.lines.size.with_noun("booking", "bookings")}</small>
     </div>
-    <strong><Amount value={@due.amount} currency={currency}/></strong>
+    <strong><Amount value={@due.amount} currency={@due.currency}/></strong>
     if listed.may_issue {
-      <IssueButton due={@due} adviser={listed.adviser} currency={currency}/>
+      <IssueButton due={@due} adviser={listed.adviser}/>
     }
   </li>
 }

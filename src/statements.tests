@@ -33,6 +33,18 @@ test "a later cancellation reprices a paid month on the next statement, and the 
   })
 }
 
+test "an issued statement stays in the name that it was issued to" with scenarios {
+  play(() => {
+    (mia, ann) = (manager_with_plan(), invited("ann"))
+    _ = accepted(ann, mia, details("A1", departs: "2027-02-20"))
+    _ = issue_next(mia, ann)
+    mia.send(Server.people.set_role(id_of(ann), :manager))
+    _ = ann.send(Server.account.rename(calls.Edit.of("ann", "bo")))
+    expect mia.send(Server.statements.get(id_of(ann), 1)).adviser == "ann"
+    expect mia.send(Server.statements.list()).issued.map(it => it.adviser) == ["ann"]
+  })
+}
+
 test "two managers who issue a statement at once don't pay it twice" with scenarios {
   play(() => {
     (mia, max, ann) = (manager_with_plan(), invited("max", :manager), invited("ann"))

@@ -62,6 +62,9 @@ fn list_for(
   books: Books,
   currency: Currency,
 ) -> StatementList {
+  claim result.issued.size == books.statements.size
+  claim every i, issued in books.statements { is_listed_as_issued(result.issued[i], issued) }
+
   var list = StatementList { next: [], issued: [] }
   next = books.next_statement()
   if not next.lines.is_empty() {
@@ -88,6 +91,11 @@ fn list_for(
 // The number after an adviser's last statement gives their next one, as it would be if it were
 // issued now. So a preview's address becomes the statement's.
 export query get(user: User, db: State, now: Now, adviser_id: Text, number: Int) -> StatementPage {
+  claim if succeeds {
+    saved = access.books(db, access.viewer(user), adviser_id, now).statements
+    if saved.get(number - 1) is some(issued) { is_shown_as_issued(result, issued) }
+  }
+
   viewer = access.viewer(user)
   books = access.books(db, viewer, adviser_id, now)
   if not (1 <= number <= books.statements.size + 1) { fail access.nothing_there() }
@@ -145,4 +153,20 @@ export mutation issue(_: Staff, edit db: State, edit tx: Tx, seen: Seen<Due>) {
   }
 
   db.statements.insert((adviser_id, statement.number), Private(adviser_id, issued))
+}
+
+// ## What the claims mean
+
+// An issued statement reads as it was saved, whatever has changed since.
+pub spec fn is_shown_as_issued(page: StatementPage, issued: Issued) -> Bool {
+  page.adviser == issued.adviser
+    and page.statement == issued.statement
+    and page.standing == :issued(issued.issued_on, issued.issued_by)
+}
+
+spec fn is_listed_as_issued(listed: ListedStatement, issued: Issued) -> Bool {
+  listed.adviser == issued.adviser
+    and listed.number == issued.statement.number
+    and listed.issued_on == issued.issued_on
+    and listed.amount == issued.statement.amount
 }

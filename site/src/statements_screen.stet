@@ -31,9 +31,7 @@ view StatementsScreen() at "/statements" in Shell {
       </p>
     </hgroup>
     if @issuable.size > 1 {
-      <button class="primary" on.click={await issue_all(@issuable)}>
-        "Issue all"
-      </button>
+      <button class="primary" on.click={await issue_all(@issuable)}>"Issue all"</button>
     }
   </header>
   <section>

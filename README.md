@@ -26,7 +26,9 @@ The proofs take Stet's store, sign-in and time zone data on trust, and say nothi
 - An accepted booking's month has tiers, and only a manager changes the tiers.
 - A month that has ended with accepted or canceled sales keeps its tiers. Returning or moving those sales doesn't reopen it, and nor does a new time zone. Setting the server's clock back into that month would.
 
-**For issuing** (src/statements.stet): a statement is issued only with the number, amount, lines and currency that the manager was shown.
+**For statements** (src/statements.stet):
+- One is issued only with the number, amount, lines and currency that the manager was shown.
+- An issued statement is sent as it was saved, and each adviser's list of them has the saved names, numbers, dates and amounts. Joining those lists for the Statements screen is only tested.
 
 **For any bookings and tiers** (src/state.stet, src/ledger.stet, src/books.stet and share/):
 - An adviser's sums are made from all of their bookings and statements and nobody else's, with the saved tiers and the date in the agency's time zone.

@@ -75,13 +75,13 @@ fn list_for(
     })
   }
 
-  for Issued { statement, issued_on, .. } in books.statements {
+  for issued in books.statements {
     list.issued.push(ListedStatement {
       adviser_id,
-      adviser,
-      number: statement.number,
-      issued_on,
-      amount: statement.amount,
+      adviser: issued.adviser,
+      number: issued.statement.number,
+      issued_on: issued.issued_on,
+      amount: issued.statement.amount,
     })
   }
 

@@ -45,6 +45,21 @@ test "a trip becomes payable at midnight in the agency's time zone" with scenari
   })
 }
 
+// After 16 hours it's 01:00 on March 2 in UTC, and New York's midnight is four hours off.
+test "a change of time zone doesn't take back what a statement has paid" with scenarios {
+  play(() => {
+    (mia, ann) = (manager_with_plan(), invited("ann"))
+    _ = accepted(ann, mia, details("A1", departs: "2027-03-01"))
+    move_clock(16h)
+    expect issue_next(mia, ann) == 50
+    expect set_zone(mia, "America/New_York") fails e and e.field == "zone"
+    expect next_due(ann).value.lines == []
+    move_clock(4h)
+    set_zone(mia, "America/New_York")
+    expect next_due(ann).value.lines == []
+  })
+}
+
 test "only a manager changes the settings, and only to a real time zone" with scenarios, test_tabs {
   play(() => {
     (ann, mia) = (invited("ann"), signed_in("mia"))

@@ -197,6 +197,13 @@ fn statement_rules(before: State, after: State, is_manager: Bool, edit tx: saved
   kept_fixed = tx.keeps_rule("a statement never changes, and nor does its currency", are_fixed)
   proved require kept_fixed
 
+  // Otherwise a trip that has been paid for could go back to waiting, and be taken back.
+  keeps_date = after.settings.zone == before.settings.zone
+    or after.statements.size() == 0
+    or after.today(tx.now) >= before.today(tx.now)
+  kept_date = tx.keeps_rule("once there's a statement, the date isn't turned back", keeps_date)
+  proved require kept_date
+
   by_manager = after.statements.all_new_values(
     before.statements,
     row => row.owner,

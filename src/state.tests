@@ -280,6 +280,15 @@ test "a statement never changes, and nor does its currency" {
   expect broken_rule("mia", db => db.settings.currency = :eur).contains("never changes")
 }
 
+test "once there's a statement, the date isn't turned back" {
+  var before = State {}
+  expect rule_broken_from(before, "mia", db => db.settings.zone = "America/Lima") == ""
+  before.statements.insert(("bo", 1), issued("bo", 30))
+  expect rule_broken_from(before, "mia", db => db.settings.zone = "Europe/Rome") == ""
+  expect rule_broken_from(before, "mia", db => db.settings.zone = "America/Lima")
+    .contains("turned back")
+}
+
 test "a statement is issued by a manager who isn't its adviser" {
   expect broken_rule(each("ann", "bo"), db => db.statements.put(("bo", 2), issued("bo", 30)))
     .contains("by a manager")

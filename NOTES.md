@@ -45,7 +45,7 @@ The brief is silent on these. Each has the answer that the app gives today.
 - A booking that's accepted late still counts toward the month of its sale, and may raise the rate of trips that have been paid.
 - A booking can't be accepted until its month has tiers. A set of tiers lasts from its first month until the next set begins. The current month's can still be changed, and only a set that hasn't begun can be removed.
 - Only managers are shown that a set of tiers is fixed, since that tells that someone has made a sale.
-- The time zone can't be changed to one where it's still last month, if that month has ended with sales.
+- The time zone can't be changed to one where it's still last month, if that month has ended with sales. Once there's a statement, it can't be changed to one where it's still yesterday. So going back by 24 hours or more takes two moves, by way of a zone between.
 - A total that's exactly on a tier's threshold reaches that tier.
 - Commission is rounded for each booking, to the nearest cent, with halves going up.
 - The warnings about dropping a tier name only trips that haven't departed. Any accepted booking's own page says what canceling it would cost.

@@ -39,6 +39,14 @@ export mutation update(_: Staff, edit db: State, edit tx: Tx, change: Edit<Setti
     )
   }
 
+  today = db.today(tx.now)
   db.settings = state.Settings { currency: typed.currency, zone }
+  if db.today(tx.now) < today and db.statements.size() > 0 {
+    fail calls.invalid(
+      "That would turn the date back. Try again when it's the same date in both zones.",
+      field: "zone",
+    )
+  }
+
   typed
 }

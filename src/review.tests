@@ -201,3 +201,14 @@ test "Accept is stopped once if the adviser has changed the value meanwhile"
     expect tab.is_visible("Nothing is waiting for review.")
   })
 }
+
+// A browser draws the rest of a paragraph backward after U+202E, which is invisible.
+test "a trip's name can't make its reference read as another adviser's" with scenarios, test_tabs {
+  play(() => {
+    (mia, ann, bo) = (manager_with_plan(), invited("ann"), invited("bo"))
+    _ = accepted(bo, mia, details("TX-48213"))
+    _ = handed_in(ann, Details { ..details("31284-XT"), trip: "Lisbon \u{202e}" })
+    lines = mia.open_tab("/review").texts(css(".queue p")).filter(it => it.contains("31284-XT"))
+    expect lines.size == 1 and not lines[0].contains("\u{202e}")
+  })
+}

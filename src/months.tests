@@ -28,9 +28,9 @@ test "a month shows its tier and what would drop it, and is repriced by a cancel
     expect tab.is_visible("This is the top tier.")
     tab.hover(css(".track .at-risk"))
     wait(1s)
-    expect tab.is_visible("The Lees, $9,000.00")
+    expect tab.is_visible("$9,000.00, The Lees")
     expect tab.texts(css(".risks li")) == [
-      "The Lees 10% → 8% $1,156.00 at stake $9,000.00 · departs May 10, 2027 $256.00 of it on other trips",
+      "10% → 8% The Lees $1,156.00 at stake $9,000.00 · departs May 10, 2027 $256.00 of it on other trips",
     ]
     expect table_rows(tab) == [
       "The Lees Lisbon | Jan 5, 2027 | Feb 1, 2027 | Departed | $12,000.00 | $1,200.00",

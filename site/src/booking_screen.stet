@@ -20,7 +20,7 @@ view BookingScreen(id: Text) at "/bookings/{id}" in Shell {
   <header>
     <hgroup>
       <h1>{@details.traveler}</h1>
-      <p>"{@details.trip} · {@details.reference} · sold by {@page.adviser}"</p>
+      <p>"{@details.reference} · sold by {@page.adviser} · {@details.trip}"</p>
     </hgroup>
     <Buttons page={@page} agency={@agency}/>
   </header>

@@ -28,7 +28,7 @@ pub view Ladder(month: Month, currency: Currency) {
         <span
           class={kind_of(sale)}
           style.width="{scale.width(from, from + sale.details.value)}%"
-          data-tip="{sale.details.traveler}, {show.money(sale.details.value, currency)}"
+          data-tip="{show.money(sale.details.value, currency)}, {sale.details.traveler}"
         ></span>
       }
       if month.in_review > 0 {

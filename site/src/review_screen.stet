@@ -42,7 +42,8 @@ view QueuedCard(queued: Queued, currency: Currency) {
   <li class="card">
     <div class="what">
       <h2><a href="/bookings/{queued.booking.id}">{@details.traveler}</a></h2>
-      <p>"{@details.trip} · {@details.reference}"</p>
+      <p>"Reference " <strong>{@details.reference}</strong></p>
+      <p>{@details.trip}</p>
       <p class="muted">
         "Sold {locale.date(@details.sold_on)} · departs {locale.date(@details.departs_on)}"
       </p>

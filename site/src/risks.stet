@@ -12,9 +12,9 @@ pub view RiskList(sales: List<Sale>, currency: Currency, limit: Int = Int.max_va
       loss = sale.risk else continue
       <li>
         <p>
-          <a href="/bookings/{sale.id}">{sale.details.traveler}</a>
-          " "
           <span class="badge warning">{show.rate_change(loss.rate, loss.rate_after)}</span>
+          " "
+          <a href="/bookings/{sale.id}">{sale.details.traveler}</a>
         </p>
         <strong>"{show.money(cost(loss), currency)} at stake"</strong>
         <small>

@@ -60,6 +60,18 @@ test "the figures follow a statement, a departure and a cancellation" with scena
   })
 }
 
+test "an adviser isn't told that a tier is safe while canceling a departed trip would drop it"
+    with scenarios, test_tabs {
+  play(() => {
+    (mia, ann) = (manager_with_plan(), invited("ann"))
+    id = accepted(ann, mia, details("A1", 6_000, departs: "2027-02-28"))
+    _ = accepted(ann, mia, details("A2", 6_000, departs: "2027-02-28"))
+    expect ann.open_tab("/bookings/{id}").has_text(css(".loss"), "would drop from 8% to 5%")
+    expect ann.open_tab("/").texts(css("section.wide > p"))
+      == ["No trip that's still to depart would drop a tier if it were canceled."]
+  })
+}
+
 test "the costliest cancellations come first, and the rest are on the month's screen"
     with scenarios, test_tabs {
   play(() => {

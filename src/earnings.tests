@@ -54,7 +54,7 @@ test "the figures follow a statement, a departure and a cancellation" with scena
     ann.send(Server.bookings.cancel(seen(ann, ids["J2"]), ""))
     wait(2s)
     expect figures(tab)[..4] == ["To be taken back", "-$176.00", "Waiting for departure", "$200.00"]
-    expect tab.is_visible("No single cancellation would drop a tier.")
+    expect tab.is_visible("No trip that's still to depart would drop a tier if it were canceled.")
     tab.click("See the next statement")
     expect tab.texts(css(".stats dd")) == ["$1,174.00", "$1,350.00", "-$176.00"]
   })

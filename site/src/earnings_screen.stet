@@ -46,7 +46,7 @@ pub view EarningsView(earnings: Earnings, agency: Agency) {
     <section class="wide">
       <h2>"One cancellation from a lower tier"</h2>
       if earnings.at_risk.is_empty() {
-        <p class="muted">"No single cancellation would drop a tier."</p>
+        <p class="muted">"No trip that's still to depart would drop a tier if it were canceled."</p>
       }
       for risky in earnings.at_risk {
         <MonthAtRisk adviser_id={earnings.adviser_id} month={risky} currency={@currency}/>

@@ -53,6 +53,24 @@ test "a query that no page would send still gets an answer" with scenarios {
   })
 }
 
+test "a query that's longer than any real one is refused" with scenarios {
+  play(() => {
+    SampleAgency { mia, ann, bo, .. } = sample_agency()
+    long = List.filled_by(3_000, i => "stage:{i}").join(",")
+    for query in [Query { search: long }, Query { filter: long }, Query { sort: long }] {
+      expect ann.send(Server.booking_list.search(query)) fails e and e.kind is :invalid
+    }
+
+    longest = Query {
+      search: "léés ".repeat(60),
+      filter: List.filled(400, "adviser:{id_of(bo)}").join(","),
+      sort: "-traveler,-reference,-adviser,-sold_on,-departs_on,-stage,-value,-commission",
+    }
+
+    expect mia.send(Server.booking_list.search(longest)).page.total == 1
+  })
+}
+
 test "each column sorts by its own field, and a page goes on from the one before" with scenarios {
   play(() => {
     (mia, ann, bo) = (manager_with_plan(), invited("ann"), invited("bo"))

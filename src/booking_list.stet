@@ -31,8 +31,16 @@ pub ListedBooking is fields.Fields
 // `advisers` are the choices for that column's filter.
 pub data BookingList { page: ServerPage<ListedBooking>, advisers: List<FilterOption> }
 
+// The work of reading a query grows faster than its length. This has room to search for all of a
+// booking's text, and to filter by over 400 advisers.
+type ShortQuery = Query
+  where it.search.char_count() <= 300 and it.filter.size <= 20_000 and it.sort.size <= 200
+
 export query search(user: User, db: State, now: Now, query: Query) -> BookingList {
-  viewer = access.viewer(user)
+  find(db, access.viewer(user), now, query)
+}
+
+fn find(db: State, viewer: access.Viewer, now: Moment, query: ShortQuery) -> BookingList {
   advisers = access.advisers(db, viewer)
     .map(id => FilterOption { value: id, label: account.name_of(db, id) })
   rows = access.map_books(
@@ -52,7 +60,7 @@ fn rows_for(ledger: Ledger, adviser: Str) -> List<ListedBooking> {
 
 fn matching_page(
   take by_adviser: List<List<ListedBooking>>,
-  query: Query,
+  query: ShortQuery,
 ) -> ServerPage<ListedBooking> {
   (stages, words) = (query.filter_values("stage"), query.search_words())
   var found = List<ListedBooking>()

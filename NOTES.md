@@ -53,3 +53,4 @@ The brief is silent on these. Each has the answer that the app gives today.
 - A manager's lists include everyone who has ever handed in a booking, so someone who has left still gets statements as their trips depart.
 - Only a manager can change their own name. An adviser's is the one on their invitation.
 - The agency has one currency, which is fixed once a statement has been issued. Changing it before then converts nothing.
+- A search of the bookings can have up to 300 characters.

@@ -1,4 +1,5 @@
 // Finding bookings. Years of them add up, so the server searches and sorts, and sends one page.
+import calls
 import fields
 import text_search
 import time { Date }
@@ -37,7 +38,8 @@ type ShortQuery = Query
   where it.search.char_count() <= 300 and it.filter.size <= 20_000 and it.sort.size <= 200
 
 export query search(user: User, db: State, now: Now, query: Query) -> BookingList {
-  find(db, access.viewer(user), now, query)
+  short = ShortQuery.of(query) else fail calls.invalid("That search is too long.")
+  find(db, access.viewer(user), now, short)
 }
 
 fn find(db: State, viewer: access.Viewer, now: Moment, query: ShortQuery) -> BookingList {

@@ -52,6 +52,29 @@ test "a booking is handed in once, even if it's sent again after a crash" with s
   })
 }
 
+test "an adviser can't change a booking without end, but it can always be decided" with scenarios {
+  is_accepted = each(false, true)
+  play(() => {
+    (mia, ann) = (manager_with_plan(), invited("ann"))
+    id = handed_in(ann, details("A1"))
+    for i in 1..50 {
+      _ = ann.send(Server.bookings.revise(id, Edit.of(details("A{i}"), details("A{i + 1}"))))
+    }
+
+    once_more = Edit.of(details("A50"), details("A51"))
+    expect ann.send(Server.bookings.revise(id, once_more)) fails e
+      and e.message.contains("changed too many times")
+    if is_accepted {
+      mia.send(Server.review.accept(seen(mia, id)))
+      _ = mia.send(Server.review.correct(id, once_more))
+      ann.send(Server.bookings.cancel(seen(ann, id), ""))
+    } else {
+      ann.send(Server.bookings.withdraw(seen(ann, id), ""))
+      _ = handed_in(ann, details("A50"))
+    }
+  })
+}
+
 // ## Through the page
 
 fn fill_in(tab: BrowserTab, reference: Str, value: Str, sold: Str, departs: Str) {

@@ -25,6 +25,7 @@ pub State is saved_state.Stored {
 
     booking_rules(before, after, is_manager, today, edit tx)
     step_rules(before, after, is_manager, edit tx)
+    size_rules(before, after, edit tx)
     tier_rules(before, after, today.year_month(), edit tx)
     statement_rules(before, after, is_manager, edit tx)
   }
@@ -143,6 +144,19 @@ fn step_rules(before: State, after: State, is_manager: Bool, edit tx: saved_stat
 
   kept_roles = tx.keeps_rule("each step is taken by someone who may take it", is_allowed)
   proved require kept_roles
+}
+
+// Nothing is ever deleted, so there's a limit to what an adviser can save without a manager.
+fn size_rules(before: State, after: State, edit tx: saved_state.Tx) {
+  are_short = after.bookings.all_changes(before.bookings, (_, _, new_row) => {
+    row = new_row else return true
+    row.owner != tx.user_id
+      or inside(row).history.size <= max_steps
+      or inside(row).status is :withdrawn | :canceled
+  })
+
+  kept_short = tx.keeps_rule("an adviser can only end a booking whose history is full", are_short)
+  proved require kept_short
 }
 
 fn tier_rules(before: State, after: State, this_month: YearMonth, edit tx: saved_state.Tx) {

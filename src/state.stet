@@ -33,6 +33,9 @@ pub data Event { at: Moment, by: Text, action: Action, note: Note = "", replaced
 
 pub data Booking { id: Text, details: Details, status: Status, history: List<Event> }
 
+// Each step saves a booking's whole history again, so an adviser can't change one past this many.
+pub const max_steps = 50
+
 pub data BookingIndexes {
   adviser: store.Index<Text>,
   in_review: store.Index<Text>,  // by adviser

@@ -273,6 +273,16 @@ test "each step is taken by someone who may take it" {
   expect broken_rule("mia", db => db.bookings.put("4", new_row("mia", "4"))).contains("who may")
 }
 
+test "an adviser can only end a booking whose history is full" {
+  steps = each(49, 50)
+  var before = State {}
+  before.bookings.insert("1", new_row("ann", "1"))
+  for _ in 1..steps { take_step(edit before, "1", "ann", :revise, :submitted) }
+  broken =
+    rule_broken_from(before, "ann", db => take_step(edit db, "1", "ann", :revise, :submitted))
+  expect if steps == 50 { broken.contains("history is full") } else { broken == "" }
+}
+
 test "a statement never changes, and nor does its currency" {
   expect broken_rule("mia", db => db.statements.put(("bo", 1), issued("bo", 30)))
     .contains("never changes")

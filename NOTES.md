@@ -54,3 +54,4 @@ The brief is silent on these. Each has the answer that the app gives today.
 - Only a manager can change their own name. An adviser's is the one on their invitation.
 - The agency has one currency, which is fixed once a statement has been issued. Changing it before then converts nothing.
 - A search of the bookings can have up to 300 characters.
+- An adviser can't change a booking that has 50 steps in its history. It can still be decided, or withdrawn and handed in again.

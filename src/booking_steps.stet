@@ -4,7 +4,7 @@ import server/backend { Tx }
 import server/private_rows { Private }
 import ../share/booking { Action, Details, Note, Status, reference_key }
 import ./access
-import ./state { Booking, Event, State, contents, have_begun }
+import ./state { Booking, Event, State, contents, have_begun, max_steps }
 
 // A booking as someone saw it when they decided about it. Their screen may be out of date, so the
 // page passes this back in place of an id. `revision` catches a change that was later undone.
@@ -60,6 +60,10 @@ pub fn rewrite(edit db: State, tx: Tx, id: Str, change: Edit<Details>, action: A
   status = next_status(booking, action)
   details = change.over(booking.details)
   if details == booking.details and status == booking.status { return details }
+  if action is :revise and booking.history.size >= max_steps {
+    fail calls.invalid("This has been changed too many times. Withdraw it, and hand it in again.")
+  }
+
   check_details(db, tx, id, details)
   this_month = db.today(tx.now).year_month()
   event = Event { at: tx.now, by: tx.user_id, action, replaced: booking.details }

@@ -75,6 +75,28 @@ test "an adviser can't change a booking without end, but it can always be decide
   })
 }
 
+test "an adviser can't hand in bookings without end, unless they're accepted" with scenarios {
+  set_time_limit(2m)
+  play(() => {
+    (mia, ann, bo) = (manager_with_plan(), invited("ann"), invited("bo"))
+    ids = List.filled_by(1_000, i => handed_in(ann, details("A{i}")))
+    ann.send(Server.bookings.withdraw(seen(ann, ids[0]), ""))
+    mia.send(Server.review.send_back(seen(mia, ids[1]), "Check the price."))
+    expect handed_in(ann, details("B1")) fails e and e.message.contains("haven't been accepted")
+    _ = handed_in(bo, details("B1"))
+
+    // One that's accepted makes room, even if its trip is then canceled.
+    mia.send(Server.review.accept(seen(mia, ids[2])))
+    ann.send(Server.bookings.cancel(seen(ann, ids[2]), ""))
+    last = accepted(ann, mia, details("B2"))
+    _ = handed_in(ann, details("B3"))
+
+    // Being at the limit doesn't stop a booking from being returned and handed in again.
+    mia.send(Server.review.send_back(seen(mia, last), "Check the price."))
+    _ = ann.send(Server.bookings.revise(last, Edit.of(details("B2"), details("B2", 900))))
+  })
+}
+
 // ## Through the page
 
 fn fill_in(tab: BrowserTab, reference: Str, value: Str, sold: Str, departs: Str) {

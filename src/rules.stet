@@ -157,6 +157,14 @@ fn size_rules(before: State, after: State, edit tx: saved_state.Tx) {
 
   kept_short = tx.keeps_rule("an adviser can only end a booking whose history is full", are_short)
   proved require kept_short
+
+  are_few = after.bookings.all_changes(before.bookings, (_, old_row, new_row) => {
+    row = new_row else return true
+    old_row is not none or after.bookings.count_by(it => it.unaccepted, row.owner) <= max_unaccepted
+  })
+
+  kept_few = tx.keeps_rule("an adviser hands in only so many that aren't accepted", are_few)
+  proved require kept_few
 }
 
 fn tier_rules(before: State, after: State, this_month: YearMonth, edit tx: saved_state.Tx) {

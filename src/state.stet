@@ -36,9 +36,13 @@ pub data Booking { id: Text, details: Details, status: Status, history: List<Eve
 // Each step saves a booking's whole history again, so an adviser can't change one past this many.
 pub const max_steps = 50
 
+// An adviser can't hand in any more while this many are in review, returned or withdrawn.
+pub const max_unaccepted = 1_000
+
 pub data BookingIndexes {
   adviser: store.Index<Text>,
-  in_review: store.Index<Text>,  // by adviser
+  in_review: store.Index<Text>,   // by adviser
+  unaccepted: store.Index<Text>,  // by adviser
   reference: store.Index<Text>,
   priced_month: store.Index<YearMonth>,
 }
@@ -50,7 +54,12 @@ pub BookingIndexes is store.Indexes<Text, Private<Booking>> {
     if booking.status is :submitted { @in_review.add(stored.owner) }
 
     // A canceled booking is included, since it may be reinstated.
-    if booking.status is :accepted | :canceled { @priced_month.add(booking.details.month()) }
+    if booking.status is :accepted | :canceled {
+      @priced_month.add(booking.details.month())
+    } else {
+      @unaccepted.add(stored.owner)
+    }
+
     if booking.status is :withdrawn { return }
 
     // The store refuses any change that would give a reference to a second booking.

@@ -283,6 +283,18 @@ test "an adviser can only end a booking whose history is full" {
   expect if steps == 50 { broken.contains("history is full") } else { broken == "" }
 }
 
+test "an adviser hands in only so many that aren't accepted" {
+  var before = State {}
+  for i in 0..999 { before.bookings.insert("{i}", row("ann", "{i}", :withdrawn)) }
+  expect rule_broken_from(before, "ann", db => db.bookings.put("a", new_row("ann", "a"))) == ""
+  two_at_once = rule_broken_from(before, "ann", db => {
+    db.bookings.put("a", new_row("ann", "a"))
+    db.bookings.put("b", new_row("ann", "b"))
+  })
+
+  expect two_at_once.contains("only so many")
+}
+
 test "a statement never changes, and nor does its currency" {
   expect broken_rule("mia", db => db.statements.put(("bo", 1), issued("bo", 30)))
     .contains("never changes")

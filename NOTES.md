@@ -55,3 +55,4 @@ The brief is silent on these. Each has the answer that the app gives today.
 - The agency has one currency, which is fixed once a statement has been issued. Changing it before then converts nothing.
 - A search of the bookings can have up to 300 characters.
 - An adviser can't change a booking that has 50 steps in its history. It can still be decided, or withdrawn and handed in again.
+- An adviser can't hand in a booking while 1,000 of theirs are in review, returned or withdrawn.

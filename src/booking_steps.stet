@@ -4,7 +4,7 @@ import server/backend { Tx }
 import server/private_rows { Private }
 import ../share/booking { Action, Details, Note, Status, reference_key }
 import ./access
-import ./state { Booking, Event, State, contents, have_begun, max_steps }
+import ./state { Booking, Event, State, contents, have_begun, max_steps, max_unaccepted }
 
 // A booking as someone saw it when they decided about it. Their screen may be out of date, so the
 // page passes this back in place of an id. `revision` catches a change that was later undone.
@@ -22,6 +22,10 @@ pub fn shown(booking: Booking) -> Shown {
 // Returns the new booking's id.
 pub fn add(edit db: State, edit tx: Tx, details: Details) -> Text {
   access.actor(tx).permit(:hand_in, tx.user_id)
+  if db.bookings.count_by(it => it.unaccepted, tx.user_id) >= max_unaccepted {
+    fail calls.invalid("Too many of your bookings haven't been accepted. Ask your manager.")
+  }
+
   id = tx.new_id()
   check_details(db, tx, id, details)
   event = Event { at: tx.now, by: tx.user_id, action: :hand_in }

@@ -18,6 +18,7 @@ from collections import Counter
 from concurrent.futures import ThreadPoolExecutor
 
 ADVISERS, BOOKINGS_EACH, DAYS = 4, 2_000, 5 * 365
+MAX_UNACCEPTED = 1_000
 TIERS = [(0, 5), (100_000, 7), (130_000, 9)]
 PORT, PASSWORD = int(os.environ["PORT"]), "a-long-password"
 TODAY = datetime.datetime.now(datetime.timezone.utc).date()
@@ -96,6 +97,20 @@ def sell(manager, adviser, number):
     adviser.call("bookings/hand_in", details=dict(details, reference=f"TX-{number}-last"))
 
 
+def catch_up(manager, adviser):
+    """Enters five years late, with as many in review as are allowed, and pays them on one statement."""
+    for first in range(0, BOOKINGS_EACH, MAX_UNACCEPTED):
+        for i in range(first, first + MAX_UNACCEPTED):
+            sold = str(TODAY - datetime.timedelta(DAYS - i * DAYS // BOOKINGS_EACH))
+            adviser.call("bookings/hand_in", details=dict(reference=f"OLD-{i:026}", traveler="T" * 80, trip="K" * 80,
+                                                          value=100, sold_on=sold, departs_on=sold))
+        for queued in manager.call("review/queue"):
+            manager.call("review/accept", seen=queued["booking"])
+    due = manager.call("statements/get", adviser_id=adviser.call("account/me")["id"], number=1)["due"]
+    assert (len(due["lines"]), due["amount"]) == (BOOKINGS_EACH, 5 * BOOKINGS_EACH)
+    manager.call("statements/issue", seen=due)
+
+
 def time_screens(manager, adviser):
     search = dict(search="kyoto 1999", filter="", sort="traveler", page=1, page_size=25)
     for who, client in [("manager", manager), ("adviser", adviser)]:
@@ -121,6 +136,7 @@ with tempfile.TemporaryDirectory() as folder:
         with ThreadPoolExecutor(4) as pool:
             list(pool.map(lambda number: sell(manager, advisers[number], number), range(ADVISERS)))
         time_screens(manager, advisers[0])
+        catch_up(manager, invited(manager, log, ADVISERS))
     finally:
         server.terminate()
         server.wait()

@@ -15,6 +15,7 @@ import ./months
 import ./people { id_of, invited }
 import ./plans
 import ./review
+import ./statements { Due }
 
 // This fails if an adviser can see or change what's another's, or use what's only for managers. It
 // finds each export by itself.
@@ -89,11 +90,13 @@ fn probe(outsiders: [TestClient], adviser_id: Str, booking: calls.Seen<Shown>) {
   Shown { id, details: saved, .. } = booking.value
   settings = agency.Settings { currency: :usd, zone: "UTC" }
   same_tiers = calls.Edit.of(usual_plan.tiers, usual_plan.tiers)
+  due = Due { adviser_id, number: 1, amount: 0, currency: :usd, lines: [] }
   for outsider in outsiders {
     _ = outsider.post_call(Server.months.get(adviser_id, saved.month()))
     _ = outsider.post_call(Server.agency.update(calls.Edit.of(settings, settings)))
     _ = outsider.post_call(Server.plans.update(usual_plan.starts, same_tiers))
     _ = outsider.post_call(Server.plans.remove(calls.Seen.of(usual_plan)))
+    _ = outsider.post_call(Server.statements.issue(calls.Seen.of(due)))
     _ = outsider.post_call(Server.review.accept(booking))
     _ = outsider.post_call(Server.review.send_back(booking, "Why?"))
     _ = outsider.post_call(Server.review.correct(id, calls.Edit.of(saved, saved)))

@@ -102,6 +102,9 @@ pub proof fn no_step_does_harm(status: Status, action: Action) {
   claim if next == some(:accepted) and status != :accepted { action is :accept | :reinstate }
   claim if status == :withdrawn { next is none }
 
+  // It doesn't go on counting once it has been canceled or returned.
+  claim if action is :cancel | :send_back { next != some(:accepted) }
+
   // Canceling and reinstating isn't a way around the review.
   claim if next == some(:canceled) { status == :accepted }
   claim if action == :reinstate and next is not none { status == :canceled }

@@ -142,6 +142,7 @@ fn departures(ledger: Ledger) -> List<Departures> {
 pub spec fn are_earnings_of(shown: Earnings, books: Books) -> Bool {
   ledger = books.ledger
   are_totals_of(shown.totals, books)
+    and describes(shown.this_month, ledger, ledger.today.year_month())
     and (every month in shown.at_risk {
       describes(month, ledger, month.month) and any sale in month.sales { sale.risk is not none }
     })

@@ -125,9 +125,11 @@ fn give_earnings(name: Str, adviser: TestClient, mia: TestClient) {
     }))
   }
 
-  _ = issue_next(mia, adviser)
   _ = handed_in(adviser, Details { ..details("{name}-3"), traveler })
   adviser.send(Server.bookings.cancel(seen(adviser, ids[2]), "{name}'s note"))
+
+  // This works only once, so it has to be the set-up's last call for the others to try it first.
+  mia.send(Server.statements.issue(next_due(adviser)))
 }
 
 // This is called for each of two advisers, on one server.
@@ -135,6 +137,7 @@ fn set_up_users(name: Str) -> Customer {
   (adviser, signed_out, mia) = (invited(name), invited("old-{name}"), signed_in("mia"))
   expect signed_out.post("/_calls/sign_out", "").status() == 204
   leaver = invited("left-{name}", :manager)
+  disabling = mia.new_call(Server.people.set_disabled(id_of(leaver), true))
   give_earnings(name, adviser, mia)
   Customer {
     people: [adviser],
@@ -148,6 +151,6 @@ fn set_up_users(name: Str) -> Customer {
       "/_calls/agency/* except /_calls/agency/get",
     ],
     refused: [(signed_out, "/_calls/account/me")],
-    leavers: [(copy leaver, mia.new_call(Server.people.set_disabled(id_of(leaver), true)))],
+    leavers: [(leaver, disabling)],
   }
 }

@@ -8,6 +8,13 @@ The brief is silent on these. Each has the answer that the app gives today.
 - **Is a trip payable on the day that it departs?** No, from the day after, in the agency's time zone.
 - **Can an ended month's tiers be mended if they were wrong?** No, not even by returning all of its sales.
 - **Can a manager sell too?** No. An adviser who becomes a manager keeps their bookings, and another manager handles those and their statements.
+- **May such a manager set tiers that price their own sales?** Yes, until the month ends, and even to 100%. The alternative is to leave that to another manager.
+- **Should it take two managers to appoint a third?** One is enough, so a manager could invite a second address of their own to approve their bookings and statements. An invitation also still works after its sender is disabled, until someone withdraws it.
+- **Should the app distrust a clock that has gone back?** It trusts it. That reopens an ended month's tiers, and offers a statement that takes back trips that were paid. The alternative is never to let the date go back, but then a clock that had once run ahead couldn't be put right.
+- **Should the warnings name departed trips, since those can still be canceled?** They don't, or every old month would be warned of forever. The alternative is a last day for canceling.
+- **Are `TX-100` and `TX-1OO` the same reference?** No, so a manager has to spot look-alikes. Treating O as 0, and I as 1, would refuse some real references.
+- **Can two advisers have the same name?** Yes, and the payroll download has nothing else to tell them apart by. It could have their email addresses.
+- **Does what one adviser owes reduce the team's "Payable now"?** Yes, and the total for "Issue all" too, so they can be less than has to be paid out.
 
 ## Rules that always hold
 
@@ -49,7 +56,8 @@ The brief is silent on these. Each has the answer that the app gives today.
 - A total that's exactly on a tier's threshold reaches that tier.
 - Commission is rounded for each booking, to the nearest cent, with halves going up.
 - The warnings about dropping a tier name only trips that haven't departed. Any accepted booking's own page says what canceling it would cost.
-- A statement is issued only if some booking's commission has changed since the last one.
+- A statement is issued only if some booking's commission has changed since the last one. The page sends its lines back to be compared, which limits it to 2 MB, or some thousands of lines.
+- If a paid sale is moved to a month with another rate, its line says "Month repriced".
 - A manager's lists include everyone who has ever handed in a booking, so someone who has left still gets statements as their trips depart.
 - Only a manager can change their own name. An adviser's is the one on their invitation.
 - The agency has one currency, which is fixed once a statement has been issued. Changing it before then converts nothing.

@@ -15,7 +15,7 @@ Open http://127.0.0.1:8080 and sign in with those. That makes you the first mana
     stet accept                         # records the saved types, after they change
 
 ## What's proved
-The proofs take Stet's store, sign-in and time zone data on trust, and say nothing of a call that panics.
+The proofs take the server's clock, and Stet's store, sign-in and time zone data, on trust, and say nothing of a call that panics.
 
 **For every mutation,** including any that's added later (src/rules.stet). These are about changes, so they don't cover rows that another release saved.
 - A new statement's amount is the commission earned on its adviser's departed trips, minus their earlier statements. Its number, date and two totals are right, and it has one line for each booking whose commission has changed, with that booking's details, rate and figures. The reason on a line and the names on a statement are only tested.
@@ -23,6 +23,7 @@ The proofs take Stet's store, sign-in and time zone data on trust, and say nothi
 - A booking's figures count only once a manager who isn't its adviser has accepted them.
 - A booking stays with the adviser who handed it in, and no other adviser can change it. Its sale isn't dated in the future.
 - Each change to a booking is one step that its status allows, by someone who may take it. The step is added to its history, with who took it and when, and nothing there is ever rewritten.
+- An adviser can't hand in a booking while 1,000 of theirs are in review, returned or withdrawn, or add to a history of 50 steps except to withdraw or cancel. Which bookings are counted toward the 1,000 is only tested.
 - An accepted booking's month has tiers, and only a manager changes the tiers.
 - A month that has ended with accepted or canceled sales keeps its tiers. Returning or moving those sales doesn't reopen it, and nor does a new time zone. Setting the server's clock back into that month would.
 
@@ -40,13 +41,13 @@ The proofs take Stet's store, sign-in and time zone data on trust, and say nothi
 **For what the server sends** (src/earnings.stet, src/months.stet, src/home.stet and src/privacy.stet):
 - An adviser's earnings and each of their months warn of exactly those accepted trips that haven't departed and whose cancellation would drop the tier. The cost in a warning is all the commission that would be lost.
 - Their earnings give the right totals for what's payable, what's waiting and what's on statements. The other figures, such as the tables by month and a manager's view of the team, are only tested.
-- Nothing that an adviser can read depends on anyone else's bookings or statements, not even a count or a refusal. That covers the ten queries that advisers may call today, which src/privacy.stet lists by hand. What a mutation's reply gives away, and that the other queries are refused to advisers, are only tested. Timing is neither proved nor tested.
+- Nothing that an adviser can read depends on anyone else's bookings or statements, not even a count or a refusal. That covers the ten queries that advisers may call today, which src/privacy.stet lists by hand. One that's left off that list is only tested. What a mutation's reply gives away, and that the other queries are refused to advisers, are only tested. Timing is neither proved nor tested.
 
 ## What's checked or tested
 - **Checked on every save:** a reference belongs to one booking at a time, by the store's unique index, and only a manager sets someone else's name.
 - **Checked whenever a statement is made:** its lines add up to its amount. It's proved that none exists without that, and only tested that the real ones pass.
 - **Tested against separate sums:** totals, statements and the cost of each cancellation, on generated histories (src/slow_model.tests), and on 8,000 bookings in the built server (test/large_agency.py).
-- **Tested in scenes:** that each person's fair actions go through and the rest are refused, that nobody gets in uninvited, stale screens, people acting at once, lost replies and restarts. Two runs that differ only in one adviser's sales send another adviser the same replies, from every route.
+- **Tested in scenes:** that each person's fair actions go through and the rest are refused, that nobody gets in uninvited, stale screens, people acting at once, lost replies, restarts, and that an overlong search is refused. Two runs that differ only in one adviser's sales send another adviser the same replies, from every route.
 - Nothing about the page is proved. Its tests read back the figures, lists and bars, and compare them with answers that were worked out by hand. An adviser's first screen shows the three costliest warnings of each month, and links to the rest.
 
 The app records what's owed, and doesn't move money. An adviser can learn that a reference is taken, though not by whom. Any manager can demote or disable any other.

@@ -120,10 +120,8 @@ export query get(user: User, db: State, now: Now, adviser_id: Text, number: Int)
 export mutation issue(_: Staff, edit db: State, edit tx: Tx, seen: Seen<Due>) {
   // What goes on the record is what the manager saw, line by line, and in the same currency.
   claim if succeeds {
-    db.settings.currency == seen.value.currency
-      and db.statements.row((seen.value.adviser_id, seen.value.number)) is some(row)
-      and contents(row).statement.amount == seen.value.amount
-      and contents(row).statement.lines == seen.value.lines
+    db.statements.row((seen.value.adviser_id, seen.value.number)) is some(row)
+      and is_due_for(seen.value, contents(row).statement, db.settings.currency)
   }
 
   (actor, adviser_id) = (access.actor(tx), seen.value.adviser_id)
@@ -133,18 +131,7 @@ export mutation issue(_: Staff, edit db: State, edit tx: Tx, seen: Seen<Due>) {
 
   books = access.books(db, actor, adviser_id, tx.now)
   statement = books.next_statement()
-  if seen.value.number < statement.number {
-    fail calls.invalid("That statement has already been issued.")
-  }
-
-  seen.check_unchanged(
-    due(adviser_id, statement, db.settings.currency),
-    message: "This statement has changed since you saw it. Check it, and try again.",
-  )
-  if statement.lines.is_empty() {
-    fail calls.invalid("Nothing has changed since the last statement.")
-  }
-
+  check_seen(seen, statement, db.settings.currency)
   issued = Issued {
     statement,
     adviser: account.name_of(db, adviser_id),
@@ -155,7 +142,32 @@ export mutation issue(_: Staff, edit db: State, edit tx: Tx, seen: Seen<Due>) {
   db.statements.insert((adviser_id, statement.number), Private(adviser_id, issued))
 }
 
+fn check_seen(seen: Seen<Due>, statement: Statement, currency: Currency) {
+  claim if succeeds { is_due_for(seen.value, statement, currency) }
+
+  if seen.value.number < statement.number {
+    fail calls.invalid("That statement has already been issued.")
+  }
+
+  seen.check_unchanged(
+    due(seen.value.adviser_id, statement, currency),
+    message: "This statement has changed since you saw it. Check it, and try again.",
+  )
+  if statement.lines.is_empty() {
+    fail calls.invalid("Nothing has changed since the last statement.")
+  }
+}
+
 // ## What the claims mean
+
+pub spec fn is_due_for(shown: Due, statement: Statement, currency: Currency) -> Bool {
+  opaque
+
+  shown.number == statement.number
+    and shown.amount == statement.amount
+    and shown.lines == statement.lines
+    and shown.currency == currency
+}
 
 // An issued statement reads as it was saved, whatever has changed since.
 pub spec fn is_shown_as_issued(page: StatementPage, issued: Issued) -> Bool {

@@ -24,6 +24,11 @@ pub const usual_plan = Plan {
   ],
 }
 
+pub const older_plan = Plan {
+  starts: YearMonth { year: 2026, month: 12 },
+  tiers: [Tier { from: 0, rate: 5 }, Tier { from: 10_000, rate: 8 }],
+}
+
 pub fn month(text: Str) -> YearMonth { YearMonth.parse(text) else panic("not a month") }
 
 pub fn day(text: Str) -> Date { Date.parse(text) else panic("not a date") }
@@ -46,9 +51,9 @@ pub fn details(
 
 // ## Steps in a scene
 
-pub fn manager_with_plan() -> TestClient {
+pub fn manager_with_plan(plan: Plan = usual_plan) -> TestClient {
   mia = signed_in("mia")
-  mia.send(Server.plans.add(usual_plan))
+  mia.send(Server.plans.add(plan))
   mia
 }
 
@@ -79,6 +84,8 @@ pub fn next_due(adviser: TestClient) -> Seen<Due> {
   number = adviser.send(Server.statements.list()).issued.size + 1
   Seen.of(adviser.send(Server.statements.get(id_of(adviser), number)).due)
 }
+
+pub fn payable(adviser: TestClient) -> Money { next_due(adviser).value.amount }
 
 // Returns the statement's amount.
 pub fn issue_next(manager: TestClient, adviser: TestClient) -> Money {

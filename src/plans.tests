@@ -1,8 +1,12 @@
 import test_tabs { css }
-import server/scenarios { move_clock, wait }
+import server/scenarios { TestClient, kill, move_clock, start, wait }
+import ../share/money { Rate }
 import ../share/tiers { Tier }
 import ./account { signed_in }
-import ./helpers { accepted, details, manager_with_plan, month, seen, set_zone, usual_plan }
+import ./helpers {
+  accepted, details, issue_next, manager_with_plan, month, older_plan, payable, seen, set_zone,
+  usual_plan,
+}
 import ./main { play }
 import ./people { invited }
 import ./review
@@ -139,5 +143,94 @@ test "tiers aren't removed from under an accepted booking when the clock is set 
     _ = accepted(ann, mia, details("A1", sold: "2027-03-01"))
     move_clock(-10h)
     expect mia.send(Server.plans.remove(Seen.of(plan))) fails e and e.message.contains("begun")
+  })
+}
+
+// ## Mending tiers that are fixed
+
+// Changes just the lowest rate of the tiers that start in this month.
+fn set_first_rate(manager: TestClient, starts: YearMonth, rate: Rate) {
+  listed = manager.send(Server.plans.list())
+  saved = listed.first_where(it => it.plan.starts == starts)?.plan.tiers else panic("no such tiers")
+  tiers = Tiers.of([Tier { from: 0, rate }] + saved[1..]) else panic("that rate is too high")
+  _ = manager.send(Server.plans.update(starts, Edit.of(saved, tiers)))
+}
+
+fn flat_plan(starts: Str, rate: Rate) -> Plan {
+  Plan { starts: month(starts), tiers: [Tier { from: 0, rate }] }
+}
+
+const ended = "That would reprice a month that has ended."
+const warning = "Months that have ended will be repriced."
+
+test "a slip in the tiers can be mended until a statement has used them" with scenarios, test_tabs {
+  play(() => {
+    starts = month("2027-02")
+    slip = Plan { starts, tiers: [Tier { from: 0, rate: 50 }, Tier { from: 10_000, rate: 60 }] }
+    (mia, ann) = (manager_with_plan(slip), invited("ann"))
+    office = mia.open_tab("/plan")
+    office.click("Change the tiers from February 2027")
+    expect not office.has_text(css("dialog"), warning)
+    office.click("Cancel")
+
+    id = accepted(ann, mia, details("A1", 4_000, departs: "2027-02-20"))
+    expect payable(ann) == 2_000
+    wait(2s)
+    office.click("Change the tiers from February 2027")
+    expect office.has_text(css("dialog"), warning)
+    office.type("Tier 1 rate (%)", "5")
+    office.type("Tier 2 rate (%)", "6")
+    office.click("Save tiers")
+    expect payable(ann) == 200
+    expect issue_next(mia, ann) == 200
+
+    expect set_first_rate(mia, starts, 4) fails e and e.message.starts_with(ended)
+    mia.send(Server.review.send_back(seen(mia, id), "Check the price."))
+    expect set_first_rate(mia, starts, 4) fails e and e.message.starts_with(ended)
+    kill()
+    start([])
+    expect set_first_rate(mia, starts, 4) fails e and e.message.starts_with(ended)
+    expect not mia.open_tab("/plan").is_visible("Change the tiers from February 2027")
+    expect not ann.open_tab("/plan").has_text(css("main"), "Fixed")
+  })
+}
+
+test "a statement for this month also stops fixed tiers from being changed" with scenarios {
+  play(() => {
+    (mia, ann, bo) = (manager_with_plan(older_plan), invited("ann"), invited("bo"))
+    _ = accepted(ann, mia, details("A1", 4_000, departs: "2027-02-20"))
+    expect mia.send(Server.plans.add(flat_plan("2027-02", 6))) fails e
+      and e.message.starts_with(ended)
+    set_first_rate(mia, older_plan.starts, 6)
+    expect payable(ann) == 240
+
+    _ = accepted(bo, mia, details("B1", 1_000, "2027-03-01", "2027-03-01"))
+    move_clock(24h)
+    expect issue_next(mia, bo) == 60
+    expect set_first_rate(mia, older_plan.starts, 7) fails e and e.message.starts_with(ended)
+    mia.send(Server.plans.add(flat_plan("2027-03", 7)))
+
+    // Bo's line now belongs to the new tiers, which aren't fixed while their only month lasts.
+    set_first_rate(mia, older_plan.starts, 4)
+    set_first_rate(mia, month("2027-03"), 9)
+    expect (payable(ann), payable(bo)) == (160, 30)
+  })
+}
+
+test "tiers go by the sale date on a statement's line, and not where the sale is now"
+    with scenarios {
+  play(() => {
+    (mia, ann) = (manager_with_plan(older_plan), invited("ann"))
+    mia.send(Server.plans.add(flat_plan("2027-02", 5)))
+    sale = details("A1", 4_000, "2027-02-01", "2027-02-20")
+    id = accepted(ann, mia, sale)
+    expect issue_next(mia, ann) == 200
+    moved = details("A1", 4_000, "2027-01-31", "2027-02-20")
+    _ = mia.send(Server.review.correct(id, Edit.of(sale, moved)))
+
+    expect set_first_rate(mia, month("2027-02"), 6) fails e and e.message.starts_with(ended)
+    set_first_rate(mia, older_plan.starts, 6)
+    expect issue_next(mia, ann) == 40
+    expect set_first_rate(mia, older_plan.starts, 7) fails e and e.message.starts_with(ended)
   })
 }

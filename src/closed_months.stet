@@ -25,6 +25,17 @@ pub spec fn State.has_had_sales_in(self, month: YearMonth) -> Bool {
   @has_sales_in(month) or @closed_months.row(month) is not none
 }
 
+// This goes by the sale date that each line recorded, wherever its booking has moved since.
+pub spec fn State.is_on_statement(self, month: YearMonth) -> Bool {
+  any key: (Text, Int) {
+    @statements.row(key) is some(row) and has_line_in(inside(row), month)
+  }
+}
+
+pub spec fn has_line_in(issued: Issued, month: YearMonth) -> Bool {
+  any line in issued.statement.lines { line.details.sold_on.year_month() == month }
+}
+
 // Whether tiers that start in one month would last until another.
 pub spec fn State.would_price(self, starts: YearMonth, month: YearMonth) -> Bool {
   starts <= month and every other: YearMonth {

@@ -70,6 +70,13 @@ export mutation remove(_: Staff, edit db: State, edit tx: Tx, seen: Seen<Plan>) 
 }
 
 fn save(edit db: State, tx: Tx, starts: YearMonth, tiers: Tiers) {
+  // Fixed tiers can't be added, but can be changed until a month that they price is on a statement.
+  spec is_mendable = (old db).plans.row(starts) is not none and every month: YearMonth {
+    not ((old db).is_on_statement(month) and (old db).would_price(starts, month))
+  }
+
+  claim succeeds == (is_mendable or not (old db).is_plan_fixed(starts, tx.now))
+
   check_not_fixed(db, tx, starts)
   db.plans.put(starts, state.PlanRow { tiers })
 }

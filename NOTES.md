@@ -6,7 +6,6 @@ The brief is silent on these. Each has the answer that the app gives today.
 - **What if a cancellation takes back more than has newly been earned?** The statement is negative, as the brief's formula says, and shows what the adviser owes. It's on the record like any other, so later statements don't deduct it again.
 - **Can a trip be canceled after its departure date?** Yes, since the news may come late. Its commission comes back on the next statement.
 - **Is a trip payable on the day that it departs?** No, from the day after, in the agency's time zone.
-- **Can an ended month's tiers be mended if they were wrong?** No, not even by returning all of its sales.
 - **Can a manager sell too?** No. An adviser who becomes a manager keeps their bookings, and another manager handles those and their statements.
 - **May such a manager set tiers that price their own sales?** Yes, until the month ends, and even to 100%. The alternative is to leave that to another manager.
 - **Should it take two managers to appoint a third?** One is enough, so a manager could invite a second address of their own to approve their bookings and statements. An invitation also still works after its sender is disabled, until someone withdraws it.
@@ -37,7 +36,8 @@ The brief is silent on these. Each has the answer that the app gives today.
 - Nothing is payable on a trip until it has departed.
 - A canceled trip earns nothing, and the month in which it was sold is repriced without it.
 - Selling more never lowers a rate, and a cancellation never raises anyone's commission.
-- Once a month with accepted sales has ended, its tiers don't change, even if those sales are later canceled, returned or moved to another month.
+- Once a month with accepted sales has ended, the set of tiers that prices it is fixed, even if those sales are later canceled, returned or moved to another month. That set isn't removed, and no new one takes the month over.
+- A month that has ended with sales, and is on a statement, keeps its tiers for good.
 - An accepted booking's month always has tiers.
 
 ### Statements
@@ -50,7 +50,8 @@ The brief is silent on these. Each has the answer that the app gives today.
 - A canceled booking keeps its reference. A withdrawn one frees it. To move a booking to the right adviser, a manager returns it and withdraws it, and that adviser hands it in.
 - Returning a booking takes a reason. Returning an accepted one takes it out of its month until it's accepted again.
 - A booking that's accepted late still counts toward the month of its sale, and may raise the rate of trips that have been paid.
-- A booking can't be accepted until its month has tiers. A set of tiers lasts from its first month until the next set begins. The current month's can still be changed, and only a set that hasn't begun can be removed.
+- A booking can't be accepted until its month has tiers. A set of tiers lasts from its first month until the next set begins. Only a set that hasn't begun can be removed.
+- A fixed set can still be changed until an issued statement has a line in any month that it prices, even this one. That goes by the sale date on the line. The form warns that ended months will be repriced.
 - Only managers are shown that a set of tiers is fixed, since that tells that someone has made a sale.
 - The time zone can't be changed to one where it's still last month, if that month has ended with sales. Once there's a statement, it can't be changed to one where it's still yesterday. So going back by 24 hours or more takes two moves, by way of a zone between.
 - A total that's exactly on a tier's threshold reaches that tier.

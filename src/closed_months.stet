@@ -28,12 +28,12 @@ pub spec fn State.has_had_sales_in(self, month: YearMonth) -> Bool {
 // This goes by the sale date that each line recorded, wherever its booking has moved since.
 pub spec fn State.is_on_statement(self, month: YearMonth) -> Bool {
   any key: (Text, Int) {
-    @statements.row(key) is some(row) and has_line_in(inside(row), month)
+    @statements.row(key) is some(row) and has_line_in(inside(row).statement.lines, month)
   }
 }
 
-pub spec fn has_line_in(issued: Issued, month: YearMonth) -> Bool {
-  any line in issued.statement.lines { line.details.sold_on.year_month() == month }
+pub spec fn has_line_in(lines: [Line], month: YearMonth) -> Bool {
+  any line in lines { line.details.sold_on.year_month() == month }
 }
 
 // Whether tiers that start in one month would last until another.
@@ -51,6 +51,27 @@ pub fn State.is_plan_fixed(self, starts: YearMonth, now: Moment) -> Bool {
 
   this_month = @today(now).year_month()
   @has_had_sales(starts, min(@next_plan_start(starts) else this_month, this_month))
+}
+
+// Whether a statement has a line in any month that these tiers have priced so far.
+pub fn State.is_plan_stated(self, starts: YearMonth, now: Moment) -> Bool {
+  claim result == any month: YearMonth {
+    month <= @today(now).year_month() and @is_on_statement(month) and @would_price(starts, month)
+  }
+
+  (this_month, next) = (@today(now).year_month(), @next_plan_start(starts))
+  var month = starts
+  while month <= this_month and next != month {
+    invariant starts <= month and if next is some(end) { month <= end }
+    invariant every earlier: YearMonth {
+      not (starts <= earlier < month and @is_on_statement(earlier))
+    }
+
+    if @has_lines(month) { return true }
+    month = month.plus_months(1) else return false
+  }
+
+  false
 }
 
 // Whether it's still a closed month in this zone, as it may be in the first hours of the next.
@@ -107,6 +128,12 @@ fn State.has_sales(self, month: YearMonth) -> Bool {
   @bookings.count_by(it => it.priced_month, month) > 0
 }
 
+fn State.has_lines(self, month: YearMonth) -> Bool {
+  claim result == @is_on_statement(month)
+
+  @statements.count_by(it => it.line_month, month) > 0
+}
+
 pub fn State.has_any_sales(self) -> Bool {
   claim every id: Text {
     if @bookings.row(id) is some(row) and inside(row).status is :accepted { result }
@@ -129,30 +156,30 @@ pub fn State.has_tiers(self, month: YearMonth) -> Bool {
   @plans.all().keys().any(starts => starts <= month)
 }
 
-// No set of tiers that prices a closed month, or that would, has been added, changed or removed.
-pub spec fn leaves_closed_months(before: State, after: State, this_month: YearMonth) -> Bool {
-  every month: YearMonth {
-    every starts: YearMonth {
-      if before.is_closed(month, this_month) and before.would_price(starts, month) {
-        after.plans.row(starts) == before.plans.row(starts)
-      }
-    }
+// No set of tiers that prices this month, or that would, has been added, changed or removed.
+pub spec fn leaves_month(before: State, after: State, month: YearMonth) -> Bool {
+  every starts: YearMonth {
+    if before.would_price(starts, month) { after.plans.row(starts) == before.plans.row(starts) }
   }
 }
 
-// So the ledger finds the same tiers for a closed month as it did before.
-pub proof fn closed_month_keeps_tiers(
-  before: State,
-  after: State,
-  this_month: YearMonth,
-  month: YearMonth,
-) {
-  require leaves_closed_months(before, after, this_month) and before.is_closed(month, this_month)
+// So the ledger finds the same tiers for that month as it did before.
+pub proof fn month_keeps_tiers(before: State, after: State, month: YearMonth) {
+  require leaves_month(before, after, month)
 
   claim plan_for(after.all_plans(), month) == plan_for(before.all_plans(), month)
 
   finds_plan_in_force(before, month)
   finds_plan_in_force(after, month)
+}
+
+// No set that prices this month, or that would, has been added or removed.
+spec fn keeps_same_set(before: State, after: State, month: YearMonth) -> Bool {
+  every starts: YearMonth {
+    if before.would_price(starts, month) {
+      (after.plans.row(starts) is none) == (before.plans.row(starts) is none)
+    }
+  }
 }
 
 spec fn State.are_sales_priced(self) -> Bool {

@@ -9,7 +9,14 @@ import ./state { State }
 pub type Period = past | current | future
 
 // Only a manager is told that tiers are fixed, since that shows that someone has made a sale.
-pub data ListedPlan { plan: Plan, last_month: YearMonth?, period: Period, is_fixed: Bool }
+// Fixed tiers are final once a statement has used them.
+pub data ListedPlan {
+  plan: Plan,
+  last_month: YearMonth?,
+  period: Period,
+  is_fixed: Bool,
+  is_final: Bool,
+}
 
 // Gives the latest plan first.
 export query list(user: User, db: State, now: Now) -> List<ListedPlan> {
@@ -24,11 +31,13 @@ export query list(user: User, db: State, now: Now) -> List<ListedPlan> {
       :current
     }
 
+    is_fixed = access.viewer(user).is_manager and db.is_plan_fixed(plan.starts, now)
     ListedPlan {
       plan,
       last_month,
       period,
-      is_fixed: access.viewer(user).is_manager and db.is_plan_fixed(plan.starts, now),
+      is_fixed,
+      is_final: is_fixed and db.is_plan_stated(plan.starts, now),
     }
   })
 }
@@ -72,12 +81,16 @@ export mutation remove(_: Staff, edit db: State, edit tx: Tx, seen: Seen<Plan>) 
 fn save(edit db: State, tx: Tx, starts: YearMonth, tiers: Tiers) {
   // Fixed tiers can't be added, but can be changed until a month that they price is on a statement.
   spec is_mendable = (old db).plans.row(starts) is not none and every month: YearMonth {
-    not ((old db).is_on_statement(month) and (old db).would_price(starts, month))
+    month > (old db).today(tx.now).year_month()
+      or not ((old db).is_on_statement(month) and (old db).would_price(starts, month))
   }
 
   claim succeeds == (is_mendable or not (old db).is_plan_fixed(starts, tx.now))
 
-  check_not_fixed(db, tx, starts)
+  if not db.plans.has(starts) or db.is_plan_stated(starts, tx.now) {
+    check_not_fixed(db, tx, starts)
+  }
+
   db.plans.put(starts, state.PlanRow { tiers })
 }
 

@@ -1,15 +1,17 @@
+import tasks
 import test_tabs { css }
 import server/scenarios { TestClient, kill, move_clock, start, wait }
 import ../share/money { Rate }
 import ../share/tiers { Tier }
 import ./account { signed_in }
 import ./helpers {
-  accepted, details, issue_next, manager_with_plan, month, older_plan, payable, seen, set_zone,
-  usual_plan,
+  accepted, details, issue_next, manager_with_plan, month, next_due, older_plan, payable, seen,
+  set_zone, usual_plan,
 }
 import ./main { play }
 import ./people { invited }
 import ./review
+import ./statements
 
 test "a manager sets tiers, which an adviser can read but not change" with scenarios, test_tabs {
   play(() => {
@@ -69,13 +71,14 @@ test "a plan lasts until the next, and can be removed only before it begins"
   })
 }
 
-test "once a month with sales has ended, no change to the plan reprices it"
+test "once a month has ended with sales and is on a statement, no change to the plan reprices it"
     with scenarios, test_tabs {
   play(() => {
     (mia, ann) = (manager_with_plan(), invited("ann"))
     flat: Tiers = [Tier { from: 0, rate: 1 }]
-    _ = accepted(ann, mia, details("A1", sold: "2027-02-28"))
+    _ = accepted(ann, mia, details("A1", sold: "2027-02-28", departs: "2027-02-28"))
     _ = accepted(ann, mia, details("A2", sold: "2027-03-01"))
+    _ = issue_next(mia, ann)
     expect not mia.open_tab("/plan").is_visible("Change the tiers from January 2027")
     expect mia.send(Server.plans.update(month("2027-01"), Edit.of(usual_plan.tiers, flat))) fails e
       and e.message.starts_with("That would reprice a month that has ended.")
@@ -88,25 +91,31 @@ test "once a month with sales has ended, no change to the plan reprices it"
     expect mia.send(Server.plans.list()).map(it => it.is_fixed) == [false, true, false]
     move_clock(31 * 24h)
     expect signed_in("mia").send(Server.plans.list()).map(it => it.is_fixed) == [true, true, false]
+    expect signed_in("mia").send(Server.plans.list()).map(it => it.is_final) == [false, true, false]
   })
 }
 
 test "an ended month keeps its tiers even if its only sale is returned, or moved out of it"
     with scenarios {
-  is_moved = each(false, true)
+  (is_moved, is_stated) = (each(false, true), each(false, true))
   play(() => {
     (mia, ann) = (manager_with_plan(), invited("ann"))
-    sale = details("A1", sold: "2027-02-28")
+    sale = details("A1", sold: "2027-02-28", departs: "2027-02-28")
     id = accepted(ann, mia, sale)
+    if is_stated { _ = issue_next(mia, ann) }
     if is_moved {
       _ = mia.send(Server.review.correct(id, Edit.of(sale, details("A1", sold: "2027-03-01"))))
     } else {
       mia.send(Server.review.send_back(seen(mia, id), "Check the price."))
     }
 
-    flat: Tiers = [Tier { from: 0, rate: 1 }]
-    expect mia.send(Server.plans.update(month("2027-01"), Edit.of(usual_plan.tiers, flat))) fails e
-      and e.message.starts_with("That would reprice a month that has ended.")
+    expect mia.send(Server.plans.add(flat_plan("2027-02", 1))) fails e
+      and e.message.starts_with(ended)
+    if is_stated {
+      expect set_first_rate(mia, usual_plan.starts, 1) fails e and e.message.starts_with(ended)
+    } else {
+      set_first_rate(mia, usual_plan.starts, 1)
+    }
   })
 }
 
@@ -232,5 +241,25 @@ test "tiers go by the sale date on a statement's line, and not where the sale is
     set_first_rate(mia, older_plan.starts, 6)
     expect issue_next(mia, ann) == 40
     expect set_first_rate(mia, older_plan.starts, 7) fails e and e.message.starts_with(ended)
+  })
+}
+
+test "if one manager mends tiers as another issues a statement on them, just one succeeds"
+    with scenarios {
+  is_mend_first = each(false, true)
+  play(() => {
+    (mia, max, ann) = (manager_with_plan(older_plan), invited("max", :manager), invited("ann"))
+    _ = accepted(ann, mia, details("A1", 4_000, departs: "2027-02-20"))
+    change = Edit.of(older_plan.tiers, flat_plan("2026-12", 6).tiers)
+    issuing = Server.statements.issue(next_due(ann))
+    replies = tasks.map([is_mend_first, not is_mend_first], is_mend => if is_mend {
+      mia.post_call(Server.plans.update(older_plan.starts, change))
+    } else {
+      max.post_call(issuing)
+    })
+
+    expect replies.count(reply => reply.status() < 300) == 1
+    is_issued = ann.send(Server.statements.list()).issued.size == 1
+    expect payable(ann) == if is_issued { 0 } else { 240 }
   })
 }

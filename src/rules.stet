@@ -168,11 +168,15 @@ fn size_rules(before: State, after: State, edit tx: saved_state.Tx) {
 }
 
 fn tier_rules(before: State, after: State, this_month: YearMonth, edit tx: saved_state.Tx) {
-  only_open_plans = after.plans.all_changes(
-    before.plans,
-    (starts, _, _) => not before.is_plan_fixed(starts, tx.now),
+  only_open_plans = after.plans.all_changes(before.plans, (starts, old_row, new_row) => {
+    not before.is_plan_fixed(starts, tx.now)
+      or (old_row is not none and new_row is not none and not before.is_plan_stated(starts, tx.now))
+  })
+
+  kept_ended_months = tx.keeps_rule(
+    "a month that has ended keeps its tiers, which can be mended until they're on a statement",
+    only_open_plans,
   )
-  kept_ended_months = tx.keeps_rule("a month that has ended keeps its tiers", only_open_plans)
   proved require kept_ended_months
 
   is_same_zone = after.settings.zone == before.settings.zone
@@ -204,7 +208,16 @@ fn tier_rules(before: State, after: State, this_month: YearMonth, edit tx: saved
 
   // Those test just what has changed. This is what they come to, for every month and booking.
   if not tx.skips_proof {
-    proved require leaves_closed_months(before, after, this_month)
+    proved require every month: YearMonth {
+      if before.is_closed(month, this_month) { keeps_same_set(before, after, month) }
+    }
+
+    proved require every month: YearMonth {
+      if before.is_closed(month, this_month) and before.is_on_statement(month) {
+        leaves_month(before, after, month)
+      }
+    }
+
     proved require every month: YearMonth {
       if before.is_closed(month, this_month) { after.is_closed(month, month_after) }
     }

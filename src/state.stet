@@ -12,7 +12,7 @@ import server/saved_state
 import server/store
 import ../share/booking { Action, Details, Note, Status, reference_key }
 import ../share/money { Currency }
-import ../share/statement { Statement }
+import ../share/statement { Line, Statement }
 import ../share/tiers { Plan, Tiers, plan_for }
 import ./books { Books }
 import ./ledger { Ledger }
@@ -71,10 +71,31 @@ pub BookingIndexes is store.Indexes<Text, Private<Booking>> {
 pub data Issued { statement: Statement, adviser: Text, issued_on: Date, issued_by: Text }
 
 // The key begins with the adviser too, but the rule about amounts is only proved through an index.
-pub data IssuedIndexes { adviser: store.Index<Text> }
+pub data IssuedIndexes { adviser: store.Index<Text>, line_month: store.Index<YearMonth> }
 
 pub IssuedIndexes is store.Indexes<(Text, Int), Private<Issued>> {
-  fn add_keys(edit self, _key: (Text, Int), stored: Private<Issued>) { @adviser.add(stored.owner) }
+  fn add_keys(edit self, _key: (Text, Int), stored: Private<Issued>) {
+    claim every id: Text {
+      @adviser.has(id) == ((old self).adviser.has(id) or id == stored.owner)
+    }
+
+    claim every month: YearMonth {
+      @line_month.has(month)
+        == ((old self).line_month.has(month)
+          or has_line_in(contents(stored).statement.lines, month))
+    }
+
+    @adviser.add(stored.owner)
+    lines = stored.read_for_index(@line_month).statement.lines
+    for at, line in lines {
+      invariant every month: YearMonth {
+        @line_month.has(month)
+          == ((old self).line_month.has(month) or has_line_in(lines[..at], month))
+      }
+
+      @line_month.add(line.details.month())
+    }
+  }
 }
 
 // A private row's owner is its adviser. access.stet says who else may look inside it.

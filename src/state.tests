@@ -2,7 +2,7 @@
 // would notice if a rule were weakened or removed.
 import ../share/money { Money, Price }
 import ../share/statement { Line }
-import ./helpers { day, details, month, usual_plan }
+import ./helpers { day, details, month, older_plan, usual_plan }
 
 const change_time = day("2027-03-01").start_of_day()
 
@@ -125,6 +125,22 @@ test "a month that has ended keeps its tiers" {
   expect broken_rule("mia", db => db.plans.put(month("2027-03"), plan)) == ""
   expect broken_rule("mia", db => db.plans.put(month("2027-02"), plan)).contains("keeps its tiers")
   expect broken_rule("mia", db => db.plans.remove(month("2027-01"))).contains("keeps its tiers")
+}
+
+test "its tiers can be mended, but not added or removed, until they're on a statement" {
+  mended = PlanRow { tiers: older_plan.tiers }
+  expect broken_rule("mia", db => db.plans.put(usual_plan.starts, mended))
+    .contains("keeps its tiers")
+
+  var before = State {}
+  before.plans.insert(older_plan.starts, mended)
+  before.plans.insert(usual_plan.starts, PlanRow { tiers: usual_plan.tiers })
+  before.bookings.insert("1", row("ann", "1", :accepted))
+  expect rule_broken_from(before, "mia", db => db.plans.put(usual_plan.starts, mended)) == ""
+  expect rule_broken_from(before, "mia", db => db.plans.put(month("2027-02"), mended))
+    .contains("keeps its tiers")
+  expect rule_broken_from(before, "mia", db => db.plans.remove(usual_plan.starts))
+    .contains("keeps its tiers")
 }
 
 test "a month whose only sale is canceled keeps its tiers too" {

@@ -47,7 +47,7 @@ pub view NewPlanDialog(latest: Plan?, today: Date, on.close) {
   </dialog.Dialog>
 }
 
-pub view PlanEditor(plan: Plan, on.close) {
+pub view PlanEditor(plan: Plan, is_fixed: Bool, on.close) {
   var draft = Draft.of(plan.tiers)
 
   <dialog.Dialog aria-label="Change tiers" on.close={on.close()}>
@@ -63,6 +63,9 @@ pub view PlanEditor(plan: Plan, on.close) {
       <p class="muted">
         "Any bookings that are already accepted under these tiers will be repriced."
       </p>
+      if is_fixed {
+        <p class="alert warning">"Months that have ended will be repriced."</p>
+      }
       <TierFields tiers={edit @draft}/>
       <Buttons on.cancel={on.close()}/>
     </form>

@@ -1,15 +1,17 @@
 import tasks
 import test_tabs { css }
 import server/scenarios { TestClient, kill, move_clock, start, wait }
+import ../share/booking { Status }
 import ../share/money { Rate }
 import ../share/tiers { Tier }
 import ./account { signed_in }
 import ./helpers {
-  accepted, details, issue_next, manager_with_plan, month, next_due, older_plan, payable, seen,
-  set_zone, usual_plan,
+  accepted, details, handed_in, issue_next, manager_with_plan, month, next_due, older_plan, payable,
+  seen, set_zone, usual_plan,
 }
+import ./bookings
 import ./main { play }
-import ./people { invited }
+import ./people { id_of, invited }
 import ./review
 import ./statements
 
@@ -261,5 +263,82 @@ test "if one manager mends tiers as another issues a statement on them, just one
     expect replies.count(reply => reply.status() < 300) == 1
     is_issued = ann.send(Server.statements.list()).issued.size == 1
     expect payable(ann) == if is_issued { 0 } else { 240 }
+  })
+}
+
+// ## A manager's own bookings
+
+const another_manager = "Another manager has to"
+
+test "an adviser who is made a manager can't set her own rate" with scenarios, test_tabs {
+  play(() => {
+    (mia, ann) = (manager_with_plan(older_plan), invited("ann"))
+    _ = accepted(ann, mia, details("A1", 4_000, "2027-03-01", "2027-03-01"))
+    move_clock(24h)
+    mia.send(Server.people.set_role(id_of(ann), :manager))
+    expect set_first_rate(ann, older_plan.starts, 7) fails e
+      and e.message.starts_with(another_manager)
+
+    tab = ann.open_tab("/plan")
+    expect tab.has_text(css(".plan"), another_manager)
+    expect not tab.is_visible("Change the tiers from December 2026")
+    tab.click("New tiers")
+    tab.type("First month", "2027-03")
+    tab.click("Save tiers")
+    expect tab.has_text(css("dialog"), another_manager)
+    expect payable(ann) == 200
+
+    tab.type("First month", "2027-04")
+    tab.click("Save tiers")
+    expect tab.is_visible("Change the tiers from April 2027")
+    mia.send(Server.plans.add(flat_plan("2027-03", 6)))
+    expect payable(ann) == 240
+
+    // These tiers no longer reach her month.
+    set_first_rate(ann, older_plan.starts, 7)
+    expect payable(ann) == 240
+  })
+}
+
+test "any booking of a manager's own stops her setting its tiers, unless it's withdrawn"
+    with scenarios {
+  (status, sold) = (each(Status.all), each("2027-02-10", "2027-03-01"))
+  play(() => {
+    (mia, ann) = (manager_with_plan(older_plan), invited("ann"))
+    id = handed_in(ann, details("A1", 4_000, sold))
+    if status is :accepted | :canceled { mia.send(Server.review.accept(seen(mia, id))) }
+    if status is :canceled { ann.send(Server.bookings.cancel(seen(ann, id), "")) }
+    if status is :returned { mia.send(Server.review.send_back(seen(mia, id), "Why?")) }
+    if status is :withdrawn { ann.send(Server.bookings.withdraw(seen(ann, id), "")) }
+    mia.send(Server.people.set_role(id_of(ann), :manager))
+
+    adding = Server.plans.add(flat_plan("2027-03", 100))
+    if status is :withdrawn {
+      set_first_rate(ann, older_plan.starts, 7)
+    } else {
+      expect set_first_rate(ann, older_plan.starts, 7) fails e
+        and e.message.starts_with(another_manager)
+    }
+
+    if status is :withdrawn or sold == "2027-02-10" {
+      ann.send(adding)
+    } else {
+      expect ann.send(adding) fails e and e.message.starts_with(another_manager)
+    }
+  })
+}
+
+// It's still February in Honolulu, so March's tiers look as if they hadn't begun.
+test "a manager can't remove the tiers over her own booking, to fall back on better ones"
+    with scenarios {
+  play(() => {
+    march = flat_plan("2027-03", 5)
+    (mia, ann) = (manager_with_plan(march), invited("ann"))
+    _ = accepted(ann, mia, details("A1", 4_000, "2027-03-01"))
+    mia.send(Server.people.set_role(id_of(ann), :manager))
+    ann.send(Server.plans.add(flat_plan("2027-02", 100)))
+    set_zone(ann, "Pacific/Honolulu")
+    expect ann.send(Server.plans.remove(Seen.of(march))) fails e
+      and e.message.starts_with(another_manager)
   })
 }

@@ -36,6 +36,16 @@ pub spec fn has_line_in(lines: [Line], month: YearMonth) -> Bool {
   any line in lines { line.details.sold_on.year_month() == month }
 }
 
+// Any booking that isn't withdrawn may yet be paid.
+pub spec fn State.has_booking_in(self, month: YearMonth, adviser_id: Str) -> Bool {
+  any id: Text {
+    @bookings.row(id) is some(row)
+      and row.owner == adviser_id
+      and inside(row).status != :withdrawn
+      and inside(row).details.sold_on.year_month() == month
+  }
+}
+
 // Whether tiers that start in one month would last until another.
 pub spec fn State.would_price(self, starts: YearMonth, month: YearMonth) -> Bool {
   starts <= month and every other: YearMonth {
@@ -69,6 +79,25 @@ pub fn State.is_plan_stated(self, starts: YearMonth, now: Moment) -> Bool {
 
     if @has_lines(month) { return true }
     month = month.plus_months(1) else return false
+  }
+
+  false
+}
+
+// Whether tiers that start in this month would price a booking of the person whom `reader` is for.
+pub fn State.would_price_own(self, starts: YearMonth, reader: Reader) -> Bool {
+  claim result == any month: YearMonth {
+    @has_booking_in(month, reader.owner) and @would_price(starts, month)
+  }
+
+  next = @next_plan_start(starts)
+  for row in @bookings.all_with_key(it => it.adviser, reader.owner).values() {
+    booking = row.read(reader) else panic("these rows were found by their owner")
+    month = booking.details.month()
+    if booking.status is :withdrawn or month < starts { continue }
+    if next is some(end) and end <= month { continue }
+    prove @has_booking_in(month, reader.owner) and @would_price(starts, month)
+    return true
   }
 
   false

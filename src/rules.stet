@@ -179,6 +179,13 @@ fn tier_rules(before: State, after: State, this_month: YearMonth, edit tx: saved
   )
   proved require kept_ended_months
 
+  not_own = after.plans.all_changes(
+    before.plans,
+    (starts, _, _) => not before.would_price_own(starts, private_rows.read_as(tx.user_id)),
+  )
+  kept_not_own = tx.keeps_rule("nobody sets the tiers for a booking of their own", not_own)
+  proved require kept_not_own
+
   is_same_zone = after.settings.zone == before.settings.zone
   month_after = if is_same_zone { this_month } else { after.today(tx.now).year_month() }
   stay_closed = not before.has_had_sales(month_after, this_month)
@@ -216,6 +223,10 @@ fn tier_rules(before: State, after: State, this_month: YearMonth, edit tx: saved
       if before.is_closed(month, this_month) and before.is_on_statement(month) {
         leaves_month(before, after, month)
       }
+    }
+
+    proved require every month: YearMonth {
+      if before.has_booking_in(month, tx.user_id) { leaves_month(before, after, month) }
     }
 
     proved require every month: YearMonth {

@@ -151,6 +151,27 @@ test "a month whose only sale is canceled keeps its tiers too" {
   expect not db.is_plan_fixed(month("2027-02"), change_time - 1s)
 }
 
+test "nobody sets the tiers for a booking of their own" {
+  (status, owner) = (each(Status.all), each("ann", "mia"))
+  plan = PlanRow { tiers: older_plan.tiers }
+  var before = State {}
+  before.plans.insert(older_plan.starts, plan)
+  before.plans.insert(usual_plan.starts, PlanRow { tiers: usual_plan.tiers })
+  before.bookings.insert("1", row(owner, "1", status, sold: "2027-03-01"))
+  for broken in [
+    rule_broken_from(before, "mia", db => db.plans.put(month("2027-03"), plan)),
+    rule_broken_from(before, "mia", db => db.plans.put(usual_plan.starts, plan)),
+    rule_broken_from(before, "mia", db => db.plans.remove(usual_plan.starts)),
+  ] {
+    is_own = owner == "mia" and status != :withdrawn
+    expect if is_own { broken.contains("their own") } else { broken == "" }
+  }
+
+  for starts in [month("2026-11"), month("2027-04")] {
+    expect rule_broken_from(before, "mia", db => db.plans.put(starts, plan)) == ""
+  }
+}
+
 test "a month that has ended with sales isn't reopened" {
   returned = after_step(row("ann", "2", :accepted), "mia", :send_back, :returned)
   expect broken_rule("mia", db => db.bookings.put("2", returned)).contains("reopened")

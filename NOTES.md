@@ -7,7 +7,7 @@ The brief is silent on these. Each has the answer that the app gives today.
 - **Can a trip be canceled after its departure date?** Yes, since the news may come late. Its commission comes back on the next statement.
 - **Is a trip payable on the day that it departs?** No, from the day after, in the agency's time zone.
 - **Can a manager sell too?** No. An adviser who becomes a manager keeps their bookings, and another manager handles those and their statements.
-- **May such a manager set tiers that price their own sales?** Yes, until the month ends, and even to 100%. The alternative is to leave that to another manager.
+- **May a manager move their own booking into a month whose tiers they set?** Yes, while it's in review or returned. Another manager still has to accept it, and is shown the rate that it would get.
 - **Should it take two managers to appoint a third?** One is enough, so a manager could invite a second address of their own to approve their bookings and statements. An invitation also still works after its sender is disabled, until someone withdraws it.
 - **Should the app distrust a clock that has gone back?** It trusts it. That reopens an ended month's tiers, and offers a statement that takes back trips that were paid. The alternative is never to let the date go back, but then a clock that had once run ahead couldn't be put right.
 - **Should the warnings name departed trips, since those can still be canceled?** They don't, or every old month would be warned of forever. The alternative is a last day for canceling.
@@ -22,6 +22,7 @@ The brief is silent on these. Each has the answer that the app gives today.
 - A **manager** accepts, returns, corrects, cancels and reinstates bookings, and can withdraw one that isn't accepted. They also set the tiers, issue statements and invite people.
 - Advisers see only their own bookings, earnings and statements. Managers see everyone's. Everyone sees the tiers.
 - Nobody accepts or corrects their own booking, or issues their own statement.
+- No manager sets the tiers for a month in which they have a booking that isn't withdrawn, whether by adding, changing or removing a set.
 - Nobody gets in without an invitation, and a visitor sees nothing.
 
 ### Bookings

@@ -24,7 +24,7 @@ The proofs take the server's clock, and Stet's store, sign-in and time zone data
 - A booking stays with the adviser who handed it in, and no other adviser can change it. Its sale isn't dated in the future.
 - Each change to a booking is one step that its status allows, by someone who may take it. The step is added to its history, with who took it and when, and nothing there is ever rewritten.
 - An adviser can't hand in a booking while 1,000 of theirs are in review, returned or withdrawn, or add to a history of 50 steps except to withdraw or cancel. Which bookings are counted toward the 1,000 is only tested.
-- An accepted booking's month has tiers, and only a manager changes the tiers.
+- An accepted booking's month has tiers, and only a manager changes the tiers. No change by a manager alters the tiers of a month in which they then have a booking that isn't withdrawn.
 - A month that has ended with accepted or canceled sales stays under the same set of tiers, and that set can't be changed once a statement has a line in any month that it has priced. Returning or moving those sales doesn't reopen it, and nor does a new time zone. Setting the server's clock back into that month would.
 
 **For statements** (src/statements.stet):

@@ -1,6 +1,7 @@
 // Who may see and do what. Queries and mutations get their rows from these functions, and don't
 // test the user themselves.
 import calls
+import time { YearMonth }
 import server/backend { Tx, User }
 import server/private_rows { Reader }
 import ../share/booking { Action }
@@ -71,6 +72,11 @@ pub fn map_books<T: Owned>(
 }
 
 pub fn Viewer.may_issue(self, adviser_id: Str) -> Bool { @is_manager and @id != adviser_id }
+
+// A manager who was once an adviser leaves the months of their own bookings to another.
+pub fn Viewer.may_set_tiers(self, db: State, starts: YearMonth) -> Bool {
+  @is_manager and not db.would_price_own(starts, @reader_for(@id))
+}
 
 // Returns a booking's adviser, and the booking.
 pub fn find_booking(db: State, viewer: Viewer, id: Str) -> (Text, Booking) {

@@ -16,11 +16,12 @@ pub data ListedPlan {
   period: Period,
   is_fixed: Bool,
   is_final: Bool,
+  may_change: Bool,
 }
 
 // Gives the latest plan first.
 export query list(user: User, db: State, now: Now) -> List<ListedPlan> {
-  this_month = db.today(now).year_month()
+  (viewer, this_month) = (access.viewer(user), db.today(now).year_month())
   db.all_plans().reversed().map(plan => {
     last_month = db.next_plan_start(plan.starts)?.plus_months(-1)
     period: Period = if plan.starts > this_month {
@@ -31,13 +32,15 @@ export query list(user: User, db: State, now: Now) -> List<ListedPlan> {
       :current
     }
 
-    is_fixed = access.viewer(user).is_manager and db.is_plan_fixed(plan.starts, now)
+    is_fixed = viewer.is_manager and db.is_plan_fixed(plan.starts, now)
+    is_final = is_fixed and db.is_plan_stated(plan.starts, now)
     ListedPlan {
       plan,
       last_month,
       period,
       is_fixed,
-      is_final: is_fixed and db.is_plan_stated(plan.starts, now),
+      is_final,
+      may_change: not is_final and viewer.may_set_tiers(db, plan.starts),
     }
   })
 }
@@ -75,6 +78,7 @@ export mutation remove(_: Staff, edit db: State, edit tx: Tx, seen: Seen<Plan>) 
   }
 
   check_not_fixed(db, tx, starts)  // This can't fail here, but the rule's proof needs it.
+  check_not_own(db, tx, starts)    // A change of time zone can put a booking's month ahead.
   db.plans.remove(starts)
 }
 
@@ -85,12 +89,20 @@ fn save(edit db: State, tx: Tx, starts: YearMonth, tiers: Tiers) {
       or not ((old db).is_on_statement(month) and (old db).would_price(starts, month))
   }
 
-  claim succeeds == (is_mendable or not (old db).is_plan_fixed(starts, tx.now))
+  spec is_own = any month: YearMonth {
+    (old db).has_booking_in(month, tx.user_id) and (old db).would_price(starts, month)
+  }
+
+  claim succeeds
+    == (access.actor(tx).is_manager
+      and not is_own
+      and (is_mendable or not (old db).is_plan_fixed(starts, tx.now)))
 
   if not db.plans.has(starts) or db.is_plan_stated(starts, tx.now) {
     check_not_fixed(db, tx, starts)
   }
 
+  check_not_own(db, tx, starts)
   db.plans.put(starts, state.PlanRow { tiers })
 }
 
@@ -98,6 +110,14 @@ fn check_not_fixed(db: State, tx: Tx, starts: YearMonth) {
   if db.is_plan_fixed(starts, tx.now) {
     fail calls.invalid(
       "That would reprice a month that has ended. Start new tiers from this month or later."
+    )
+  }
+}
+
+fn check_not_own(db: State, tx: Tx, starts: YearMonth) {
+  if not access.actor(tx).may_set_tiers(db, starts) {
+    fail calls.forbidden(
+      "Another manager has to set the tiers for a month in which you have a booking."
     )
   }
 }

@@ -68,7 +68,7 @@ view PlanCard(listed: ListedPlan, currency: Currency, is_manager: Bool) {
         <span class="muted end">
           "Fixed, since a month has ended and a statement has used them"
         </span>
-      } else if is_manager {
+      } else if listed.may_change {
         <button
           class="end"
           aria-label="Change the tiers from {@starts}"
@@ -76,8 +76,12 @@ view PlanCard(listed: ListedPlan, currency: Currency, is_manager: Bool) {
         >
           "Change"
         </button>
+      } else if is_manager {
+        <span class="muted end">
+          "Another manager has to change these, since they price a booking of yours"
+        </span>
       }
-      if is_manager and listed.period is :future {
+      if listed.may_change and listed.period is :future {
         <button
           class="ghost"
           aria-label="Remove the tiers from {@starts}"

@@ -1,4 +1,4 @@
-import test_tabs { open_tab }
+import test_tabs { css, open_tab }
 import server/scenarios { TestClient, anonymous, checkpoint }
 import ./account { mailed_code, signed_in }
 import ./main { play }
@@ -8,10 +8,19 @@ import ./roles { Role }
 
 // Returns someone whom the manager has invited, signed in.
 pub fn invited(name: Str, role: Role = :adviser) -> TestClient {
-  (mia, since) = (signed_in("mia"), checkpoint())
-  mia.send(Server.people.invite(name, "{name}@example.com", role))
-  anonymous().send(Server.reset.set_password(mailed_code(name, since), "a-password"))
+  follow_link(send_invitation(signed_in("mia"), name, role))
   signed_in(name)
+}
+
+// Returns the code in the link.
+fn send_invitation(manager: TestClient, name: Str, role: Role) -> Text {
+  since = checkpoint()
+  manager.send(Server.people.invite(name, "{name}@example.com", role))
+  mailed_code(name, since)
+}
+
+fn follow_link(code: Str) {
+  anonymous().send(Server.reset.set_password(code, "a-password"))
 }
 
 pub fn id_of(person: TestClient) -> Text { person.send(Server.account.me()).id }
@@ -54,5 +63,33 @@ test "a manager can disable another, even the first, but not themselves" with sc
     ann.send(Server.people.set_disabled(id_of(first), true))
     expect first.send(Server.people.list()) fails e and e.kind is :signed_out
     expect ann.send(Server.people.set_disabled(id_of(ann), true)) fails e and e.kind is :forbidden
+  })
+}
+
+test "a manager's unused invitations are withdrawn when she's disabled or made an adviser"
+    with scenarios, test_tabs {
+  (dismissing, undoing) = each(("Disable", "Enable"), ("Make an adviser", "Make a manager"))
+  play(() => {
+    (mia, max) = (signed_in("mia"), invited("max", :manager))
+    zeds = send_invitation(mia, "zed", :manager)
+    _ = send_invitation(mia, "yan", :manager)
+    yans = send_invitation(max, "yan", :manager)
+
+    office = max.open_tab("/people")
+    office.click("Change mia@example.com")
+    office.click(dismissing)
+    expect office.texts(css("main > .columns li small"))
+      == ["mia@example.com", "max@example.com", "yan@example.com"]
+    expect office.texts(css("dialog p")) == ["These unused invitations had been sent by Manager"]
+    expect office.texts(css("dialog li")) == ["zed zed@example.com"]
+    office.click("Close")
+    office.click("Change mia@example.com")
+    office.click(undoing)
+    expect office.count(css("dialog li")) == 0 and not office.is_visible("zed@example.com")
+
+    expect follow_link(zeds) fails _
+    follow_link(yans)
+    follow_link(send_invitation(max, "zed", :adviser))
+    expect signed_in("zed").send(Server.account.me()).role == :adviser
   })
 }

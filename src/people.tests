@@ -93,3 +93,85 @@ test "a manager's unused invitations are withdrawn when she's disabled or made a
     expect signed_in("zed").send(Server.account.me()).role == :adviser
   })
 }
+
+// ## Against a plain list
+
+type Name = mia | max | zed | yan
+type Act = invite | accept | withdraw | disable | enable | demote | promote
+type Steps = List<(Name, Act, Name)> where it.size <= 16
+
+// `sender` is none once they've accepted.
+data Modeled {
+  is_manager: Bool = true,
+  is_disabled: Bool = false,
+  sender: Name? = none,
+  code: Text = "",
+}
+
+test "whatever managers do, an invitation lasts just while its last sender is one of them" (
+  steps: Steps,
+) with scenarios {
+  set_time_limit(2m)
+  play(() => {
+    _ = invited("max", :manager)
+    var model = Map.of([Name.mia, :max], name => (name, Modeled {}))
+    var links = List<Text>()
+    for (who, act, whom) in [(Name.mia, Act.invite, Name.zed), (:max, :invite, :yan)] + steps {
+      if who == whom or not managers(model).has(who) { continue }
+      manager = signed_in(who.name)
+      take_step(edit model, manager, who, act, whom)
+      if model.get(whom) is some(person) and person.sender is not none { links.push(person.code) }
+      standing = managers(model)
+      model.retain((_, person) => person.sender is none or standing.any(it => person.sender == it))
+
+      listed = manager.send(Server.people.list()).map(it => (it.email, it.is_invited))
+      expected = model.map((name, it) => (Text("{name.name}@example.com"), it.sender is not none))
+      expect listed.sorted() == expected.sorted()
+    }
+
+    for code in Set.of(links) {
+      person = model.values().first_where(it => it.code == code and it.sender is not none)
+      if person is none { expect follow_link(code) fails _ }
+      if person?.is_disabled == false { follow_link(code) }
+    }
+  })
+}
+
+fn managers(model: Map<Name, Modeled>) -> List<Name> {
+  model.keys().filter(name => {
+    model[name].is_manager and not model[name].is_disabled and model[name].sender is none
+  })
+}
+
+// Takes a step on both the server and the model, if it applies to that person.
+fn take_step(edit model: Map<Name, Modeled>, manager: TestClient, who: Name, act: Act, whom: Name) {
+  may_follow = model.get(whom) is some(it) and it.sender is not none and not it.is_disabled
+  if act is :invite and (may_follow or not model.has(whom)) {
+    model[whom] = Modeled { sender: who, code: send_invitation(manager, whom.name, :manager) }
+    return
+  }
+
+  listed = manager.send(Server.people.list())
+  id = listed.first_where(it => it.email == "{whom.name}@example.com")?.id else return
+  match act {
+    :invite => {}
+    :accept => if may_follow {
+      follow_link(model[whom].code)
+      model[whom].sender = none
+    }
+    :withdraw => if model[whom].sender is not none {
+      manager.send(Server.people.withdraw(id))
+      _ = model.swap_remove(whom)
+    }
+    :disable | :enable => {
+      _ = manager.send(Server.people.set_disabled(id, act is :disable))
+      model[whom].is_disabled = act is :disable
+    }
+    :demote | :promote => {
+      _ = manager.send(
+        Server.people.set_role(id, if act is :promote { :manager } else { :adviser })
+      )
+      model[whom].is_manager = act is :promote
+    }
+  }
+}

@@ -8,7 +8,7 @@ The brief is silent on these. Each has the answer that the app gives today.
 - **Is a trip payable on the day that it departs?** No, from the day after, in the agency's time zone.
 - **Can a manager sell too?** No. An adviser who becomes a manager keeps their bookings, and another manager handles those and their statements.
 - **May a manager move their own booking into a month whose tiers they set?** Yes, while it's in review or returned. Another manager still has to accept it, and is shown the rate that it would get.
-- **Should it take two managers to appoint a third?** One is enough, so a manager could invite a second address of their own to approve their bookings and statements. An invitation also still works after its sender is disabled, until someone withdraws it.
+- **Should it take two managers to appoint a third?** One is enough, so a manager could invite a second address of their own to approve their bookings and statements.
 - **Should the app distrust a clock that has gone back?** It trusts it. That reopens an ended month's tiers, and offers a statement that takes back trips that were paid. The alternative is never to let the date go back, but then a clock that had once run ahead couldn't be put right.
 - **Should the warnings name departed trips, since those can still be canceled?** They don't, or every old month would be warned of forever. The alternative is a last day for canceling.
 - **Are `TX-100` and `TX-1OO` the same reference?** No, so a manager has to spot look-alikes. Treating O as 0, and I as 1, would refuse some real references.
@@ -61,6 +61,7 @@ The brief is silent on these. Each has the answer that the app gives today.
 - A statement is issued only if some booking's commission has changed since the last one. The page sends its lines back to be compared, which limits it to 2 MB, or some thousands of lines.
 - If a paid sale is moved to a month with another rate, its line says "Month repriced".
 - A manager's lists include everyone who has ever handed in a booking, so someone who has left still gets statements as their trips depart.
+- Disabling a manager, or making them an adviser, withdraws their unused invitations for good, and the page lists whom those were for. An invitation is that of the manager who sent it last. One from before senders were recorded is nobody's until it's sent again.
 - Only a manager can change their own name. An adviser's is the one on their invitation.
 - The agency has one currency, which is fixed once a statement has been issued. Changing it before then converts nothing.
 - A search of the bookings can have up to 300 characters.

@@ -47,6 +47,7 @@ The proofs take the server's clock, and Stet's store, sign-in and time zone data
 - **Checked on every save:** a reference belongs to one booking at a time, by the store's unique index, and only a manager sets someone else's name.
 - **Checked whenever a statement is made:** its lines add up to its amount. It's proved that none exists without that, and only tested that the real ones pass.
 - **Tested against separate sums:** totals, statements and the cost of each cancellation, on generated histories (src/slow_model.tests), and on 8,000 bookings in the built server (test/large_agency.py).
+- **Tested against a plain list:** that an invitation lasts just while its last sender is a manager, on generated steps (src/people.tests).
 - **Tested in scenes:** that each person's fair actions go through and the rest are refused, that nobody gets in uninvited, stale screens, people acting at once, lost replies, restarts, and that an overlong search is refused. Two runs that differ only in one adviser's sales send another adviser the same replies, from every route.
 - Nothing about the page is proved. Its tests read back the figures, lists and bars, and compare them with answers that were worked out by hand. An adviser's first screen shows the three costliest warnings of each month, and links to the rest.
 

@@ -62,30 +62,60 @@ Invitation is backend.Change {
     member = password_reset.invite(edit tx, @email, members.as_staff(staff), database)
     members.set_role(edit tx, member.id, @role.rank(), members.as_staff(staff), database)
     db.names.put(member.id, @name)
+    db.invited_by.put(member.id, tx.user_id)
   }
 }
 
-// Removes someone who hasn't accepted, which ends their link and frees their address.
 export mutation withdraw(staff: Staff, edit db: State, edit tx: Tx, id: Text) {
-  members.withdraw_invitation(edit tx, id, members.as_staff(staff), database)
-  db.names.remove(id)
+  withdraw_invitation(staff, edit db, edit tx, id)
 }
 
-export mutation set_role(staff: Staff, edit _db: State, edit tx: Tx, id: Text, role: Role) {
+// Someone whose invitation has been withdrawn because of who sent it.
+pub data Uninvited { key email: Text, name: Text }
+
+export mutation set_role(
+  staff: Staff,
+  edit db: State,
+  edit tx: Tx,
+  id: Text,
+  role: Role,
+) -> List<Uninvited> {
   members.set_role(edit tx, id, role.rank(), members.as_staff(staff), database)
+  if role is :manager { [] } else { withdraw_sent_by(staff, edit db, edit tx, id) }
 }
 
 // For someone who has left. They're signed out and can't sign in, and their rows stay.
 export mutation set_disabled(
   staff: Staff,
-  edit _db: State,
+  edit db: State,
   edit tx: Tx,
   id: Text,
   is_disabled: Bool,
-) {
-  if is_disabled {
-    members.disable(edit tx, id, members.as_staff(staff), database)
-  } else {
+) -> List<Uninvited> {
+  if not is_disabled {
     members.enable(edit tx, id, members.as_staff(staff), database)
+    return []
   }
+
+  members.disable(edit tx, id, members.as_staff(staff), database)
+  withdraw_sent_by(staff, edit db, edit tx, id)
+}
+
+// A manager who is dismissed could otherwise get back in by a link that they'd sent themselves.
+fn withdraw_sent_by(staff: Staff, edit db: State, edit tx: Tx, sender_id: Str) -> List<Uninvited> {
+  var withdrawn = List<Uninvited>()
+  for member in tx.members.list().items {
+    if not member.invited or db.invited_by.get(member.id) != sender_id { continue }
+    withdrawn.push(Uninvited { email: member.name, name: account.name_of(db, member.id) })
+    withdraw_invitation(staff, edit db, edit tx, member.id)
+  }
+
+  withdrawn
+}
+
+// Removes someone who hasn't accepted, which ends their link and frees their address.
+fn withdraw_invitation(staff: Staff, edit db: State, edit tx: Tx, id: Str) {
+  members.withdraw_invitation(edit tx, id, members.as_staff(staff), database)
+  db.names.remove(id)
+  db.invited_by.remove(id)
 }

@@ -1,3 +1,4 @@
+import tasks
 import test_tabs { css, open_tab }
 import server/scenarios { TestClient, anonymous, checkpoint }
 import ./account { mailed_code, signed_in }
@@ -60,7 +61,7 @@ test "an adviser can't invite anyone, give a role or disable an account" with sc
 test "a manager can disable another, even the first, but not themselves" with scenarios {
   play(() => {
     (ann, first) = (invited("ann", :manager), signed_in("mia"))
-    ann.send(Server.people.set_disabled(id_of(first), true))
+    _ = ann.send(Server.people.set_disabled(id_of(first), true))
     expect first.send(Server.people.list()) fails e and e.kind is :signed_out
     expect ann.send(Server.people.set_disabled(id_of(ann), true)) fails e and e.kind is :forbidden
   })
@@ -91,6 +92,27 @@ test "a manager's unused invitations are withdrawn when she's disabled or made a
     follow_link(yans)
     follow_link(send_invitation(max, "zed", :adviser))
     expect signed_in("zed").send(Server.account.me()).role == :adviser
+  })
+}
+
+test "an invitation that's sent just as its sender is dismissed doesn't stand" with scenarios {
+  (is_disabled, is_sent_first) = (each(false, true), each(false, true))
+  play(() => {
+    (mia, max) = (signed_in("mia"), invited("max", :manager))
+    id = id_of(mia)
+    dismissing = if is_disabled {
+      Server.people.set_disabled(id, true)
+    } else {
+      Server.people.set_role(id, :adviser)
+    }
+
+    _ = tasks.map([is_sent_first, not is_sent_first], is_sending => if is_sending {
+      mia.post_call(Server.people.invite("zed", "zed@example.com", :manager))
+    } else {
+      max.post_call(dismissing)
+    })
+
+    expect max.send(Server.people.list()).map(it => it.name) == ["Manager", "max"]
   })
 }
 

@@ -275,7 +275,7 @@ test "an adviser who is made a manager can't set her own rate" with scenarios, t
     (mia, ann) = (manager_with_plan(older_plan), invited("ann"))
     _ = accepted(ann, mia, details("A1", 4_000, "2027-03-01", "2027-03-01"))
     move_clock(24h)
-    mia.send(Server.people.set_role(id_of(ann), :manager))
+    _ = mia.send(Server.people.set_role(id_of(ann), :manager))
     expect set_first_rate(ann, older_plan.starts, 7) fails e
       and e.message.starts_with(another_manager)
 
@@ -310,7 +310,7 @@ test "any booking of a manager's own stops her setting its tiers, unless it's wi
     if status is :canceled { ann.send(Server.bookings.cancel(seen(ann, id), "")) }
     if status is :returned { mia.send(Server.review.send_back(seen(mia, id), "Why?")) }
     if status is :withdrawn { ann.send(Server.bookings.withdraw(seen(ann, id), "")) }
-    mia.send(Server.people.set_role(id_of(ann), :manager))
+    _ = mia.send(Server.people.set_role(id_of(ann), :manager))
 
     adding = Server.plans.add(flat_plan("2027-03", 100))
     if status is :withdrawn {
@@ -335,7 +335,7 @@ test "a manager can't remove the tiers over her own booking, to fall back on bet
     march = flat_plan("2027-03", 5)
     (mia, ann) = (manager_with_plan(march), invited("ann"))
     _ = accepted(ann, mia, details("A1", 4_000, "2027-03-01"))
-    mia.send(Server.people.set_role(id_of(ann), :manager))
+    _ = mia.send(Server.people.set_role(id_of(ann), :manager))
     ann.send(Server.plans.add(flat_plan("2027-02", 100)))
     set_zone(ann, "Pacific/Honolulu")
     expect ann.send(Server.plans.remove(Seen.of(march))) fails e

@@ -149,7 +149,7 @@ test "an adviser who becomes a manager can't accept their own booking" with scen
   play(() => {
     (mia, ann) = (manager_with_plan(), invited("ann"))
     id = handed_in(ann, details("A1"))
-    mia.send(Server.people.set_role(id_of(ann), :manager))
+    _ = mia.send(Server.people.set_role(id_of(ann), :manager))
     expect ann.send(Server.review.accept(seen(ann, id))) fails e
       and e.message == "Another manager has to do that for your own booking."
     expect ann.send(Server.bookings.hand_in(details("A2"))) fails e

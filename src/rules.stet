@@ -9,7 +9,8 @@ pub State is saved_state.Stored {
   staff_role = Role.manager.rank()  // The lowest rank for an export that takes `Staff`.
 
   fn rules(before: State, after: State, edit tx: saved_state.Tx) {
-    State { settings, plans, names, closed_months: _, bookings: _, statements: _ } = after
+    State { settings, plans, names, closed_months: _, invited_by: _, bookings: _, statements: _ } =
+      after
     (is_manager, today) = (tx.role >= Role.manager.rank(), before.today(tx.now))
 
     only_own_name = names.all_changes(before.names, (member_id, _, _) => member_id == tx.user_id)

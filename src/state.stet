@@ -108,6 +108,10 @@ pub type State {
 
   // By user id. Show these to others, and not email addresses.
   pub names: store.Table<Text, UserName> = store.Table(),
+
+  // The id of the manager who last invited each person, by that person's id. It stays once they've
+  // accepted, and is missing for anyone who was invited before this table was added.
+  pub invited_by: store.Table<Text, Text> = store.Table(),
   pub bookings: store.Table<Text, Private<Booking>, store.InMemory, BookingIndexes> = store.Table(),
 
   // By adviser and number. Each adviser's are numbered from 1.

@@ -38,7 +38,7 @@ test "an issued statement stays in the name that it was issued to" with scenario
     (mia, ann) = (manager_with_plan(), invited("ann"))
     _ = accepted(ann, mia, details("A1", departs: "2027-02-20"))
     _ = issue_next(mia, ann)
-    mia.send(Server.people.set_role(id_of(ann), :manager))
+    _ = mia.send(Server.people.set_role(id_of(ann), :manager))
     _ = ann.send(Server.account.rename(calls.Edit.of("ann", "bo")))
     expect mia.send(Server.statements.get(id_of(ann), 1)).adviser == "ann"
     expect mia.send(Server.statements.list()).issued.map(it => it.adviser) == ["ann"]
@@ -96,7 +96,7 @@ test "nobody issues their own statement, or reads another adviser's" with scenar
     _ = accepted(ann, mia, details("A1", departs: "2027-02-20"))
     issuing = Server.statements.issue(next_due(ann))
     expect ann.send(issuing) fails e and e.kind is :forbidden
-    mia.send(Server.people.set_role(id_of(ann), :manager))
+    _ = mia.send(Server.people.set_role(id_of(ann), :manager))
     expect ann.send(issuing) fails e
       and e.message == "Another manager has to issue your own statement."
     mia.send(issuing)

@@ -2,24 +2,34 @@
 // page.
 import avatar { Avatar }
 import icons { Icon }
+import widgets/dialog
 import widgets/menus { Menu, MenuItem }
 import widgets/toasts
-import ../../src/people { Person }
+import ../../src/people { Person, Uninvited }
 import ../../src/roles { Role }
 import ./layout { Shell }
 import ./parts { Field }
 
 view PeopleScreen() at "/people" in Shell {
   live everyone = await Server.people.list()
+  var withdrawn: (Text, List<Uninvited>)? = none
 
   <title>"People"</title>
   <h1>"People"</h1>
   <div class="columns">
     <ul class="list wide">
-      for person in @everyone { <PersonRow person={person}/> }
+      for person in @everyone {
+        <PersonRow
+          person={person}
+          on.change={if not value.is_empty() { @withdrawn = (person.name, value) }}
+        />
+      }
     </ul>
     <InvitationForm/>
   </div>
+  if @withdrawn is some((sender, uninvited)) {
+    <UninvitedDialog sender={sender} uninvited={uninvited} on.close={@withdrawn = none}/>
+  }
 }
 
 view InvitationForm() {
@@ -45,30 +55,38 @@ view InvitationForm() {
   </form>
 }
 
-view PersonRow(person: Person) {
+view PersonRow(person: Person, on.change: List<Uninvited>) {
   <li tabindex="-1">
     <Avatar name={person.name}/>
     <div>{person.name}<small>{person.email}</small></div>
     if person.is_invited { <span class="badge warning">"Invited"</span> }
     if person.is_disabled { <span class="badge danger">"Disabled"</span> }
     <span class="badge">{person.role.label}</span>
-    if person.may_change { <PersonMenu person={person}/> }
+    if person.may_change {
+      <PersonMenu person={person} on.change={on.change(value)}/>
+    }
   </li>
 }
 
-view PersonMenu(person: Person) {
+view PersonMenu(person: Person, on.change: List<Uninvited>) {
+  fn set_role(role: Role) {
+    uninvited = await Server.people.set_role(person.id, role)
+    await on.change(uninvited)
+  }
+
+  fn set_disabled(is_disabled: Bool) {
+    uninvited = await Server.people.set_disabled(person.id, is_disabled)
+    await on.change(uninvited)
+  }
+
   <Menu class="ghost icon" aria-label="Change {person.email}">
     view label() { <Icon name={icons.ellipsis}/> }
     if person.role is :adviser {
-      <MenuItem on.click={await Server.people.set_role(person.id, :manager)}>
-        "Make a manager"
-      </MenuItem>
+      <MenuItem on.click={await set_role(:manager)}>"Make a manager"</MenuItem>
     } else {
-      <MenuItem on.click={await Server.people.set_role(person.id, :adviser)}>
-        "Make an adviser"
-      </MenuItem>
+      <MenuItem on.click={await set_role(:adviser)}>"Make an adviser"</MenuItem>
     }
-    <MenuItem on.click={await Server.people.set_disabled(person.id, not person.is_disabled)}>
+    <MenuItem on.click={await set_disabled(not person.is_disabled)}>
       if person.is_disabled { "Enable" } else { "Disable" }
     </MenuItem>
     if person.is_invited {
@@ -77,4 +95,17 @@ view PersonMenu(person: Person) {
       </MenuItem>
     }
   </Menu>
+}
+
+view UninvitedDialog(sender: Str, uninvited: List<Uninvited>, on.close) {
+  <dialog.Dialog aria-label="Invitations withdrawn" on.close={on.close()}>
+    <h2>"Invitations withdrawn"</h2>
+    <p>"These unused invitations had been sent by {sender}"</p>
+    <ul class="list">
+      for person in uninvited {
+        <li><div>{person.name}<small>{person.email}</small></div></li>
+      }
+    </ul>
+    <footer><button on.click={on.close()}>"Close"</button></footer>
+  </dialog.Dialog>
 }

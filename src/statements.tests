@@ -1,9 +1,11 @@
 import tasks
 import test_tabs { css }
-import server/scenarios { kill, start, wait }
+import server/scenarios { TestClient, kill, start, wait }
 import ./agency
 import ./bookings
-import ./helpers { accepted, details, issue_next, manager_with_plan, next_due, seen, table_rows }
+import ./helpers {
+  accepted, details, issue_next, manager_with_plan, next_due, older_plan, seen, table_rows,
+}
 import ./main { play }
 import ./people { id_of, invited }
 import ./sample_agency { SampleAgency, sample_agency }
@@ -172,6 +174,40 @@ test "a manager issues everyone's statements, and downloads them for payroll"
     office.click("Download CSV")
     expect office.downloads()[1].text().lines()[1..] == ["bo,1,2027-03-01,1200.00"]
     expect table_rows(bo.open_tab("/statements")) == ["Statement 1 | Mar 1, 2027 | $1,200.00"]
+  })
+}
+
+// Leaves the first adviser due 1,200, and the second owing back the 200 that they were paid.
+fn make_due_and_debt(mia: TestClient, due: TestClient, owing: TestClient) {
+  _ = accepted(due, mia, details("A1", 15_000, departs: "2027-02-20"))
+  id = accepted(owing, mia, details("B1", 4_000, departs: "2027-02-20"))
+  expect issue_next(mia, owing) == 200
+  owing.send(Server.bookings.cancel(seen(owing, id), ""))
+}
+
+test "what one adviser owes isn't taken off what has to be paid to another"
+    with scenarios, test_tabs {
+  play(() => {
+    (mia, ann, bo) = (manager_with_plan(older_plan), invited("ann"), invited("bo"))
+    make_due_and_debt(mia, ann, bo)
+    office = mia.open_tab("/")
+    expect office.texts(css(".stats div"))[2..4] == [
+      "Payable now $1,200.00 Issue statements",
+      "Owed back $200.00 Not taken off what's payable",
+    ]
+    expect table_rows(office) == [
+      "a ann | $0.00 | 5% | $10,000.00 | $0.00 | $1,200.00 | $0.00",
+      "b bo | $0.00 | 5% | $10,000.00 | $0.00 | -$200.00 | $0.00",
+    ]
+
+    office.click("Issue statements")
+    office.click("Issue all")
+    expect office.is_visible("Issue 2 statements, with $1,200.00 payable and $200.00 owed back?")
+    office.click("Issue them")
+    expect ann.send(Server.statements.get(id_of(ann), 1)).statement.amount == 1_200
+    expect bo.send(Server.statements.get(id_of(bo), 2)).statement.amount == -200
+    office.visit("/")
+    expect not office.is_visible("Owed back")
   })
 }
 

@@ -19,6 +19,19 @@ pub fn commission_on(value: Price, rate: Rate) -> Money {
 expect commission_on(1_234.56, 7.5) == 92.59
 expect commission_on(0.10, 5) == 0.01 and commission_on(0.09, 5) == 0
 
+// What several advisers' amounts come to. One's debt can't be paid to another, so it's kept apart.
+pub data Payout { payable: Money, owed_back: Money }
+
+pub fn payout(amounts: [Money]) -> Payout {
+  claim result.payable.units == amounts.sum(amount => max(amount.units, 0))
+  claim result.payable.units - result.owed_back.units == amounts.sum(amount => amount.units)
+
+  // There's enough to pay any of them, whatever the others owe.
+  claim every amount in amounts { amount <= result.payable }
+
+  Payout { payable: amounts.sum(amount => amount), owed_back: 0 }
+}
+
 // Each of these is counted in hundredths, as Money is.
 pub table Currency | code: Str | label: Str {
   usd              | "USD"     | "US dollar"

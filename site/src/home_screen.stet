@@ -3,7 +3,7 @@ import avatar { Avatar }
 import icons { Icon }
 import locale
 import extra/data_table
-import ../../share/money { Currency }
+import ../../share/money { Currency, payout }
 import ../../src/agency { Agency }
 import ../../src/home { Team, TeamRow }
 import ./booking_forms { HandInButton }
@@ -31,6 +31,7 @@ view HomeScreen() at "/" in Shell {
 view TeamView(team: Team, agency: Agency) {
   currency = agency.currency
   rows = team.advisers
+  due = payout(rows.map(row => row.totals.payable))
 
   if not team.has_tiers or not team.has_invited { <GettingStarted team={team}/> }
   <dl class="stats">
@@ -46,7 +47,7 @@ view TeamView(team: Team, agency: Agency) {
     </div>
     <div>
       <dt>"Payable now"</dt>
-      <dd><Amount value={rows.sum(row => row.totals.payable)} currency={currency}/></dd>
+      <dd><Amount value={due.payable} currency={currency}/></dd>
       <dd><a href="/statements">"Issue statements"</a></dd>
     </div>
     <div>

@@ -7,7 +7,7 @@ import locale
 import extra/data_table { DataTable }
 import widgets/dialog
 import widgets/toasts
-import ../../share/money { Currency }
+import ../../share/money { Currency, payout }
 import ../../src/account
 import ../../src/agency
 import ../../src/statements { ListedDue, ListedStatement }
@@ -57,7 +57,7 @@ view StatementsScreen() at "/statements" in Shell {
 
 // `shown` is what the question totals, so a statement that has changed since then is refused.
 fn issue_all(take shown: List<ListedDue>) {
-  total = show.money(shown.sum(listed => listed.due.amount), shown[0].due.currency)
+  total = show.money(payout(shown.map(listed => listed.due.amount)).payable, shown[0].due.currency)
   question = "Issue {shown.size} statements, for {total} in all?"
   if not await dialog.confirm(
     question,

@@ -35,6 +35,7 @@ The proofs take the server's clock, and Stet's store, sign-in and time zone data
 - An adviser's sums are made from all of their bookings and statements and nobody else's, with the saved tiers and the date in the agency's time zone.
 - A month's rate is the best one in its plan that its accepted sales reach, and a booking's commission is its value at that rate, to the nearest cent.
 - Nothing is earned on a trip that hasn't departed or isn't accepted.
+- Totaling several advisers' amounts gives the sum of the positive ones as payable, and the rest as owed back. That the screens show those totals is only tested.
 - A cancellation reprices only the month of the sale, and never raises a commission.
 - Once a statement is issued, the statements add up to exactly what's been earned, and the next starts from what each booking has earned.
 

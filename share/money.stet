@@ -29,7 +29,10 @@ pub fn payout(amounts: [Money]) -> Payout {
   // There's enough to pay any of them, whatever the others owe.
   claim every amount in amounts { amount <= result.payable }
 
-  Payout { payable: amounts.sum(amount => amount), owed_back: 0 }
+  Payout {
+    payable: amounts.filter(amount => amount > 0).sum(amount => amount),
+    owed_back: amounts.filter(amount => amount < 0).sum(amount => -amount),
+  }
 }
 
 // Each of these is counted in hundredths, as Money is.

@@ -47,9 +47,16 @@ view TeamView(team: Team, agency: Agency) {
     </div>
     <div>
       <dt>"Payable now"</dt>
-      <dd><Amount value={due.payable} currency={currency}/></dd>
+      <dd>{show.money(due.payable, currency)}</dd>
       <dd><a href="/statements">"Issue statements"</a></dd>
     </div>
+    if due.owed_back > 0 {
+      <div>
+        <dt>"Owed back"</dt>
+        <dd class="danger">{show.money(due.owed_back, currency)}</dd>
+        <dd>"Not taken off what's payable"</dd>
+      </div>
+    }
     <div>
       <dt>"Waiting for departure"</dt>
       <dd>{show.money(rows.sum(row => row.totals.waiting), currency)}</dd>

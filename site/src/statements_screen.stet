@@ -57,8 +57,14 @@ view StatementsScreen() at "/statements" in Shell {
 
 // `shown` is what the question totals, so a statement that has changed since then is refused.
 fn issue_all(take shown: List<ListedDue>) {
-  total = show.money(payout(shown.map(listed => listed.due.amount)).payable, shown[0].due.currency)
-  question = "Issue {shown.size} statements, for {total} in all?"
+  (total, currency) = (payout(shown.map(listed => listed.due.amount)), shown[0].due.currency)
+  (payable, owed_back) = (show.money(total.payable, currency), show.money(total.owed_back, currency))
+  question = if total.owed_back > 0 {
+    "Issue {shown.size} statements, with {payable} payable and {owed_back} owed back?"
+  } else {
+    "Issue {shown.size} statements, for {payable} in all?"
+  }
+
   if not await dialog.confirm(
     question,
     detail: "They can't be changed afterward.",

@@ -13,10 +13,16 @@ pub fn invited(name: Str, role: Role = :adviser) -> TestClient {
   signed_in(name)
 }
 
+// Returns an adviser who is called Ann, whatever their address begins with.
+pub fn invited_as_ann(mailbox: Str) -> TestClient {
+  follow_link(send_invitation(signed_in("mia"), mailbox, :adviser, called: "Ann"))
+  signed_in(mailbox)
+}
+
 // Returns the code in the link.
-fn send_invitation(manager: TestClient, name: Str, role: Role) -> Text {
+fn send_invitation(manager: TestClient, name: Str, role: Role, called: Str? = none) -> Text {
   since = checkpoint()
-  manager.send(Server.people.invite(name, "{name}@example.com", role))
+  manager.send(Server.people.invite(called else name, "{name}@example.com", role))
   mailed_code(name, since)
 }
 

@@ -1,5 +1,6 @@
+import csv
 import tasks
-import test_tabs { css }
+import test_tabs { BrowserTab, css }
 import server/scenarios { TestClient, kill, start, wait }
 import ./agency
 import ./bookings
@@ -7,7 +8,7 @@ import ./helpers {
   accepted, details, issue_next, manager_with_plan, next_due, older_plan, seen, table_rows,
 }
 import ./main { play }
-import ./people { id_of, invited }
+import ./people { id_of, invited, invited_as_ann }
 import ./sample_agency { SampleAgency, sample_agency }
 
 test "a later cancellation reprices a paid month on the next statement, and the first stays as it was"
@@ -240,5 +241,37 @@ test "a statement that was approved in dollars isn't issued in rupees" with scen
     office.click(agreeing)
     expect mia.send(Server.statements.list()).issued == []
     expect office.has_text(css("body"), "has changed since")
+  })
+}
+
+// ## The download for payroll
+
+// Gives the heading and then the rows, sorted, with " | " between their cells.
+fn downloaded(tab: BrowserTab) -> List<Text> {
+  tab.click("Download CSV")
+  text = tab.downloads().last()?.text() else panic("nothing was downloaded")
+  rows = csv.rows(text.strip_prefix("\u{feff}") else text, ',').map(row => row.join(" | "))
+  rows[..1] + rows[1..].sorted()
+}
+
+test "payroll can tell two advisers of one name apart, and a debt from a payment"
+    with scenarios, test_tabs {
+  play(() => {
+    (mia, ann, ann2) =
+      (manager_with_plan(older_plan), invited_as_ann("ann"), invited_as_ann("ann2"))
+    make_due_and_debt(mia, ann, ann2)
+    _ = mia.send(Server.people.set_disabled(id_of(ann2), true))
+    office = mia.open_tab("/statements")
+    office.click("Issue all")
+    office.click("Issue them")
+    expect downloaded(office) == [
+      "Adviser | Statement | Issued | Amount (USD) | Email",
+      "Ann | 1 | 2027-03-01 | 1200.00 | ann@example.com",
+      "Ann | 1 | 2027-03-01 | 200.00 | ann2@example.com",
+      "Ann | 2 | 2027-03-01 | -200.00 | ann2@example.com",
+    ]
+
+    expect downloaded(ann.open_tab("/statements"))
+      == ["Adviser | Statement | Issued | Amount (USD)", "Ann | 1 | 2027-03-01 | 1200.00"]
   })
 }

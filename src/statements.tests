@@ -2,6 +2,8 @@ import csv
 import tasks
 import test_tabs { BrowserTab, css }
 import server/scenarios { TestClient, kill, start, wait }
+import ../share/money { Price }
+import ../share/tiers { Plan, Tier }
 import ./agency
 import ./bookings
 import ./helpers {
@@ -273,5 +275,43 @@ test "payroll can tell two advisers of one name apart, and a debt from a payment
 
     expect downloaded(ann.open_tab("/statements"))
       == ["Adviser | Statement | Issued | Amount (USD)", "Ann | 1 | 2027-03-01 | 1200.00"]
+  })
+}
+
+type Since = stayed | left | promoted_and_renamed
+data Payee { value: Price, is_canceled: Bool, since: Since }
+type Payees = List<Payee> where 1 <= it.size <= 3
+
+// At 100%, a statement is for its sale's value.
+test "the download gives each statement's exact amount to its own adviser's address" (
+  payees: Payees,
+) with scenarios, test_tabs {
+  set_time_limit(2m)
+  play(() => {
+    mia = manager_with_plan(Plan { ..older_plan, tiers: [Tier { from: 0, rate: 100 }] })
+    var expected = List<Text>()
+    for i, Payee { value, is_canceled, since } in payees {
+      adviser = invited_as_ann("ann{i}")
+      id = accepted(adviser, mia, details("A{i}", value, departs: "2027-02-20"))
+      amount = "{value.units / 100}.{(value.units % 100).zero_pad(2)}"
+      _ = issue_next(mia, adviser)
+      expected.push("Ann | 1 | 2027-03-01 | {amount} | ann{i}@example.com")
+      if is_canceled {
+        adviser.send(Server.bookings.cancel(seen(adviser, id), ""))
+        _ = issue_next(mia, adviser)
+        expected.push("Ann | 2 | 2027-03-01 | -{amount} | ann{i}@example.com")
+      }
+
+      match since {
+        :stayed => {}
+        :left => _ = mia.send(Server.people.set_disabled(id_of(adviser), true))
+        :promoted_and_renamed => {
+          _ = mia.send(Server.people.set_role(id_of(adviser), :manager))
+          _ = adviser.send(Server.account.rename(calls.Edit.of("Ann", "Bo")))
+        }
+      }
+    }
+
+    expect downloaded(mia.open_tab("/statements"))[1..] == expected.sorted()
   })
 }

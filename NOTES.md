@@ -12,7 +12,6 @@ The brief is silent on these. Each has the answer that the app gives today.
 - **Should the app distrust a clock that has gone back?** It trusts it. That reopens an ended month's tiers, and offers a statement that takes back trips that were paid. The alternative is never to let the date go back, but then a clock that had once run ahead couldn't be put right.
 - **Should the warnings name departed trips, since those can still be canceled?** They don't, or every old month would be warned of forever. The alternative is a last day for canceling.
 - **Are `TX-100` and `TX-1OO` the same reference?** No, so a manager has to spot look-alikes. Treating O as 0, and I as 1, would refuse some real references.
-- **Can two advisers have the same name?** Yes, and the payroll download has nothing else to tell them apart by. It could have their email addresses.
 
 ## Rules that always hold
 
@@ -60,6 +59,7 @@ The brief is silent on these. Each has the answer that the app gives today.
 - A statement is issued only if some booking's commission has changed since the last one. The page sends its lines back to be compared, which limits it to 2 MB, or some thousands of lines.
 - If a paid sale is moved to a month with another rate, its line says "Month repriced".
 - The team's "Payable now", and the question for "Issue all", give the sum of the advisers' positive amounts. What any of them owes back is totaled separately.
+- Two advisers can have the same name. So the last column of a manager's CSV is the adviser's email address, even for old statements and people who have left.
 - A manager's lists include everyone who has ever handed in a booking, so someone who has left still gets statements as their trips depart.
 - Disabling a manager, or making them an adviser, withdraws their unused invitations for good, and the page lists whom those were for. An invitation is that of the manager who sent it last. One from before senders were recorded is nobody's until it's sent again.
 - Only a manager can change their own name. An adviser's is the one on their invitation.

@@ -50,7 +50,7 @@ The proofs take the server's clock, and Stet's store, sign-in and time zone data
 - **Tested against separate sums:** totals, statements and the cost of each cancellation, on generated histories (src/slow_model.tests), and on 8,000 bookings in the built server (test/large_agency.py).
 - **Tested against a plain list:** that an invitation lasts just while its last sender is a manager, on generated steps (src/people.tests).
 - **Tested in scenes:** that each person's fair actions go through and the rest are refused, that nobody gets in uninvited, stale screens, people acting at once, lost replies, restarts, and that an overlong search is refused. Two runs that differ only in one adviser's sales send another adviser the same replies, from every route.
-- Nothing about the page is proved. Its tests read back the figures, lists and bars, and compare them with answers that were worked out by hand. An adviser's first screen shows the three costliest warnings of each month, and links to the rest.
+- Nothing about the page is proved. Its tests read back the figures, lists and bars, and compare them with answers that were worked out by hand. The CSV's amounts and addresses are also read back for generated advisers. An adviser's first screen shows the three costliest warnings of each month, and links to the rest.
 
 The app records what's owed, and doesn't move money. An adviser can learn that a reference is taken, though not by whom. Any manager can demote or disable any other.
 

@@ -169,13 +169,11 @@ test "a manager issues everyone's statements, and downloads them for payroll"
     office.click("Issue them")
     wait(30s)
     expect office.count(css(".due li")) == 0 and office.count(css(".toast")) == 0
-    office.click("Download CSV")
-    expect office.downloads()[0].text().lines()[1..].sorted()
-      == ["ann,1,2027-03-01,1350.00", "bo,1,2027-03-01,1200.00"]
+    bos_row: Text = "bo | 1 | 2027-03-01 | 1200.00 | bo@example.com"
+    expect downloaded(office)[1..] == ["ann | 1 | 2027-03-01 | 1350.00 | ann@example.com", bos_row]
     office.type("Search", "bo")
     wait(2s)
-    office.click("Download CSV")
-    expect office.downloads()[1].text().lines()[1..] == ["bo,1,2027-03-01,1200.00"]
+    expect downloaded(office)[1..] == [bos_row]
     expect table_rows(bo.open_tab("/statements")) == ["Statement 1 | Mar 1, 2027 | $1,200.00"]
   })
 }

@@ -10,6 +10,7 @@ import widgets/toasts
 import ../../share/money { Currency, payout }
 import ../../src/account
 import ../../src/agency
+import ../../src/people
 import ../../src/statements { ListedDue, ListedStatement }
 import ./layout { Shell }
 import ./parts { Amount }
@@ -115,7 +116,7 @@ view IssuedTable(issued: List<ListedStatement>, currency: Currency, is_manager: 
 
   <DataTable table={@table} label="Issued statements" empty="No statements have been issued yet.">
     view buttons() {
-      <button disabled={issued.is_empty()} on.click={download(@table.matching_rows(), currency)}>
+      <button disabled={issued.is_empty()} on.click={await download(@table.matching_rows(), currency, is_manager)}>
         <Icon name={icons.download}/>"Download CSV"
       </button>
     }
@@ -132,11 +133,18 @@ view IssuedTable(issued: List<ListedStatement>, currency: Currency, is_manager: 
   </DataTable>
 }
 
-fn download(rows: [ListedStatement], currency: Currency) {
-  var sheet = csv.Writer.for_people(',', [:words])
-  sheet.write_row(["Adviser", "Statement", "Issued", "Amount ({currency.code})"])
+// A manager's has addresses too, since two advisers may share a name. Only managers may list those.
+fn download(take rows: List<ListedStatement>, currency: Currency, is_manager: Bool) {
+  everyone = if is_manager { await Server.people.list() } else { [] }
+  emails = Map.of(everyone, person => (person.id, person.email))
+  var sheet = csv.Writer.for_people(',', [:words, :general, :general, :general, :words])
+  var heading: List<Text> = ["Adviser", "Statement", "Issued", "Amount ({currency.code})"]
+  if is_manager { heading.push("Email") }
+  sheet.write_row(heading)
   for row in rows {
-    sheet.write_row([row.adviser, "{row.number}", "{row.issued_on}", "{row.amount}"])
+    var cells: List<Text> = [row.adviser, "{row.number}", "{row.issued_on}", "{row.amount}"]
+    if is_manager { cells.push(emails.get(row.adviser_id) else panic("a leaver's account stays")) }
+    sheet.write_row(cells)
   }
 
   // Excel needs the mark at the start to read accented names.

@@ -11,6 +11,7 @@ import ./helpers {
 }
 import ./main { play }
 import ./people { id_of, invited, invited_as_ann }
+import ./review
 import ./sample_agency { SampleAgency, sample_agency }
 
 test "a later cancellation reprices a paid month on the next statement, and the first stays as it was"
@@ -154,6 +155,27 @@ test "a statement shows its sum, and why each line is on it" with scenarios, tes
       "The Lees J3 | Departed | Jan 31, 2027 | $800.00 | 8% | $64.00 | $0.00 | $64.00",
       "The Lees F1 | Canceled | Feb 2, 2027 | $3,000.00 | – | $0.00 | $150.00 | -$150.00",
     ]
+  })
+}
+
+test "a trip that's returned and then accepted again is paid as departed"
+    with scenarios, test_tabs {
+  play(() => {
+    (mia, ann) = (manager_with_plan(older_plan), invited("ann"))
+    sale = details("A1", 4_000, departs: "2027-02-20")
+    id = accepted(ann, mia, sale)
+    expect issue_next(mia, ann) == 200
+    mia.send(Server.review.send_back(seen(mia, id), "Check the price."))
+    expect issue_next(mia, ann) == -200
+    _ = ann.send(Server.bookings.revise(id, calls.Edit.of(sale, sale)))
+    mia.send(Server.review.accept(seen(mia, id)))
+    expect issue_next(mia, ann) == 200
+
+    expect table_rows(ann.open_tab("/statements/{id_of(ann)}/2")) == [
+      "The Lees A1 | No longer accepted | Feb 10, 2027 | $4,000.00 | – | $0.00 | $200.00 | -$200.00",
+    ]
+    expect table_rows(ann.open_tab("/statements/{id_of(ann)}/3"))
+      == ["The Lees A1 | Departed | Feb 10, 2027 | $4,000.00 | 5% | $200.00 | $0.00 | $200.00"]
   })
 }
 

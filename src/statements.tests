@@ -158,6 +158,24 @@ test "a statement shows its sum, and why each line is on it" with scenarios, tes
   })
 }
 
+test "a sale that's moved to another month says so, and the month that it left is repriced"
+    with scenarios, test_tabs {
+  play(() => {
+    (mia, ann) = (manager_with_plan(older_plan), invited("ann"))
+    sale = details("A1", 4_000, departs: "2027-02-20")
+    id = accepted(ann, mia, sale)
+    _ = accepted(ann, mia, details("A2", 7_000, departs: "2027-02-20"))
+    expect issue_next(mia, ann) == 880
+    moved = details("A1", 4_000, "2027-01-31", "2027-02-20")
+    _ = mia.send(Server.review.correct(id, calls.Edit.of(sale, moved)))
+    expect issue_next(mia, ann) == -330
+    expect table_rows(ann.open_tab("/statements/{id_of(ann)}/2")) == [
+      "The Lees A1 | Sale date corrected | Jan 31, 2027 | $4,000.00 | 8% → 5% | $200.00 | $320.00 | -$120.00",
+      "The Lees A2 | Month repriced | Feb 10, 2027 | $7,000.00 | 8% → 5% | $350.00 | $560.00 | -$210.00",
+    ]
+  })
+}
+
 test "a trip that's returned and then accepted again is paid as departed"
     with scenarios, test_tabs {
   play(() => {

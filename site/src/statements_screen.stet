@@ -59,7 +59,8 @@ view StatementsScreen() at "/statements" in Shell {
 // `shown` is what the question totals, so a statement that has changed since then is refused.
 fn issue_all(take shown: List<ListedDue>) {
   (total, currency) = (payout(shown.map(listed => listed.due.amount)), shown[0].due.currency)
-  (payable, owed_back) = (show.money(total.payable, currency), show.money(total.owed_back, currency))
+  (payable, owed_back) =
+    (show.money(total.payable, currency), show.money(total.owed_back, currency))
   question = if total.owed_back > 0 {
     "Issue {shown.size} statements, with {payable} payable and {owed_back} owed back?"
   } else {
@@ -116,7 +117,10 @@ view IssuedTable(issued: List<ListedStatement>, currency: Currency, is_manager: 
 
   <DataTable table={@table} label="Issued statements" empty="No statements have been issued yet.">
     view buttons() {
-      <button disabled={issued.is_empty()} on.click={await download(@table.matching_rows(), currency, is_manager)}>
+      <button
+        disabled={issued.is_empty()}
+        on.click={await download(@table.matching_rows(), currency, is_manager)}
+      >
         <Icon name={icons.download}/>"Download CSV"
       </button>
     }
@@ -143,7 +147,10 @@ fn download(take rows: List<ListedStatement>, currency: Currency, is_manager: Bo
   sheet.write_row(heading)
   for row in rows {
     var cells: List<Text> = [row.adviser, "{row.number}", "{row.issued_on}", "{row.amount}"]
-    if is_manager { cells.push(emails.get(row.adviser_id) else panic("a leaver's account stays")) }
+    if is_manager {
+      cells.push(emails.get(row.adviser_id) else panic("a leaver's account stays"))
+    }
+
     sheet.write_row(cells)
   }
 

@@ -1,6 +1,7 @@
 // An adviser's ledger and their statements, from which their next statement follows.
 part proofs/books
 
+import time { Date }
 import ../share/money { Money }
 import ../share/statement { Line, Reason, Statement }
 import ./ledger { Ledger }
@@ -93,6 +94,8 @@ fn line_for(ledger: Ledger, booking: Booking, last: Line?) -> Line? {
 }
 
 fn reason_for(ledger: Ledger, booking: Booking, last: Line?) -> Reason {
+  claim is_true_reason(result, booking, ledger.today, last)
+
   if booking.status is :canceled { return :canceled }
   if booking.status is not :accepted { return :returned }
   if not ledger.has_departed(booking) { return :postponed }
@@ -179,4 +182,24 @@ pub spec fn Books.is_line_for(self, line: Line, booking: Booking) -> Bool {
     and line.earlier == @given_to(booking.id)
     and line.rate == @ledger.rate_in(booking.details.sold_on.year_month())
     and line.earlier_rate == @last_line(booking.id)?.rate
+    and is_true_reason(line.reason, booking, @ledger.today, @last_line(booking.id))
+}
+
+// What each reason tells an adviser. `paid` is the trip as it was last paid for, unless it has been
+// taken back since.
+pub spec fn is_true_reason(reason: Reason, booking: Booking, today: Date, last: Line?) -> Bool {
+  details = booking.details
+  is_earning = booking.status == :accepted and details.departs_on < today
+  paid = if last?.reason is some(:departed | :repriced | :corrected) { last?.details } else { none }
+  match reason {
+    :canceled => booking.status == :canceled
+    :returned => booking.status is :submitted | :returned | :withdrawn
+    :postponed => booking.status == :accepted and details.departs_on >= today
+    :departed => is_earning and paid is none
+    :corrected => is_earning and paid is some(was) and was.value != details.value
+    :repriced => is_earning
+      and paid is some(was)
+      and was.value == details.value
+      and was.sold_on.year_month() == details.sold_on.year_month()
+  }
 }

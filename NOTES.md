@@ -57,7 +57,7 @@ The brief is silent on these. Each has the answer that the app gives today.
 - Commission is rounded for each booking, to the nearest cent, with halves going up.
 - The warnings about dropping a tier name only trips that haven't departed. Any accepted booking's own page says what canceling it would cost.
 - A statement is issued only if some booking's commission has changed since the last one. The page sends its lines back to be compared, which limits it to 2 MB, or some thousands of lines.
-- If a paid sale is moved to a month with another rate, its line says "Month repriced".
+- A line says "Sale date corrected" in place of "Month repriced" if the booking's sale month differs from that on its last line. Any other reason comes first, and issued statements keep their words.
 - The team's "Payable now", and the question for "Issue all", give the sum of the advisers' positive amounts. What any of them owes back is totaled separately.
 - Two advisers can have the same name. So the last column of a manager's CSV is the adviser's email address, even for old statements and people who have left.
 - A manager's lists include everyone who has ever handed in a booking, so someone who has left still gets statements as their trips depart.

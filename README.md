@@ -18,7 +18,7 @@ Open http://127.0.0.1:8080 and sign in with those. That makes you the first mana
 The proofs take the server's clock, and Stet's store, sign-in and time zone data, on trust, and say nothing of a call that panics.
 
 **For every mutation,** including any that's added later (src/rules.stet). These are about changes, so they don't cover rows that another release saved.
-- A new statement's amount is the commission earned on its adviser's departed trips, minus their earlier statements. Its number, date and two totals are right, and it has one line for each booking whose commission has changed, with that booking's details, rate and figures. The reason on a line and the names on a statement are only tested.
+- A new statement's amount is the commission earned on its adviser's departed trips, minus their earlier statements. Its number, date and two totals are right, and it has one line for each booking whose commission has changed, with that booking's details, rate and figures, and a reason that fits its status and its last line. The words that are shown for a reason, and the names on a statement, are only tested.
 - A statement is never changed or removed, and is issued by a manager who isn't its adviser. Once there is one, the currency is fixed, and no change of time zone turns the date back.
 - A booking's figures count only once a manager who isn't its adviser has accepted them.
 - A booking stays with the adviser who handed it in, and no other adviser can change it. Its sale isn't dated in the future.

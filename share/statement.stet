@@ -7,6 +7,7 @@ import ./money { Money, Rate }
 pub table Reason | label: Str {
   departed       | "Departed"
   repriced       | "Month repriced"
+  moved          | "Sale date corrected"
   corrected      | "Value corrected"
   canceled       | "Canceled"
   returned       | "No longer accepted"

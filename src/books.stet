@@ -101,7 +101,8 @@ fn reason_for(ledger: Ledger, booking: Booking, last: Line?) -> Reason {
   if not ledger.has_departed(booking) { return :postponed }
   line = last else return :departed
   if line.reason is :canceled | :returned | :postponed { return :departed }
-  if line.details.value == booking.details.value { :repriced } else { :corrected }
+  if line.details.value != booking.details.value { return :corrected }
+  if line.details.month() == booking.details.month() { :repriced } else { :moved }
 }
 
 // Once a statement is issued, the statements add up to just what's been earned. So nobody has been
@@ -185,21 +186,20 @@ pub spec fn Books.is_line_for(self, line: Line, booking: Booking) -> Bool {
     and is_true_reason(line.reason, booking, @ledger.today, @last_line(booking.id))
 }
 
-// What each reason tells an adviser. `paid` is the trip as it was last paid for, unless it has been
-// taken back since.
+// What each reason tells an adviser about a booking, given the last line that was about it.
 pub spec fn is_true_reason(reason: Reason, booking: Booking, today: Date, last: Line?) -> Bool {
   details = booking.details
   is_earning = booking.status == :accepted and details.departs_on < today
-  paid = if last?.reason is some(:departed | :repriced | :corrected) { last?.details } else { none }
+  was_paid = last?.reason is some(:departed | :repriced | :moved | :corrected)
+  is_same_value = last?.details.value == details.value
+  is_same_month = last?.details.sold_on.year_month() == details.sold_on.year_month()
   match reason {
     :canceled => booking.status == :canceled
     :returned => booking.status is :submitted | :returned | :withdrawn
     :postponed => booking.status == :accepted and details.departs_on >= today
-    :departed => is_earning and paid is none
-    :corrected => is_earning and paid is some(was) and was.value != details.value
-    :repriced => is_earning
-      and paid is some(was)
-      and was.value == details.value
-      and was.sold_on.year_month() == details.sold_on.year_month()
+    :departed => is_earning and not was_paid
+    :corrected => is_earning and was_paid and not is_same_value
+    :moved => is_earning and was_paid and is_same_value and not is_same_month
+    :repriced => is_earning and was_paid and is_same_value and is_same_month
   }
 }

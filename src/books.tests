@@ -30,6 +30,17 @@ test "each line says why a booking's commission has changed" {
   expect next_lines(edit statements, bookings) == ["a returned -560.00"]
 }
 
+test "a sale date is said to be corrected only if its month has changed, and nothing else has" {
+  var bookings: List<Booking> = [sale("a", 4_000, "2027-02-20"), sale("b", 7_000, "2027-02-20")]
+  var statements = List<Issued>()
+  expect next_lines(edit statements, bookings) == ["a departed 320.00", "b departed 560.00"]
+  bookings[0].details.sold_on = day("2027-01-31")
+  bookings[1].details.sold_on = day("2027-02-01")
+  expect next_lines(edit statements, bookings) == ["a moved -120.00", "b repriced -210.00"]
+  bookings[1].details = details("b", 6_000, "2027-01-31", "2027-02-20")
+  expect next_lines(edit statements, bookings) == ["a repriced 120.00", "b corrected 130.00"]
+}
+
 fn next_lines(edit statements: List<Issued>, bookings: [Booking]) -> List<Text> {
   statement = issue(edit statements, Ledger(bookings, [usual_plan], day("2027-03-01")))
   statement.lines.map(line => "{line.booking_id} {line.reason.name} {line.change()}")

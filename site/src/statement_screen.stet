@@ -113,8 +113,9 @@ fn line_row(line: Line) -> LineRow {
     value: line.details.value,
     rate: match line.reason {
       :departed => show.rate(line.rate)
-      :repriced | :corrected => show.rate_change(line.earlier_rate else line.rate, line.rate)
-      else => "–"
+      :repriced | :moved | :corrected =>
+        show.rate_change(line.earlier_rate else line.rate, line.rate)
+      :canceled | :returned | :postponed => "–"
     },
     earned: line.earned,
     earlier: line.earlier,

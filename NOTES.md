@@ -1,17 +1,10 @@
 # Notes
 
 ## Open questions
-The brief is silent on these. Each has the answer that the app gives today.
+The brief and the tickets are silent on these. Each has the answer that the app gives today.
 
-- **What if a cancellation takes back more than has newly been earned?** The statement is negative, as the brief's formula says, and shows what the adviser owes. It's on the record like any other, so later statements don't deduct it again.
-- **Can a trip be canceled after its departure date?** Yes, since the news may come late. Its commission comes back on the next statement.
-- **Is a trip payable on the day that it departs?** No, from the day after, in the agency's time zone.
-- **Can a manager sell too?** No. An adviser who becomes a manager keeps their bookings, and another manager handles those and their statements.
 - **May a manager move their own booking into a month whose tiers they set?** Yes, while it's in review or returned. Another manager still has to accept it, and is shown the rate that it would get.
-- **Should it take two managers to appoint a third?** One is enough, so a manager could invite a second address of their own to approve their bookings and statements.
-- **Should the app distrust a clock that has gone back?** It trusts it. That reopens an ended month's tiers, and offers a statement that takes back trips that were paid. The alternative is never to let the date go back, but then a clock that had once run ahead couldn't be put right.
-- **Should the warnings name departed trips, since those can still be canceled?** They don't, or every old month would be warned of forever. The alternative is a last day for canceling.
-- **Are `TX-100` and `TX-1OO` the same reference?** No, so a manager has to spot look-alikes. Treating O as 0, and I as 1, would refuse some real references.
+- **Should a manager be told that a set of tiers is about to become final?** They aren't. Issuing a statement on a fixed set makes it final, and so does the month's end for a set that's already on one. A slip that's found after that still has to be paid.
 
 ## Rules that always hold
 
@@ -45,7 +38,11 @@ The brief is silent on these. Each has the answer that the app gives today.
 - A statement's lines add up to its amount. There's one for each booking whose commission has changed.
 
 ## Other rules that you'd notice
-- References are compared by their letters and digits alone, so `ab-123` is `AB 123`. An adviser who tries a taken one learns that it's taken, but not by whom.
+- A trip is payable from the day after it departs, in the agency's time zone. It can still be canceled later, and its commission then comes back on the next statement.
+- A statement can be negative, which shows what the adviser owes. It's on the record like any other, so later statements don't deduct it again.
+- Managers don't sell. An adviser who becomes a manager keeps their bookings, and another manager handles those and their statements. One manager is enough to appoint another.
+- The server's clock is trusted. Setting it back can reopen an ended month's tiers, and offer a statement that takes back trips that were paid.
+- References are compared by their letters and digits alone, so `ab-123` is `AB 123`, but O and 0 differ. An adviser who tries a taken one learns that it's taken, but not by whom.
 - A canceled booking keeps its reference. A withdrawn one frees it. To move a booking to the right adviser, a manager returns it and withdraws it, and that adviser hands it in.
 - Returning a booking takes a reason. Returning an accepted one takes it out of its month until it's accepted again.
 - A booking that's accepted late still counts toward the month of its sale, and may raise the rate of trips that have been paid.

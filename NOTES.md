@@ -1,10 +1,9 @@
 # Notes
 
 ## Open questions
-The brief and the tickets are silent on these. Each has the answer that the app gives today.
+The brief and the tickets are silent on this. It has the answer that the app gives today.
 
 - **May a manager move their own booking into a month whose tiers they set?** Yes, while it's in review or returned. Another manager still has to accept it, and is shown the rate that it would get.
-- **Should a manager be told that a set of tiers is about to become final?** They aren't. Issuing a statement on a fixed set makes it final, and so does the month's end for a set that's already on one. A slip that's found after that still has to be paid.
 
 ## Rules that always hold
 

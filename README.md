@@ -25,7 +25,7 @@ The proofs take the server's clock, and Stet's store, sign-in and time zone data
 - Each change to a booking is one step that its status allows, by someone who may take it. The step is added to its history, with who took it and when, and nothing there is ever rewritten.
 - An adviser can't hand in a booking while 1,000 of theirs are in review, returned or withdrawn, or add to a history of 50 steps except to withdraw or cancel. Which bookings are counted toward the 1,000 is only tested.
 - An accepted booking's month has tiers, and only a manager changes the tiers. No change by a manager alters the tiers of a month in which they then have a booking that isn't withdrawn.
-- A month that has ended with accepted or canceled sales stays under the same set of tiers, and that set can't be changed once a statement has a line in any month that it has priced. Returning or moving those sales doesn't reopen it, and nor does a new time zone. Setting the server's clock back into that month would.
+- A month that has ended with accepted or canceled sales stays under the same set of tiers, and that set can't be changed while a statement has a line in any month that it prices, up to this one. So an ended month with sales that's on a statement keeps its tiers for good. Returning or moving those sales doesn't reopen it, and nor does a new time zone. Setting the server's clock back into that month would.
 
 **For statements** (src/statements.stet):
 - One is issued only with the number, amount, lines and currency that the manager was shown.
@@ -56,7 +56,7 @@ The app records what's owed, and doesn't move money. An adviser can learn that a
 
 ## Finding your way
 - share/ has what both sides know: money, tiers, a booking's life and a statement's shape.
-- src/ is the server. Start with state.stet, rules.stet and access.stet, and then ledger.stet and books.stet, which do the sums. closed_months.stet says which tiers are fixed, and privacy.stet and src/proofs/ have only proofs. Most of the other files export what the screens call.
+- src/ is the server. Start with state.stet, rules.stet and access.stet, and then ledger.stet and books.stet, which do the sums. closed_months.stet says which tiers can't be changed, and privacy.stet and src/proofs/ have only proofs. Most of the other files export what the screens call.
 - site/src/ is the page, with a file for each screen.
 
 The page uses Stet's look, data tables, dialogs, menus, toasts, tooltips and combobox. The review queue and the short lists of people, risks and pending statements aren't data tables, since each entry is a few lines with its own buttons or links, and has no columns to sort. Stet has no part for charts, so the tier ladder and the bars are drawn by hand.

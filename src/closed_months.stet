@@ -1,5 +1,6 @@
-// Which months have sales, and so which tiers can no longer be changed. The spec functions read the
-// rows themselves, so the claims also show that the index of months misses none.
+// Which months have sales, statements or a manager's own bookings, and so which tiers can't be
+// changed. The spec functions read the rows themselves, so the claims also show that the indexes
+// miss none.
 part of state
 
 // A canceled booking is included, since it may be reinstated.
@@ -63,7 +64,7 @@ pub fn State.is_plan_fixed(self, starts: YearMonth, now: Moment) -> Bool {
   @has_had_sales(starts, min(@next_plan_start(starts) else this_month, this_month))
 }
 
-// Whether a statement has a line in any month that these tiers have priced so far.
+// Whether a statement has a line in any month that these tiers price, up to this one.
 pub fn State.is_plan_stated(self, starts: YearMonth, now: Moment) -> Bool {
   claim result == any month: YearMonth {
     month <= @today(now).year_month() and @is_on_statement(month) and @would_price(starts, month)

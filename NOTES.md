@@ -3,15 +3,15 @@
 ## Open questions
 The brief and the tickets are silent on this. It has the answer that the app gives today.
 
-- **May a manager move their own booking into a month whose tiers they set?** Yes, while it's in review or returned. Another manager still has to accept it, and is shown the rate that it would get.
+- **Does a request hold a statement on which the adviser owes money?** Yes, like any other. So an adviser can put off a debt by asking again after each decline, until their bookings' histories are full.
 
 ## Rules that always hold
 
 ### Who may do what
-- An **adviser** hands in bookings, changes or withdraws their own until they're accepted, and records that one of their own trips is canceled.
-- A **manager** accepts, returns, corrects, cancels and reinstates bookings, and can withdraw one that isn't accepted. They also set the tiers, issue statements and invite people.
-- Advisers see only their own bookings, earnings and statements. Managers see everyone's. Everyone sees the tiers.
-- Nobody accepts or corrects their own booking, or issues their own statement.
+- An **adviser** hands in bookings, changes or withdraws their own until they're accepted, and records that one of their own trips is canceled. They can ask to change their own accepted booking, and replace that request or take it back, even once they've become a manager.
+- A **manager** accepts, returns, corrects, cancels and reinstates bookings, and can withdraw one that isn't accepted. They also approve or decline requests, set the tiers, issue statements and invite people.
+- Advisers see only their own bookings, requests, earnings and statements. Managers see everyone's. Everyone sees the tiers.
+- Nobody accepts or corrects their own booking, decides their own request, or issues their own statement.
 - No manager sets the tiers for a month in which they have a booking that isn't withdrawn, whether by adding, changing or removing a set.
 - Nobody gets in without an invitation, and a visitor sees nothing.
 
@@ -21,6 +21,14 @@ The brief and the tickets are silent on this. It has the answer that the app giv
 - Each change to a booking is one step that its status allows, and is added to its history with who made it and when. A history is never rewritten.
 - A trip isn't sold in the future, and doesn't depart before it's sold.
 - Only bookings that a manager has accepted count, and a manager never accepts figures that they haven't seen.
+
+### Requests
+- A request is for a new value, departure date, traveler or trip on an accepted booking, and never for a new reference or sale date. It has a reason, and something in it differs from the booking.
+- A booking has one open request at most.
+- A request changes no earnings until a manager, who isn't its adviser, approves exactly what they saw. Approval works as a correction does.
+- A decline has a reason, and leaves the booking as it was.
+- Canceling, returning or correcting a booking ends its request unapproved, and nothing brings it back.
+- The history records each request and how it ended.
 
 ### Commission
 - An adviser's total of accepted sales in a month sets one rate for all of their bookings sold in that month.
@@ -34,6 +42,7 @@ The brief and the tickets are silent on this. It has the answer that the app giv
 ### Statements
 - Each new statement equals the commission now earned on departed trips, minus everything on earlier statements. So nobody is paid twice.
 - A statement never changes and is never removed, and a manager never issues one that has changed since they saw it.
+- No statement is issued while its adviser has an open request in a month of sale that it has a line in. That goes by the sale dates on its lines.
 - A statement's lines add up to its amount. There's one for each booking whose commission has changed.
 
 ## Other rules that you'd notice
@@ -44,9 +53,14 @@ The brief and the tickets are silent on this. It has the answer that the app giv
 - References are compared by their letters and digits alone, so `ab-123` is `AB 123`, but O and 0 differ. An adviser who tries a taken one learns that it's taken, but not by whom.
 - A canceled booking keeps its reference. A withdrawn one frees it. To move a booking to the right adviser, a manager returns it and withdraws it, and that adviser hands it in.
 - Returning a booking takes a reason. Returning an accepted one takes it out of its month until it's accepted again.
+- The form for a request, and the manager's view of it, show what approval would do to the month's rate and to all that the adviser has payable and waiting. A decision is refused if the request or those effects aren't what the page showed.
+- On the Review screen, a booking's place goes by when it was first handed in, and a request's by when it was last asked. Sending an open request again unchanged does nothing.
+- The forms for canceling, returning and correcting warn that they end the request, and are refused if the page hadn't yet shown it. Saving a correction with nothing changed leaves the request open.
+- A decline's reason is on its adviser's first screen, even if they're now a manager, until they dismiss it or ask again on that booking. Dismissing isn't a step in the history.
 - A booking that's accepted late still counts toward the month of its sale, and may raise the rate of trips that have been paid.
 - A booking can't be accepted until its month has tiers. A set of tiers lasts from its first month until the next set begins. Only a set that hasn't begun can be removed.
 - A fixed set can still be changed until an issued statement has a line in any month that it prices, even this one. That goes by the sale date on the line. The form warns that ended months will be repriced.
+- A manager may move their own booking into a month whose tiers they set, while it's in review or returned. Another manager still has to accept it, and is shown the rate that it would get.
 - Only managers are shown that a set of tiers is fixed, since that tells that someone has made a sale.
 - The time zone can't be changed to one where it's still last month, if that month has ended with sales. Once there's a statement, it can't be changed to one where it's still yesterday. So going back by 24 hours or more takes two moves, by way of a zone between.
 - A total that's exactly on a tier's threshold reaches that tier.
@@ -55,11 +69,13 @@ The brief and the tickets are silent on this. It has the answer that the app giv
 - A statement is issued only if some booking's commission has changed since the last one. The page sends its lines back to be compared, which limits it to 2 MB, or some thousands of lines.
 - A line says "Sale date corrected" in place of "Month repriced" if the booking's sale month differs from that on its last line. Any other reason comes first, and issued statements keep their words.
 - The team's "Payable now", and the question for "Issue all", give the sum of the advisers' positive amounts. What any of them owes back is totaled separately.
+- A held statement can be read, says why it's held, and links to those bookings. It counts in "Payable now". "Issue all" leaves it out, and says whose it is.
+- Each line of a statement shows the departure date that its booking had when it was issued.
 - Two advisers can have the same name. So the last column of a manager's CSV is the adviser's email address, even for old statements and people who have left.
 - A manager's lists include everyone who has ever handed in a booking, so someone who has left still gets statements as their trips depart.
 - Disabling a manager, or making them an adviser, withdraws their unused invitations for good, and the page lists whom those were for. An invitation is that of the manager who sent it last. One from before senders were recorded is nobody's until it's sent again.
 - Only a manager can change their own name. An adviser's is the one on their invitation.
 - The agency has one currency, which is fixed once a statement has been issued. Changing it before then converts nothing.
 - A search of the bookings can have up to 300 characters.
-- An adviser can't change a booking that has 50 steps in its history. It can still be decided, or withdrawn and handed in again.
+- An adviser can't change a booking that has 50 steps in its history, or make or replace a request on it. It can still be decided, canceled, or withdrawn and handed in again, and its open request can still be decided or taken back.
 - An adviser can't hand in a booking while 1,000 of theirs are in review, returned or withdrawn.

@@ -49,6 +49,10 @@ main :is(h1, h2, hgroup p, .alert) { overflow-wrap: anywhere }
   .staircase li { display: flex; align-items: baseline; justify-content: space-between; padding: .5rem .75rem !important; border-top: 0; border-inline-start: 3px solid var(--primary) }
 }
 
+/* A statement's lines, whose nine columns have to fit on a sheet of paper */
+.lines .wrap { min-width: 5.5rem }
+@media print { .lines table { font-size: .75rem } .lines td:not(.wrap) { white-space: nowrap } }
+
 /* A booking's history */
 .timeline { display: grid; margin: 0; padding: 0; list-style: none }
 .timeline li { position: relative; display: grid; gap: .15rem; margin-inline-start: .3rem; padding: 0 0 1rem 1.25rem; border-inline-start: 2px solid var(--border) }

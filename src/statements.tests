@@ -151,10 +151,24 @@ test "a statement shows its sum, and why each line is on it" with scenarios, tes
     expect tab.texts(css(".stats dd")) == ["$1,024.00", "$1,350.00", "-$326.00"]
     expect tab.has_text(css(".alert"), "owed back") and not tab.is_visible("Issue ann's statement")
     expect table_rows(tab) == [
-      "The Lees J1 | Month repriced | Jan 5, 2027 | $12,000.00 | 10% → 8% | $960.00 | $1,200.00 | -$240.00",
-      "The Lees J3 | Departed | Jan 31, 2027 | $800.00 | 8% | $64.00 | $0.00 | $64.00",
-      "The Lees F1 | Canceled | Feb 2, 2027 | $3,000.00 | – | $0.00 | $150.00 | -$150.00",
+      "The Lees J1 | Month repriced | Jan 5, 2027 | Feb 1, 2027 | $12,000.00 | 10% → 8% | $960.00 | $1,200.00 | -$240.00",
+      "The Lees J3 | Departed | Jan 31, 2027 | Mar 1, 2027 | $800.00 | 8% | $64.00 | $0.00 | $64.00",
+      "The Lees F1 | Canceled | Feb 2, 2027 | Feb 25, 2027 | $3,000.00 | – | $0.00 | $150.00 | -$150.00",
     ]
+  })
+}
+
+test "a printed statement has room for all of its columns" with scenarios, test_tabs {
+  set_time_limit(2m)  // Measuring takes Chromium, which is slow to start.
+  play(() => {
+    SampleAgency { mia, ann, ids, .. } = sample_agency()
+    _ = issue_next(mia, ann)
+    ann.send(Server.bookings.cancel(seen(ann, ids["J2"]), ""))
+    tab = ann.open_tab("/statements/{id_of(ann)}/2")
+    tab.set_printing(true)
+    tab.resize(720, 1_000)
+    amount = tab.bounding_box(css("tbody td:last-child"))
+    expect amount.x + amount.width <= 720.0
   })
 }
 
@@ -170,8 +184,8 @@ test "a sale that's moved to another month says so, and the month that it left i
     _ = mia.send(Server.review.correct(id, calls.Edit.of(sale, moved)))
     expect issue_next(mia, ann) == -330
     expect table_rows(ann.open_tab("/statements/{id_of(ann)}/2")) == [
-      "The Lees A1 | Sale date corrected | Jan 31, 2027 | $4,000.00 | 8% → 5% | $200.00 | $320.00 | -$120.00",
-      "The Lees A2 | Month repriced | Feb 10, 2027 | $7,000.00 | 8% → 5% | $350.00 | $560.00 | -$210.00",
+      "The Lees A1 | Sale date corrected | Jan 31, 2027 | Feb 20, 2027 | $4,000.00 | 8% → 5% | $200.00 | $320.00 | -$120.00",
+      "The Lees A2 | Month repriced | Feb 10, 2027 | Feb 20, 2027 | $7,000.00 | 8% → 5% | $350.00 | $560.00 | -$210.00",
     ]
   })
 }
@@ -190,10 +204,11 @@ test "a trip that's returned and then accepted again is paid as departed"
     expect issue_next(mia, ann) == 200
 
     expect table_rows(ann.open_tab("/statements/{id_of(ann)}/2")) == [
-      "The Lees A1 | No longer accepted | Feb 10, 2027 | $4,000.00 | – | $0.00 | $200.00 | -$200.00",
+      "The Lees A1 | No longer accepted | Feb 10, 2027 | Feb 20, 2027 | $4,000.00 | – | $0.00 | $200.00 | -$200.00",
     ]
-    expect table_rows(ann.open_tab("/statements/{id_of(ann)}/3"))
-      == ["The Lees A1 | Departed | Feb 10, 2027 | $4,000.00 | 5% | $200.00 | $0.00 | $200.00"]
+    expect table_rows(ann.open_tab("/statements/{id_of(ann)}/3")) == [
+      "The Lees A1 | Departed | Feb 10, 2027 | Feb 20, 2027 | $4,000.00 | 5% | $200.00 | $0.00 | $200.00",
+    ]
   })
 }
 

@@ -61,7 +61,7 @@ view StatementScreen(
       "Earlier statements came to more than is now earned, so this amount is owed back."
     </p>
   }
-  <section>
+  <section class="lines">
     <h2>"What has changed since the last statement"</h2>
     <Lines statement={@statement} currency={@currency}/>
   </section>
@@ -94,6 +94,7 @@ data LineRow {
   reference: Text,
   reason: Text,
   sold_on: Date,
+  departs_on: Date,
   value: Money,
   rate: Text,
   earned: Money,
@@ -110,6 +111,7 @@ fn line_row(line: Line) -> LineRow {
     reference: line.details.reference,
     reason: line.reason.label,
     sold_on: line.details.sold_on,
+    departs_on: line.details.departs_on,
     value: line.details.value,
     rate: match line.reason {
       :departed => show.rate(line.rate)
@@ -129,6 +131,7 @@ view Lines(statement: Statement, currency: Currency) {
     data_table.column("traveler", "Booking", cell_class: "wrap"),
     data_table.column("reason", "Why", cell_class: "wrap"),
     data_table.column("sold_on", "Sold"),
+    data_table.column("departs_on", "Departure"),
     data_table.column("value", "Value"),
     data_table.column("rate", "Rate", sortable: false, numeric: true),
     data_table.column("earned", "Earned"),
@@ -148,6 +151,7 @@ view Lines(statement: Statement, currency: Currency) {
       match field {
         "traveler" => <BookingLink id={row.id} title={row.traveler} detail={row.reference}/>
         "sold_on" => "{locale.date(row.sold_on)}"
+        "departs_on" => "{locale.date(row.departs_on)}"
         "value" => "{show.money(row.value, currency)}"
         "earned" => "{show.money(row.earned, currency)}"
         "earlier" => "{show.money(row.earlier, currency)}"

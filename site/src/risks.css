@@ -4,3 +4,4 @@ li + li { border-top: 1px solid var(--border) }
 li > :nth-child(even) { text-align: end; font-variant-numeric: tabular-nums }
 p { margin: 0; overflow-wrap: anywhere }
 small { color: var(--muted-foreground) }
+.date { white-space: nowrap }

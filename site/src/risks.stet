@@ -18,7 +18,8 @@ pub view RiskList(sales: List<Sale>, currency: Currency, limit: Int = Int.max_va
         </p>
         <strong>"{show.money(cost(loss), currency)} at stake"</strong>
         <small>
-          "{show.money(sale.details.value, currency)} · departs {locale.date(sale.details.departs_on)}"
+          "{show.money(sale.details.value, currency)} · departs "
+          <span class="date">{locale.date(sale.details.departs_on)}</span>
         </small>
         <small>"{show.money(loss.repriced, currency)} of it on other trips"</small>
       </li>

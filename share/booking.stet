@@ -77,18 +77,24 @@ pub table Action | done: Str {
   correct        | "corrected"
   cancel         | "canceled"
   reinstate      | "reinstated"
+  ask            | "changed by request"
+  take_back      | "taken back"
 }
+
+// These apply only while a booking has an open request.
+pub fn Action.answers_request(self) -> Bool { self is :take_back }
 
 // Gives a booking's status after an action, or none if the action doesn't apply to it.
 pub table Status.after(self, action: Action) -> Status? {
-  :submitted or :returned | :revise    => :submitted
-  :submitted or :returned | :withdraw  => :withdrawn
-  :submitted              | :accept    => :accepted
-  :submitted or :accepted | :send_back => :returned
-  :accepted               | :correct   => :accepted
-  :accepted               | :cancel    => :canceled
-  :canceled               | :reinstate => :accepted
-  _                       | _          => none
+  :submitted or :returned | :revise            => :submitted
+  :submitted or :returned | :withdraw          => :withdrawn
+  :submitted              | :accept            => :accepted
+  :submitted or :accepted | :send_back         => :returned
+  :accepted               | :correct           => :accepted
+  :accepted               | :ask or :take_back => :accepted
+  :accepted               | :cancel            => :canceled
+  :canceled               | :reinstate         => :accepted
+  _                       | _                  => none
 }
 
 // What must never happen to a booking, whatever the rows above say.
@@ -111,3 +117,17 @@ pub proof fn no_step_does_harm(status: Status, action: Action) {
 }
 
 pub type Note = Text where it.char_count() <= 500, "Keep this to 500 characters."
+
+// What an adviser can ask to change in an accepted booking, and why.
+pub data Request { traveler: Label, trip: Label, value: Price, departs_on: Date, reason: Note }
+
+pub fn Details.as_request(self, reason: Note) -> Request {
+  Request { traveler: @traveler, trip: @trip, value: @value, departs_on: @departs_on, reason }
+}
+
+// Returns none if the trip would then depart before it's sold.
+pub fn Details.changed_by(self, request: Request) -> Details? {
+  Request { traveler, trip, value, departs_on, .. } = request
+  if departs_on < @sold_on { return none }
+  Details { ..self, traveler, trip, value, departs_on }
+}

@@ -102,11 +102,11 @@ pub fn Viewer.permit(self, action: Action, adviser_id: Str) {
 
 // The first row that matches wins.
 table booking_rules(action: Action, is_own: Bool, is_manager: Bool) -> Str? {
-  :hand_in             | _     | true  => "Managers don't hand in bookings."
-  :hand_in or :revise  | true  | _     => none
-  :hand_in or :revise  | false | _     => "Only its adviser can do that."
-  :withdraw or :cancel | true  | _     => none
-  _                    | _     | false => "Only a manager can do that."
-  _                    | true  | true  => "Another manager has to do that for your own booking."
-  _                    | false | true  => none
+  :hand_in                                  | _     | true  => "Managers don't hand in bookings."
+  :hand_in or :revise or :ask or :take_back | true  | _     => none
+  :hand_in or :revise or :ask or :take_back | false | _     => "Only its adviser can do that."
+  :withdraw or :cancel                      | true  | _     => none
+  _                                         | _     | false => "Only a manager can do that."
+  _                                         | true  | true  => "Another manager has to do that for your own booking."
+  _                                         | false | true  => none
 }

@@ -8,12 +8,13 @@ import ./agency
 import ./booking_steps { Shown }
 import ./bookings
 import ./helpers {
-  accepted, details, handed_in, issue_next, manager_with_plan, next_due, seen, usual_plan,
+  accepted, ask, details, handed_in, issue_next, manager_with_plan, next_due, seen, usual_plan,
 }
 import ./main { play }
 import ./months
 import ./people { id_of, invited }
 import ./plans
+import ./requests
 import ./review
 import ./statements { Due }
 
@@ -32,7 +33,12 @@ test "only a manager can tell what an adviser's email address is" with scenarios
   set_time_limit(5m)
   two_worlds.run(play, worlds => {
     (mia, bo) = (manager_with_plan(), invited("bo"))
-    own = [accepted(bo, mia, details("B1")), handed_in(bo, details("B2"))]
+    own = [
+      accepted(bo, mia, details("B1")),
+      handed_in(bo, details("B2")),
+      accepted(bo, mia, details("B3")),
+    ]
+    ask(bo, own[2], value: 900)
     _ = worlds.secretly_either(
       owner: mia,
       outsiders: [bo, anonymous()],
@@ -59,14 +65,20 @@ test "an adviser can't tell how much another has sold, earned or been paid" with
     id = handing_in.text_at("")
     mia.send(Server.review.accept(seen(mia, id)))
     _ = issue_next(mia, ann)
+    ask(ann, id, value: 900)
 
     // These guesses are right in one world only, so they mustn't get different refusals.
     guessed = details("A1", 3_000, departs: "2027-02-20")
-    guess = calls.Seen.of(Shown { id, details: guessed, status: :accepted, revision: 2 })
+    guess = calls.Seen.of(Shown { id, details: guessed, status: :accepted, revision: 3 })
     _ = bo.post_call(Server.bookings.cancel(guess, ""))
     _ = bo.post_call(Server.bookings.withdraw(guess, ""))
     _ = bo.post_call(Server.bookings.revise(id, calls.Edit.of(guessed, guessed)))
     _ = bo.post_call(Server.bookings.hand_in(guessed))
+    request = guessed.as_request("Their plans changed")
+    _ = bo.post_call(Server.requests.ask(id, calls.Edit.of(request, request)))
+    _ = bo.post_call(Server.requests.take_back(guess))
+    ask(bo, own, value: 900)
+    _ = bo.post_call(Server.requests.take_back(seen(bo, own)))
     _ = bo.post_call(Server.bookings.cancel(seen(bo, own), ""))
   })
 }
@@ -91,6 +103,7 @@ fn probe(outsiders: [TestClient], adviser_id: Str, booking: calls.Seen<Shown>) {
   settings = agency.Settings { currency: :usd, zone: "UTC" }
   same_tiers = calls.Edit.of(usual_plan.tiers, usual_plan.tiers)
   due = Due { adviser_id, number: 1, amount: 0, currency: :usd, lines: [] }
+  request = details("A1", 7).as_request("Why not?")
   for outsider in outsiders {
     _ = outsider.post_call(Server.months.get(adviser_id, saved.month()))
     _ = outsider.post_call(Server.agency.update(calls.Edit.of(settings, settings)))
@@ -103,7 +116,9 @@ fn probe(outsiders: [TestClient], adviser_id: Str, booking: calls.Seen<Shown>) {
     _ = outsider.post_call(Server.review.reinstate(booking, ""))
     _ = outsider.post_call(Server.bookings.revise(id, calls.Edit.of(saved, saved)))
     _ = outsider.post_call(Server.bookings.withdraw(booking, ""))
+    _ = outsider.post_call(Server.requests.take_back(booking))
     _ = outsider.post_call(Server.bookings.cancel(booking, ""))
+    _ = outsider.post_call(Server.requests.ask(id, calls.Edit.of(saved.as_request(""), request)))
   }
 }
 
@@ -127,6 +142,10 @@ fn give_earnings(name: Str, adviser: TestClient, mia: TestClient) {
 
   _ = handed_in(adviser, Details { ..details("{name}-3"), traveler })
   adviser.send(Server.bookings.cancel(seen(adviser, ids[2]), "{name}'s note"))
+  asked = accepted(adviser, mia, Details { ..details("{name}-4", sold: "2027-01-10"), traveler })
+  ask(adviser, asked, value: 900)
+  adviser.send(Server.requests.take_back(seen(adviser, asked)))
+  ask(adviser, asked, value: 800)
 
   // This works only once, so it has to be the set-up's last call for the others to try it first.
   mia.send(Server.statements.issue(next_due(adviser)))

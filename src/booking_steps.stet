@@ -2,7 +2,7 @@
 import calls { Edit, Seen }
 import server/backend { Tx }
 import server/private_rows { Private }
-import ../share/booking { Action, Details, Note, Status, reference_key }
+import ../share/booking { Action, Details, Note, Request, Status, reference_key }
 import ./access
 import ./state { Booking, Event, State, contents, have_begun, max_steps, max_unaccepted }
 
@@ -76,6 +76,49 @@ pub fn rewrite(edit db: State, tx: Tx, id: Str, change: Edit<Details>, action: A
   details
 }
 
+// Makes a request, or replaces the open one. Returns it as it was saved.
+pub fn ask(edit db: State, tx: Tx, id: Str, change: Edit<Request>) -> Request {
+  (adviser_id, booking) = find_for(db, tx, id, :ask)
+  status = next_status(booking, :ask)
+  saved = request_so_far(booking)
+  request = change.over(saved)
+  asked = check_request(booking.details, request)
+  if request == saved { return request }
+  if booking.history.size >= max_steps {
+    fail calls.invalid("This has been changed too many times. Ask a manager to correct it.")
+  }
+
+  this_month = db.today(tx.now).year_month()
+  event = Event { at: tx.now, by: tx.user_id, action: :ask, note: request.reason, asked }
+  save(edit db, id, adviser_id, Booking { ..booking, status }, event)
+  db.keep_month_closed(booking, this_month)
+  request
+}
+
+// What the form for a request starts from: the open one, or else the booking as it stands.
+pub fn request_so_far(booking: Booking) -> Request {
+  if booking.history.last() is some(Event { asked: some(asked), note, .. }) {
+    asked.as_request(note)
+  } else {
+    booking.details.as_request("")
+  }
+}
+
+// Returns the details that it asks for.
+fn check_request(details: Details, request: Request) -> Details {
+  asked = details.changed_by(request)
+    else fail calls.invalid("A trip can't depart before it's sold.", field: "departs_on")
+  if asked == details {
+    fail calls.invalid("Nothing differs from the booking. Change at least one of its details.")
+  }
+
+  if request.reason.is_blank() {
+    fail calls.invalid("Say why it should change.", field: "reason")
+  }
+
+  asked
+}
+
 fn find_for(db: State, tx: Tx, id: Str, action: Action) -> (Text, Booking) {
   claim if succeeds {
     db.bookings.row(id) is some(row)
@@ -90,7 +133,13 @@ fn find_for(db: State, tx: Tx, id: Str, action: Action) -> (Text, Booking) {
 }
 
 fn next_status(booking: Booking, action: Action) -> Status {
-  claim if succeeds { booking.status.after(action) == result }
+  claim if succeeds {
+    booking.status.after(action) == result and booking.allows(action)
+  }
+
+  if action.answers_request() and booking.asked() is none {
+    fail calls.invalid("This booking has no open request.")
+  }
 
   booking.status.after(action) else {
     status = booking.status.label.lower_ascii()

@@ -11,8 +11,16 @@ import ./booking_steps { Shown, shown }
 import ./ledger { Ledger, Loss }
 import ./state { Booking, State }
 
-// `replaced` is what the details were before this step, if it changed them.
-pub data Step { at: Moment, by: Text, action: Action, note: Text, replaced: Details? }
+// `replaced` is what the details were before this step, if it changed them. `asked` is what they
+// would be, if it's a request.
+pub data Step {
+  at: Moment,
+  by: Text,
+  action: Action,
+  note: Text,
+  replaced: Details?,
+  asked: Details?,
+}
 
 // What accepting a booking would do to its month.
 pub data Effect {
@@ -52,7 +60,7 @@ export query get(user: User, db: State, now: Now, id: Text) -> BookingPage {
     adviser_id,
     adviser: account.name_of(db, adviser_id),
     actions: Action.all.filter(action => {
-      booking.status.after(action) is not none and viewer.refusal(action, adviser_id) is none
+      booking.allows(action) and viewer.refusal(action, adviser_id) is none
     }),
     history: booking.history.map(event => Step {
       at: event.at,
@@ -60,6 +68,7 @@ export query get(user: User, db: State, now: Now, id: Text) -> BookingPage {
       action: event.action,
       note: event.note,
       replaced: event.replaced,
+      asked: event.asked,
     }),
   }
 }

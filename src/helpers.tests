@@ -3,7 +3,7 @@ import calls { Edit, Seen }
 import test_tabs { BrowserTab, css }
 import time { Date, YearMonth }
 import server/scenarios { TestClient }
-import ../share/booking { Details, Reference, Status }
+import ../share/booking { Details, Note, Reference, Request, Status }
 import ../share/money { Money, Price }
 import ../share/tiers { Plan, Tier }
 import ./account { signed_in }
@@ -12,6 +12,7 @@ import ./booking_steps { Shown }
 import ./bookings
 import ./people { id_of }
 import ./plans
+import ./requests
 import ./review
 import ./statements { Due }
 
@@ -78,6 +79,25 @@ pub fn accepted(adviser: TestClient, manager: TestClient, booking: Details) -> T
   id = handed_in(adviser, booking)
   manager.send(Server.review.accept(seen(manager, id)))
   id
+}
+
+// What the form for a request would send, whether or not one is open.
+pub fn request_edit(person: TestClient, id: Str, request: Request) -> Edit<Request> {
+  page = person.send(Server.bookings.get(id))
+  last = page.history[page.history.size - 1]
+  reason = Note.of(if last.asked is none { "" } else { last.note }) else panic("it was saved")
+  Edit.of((last.asked else page.booking.details).as_request(reason), request)
+}
+
+pub fn ask(adviser: TestClient, id: Str, value: Price? = none, departs: Str? = none) {
+  saved = seen(adviser, id).value.details
+  request = Request {
+    ..saved.as_request("Their plans changed"),
+    value: value else saved.value,
+    departs_on: departs.map(day) else saved.departs_on,
+  }
+
+  _ = adviser.send(Server.requests.ask(id, request_edit(adviser, id, request)))
 }
 
 pub fn next_due(adviser: TestClient) -> Seen<Due> {

@@ -1,11 +1,12 @@
 import tasks
 import test_tabs { css }
-import server/scenarios { wait }
+import server/scenarios { TestClient, wait }
 import ../share/booking { Action, Status }
 import ./bookings
-import ./helpers { accepted, details, handed_in, manager_with_plan, seen, status_of }
+import ./helpers { accepted, details, handed_in, manager_with_plan, request_edit, seen, status_of }
 import ./main { play }
 import ./people { id_of, invited }
+import ./requests
 import ./sample_agency { SampleAgency, sample_agency }
 
 test "a booking is returned, fixed and accepted, and each step is recorded" with scenarios {
@@ -96,7 +97,10 @@ test "a withdrawn booking frees its reference, and a canceled one doesn't" with 
   })
 }
 
-fn try_action(person: scenarios.TestClient, booking: Shown, action: Action) -> Bool {
+// The manager looks the booking up, since the person may not be able to.
+fn try_action(person: TestClient, manager: TestClient, id: Str, action: Action) -> Bool {
+  booking = seen(manager, id).value
+  request = request_edit(manager, id, details("A1", 7).as_request("Step {booking.revision}"))
   (it, change) =
     (Seen.of(booking), Edit.of(booking.details, Details { ..booking.details, value: 7 }))
   reply = match action {
@@ -108,18 +112,21 @@ fn try_action(person: scenarios.TestClient, booking: Shown, action: Action) -> B
     :send_back => person.post_call(Server.review.send_back(it, "Why"))
     :correct => person.post_call(Server.review.correct(booking.id, change))
     :reinstate => person.post_call(Server.review.reinstate(it, ""))
+    :ask => person.post_call(Server.requests.ask(booking.id, request))
+    :take_back => person.post_call(Server.requests.take_back(it))
   }
 
   expect reply.status() < 500
   reply.status() < 300
 }
 
-// Each row has the manager's steps that lead to a status, and then what its adviser and a manager
+// Each row has the steps that lead to a status, and then what its adviser and a manager
 // may do to such a booking.
 const allowed: List<(List<Action>, List<Action>, List<Action>)> = [
   ([], [:revise, :withdraw], [:withdraw, :accept, :send_back]),
   ([:send_back], [:revise, :withdraw], [:withdraw]),
-  ([:accept], [:cancel], [:send_back, :correct, :cancel]),
+  ([:accept], [:cancel, :ask], [:send_back, :correct, :cancel]),
+  ([:accept, :ask], [:cancel, :ask, :take_back], [:send_back, :correct, :cancel]),
   ([:accept, :cancel], [], [:reinstate]),
   ([:withdraw], [], []),
 ]
@@ -136,9 +143,12 @@ test "the server allows each person just the actions that it offers them" with s
       ] {
         for action in Action.all {
           id = handed_in(ann, details("R{row}{who}{action.name}"))
-          for step in steps { expect try_action(mia, seen(mia, id).value, step) }
+          for step in steps {
+            expect try_action(if step is :ask { ann } else { mia }, mia, id, step)
+          }
+
           expect (person.send(Server.bookings.get(id)).actions catch _ { [] }) == expected
-          expect try_action(person, seen(mia, id).value, action) == expected.has(action)
+          expect try_action(person, mia, id, action) == expected.has(action)
         }
       }
     }

@@ -11,6 +11,7 @@ import ./home
 import ./months
 import ./people
 import ./plans
+import ./requests
 import ./reset
 import ./review
 import ./state { database }
@@ -34,6 +35,7 @@ pub fn add(edit router: backend.Router) {
   months.add_routes(edit router)
   people.add_routes(edit router)
   plans.add_routes(edit router)
+  requests.add_routes(edit router)
   reset.add_routes(edit router)
   review.add_routes(edit router)
   statements.add_routes(edit router)

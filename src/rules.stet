@@ -26,6 +26,7 @@ pub State is saved_state.Stored {
 
     booking_rules(before, after, is_manager, today, edit tx)
     step_rules(before, after, is_manager, edit tx)
+    request_rules(before, after, edit tx)
     size_rules(before, after, edit tx)
     tier_rules(before, after, today.year_month(), edit tx)
     statement_rules(before, after, is_manager, edit tx)
@@ -137,7 +138,7 @@ fn step_rules(before: State, after: State, is_manager: Bool, edit tx: saved_stat
     is_own = row.owner == tx.user_id
     match event.action {
       :hand_in => is_own and not is_manager
-      :revise => is_own
+      :revise | :ask | :take_back => is_own
       :withdraw | :cancel => is_own or is_manager
       :accept | :send_back | :correct | :reinstate => is_manager and not is_own
     }
@@ -147,6 +148,38 @@ fn step_rules(before: State, after: State, is_manager: Bool, edit tx: saved_stat
   proved require kept_roles
 }
 
+fn request_rules(before: State, after: State, edit tx: saved_state.Tx) {
+  are_fair = after.bookings.all_changes(before.bookings, (_, _, new_row) => {
+    Booking { details, status, history, .. } = inside(new_row else return true)
+    event = history.last() else return false
+    asked = event.asked else return event.action is not :ask
+    event.action is :ask
+      and status is :accepted
+      and asked != details
+      and asked.reference == details.reference
+      and asked.sold_on == details.sold_on
+      and not event.note.is_blank()
+  })
+
+  kept_fair = tx.keeps_rule(
+    "a request has a reason, and is for a change, but not to the reference or the sale date",
+    are_fair,
+  )
+  proved require kept_fair
+
+  are_open = after.bookings.all_changes(before.bookings, (_, old_row, new_row) => {
+    (some(previous), some(row)) = (old_row, new_row) else return true
+    event = inside(row).history.last() else return false
+    match event.action {
+      :take_back => inside(previous).asked() is not none
+      else => true
+    }
+  })
+
+  kept_open = tx.keeps_rule("only an open request is answered", are_open)
+  proved require kept_open
+}
+
 // Nothing is ever deleted, so there's a limit to what an adviser can save without a manager.
 fn size_rules(before: State, after: State, edit tx: saved_state.Tx) {
   are_short = after.bookings.all_changes(before.bookings, (_, _, new_row) => {
@@ -154,9 +187,13 @@ fn size_rules(before: State, after: State, edit tx: saved_state.Tx) {
     row.owner != tx.user_id
       or inside(row).history.size <= max_steps
       or inside(row).status is :withdrawn | :canceled
+      or inside(row).history.last()?.action is some(:take_back)
   })
 
-  kept_short = tx.keeps_rule("an adviser can only end a booking whose history is full", are_short)
+  kept_short = tx.keeps_rule(
+    "an adviser can only end a booking, or its request, once its history is full",
+    are_short,
+  )
   proved require kept_short
 
   are_few = after.bookings.all_changes(before.bookings, (_, old_row, new_row) => {

@@ -7,7 +7,7 @@
 // Bo's February is 15,000 at 8%, and he has earned 1,200.
 import server/scenarios { TestClient }
 import ./bookings
-import ./helpers { accepted, details, handed_in, manager_with_plan, seen }
+import ./helpers { accepted, details, handed_in, manager_with_plan, older_plan, seen }
 import ./people { invited }
 import ./review
 
@@ -34,4 +34,16 @@ pub fn sample_agency() -> SampleAgency {
   ann.send(Server.bookings.cancel(seen(ann, ids["F2"]), "Illness"))
   mia.send(Server.review.send_back(seen(mia, ids["F4"]), "No deposit yet."))
   SampleAgency { mia, ann, bo, ids }
+}
+
+// A smaller agency, for requests. The tiers are 5%, and 8% from 10,000. In February Ann sold A1 for
+// 4,000, which has departed, and A2 for 7,000, which leaves in April. So she has 320 payable and
+// 560 waiting.
+pub data TwoSales { mia: TestClient, ann: TestClient, a1: Text, a2: Text }
+
+pub fn two_sales() -> TwoSales {
+  (mia, ann) = (manager_with_plan(older_plan), invited("ann"))
+  a1 = accepted(ann, mia, details("A1", 4_000, departs: "2027-02-20"))
+  a2 = accepted(ann, mia, details("A2", 7_000, departs: "2027-04-15"))
+  TwoSales { mia, ann, a1, a2 }
 }

@@ -29,9 +29,25 @@ pub data PlanRow { tiers: Tiers }
 pub data ClosedMonth {}
 
 // `by` is a user's id, and `replaced` is what the details were before, if this event changed them.
-pub data Event { at: Moment, by: Text, action: Action, note: Note = "", replaced: Details? = none }
+// `asked` is what they would be, if it's a request.
+pub data Event {
+  at: Moment,
+  by: Text,
+  action: Action,
+  note: Note = "",
+  replaced: Details? = none,
+  asked: Details? = none,
+}
 
 pub data Booking { id: Text, details: Details, status: Status, history: List<Event> }
+
+// The details that the open request asks for. A request is open until the booking's next step,
+// whatever that is, so there's never a second one, and none comes back.
+pub fn Booking.asked(self) -> Details? { try @history.last()?.asked }
+
+pub fn Booking.allows(self, action: Action) -> Bool {
+  @status.after(action) is not none and (@asked() is not none or not action.answers_request())
+}
 
 // Each step saves a booking's whole history again, so an adviser can't change one past this many.
 pub const max_steps = 50

@@ -320,6 +320,72 @@ test "an adviser can only end a booking whose history is full" {
   expect if steps == 50 { broken.contains("history is full") } else { broken == "" }
 }
 
+// Ann's accepted booking is "2". This gives it an open request for 9,000.
+fn ask_for_more(edit db: State, by: Str = "ann") {
+  take_step(edit db, "2", by, :ask, :accepted)
+  rewrite(edit db, "2", it => {
+    edit event = it.history[it.history.size - 1]
+    event.asked = details("2", 9_000, departs: "2027-03-02")
+    event.note = "More nights"
+  })
+}
+
+fn with_request() -> State {
+  var db = State {}
+  db.plans.insert(usual_plan.starts, PlanRow { tiers: usual_plan.tiers })
+  db.bookings.insert("2", row("ann", "2", :accepted))
+  ask_for_more(edit db)
+  db
+}
+
+test "a request has a reason, and is for a change, but not to the reference or the sale date" {
+  expect broken_rule("ann", db => ask_for_more(edit db)) == ""
+  flaw = each(0..6)
+  broken = broken_rule("ann", db => {
+    ask_for_more(edit db)
+    rewrite(edit db, "2", it => match flaw {
+      0 => it.history[0].note = " "
+      1 => it.history[0].asked = none
+      2 => it.history[0].asked = copy it.details
+      3 => it.history[0].asked = details("7")
+      4 => it.history[0].asked = details("2", sold: "2027-02-11")
+      else => it.history[0].action = :take_back
+    })
+  })
+
+  expect broken.contains("a request has a reason")
+}
+
+test "only its adviser makes a request, or takes it back" {
+  expect broken_rule("mia", db => ask_for_more(edit db, "mia")).contains("who may")
+  expect rule_broken_from(
+    with_request(),
+    "mia",
+    db => take_step(edit db, "2", "mia", :take_back, :accepted),
+  ).contains("who may")
+}
+
+test "only an open request is answered" {
+  expect rule_broken_from(
+    with_request(),
+    "ann",
+    db => take_step(edit db, "2", "ann", :take_back, :accepted),
+  ) == ""
+  expect broken_rule("ann", db => take_step(edit db, "2", "ann", :take_back, :accepted))
+    .contains("open request")
+}
+
+test "a request can be taken back once its history is full, but not replaced" {
+  var before = with_request()
+  for _ in 1..50 { ask_for_more(edit before) }
+  expect rule_broken_from(before, "ann", db => ask_for_more(edit db)).contains("history is full")
+  expect rule_broken_from(
+    before,
+    "ann",
+    db => take_step(edit db, "2", "ann", :take_back, :accepted),
+  ) == ""
+}
+
 test "an adviser hands in only so many that aren't accepted" {
   var before = State {}
   for i in 0..999 { before.bookings.insert("{i}", row("ann", "{i}", :withdrawn)) }

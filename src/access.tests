@@ -74,6 +74,11 @@ test "an adviser can't tell how much another has sold, earned or been paid" with
     _ = bo.post_call(Server.bookings.withdraw(guess, ""))
     _ = bo.post_call(Server.bookings.revise(id, calls.Edit.of(guessed, guessed)))
     _ = bo.post_call(Server.bookings.hand_in(guessed))
+    for outsider in [copy bo, anonymous()] {
+      _ = outsider.post_call(Server.months.get(id_of(ann), guessed.month()))
+      _ = outsider.post_call(Server.requests.preview(id, 7, guessed.departs_on))
+    }
+
     request = guessed.as_request("Their plans changed")
     _ = bo.post_call(Server.requests.ask(id, calls.Edit.of(request, request)))
     _ = bo.post_call(Server.requests.take_back(guess))
@@ -106,6 +111,7 @@ fn probe(outsiders: [TestClient], adviser_id: Str, booking: calls.Seen<Shown>) {
   request = details("A1", 7).as_request("Why not?")
   for outsider in outsiders {
     _ = outsider.post_call(Server.months.get(adviser_id, saved.month()))
+    _ = outsider.post_call(Server.requests.preview(id, 7, saved.departs_on))
     _ = outsider.post_call(Server.agency.update(calls.Edit.of(settings, settings)))
     _ = outsider.post_call(Server.plans.update(usual_plan.starts, same_tiers))
     _ = outsider.post_call(Server.plans.remove(calls.Seen.of(usual_plan)))

@@ -9,6 +9,7 @@ import ./access
 import ./account
 import ./booking_steps { Shown, shown }
 import ./ledger { Ledger, Loss }
+import ./proposals { Proposal, proposal_in }
 import ./state { Booking, State }
 
 // `replaced` is what the details were before this step, if it changed them. `asked` is what they
@@ -40,6 +41,7 @@ pub data BookingPage {
   stage: Stage,
   effect: Effect?,
   pricing: Pricing?,
+  proposal: Proposal?,
   stated: Money,
   adviser_id: Text,
   adviser: Text,
@@ -56,6 +58,7 @@ export query get(user: User, db: State, now: Now, id: Text) -> BookingPage {
     stage: booking.status.stage(books.ledger.has_departed(booking)),
     effect: if booking.status is :submitted { effect(books.ledger, booking) } else { none },
     pricing: pricing(books.ledger, booking),
+    proposal: proposal_in(books, booking),
     stated: books.latest_lines().get(id)?.earned else 0,
     adviser_id,
     adviser: account.name_of(db, adviser_id),

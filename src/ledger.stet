@@ -216,3 +216,33 @@ pub proof fn loss_is_foretold(before: Ledger, after: Ledger, at: Size, loss: Los
     canceling(before, after, at, other)
   }
 }
+
+// ## What approving a request would do
+
+// `earned` and `waiting` are what those totals would gain, and may be negative.
+pub data Gain { rate_after: Rate, earned: Money, waiting: Money }
+
+// For an accepted booking, and details that keep its sale date. This prices only that month, since
+// the Review screen needs it for every request.
+pub fn Ledger.gain_if_approved(self, booking: Booking, asked: Details) -> Gain {
+  month = booking.details.month()
+  rate = @rate_in(month)
+  rate_after = rate_for(@tiers_in(month), @sales_in(month) - booking.details.value + asked.value)
+  var gain = Gain { rate_after, earned: 0, waiting: 0 }
+  for other in @bookings {
+    if other.status is not :accepted or other.details.month() != month { continue }
+    was = commission_on(other.details.value, rate)
+    if @has_departed(other) { gain.earned -= was } else { gain.waiting -= was }
+
+    (value, departs_on) = if other.id == booking.id {
+      (asked.value, asked.departs_on)
+    } else {
+      (other.details.value, other.details.departs_on)
+    }
+
+    now = commission_on(value, rate_after)
+    if departs_on < @today { gain.earned += now } else { gain.waiting += now }
+  }
+
+  gain
+}

@@ -56,3 +56,23 @@ test "the totals, and the cost of each cancellation, match the slow model" (
       == slow_model.earned(after, date)
   }
 }
+
+test "what approving a request would do matches the slow model" (
+  drawn: List<Drawn>,
+  wanted: Drawn,
+  today: Step,
+) {
+  bookings = List.filled_by(drawn.size, i => booking_from(i, drawn[i]))
+  (date, far_future) = (date_at(today * 2), day("9999-12-31"))
+  ledger = Ledger(bookings, slow_model.plans, date)
+  for i, booking in bookings[..min(bookings.size, 8)] {
+    if booking.status is not :accepted { continue }
+    var after = copy bookings
+    after[i].details = booking_from(i, Drawn { ..wanted, sold: drawn[i].sold }).details
+    gain = ledger.gain_if_approved(booking, after[i].details)
+    expect gain.rate_after.units == slow_model.rate(after, booking.details.sold_on)
+    earned = slow_model.earned(after, date)
+    expect (ledger.earned() + gain.earned).units == earned
+    expect (ledger.waiting() + gain.waiting).units == slow_model.earned(after, far_future) - earned
+  }
+}

@@ -1,9 +1,10 @@
 // Proves that nothing an adviser can read depends on anyone else's bookings or statements. Nothing
 // calls this code.
-import time { YearMonth }
+import time { Date, YearMonth }
 import extra/data_table { Query }
 import server/backend { Now, User }
 import server/private_rows { Private }
+import ../share/money { Price }
 import ./account
 import ./agency
 import ./booking_list
@@ -12,6 +13,7 @@ import ./earnings
 import ./home
 import ./months
 import ./plans
+import ./requests
 import ./roles { Role }
 import ./state { State, owned }
 import ./statements
@@ -25,6 +27,7 @@ pub type Asked =
   | earnings(adviser_id: Text)
   | month(adviser_id: Text, month: YearMonth)
   | booking(id: Text)
+  | preview(id: Text, value: Price, departs_on: Date)
   | search(query: Query)
   | statement(adviser_id: Text, number: Int)
   | statements
@@ -52,6 +55,10 @@ pub fn others_rows_change_no_reply(
     :booking(id) => {
       prove identical(if_owned(a.bookings.row(id), user.id), if_owned(b.bookings.row(id), user.id))
       agree(a, b, db => bookings.get(user, db, now, id))
+    }
+    :preview(id, value, departs_on) => {
+      prove identical(if_owned(a.bookings.row(id), user.id), if_owned(b.bookings.row(id), user.id))
+      agree(a, b, db => requests.preview(user, db, now, id, value, departs_on))
     }
     :search(query) => agree(a, b, db => booking_list.search(user, db, now, query))
     :statement(adviser_id, number) =>

@@ -1,9 +1,32 @@
 // What an adviser can do about a request to change their accepted booking.
 import calls { Edit, Seen }
-import server/backend { Tx }
+import time { Date }
+import server/backend { Now, Tx, User }
 import ../share/booking { Request }
+import ../share/money { Price }
+import ./access
 import ./booking_steps { Shown }
+import ./earnings { totals }
+import ./proposals { Forecast, forecast }
 import ./state { State }
+
+// For the form, as it's filled in. Returns none if these figures couldn't be asked for.
+export query preview(
+  user: User,
+  db: State,
+  now: Now,
+  id: Text,
+  value: Price,
+  departs_on: Date,
+) -> Forecast? {
+  viewer = access.viewer(user)
+  (adviser_id, booking) = access.find_booking(db, viewer, id)
+  if not booking.allows(:ask) { return none }
+  asked =
+    try booking.details.changed_by(Request { ..booking.details.as_request(""), value, departs_on })
+  books = access.books(db, viewer, adviser_id, now)
+  forecast(books.ledger, totals(books), booking, asked)
+}
 
 // This also replaces the open request.
 export mutation ask(edit db: State, edit tx: Tx, id: Text, change: Edit<Request>) -> Request {

@@ -3,9 +3,10 @@ import ../share/booking { Action }
 import ../share/money { Money }
 import ./bookings
 import ./earnings
-import ./helpers { ask, day, details, handed_in, request_edit, seen }
+import ./helpers { ask, day, details, handed_in, issue_next, request_edit, seen }
 import ./main { play }
 import ./people { id_of, invited }
+import ./proposals { Outlook }
 import ./review
 import ./sample_agency { TwoSales, two_sales }
 
@@ -21,7 +22,7 @@ fn steps(person: TestClient, id: Str) -> List<Action> {
 }
 
 fn has_request(adviser: TestClient, id: Str) -> Bool {
-  adviser.send(Server.bookings.get(id)).actions.has(:take_back)
+  adviser.send(Server.bookings.get(id)).proposal is not none
 }
 
 test "a request changes no figure, and can be replaced or taken back" with scenarios {
@@ -38,6 +39,27 @@ test "a request changes no figure, and can be replaced or taken back" with scena
     expect ann.send(Server.requests.take_back(seen(ann, a2))) fails e
       and e.message == "This booking has no open request."
     expect steps(ann, a2) == [:ask, :ask, :take_back]
+  })
+}
+
+test "the form and the open request foretell the same, net of earlier statements" with scenarios {
+  play(() => {
+    TwoSales { mia, ann, a2, .. } = two_sales()
+    _ = issue_next(mia, ann)
+    expected = Forecast {
+      now: Outlook { rate: 8, payable: 0, waiting: 560 },
+      if_approved: Outlook { rate: 5, payable: -120, waiting: 250 },
+    }
+
+    previewing = Server.requests.preview(a2, 5_000, day("2027-04-15"))
+    expect ann.send(previewing) == expected
+    ask(ann, a2, value: 5_000)
+    expect mia.send(Server.bookings.get(a2)).proposal?.forecast == expected
+
+    expect invited("bo").send(previewing) fails e and e.kind is :not_found
+    expect ann.send(Server.requests.preview(a2, 5_000, day("2027-02-09"))) is none
+    ann.send(Server.bookings.cancel(seen(ann, a2), ""))
+    expect ann.send(previewing) is none
   })
 }
 

@@ -79,22 +79,25 @@ pub table Action | done: Str {
   reinstate      | "reinstated"
   ask            | "changed by request"
   take_back      | "taken back"
+  approve        | "approved"
+  decline        | "declined"
 }
 
 // These apply only while a booking has an open request.
-pub fn Action.answers_request(self) -> Bool { self is :take_back }
+pub fn Action.answers_request(self) -> Bool { self is :take_back | :approve | :decline }
 
 // Gives a booking's status after an action, or none if the action doesn't apply to it.
 pub table Status.after(self, action: Action) -> Status? {
-  :submitted or :returned | :revise            => :submitted
-  :submitted or :returned | :withdraw          => :withdrawn
-  :submitted              | :accept            => :accepted
-  :submitted or :accepted | :send_back         => :returned
-  :accepted               | :correct           => :accepted
-  :accepted               | :ask or :take_back => :accepted
-  :accepted               | :cancel            => :canceled
-  :canceled               | :reinstate         => :accepted
-  _                       | _                  => none
+  :submitted or :returned | :revise              => :submitted
+  :submitted or :returned | :withdraw            => :withdrawn
+  :submitted              | :accept              => :accepted
+  :submitted or :accepted | :send_back           => :returned
+  :accepted               | :correct             => :accepted
+  :accepted               | :ask or :take_back   => :accepted
+  :accepted               | :approve or :decline => :accepted
+  :accepted               | :cancel              => :canceled
+  :canceled               | :reinstate           => :accepted
+  _                       | _                    => none
 }
 
 // What must never happen to a booking, whatever the rows above say.

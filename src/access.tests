@@ -8,7 +8,8 @@ import ./agency
 import ./booking_steps { Shown }
 import ./bookings
 import ./helpers {
-  accepted, ask, details, handed_in, issue_next, manager_with_plan, next_due, seen, usual_plan,
+  accepted, ask, details, handed_in, issue_next, made_up_request, manager_with_plan, next_due, seen,
+  usual_plan,
 }
 import ./main { play }
 import ./months
@@ -120,6 +121,8 @@ fn probe(outsiders: [TestClient], adviser_id: Str, booking: calls.Seen<Shown>) {
     _ = outsider.post_call(Server.review.send_back(booking, "Why?"))
     _ = outsider.post_call(Server.review.correct(id, calls.Edit.of(saved, saved)))
     _ = outsider.post_call(Server.review.reinstate(booking, ""))
+    _ = outsider.post_call(Server.review.approve(booking, made_up_request()))
+    _ = outsider.post_call(Server.review.decline(booking, made_up_request(), "Why?"))
     _ = outsider.post_call(Server.bookings.revise(id, calls.Edit.of(saved, saved)))
     _ = outsider.post_call(Server.bookings.withdraw(booking, ""))
     _ = outsider.post_call(Server.requests.take_back(booking))

@@ -39,7 +39,7 @@ pub fn add(edit db: State, edit tx: Tx, details: Details) -> Text {
   id
 }
 
-// For an action that changes only the status.
+// For an action that brings no details of its own. An approval takes those of the request.
 pub fn decide(edit db: State, tx: Tx, seen: Seen<Shown>, action: Action, note: Note = "") {
   // Nobody decides about a booking that has changed since they saw it.
   claim if succeeds {
@@ -53,8 +53,15 @@ pub fn decide(edit db: State, tx: Tx, seen: Seen<Shown>, action: Action, note: N
   seen.check_unchanged(shown(booking))
   status = next_status(booking, action)
   this_month = db.today(tx.now).year_month()
-  event = Event { at: tx.now, by: tx.user_id, action, note }
-  save(edit db, seen.value.id, adviser_id, Booking { ..booking, status }, event)
+  (details, replaced): (Details, Details?) = if action is :approve
+      and booking.asked() is some(asked) {
+    (copy asked, some(copy booking.details))
+  } else {
+    (copy booking.details, none)
+  }
+
+  event = Event { at: tx.now, by: tx.user_id, action, note, replaced }
+  save(edit db, seen.value.id, adviser_id, Booking { ..booking, details, status }, event)
   db.keep_month_closed(booking, this_month)
 }
 

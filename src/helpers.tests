@@ -12,6 +12,7 @@ import ./booking_steps { Shown }
 import ./bookings
 import ./people { id_of }
 import ./plans
+import ./proposals { Proposal }
 import ./requests
 import ./review
 import ./statements { Due }
@@ -98,6 +99,25 @@ pub fn ask(adviser: TestClient, id: Str, value: Price? = none, departs: Str? = n
   }
 
   _ = adviser.send(Server.requests.ask(id, request_edit(adviser, id, request)))
+}
+
+pub fn seen_request(person: TestClient, id: Str) -> Seen<Proposal> {
+  Seen.of(person.send(Server.bookings.get(id)).proposal else panic("it has no open request"))
+}
+
+pub fn approve(manager: TestClient, id: Str) {
+  manager.send(Server.review.approve(seen(manager, id), seen_request(manager, id)))
+}
+
+pub fn decline(manager: TestClient, id: Str, reason: Note = "No invoice yet") {
+  manager.send(Server.review.decline(seen(manager, id), seen_request(manager, id), reason))
+}
+
+// For calls that should be refused whatever they say.
+pub fn made_up_request() -> Seen<Proposal> {
+  outlook = proposals.Outlook { rate: 5, payable: 0, waiting: 0 }
+  forecast = proposals.Forecast { now: outlook, if_approved: outlook }
+  Seen.of(Proposal { asked: details("A1"), reason: "Why not?", forecast })
 }
 
 pub fn next_due(adviser: TestClient) -> Seen<Due> {

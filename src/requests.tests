@@ -1,14 +1,19 @@
-import server/scenarios { TestClient, kill, start }
+import tasks
+import server/scenarios { TestClient, kill, start, wait }
 import ../share/booking { Action }
 import ../share/money { Money }
 import ./bookings
 import ./earnings
-import ./helpers { ask, day, details, handed_in, issue_next, request_edit, seen }
+import ./helpers {
+  accepted, approve, ask, day, decline, details, handed_in, issue_next, request_edit, seen,
+  seen_request,
+}
 import ./main { play }
 import ./people { id_of, invited }
 import ./proposals { Outlook }
 import ./review
 import ./sample_agency { TwoSales, two_sales }
+import ./statements
 
 // What's payable, and what's waiting.
 fn figures(adviser: TestClient) -> (Money, Money) {
@@ -111,7 +116,7 @@ test "canceling, correcting or returning a booking ends its request for good" wi
     sale = seen(ann, a2).value.details
     ask(ann, a2, value: 8_000)
     ann.send(Server.bookings.cancel(seen(ann, a2), ""))
-    expect figures(ann) == (200, 0)
+    expect figures(ann) == (200, 0) and mia.send(Server.review.count()) == 0
     mia.send(Server.review.reinstate(seen(mia, a2), ""))
     expect seen(ann, a2).value.details == sale and not has_request(ann, a2)
 
@@ -131,9 +136,9 @@ test "canceling, correcting or returning a booking ends its request for good" wi
 }
 
 test "a history of 50 steps stops asking and replacing, and nothing else" with scenarios {
-  ending = each(Action.take_back, :cancel)
+  ending = each(Action.take_back, :approve, :decline, :cancel)
   play(() => {
-    TwoSales { ann, a2, .. } = two_sales()
+    TwoSales { mia, ann, a2, .. } = two_sales()
     for i in 0..48 {
       ask(ann, a2, value: if i % 2 == 0 { 8_000 } else { 9_000 })
     }
@@ -141,10 +146,136 @@ test "a history of 50 steps stops asking and replacing, and nothing else" with s
     expect ask(ann, a2, value: 6_000) fails e and e.message.contains("too many times")
     match ending {
       :take_back => ann.send(Server.requests.take_back(seen(ann, a2)))
+      :approve => approve(mia, a2)
+      :decline => decline(mia, a2)
       else => ann.send(Server.bookings.cancel(seen(ann, a2), ""))
     }
 
     expect ask(ann, a2, value: 6_000) fails e and e.kind is :invalid
     expect steps(ann, a2)[47..] == [:ask, ending]
+  })
+}
+
+// ## Deciding
+
+fn lines(adviser: TestClient, number: Int) -> List<Text> {
+  adviser.send(Server.statements.get(id_of(adviser), number)).statement.lines
+    .map(line => "{line.details.reference} {line.reason.label} {line.change()}")
+}
+
+test "an approval counts in the month of the sale, and the next statement settles it"
+    with scenarios {
+  play(() => {
+    TwoSales { mia, ann, a1, a2 } = two_sales()
+    expect issue_next(mia, ann) == 320
+    first = ann.send(Server.statements.get(id_of(ann), 1))
+    ask(ann, a2, value: 5_000)
+    approve(mia, a2)
+    expect issue_next(mia, ann) == -120 and lines(ann, 2) == ["A1 Month repriced -120.00"]
+    ask(ann, a1, value: 5_000)
+    approve(mia, a1)
+    expect issue_next(mia, ann) == 200 and lines(ann, 3) == ["A1 Value corrected 200.00"]
+    expect figures(ann) == (0, 400) and ann.send(Server.statements.get(id_of(ann), 1)) == first
+  })
+}
+
+test "a request that has been replaced or decided isn't decided from an old page" with scenarios {
+  play(() => {
+    TwoSales { mia, ann, a2, .. } = two_sales()
+    max = invited("max", :manager)
+    ask(ann, a2, value: 8_000)
+    (booking, request) = (seen(mia, a2), seen_request(mia, a2))
+    ask(ann, a2, value: 9_000)
+    expect mia.send(Server.review.count()) == 1
+    expect mia.send(Server.review.approve(booking, request)) fails e
+      and e.message.contains("changed since")
+    expect mia.send(Server.review.decline(booking, request, "No")) fails e
+      and e.message.contains("changed since")
+
+    late = Server.review.approve(seen(max, a2), seen_request(max, a2))
+    approve(mia, a2)
+    expect max.send(late) fails e and e.message == "This request is no longer open."
+    expect figures(ann) == (320, 720) and steps(ann, a2) == [:ask, :ask, :approve]
+  })
+}
+
+test "a page is out of date if the request has been asked afresh, or its effects have changed"
+    with scenarios {
+  is_asked_afresh = each(true, false)
+  play(() => {
+    TwoSales { mia, ann, a1, a2 } = two_sales()
+    ask(ann, a2, value: 8_000)
+    stale = Server.review.approve(seen(mia, a2), seen_request(mia, a2))
+    if is_asked_afresh {
+      ann.send(Server.requests.take_back(seen(ann, a2)))
+      ask(ann, a2, value: 8_000)
+    } else {
+      ann.send(Server.bookings.cancel(seen(ann, a1), ""))
+    }
+
+    expect mia.send(stale) fails e and e.message.contains("changed since")
+  })
+}
+
+test "of the answers that reach a request at once, just one is saved" with scenarios {
+  play(() => {
+    TwoSales { mia, ann, a2, .. } = two_sales()
+    max = invited("max", :manager)
+    ask(ann, a2, value: 8_000)
+    (booking, request) = (seen(mia, a2), seen_request(mia, a2))
+    racing = [
+      mia.new_call(Server.review.approve(booking, request)),
+      max.new_call(Server.review.approve(booking, request)),
+      max.new_call(Server.review.decline(booking, request, "No")),
+      ann.new_call(Server.requests.take_back(booking)),
+    ]
+
+    expect tasks.map(racing, call => call.send().status()).sorted() == [200, 400, 400, 400]
+    history = steps(ann, a2)
+    expect history.size == 2 and figures(ann).1 == if history[1] is :approve { 640 } else { 560 }
+  })
+}
+
+test "a decline needs a reason, and leaves the booking as it was" with scenarios {
+  play(() => {
+    TwoSales { mia, ann, a2, .. } = two_sales()
+    sale = seen(ann, a2).value.details
+    ask(ann, a2, value: 8_000)
+    expect decline(mia, a2, " ") fails e and e.field == "note"
+    decline(mia, a2)
+    expect seen(ann, a2).value.details == sale and steps(ann, a2) == [:ask, :decline]
+    expect mia.send(Server.review.count()) == 0
+  })
+}
+
+test "an adviser who becomes a manager can still ask, but another has to decide" with scenarios {
+  play(() => {
+    TwoSales { mia, ann, a2, .. } = two_sales()
+    _ = mia.send(Server.people.set_role(id_of(ann), :manager))
+    ask(ann, a2, value: 8_000)
+    expect approve(ann, a2) fails e and e.kind is :forbidden
+    expect decline(ann, a2) fails e and e.kind is :forbidden
+    expect ann.send(Server.review.queue()).map(it => it.may_decide) == [false]
+    approve(mia, a2)
+    expect figures(ann) == (320, 640)
+  })
+}
+
+fn queue(manager: TestClient) -> List<Text> {
+  manager.send(Server.review.queue()).map(it => Text(it.booking.details.reference))
+}
+
+test "requests are queued among the bookings, by when they were last asked" with scenarios {
+  play(() => {
+    TwoSales { mia, ann, a1, a2 } = two_sales()
+    bo = invited("bo")
+    early = handed_in(bo, details("B1"))
+    ask(ann, a2, value: 8_000)
+    _ = handed_in(bo, details("B2"))
+    ask(ann, a1, value: 3_000)
+    _ = bo.send(Server.bookings.revise(early, Edit.of(details("B1"), details("B1", 900))))
+    expect queue(mia) == ["B1", "A2", "B2", "A1"] and mia.send(Server.review.count()) == 4
+    ask(ann, a2, value: 9_000)
+    expect queue(mia) == ["B1", "B2", "A1", "A2"]
   })
 }

@@ -6,14 +6,19 @@ import ./access
 import ./account
 import ./booking_steps { Shown, shown }
 import ./bookings { Effect, effect }
+import ./earnings { totals }
+import ./proposals { Proposal, proposal, proposal_in }
 import ./state { State }
 
 // `returned_for` is the reason that a manager gave, if it has been returned before.
+pub type Question = booking(effect: Effect, returned_for: Text?) | request(Proposal)
+
+// `since` is when the booking was handed in, or when the request was last asked.
 pub data Queued {
   booking: Shown,
   adviser: Text,
-  returned_for: Text?,
-  effect: Effect,
+  question: Question,
+  since: Moment,
   may_decide: Bool,
 }
 
@@ -24,19 +29,34 @@ export query queue(staff: Staff, db: State, now: Now) -> List<Queued> {
   var queued = List<Queued>()
   for adviser_id in access.advisers(db, viewer) {
     if db.bookings.count_by(it => it.in_review, adviser_id) == 0 { continue }
-    ledger = access.books(db, viewer, adviser_id, now).ledger
-    for booking in ledger.bookings.filter(it => it.status is :submitted) {
+    books = access.books(db, viewer, adviser_id, now)
+    sums = totals(books)
+    for booking in books.ledger.bookings {
+      if not booking.awaits_review() { continue }
+      history = booking.history
+      (question, since): (Question, Moment) = if proposal(books.ledger, sums, booking)
+          is some(open) {
+        (:request(open), history[history.size - 1].at)
+      } else {
+        returned_for = history.last_where(event => event.action is :send_back)?.note
+        (:booking(effect(books.ledger, booking), returned_for), history[0].at)
+      }
+
       queued.push(Queued {
         booking: shown(booking),
         adviser: account.name_of(db, adviser_id),
-        returned_for: booking.history.last_where(event => event.action is :send_back)?.note,
-        effect: effect(ledger, booking),
-        may_decide: viewer.refusal(:accept, adviser_id) is none,
+        question,
+        since,
+        may_decide: viewer.refusal(
+          if question is :request(_) { :approve } else { :accept },
+          adviser_id,
+        ) is none,
       })
     }
   }
 
-  queued.sorted_by(it => it.booking.id[..])  // Ids are in the order that they were given out.
+  // Ids are in the order that they were given out.
+  queued.sorted_by(it => (it.since, it.booking.id[..]))
 }
 
 export mutation accept(_: Staff, edit db: State, edit tx: Tx, seen: Seen<Shown>) {
@@ -65,4 +85,39 @@ export mutation correct(
 // Undoes a cancellation.
 export mutation reinstate(_: Staff, edit db: State, edit tx: Tx, seen: Seen<Shown>, note: Note) {
   booking_steps.decide(edit db, tx, seen, :reinstate, note)
+}
+
+// ## Requests
+
+export mutation approve(
+  _: Staff,
+  edit db: State,
+  edit tx: Tx,
+  seen: Seen<Shown>,
+  request: Seen<Proposal>,
+) {
+  check_proposal(db, tx, seen.value.id, request)
+  booking_steps.decide(edit db, tx, seen, :approve)
+}
+
+export mutation decline(
+  _: Staff,
+  edit db: State,
+  edit tx: Tx,
+  seen: Seen<Shown>,
+  request: Seen<Proposal>,
+  note: Note,
+) {
+  if note.is_blank() { fail calls.invalid("Tell the adviser why.", field: "note") }
+  check_proposal(db, tx, seen.value.id, request)
+  booking_steps.decide(edit db, tx, seen, :decline, note)
+}
+
+// A page is out of date if the request has changed, or if what it would do has.
+fn check_proposal(db: State, tx: Tx, id: Str, request: Seen<Proposal>) {
+  actor = access.actor(tx)
+  (adviser_id, booking) = access.find_booking(db, actor, id)
+  current = proposal_in(access.books(db, actor, adviser_id, tx.now), booking)
+    else fail calls.invalid("This request is no longer open.")
+  request.check_unchanged(current)
 }

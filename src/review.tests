@@ -3,7 +3,9 @@ import test_tabs { css }
 import server/scenarios { TestClient, wait }
 import ../share/booking { Action, Status }
 import ./bookings
-import ./helpers { accepted, details, handed_in, manager_with_plan, request_edit, seen, status_of }
+import ./helpers {
+  accepted, details, handed_in, made_up_request, manager_with_plan, request_edit, seen, status_of,
+}
 import ./main { play }
 import ./people { id_of, invited }
 import ./requests
@@ -99,7 +101,8 @@ test "a withdrawn booking frees its reference, and a canceled one doesn't" with 
 
 // The manager looks the booking up, since the person may not be able to.
 fn try_action(person: TestClient, manager: TestClient, id: Str, action: Action) -> Bool {
-  booking = seen(manager, id).value
+  page = manager.send(Server.bookings.get(id))
+  (booking, open) = (page.booking, page.proposal.map(it => Seen.of(it)) else made_up_request())
   request = request_edit(manager, id, details("A1", 7).as_request("Step {booking.revision}"))
   (it, change) =
     (Seen.of(booking), Edit.of(booking.details, Details { ..booking.details, value: 7 }))
@@ -114,6 +117,8 @@ fn try_action(person: TestClient, manager: TestClient, id: Str, action: Action) 
     :reinstate => person.post_call(Server.review.reinstate(it, ""))
     :ask => person.post_call(Server.requests.ask(booking.id, request))
     :take_back => person.post_call(Server.requests.take_back(it))
+    :approve => person.post_call(Server.review.approve(it, open))
+    :decline => person.post_call(Server.review.decline(it, open, "Why"))
   }
 
   expect reply.status() < 500
@@ -126,7 +131,11 @@ const allowed: List<(List<Action>, List<Action>, List<Action>)> = [
   ([], [:revise, :withdraw], [:withdraw, :accept, :send_back]),
   ([:send_back], [:revise, :withdraw], [:withdraw]),
   ([:accept], [:cancel, :ask], [:send_back, :correct, :cancel]),
-  ([:accept, :ask], [:cancel, :ask, :take_back], [:send_back, :correct, :cancel]),
+  (
+    [:accept, :ask],
+    [:cancel, :ask, :take_back],
+    [:send_back, :correct, :cancel, :approve, :decline],
+  ),
   ([:accept, :cancel], [], [:reinstate]),
   ([:withdraw], [], []),
 ]

@@ -120,7 +120,7 @@ fn step_rules(before: State, after: State, is_manager: Bool, edit tx: saved_stat
   keep_details = after.bookings.all_changes(before.bookings, (_, old_row, new_row) => {
     (some(previous), some(row)) = (old_row, new_row) else return true
     event = inside(row).history.last() else return false
-    if event.action is :revise | :correct {
+    if event.action is :revise | :correct | :approve {
       event.replaced == inside(previous).details
     } else {
       event.replaced is none and inside(row).details == inside(previous).details
@@ -140,7 +140,8 @@ fn step_rules(before: State, after: State, is_manager: Bool, edit tx: saved_stat
       :hand_in => is_own and not is_manager
       :revise | :ask | :take_back => is_own
       :withdraw | :cancel => is_own or is_manager
-      :accept | :send_back | :correct | :reinstate => is_manager and not is_own
+      :accept | :send_back | :correct | :reinstate | :approve | :decline =>
+        is_manager and not is_own
     }
   })
 
@@ -172,11 +173,16 @@ fn request_rules(before: State, after: State, edit tx: saved_state.Tx) {
     event = inside(row).history.last() else return false
     match event.action {
       :take_back => inside(previous).asked() is not none
+      :decline => inside(previous).asked() is not none and not event.note.is_blank()
+      :approve => inside(previous).asked() == inside(row).details
       else => true
     }
   })
 
-  kept_open = tx.keeps_rule("only an open request is answered", are_open)
+  kept_open = tx.keeps_rule(
+    "only an open request is answered, with just what it asked for or with a reason",
+    are_open,
+  )
   proved require kept_open
 }
 

@@ -45,6 +45,8 @@ pub data Booking { id: Text, details: Details, status: Status, history: List<Eve
 // whatever that is, so there's never a second one, and none comes back.
 pub fn Booking.asked(self) -> Details? { try @history.last()?.asked }
 
+pub fn Booking.awaits_review(self) -> Bool { @status is :submitted or @asked() is not none }
+
 pub fn Booking.allows(self, action: Action) -> Bool {
   @status.after(action) is not none and (@asked() is not none or not action.answers_request())
 }
@@ -67,7 +69,7 @@ pub BookingIndexes is store.Indexes<Text, Private<Booking>> {
   fn add_keys(edit self, _id: Text, stored: Private<Booking>) {
     @adviser.add(stored.owner)
     booking = stored.read_for_index(@reference)
-    if booking.status is :submitted { @in_review.add(stored.owner) }
+    if booking.awaits_review() { @in_review.add(stored.owner) }
 
     // A canceled booking is included, since it may be reinstated.
     if booking.status is :accepted | :canceled {

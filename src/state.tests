@@ -27,7 +27,7 @@ fn after_step(
   changed: Details? = none,
 ) -> Private<Booking> {
   booking = inside(stored)
-  replaced = if action is :revise | :correct { some(copy booking.details) } else { none }
+  replaced = if action is :revise | :correct | :approve { some(copy booking.details) } else { none }
   event = Event { at: change_time, by, action, replaced }
   Private(stored.owner, Booking {
     ..booking,
@@ -373,6 +373,38 @@ test "only an open request is answered" {
   ) == ""
   expect broken_rule("ann", db => take_step(edit db, "2", "ann", :take_back, :accepted))
     .contains("open request")
+}
+
+fn answer(edit db: State, by: Str, action: Action, value: Price, note: Note = "") {
+  take_step(edit db, "2", by, action, :accepted, details("2", value, departs: "2027-03-02"))
+  rewrite(edit db, "2", it => it.history[it.history.size - 1].note = note)
+}
+
+test "a request is approved just as it was asked, or declined with a reason" {
+  before = with_request()
+  expect rule_broken_from(before, "mia", db => answer(edit db, "mia", :approve, 9_000)) == ""
+  expect rule_broken_from(before, "mia", db => answer(edit db, "mia", :decline, 1_000, "No")) == ""
+  for broken in [
+    rule_broken_from(before, "mia", db => answer(edit db, "mia", :approve, 9_001)),
+    rule_broken_from(before, "mia", db => answer(edit db, "mia", :decline, 1_000)),
+    broken_rule("mia", db => answer(edit db, "mia", :approve, 9_000)),
+    broken_rule("mia", db => answer(edit db, "mia", :decline, 1_000, "No")),
+  ] {
+    expect broken.contains("open request")
+  }
+}
+
+test "nobody decides their own request" {
+  who = each("ann", "mia")
+  var before = with_request()
+  before.bookings.put(
+    "2",
+    Private(who, copy inside(before.bookings.get("2") else panic("it's there"))),
+  )
+  expect rule_broken_from(before, who, db => answer(edit db, who, :approve, 9_000))
+    .contains("figures count")
+  expect rule_broken_from(before, who, db => answer(edit db, who, :decline, 1_000, "No"))
+    .contains("who may")
 }
 
 test "a request can be taken back once its history is full, but not replaced" {

@@ -47,11 +47,15 @@ view QueuedCard(queued: Queued, currency: Currency) {
       <p class="muted">
         "Sold {locale.date(@details.sold_on)} · departs {locale.date(@details.departs_on)}"
       </p>
-      if queued.returned_for is some(reason) { <p class="muted">"Returned before: {reason}"</p> }
+      if queued.question is :booking(_, some(reason)) {
+        <p class="muted">"Returned before: {reason}"</p>
+      }
     </div>
     <div class="who">
       <p class="row"><Avatar name={queued.adviser}/>{queued.adviser}</p>
-      <EffectText effect={queued.effect} currency={currency}/>
+      if queued.question is :booking(effect, _) {
+        <EffectText effect={effect} currency={currency}/>
+      }
     </div>
     <div class="decide">
       <strong class="number">{show.money(@details.value, currency)}</strong>

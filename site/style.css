@@ -49,6 +49,9 @@ main :is(h1, h2, hgroup p, .alert) { overflow-wrap: anywhere }
   .staircase li { display: flex; align-items: baseline; justify-content: space-between; padding: .5rem .75rem !important; border-top: 0; border-inline-start: 3px solid var(--primary) }
 }
 
+/* Why a statement is held */
+.held :is(p, ul) { max-width: none; margin: 0 }
+
 /* A statement's lines, whose nine columns have to fit on a sheet of paper */
 .lines .wrap { min-width: 5.5rem }
 @media print { .lines table { font-size: .75rem } .lines td:not(.wrap) { white-space: nowrap } }

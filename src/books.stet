@@ -53,6 +53,14 @@ pub fn Books.next_statement(self) -> Statement {
   }
 }
 
+// The bookings whose open requests hold this statement back.
+pub fn Books.holding(self, statement: Statement) -> List<Booking> {
+  months = Set.of(statement.lines.map(line => line.details.month()))
+  @ledger.bookings.filter(
+    booking => booking.asked() is not none and months.has(booking.details.month())
+  )
+}
+
 // Gives the last line about each booking, by its id. That line's `earned` is all that the
 // statements have given the booking.
 pub fn Books.latest_lines(self) -> Map<Text, Line> {

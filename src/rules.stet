@@ -319,6 +319,16 @@ fn statement_rules(before: State, after: State, is_manager: Bool, edit tx: saved
     settles,
   )
   proved require kept_amounts
+
+  // Its adviser can't ask in the same change, since they don't issue it.
+  are_free = after.statements.all_changes(before.statements, (_, _, new_row) => {
+    row = new_row else return true
+    before.books(private_rows.read_as(row.owner), tx.now).holding(inside(row).statement).is_empty()
+  })
+
+  kept_holds =
+    tx.keeps_rule("a statement waits for each open request in the months of its lines", are_free)
+  proved require kept_holds
 }
 
 fn counted_details(row: Private<Booking>) -> Details? {

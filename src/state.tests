@@ -485,6 +485,19 @@ test "a statement for the right amount still has to show the right number, total
     .contains("line by line")
 }
 
+test "a statement waits for each open request in the months of its lines" {
+  (owner, sold) = (each("ann", "bo"), each("2027-01-31", "2027-02-01", "2027-02-28", "2027-03-01"))
+  var before = State {}
+  before.plans.insert(usual_plan.starts, PlanRow { tiers: usual_plan.tiers })
+  before.bookings.insert("2", row(owner, "2", :accepted, sold: sold))
+  ask_for_more(edit before, owner)
+  before.bookings.insert("5", row("bo", "5", :accepted, departs: "2027-02-20"))
+  first = issued_as("bo", statement_of(50, number: 1, earlier: 0))
+  broken = rule_broken_from(before, "mia", db => db.statements.put(("bo", 1), first))
+  is_held = owner == "bo" and sold.starts_with("2027-02")
+  expect if is_held { broken.contains("waits for") } else { broken == "" }
+}
+
 test "a statement is dated on the day that it's issued" {
   misdated = issued_as("bo", statement_of(30), on: each("2027-02-28", "2027-03-02"))
   expect broken_rule("mia", db => db.statements.put(("bo", 2), misdated)).contains("line by line")

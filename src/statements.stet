@@ -20,7 +20,10 @@ pub data Due {
   lines: List<Line>,
 }
 
-pub type Standing = preview(may_issue: Bool) | issued(on: Date, by: Text)
+// A booking whose open request holds a statement back.
+pub data Hold { key booking_id: Text, reference: Text, traveler: Text }
+
+pub type Standing = preview(may_issue: Bool, holds: List<Hold>) | issued(on: Date, by: Text)
 pub data StatementPage { adviser: Text, statement: Statement, standing: Standing, due: Due }
 
 pub data ListedStatement {
@@ -33,7 +36,7 @@ pub data ListedStatement {
 
 pub ListedStatement is fields.Fields
 
-pub data ListedDue { due: Due, adviser: Text, may_issue: Bool }
+pub data ListedDue { due: Due, adviser: Text, may_issue: Bool, is_held: Bool }
 pub data StatementList { next: List<ListedDue>, issued: List<ListedStatement> }
 
 fn due(adviser_id: Str, statement: Statement, currency: Currency) -> Due {
@@ -72,6 +75,7 @@ fn list_for(
       due: due(adviser_id, next, currency),
       adviser,
       may_issue: viewer.may_issue(adviser_id),
+      is_held: not books.holding(next).is_empty(),
     })
   }
 
@@ -109,10 +113,16 @@ export query get(user: User, db: State, now: Now, adviser_id: Text, number: Int)
   }
 
   next = books.next_statement()
+  holds = books.holding(next).map(booking => Hold {
+    booking_id: booking.id,
+    reference: booking.details.reference,
+    traveler: booking.details.traveler,
+  })
+
   StatementPage {
     adviser: account.name_of(db, adviser_id),
     statement: next,
-    standing: :preview(viewer.may_issue(adviser_id)),
+    standing: :preview(viewer.may_issue(adviser_id), holds),
     due: due(adviser_id, next, db.settings.currency),
   }
 }
@@ -132,6 +142,10 @@ export mutation issue(_: Staff, edit db: State, edit tx: Tx, seen: Seen<Due>) {
   books = access.books(db, actor, adviser_id, tx.now)
   statement = books.next_statement()
   check_seen(seen, statement, db.settings.currency)
+  if not books.holding(statement).is_empty() {
+    fail calls.invalid("This statement is held until a request to change a booking is decided.")
+  }
+
   issued = Issued {
     statement,
     adviser: account.name_of(db, adviser_id),

@@ -9,7 +9,7 @@ import widgets/dialog
 import ../../share/money { Currency, Money }
 import ../../share/statement { Line, Statement }
 import ../../src/agency
-import ../../src/statements { Due }
+import ../../src/statements { Due, Hold }
 import ./layout { Shell }
 import ./parts { Amount, BookingLink, one_page }
 import ./show
@@ -31,7 +31,7 @@ view StatementScreen(
         match @page.standing {
           :issued(on, by) => "Issued on {locale.date(on, :long)} by {by}. It will never change."
           :preview(
-            _
+            _, _,
           ) => "Not issued yet. This is what it would say on {locale.date(@agency.today, :long)}."
         }
       </p>
@@ -40,11 +40,14 @@ view StatementScreen(
       :issued(_, _) => <button class="no-print" on.click={Window.print()}>
         <Icon name={icons.printer}/>"Print"
       </button>
-      :preview(may_issue) => if may_issue and not @statement.lines.is_empty() {
+      :preview(may_issue, holds) => if may_issue
+          and holds.is_empty()
+          and not @statement.lines.is_empty() {
         <IssueButton class="primary" due={@page.due} adviser={@page.adviser}/>
       }
     }
   </header>
+  if @page.standing is :preview(_, holds) and not holds.is_empty() { <HeldAlert holds={holds}/> }
   <dl class="stats">
     <div>
       <dt>"Earned on departed trips"</dt><dd>{show.money(@statement.earned, @currency)}</dd>
@@ -65,6 +68,22 @@ view StatementScreen(
     <h2>"What has changed since the last statement"</h2>
     <Lines statement={@statement} currency={@currency}/>
   </section>
+}
+
+view HeldAlert(holds: List<Hold>) {
+  <div class="alert warning held">
+    <div>
+      <p>
+        <strong>"This statement is held."</strong>
+        " It has a line in a month with an open request to change a booking, so it waits for the decision on:"
+      </p>
+      <ul>
+        for hold in holds {
+          <li><a href="/bookings/{hold.booking_id}">"{hold.reference}, {hold.traveler}"</a></li>
+        }
+      </ul>
+    </div>
+  </div>
 }
 
 pub view IssueButton(due: Due, adviser: Str, ...button) {

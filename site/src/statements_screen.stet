@@ -21,7 +21,8 @@ view StatementsScreen() at "/statements" in Shell {
   live me = await Server.account.me()
   live agency = await Server.agency.get()
   live list = await Server.statements.list()
-  live issuable = @list.next.filter(listed => listed.may_issue)
+  live issuable = @list.next.filter(listed => listed.may_issue and not listed.is_held)
+  live held = @list.next.filter(listed => listed.is_held)
 
   <title>"Statements"</title>
   <header>
@@ -31,8 +32,8 @@ view StatementsScreen() at "/statements" in Shell {
         "Each is the commission now earned on departed trips, minus everything on earlier statements."
       </p>
     </hgroup>
-    if @issuable.size > 1 {
-      <button class="primary" on.click={await issue_all(@issuable)}>"Issue all"</button>
+    if not @issuable.is_empty() and @issuable.size + @held.size > 1 {
+      <button class="primary" on.click={await issue_all(@issuable, @held)}>"Issue all"</button>
     }
   </header>
   <section>
@@ -57,19 +58,21 @@ view StatementsScreen() at "/statements" in Shell {
 }
 
 // `shown` is what the question totals, so a statement that has changed since then is refused.
-fn issue_all(take shown: List<ListedDue>) {
+fn issue_all(take shown: List<ListedDue>, take held: List<ListedDue>) {
   (total, currency) = (payout(shown.map(listed => listed.due.amount)), shown[0].due.currency)
   (payable, owed_back) =
     (show.money(total.payable, currency), show.money(total.owed_back, currency))
+  count = shown.size.with_noun("statement", "statements")
   question = if total.owed_back > 0 {
-    "Issue {shown.size} statements, with {payable} payable and {owed_back} owed back?"
+    "Issue {count}, with {payable} payable and {owed_back} owed back?"
   } else {
-    "Issue {shown.size} statements, for {payable} in all?"
+    "Issue {count}, for {payable} in all?"
   }
 
+  left_out = held.map(listed => " {listed.adviser}'s statement is held, and is left out.").join("")
   if not await dialog.confirm(
     question,
-    detail: "They can't be changed afterward.",
+    detail: "They can't be changed afterward.{left_out}",
     accept: "Issue them",
   ) {
     return
@@ -95,7 +98,9 @@ view DueRow(listed: ListedDue) {
       <small>{@due.lines.size.with_noun("booking", "bookings")}</small>
     </div>
     <strong><Amount value={@due.amount} currency={@due.currency}/></strong>
-    if listed.may_issue {
+    if listed.is_held {
+      <span class="badge warning">"Held"</span>
+    } else if listed.may_issue {
       <IssueButton due={@due} adviser={listed.adviser}/>
     }
   </li>

@@ -18,6 +18,7 @@ main :is(h1, h2, hgroup p, .alert) { overflow-wrap: anywhere }
 .pair { display: grid; grid-template-columns: 1fr 1fr; gap: 1rem; align-items: start }
 
 .two-lines small { display: block; overflow: hidden; text-overflow: ellipsis; font-weight: 400; color: var(--muted-foreground) }
+.badges { display: inline-grid; justify-items: start; gap: .2rem }
 .person { display: inline-flex; align-items: center; gap: .6rem }
 @media print { .no-print, .whoami { display: none } }
 

@@ -9,7 +9,7 @@ import ./booking_steps { Shown }
 import ./bookings
 import ./helpers {
   accepted, ask, details, handed_in, issue_next, made_up_request, manager_with_plan, next_due, seen,
-  usual_plan,
+  seen_request, usual_plan,
 }
 import ./main { play }
 import ./months
@@ -155,9 +155,19 @@ fn give_earnings(name: Str, adviser: TestClient, mia: TestClient) {
   ask(adviser, asked, value: 900)
   adviser.send(Server.requests.take_back(seen(adviser, asked)))
   ask(adviser, asked, value: 800)
+  approved = accepted(adviser, mia, details("{name}-5", sold: "2027-01-10"))
+  declined = accepted(adviser, mia, details("{name}-6", sold: "2027-01-10"))
+  for id in [copy approved, copy declined] { ask(adviser, id, departs: "2027-07-01") }
 
-  // This works only once, so it has to be the set-up's last call for the others to try it first.
-  mia.send(Server.statements.issue(next_due(adviser)))
+  // These work only once, so they have to be the set-up's last calls for the others to try them
+  // first.
+  approving = Server.review.approve(seen(mia, approved), seen_request(mia, approved))
+  declining =
+    Server.review.decline(seen(mia, declined), seen_request(mia, declined), "{name}'s fault")
+  issuing = Server.statements.issue(next_due(adviser))
+  mia.send(approving)
+  mia.send(declining)
+  mia.send(issuing)
 }
 
 // This is called for each of two advisers, on one server.

@@ -23,6 +23,7 @@ pub data ListedBooking {
   sold_on: Date,
   departs_on: Date,
   stage: Stage,
+  has_request: Bool,
   value: Money,
   commission: Money?,
 }
@@ -83,6 +84,7 @@ fn listed(ledger: Ledger, booking: Booking, adviser: Str) -> ListedBooking {
     sold_on: details.sold_on,
     departs_on: details.departs_on,
     stage: booking.status.stage(ledger.has_departed(booking)),
+    has_request: booking.asked() is not none,
     value: details.value,
     commission: if booking.status is :accepted { ledger.commission(booking) } else { none },
   }

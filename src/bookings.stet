@@ -2,12 +2,12 @@
 import calls { Edit, Seen }
 import time { YearMonth }
 import server/backend { Now, Tx, User }
-import ../share/booking { Action, Details, Note, Stage }
+import ../share/booking { Action, Details, Note, Request, Stage }
 import ../share/money { Money, Rate }
 import ../share/tiers { plan_for }
 import ./access
 import ./account
-import ./booking_steps { Shown, shown }
+import ./booking_steps { Shown, request_so_far, shown }
 import ./ledger { Ledger, Loss }
 import ./proposals { Proposal, proposal_in }
 import ./state { Booking, State }
@@ -35,13 +35,15 @@ pub data Effect {
 // What an accepted booking earns, and what canceling it would cost.
 pub data Pricing { commission: Money, if_canceled: Loss }
 
-// `stated` is all that the statements so far have given this booking.
+// `stated` is all that the statements so far have given this booking. `request` is what the form
+// for a request starts from.
 pub data BookingPage {
   booking: Shown,
   stage: Stage,
   effect: Effect?,
   pricing: Pricing?,
   proposal: Proposal?,
+  request: Request,
   stated: Money,
   adviser_id: Text,
   adviser: Text,
@@ -59,6 +61,7 @@ export query get(user: User, db: State, now: Now, id: Text) -> BookingPage {
     effect: if booking.status is :submitted { effect(books.ledger, booking) } else { none },
     pricing: pricing(books.ledger, booking),
     proposal: proposal_in(books, booking),
+    request: request_so_far(booking),
     stated: books.latest_lines().get(id)?.earned else 0,
     adviser_id,
     adviser: account.name_of(db, adviser_id),

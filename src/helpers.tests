@@ -84,10 +84,7 @@ pub fn accepted(adviser: TestClient, manager: TestClient, booking: Details) -> T
 
 // What the form for a request would send, whether or not one is open.
 pub fn request_edit(person: TestClient, id: Str, request: Request) -> Edit<Request> {
-  page = person.send(Server.bookings.get(id))
-  last = page.history[page.history.size - 1]
-  reason = Note.of(if last.asked is none { "" } else { last.note }) else panic("it was saved")
-  Edit.of((last.asked else page.booking.details).as_request(reason), request)
+  Edit.of(person.send(Server.bookings.get(id)).request, request)
 }
 
 pub fn ask(adviser: TestClient, id: Str, value: Price? = none, departs: Str? = none) {

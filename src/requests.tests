@@ -1,4 +1,5 @@
 import tasks
+import test_tabs { BrowserTab, css }
 import server/scenarios { TestClient, kill, start, wait }
 import ../share/booking { Action }
 import ../share/money { Money }
@@ -6,7 +7,7 @@ import ./bookings
 import ./earnings
 import ./helpers {
   accepted, approve, ask, day, decline, details, handed_in, issue_next, request_edit, seen,
-  seen_request,
+  seen_request, table_rows,
 }
 import ./main { play }
 import ./people { id_of, invited }
@@ -277,5 +278,108 @@ test "requests are queued among the bookings, by when they were last asked" with
     expect queue(mia) == ["B1", "A2", "B2", "A1"] and mia.send(Server.review.count()) == 4
     ask(ann, a2, value: 9_000)
     expect queue(mia) == ["B1", "B2", "A1", "A2"]
+  })
+}
+
+// ## Through the page
+
+const fewer_travelers: List<Text> = [
+  "Rate for February 2027: 8% → 5%",
+  "Payable now: $320.00 → $200.00",
+  "Waiting: $560.00 → $250.00",
+]
+
+fn ask_through(tab: BrowserTab, value: Str, reason: Str) {
+  tab.type("Value (USD)", value)
+  tab.type("Reason", reason)
+  tab.click("Send the request")
+}
+
+test "the form foretells a request, which the booking and the list then show"
+    with scenarios, test_tabs {
+  play(() => {
+    TwoSales { ann, a2, .. } = two_sales()
+    tab = ann.open_tab("/bookings/{a2}")
+    tab.click("Ask for a change")
+    ask_through(tab, "7000", "No reason")
+    expect tab.has_text(css("form"), "Nothing differs from the booking.")
+    ask_through(tab, "0", "No reason")
+    expect tab.is_visible("Enter a value from 0.01 to 10,000,000.")
+      and tab.count(css(".forecast")) == 0
+    ask_through(tab, "5,000", " ")
+    expect tab.is_visible("Say why it should change.") and steps(ann, a2) == []
+    expect tab.texts(css("form .forecast li")) == fewer_travelers
+    tab.set_network(:lost_reply(1))
+    ask_through(tab, "5,000", "One traveler dropped out")
+    wait(30s)
+
+    expect tab.count(css("dialog")) == 0 and steps(ann, a2) == [:ask]
+    expect tab.texts(css(".stats dd"))[0] == "$7,000.00"
+    expect tab.texts(css(".asked li")) == ["Value: $7,000.00 → $5,000.00"]
+    expect tab.is_visible("Reason: One traveler dropped out")
+    expect tab.texts(css(".forecast li")) == fewer_travelers
+    expect table_rows(ann.open_tab("/bookings?sort=reference")) == [
+      "The Lees Lisbon | A1 | Feb 10, 2027 | Feb 20, 2027 | Departed | $4,000.00 | $320.00",
+      "The Lees Lisbon | A2 | Feb 10, 2027 | Apr 15, 2027 | Waiting Change requested | $7,000.00 | $560.00",
+    ]
+  })
+}
+
+test "the history has each request, and how it ended" with scenarios, test_tabs {
+  play(() => {
+    TwoSales { mia, ann, a2, .. } = two_sales()
+    ask(ann, a2, value: 8_000)
+    tab = ann.open_tab("/bookings/{a2}")
+    tab.click("Replace the request")
+    expect tab.value("Reason") == "Their plans changed"
+    tab.type("Departure date", "2027-02-28")
+    tab.type("Traveler", "Jo Lee")
+    tab.type("Trip", "Porto")
+    expect tab.texts(css("form .forecast li")) == [
+      "Rate for February 2027: stays at 8%",
+      "Payable now: $320.00 → $960.00",
+      "Waiting: $560.00 → $0.00",
+    ]
+
+    ask_through(tab, "8000", "Jo went alone")
+    tab.click("Take back the request")
+    expect tab.count(css(".request")) == 0
+    ask(ann, a2, value: 9_000)
+    approve(mia, a2)
+    ask(ann, a2, value: 9_500)
+    decline(mia, a2)
+    ask(ann, a2, value: 9_600)
+    ann.send(Server.bookings.cancel(seen(ann, a2), ""))
+    wait(2s)
+    expect tab.texts(css(".timeline li")).size == 11
+    expect tab.texts(css(".timeline li")).all(step => step.contains("Mar 1, 2027"))
+    expect tab.texts(css(".timeline :is(p, q)")) == [
+      "ann canceled it, which ended the request unapproved",
+      "ann asked for a change",
+      "Their plans changed",
+      "Value: $9,000.00 → $9,600.00",
+      "Manager declined the request",
+      "No invoice yet",
+      "ann asked for a change",
+      "Their plans changed",
+      "Value: $9,000.00 → $9,500.00",
+      "Manager approved the request",
+      "Value: $7,000.00 → $9,000.00",
+      "ann asked for a change",
+      "Their plans changed",
+      "Value: $7,000.00 → $9,000.00",
+      "ann took the request back",
+      "ann replaced the request",
+      "Jo went alone",
+      "Traveler: The Lees → Jo Lee",
+      "Trip: Lisbon → Porto",
+      "Value: $7,000.00 → $8,000.00",
+      "Departure: Apr 15, 2027 → Feb 28, 2027",
+      "ann asked for a change",
+      "Their plans changed",
+      "Value: $7,000.00 → $8,000.00",
+      "Manager accepted it",
+      "ann handed in this booking",
+    ]
   })
 }

@@ -1,14 +1,17 @@
 // One booking: its details, its history, and the buttons for what this person may do to it.
 import calls
 import locale
-import ../../share/booking { Details, Note }
+import ../../share/booking { Action, Details, Note }
 import ../../share/money { Currency }
 import ../../src/agency { Agency }
 import ../../src/bookings { BookingPage }
+import ../../src/proposals { Proposal }
+import ../../src/requests
 import ../../src/review
 import ./booking_forms { BookingEditor, Decision, DecisionDialog }
 import ./layout { Shell }
 import ./pricing { EffectText, LossText }
+import ./request_forms { ProposalView, RequestDialog }
 import ./show
 
 view BookingScreen(id: Text) at "/bookings/{id}" in Shell {
@@ -33,10 +36,32 @@ view BookingScreen(id: Text) at "/bookings/{id}" in Shell {
     <div><dt>"Departure"</dt><dd>{locale.date(@details.departs_on)}</dd></div>
     <div><dt>"Status"</dt><dd>{@page.stage.label}</dd></div>
   </dl>
+  if @page.proposal is some(proposal) {
+    <OpenRequest page={@page} proposal={proposal} currency={@agency.currency}/>
+  }
   <div class="columns">
     <Commission page={@page} currency={@agency.currency}/>
     <History page={@page} agency={@agency}/>
   </div>
+}
+
+view OpenRequest(page: BookingPage, proposal: Proposal, currency: Currency) {
+  live decision = calls.deciding_on(page.booking)
+
+  <article class="card stack request">
+    <hgroup>
+      <h2>"Change requested"</h2>
+      <p>"The accepted figures count until a manager approves it."</p>
+    </hgroup>
+    <ProposalView proposal={proposal} details={page.booking.details} currency={currency}/>
+    if page.actions.has(:take_back) {
+      <div class="row">
+        <button on.click={await Server.requests.take_back(@decision.seen)}>
+          "Take back the request"
+        </button>
+      </div>
+    }
+  </article>
 }
 
 view Commission(page: BookingPage, currency: Currency) {
@@ -72,6 +97,7 @@ view Buttons(page: BookingPage, agency: Agency) {
   var asking: Decision? = none
   var is_editing = false
   var is_correction = false
+  var is_requesting = false
 
   fn decide(chosen: Decision, note: Note) {
     match chosen {
@@ -96,6 +122,11 @@ view Buttons(page: BookingPage, agency: Agency) {
         "Change"
       </button>
     }
+    if page.actions.has(:ask) {
+      <button on.click={@is_requesting = true}>
+        if page.proposal is none { "Ask for a change" } else { "Replace the request" }
+      </button>
+    }
     for offered in Decision.all if page.actions.has(offered.action) {
       <button on.click={@asking = offered}>{offered.button}</button>
     }
@@ -106,6 +137,14 @@ view Buttons(page: BookingPage, agency: Agency) {
       agency={agency}
       is_correction={@is_correction}
       on.close={@is_editing = false}
+    />
+  }
+  if @is_requesting {
+    <RequestDialog
+      booking={page.booking}
+      request={page.request}
+      currency={agency.currency}
+      on.close={@is_requesting = false}
     />
   }
   if @asking is some(chosen) {
@@ -134,15 +173,23 @@ view History(page: BookingPage, agency: Agency) {
     <h2>"History"</h2>
     <ol class="timeline">
       for i, step in reverse page.history key i {
+        had_request = i > 0 and page.history[i - 1].asked is not none
         <li>
           <p>
             <strong>{step.by}</strong>
-            " {step.action.done} {if step.action is :hand_in { "this booking" } else { "it" }}"
+            " {deed(step.action, had_request)}"
           </p>
           if not step.note.is_blank() { <q>{step.note}</q> }
-          if step.replaced is some(was) {
-            now = details_after(page, i)
-            for change in changes(was, now, agency.currency) { <p class="muted">{change}</p> }
+          if step.replaced is not none or step.asked is not none {
+            left = details_after(page, i)
+            for (name, from, to) in show.differences(
+              step.replaced else left,
+              step.asked else left,
+              agency.currency,
+            )
+                key name {
+              <p class="muted">"{name}: {from} → {to}"</p>
+            }
           }
           <small class="muted">{locale.date_time(step.at, zone: agency.zone)}</small>
         </li>
@@ -151,21 +198,19 @@ view History(page: BookingPage, agency: Agency) {
   </section>
 }
 
+fn deed(action: Action, had_request: Bool) -> Text {
+  match action {
+    :hand_in => "handed in this booking"
+    :ask => if had_request { "replaced the request" } else { "asked for a change" }
+    :take_back => "took the request back"
+    :approve | :decline => "{action.done} the request"
+    _ if had_request => "{action.done} it, which ended the request unapproved"
+    else => "{action.done} it"
+  }
+}
+
 // A step records only the details that it replaced, so those that it left are in the next such
 // step.
 fn details_after(page: BookingPage, position: Size) -> Details {
   page.history[position + 1..].filter_map(step => step.replaced).first() else page.booking.details
-}
-
-fn changes(was: Details, now: Details, currency: Currency) -> List<Text> {
-  compared: List<(Text, Text, Text)> = [
-    ("Reference", was.reference, now.reference),
-    ("Traveler", was.traveler, now.traveler),
-    ("Trip", was.trip, now.trip),
-    ("Value", show.money(was.value, currency), show.money(now.value, currency)),
-    ("Sale date", locale.date(was.sold_on), locale.date(now.sold_on)),
-    ("Departure", locale.date(was.departs_on), locale.date(now.departs_on)),
-  ]
-
-  compared.filter(it => it.1 != it.2).map(((name, from, to)) => "{name}: {from} → {to}")
 }

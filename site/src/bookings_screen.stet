@@ -86,7 +86,10 @@ view Cell(row: ListedBooking, field: Str, currency: Currency) {
     "adviser" => "{row.adviser}"
     "sold_on" => "{locale.date(row.sold_on)}"
     "departs_on" => "{locale.date(row.departs_on)}"
-    "stage" => <StageBadge stage={row.stage}/>
+    "stage" => <span class="badges">
+      <StageBadge stage={row.stage}/>
+      if row.has_request { " " <span class="badge warning">"Change requested"</span> }
+    </span>
     "value" => "{show.money(row.value, currency)}"
     else => "{row.commission.map(amount => show.money(amount, currency)) else "–"}"
   }

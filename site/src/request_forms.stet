@@ -1,0 +1,115 @@
+// Asking to change an accepted booking, and what a request would do.
+import calls
+import editing { Draft }
+import time { Date }
+import widgets/dialog
+import widgets/toasts
+import ../../share/booking { Details, Request }
+import ../../share/money { Currency, Price }
+import ../../src/booking_steps { Shown }
+import ../../src/proposals { Forecast, Proposal }
+import ../../src/requests
+import ./parts { Field }
+import ./show
+
+// `request` is the open one, or else the booking as it stands.
+pub view RequestDialog(booking: Shown, request: Request, currency: Currency, on.close) {
+  var draft = Draft.of(request)
+
+  <dialog.AlertDialog aria-label="Ask for a change" on.close={on.close()}>
+    <form
+      edits={edit @draft}
+      key={booking.id}
+      on.submit={
+        await Server.requests.ask(booking.id, form)
+        toasts.show("Asked. Nothing changes until a manager approves it.", kind: :success)
+        on.close()
+      }
+    >
+      <h2>"Ask to change {booking.details.reference}"</h2>
+      <div class="pair">
+        <Field
+          label="Value ({currency.code})"
+          value={edit @draft.value}
+          inputmode="decimal"
+          required
+        />
+        <Field label="Departure date" type="date" value={edit @draft.departs_on} required/>
+      </div>
+      <Field label="Traveler" value={edit @draft.traveler} required autocomplete="off"/>
+      <Field label="Trip" value={edit @draft.trip} required/>
+      <div><label>"Reason" <textarea rows="2" value={edit @draft.reason}></textarea></label></div>
+      if @draft.value.value() is some(value) and @draft.departs_on.value() is some(departs_on) {
+        <Preview booking={booking} value={value} departs_on={departs_on} currency={currency}/>
+      }
+      <footer>
+        <button class="primary">"Send the request"</button>
+        <button type="button" on.click={on.close()}>"Close"</button>
+      </footer>
+    </form>
+  </dialog.AlertDialog>
+}
+
+view Preview(booking: Shown, value: Price, departs_on: Date, currency: Currency) {
+  live latest = Server.requests.preview(booking.id, value, departs_on)
+  live kept = calls.keep_previous(@latest)
+
+  if @latest.failure is none and @kept.value is some(some(forecast)) {
+    <div class.muted={@kept.is_stale} aria-live="polite">
+      <ForecastList forecast={forecast} details={booking.details} currency={currency}/>
+    </div>
+  }
+}
+
+// `details` are the accepted ones.
+pub view ProposalView(proposal: Proposal, details: Details, currency: Currency) {
+  <div class="proposal">
+    <div>
+      <h3>"Asked for"</h3>
+      <ul class="asked">
+        for (name, from, to) in show.differences(details, proposal.asked, currency) key name {
+          <Change name={name} from={from} to={to}/>
+        }
+      </ul>
+      <p>"Reason: {proposal.reason}"</p>
+    </div>
+    <ForecastList forecast={proposal.forecast} details={details} currency={currency}/>
+  </div>
+}
+
+view ForecastList(forecast: Forecast, details: Details, currency: Currency) {
+  Forecast { now, if_approved } = forecast
+
+  <div>
+    <h3>"If it's approved"</h3>
+    <ul class="forecast">
+      <Change
+        name="Rate for {show.month(details.month())}"
+        from={show.rate(now.rate)}
+        to={show.rate(if_approved.rate)}
+      />
+      <Change
+        name="Payable now"
+        from={show.money(now.payable, currency)}
+        to={show.money(if_approved.payable, currency)}
+      />
+      <Change
+        name="Waiting"
+        from={show.money(now.waiting, currency)}
+        to={show.money(if_approved.waiting, currency)}
+      />
+    </ul>
+  </div>
+}
+
+// Each span is laid out by itself, so that typed text in one can't reverse the next.
+view Change(name: Str, from: Str, to: Str) {
+  <li>
+    <span class="muted">"{name}: "</span>
+    if from == to {
+      <span>"stays at {to}"</span>
+    } else {
+      <span>{from}</span><span>" → "</span><strong>{to}</strong>
+    }
+  </li>
+}

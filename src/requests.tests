@@ -383,3 +383,67 @@ test "the history has each request, and how it ended" with scenarios, test_tabs 
     ]
   })
 }
+
+test "a manager sees what the form showed, and approving makes it so" with scenarios, test_tabs {
+  play(() => {
+    TwoSales { mia, ann, a2, .. } = two_sales()
+    own = ann.open_tab("/bookings/{a2}")
+    own.click("Ask for a change")
+    ask_through(own, "5000", "One traveler dropped out")
+    kill()
+    start([])
+    expect figures(ann) == (320, 560)
+
+    office = mia.open_tab("/review")
+    expect office.texts(css("nav .count")) == ["1"]
+    expect office.texts(css(".asked li")) == ["Value: $7,000.00 → $5,000.00"]
+    expect office.is_visible("Reason: One traveler dropped out")
+    expect office.texts(css(".forecast li")) == fewer_travelers
+    office.click("Approve A2")
+    expect office.is_visible("Nothing is waiting for review.")
+    expect figures(ann) == (200, 250) and steps(ann, a2) == [:ask, :approve]
+  })
+}
+
+test "a decision is stopped once if the request has been replaced meanwhile"
+    with scenarios, test_tabs {
+  (is_on_booking, is_approving) = (each(false, true), each(false, true))
+  play(() => {
+    TwoSales { mia, ann, a2, .. } = two_sales()
+    ask(ann, a2, value: 8_000)
+    office = mia.open_tab(if is_on_booking { "/bookings/{a2}" } else { "/review" })
+    if not is_approving {
+      office.click("Decline A2")
+      office.click("Decline the request")
+      expect office.is_visible("Tell the adviser why.")
+      office.type("Reason", "No invoice yet")
+    }
+
+    ask(ann, a2, value: 9_000)
+    wait(2s)
+    button = if is_approving { "Approve A2" } else { "Decline the request" }
+    office.click(button)
+    expect office.has_text(css("body"), "has changed since") and steps(ann, a2) == [:ask, :ask]
+    office.click(button)
+    expect office.count(css("dialog, .proposal")) == 0
+    expect figures(ann).1 == if is_approving { 720 } else { 560 }
+  })
+}
+
+test "one adviser's requests are approved in turn, each with its effects as they then stand"
+    with scenarios, test_tabs {
+  play(() => {
+    TwoSales { mia, ann, a1, a2 } = two_sales()
+    ask(ann, a2, value: 5_000)
+    ask(ann, a1, value: 5_000)
+    office = mia.open_tab("/review")
+    office.click("Approve A2")
+    expect office.texts(css(".forecast li")) == [
+      "Rate for February 2027: 5% → 8%",
+      "Payable now: $200.00 → $400.00",
+      "Waiting: $250.00 → $400.00",
+    ]
+    office.click("Approve A1")
+    expect figures(ann) == (400, 400)
+  })
+}

@@ -2,10 +2,11 @@
 // invisible mark or just a name in Hebrew. So no reference, amount or date may follow it there.
 import test_tabs { css }
 import server/scenarios
-import ../share/booking { Details }
-import ./helpers { accepted, details, handed_in, manager_with_plan }
+import ../share/booking { Details, Request }
+import ./helpers { accepted, details, handed_in, manager_with_plan, request_edit }
 import ./main { play }
 import ./people { id_of, invited }
+import ./requests
 
 const reversing_mark = "\u{202e}"
 
@@ -20,6 +21,9 @@ test "no figure on a manager's screens follows what an adviser has typed"
     id = accepted(ann, mia, marked(details("A1", 6_000, departs: "2027-02-20")))
     _ = accepted(ann, mia, marked(details("A2", 6_000)))
     _ = handed_in(ann, marked(details("A3")))
+    request = marked(details("A1", 5_000)).as_request("Fewer\u{202e}")
+    renamed = Request { ..request, traveler: "Li\u{202e}", trip: "Porto\u{202e}" }
+    _ = ann.send(Server.requests.ask(id, request_edit(ann, id, renamed)))
     adviser = id_of(ann)
     addresses: List<Text> = [
       "/review", "/bookings", "/bookings/{id}", "/advisers/{adviser}",

@@ -11,7 +11,7 @@ import ../../src/review
 import ./booking_forms { BookingEditor, Decision, DecisionDialog }
 import ./layout { Shell }
 import ./pricing { EffectText, LossText }
-import ./request_forms { ProposalView, RequestDialog }
+import ./request_forms { ProposalView, RequestButtons, RequestDialog }
 import ./show
 
 view BookingScreen(id: Text) at "/bookings/{id}" in Shell {
@@ -61,6 +61,7 @@ view OpenRequest(page: BookingPage, proposal: Proposal, currency: Currency) {
         </button>
       </div>
     }
+    if page.actions.has(:approve) { <RequestButtons booking={page.booking} proposal={proposal}/> }
   </article>
 }
 

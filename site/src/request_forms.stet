@@ -1,14 +1,15 @@
-// Asking to change an accepted booking, and what a request would do.
-import calls
+// Asking to change an accepted booking, what a request would do, and deciding it.
+import calls { Seen }
 import editing { Draft }
 import time { Date }
 import widgets/dialog
 import widgets/toasts
-import ../../share/booking { Details, Request }
+import ../../share/booking { Details, Note, Request }
 import ../../share/money { Currency, Price }
 import ../../src/booking_steps { Shown }
 import ../../src/proposals { Forecast, Proposal }
 import ../../src/requests
+import ../../src/review
 import ./parts { Field }
 import ./show
 
@@ -58,6 +59,43 @@ view Preview(booking: Shown, value: Price, departs_on: Date, currency: Currency)
     <div class.muted={@kept.is_stale} aria-live="polite">
       <ForecastList forecast={forecast} details={booking.details} currency={currency}/>
     </div>
+  }
+}
+
+// A new request stops the next press. New effects don't, since deciding one request changes those of
+// the adviser's others, but the server refuses any that aren't the ones on the screen.
+pub view RequestButtons(booking: Shown, proposal: Proposal) {
+  live decision = calls.deciding_on(booking)
+  live reference = booking.details.reference
+  var is_declining = false
+
+  fn decline(note: Note) {
+    await Server.review.decline(@decision.seen, Seen.of(proposal), note)
+    @is_declining = false
+  }
+
+  <div class="row">
+    <button aria-label="Decline {@reference}" on.click={@is_declining = true}>"Decline"</button>
+    <button
+      class="primary"
+      aria-label="Approve {@reference}"
+      on.click={await Server.review.approve(@decision.seen, Seen.of(proposal))}
+    >
+      "Approve"
+    </button>
+  </div>
+  if @is_declining {
+    <dialog.Dialog aria-label="Decline the request?" on.close={@is_declining = false}>
+      <form key={booking.id} on.submit={await decline(form)}>
+        <h2>"Decline the request to change {@reference}?"</h2>
+        <p>"The booking stays as it is, and its adviser is shown your reason."</p>
+        <div><label>"Reason" <textarea name="note" rows="2"></textarea></label></div>
+        <footer>
+          <button class="primary">"Decline the request"</button>
+          <button type="button" on.click={@is_declining = false}>"Go back"</button>
+        </footer>
+      </form>
+    </dialog.Dialog>
   }
 }
 

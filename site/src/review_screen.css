@@ -7,3 +7,4 @@
 .what > *, .who > p { margin: 0 }
 .decide { justify-items: end; align-content: space-between; gap: .5rem; margin-inline-start: auto }
 .decide strong { font-size: 1.25rem }
+.asking { flex: 1 0 100%; min-width: 0 }

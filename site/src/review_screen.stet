@@ -1,4 +1,4 @@
-// The manager's queue of bookings to accept or return.
+// The manager's queue of bookings to accept or return, and of requests to approve or decline.
 import avatar { Avatar }
 import calls
 import icons { Icon }
@@ -9,6 +9,7 @@ import ../../src/review { Queued }
 import ./booking_forms { DecisionDialog }
 import ./layout { Shell }
 import ./pricing { EffectText }
+import ./request_forms { ProposalView, RequestButtons }
 import ./show
 
 view ReviewScreen() at "/review" in Shell {
@@ -20,7 +21,7 @@ view ReviewScreen() at "/review" in Shell {
     <hgroup>
       <h1>"Review"</h1>
       <p>
-        "A booking counts toward its adviser's month once you accept it. The oldest comes first."
+        "A booking counts toward its adviser's month once you accept it, and a change once you approve it. The oldest comes first."
       </p>
     </hgroup>
   </header>
@@ -35,9 +36,7 @@ view ReviewScreen() at "/review" in Shell {
 }
 
 view QueuedCard(queued: Queued, currency: Currency) {
-  live decision = calls.deciding_on(queued.booking)
   live details = queued.booking.details
-  var is_returning = false
 
   <li class="card">
     <div class="what">
@@ -53,38 +52,52 @@ view QueuedCard(queued: Queued, currency: Currency) {
     </div>
     <div class="who">
       <p class="row"><Avatar name={queued.adviser}/>{queued.adviser}</p>
-      if queued.question is :booking(effect, _) {
-        <EffectText effect={effect} currency={currency}/>
+      match queued.question {
+        :booking(effect, _) => <EffectText effect={effect} currency={currency}/>
+        :request(_) => <p><span class="badge warning">"Change requested"</span></p>
       }
     </div>
-    <div class="decide">
-      <strong class="number">{show.money(@details.value, currency)}</strong>
-      if queued.may_decide {
-        <div class="row">
-          <button aria-label="Return {@details.reference}" on.click={@is_returning = true}>
-            "Return"
-          </button>
-          <button
-            class="primary"
-            aria-label="Accept {@details.reference}"
-            on.click={await Server.review.accept(@decision.seen)}
-          >
-            "Accept"
-          </button>
-        </div>
-      } else {
-        <p class="muted">"This is yours, so another manager decides."</p>
-      }
-    </div>
-    if @is_returning {
-      <DecisionDialog
-        decision={:send_back}
-        reference={@details.reference}
-        on.decide={await Server.review.send_back(@decision.seen, value)}
-        on.close={@is_returning = false}
-      >
-        <p>"{queued.adviser} can change it and hand it in again."</p>
-      </DecisionDialog>
+    if queued.question is :request(proposal) {
+      <div class="asking"><ProposalView proposal={proposal} details={@details} currency={currency}/></div>
     }
+    <div class="decide">
+      if queued.question is :booking(_, _) {
+        <strong class="number">{show.money(@details.value, currency)}</strong>
+      }
+      if not queued.may_decide {
+        <p class="muted">"This is yours, so another manager decides."</p>
+      } else if queued.question is :request(proposal) {
+        <RequestButtons booking={queued.booking} proposal={proposal}/>
+      } else {
+        <BookingButtons queued={queued}/>
+      }
+    </div>
   </li>
+}
+
+view BookingButtons(queued: Queued) {
+  live decision = calls.deciding_on(queued.booking)
+  live reference = queued.booking.details.reference
+  var is_returning = false
+
+  <div class="row">
+    <button aria-label="Return {@reference}" on.click={@is_returning = true}>"Return"</button>
+    <button
+      class="primary"
+      aria-label="Accept {@reference}"
+      on.click={await Server.review.accept(@decision.seen)}
+    >
+      "Accept"
+    </button>
+  </div>
+  if @is_returning {
+    <DecisionDialog
+      decision={:send_back}
+      reference={@reference}
+      on.decide={await Server.review.send_back(@decision.seen, value)}
+      on.close={@is_returning = false}
+    >
+      <p>"{queued.adviser} can change it and hand it in again."</p>
+    </DecisionDialog>
+  }
 }

@@ -447,3 +447,40 @@ test "one adviser's requests are approved in turn, each with its effects as they
     expect figures(ann) == (400, 400)
   })
 }
+
+test "each form that ends a request warns of that" with scenarios, test_tabs {
+  (button, doing) = each(
+    ("Record a cancellation", "Canceling"),
+    ("Return", "Returning"),
+    ("Change", "Saving a change to"),
+  )
+
+  play(() => {
+    TwoSales { mia, ann, a2, .. } = two_sales()
+    office = mia.open_tab("/bookings/{a2}")
+    office.click(button)
+    expect office.count(css(".ends-request")) == 0
+    ask(ann, a2, value: 8_000)
+    wait(2s)
+    expect office.texts(css("dialog .ends-request"))
+      == ["{doing} this booking ends its open request, unapproved."]
+  })
+}
+
+test "a correction doesn't end a request that its form hadn't warned of" with scenarios, test_tabs {
+  play(() => {
+    TwoSales { mia, ann, a2, .. } = two_sales()
+    office = mia.open_tab("/bookings/{a2}")
+    office.click("Change")
+    office.type("Value (USD)", "7500")
+    office.set_network(:late_request(5s))
+    office.click("Save")
+    ask(ann, a2, value: 8_000)
+    wait(10s)
+    expect office.has_text(css("form"), "has just asked for a change") and has_request(ann, a2)
+    expect office.count(css(".ends-request")) == 1
+    office.click("Save")
+    expect figures(ann) == (320, 600) and not has_request(ann, a2)
+    expect office.is_visible("Manager corrected it, which ended the request unapproved")
+  })
+}

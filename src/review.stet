@@ -71,14 +71,21 @@ export mutation send_back(_: Staff, edit db: State, edit tx: Tx, seen: Seen<Show
   booking_steps.decide(edit db, tx, seen, :send_back, note)
 }
 
-// For an accepted trip whose price or dates have changed.
+// For an accepted trip whose price or dates have changed. The form gives the `revision` that it
+// showed, so that it doesn't end a request that it hadn't warned of.
 export mutation correct(
   _: Staff,
   edit db: State,
   edit tx: Tx,
   id: Text,
   change: Edit<Details>,
+  revision: Int? = none,
 ) -> Details {
+  (_, booking) = access.find_booking(db, access.actor(tx), id)
+  if booking.asked() is not none and revision is some(known) and known != booking.history.size {
+    fail calls.invalid("Its adviser has just asked for a change, which saving this would end.")
+  }
+
   booking_steps.rewrite(edit db, tx, id, change, :correct)
 }
 

@@ -45,7 +45,13 @@ view HandInDialog(agency: Agency, on.close) {
 }
 
 // An adviser revises a booking until it's accepted, and a manager corrects it after that.
-pub view BookingEditor(booking: Shown, agency: Agency, is_correction: Bool, on.close) {
+pub view BookingEditor(
+  booking: Shown,
+  agency: Agency,
+  is_correction: Bool,
+  has_request: Bool,
+  on.close,
+) {
   var draft = Draft.of(booking.details)
 
   <dialog.AlertDialog aria-label="Change the booking" on.close={on.close()}>
@@ -54,7 +60,7 @@ pub view BookingEditor(booking: Shown, agency: Agency, is_correction: Bool, on.c
       key={booking.id}
       on.submit={
         if is_correction {
-          await Server.review.correct(booking.id, form)
+          await Server.review.correct(booking.id, form, revision: booking.revision)
         } else {
           await Server.bookings.revise(booking.id, form)
         }
@@ -66,6 +72,7 @@ pub view BookingEditor(booking: Shown, agency: Agency, is_correction: Bool, on.c
       if is_correction {
         <p class="muted">"A new value or sale date reprices the months that it touches."</p>
       }
+      if has_request { <EndsRequest doing="Saving a change to"/> }
       <DetailsFields details={edit @draft} agency={agency}/>
       <footer>
         <button class="primary">
@@ -75,6 +82,12 @@ pub view BookingEditor(booking: Shown, agency: Agency, is_correction: Bool, on.c
       </footer>
     </form>
   </dialog.AlertDialog>
+}
+
+pub view EndsRequest(doing: Str) {
+  <p class="alert warning ends-request">
+    "{doing} this booking ends its open request, unapproved."
+  </p>
 }
 
 view DetailsFields(edit details: Draft<Details>, agency: Agency) {

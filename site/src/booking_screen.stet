@@ -8,7 +8,7 @@ import ../../src/bookings { BookingPage }
 import ../../src/proposals { Proposal }
 import ../../src/requests
 import ../../src/review
-import ./booking_forms { BookingEditor, Decision, DecisionDialog }
+import ./booking_forms { BookingEditor, Decision, DecisionDialog, EndsRequest }
 import ./layout { Shell }
 import ./pricing { EffectText, LossText }
 import ./request_forms { ProposalView, RequestButtons, RequestDialog }
@@ -61,7 +61,9 @@ view OpenRequest(page: BookingPage, proposal: Proposal, currency: Currency) {
         </button>
       </div>
     }
-    if page.actions.has(:approve) { <RequestButtons booking={page.booking} proposal={proposal}/> }
+    if page.actions.has(:approve) {
+      <RequestButtons booking={page.booking} proposal={proposal}/>
+    }
   </article>
 }
 
@@ -137,6 +139,7 @@ view Buttons(page: BookingPage, agency: Agency) {
       booking={page.booking}
       agency={agency}
       is_correction={@is_correction}
+      has_request={page.proposal is not none}
       on.close={@is_editing = false}
     />
   }
@@ -162,6 +165,7 @@ view Buttons(page: BookingPage, agency: Agency) {
           currency={agency.currency}
         />
       }
+      if page.proposal is not none { <EndsRequest doing="{chosen.verb}ing"/> }
       if chosen is :withdraw {
         <p>"This can't be undone, and anyone can then claim the reference."</p>
       }

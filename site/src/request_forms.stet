@@ -62,8 +62,8 @@ view Preview(booking: Shown, value: Price, departs_on: Date, currency: Currency)
   }
 }
 
-// A new request stops the next press. New effects don't, since deciding one request changes those of
-// the adviser's others, but the server refuses any that aren't the ones on the screen.
+// A new request stops the next press. New effects don't, since deciding one request changes those
+// of the adviser's others, but the server refuses any that aren't the ones on the screen.
 pub view RequestButtons(booking: Shown, proposal: Proposal) {
   live decision = calls.deciding_on(booking)
   live reference = booking.details.reference

@@ -58,7 +58,9 @@ view QueuedCard(queued: Queued, currency: Currency) {
       }
     </div>
     if queued.question is :request(proposal) {
-      <div class="asking"><ProposalView proposal={proposal} details={@details} currency={currency}/></div>
+      <div class="asking">
+        <ProposalView proposal={proposal} details={@details} currency={currency}/>
+      </div>
     }
     <div class="decide">
       if queued.question is :booking(_, _) {

@@ -83,6 +83,7 @@ test "an adviser can't tell how much another has sold, earned or been paid" with
     request = guessed.as_request("Their plans changed")
     _ = bo.post_call(Server.requests.ask(id, calls.Edit.of(request, request)))
     _ = bo.post_call(Server.requests.take_back(guess))
+    _ = bo.post_call(Server.requests.dismiss(id, 2))
     ask(bo, own, value: 900)
     _ = bo.post_call(Server.requests.take_back(seen(bo, own)))
     _ = bo.post_call(Server.bookings.cancel(seen(bo, own), ""))

@@ -7,6 +7,7 @@ import ../share/money { Money, Rate }
 import ./access { Viewer }
 import ./account
 import ./books { Books }
+import ./declines { Declined, undismissed }
 import ./ledger { Ledger }
 import ./months { Month, describes, is_at_risk, summarize, value_of }
 import ./state { State }
@@ -31,6 +32,7 @@ pub data Earnings {
   totals: Totals,
   next_statement: Int,
   returned: List<Returned>,
+  declined: List<Declined>,
   this_month: Month,
   at_risk: List<Month>,
   departures: List<Departures>,
@@ -74,6 +76,7 @@ pub fn earnings_of(db: State, viewer: Viewer, adviser_id: Str, now: Moment) -> E
     totals: totals(books),
     next_statement: books.statements.size + 1,
     returned: returned(ledger),
+    declined: undismissed(db, adviser_id, ledger),
     this_month: summarize(ledger, ledger.today.year_month()),
     at_risk,
     departures: departures(ledger),

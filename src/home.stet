@@ -5,6 +5,7 @@ import ../share/money { Money, Rate }
 import ../share/tiers { next_tier, plan_for }
 import ./access { Viewer }
 import ./account
+import ./declines { Declined, undismissed }
 import ./earnings { Earnings, Totals, are_earnings_of, earnings_of, totals }
 import ./state { State }
 
@@ -13,7 +14,14 @@ pub data TeamRow { id: Text, name: Text, sold: Money, rate: Rate, short_by: Mone
 
 pub TeamRow is fields.Fields
 
-pub data Team { advisers: List<TeamRow>, has_tiers: Bool, has_invited: Bool }
+// `declined` has the manager's own requests, if they were once an adviser.
+pub data Team {
+  advisers: List<TeamRow>,
+  declined: List<Declined>,
+  has_tiers: Bool,
+  has_invited: Bool,
+}
+
 pub type Home = adviser(Earnings) | manager(Team)
 
 export query get(user: User, db: State, now: Now) -> Home {
@@ -26,6 +34,7 @@ export query get(user: User, db: State, now: Now) -> Home {
   if not viewer.is_manager { return :adviser(earnings_of(db, viewer, viewer.id, now)) }
   :manager(Team {
     advisers: access.advisers(db, viewer).map(id => team_row(db, viewer, id, now)),
+    declined: undismissed(db, viewer.id, access.books(db, viewer, viewer.id, now).ledger),
     has_tiers: plan_for(db.all_plans(), db.today(now).year_month()) is not none,
     has_invited: db.names.size() > 1,
   })

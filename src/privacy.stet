@@ -86,6 +86,9 @@ pub spec fn look_alike(a: State, b: State, adviser_id: Str) -> Bool {
     and (every id: Text {
       identical(if_owned(a.bookings.row(id), adviser_id), if_owned(b.bookings.row(id), adviser_id))
     })
+    and (every key: (Text, Text, Int) {
+      key.0 != adviser_id or identical(a.dismissals.row(key), b.dismissals.row(key))
+    })
     and every key: (Text, Int) {
       identical(
         if_owned(a.statements.row(key), adviser_id),

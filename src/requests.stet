@@ -6,9 +6,10 @@ import ../share/booking { Request }
 import ../share/money { Price }
 import ./access
 import ./booking_steps { Shown }
+import ./declines { last_decline }
 import ./earnings { totals }
 import ./proposals { Forecast, forecast }
-import ./state { State }
+import ./state { Dismissal, State }
 
 // For the form, as it's filled in. Returns none if these figures couldn't be asked for.
 export query preview(
@@ -35,4 +36,14 @@ export mutation ask(edit db: State, edit tx: Tx, id: Text, change: Edit<Request>
 
 export mutation take_back(edit db: State, edit tx: Tx, seen: Seen<Shown>) {
   booking_steps.decide(edit db, tx, seen, :take_back)
+}
+
+// `step` says which decline was read, so that an old page can't dismiss a later one.
+export mutation dismiss(edit db: State, edit tx: Tx, id: Text, step: Int) {
+  actor = access.actor(tx)
+  (adviser_id, booking) = access.find_booking(db, actor, id)
+  actor.permit(:ask, adviser_id)  // The answer is for whoever may ask.
+  if last_decline(db, booking)?.step == step {
+    db.dismissals.put((adviser_id, id, step), Dismissal {})
+  }
 }

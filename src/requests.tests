@@ -153,6 +153,8 @@ test "a history of 50 steps stops asking and replacing, and nothing else" with s
     }
 
     expect ask(ann, a2, value: 6_000) fails e and e.kind is :invalid
+    ann.send(Server.requests.dismiss(a2, 50))
+    expect ann.send(Server.earnings.get(id_of(ann))).declined == []
     expect steps(ann, a2)[47..] == [:ask, ending]
   })
 }
@@ -482,5 +484,61 @@ test "a correction doesn't end a request that its form hadn't warned of" with sc
     office.click("Save")
     expect figures(ann) == (320, 600) and not has_request(ann, a2)
     expect office.is_visible("Manager corrected it, which ended the request unapproved")
+  })
+}
+
+// ## After a decline
+
+fn reasons(adviser: TestClient) -> List<Text> {
+  adviser.open_tab("/").texts(css(".declined p + p"))
+}
+
+test "the first screen has a decline's reason until it's dismissed" with scenarios, test_tabs {
+  is_promoted = each(false, true)
+  play(() => {
+    TwoSales { mia, ann, a1, a2 } = two_sales()
+    if is_promoted { _ = mia.send(Server.people.set_role(id_of(ann), :manager)) }
+    ask(ann, a1, departs: "2027-04-15")
+    ask(ann, a2, value: 8_000)
+    decline(mia, a1, "They flew")
+    decline(mia, a2)
+    expect issue_next(mia, ann) == 320 and reasons(mia) == []
+    ann.send(Server.bookings.cancel(seen(ann, a2), ""))
+
+    tab = ann.open_tab("/")
+    expect tab.texts(css(".declined p")) == [
+      "The request to change A1 was declined by Manager",
+      "Reason: They flew",
+      "The request to change A2 was declined by Manager",
+      "Reason: No invoice yet",
+    ]
+    tab.click("Dismiss A2")
+    expect tab.count(css(".declined")) == 1
+    kill()
+    start([])
+    expect reasons(ann) == ["Reason: They flew"] and steps(ann, a2) == [:ask, :decline, :cancel]
+  })
+}
+
+test "asking again clears a reason, and a later decline has to be dismissed itself"
+    with scenarios, test_tabs {
+  play(() => {
+    TwoSales { mia, ann, a2, .. } = two_sales()
+    ask(ann, a2, value: 8_000)
+    decline(mia, a2, "First")
+    dismissing = Server.requests.dismiss(a2, 3)
+    expect mia.send(dismissing) fails e and e.kind is :forbidden
+    expect invited("bo").send(dismissing) fails e and e.kind is :not_found
+    ann.send(Server.requests.dismiss(a2, 7))
+    expect reasons(ann) == ["Reason: First"]
+
+    ask(ann, a2, value: 8_000)
+    expect reasons(ann) == []
+    ann.send(Server.requests.take_back(seen(ann, a2)))
+    expect reasons(ann) == []
+    ask(ann, a2, value: 8_000)
+    decline(mia, a2, "Second")
+    ann.send(dismissing)
+    expect reasons(ann) == ["Reason: Second"]
   })
 }

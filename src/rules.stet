@@ -9,8 +9,17 @@ pub State is saved_state.Stored {
   staff_role = Role.manager.rank()  // The lowest rank for an export that takes `Staff`.
 
   fn rules(before: State, after: State, edit tx: saved_state.Tx) {
-    State { settings, plans, names, closed_months: _, invited_by: _, bookings: _, statements: _ } =
-      after
+    State {
+      settings,
+      plans,
+      names,
+      closed_months: _,
+      invited_by: _,
+      bookings: _,
+      dismissals: _,
+      statements: _,
+    } = after
+
     (is_manager, today) = (tx.role >= Role.manager.rank(), before.today(tx.now))
 
     only_own_name = names.all_changes(before.names, (member_id, _, _) => member_id == tx.user_id)
@@ -184,6 +193,10 @@ fn request_rules(before: State, after: State, edit tx: saved_state.Tx) {
     are_open,
   )
   proved require kept_open
+
+  are_own = after.dismissals.all_changes(before.dismissals, (key, _, _) => key.0 == tx.user_id)
+  kept_dismissals = tx.keeps_rule("only its adviser dismisses a decline", are_own)
+  proved require kept_dismissals
 }
 
 // Nothing is ever deleted, so there's a limit to what an adviser can save without a manager.

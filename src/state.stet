@@ -28,6 +28,8 @@ pub data PlanRow { tiers: Tiers }
 
 pub data ClosedMonth {}
 
+pub data Dismissal {}
+
 // `by` is a user's id, and `replaced` is what the details were before, if this event changed them.
 // `asked` is what they would be, if it's a request.
 pub data Event {
@@ -131,6 +133,10 @@ pub type State {
   // accepted, and is missing for anyone who was invited before this table was added.
   pub invited_by: store.Table<Text, Text> = store.Table(),
   pub bookings: store.Table<Text, Private<Booking>, store.InMemory, BookingIndexes> = store.Table(),
+
+  // The declines that have been read, by adviser, booking and position in its history. They're kept
+  // apart from the booking, so that dismissing one isn't a step.
+  pub dismissals: store.Table<(Text, Text, Int), Dismissal> = store.Table(),
 
   // By adviser and number. Each adviser's are numbered from 1.
   pub statements: store.Table<(Text, Int), Private<Issued>, store.InMemory, IssuedIndexes> =

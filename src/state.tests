@@ -407,6 +407,12 @@ test "nobody decides their own request" {
     .contains("who may")
 }
 
+test "only its adviser dismisses a decline" {
+  who = each("ann", "bo", "mia")
+  broken = broken_rule(who, db => db.dismissals.put(("ann", "2", 1), Dismissal {}))
+  expect if who == "ann" { broken == "" } else { broken.contains("dismisses") }
+}
+
 test "a request can be taken back once its history is full, but not replaced" {
   var before = with_request()
   for _ in 1..50 { ask_for_more(edit before) }

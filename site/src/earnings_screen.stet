@@ -9,6 +9,7 @@ import ../../src/months { Month }
 import ./ladder { Ladder }
 import ./layout { Shell }
 import ./parts { Amount, one_page }
+import ./request_forms { DeclinedAlert }
 import ./risks { RiskList }
 import ./show
 
@@ -26,11 +27,12 @@ view AdviserScreen(id: Text) at "/advisers/{id}" in Shell {
   <EarningsView earnings={@earnings} agency={@agency}/>
 }
 
-pub view EarningsView(earnings: Earnings, agency: Agency) {
+pub view EarningsView(earnings: Earnings, agency: Agency, is_own: Bool = false) {
   live currency = agency.currency
   live month = earnings.this_month
 
   for booking in earnings.returned { <ReturnedAlert booking={booking}/> }
+  for declined in earnings.declined { <DeclinedAlert declined={declined} is_own={is_own}/> }
   <Figures earnings={earnings} currency={@currency}/>
   <article class="card stack">
     <div class="row">

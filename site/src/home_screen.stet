@@ -10,6 +10,7 @@ import ./booking_forms { HandInButton }
 import ./earnings_screen { EarningsView }
 import ./layout { Shell }
 import ./parts { Amount, one_page }
+import ./request_forms { DeclinedAlert }
 import ./show
 
 view HomeScreen() at "/" in Shell {
@@ -23,7 +24,7 @@ view HomeScreen() at "/" in Shell {
     if @home is :adviser(_) { <HandInButton agency={@agency}/> }
   </header>
   match @home {
-    :adviser(earnings) => <EarningsView earnings={earnings} agency={@agency}/>
+    :adviser(earnings) => <EarningsView earnings={earnings} agency={@agency} is_own={true}/>
     :manager(team) => <TeamView team={team} agency={@agency}/>
   }
 }
@@ -33,6 +34,7 @@ view TeamView(team: Team, agency: Agency) {
   rows = team.advisers
   due = payout(rows.map(row => row.totals.payable))
 
+  for declined in team.declined { <DeclinedAlert declined={declined} is_own={true}/> }
   if not team.has_tiers or not team.has_invited { <GettingStarted team={team}/> }
   <dl class="stats">
     <div>

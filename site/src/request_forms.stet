@@ -7,6 +7,7 @@ import widgets/toasts
 import ../../share/booking { Details, Note, Request }
 import ../../share/money { Currency, Price }
 import ../../src/booking_steps { Shown }
+import ../../src/declines { Declined }
 import ../../src/proposals { Forecast, Proposal }
 import ../../src/requests
 import ../../src/review
@@ -97,6 +98,27 @@ pub view RequestButtons(booking: Shown, proposal: Proposal) {
       </form>
     </dialog.Dialog>
   }
+}
+
+pub view DeclinedAlert(declined: Declined, is_own: Bool) {
+  <div class="alert warning declined">
+    <div>
+      <p>
+        "The request to change " <a href="/bookings/{declined.id}">{declined.reference}</a>
+        " was declined by {declined.by}"
+      </p>
+      <p>"Reason: {declined.reason}"</p>
+    </div>
+    if is_own {
+      <button
+        class="small"
+        aria-label="Dismiss {declined.reference}"
+        on.click={await Server.requests.dismiss(declined.id, declined.step)}
+      >
+        "Dismiss"
+      </button>
+    }
+  </div>
 }
 
 // `details` are the accepted ones.

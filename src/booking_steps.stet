@@ -1,5 +1,6 @@
 // The checks and the record keeping that every change to a booking shares.
 import calls { Edit, Seen }
+import time { YearMonth }
 import server/backend { Tx }
 import server/private_rows { Private }
 import ../share/booking { Action, Details, Note, Request, Status, reference_key }
@@ -53,16 +54,22 @@ pub fn decide(edit db: State, tx: Tx, seen: Seen<Shown>, action: Action, note: N
   seen.check_unchanged(shown(booking))
   status = next_status(booking, action)
   this_month = db.today(tx.now).year_month()
-  (details, replaced): (Details, Details?) = if action is :approve
-      and booking.asked() is some(asked) {
-    (copy asked, some(copy booking.details))
-  } else {
-    (copy booking.details, none)
-  }
-
+  details = if action is :approve { approved_details(booking) } else { copy booking.details }
+  replaced = if action is :approve { some(copy booking.details) } else { none }
   event = Event { at: tx.now, by: tx.user_id, action, note, replaced }
   save(edit db, seen.value.id, adviser_id, Booking { ..booking, details, status }, event)
   db.keep_month_closed(booking, this_month)
+  prove every month: YearMonth {
+    if month < this_month and (old db).has_had_sales_in(month) { db.has_had_sales_in(month) }
+  }
+}
+
+fn approved_details(booking: Booking) -> Details {
+  claim booking.asked() == result and result.sold_on == booking.details.sold_on
+
+  asked = booking.asked() else panic("only an open request is approved")
+  if asked.sold_on != booking.details.sold_on { panic("no request changes the sale date") }
+  asked
 }
 
 // For an action that replaces the details. Returns them as they were saved.

@@ -55,10 +55,18 @@ pub fn Books.next_statement(self) -> Statement {
 
 // The bookings whose open requests hold this statement back.
 pub fn Books.holding(self, statement: Statement) -> List<Booking> {
+  claim identical(result, @ledger.bookings.filter(booking => holds(booking, statement.lines)))
+
   months = Set.of(statement.lines.map(line => line.details.month()))
   @ledger.bookings.filter(
     booking => booking.asked() is not none and months.has(booking.details.month())
   )
+}
+
+pub fn Books.is_held(self, statement: Statement) -> Bool {
+  claim result == @has_hold_on(statement)
+
+  not @holding(statement).is_empty()
 }
 
 // Gives the last line about each booking, by its id. That line's `earned` is all that the
@@ -192,6 +200,22 @@ pub spec fn Books.is_line_for(self, line: Line, booking: Booking) -> Bool {
     and line.rate == @ledger.rate_in(booking.details.sold_on.year_month())
     and line.earlier_rate == @last_line(booking.id)?.rate
     and is_true_reason(line.reason, booking, @ledger.today, @last_line(booking.id))
+}
+
+pub spec fn Books.has_hold_on(self, statement: Statement) -> Bool {
+  opaque
+
+  any booking in @ledger.bookings { holds(booking, statement.lines) }
+}
+
+// Its last step is a request, and one of the lines has a sale date in the month of its own sale.
+pub spec fn holds(booking: Booking, lines: [Line]) -> Bool {
+  opaque
+
+  sold_on = booking.details.sold_on
+  booking.history.last() is some(event)
+    and event.asked is not none
+    and any line in lines { line.details.sold_on.year_month() == sold_on.year_month() }
 }
 
 // What each reason tells an adviser about a booking, given the last line that was about it.

@@ -6,17 +6,15 @@ import ./state { Booking, State }
 // `step` is the decline's position in the booking's history.
 pub data Declined { key id: Text, step: Int, reference: Text, by: Text, reason: Text }
 
+// The tables are read in a `map`, since privacy.stet can't follow a filter that reads them.
 pub fn undismissed(db: State, adviser_id: Str, ledger: Ledger) -> List<Declined> {
-  ledger.bookings
-    .filter_map(booking => last_decline(db, booking))
-    .filter(it => not db.dismissals.has((adviser_id, it.id, it.step)))
+  ledger.bookings.map(booking => to_tell(db, adviser_id, booking)).filter_map(it => it)
 }
 
-// Returns none if the adviser has asked again since.
-pub fn last_decline(db: State, booking: Booking) -> Declined? {
-  step = try booking.history.find_last_where(event => event.action is :ask | :decline)
+pub fn to_tell(db: State, adviser_id: Str, booking: Booking) -> Declined? {
+  step = try last_decline(booking)
+  if db.dismissals.has((adviser_id, booking.id, step)) { return none }
   event = booking.history[step]
-  if event.action is :ask { return none }
   Declined {
     id: booking.id,
     step,
@@ -24,4 +22,10 @@ pub fn last_decline(db: State, booking: Booking) -> Declined? {
     by: account.name_of(db, event.by),
     reason: event.note,
   }
+}
+
+// Returns its position in the history, or none if the adviser has asked again since.
+pub fn last_decline(booking: Booking) -> Int? {
+  step = try booking.history.find_last_where(event => event.action is :ask | :decline)
+  if booking.history[step].action is :decline { step } else { none }
 }

@@ -225,6 +225,8 @@ pub data Gain { rate_after: Rate, earned: Money, waiting: Money }
 // For an accepted booking, and details that keep its sale date. This prices only that month, since
 // the Review screen needs it for every request.
 pub fn Ledger.gain_if_approved(self, booking: Booking, asked: Details) -> Gain {
+  claim @is_gain_for(result, booking, asked)
+
   month = booking.details.month()
   rate = @rate_in(month)
   rate_after = rate_for(@tiers_in(month), @sales_in(month) - booking.details.value + asked.value)
@@ -245,4 +247,88 @@ pub fn Ledger.gain_if_approved(self, booking: Booking, asked: Details) -> Gain {
   }
 
   gain
+}
+
+pub spec fn Ledger.is_gain_for(self, gain: Gain, booking: Booking, asked: Details) -> Bool {
+  month = booking.details.month()
+  gain.rate_after
+      == rate_for(@tiers_in(month), @sales_in(month) - booking.details.value + asked.value)
+    and gain.earned.units
+      == @bookings.sum(other => @cents_gained(other, booking, asked, gain.rate_after, true))
+    and gain.waiting.units
+      == @bookings.sum(other => @cents_gained(other, booking, asked, gain.rate_after, false))
+}
+
+// What one booking adds to the commission on departed trips, or to that on the rest.
+pub spec fn Ledger.cents_gained(
+  self,
+  other: Booking,
+  changed: Booking,
+  asked: Details,
+  rate_after: Rate,
+  is_departed: Bool,
+) -> Int {
+  if other.status != :accepted or other.details.month() != changed.details.month() { return 0 }
+  details = if other.id == changed.id { asked } else { other.details }
+  was = if (other.details.departs_on < @today) == is_departed {
+    @commission(other).units
+  } else {
+    0
+  }
+
+  now = if (details.departs_on < @today) == is_departed {
+    commission_on(details.value, rate_after).units
+  } else {
+    0
+  }
+
+  now - was
+}
+
+// What's foretold is what approval does, to the cent. `after` is any ledger that's like `before`,
+// but with one accepted booking given the details that were asked for.
+pub proof fn gain_is_foretold(
+  before: Ledger,
+  after: Ledger,
+  at: Size,
+  approved: Booking,
+  gain: Gain,
+) {
+  require at < before.bookings.size and before.bookings[at].status == :accepted
+  require every i, other in before.bookings { i == at or other.id != before.bookings[at].id }
+  require approved.status == :accepted
+    and approved.details.sold_on == before.bookings[at].details.sold_on
+  require identical(after.plans, before.plans) and after.today == before.today
+  require identical(after.bookings, before.bookings[..at] + [approved] + before.bookings[at + 1..])
+  require before.is_gain_for(gain, before.bookings[at], approved.details)
+
+  claim gain.rate_after == after.rate_in(approved.details.month())
+  claim gain.earned.units
+    == after.bookings.sum(it => after.earned_on(it).units)
+      - before.bookings.sum(it => before.earned_on(it).units)
+  claim gain.waiting.units
+    == after.bookings.sum(it => after.waiting_on(it).units)
+      - before.bookings.sum(it => before.waiting_on(it).units)
+
+  spec booking = before.bookings[at]
+  prove every month: YearMonth {
+    cents_sold(after.bookings, month)
+      == cents_sold(before.bookings, month)
+        + if month == booking.details.month() {
+          approved.details.value.units - booking.details.value.units
+        } else {
+          0
+        }
+  }
+
+  prove gain.rate_after == after.rate_in(approved.details.month())
+  prove every i, other in before.bookings {
+    after.earned_on(after.bookings[i]).units - before.earned_on(other).units
+      == before.cents_gained(other, booking, approved.details, gain.rate_after, true)
+  }
+
+  prove every i, other in before.bookings {
+    after.waiting_on(after.bookings[i]).units - before.waiting_on(other).units
+      == before.cents_gained(other, booking, approved.details, gain.rate_after, false)
+  }
 }

@@ -9,13 +9,15 @@ import ./account
 import ./agency
 import ./booking_list
 import ./bookings
+import ./declines { to_tell, undismissed }
 import ./earnings
 import ./home
+import ./ledger { Ledger }
 import ./months
 import ./plans
 import ./requests
 import ./roles { Role }
-import ./state { State, owned }
+import ./state { Booking, State, owned }
 import ./statements
 
 // Every query that doesn't take `Staff`, with its arguments. Add a case for each new one.
@@ -45,6 +47,14 @@ pub fn others_rows_change_no_reply(
   claim result by { cases asked }
 
   proof own_rows_alike(a, b, user.id)
+  prove every booking: Booking {
+    identical(to_tell(a, user.id, booking), to_tell(b, user.id, booking))
+  }
+
+  prove every ledger: Ledger {
+    identical(undismissed(a, user.id, ledger), undismissed(b, user.id, ledger))
+  }
+
   match asked {
     :me => agree(a, b, db => account.me(user, db))
     :agency => agree(a, b, db => agency.get(user, db, now))

@@ -43,7 +43,5 @@ export mutation dismiss(edit db: State, edit tx: Tx, id: Text, step: Int) {
   actor = access.actor(tx)
   (adviser_id, booking) = access.find_booking(db, actor, id)
   actor.permit(:ask, adviser_id)  // The answer is for whoever may ask.
-  if last_decline(db, booking)?.step == step {
-    db.dismissals.put((adviser_id, id, step), Dismissal {})
-  }
+  if last_decline(booking) == step { db.dismissals.put((adviser_id, id, step), Dismissal {}) }
 }

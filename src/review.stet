@@ -8,7 +8,7 @@ import ./booking_steps { Shown, shown }
 import ./bookings { Effect, effect }
 import ./earnings { totals }
 import ./proposals { Proposal, proposal, proposal_in }
-import ./state { State }
+import ./state { State, contents }
 
 // `returned_for` is the reason that a manager gave, if it has been returned before.
 pub type Question = booking(effect: Effect, returned_for: Text?) | request(Proposal)
@@ -103,6 +103,11 @@ export mutation approve(
   seen: Seen<Shown>,
   request: Seen<Proposal>,
 ) {
+  // The booking gets just the details that the manager was shown.
+  claim if succeeds {
+    db.bookings.row(seen.value.id) is some(row) and contents(row).details == request.value.asked
+  }
+
   check_proposal(db, tx, seen.value.id, request)
   booking_steps.decide(edit db, tx, seen, :approve)
 }
@@ -122,6 +127,10 @@ export mutation decline(
 
 // A page is out of date if the request has changed, or if what it would do has.
 fn check_proposal(db: State, tx: Tx, id: Str, request: Seen<Proposal>) {
+  claim if succeeds {
+    db.bookings.row(id) is some(row) and contents(row).asked() == request.value.asked
+  }
+
   actor = access.actor(tx)
   (adviser_id, booking) = access.find_booking(db, actor, id)
   current = proposal_in(access.books(db, actor, adviser_id, tx.now), booking)

@@ -336,7 +336,7 @@ fn statement_rules(before: State, after: State, is_manager: Bool, edit tx: saved
   // Its adviser can't ask in the same change, since they don't issue it.
   are_free = after.statements.all_changes(before.statements, (_, _, new_row) => {
     row = new_row else return true
-    before.books(private_rows.read_as(row.owner), tx.now).holding(inside(row).statement).is_empty()
+    not before.books(private_rows.read_as(row.owner), tx.now).is_held(inside(row).statement)
   })
 
   kept_holds =

@@ -75,7 +75,7 @@ fn list_for(
       due: due(adviser_id, next, currency),
       adviser,
       may_issue: viewer.may_issue(adviser_id),
-      is_held: not books.holding(next).is_empty(),
+      is_held: books.is_held(next),
     })
   }
 
@@ -141,11 +141,7 @@ export mutation issue(_: Staff, edit db: State, edit tx: Tx, seen: Seen<Due>) {
 
   books = access.books(db, actor, adviser_id, tx.now)
   statement = books.next_statement()
-  check_seen(seen, statement, db.settings.currency)
-  if not books.holding(statement).is_empty() {
-    fail calls.invalid("This statement is held until a request to change a booking is decided.")
-  }
-
+  check_seen(seen, books, statement, db.settings.currency)
   issued = Issued {
     statement,
     adviser: account.name_of(db, adviser_id),
@@ -154,10 +150,17 @@ export mutation issue(_: Staff, edit db: State, edit tx: Tx, seen: Seen<Due>) {
   }
 
   db.statements.insert((adviser_id, statement.number), Private(adviser_id, issued))
+  spec ruled = (old db).books(private_rows.read_as(adviser_id), tx.now)
+  prove identical(ruled, books)
+  prove db.statements.row((adviser_id, statement.number)) is some(row)
+    and contents(row).statement == ruled.next_statement()
+    and contents(row).issued_on == (old db).today(tx.now)
 }
 
-fn check_seen(seen: Seen<Due>, statement: Statement, currency: Currency) {
-  claim if succeeds { is_due_for(seen.value, statement, currency) }
+fn check_seen(seen: Seen<Due>, books: Books, statement: Statement, currency: Currency) {
+  claim if succeeds {
+    is_due_for(seen.value, statement, currency) and not books.is_held(statement)
+  }
 
   if seen.value.number < statement.number {
     fail calls.invalid("That statement has already been issued.")
@@ -169,6 +172,10 @@ fn check_seen(seen: Seen<Due>, statement: Statement, currency: Currency) {
   )
   if statement.lines.is_empty() {
     fail calls.invalid("Nothing has changed since the last statement.")
+  }
+
+  if books.is_held(statement) {
+    fail calls.invalid("This statement is held until a request to change a booking is decided.")
   }
 }
 

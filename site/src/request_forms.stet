@@ -67,11 +67,14 @@ view Preview(booking: Shown, value: Price, departs_on: Date, currency: Currency)
 // of the adviser's others, but the server refuses any that aren't the ones on the screen.
 pub view RequestButtons(booking: Shown, proposal: Proposal) {
   live decision = calls.deciding_on(booking)
+
+  // allow(unchecked-edit): `decision` covers the request, and its effects may change as they watch.
+  live shown = Seen.of(proposal)
   live reference = booking.details.reference
   var is_declining = false
 
   fn decline(note: Note) {
-    await Server.review.decline(@decision.seen, Seen.of(proposal), note)
+    await Server.review.decline(@decision.seen, @shown, note)
     @is_declining = false
   }
 
@@ -80,7 +83,7 @@ pub view RequestButtons(booking: Shown, proposal: Proposal) {
     <button
       class="primary"
       aria-label="Approve {@reference}"
-      on.click={await Server.review.approve(@decision.seen, Seen.of(proposal))}
+      on.click={await Server.review.approve(@decision.seen, @shown)}
     >
       "Approve"
     </button>

@@ -59,6 +59,8 @@ pub fn decide(edit db: State, tx: Tx, seen: Seen<Shown>, action: Action, note: N
   event = Event { at: tx.now, by: tx.user_id, action, note, replaced }
   save(edit db, seen.value.id, adviser_id, Booking { ..booking, details, status }, event)
   db.keep_month_closed(booking, this_month)
+
+  // An approval keeps the sale date, so no ended month loses its sales.
   prove every month: YearMonth {
     if month < this_month and (old db).has_had_sales_in(month) { db.has_had_sales_in(month) }
   }

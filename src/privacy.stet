@@ -47,6 +47,8 @@ pub fn others_rows_change_no_reply(
   claim result by { cases asked }
 
   proof own_rows_alike(a, b, user.id)
+
+  // The dismissals may differ too, but only this adviser's are read.
   prove every booking: Booking {
     identical(to_tell(a, user.id, booking), to_tell(b, user.id, booking))
   }

@@ -150,6 +150,8 @@ export mutation issue(_: Staff, edit db: State, edit tx: Tx, seen: Seen<Due>) {
   }
 
   db.statements.insert((adviser_id, statement.number), Private(adviser_id, issued))
+
+  // The rules work the statement out afresh, from the same books.
   spec ruled = (old db).books(private_rows.read_as(adviser_id), tx.now)
   prove identical(ruled, books)
   prove db.statements.row((adviser_id, statement.number)) is some(row)

@@ -109,6 +109,23 @@ def catch_up(manager, adviser):
     due = manager.call("statements/get", adviser_id=adviser.call("account/me")["id"], number=1)["due"]
     assert (len(due["lines"]), due["amount"]) == (BOOKINGS_EACH, 5 * BOOKINGS_EACH)
     manager.call("statements/issue", seen=due)
+    return due["lines"]
+
+
+def ask_about_all(manager, adviser, lines):
+    """Asks to double each of those bookings, with the longest reason, and has a few approved."""
+    for line in lines:
+        was = {name: line["details"][name] for name in ["traveler", "trip", "value", "departs_on"]}
+        change = dict(was=dict(was, reason=""), now=dict(was, value=200, reason="R" * 500))
+        adviser.call("requests/ask", id=line["booking_id"], change=change)
+    queue = manager.call("review/queue")
+    assert [it["booking"]["id"] for it in queue] == [line["booking_id"] for line in lines]
+    for i, line in enumerate(lines[::200]):
+        page = manager.call("bookings/get", id=line["booking_id"])
+        assert page["proposal"]["forecast"]["if_approved"]["payable"] == 5 * (i + 1)
+        manager.call("review/approve", seen=page["booking"], request=page["proposal"])
+    [listed] = adviser.call("statements/list")["next"]
+    assert listed["is_held"] and listed["due"]["amount"] == 5 * len(lines[::200])
 
 
 def time_screens(manager, adviser):
@@ -136,7 +153,10 @@ with tempfile.TemporaryDirectory() as folder:
         with ThreadPoolExecutor(4) as pool:
             list(pool.map(lambda number: sell(manager, advisers[number], number), range(ADVISERS)))
         time_screens(manager, advisers[0])
-        catch_up(manager, invited(manager, log, ADVISERS))
+        latecomer = invited(manager, log, ADVISERS)
+        ask_about_all(manager, latecomer, catch_up(manager, latecomer))
+        print(f"With {manager.call('review/count')} requests open:")
+        time_screens(manager, latecomer)
     finally:
         server.terminate()
         server.wait()

@@ -3,7 +3,7 @@
 ## Open questions
 The brief and the tickets are silent on this. It has the answer that the app gives today.
 
-- **Does a request hold a statement on which the adviser owes money?** Yes, like any other. So an adviser can put off a debt by asking again after each decline, until their bookings' histories are full.
+- **Should a statement that was issued before canceled trips were listed gain that section?** No, since a statement never changes. Its deductions stay unexplained.
 
 ## Rules that always hold
 
@@ -42,8 +42,11 @@ The brief and the tickets are silent on this. It has the answer that the app giv
 ### Statements
 - Each new statement equals the commission now earned on departed trips, minus everything on earlier statements. So nobody is paid twice.
 - A statement never changes and is never removed, and a manager never issues one that has changed since they saw it.
-- No statement is issued while its adviser has an open request in a month of sale that it has a line in. That goes by the sale dates on its lines.
+- No statement is issued while its adviser has an open request in a month of sale that it has a line in. That goes by the sale dates on its lines, and holds even a statement on which the adviser owes money.
 - A statement's lines add up to its amount. There's one for each booking whose commission has changed.
+- For each month of sale in which a statement has a "Month repriced" line that takes money back, it lists all of the adviser's canceled bookings that were sold in that month, even one that has a line too.
+- That list only explains. It adds no line, and alters no amount.
+- A statement names only its own adviser's bookings.
 
 ## Other rules that you'd notice
 - A trip is payable from the day after it departs, in the agency's time zone. It can still be canceled later, and its commission then comes back on the next statement.
@@ -66,11 +69,14 @@ The brief and the tickets are silent on this. It has the answer that the app giv
 - A total that's exactly on a tier's threshold reaches that tier.
 - Commission is rounded for each booking, to the nearest cent, with halves going up.
 - The warnings about dropping a tier name only trips that haven't departed. Any accepted booking's own page says what canceling it would cost.
-- A statement is issued only if some booking's commission has changed since the last one. The page sends its lines back to be compared, which limits it to 2 MB, or some thousands of lines.
+- A statement is issued only if some booking's commission has changed since the last one. The page sends its lines and canceled trips back to be compared, which limits it to 2 MB, or some thousands of them.
 - A line says "Sale date corrected" in place of "Month repriced" if the booking's sale month differs from that on its last line. Any other reason comes first, and issued statements keep their words.
 - The team's "Payable now", and the question for "Issue all", give the sum of the advisers' positive amounts. What any of them owes back is totaled separately.
 - A held statement can be read, says why it's held, and links to those bookings. It counts in "Payable now". "Issue all" leaves it out, and says whose it is.
 - Each line of a statement shows the departure date that its booking had when it was issued.
+- Each line's amount is in view at any width, and on paper.
+- "Canceled trips in repriced months" is below a statement's lines, and is printed with it. Each entry has the reference, the traveler, the value and the day that the booking was last canceled, in the agency's time zone, and links to it. Months go oldest first, and their trips by sale date and then by when they were first handed in. A month with none is left out, and so is an empty section.
+- That section is part of the statement. So it stays as it was issued, whatever is later canceled, reinstated or corrected, and in any new time zone. A statement is refused if its section has changed since the manager's page was drawn, even for the same amount.
 - Two advisers can have the same name. So the last column of a manager's CSV is the adviser's email address, even for old statements and people who have left.
 - A manager's lists include everyone who has ever handed in a booking, so someone who has left still gets statements as their trips depart.
 - Disabling a manager, or making them an adviser, withdraws their unused invitations for good, and the page lists whom those were for. An invitation is that of the manager who sent it last. One from before senders were recorded is nobody's until it's sent again.

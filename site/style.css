@@ -53,9 +53,19 @@ main :is(h1, h2, hgroup p, .alert) { overflow-wrap: anywhere }
 /* Why a statement is held */
 .held :is(p, ul) { max-width: none; margin: 0 }
 
-/* A statement's lines, whose nine columns have to fit on a sheet of paper */
-.lines .wrap { min-width: 5.5rem }
-@media print { .lines table { font-size: .75rem } .lines td:not(.wrap) { white-space: nowrap } }
+/* A statement's lines. Wherever they aren't cards, nine columns have to fit. So all but money can
+   wrap, and the text shrinks with the room that it has. */
+.lines { container-type: inline-size }
+.lines .wrap { min-width: 0; overflow-wrap: normal }
+.lines .two-lines, .lines .two-lines small { white-space: normal; overflow-wrap: anywhere }
+.lines .two-lines small { font-size: .93em }
+@container (width > 48rem) {
+  .lines :is(td, th) { padding-inline: .375rem; font-size: min(1em, 1.5cqi) }
+}
+@media print {
+  .lines :is(td, th) { padding-inline: .3em; font-size: min(.75rem, 1.6cqi) }
+  .lines td:not(.wrap) { white-space: nowrap }
+}
 
 /* A booking's history */
 .timeline { display: grid; margin: 0; padding: 0; list-style: none }

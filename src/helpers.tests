@@ -137,3 +137,9 @@ pub fn table_rows(tab: BrowserTab) -> List<Text> {
     tab.texts(css("tbody tr:nth-child({i + 1} of :has(a)) :is(td, th)")).join(" | ")
   })
 }
+
+// Whether each match lies between the sides of a window this wide, with none of it cut off.
+pub fn is_in_view(tab: BrowserTab, target: Str, width: Int) -> Bool {
+  not tab.overflows_horizontally(target)
+    and tab.bounding_boxes(target).all(box => box.x >= 0.0 and box.x + box.width <= F64(width))
+}

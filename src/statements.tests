@@ -2,13 +2,14 @@ import csv
 import tasks
 import test_tabs { BrowserTab, css }
 import server/scenarios { TestClient, kill, start, wait }
+import ../share/booking { Details, Label }
 import ../share/money { Price }
 import ../share/tiers { Plan, Tier }
 import ./agency
 import ./bookings
 import ./helpers {
-  accepted, approve, ask, decline, details, issue_next, manager_with_plan, next_due, older_plan,
-  seen, table_rows,
+  accepted, approve, ask, decline, details, is_in_view, issue_next, manager_with_plan, next_due,
+  older_plan, seen, table_rows,
 }
 import ./main { play }
 import ./people { id_of, invited, invited_as_ann }
@@ -171,6 +172,39 @@ test "a printed statement has room for all of its columns" with scenarios, test_
     tab.resize(720, 1_000)
     amount = tab.bounding_box(css("tbody td:last-child"))
     expect amount.x + amount.width <= 720.0
+  })
+}
+
+// The rows are cards up to a window of 1,079 pixels, so the table is at its narrowest at 1,080.
+test "the widest lines keep their amounts in view in any window, and on paper"
+    with scenarios, test_tabs {
+  set_time_limit(2m)
+  play(() => {
+    tiers: List<Tier> = [Tier { from: 0, rate: 44.44 }, Tier { from: 20_000_001, rate: 99.99 }]
+    (mia, ann) = (manager_with_plan(Plan { ..older_plan, tiers }), invited("ann"))
+    saved = agency.Settings { currency: :usd, zone: "UTC" }
+    in_francs = agency.Settings { ..saved, currency: :chf }
+    _ = mia.send(Server.agency.update(calls.Edit.of(saved, in_francs)))
+    traveler = Label.of("W".repeat(80)) else panic("too long")
+    ids = List.filled_by(3, i => accepted(ann, mia, Details {
+      ..details("W".repeat(29) + "{i}", 10_000_000, departs: "2027-02-20"),
+      traveler,
+    }))
+
+    _ = issue_next(mia, ann)
+    ask(ann, ids[1], departs: "2027-04-15")
+    approve(mia, ids[1])
+    ann.send(Server.bookings.cancel(seen(ann, ids[2]), ""))
+    tab = ann.open_tab("/statements/{id_of(ann)}/2")
+    for (width, is_printing) in [
+      (320, false), (390, false), (760, false), (800, false), (1_024, false), (1_079, false),
+      (1_080, false), (1_220, false), (1_280, false), (1_920, false), (640, true), (720, true),
+    ] {
+      tab.set_printing(is_printing)
+      tab.resize(width, 1_000)
+      expect is_in_view(tab, css(".lines :is(table, strong)"), width)
+      expect tab.bounding_box(css(".lines table")).width <= tab.bounding_box(css(".lines")).width
+    }
   })
 }
 

@@ -149,10 +149,10 @@ view Lines(statement: Statement, currency: Currency) {
   live columns = [
     data_table.column("traveler", "Booking", cell_class: "wrap"),
     data_table.column("reason", "Why", cell_class: "wrap"),
-    data_table.column("sold_on", "Sold"),
-    data_table.column("departs_on", "Departure"),
+    data_table.column("sold_on", "Sold", cell_class: "wrap"),
+    data_table.column("departs_on", "Departure", cell_class: "wrap"),
     data_table.column("value", "Value"),
-    data_table.column("rate", "Rate", sortable: false, numeric: true),
+    data_table.column("rate", "Rate", sortable: false, numeric: true, cell_class: "wrap"),
     data_table.column("earned", "Earned"),
     data_table.column("earlier", "Earlier"),
     data_table.column("change", "Amount", cell_class: "card-top"),
@@ -165,7 +165,7 @@ view Lines(statement: Statement, currency: Currency) {
     on.query: @query = value,
   )
 
-  <data_table.Table table={@table} label="Lines" empty="Nothing has changed yet.">
+  <data_table.Table table={@table} label="Lines" empty="Nothing has changed yet." class="in-pane">
     view cell(row, field) {
       match field {
         "traveler" => <BookingLink id={row.id} title={row.traveler} detail={row.reference}/>

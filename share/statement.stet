@@ -1,5 +1,6 @@
 // What a statement says. It holds its own copy of each figure, so nothing that happens to a booking
 // later can change it.
+import time { Date }
 import ./booking { Details }
 import ./money { Money, Rate }
 
@@ -28,10 +29,27 @@ pub data Line {
 
 pub fn Line.change(self) -> Money { @earned - @earlier }
 
+// A canceled booking that was sold in a month whose repricing takes money back.
+pub data CanceledTrip {
+  key booking_id: Text,
+  reference: Text,
+  traveler: Text,
+  value: Money,
+  sold_on: Date,
+  canceled_on: Date,
+}
+
 // `earned` is the commission on all of the adviser's departed trips, and `earlier` is the total of
 // their earlier statements. There's a line for each booking whose commission has changed.
-pub data Statement { number: Int, earned: Money, earlier: Money, amount: Money, lines: List<Line> }
-  where amount == earned - earlier and amount == lines.sum(line => line.change())
+// `canceled` only explains those, and is empty in a statement from before it was added.
+pub data Statement {
+  number: Int,
+  earned: Money,
+  earlier: Money,
+  amount: Money,
+  lines: List<Line>,
+  canceled: List<CanceledTrip> = [],
+} where amount == earned - earlier and amount == lines.sum(line => line.change())
 
 // This fails if the `where` above is weakened, which no correct statement would show.
 pub proof fn every_statement_adds_up(statement: Statement) {

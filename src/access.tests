@@ -109,7 +109,7 @@ fn probe(outsiders: [TestClient], adviser_id: Str, booking: calls.Seen<Shown>) {
   Shown { id, details: saved, .. } = booking.value
   settings = agency.Settings { currency: :usd, zone: "UTC" }
   same_tiers = calls.Edit.of(usual_plan.tiers, usual_plan.tiers)
-  due = Due { adviser_id, number: 1, amount: 0, currency: :usd, lines: [] }
+  due = Due { adviser_id, number: 1, amount: 0, currency: :usd, lines: [], canceled: [] }
   request = details("A1", 7).as_request("Why not?")
   for outsider in outsiders {
     _ = outsider.post_call(Server.months.get(adviser_id, saved.month()))

@@ -2,13 +2,14 @@
 part proofs/books
 
 import time { Date }
+import tzdata
 import ../share/money { Money }
-import ../share/statement { Line, Reason, Statement }
+import ../share/statement { CanceledTrip, Line, Reason, Statement }
 import ./ledger { Ledger }
 import ./state { Booking, Issued }
 
-// The statements are in the order that they were issued.
-pub data Books { ledger: Ledger, statements: List<Issued> }
+// The statements are in the order that they were issued. `zone` is the agency's time zone.
+pub data Books { ledger: Ledger, statements: List<Issued>, zone: Text }
 
 pub fn Books.stated(self) -> Money { @statements.sum(issued => issued.statement.amount) }
 
@@ -50,7 +51,34 @@ pub fn Books.next_statement(self) -> Statement {
     earlier: @stated(),
     amount: @payable(),
     lines: lines.sorted_by(line => (line.details.month(), line.details.departs_on)),
+    canceled: @canceled_behind(lines),
   }
+}
+
+// The canceled trips of each month in which one of these lines takes money back by repricing. Ids
+// sort in the order that their bookings were handed in.
+fn Books.canceled_behind(self, lines: [Line]) -> List<CanceledTrip> {
+  deductions = lines.filter(line => line.reason is :repriced and line.change() < 0)
+  if deductions.is_empty() { return [] }
+  months = Set.of(deductions.map(line => line.details.month()))
+  zone = tzdata.load(@zone) else panic("only a known zone is saved")
+  @ledger.bookings
+    .filter(booking => booking.status is :canceled and months.has(booking.details.month()))
+    .map(booking => CanceledTrip {
+      booking_id: booking.id,
+      reference: booking.details.reference,
+      traveler: booking.details.traveler,
+      value: booking.details.value,
+      sold_on: booking.details.sold_on,
+      canceled_on: zone.to_local(canceled_at(booking)).date,
+    })
+    .sorted_by(trip => (trip.sold_on, trip.booking_id[..]))
+}
+
+// It may have been canceled before, and reinstated.
+fn canceled_at(booking: Booking) -> Moment {
+  booking.history.last_where(event => event.action is :cancel)?.at
+    else panic("a cancellation is recorded in the history")
 }
 
 // The bookings whose open requests hold this statement back.

@@ -1,11 +1,11 @@
 import ../share/booking { Status }
 import ../share/money { Price }
 import ./helpers { day, details, usual_plan }
-import ./slow_model { Drawn, booking_from, date_at }
+import ./slow_model { Drawn, booking_from, date_at, set_status }
 
 // Issues the next statement, and returns it.
 fn issue(edit statements: List<Issued>, ledger: Ledger) -> Statement {
-  statement = Books { ledger, statements }.next_statement()
+  statement = Books { ledger, statements, zone: "UTC" }.next_statement()
   statements.push(Issued { statement, adviser: "ann", issued_on: ledger.today, issued_by: "mia" })
   statement
 }
@@ -19,7 +19,7 @@ test "each line says why a booking's commission has changed" {
   var statements = List<Issued>()
   expect next_lines(edit statements, bookings) == ["a departed 480.00", "b departed 320.00"]
   expect next_lines(edit statements, bookings) == []
-  bookings[1].status = :canceled
+  set_status(edit bookings[1], :canceled, day("2027-03-01"))
   expect next_lines(edit statements, bookings) == ["a repriced -180.00", "b canceled -320.00"]
   bookings[1].status = :accepted
   expect next_lines(edit statements, bookings) == ["a repriced 180.00", "b departed 320.00"]
@@ -60,7 +60,8 @@ test "whatever happens between statements, they add up to what the slow model ha
         bookings[at] = booking_from(at, drawn)
       }
       :set_status(n, status) => if bookings.size > 0 {
-        bookings[Int(n) % bookings.size].status = status
+        at = Int(n) % bookings.size
+        set_status(edit bookings[at], status, date_at(step))
       }
       :time_passes => step += 1
       :issue => {
@@ -72,4 +73,19 @@ test "whatever happens between statements, they add up to what the slow model ha
       }
     }
   }
+}
+
+// Each sale is paid as if it were accepted, and then takes its drawn status, so many are repriced.
+test "a statement lists the same canceled trips as the slow model" (sales: List<Drawn>) {
+  (today, plans) = (date_at(11), slow_model.plans)
+  var statements = List<Issued>()
+  all_accepted =
+    List.filled_by(sales.size, i => Booking { ..booking_from(i, sales[i]), status: :accepted })
+  expect issue(edit statements, Ledger(all_accepted, plans, today)).canceled == []
+
+  var bookings = List.filled_by(sales.size, i => booking_from(i, sales[i]))
+  for i in 0..bookings.size by 3 { set_status(edit bookings[i], :canceled, date_at(6 + i % 5)) }
+  statement = issue(edit statements, Ledger(bookings, plans, today))
+  expect statement.canceled.map(trip => (trip.booking_id, trip.canceled_on))
+    == slow_model.canceled_trips(bookings, statement.lines)
 }

@@ -3,9 +3,10 @@
 import time { Date }
 import ../share/booking { Details, Status }
 import ../share/money { Money, Price }
+import ../share/statement { Line }
 import ../share/tiers { Plan, Tier }
 import ./helpers { day, month, usual_plan }
-import ./state { Booking }
+import ./state { Booking, Event }
 
 // Few days and round values are drawn, so that ties and totals on a threshold are common.
 pub type Drawn {
@@ -28,9 +29,9 @@ pub fn date_at(step: Int) -> Date {
 }
 
 pub fn booking_from(number: Int, drawn: Drawn) -> Booking {
-  Booking {
-    id: "{number}",
-    status: if drawn.is_accepted { :accepted } else { drawn.status },
+  var booking = Booking {
+    id: number.zero_pad(4),
+    status: :accepted,
     history: [],
     details: Details {
       ..helpers.details("R{number}"),
@@ -39,6 +40,17 @@ pub fn booking_from(number: Int, drawn: Drawn) -> Booking {
       sold_on: date_at(drawn.sold),
       departs_on: date_at(drawn.sold + drawn.departs),
     },
+  }
+
+  if not drawn.is_accepted { set_status(edit booking, drawn.status, date_at(drawn.sold)) }
+  booking
+}
+
+// Gives a booking this status, and records it in the history if that's a cancellation.
+pub fn set_status(edit booking: Booking, status: Status, on: Date) {
+  booking.status = status
+  if status == :canceled {
+    booking.history.push(Event { at: on.start_of_day(), by: "ann", action: :cancel })
   }
 }
 
@@ -75,4 +87,25 @@ pub fn earned(bookings: [Booking], until: Date) -> Int {
   }
 
   total
+}
+
+// Gives the id of each canceled trip that a statement with these lines lists, and the day in UTC
+// that it was canceled. The bookings are in the order that they were handed in.
+pub fn canceled_trips(bookings: [Booking], lines: [Line]) -> List<(Text, Date)> {
+  var listed = List<(Text, Date)>()
+  for step in 0..=5 {
+    sold_on = date_at(step)
+    is_deducted = lines.any(
+      line => line.reason.label == "Month repriced"
+        and line.earned < line.earlier
+        and "{line.details.sold_on}"[..7] == "{sold_on}"[..7]
+    )
+    for booking in bookings {
+      if is_deducted and booking.status == :canceled and booking.details.sold_on == sold_on {
+        listed.push((booking.id, time.date(booking.history[booking.history.size - 1].at)))
+      }
+    }
+  }
+
+  listed
 }

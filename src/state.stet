@@ -168,13 +168,15 @@ pub fn State.books(self, reader: Reader, now: Moment) -> Books {
   Books {
     ledger: Ledger(opened(bookings, reader), @all_plans(), @today(now)),
     statements: opened(statements, reader),
+    zone: @settings.zone,
   }
 }
 
-// They have the agency's date and tiers, and each of that adviser's rows once, in the order of
-// their keys.
+// They have the agency's date, time zone and tiers, and each of that adviser's rows once, in the
+// order of their keys.
 pub spec fn State.are_books_of(self, books: Books, adviser_id: Str, now: Moment) -> Bool {
   books.ledger.today == @today(now)
+    and books.zone == @settings.zone
     and identical(
       books.ledger,
       Ledger(books.ledger.bookings, books.ledger.plans, books.ledger.today),

@@ -1,7 +1,7 @@
 // These tests break each rule in rules.stet on purpose. The mutations never do, so nothing else
 // would notice if a rule were weakened or removed.
 import ../share/money { Money, Price }
-import ../share/statement { Line }
+import ../share/statement { CanceledTrip, Line }
 import ./helpers { day, details, month, older_plan, usual_plan }
 
 const change_time = day("2027-03-01").start_of_day()
@@ -489,6 +489,20 @@ test "a statement for the right amount still has to show the right number, total
 
   expect broken_rule("mia", db => db.statements.put(("bo", 2), issued_as("bo", wrong)))
     .contains("line by line")
+}
+
+test "a statement can't name another adviser's booking as canceled" {
+  anns = CanceledTrip {
+    booking_id: "2",
+    reference: "2",
+    traveler: "The Lees",
+    value: 1_000,
+    sold_on: day("2027-02-10"),
+    canceled_on: day("2027-03-01"),
+  }
+
+  wrong = issued_as("bo", Statement { ..statement_of(30), canceled: [anns] })
+  expect broken_rule("mia", db => db.statements.put(("bo", 2), wrong)).contains("line by line")
 }
 
 test "a statement waits for each open request in the months of its lines" {

@@ -5,7 +5,7 @@ import time { Date }
 import server/backend { Now, Staff, Tx, User }
 import server/private_rows { Private }
 import ../share/money { Currency, Money }
-import ../share/statement { Line, Statement }
+import ../share/statement { CanceledTrip, Line, Statement }
 import ./access
 import ./account
 import ./books { Books }
@@ -18,6 +18,7 @@ pub data Due {
   amount: Money,
   currency: Currency,
   lines: List<Line>,
+  canceled: List<CanceledTrip>,
 }
 
 // A booking whose open request holds a statement back.
@@ -46,6 +47,7 @@ fn due(adviser_id: Str, statement: Statement, currency: Currency) -> Due {
     amount: statement.amount,
     currency,
     lines: statement.lines,
+    canceled: statement.canceled,
   }
 }
 
@@ -189,6 +191,7 @@ pub spec fn is_due_for(shown: Due, statement: Statement, currency: Currency) -> 
   shown.number == statement.number
     and shown.amount == statement.amount
     and shown.lines == statement.lines
+    and shown.canceled == statement.canceled
     and shown.currency == currency
 }
 

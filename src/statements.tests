@@ -9,7 +9,7 @@ import ./agency
 import ./bookings
 import ./helpers {
   accepted, approve, ask, decline, details, is_in_view, issue_next, manager_with_plan, next_due,
-  older_plan, seen, table_rows,
+  older_plan, seen, set_zone, table_rows,
 }
 import ./main { play }
 import ./people { id_of, invited, invited_as_ann }
@@ -469,6 +469,72 @@ test "a departure that's moved by request is paid or taken back, and each line k
     expect table_rows(ann.open_tab("/statements/{id_of(ann)}/2")) == [
       "The Lees A2 | Departure postponed | Feb 10, 2027 | Apr 15, 2027 | $7,000.00 | – | $0.00 | $560.00 | -$560.00",
     ]
+  })
+}
+
+// ## The canceled trips behind a deduction
+
+fn cancel(person: TestClient, id: Str) { person.send(Server.bookings.cancel(seen(person, id), "")) }
+
+// Gives each one's reference, and the day that it was canceled.
+fn canceled_on_statement(adviser: TestClient, number: Int) -> List<Text> {
+  statement = adviser.send(Server.statements.get(id_of(adviser), number)).statement
+  statement.canceled.map(trip => "{trip.reference} {trip.canceled_on}")
+}
+
+test "a trip is listed by the agency's day of its last cancellation, however long ago that was"
+    with scenarios {
+  play(() => {
+    TwoSales { mia, ann, a2, .. } = two_sales()
+    wait(24h)
+    set_zone(mia, "Pacific/Honolulu")  // It's still March 1 there.
+    cancel(ann, accepted(ann, mia, details("A3", 0.01)))
+    cancel(ann, a2)
+    mia.send(Server.review.reinstate(seen(mia, a2), ""))
+    expect issue_next(mia, ann) == 320
+    wait(48h)
+    cancel(mia, a2)
+    wait(48h)
+    expect canceled_on_statement(ann, 2) == ["A2 2027-03-03", "A3 2027-03-01"]
+  })
+}
+
+test "an issued statement keeps its canceled trips, whatever happens to them" with scenarios {
+  play(() => {
+    TwoSales { mia, ann, a2, .. } = two_sales()
+    a3 = accepted(ann, mia, details("A3", 500))
+    wait(24h)
+    set_zone(mia, "Pacific/Honolulu")  // It's still March 1 there.
+    expect issue_next(mia, ann) == 320
+    cancel(ann, a2)
+    expect issue_next(mia, ann) == -120 and canceled_on_statement(ann, 2) == ["A2 2027-03-01"]
+    issued = ann.send(Server.statements.get(id_of(ann), 2))
+
+    set_zone(mia, "UTC")
+    cancel(ann, a3)
+    mia.send(Server.review.reinstate(seen(mia, a2), ""))
+    sale = seen(mia, a2).value.details
+    _ = mia.send(Server.review.correct(a2, calls.Edit.of(sale, details("Z9", 8_000))))
+    kill()
+    start([])
+    expect ann.send(Server.statements.get(id_of(ann), 2)) == issued
+    expect helpers.payable(ann) == 120 and canceled_on_statement(ann, 3) == []
+  })
+}
+
+test "a statement isn't issued if just its canceled trips have changed" with scenarios {
+  play(() => {
+    TwoSales { mia, ann, a2, .. } = two_sales()
+    a3 = accepted(ann, mia, details("A3", 500))
+    expect issue_next(mia, ann) == 320
+    cancel(ann, a2)
+    stale = next_due(ann)
+    cancel(ann, a3)
+    expect next_due(ann).value.lines == stale.value.lines
+    expect mia.send(Server.statements.issue(stale)) fails e
+      and e.message.starts_with("This statement has changed")
+    expect issue_next(mia, ann) == -120
+    expect canceled_on_statement(ann, 2) == ["A2 2027-03-01", "A3 2027-03-01"]
   })
 }
 

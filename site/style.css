@@ -57,7 +57,7 @@ main :is(h1, h2, hgroup p, .alert) { overflow-wrap: anywhere }
    wrap, and the text shrinks with the room that it has. */
 .lines { container-type: inline-size }
 .lines .wrap { min-width: 0; overflow-wrap: normal }
-.lines .two-lines, .lines .two-lines small { white-space: normal; overflow-wrap: anywhere }
+:is(.lines, .canceled-trips) :is(.two-lines, small) { white-space: normal; overflow-wrap: anywhere }
 .lines .two-lines small { font-size: .93em }
 @container (width > 48rem) {
   .lines :is(td, th) { padding-inline: .375rem; font-size: min(1em, 1.5cqi) }
@@ -66,6 +66,9 @@ main :is(h1, h2, hgroup p, .alert) { overflow-wrap: anywhere }
   .lines :is(td, th) { padding-inline: .3em; font-size: min(.75rem, 1.6cqi) }
   .lines td:not(.wrap) { white-space: nowrap }
 }
+
+/* The canceled trips below them */
+.canceled-trips h3 { break-after: avoid }
 
 /* A booking's history */
 .timeline { display: grid; margin: 0; padding: 0; list-style: none }

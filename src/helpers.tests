@@ -131,10 +131,11 @@ pub fn issue_next(manager: TestClient, adviser: TestClient) -> Money {
   adviser.send(Server.statements.get(due.value.adviser_id, due.value.number)).statement.amount
 }
 
-// Gives each row of the screen's table, with " | " between its cells.
-pub fn table_rows(tab: BrowserTab) -> List<Text> {
-  List.filled_by(tab.count(css("tbody tr:has(a)")), i => {
-    tab.texts(css("tbody tr:nth-child({i + 1} of :has(a)) :is(td, th)")).join(" | ")
+// Gives each row of the screen's table, or of the one inside `within`, with " | " between its
+// cells.
+pub fn table_rows(tab: BrowserTab, within: Str = "body") -> List<Text> {
+  List.filled_by(tab.count(css("{within} tbody tr:has(a)")), i => {
+    tab.texts(css("{within} tbody tr:nth-child({i + 1} of :has(a)) :is(td, th)")).join(" | ")
   })
 }
 

@@ -153,7 +153,7 @@ test "a statement shows its sum, and why each line is on it" with scenarios, tes
     tab.click("Statement 2 for ann")
     expect tab.texts(css(".stats dd")) == ["$1,024.00", "$1,350.00", "-$326.00"]
     expect tab.has_text(css(".alert"), "owed back") and not tab.is_visible("Issue ann's statement")
-    expect table_rows(tab) == [
+    expect table_rows(tab, within: ".lines") == [
       "The Lees J1 | Month repriced | Jan 5, 2027 | Feb 1, 2027 | $12,000.00 | 10% → 8% | $960.00 | $1,200.00 | -$240.00",
       "The Lees J3 | Departed | Jan 31, 2027 | Mar 1, 2027 | $800.00 | 8% | $64.00 | $0.00 | $64.00",
       "The Lees F1 | Canceled | Feb 2, 2027 | Feb 25, 2027 | $3,000.00 | – | $0.00 | $150.00 | -$150.00",
@@ -170,13 +170,13 @@ test "a printed statement has room for all of its columns" with scenarios, test_
     tab = ann.open_tab("/statements/{id_of(ann)}/2")
     tab.set_printing(true)
     tab.resize(720, 1_000)
-    amount = tab.bounding_box(css("tbody td:last-child"))
+    amount = tab.bounding_box(css(".lines tbody td:last-child"))
     expect amount.x + amount.width <= 720.0
   })
 }
 
 // The rows are cards up to a window of 1,079 pixels, so the table is at its narrowest at 1,080.
-test "the widest lines keep their amounts in view in any window, and on paper"
+test "the widest amounts and canceled trips are in view in any window, and on paper"
     with scenarios, test_tabs {
   set_time_limit(2m)
   play(() => {
@@ -203,6 +203,7 @@ test "the widest lines keep their amounts in view in any window, and on paper"
       tab.set_printing(is_printing)
       tab.resize(width, 1_000)
       expect is_in_view(tab, css(".lines :is(table, strong)"), width)
+      expect is_in_view(tab, css(".canceled-trips :is(table, td, small)"), width)
       expect tab.bounding_box(css(".lines table")).width <= tab.bounding_box(css(".lines")).width
     }
   })
@@ -399,6 +400,19 @@ test "only a request in a month that has a line holds the statement" with scenar
   })
 }
 
+test "a request holds a statement on which the adviser owes money" with scenarios {
+  play(() => {
+    TwoSales { mia, ann, a1, a2 } = two_sales()
+    expect issue_next(mia, ann) == 320
+    cancel(ann, a2)
+    ask(ann, a1, value: 4_500)
+    expect mia.send(Server.statements.issue(next_due(ann))) fails e
+      and e.message.starts_with("This statement is held")
+    decline(mia, a1)
+    expect issue_next(mia, ann) == -120
+  })
+}
+
 test "canceling a booking lifts its request's hold" with scenarios {
   play(() => {
     TwoSales { mia, ann, a2, .. } = two_sales()
@@ -535,6 +549,136 @@ test "a statement isn't issued if just its canceled trips have changed" with sce
       and e.message.starts_with("This statement has changed")
     expect issue_next(mia, ann) == -120
     expect canceled_on_statement(ann, 2) == ["A2 2027-03-01", "A3 2027-03-01"]
+  })
+}
+
+// Gives the section's headings and entries, in the page's order.
+fn section(tab: BrowserTab) -> List<Text> {
+  tab.texts(css(".canceled-trips :is(h2, h3, tbody tr)"))
+}
+
+const heading = "Canceled trips in repriced months"
+
+fn open_statement(person: TestClient, adviser: TestClient, number: Int) -> BrowserTab {
+  person.open_tab("/statements/{id_of(adviser)}/{number}")
+}
+
+// Gives each line's booking, reason and amount.
+fn brief_lines(tab: BrowserTab) -> List<Text> {
+  tab.texts(css(".lines td:is(:first-child, :nth-child(2), :last-child)"))
+}
+
+test "a deduction names its canceled trip to both people, before and after it's issued"
+    with scenarios, test_tabs {
+  play(() => {
+    TwoSales { mia, ann, a2, .. } = two_sales()
+    expect issue_next(mia, ann) == 320
+    cancel(ann, a2)
+    expected: List<Text> = [heading, "February 2027", "The Lees A2 $7,000.00 Mar 1, 2027"]
+    for is_issued in [false, true] {
+      if is_issued {
+        office = open_statement(mia, ann, 2)
+        office.click("Issue ann's statement")
+        office.click("Issue it")
+        expect section(office) == expected
+        kill()
+        start([])
+      }
+
+      for person in [copy ann, copy mia] {
+        tab = open_statement(person, ann, 2)
+        expect tab.is_visible("Print") == is_issued and section(tab) == expected
+        expect brief_lines(tab) == ["The Lees A1", "Month repriced", "-$120.00"]
+        tab.click(css(".canceled-trips a"))
+        expect tab.address() == "/bookings/{a2}"
+      }
+    }
+
+    expect section(open_statement(ann, ann, 1)) == []
+  })
+}
+
+test "only the adviser's canceled trips of that month are listed, by sale date"
+    with scenarios, test_tabs {
+  play(() => {
+    (TwoSales { mia, ann, a2, .. }, bo) = (two_sales(), invited("bo"))
+    a3 = accepted(ann, mia, details("A3", 500, "2027-02-08", "2027-04-15"))
+    a4 = accepted(ann, mia, details("A4", 2_000, "2027-03-01", "2027-04-15"))
+    b1 = accepted(bo, mia, details("B1", departs: "2027-04-15"))
+    ann.send(Server.bookings.withdraw(seen(ann, helpers.handed_in(ann, details("A5"))), ""))
+    expect issue_next(mia, ann) == 320
+    for id in [a2, a3, a4, b1] { cancel(mia, id) }
+    expect helpers.payable(ann) == -120
+    expect section(open_statement(mia, ann, 2)) == [
+      heading,
+      "February 2027",
+      "The Lees A3 $500.00 Mar 1, 2027",
+      "The Lees A2 $7,000.00 Mar 1, 2027",
+    ]
+  })
+}
+
+test "two repriced months are listed oldest first, and can be read in any window and on paper"
+    with scenarios, test_tabs {
+  set_time_limit(2m)
+  play(() => {
+    TwoSales { mia, ann, a2, .. } = two_sales()
+    _ = accepted(ann, mia, details("C1", 3_000, "2027-01-05", "2027-02-20"))
+    c2 = accepted(ann, mia, details("C2", 8_000, "2027-01-10", "2027-04-15"))
+    expect issue_next(mia, ann) == 560
+    for id in [a2, c2] { cancel(ann, id) }
+    expect helpers.payable(ann) == -210
+    tab = open_statement(ann, ann, 2)
+    for (width, is_printing) in [
+      (390, false), (800, false), (1_024, false), (1_280, false), (720, true),
+    ] {
+      tab.set_printing(is_printing)
+      tab.resize(width, 1_000)
+      expect tab.texts(css(".lines strong")) == ["-$90.00", "-$120.00"]
+      expect section(tab) == [
+        heading, "January 2027", "The Lees C2 $8,000.00 Mar 1, 2027",
+        "February 2027", "The Lees A2 $7,000.00 Mar 1, 2027",
+      ]
+      expect is_in_view(tab, css("html, .lines strong, .canceled-trips :is(h2, h3, td)"), width)
+    }
+  })
+}
+
+test "a canceled trip that has a line is listed too" with scenarios, test_tabs {
+  play(() => {
+    (mia, ann) = (manager_with_plan(older_plan), invited("ann"))
+    _ = accepted(ann, mia, details("A1", 4_000, "2027-02-05", "2027-02-20"))
+    a2 = accepted(ann, mia, details("A2", 7_000, departs: "2027-02-21"))
+    expect issue_next(mia, ann) == 880
+    cancel(ann, a2)
+    tab = open_statement(ann, ann, 2)
+    expect helpers.payable(ann) == -680
+    expect brief_lines(tab)
+      == ["The Lees A1", "Month repriced", "-$120.00", "The Lees A2", "Canceled", "-$560.00"]
+    expect section(tab) == [heading, "February 2027", "The Lees A2 $7,000.00 Mar 1, 2027"]
+  })
+}
+
+test "a deduction with nothing canceled has no section" with scenarios, test_tabs {
+  play(() => {
+    TwoSales { mia, ann, a2, .. } = two_sales()
+    expect issue_next(mia, ann) == 320
+    sale = seen(mia, a2).value.details
+    _ = mia.send(Server.review.correct(a2, calls.Edit.of(sale, Details { ..sale, value: 5_000 })))
+    tab = open_statement(ann, ann, 2)
+    expect brief_lines(tab) == ["The Lees A1", "Month repriced", "-$120.00"] and section(tab) == []
+  })
+}
+
+test "a statement that takes nothing back has no section" with scenarios, test_tabs {
+  play(() => {
+    TwoSales { mia, ann, a2, .. } = two_sales()
+    cancel(ann, a2)
+    expect issue_next(mia, ann) == 200
+    _ = accepted(ann, mia, details("A5", 6_000, departs: "2027-04-15"))
+    (first, next) = (open_statement(ann, ann, 1), open_statement(ann, ann, 2))
+    expect brief_lines(first) == ["The Lees A1", "Departed", "$200.00"] and section(first) == []
+    expect brief_lines(next) == ["The Lees A1", "Month repriced", "$120.00"] and section(next) == []
   })
 }
 

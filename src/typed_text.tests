@@ -3,7 +3,8 @@
 import test_tabs { css }
 import server/scenarios
 import ../share/booking { Details, Request }
-import ./helpers { accepted, details, handed_in, manager_with_plan, request_edit }
+import ./bookings
+import ./helpers { accepted, details, handed_in, issue_next, manager_with_plan, request_edit, seen }
 import ./main { play }
 import ./people { id_of, invited }
 import ./requests
@@ -16,10 +17,14 @@ fn marked(booking: Details) -> Details {
 
 test "no figure on a manager's screens follows what an adviser has typed"
     with scenarios, test_tabs {
+  set_time_limit(2m)  // A statement's layout takes Chromium, which is slow to start.
   play(() => {
     (mia, ann) = (manager_with_plan(), invited("ann"))
     id = accepted(ann, mia, marked(details("A1", 6_000, departs: "2027-02-20")))
     _ = accepted(ann, mia, marked(details("A2", 6_000)))
+    canceled = accepted(ann, mia, marked(details("A4", 9_000)))
+    _ = issue_next(mia, ann)
+    ann.send(Server.bookings.cancel(seen(ann, canceled), ""))
     _ = handed_in(ann, marked(details("A3")))
     request = marked(details("A1", 5_000)).as_request("Fewer\u{202e}")
     renamed = Request { ..request, traveler: "Li\u{202e}", trip: "Porto\u{202e}" }
@@ -27,7 +32,7 @@ test "no figure on a manager's screens follows what an adviser has typed"
     adviser = id_of(ann)
     addresses: List<Text> = [
       "/review", "/bookings", "/bookings/{id}", "/advisers/{adviser}",
-      "/months/{adviser}/2027-02", "/statements/{adviser}/1",
+      "/months/{adviser}/2027-02", "/statements/{adviser}/1", "/statements/{adviser}/2",
     ]
 
     var reversed = List<Text>()

@@ -10,6 +10,7 @@ import ../../share/money { Currency, Money }
 import ../../share/statement { Line, Statement }
 import ../../src/agency
 import ../../src/statements { Due, Hold }
+import ./canceled_trips { CanceledTrips }
 import ./layout { Shell }
 import ./parts { Amount, BookingLink, one_page }
 import ./show
@@ -68,6 +69,9 @@ view StatementScreen(
     <h2>"What has changed since the last statement"</h2>
     <Lines statement={@statement} currency={@currency}/>
   </section>
+  if not @statement.canceled.is_empty() {
+    <CanceledTrips trips={@statement.canceled} currency={@currency}/>
+  }
 }
 
 view HeldAlert(holds: List<Hold>) {

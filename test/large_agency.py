@@ -70,9 +70,16 @@ def earned_cents(bookings):
     return sum(it["value"] * rates[it["sold_on"][:7]] for it in bookings if it["departs_on"] < str(TODAY))
 
 
+def canceled_behind(lines, canceled):
+    """Gives the references that a statement lists. They sort in the order that they were handed in."""
+    months = {it["details"]["sold_on"][:7] for it in lines if it["reason"] == "repriced" and it["earned"] < it["earlier"]}
+    listed = sorted((it["sold_on"], it["reference"]) for it in canceled if it["sold_on"][:7] in months)
+    return [reference for _, reference in listed]
+
+
 def sell(manager, adviser, number):
     """Hands in an adviser's bookings, cancels some, and checks a statement after each month's worth."""
-    draw, standing, paid, statements = random.Random(number), {}, 0, 0
+    draw, standing, canceled, paid, statements = random.Random(number), {}, [], 0, 0
     adviser_id = adviser.call("account/me")["id"]
     for i in range(BOOKINGS_EACH):
         sold = TODAY - datetime.timedelta(DAYS - i * DAYS // BOOKINGS_EACH)
@@ -88,8 +95,10 @@ def sell(manager, adviser, number):
             id = draw.choice(list(standing))
             seen = dict(id=id, details=standing.pop(id), status="accepted", revision=2)
             adviser.call("bookings/cancel", seen=seen, note="")
+            canceled.append(seen["details"])
         if i % 33 == 32:
             due = manager.call("statements/get", adviser_id=adviser_id, number=statements + 1)["due"]
+            assert [it["reference"] for it in due["canceled"]] == canceled_behind(due["lines"], canceled)
             if due["lines"]:
                 manager.call("statements/issue", seen=due)
                 paid, statements = paid + round(due["amount"] * 100), statements + 1
@@ -128,6 +137,26 @@ def ask_about_all(manager, adviser, lines):
     assert listed["is_held"] and listed["due"]["amount"] == 5 * len(lines[::200])
 
 
+def cancel_nearly_all(manager, adviser):
+    """Cancels all but one trip of a paid month, so that each is both a line and a canceled trip."""
+    adviser_id, sold = adviser.call("account/me")["id"], str(TODAY - datetime.timedelta(40))
+    ids = []
+    for i in range(BOOKINGS_EACH):
+        details = dict(reference=f"OFF-{i:026}", traveler="T" * 80, trip="K" * 80, value=100, sold_on=sold, departs_on=sold)
+        ids.append(adviser.call("bookings/hand_in", details=details))
+        manager.call("review/accept", seen=dict(id=ids[-1], details=details, status="submitted", revision=1))
+    first = manager.call("statements/get", adviser_id=adviser_id, number=1)["due"]
+    manager.call("statements/issue", seen=first)
+    for line in reversed(first["lines"][1:]):
+        seen = dict(id=line["booking_id"], details=line["details"], status="accepted", revision=2)
+        adviser.call("bookings/cancel", seen=seen, note="")
+    time_screens(manager, adviser)
+    manager.call("statements/issue", seen=manager.call("statements/get", adviser_id=adviser_id, number=2)["due"])
+    statement = adviser.call("statements/get", adviser_id=adviser_id, number=2)["statement"]
+    assert statement["amount"] == 5 - 9 * BOOKINGS_EACH
+    assert [it["booking_id"] for it in statement["canceled"]] == ids[1:]
+
+
 def time_screens(manager, adviser):
     search = dict(search="kyoto 1999", filter="", sort="traveler", page=1, page_size=25)
     for who, client in [("manager", manager), ("adviser", adviser)]:
@@ -157,6 +186,8 @@ with tempfile.TemporaryDirectory() as folder:
         ask_about_all(manager, latecomer, catch_up(manager, latecomer))
         print(f"With {manager.call('review/count')} requests open:")
         time_screens(manager, latecomer)
+        print(f"With {BOOKINGS_EACH - 1} canceled trips on one statement:")
+        cancel_nearly_all(manager, invited(manager, log, ADVISERS + 1))
     finally:
         server.terminate()
         server.wait()

@@ -43,36 +43,63 @@ pub fn Books.next_statement(self) -> Statement {
     }
   }
 
+  // The claims above settle every line and amount, so these can only explain them.
+  claim @are_canceled_behind(result.canceled, result.lines)
+
   latest = @latest_lines()
-  lines = @ledger.bookings.filter_map(booking => line_for(@ledger, booking, latest.get(booking.id)))
+  lines = @ledger.bookings
+    .filter_map(booking => line_for(@ledger, booking, latest.get(booking.id)))
+    .sorted_by(line => (line.details.month(), line.details.departs_on))
   Statement {
     number: @statements.size + 1,
     earned: @ledger.earned(),
     earlier: @stated(),
     amount: @payable(),
-    lines: lines.sorted_by(line => (line.details.month(), line.details.departs_on)),
     canceled: @canceled_behind(lines),
+    lines,
   }
 }
 
 // The canceled trips of each month in which one of these lines takes money back by repricing. Ids
 // sort in the order that their bookings were handed in.
 fn Books.canceled_behind(self, lines: [Line]) -> List<CanceledTrip> {
+  claim @are_canceled_behind(result, lines)
+
   deductions = lines.filter(line => line.reason is :repriced and line.change() < 0)
   if deductions.is_empty() { return [] }
   months = Set.of(deductions.map(line => line.details.month()))
   zone = tzdata.load(@zone) else panic("only a known zone is saved")
-  @ledger.bookings
-    .filter(booking => booking.status is :canceled and months.has(booking.details.month()))
-    .map(booking => CanceledTrip {
-      booking_id: booking.id,
-      reference: booking.details.reference,
-      traveler: booking.details.traveler,
-      value: booking.details.value,
-      sold_on: booking.details.sold_on,
-      canceled_on: zone.to_local(canceled_at(booking)).date,
-    })
-    .sorted_by(trip => (trip.sold_on, trip.booking_id[..]))
+  canceled = @ledger.bookings.filter(
+    booking => booking.status is :canceled and months.has(booking.details.month())
+  )
+  prove every booking: Booking {
+    explains(booking, lines)
+      == (booking.status is :canceled and months.has(booking.details.month()))
+  }
+
+  trips = canceled.map(booking => CanceledTrip {
+    booking_id: booking.id,
+    reference: booking.details.reference,
+    traveler: booking.details.traveler,
+    value: booking.details.value,
+    sold_on: booking.details.sold_on,
+    canceled_on: zone.to_local(canceled_at(booking)).date,
+  })
+
+  prove every i, booking in canceled {
+    explains(booking, lines) and @is_entry_for(trips[i], booking)
+  }
+
+  prove every id: Text {
+    trips.count(trip => trip.booking_id == id) == canceled.count(booking => booking.id == id)
+  }
+
+  prove every id: Text {
+    canceled.count(booking => booking.id == id)
+      == @ledger.bookings.count(booking => booking.id == id and explains(booking, lines))
+  }
+
+  trips.sorted_by(trip => (trip.sold_on, trip.booking_id[..]))
 }
 
 // It may have been canceled before, and reinstated.
@@ -228,6 +255,43 @@ pub spec fn Books.is_line_for(self, line: Line, booking: Booking) -> Bool {
     and line.rate == @ledger.rate_in(booking.details.sold_on.year_month())
     and line.earlier_rate == @last_line(booking.id)?.rate
     and is_true_reason(line.reason, booking, @ledger.today, @last_line(booking.id))
+}
+
+// There's one entry for each booking that explains a deduction, and no others. They go by sale
+// date, and then by id.
+pub spec fn Books.are_canceled_behind(self, trips: [CanceledTrip], lines: [Line]) -> Bool {
+  opaque
+
+  (every id: Text {
+    trips.count(trip => trip.booking_id == id)
+      == @ledger.bookings.count(booking => booking.id == id and explains(booking, lines))
+  })
+    and (every trip in trips {
+      any booking in @ledger.bookings { explains(booking, lines) and @is_entry_for(trip, booking) }
+    })
+    and every i in 1..trips.size {
+      (trips[i - 1].sold_on, trips[i - 1].booking_id) <= (trips[i].sold_on, trips[i].booking_id)
+    }
+}
+
+// It's canceled, and was sold in the month of a "Month repriced" line that takes money back.
+pub spec fn explains(booking: Booking, lines: [Line]) -> Bool {
+  booking.status == :canceled and any line in lines {
+    line.reason == :repriced
+      and line.earned < line.earlier
+      and line.details.sold_on.year_month() == booking.details.sold_on.year_month()
+  }
+}
+
+pub spec fn Books.is_entry_for(self, trip: CanceledTrip, booking: Booking) -> Bool {
+  trip.booking_id == booking.id
+    and trip.reference == booking.details.reference
+    and trip.traveler == booking.details.traveler
+    and trip.value == booking.details.value
+    and trip.sold_on == booking.details.sold_on
+    and booking.history.last_where(event => event.action == :cancel) is some(canceling)
+    and tzdata.load(@zone) is some(zone)
+    and trip.canceled_on == zone.to_local(canceling.at).date
 }
 
 pub spec fn Books.has_hold_on(self, statement: Statement) -> Bool {

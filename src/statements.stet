@@ -9,7 +9,7 @@ import ../share/statement { CanceledTrip, Line, Statement }
 import ./access
 import ./account
 import ./books { Books }
-import ./state { Issued, State, contents }
+import ./state { Issued, State, contents, owned }
 
 // A next statement, as a manager saw it when they chose to issue it.
 pub data Due {
@@ -180,6 +180,24 @@ fn check_seen(seen: Seen<Due>, books: Books, statement: Statement, currency: Cur
 
   if books.is_held(statement) {
     fail calls.invalid("This statement is held until a request to change a booking is decided.")
+  }
+}
+
+// A statement names only bookings that are saved as its adviser's. And it never calls a trip
+// canceled while that trip is earning them anything.
+pub proof fn names_only_own(db: State, books: Books, adviser_id: Str, now: Moment) {
+  require db.are_books_of(books, adviser_id, now)
+
+  spec own = owned(db.bookings.entries(), adviser_id)
+  claim if books.next_statement() returns statement {
+    (every line in statement.lines {
+      any booking in own { booking.id == line.booking_id }
+    })
+      and every trip in statement.canceled {
+        any booking in own {
+          booking.id == trip.booking_id and books.ledger.commission(booking) == 0
+        }
+      }
   }
 }
 

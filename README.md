@@ -1,6 +1,6 @@
 # When They Travel
 
-Commission for a travel agency. Advisers hand in bookings, and a manager accepts or returns them. A month's sales set the rate for all of that month's bookings, each is payable after its trip departs, and a cancellation reprices the month in which it was sold. Advisers see what's payable, what's waiting, and which single cancellation would drop them a tier. They can ask to change an accepted booking, which a manager approves or declines. Managers issue statements, which wait for those decisions and then never change.
+Commission for a travel agency. Advisers hand in bookings, and a manager accepts or returns them. A month's sales set the rate for all of that month's bookings, each is payable after its trip departs, and a cancellation reprices the month in which it was sold. Advisers see what's payable, what's waiting, and which single cancellation would drop them a tier. They can ask to change an accepted booking, which a manager approves or declines. Managers issue statements, which wait for those decisions and then never change. A statement that takes money back by repricing a month names that month's canceled trips.
 
 SPEC.md is the brief. NOTES.md has the rules, and the questions that the brief left open.
 
@@ -19,6 +19,7 @@ The proofs take the server's clock, and Stet's store, sign-in and time zone data
 
 **For every mutation,** including any that's added later (src/rules.stet). These are about changes, so they don't cover rows that another release saved.
 - A new statement's amount is the commission earned on its adviser's departed trips, minus their earlier statements. Its number, date and two totals are right, and it has one line for each booking whose commission has changed, with that booking's details, rate and figures, and a reason that fits its status and its last line. The words that are shown for a reason, and the names on a statement, are only tested.
+- For each month in which a new statement has a "Month repriced" line that takes money back, it lists each of its adviser's canceled bookings once, and it lists no others. Each entry has that booking's reference, traveler and value, and the day of its last cancellation in the agency's time zone. They go by sale date and then by id. That ids follow the order of handing in, and the grouping under months, are only tested.
 - A statement is never changed or removed, and is issued by a manager who isn't its adviser. Once there is one, the currency is fixed, and no change of time zone turns the date back.
 - No statement is issued while its adviser has an open request on a booking that was sold in the month of a sale date on its lines.
 - A booking's figures count only once a manager who isn't its adviser has accepted, corrected or approved them.
@@ -35,7 +36,8 @@ The proofs take the server's clock, and Stet's store, sign-in and time zone data
 - The new rate that's foretold for an approval, and the changes to what's earned and what's waiting, are what it would bring, to the cent. Adding those to the adviser's totals for the form and the Review screen is only tested.
 
 **For statements** (src/statements.stet):
-- One is issued only with the number, amount, lines and currency that the manager was shown.
+- One is issued only with the number, amount, lines, canceled trips and currency that the manager was shown.
+- A new one's lines and canceled trips are all bookings of its own adviser's. The canceled trips add no line and alter no amount, since the rules above settle those without them.
 - An issued statement is sent as it was saved, and each adviser's list of them has the saved names, numbers, dates and amounts. Joining those lists for the Statements screen is only tested.
 
 **For any bookings and tiers** (src/state.stet, src/ledger.stet, src/books.stet and share/):
@@ -54,10 +56,10 @@ The proofs take the server's clock, and Stet's store, sign-in and time zone data
 ## What's checked or tested
 - **Checked on every save:** a reference belongs to one booking at a time, by the store's unique index, and only a manager sets someone else's name.
 - **Checked whenever a statement is made:** its lines add up to its amount. It's proved that none exists without that, and only tested that the real ones pass.
-- **Tested against separate sums:** totals, statements, the cost of each cancellation and the effect of each request, on generated histories (src/slow_model.tests). Statements are also checked on 8,000 bookings in the built server, with a hold and approvals among 2,000 requests (test/large_agency.py).
+- **Tested against separate sums:** totals, statements and their canceled trips, the cost of each cancellation and the effect of each request, on generated histories (src/slow_model.tests). Statements are also checked on 8,000 bookings in the built server, with a hold and approvals among 2,000 requests, and 1,999 canceled trips on one statement (test/large_agency.py).
 - **Tested against a plain list:** that an invitation lasts just while its last sender is a manager, on generated steps (src/people.tests).
 - **Tested in scenes:** that each person's fair actions go through and the rest are refused, that nobody gets in uninvited, stale screens, people acting at once, lost replies, restarts, the order of the Review screen, which statements are shown as held, which declines are shown, and that an overlong search is refused. Two runs that differ only in one adviser's sales send another adviser the same replies, from every route.
-- Nothing about the page is proved. Its tests read back the figures, lists and bars, and compare them with answers that were worked out by hand. The CSV's amounts and addresses are also read back for generated advisers. An adviser's first screen shows the three costliest warnings of each month, and links to the rest.
+- Nothing about the page is proved. Its tests read back the figures, lists and bars, and compare them with answers that were worked out by hand. A statement's amounts and canceled trips are measured in Chromium, in windows from 320 to 1,920 pixels wide and with print styles. The CSV's amounts and addresses are also read back for generated advisers. An adviser's first screen shows the three costliest warnings of each month, and links to the rest.
 
 The app records what's owed, and doesn't move money. An adviser can learn that a reference is taken, though not by whom. Any manager can demote or disable any other.
 
@@ -66,7 +68,7 @@ The app records what's owed, and doesn't move money. An adviser can learn that a
 - src/ is the server. Start with state.stet, rules.stet and access.stet, and then ledger.stet and books.stet, which do the sums. proposals.stet works out what a request would do, closed_months.stet says which tiers can't be changed, and privacy.stet and src/proofs/ have only proofs. Most of the other files export what the screens call.
 - site/src/ is the page, with a file for each screen.
 
-The page uses Stet's look, data tables, dialogs, menus, toasts, tooltips and combobox. The review queue and the short lists of people, risks, pending statements and a request's changes aren't data tables, since each entry is a few lines with its own buttons or links, and has no columns to sort. Stet has no part for charts, so the tier ladder and the bars are drawn by hand.
+The page uses Stet's look, data tables, dialogs, menus, toasts, tooltips and combobox. The review queue and the short lists of people, risks, pending statements and a request's changes aren't data tables, since each entry is a few lines with its own buttons or links, and has no columns to sort. A statement's canceled trips are a data table for each month, and not one `GroupedTable`, whose groups fold and which draws only the rows in view. Stet has no part for charts, so the tier ladder and the bars are drawn by hand.
 
 ## Putting it online
 For a hosting service, run `stet release --verify --target x86_64-linux-gnu` and then `stet deploy docker`, which adds a Dockerfile and out/backup. Ship everything in out/, and give it these settings. `stet doc DEPLOY BACKUPS` has the rest.

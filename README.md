@@ -2,7 +2,7 @@
 
 Commission for a travel agency. Advisers hand in bookings, and a manager accepts or returns them. A month's sales set the rate for all of that month's bookings, each is payable after its trip departs, and a cancellation reprices the month in which it was sold. Advisers see what's payable, what's waiting, and which single cancellation would drop them a tier. They can ask to change an accepted booking, which a manager approves or declines. Managers issue statements, which wait for those decisions and then never change. A statement that takes money back by repricing a month names that month's canceled trips.
 
-SPEC.md is the brief. NOTES.md has the rules, and the questions that the brief left open.
+SPEC.md is the brief. NOTES.md has the rules, and the questions that the brief left open. REVIEWS.md has what reviews have found.
 
 ## Starting it
 
@@ -15,43 +15,54 @@ Open http://127.0.0.1:8080 and sign in with those. That makes you the first mana
     stet accept                         # records the saved types, after they change
 
 ## What's proved
-The proofs take the server's clock, and Stet's store, sign-in and time zone data, on trust, and say nothing of a call that panics.
+The proofs are about what the server saves and sends. They all have these limits:
+- They trust the server's clock, and Stet's store, sign-in and time zone data. They say nothing of a call that panics, or of data that another release saved.
+- They show that a wrong change is never saved. That a fair one goes through, and holds what the person typed, is only tested.
+- Nothing about the page is proved. Below, "what the manager was shown" means what their page sent back.
 
-**For every mutation,** including any that's added later (src/rules.stet). These are about changes, so they don't cover rows that another release saved.
-- A new statement's amount is the commission earned on its adviser's departed trips, minus their earlier statements. Its number, date and two totals are right, and it has one line for each booking whose commission has changed, with that booking's details, rate and figures, and a reason that fits its status and its last line. The words that are shown for a reason, and the names on a statement, are only tested.
-- For each month in which a new statement has a "Month repriced" line that takes money back, it lists each of its adviser's canceled bookings once, and it lists no others. Each entry has that booking's reference, traveler and value, and the day of its last cancellation in the agency's time zone. They go by sale date and then by id. That ids follow the order of handing in, and the grouping under months, are only tested.
-- A statement is never changed or removed, and is issued by a manager who isn't its adviser. Once there is one, the currency is fixed, and no change of time zone turns the date back.
-- No statement is issued while its adviser has an open request on a booking that was sold in the month of a sale date on its lines.
-- A booking's figures count only once a manager who isn't its adviser has accepted, corrected or approved them.
-- Only its adviser makes a request or takes it back. It's on an accepted booking, has a reason, differs from the booking, and keeps the reference and the sale date. It's open until the booking's next step, whatever that is. That it holds what the adviser typed is only tested.
-- Asking, taking back and declining leave a booking's details and status as they were. Only an open request is decided, by a manager who isn't its adviser. An approval gives the booking just what was asked for, and a decline has a reason.
+**Bookings** (src/rules.stet, which covers every mutation, including any that's added later)
 - A booking stays with the adviser who handed it in, and no other adviser can change it. Its sale isn't dated in the future.
-- Each change to a booking is one step that its status allows, by someone who may take it. The step is added to its history, with who took it and when, and nothing there is ever rewritten.
-- An adviser can't hand in a booking while 1,000 of theirs are in review, returned or withdrawn, or add to a history of 50 steps except to withdraw, cancel or take back a request. Which bookings are counted toward the 1,000 is only tested.
-- An accepted booking's month has tiers, and only a manager changes the tiers. No change by a manager alters the tiers of a month in which they then have a booking that isn't withdrawn.
-- A month that has ended with accepted or canceled sales stays under the same set of tiers, and that set can't be changed while a statement has a line in any month that it prices, up to this one. So an ended month with sales that's on a statement keeps its tiers for good. Returning or moving those sales doesn't reopen it, and nor does a new time zone. Setting the server's clock back into that month would.
+- Its figures count only once a manager who isn't its adviser has accepted, corrected or approved them.
+- Each change is one step that the booking's status allows, by someone who may take it. The history records who and when, and is never rewritten.
+- An adviser can't hand in a booking while 1,000 of theirs are in review, returned or withdrawn. Once a history has 50 steps, they can only withdraw, cancel or take back a request. Those two numbers, and which bookings count toward the 1,000, are only tested.
 
-**For requests** (src/review.stet, src/booking_steps.stet and src/ledger.stet):
-- An approval saves just the details that the manager was shown, and no request is decided once its booking has had another step. That a page with out-of-date effects is refused too is only tested.
-- The new rate that's foretold for an approval, and the changes to what's earned and what's waiting, are what it would bring, to the cent. Adding those to the adviser's totals for the form and the Review screen is only tested.
+**Requests** (src/rules.stet, src/review.stet and src/ledger.stet)
+- Only its adviser asks to change a booking, or takes that back. A request is on an accepted booking, has a reason, and changes something other than the reference or the sale date. The booking's next step ends it.
+- Asking, taking back and declining leave the booking's details and status as they were.
+- Only an open request is decided, by a manager who isn't its adviser. A decline has a reason.
+- An approval gives the booking just the details that were asked for, and that the manager was shown. Refusing a decision from a page that's out of date in any other way is only tested.
+- The forecast for an approval has the right new rate, and the right changes to what's earned and waiting. Turning those into the figures on the form and the Review screen is only tested.
 
-**For statements** (src/statements.stet):
-- One is issued only with the number, amount, lines, canceled trips and currency that the manager was shown.
-- A new one's lines and canceled trips are all bookings of its own adviser's. The canceled trips add no line and alter no amount, since the rules above settle those without them.
-- An issued statement is sent as it was saved, and each adviser's list of them has the saved names, numbers, dates and amounts. Joining those lists for the Statements screen is only tested.
+**Tiers** (src/rules.stet)
+- Only a manager changes the tiers, and never for a month in which they have a booking that isn't withdrawn. They can still move a booking of theirs into that month afterward.
+- An accepted booking's month always has tiers.
+- A month that has ended with accepted or canceled sales stays under the same set of tiers, even if those sales are returned or moved, or the time zone changes.
+- That set's rates and thresholds can still be changed, but only until a statement has a line in a month that it prices. So an ended month with sales that's on a statement keeps its tiers for good.
 
-**For any bookings and tiers** (src/state.stet, src/ledger.stet, src/books.stet and share/):
-- An adviser's sums are made from all of their bookings and statements and nobody else's, with the saved tiers and the date in the agency's time zone.
-- A month's rate is the best one in its plan that its accepted sales reach, and a booking's commission is its value at that rate, to the nearest cent.
+**Commission** (src/state.stet, src/ledger.stet and share/)
+- An adviser's sums use all of their bookings and statements and nobody else's, with the saved tiers and the date in the agency's time zone.
+- A month's rate is the best one that its accepted sales reach. A booking's commission is its value at that rate, to the nearest cent.
 - Nothing is earned on a trip that hasn't departed or isn't accepted.
-- Totaling several advisers' amounts gives the sum of the positive ones as payable, and the rest as owed back. That the screens show those totals is only tested.
 - A cancellation reprices only the month of the sale, and never raises a commission.
-- Once a statement is issued, the statements add up to exactly what's been earned, and the next starts from what each booking has earned.
+- In a total for several advisers, what's payable and what's owed back are summed separately.
 
-**For what the server sends** (src/earnings.stet, src/months.stet, src/home.stet and src/privacy.stet):
-- An adviser's earnings and each of their months warn of exactly those accepted trips that haven't departed and whose cancellation would drop the tier. The cost in a warning is all the commission that would be lost.
-- Their earnings give the right totals for what's payable, what's waiting and what's on statements. The other figures, such as the tables by month and a manager's view of the team, are only tested.
-- Nothing that an adviser can read depends on anyone else's bookings, requests or statements, not even a count or a refusal. That covers the eleven queries that advisers may call today, which src/privacy.stet lists by hand. One that's left off that list is only tested. What a mutation's reply gives away, and that the other queries are refused to advisers, are only tested. Timing is neither proved nor tested.
+**Statements** (src/rules.stet, src/books.stet and src/statements.stet)
+- A new statement's amount is the commission earned on its adviser's departed trips, minus their earlier statements. So once it's issued, their statements add up to exactly what they've earned.
+- Its number, date and two totals are right. It has one line for each booking whose commission has changed, with the right details, rate, figures and reason. The people's names on it are only tested.
+- Where a "Month repriced" line takes money back, it lists each of the adviser's canceled bookings that were sold in that month, once. It lists no others, so a deduction with any other reason names none.
+- Each of those entries has the right reference, traveler, value and day of its last cancellation. They go by sale date. That ties go in the order of handing in is only tested.
+- That list adds no line and alters no amount. The lines and the list have only that adviser's bookings.
+- It's issued by a manager who isn't its adviser, and only with the number, amount, lines, canceled trips and currency that they were shown.
+- It isn't issued while its adviser has an open request in a month of sale that it has a line in.
+- It's never changed or removed, and is sent as it was saved. The list on the Statements screen is proved to match for each adviser, and joining those lists is only tested.
+- Once there's a statement, the currency is fixed, and no change of time zone turns the date back.
+
+**What an adviser is sent** (src/earnings.stet, src/months.stet, src/home.stet and src/privacy.stet)
+- Their totals for what's payable, what's waiting and what's on statements are right.
+- They're warned of exactly those accepted trips that haven't departed and whose cancellation would drop a tier. The cost in a warning is all the commission that would be lost.
+- Other figures are only tested, such as the tables by month, those on a booking's own page, and a manager's view of the team.
+- What an adviser looks up never depends on anyone else's bookings, requests or statements. That's proved for the eleven queries that advisers may call today, which src/privacy.stet lists by hand. That the rest are refused to them is only tested.
+- The reply to a change isn't covered by that proof, and is only tested. It does tell an adviser that a reference is taken, though not by whom. What timing gives away is neither proved nor tested.
 
 ## What's checked or tested
 - **Checked on every save:** a reference belongs to one booking at a time, by the store's unique index, and only a manager sets someone else's name.
@@ -59,9 +70,9 @@ The proofs take the server's clock, and Stet's store, sign-in and time zone data
 - **Tested against separate sums:** totals, statements and their canceled trips, the cost of each cancellation and the effect of each request, on generated histories (src/slow_model.tests). Statements are also checked on 8,000 bookings in the built server, with a hold and approvals among 2,000 requests, and 1,999 canceled trips on one statement (test/large_agency.py).
 - **Tested against a plain list:** that an invitation lasts just while its last sender is a manager, on generated steps (src/people.tests).
 - **Tested in scenes:** that each person's fair actions go through and the rest are refused, that nobody gets in uninvited, stale screens, people acting at once, lost replies, restarts, the order of the Review screen, which statements are shown as held, which declines are shown, and that an overlong search is refused. Two runs that differ only in one adviser's sales send another adviser the same replies, from every route.
-- Nothing about the page is proved. Its tests read back the figures, lists and bars, and compare them with answers that were worked out by hand. A statement's amounts and canceled trips are measured in Chromium, in windows from 320 to 1,920 pixels wide and with print styles. The CSV's amounts and addresses are also read back for generated advisers. An adviser's first screen shows the three costliest warnings of each month, and links to the rest.
+- **Tested on the page:** its tests read back the figures, lists and bars, and compare them with answers that were worked out by hand. The amounts on a statement's lines, and its canceled trips, are measured in Chromium, in windows from 320 to 1,920 pixels wide and with print styles. The CSV's amounts and addresses are also read back for generated advisers. An adviser's first screen shows the three costliest warnings of each month, and links to the rest.
 
-The app records what's owed, and doesn't move money. An adviser can learn that a reference is taken, though not by whom. Any manager can demote or disable any other.
+The app records what's owed, and doesn't move money. Any manager can demote or disable any other.
 
 ## Finding your way
 - share/ has what both sides know: money, tiers, a booking's life and a statement's shape.

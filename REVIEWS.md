@@ -37,3 +37,36 @@ Each of these follows NOTES.md or README.md, so I don't count it as a bug. I saw
 8. **Should any manager be able to shut out the first one?** A newly invited manager disabled the one from ADMIN_EMAIL, and a restart didn't let them back in. It takes another manager, or a new address in ADMIN_EMAIL.
 
 NOTES.md already asks about statements that were issued before canceled trips were listed. They open unchanged, with no section.
+
+## 2027-01-09, second review, at f6d0b4d
+I looked where the review above didn't, and found two more bugs in the page. The code hasn't changed since then, so its two bugs stand too. I found no wrong amount, no save that the app lost, and no way into another adviser's rows.
+
+### What I tried
+I used the built server, over HTTP and in Chromium.
+- **Getting around:** 82 links as a manager and an adviser, sorting the main tables by each column, searches with accents and apostrophes, and ten screens at four widths.
+- **Accounts:** two people on one browser, a session that ends over an open form, a manager demoted with a tab open, old invitation and reset links, another user's idempotency key, a call from another site, and restarts with other ADMIN settings.
+- **Forms:** abandoned drafts, the form for tiers, ten browser languages, and a review queue that moves under the pointer or has Enter held down.
+- **"Issue all":** on a slow line, and going offline, reloading or leaving the screen partway.
+- **Paper:** a three-page statement as a PDF, from the light and dark themes.
+- **Mail:** a relay that's down until after a restart, with a refused address and a withdrawn invitation among the mail.
+- **Data:** four kills during 1,252 accepted bookings, a second server on one folder, a linked folder, and damaged files. The store refuses a damaged log, unless it was cut short after a kill. It then starts without the missing part, so a statement that was lost is offered again.
+- **Size:** 60 advisers with 43,000 bookings. The manager's lists took under 0.1 seconds, a queue of 1,000 drew in 2, and "Issue all" took 11.
+
+### Bugs
+**1. The first link in the menu, "Earnings" or "Team", does nothing.**
+- Input: sign in as an adviser, open Bookings, and click "Earnings". Or as a manager, click "Team". It needs no data, and is the same at 390 and 1,280 pixels.
+- Right answer: the first screen opens. That's where SPEC.md has advisers see what's payable, what's waiting and which cancellation would drop a tier.
+- What it did: it stayed on Bookings, with no message. The link has no address, and the click throws "this link has data that doesn't fit in its address, such as an empty part of its path". In a scene, `signed_in("mia").open_tab("/plan").click("Team")` panics with those words. The app's name, "When They Travel", still leads to the first screen.
+
+**2. On a phone, the tier ladder runs off the screen, and can hide the adviser's own tier.**
+- Input: eight tiers, from 5% at $0 to 12% at $70,000, in steps of 1% and $10,000. Ann has an accepted sale of $75,000 this month. She opens her first screen, or the month's, on a phone 390 pixels wide.
+- Right answer: the ladder fits in its card, and shows that she's at 12%. The form allows eight tiers.
+- What it did: the page became 511 pixels wide, and her tier was drawn from 450 to 510, wholly out of sight until she scrolls sideways. Five tiers are enough in other currencies: the page is 437 pixels wide with steps of ZAR 100,000, and 414 with steps of CHF 10,000.
+
+### For the owner to decide
+I saw each of these. None breaks a written rule, but each could hurt someone.
+
+1. **Should the Review screen say what changed in a booking that was already paid?** Di was paid $450 on a $9,000 November sale, and $100 on a $2,000 December one. The manager returned the first with "Spell the name right". She also moved its sale to December and changed its reference, neither of which a request may do. The card showed the new details and "up a tier", but not the old ones, or that it had been paid. Accepting it gave her $330 more, and another adviser could then hand in the old reference. Only the booking's own page has the history.
+2. **Should canceling a paid trip say all that will be taken back?** In the ticket's case 4, the form says that $560.00 "would be lost", and that $120.00 "comes off the next statement". In fact $680.00 comes off it. The form for reinstating gives no figures at all.
+3. **Should a manager be told that an invitation couldn't be delivered?** The relay refused an address for good. Inviting had succeeded, and only the server's log told of the refusal.
+4. **Should the other tables keep their amounts in view, as a statement now does?** At 1,024 pixels, a manager's Bookings list has Value cut off and Commission out of sight to the right. At 800, the team's table and a month's also have to be scrolled sideways.

@@ -14,6 +14,7 @@ The brief and the tickets are silent on this. It has the answer that the app giv
 - Nobody accepts or corrects their own booking, decides their own request, or issues their own statement.
 - No manager sets the tiers for a month in which they have a booking that isn't withdrawn, whether by adding, changing or removing a set.
 - Nobody gets in without an invitation, and a visitor sees nothing.
+- Every link in a person's menu opens its screen.
 
 ### Bookings
 - A booking reference belongs to only one adviser, and is only claimed once.

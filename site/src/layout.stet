@@ -89,7 +89,10 @@ view NavLink(section: Str, children: view()) {
   // An adviser's screen and a month's are reached from the first screen.
   live is_current = section == if @first is "advisers" | "months" { "" } else { @first }
 
-  <a href="/{section}" aria-current={if @is_current { "page" }}>
+  // A hole in an address can't be empty.
+  address: Href = if section.is_empty() { "/" } else { "/{section}" }
+
+  <a href={address} aria-current={if @is_current { "page" }}>
     children()
   </a>
 }

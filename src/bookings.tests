@@ -4,11 +4,12 @@ import extra/data_table
 import server/scenarios { TestClient, anonymous, kill, start, wait }
 import ./booking_list
 import ./helpers {
-  accepted, details, handed_in, issue_next, manager_with_plan, seen, status_of, table_rows,
+  accepted, details, handed_in, issue_next, manager_with_plan, older_plan, payable, seen, status_of,
+  table_rows,
 }
 import ./main { play }
 import ./people { invited }
-import ./sample_agency { SampleAgency, sample_agency }
+import ./sample_agency { SampleAgency, TwoSales, sample_agency, two_sales }
 import ./review
 
 fn booking_count(adviser: TestClient) -> Int {
@@ -241,5 +242,70 @@ test "a booking says what it earns, and what canceling it would cost" with scena
     _ = issue_next(mia, ann)
     wait(2s)
     expect tab.is_visible("Statements have paid $960.00 on it so far.")
+  })
+}
+
+// ## What comes off the next statement
+
+// Gives what a booking's page says that canceling it would do. Both its forms have to agree.
+fn warning_for(manager: TestClient, id: Str) -> List<Text> {
+  tab = manager.open_tab("/bookings/{id}")
+  on_page = tab.texts(css(".commission .loss p"))
+  for button in ["Record a cancellation", "Return"] {
+    tab.click(button)
+    expect tab.texts(css("dialog .loss p")) == on_page
+    tab.click("Go back")
+  }
+
+  tab.close()
+  on_page
+}
+
+test "a departed trip's own commission comes off the next statement too" with scenarios, test_tabs {
+  is_paid = each(true, false)
+  play(() => {
+    (mia, ann) = (manager_with_plan(older_plan), invited("ann"))
+    _ = accepted(ann, mia, details("A1", 4_000, departs: "2027-02-20"))
+    a2 = accepted(ann, mia, details("A2", 7_000, departs: "2027-02-20"))
+    expect payable(ann) == 880
+    if is_paid { _ = issue_next(mia, ann) }
+    expect warning_for(mia, a2) == [
+      "Its $560.00 of commission would be lost.",
+      "February 2027 would drop from 8% to 5%, which takes $120.00 off its other bookings.",
+      "In all, $680.00 comes off the next statement.",
+    ]
+
+    ann.send(Server.bookings.cancel(seen(ann, a2), ""))
+    expect payable(ann) == if is_paid { -680 } else { 200 }
+  })
+}
+
+test "commission that's still waiting doesn't come off the next statement"
+    with scenarios, test_tabs {
+  play(() => {
+    TwoSales { mia, ann, a1, a2 } = two_sales()
+    expect issue_next(mia, ann) == 320
+    expect warning_for(mia, a2).last() == "In all, $120.00 comes off the next statement."
+    expect warning_for(mia, a1) == [
+      "Its $320.00 of commission would be lost.",
+      "February 2027 would drop from 8% to 5%, which takes $210.00 off its other bookings.",
+      "In all, $320.00 comes off the next statement.",
+    ]
+  })
+}
+
+test "what comes off the next statement is given even if the rate stays, unless it's nothing"
+    with scenarios, test_tabs {
+  play(() => {
+    TwoSales { mia, ann, .. } = two_sales()
+    a3 = accepted(ann, mia, details("A3", 500, departs: "2027-02-20"))
+    a4 = accepted(ann, mia, details("A4", 600, departs: "2027-04-15"))
+    expect warning_for(mia, a3) == [
+      "Its $40.00 of commission would be lost.",
+      "February 2027 would stay at 8%.",
+      "In all, $40.00 comes off the next statement.",
+    ]
+    expect warning_for(mia, a4)
+      == ["Its $48.00 of commission would be lost.", "February 2027 would stay at 8%."]
   })
 }

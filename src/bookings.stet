@@ -10,7 +10,7 @@ import ./account
 import ./booking_steps { Shown, request_so_far, shown }
 import ./ledger { Ledger, Loss }
 import ./proposals { Proposal, proposal_in }
-import ./state { Booking, State }
+import ./state { Booking, State, contents }
 
 // `replaced` is what the details were before this step, if it changed them. `asked` is what they
 // would be, if it's a request.
@@ -52,6 +52,16 @@ pub data BookingPage {
 }
 
 export query get(user: User, db: State, now: Now, id: Text) -> BookingPage {
+  // An accepted booking's page has what canceling it would cost, from its own adviser's books.
+  claim if succeeds {
+    db.bookings.row(id) is some(row) and if contents(row).status == :accepted {
+      result.pricing is some(priced)
+        and access.books(db, access.viewer(user), row.owner, now).ledger.is_loss_for(priced.if_canceled, contents(row))
+    } else {
+      result.pricing is none
+    }
+  }
+
   viewer = access.viewer(user)
   (adviser_id, booking) = access.find_booking(db, viewer, id)
   books = access.books(db, viewer, adviser_id, now)

@@ -1,11 +1,11 @@
 // An adviser's ledger and their statements, from which their next statement follows.
 part proofs/books
 
-import time { Date }
+import time { Date, YearMonth }
 import tzdata
 import ../share/money { Money }
 import ../share/statement { CanceledTrip, Line, Reason, Statement }
-import ./ledger { Ledger }
+import ./ledger { Ledger, Loss, cents_sold }
 import ./state { Booking, Issued }
 
 // The statements are in the order that they were issued. `zone` is the agency's time zone.
@@ -215,6 +215,48 @@ pub proof fn issuing_settles_each_booking(before: Books, after: Books, issued: I
   }
 
   only_line(lines, booking.id)
+}
+
+// What's said to come off the next statement is what does, to the cent. `after` is like `before`,
+// but one accepted booking has been canceled or returned.
+pub proof fn deduction_is_foretold(
+  before: Books,
+  after: Books,
+  at: Size,
+  ended: Booking,
+  loss: Loss,
+) {
+  spec bookings = before.ledger.bookings
+
+  require at < bookings.size and bookings[at].status == :accepted
+  require every i, other in bookings { i == at or other.id != bookings[at].id }
+  require ended.status is :canceled | :returned
+  require identical(after.ledger.bookings, bookings[..at] + [ended] + bookings[at + 1..])
+  require identical(after.ledger.plans, before.ledger.plans)
+  require after.ledger.today == before.ledger.today
+  require identical(after.statements, before.statements)
+  require before.ledger.is_loss_for(loss, bookings[at])
+
+  claim after.next_statement().amount.units
+    == before.next_statement().amount.units - loss.from_departed.units
+
+  spec booking = bookings[at]
+  prove every month: YearMonth {
+    cents_sold(after.ledger.bookings, month)
+      == cents_sold(bookings, month)
+        - if month == booking.details.month() { booking.details.value.units } else { 0 }
+  }
+
+  prove every i, other in bookings {
+    before.ledger.earned_on(other).units - after.ledger.earned_on(after.ledger.bookings[i]).units
+      == if i == at {
+        before.ledger.earned_on(booking).units
+      } else if other.details.departs_on < before.ledger.today {
+        before.ledger.cents_lost(other, booking, loss.rate_after)
+      } else {
+        0
+      }
+  }
 }
 
 // ## What the claims mean

@@ -52,8 +52,7 @@ test "the totals, and the cost of each cancellation, match the slow model" (
     if booking.status is not :accepted { continue }
     loss = ledger.loss_if_canceled(booking)
     expect (loss.own + loss.repriced).units == in_all - slow_model.earned(after, far_future)
-    expect (ledger.earned() - ledger.earned_on(booking) - loss.from_departed).units
-      == slow_model.earned(after, date)
+    expect (ledger.earned() - loss.from_departed).units == slow_model.earned(after, date)
   }
 }
 

@@ -36,6 +36,7 @@ The brief and the tickets are silent on this. It has the answer that the app giv
 - Nothing is payable on a trip until it has departed.
 - A canceled trip earns nothing, and the month in which it was sold is repriced without it.
 - Selling more never lowers a rate, and a cancellation never raises anyone's commission.
+- What's said to come off the next statement is exactly what does, if nothing else changes first.
 - Once a month with accepted sales has ended, the set of tiers that prices it is fixed, even if those sales are later canceled, returned or moved to another month. That set isn't removed, and no new one takes the month over.
 - A month that has ended with sales, and is on a statement, keeps its tiers for good.
 - An accepted booking's month always has tiers.
@@ -70,6 +71,7 @@ The brief and the tickets are silent on this. It has the answer that the app giv
 - A total that's exactly on a tier's threshold reaches that tier.
 - Commission is rounded for each booking, to the nearest cent, with halves going up.
 - The warnings about dropping a tier name only trips that haven't departed. Any accepted booking's own page says what canceling it would cost.
+- That page, and its forms for canceling and returning, give what would come off the next statement as one figure: the trip's own commission if it has departed, plus what the month's other departed trips lose. It's given even if the rate stays the same, and left out if it's zero.
 - A statement is issued only if some booking's commission has changed since the last one. The page sends its lines and canceled trips back to be compared, which limits it to 2 MB, or some thousands of them.
 - A line says "Sale date corrected" in place of "Month repriced" if the booking's sale month differs from that on its last line. Any other reason comes first, and issued statements keep their words.
 - The team's "Payable now", and the question for "Issue all", give the sum of the advisers' positive amounts. What any of them owes back is totaled separately.

@@ -44,6 +44,7 @@ The proofs are about what the server saves and sends. They all have these limits
 - A month's rate is the best one that its accepted sales reach. A booking's commission is its value at that rate, to the nearest cent.
 - Nothing is earned on a trip that hasn't departed or isn't accepted.
 - A cancellation reprices only the month of the sale, and never raises a commission.
+- Canceling or returning an accepted booking lowers the next statement by exactly the figure that's sent for its page, if nothing else changes first. That the page and its forms show that figure is only tested.
 - In a total for several advisers, what's payable and what's owed back are summed separately.
 
 **Statements** (src/rules.stet, src/books.stet and src/statements.stet)
@@ -60,7 +61,7 @@ The proofs are about what the server saves and sends. They all have these limits
 **What an adviser is sent** (src/earnings.stet, src/months.stet, src/home.stet and src/privacy.stet)
 - Their totals for what's payable, what's waiting and what's on statements are right.
 - They're warned of exactly those accepted trips that haven't departed and whose cancellation would drop a tier. The cost in a warning is all the commission that would be lost.
-- Other figures are only tested, such as the tables by month, those on a booking's own page, and a manager's view of the team.
+- Other figures are only tested, such as the tables by month, the rest of those on a booking's own page, and a manager's view of the team.
 - What an adviser looks up never depends on anyone else's bookings, requests or statements. That's proved for the eleven queries that advisers may call today, which src/privacy.stet lists by hand. That the rest are refused to them is only tested.
 - The reply to a change isn't covered by that proof, and is only tested. It does tell an adviser that a reference is taken, though not by whom. What timing gives away is neither proved nor tested.
 

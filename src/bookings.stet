@@ -54,12 +54,14 @@ pub data BookingPage {
 export query get(user: User, db: State, now: Now, id: Text) -> BookingPage {
   // An accepted booking's page has what canceling it would cost, from its own adviser's books.
   claim if succeeds {
-    db.bookings.row(id) is some(row) and if contents(row).status == :accepted {
-      result.pricing is some(priced)
-        and access.books(db, access.viewer(user), row.owner, now).ledger.is_loss_for(priced.if_canceled, contents(row))
-    } else {
-      result.pricing is none
-    }
+    db.bookings.row(id) is some(row)
+      and if contents(row).status == :accepted {
+        result.pricing is some(priced)
+          and access.books(db, access.viewer(user), row.owner, now).ledger
+            .is_loss_for(priced.if_canceled, contents(row))
+      } else {
+        result.pricing is none
+      }
   }
 
   viewer = access.viewer(user)

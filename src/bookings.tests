@@ -228,7 +228,8 @@ test "a booking says what it earns, and what canceling it would cost" with scena
     tab.click("Record a cancellation")
     expect tab.texts(css("dialog .loss p")) == [
       "Its $900.00 of commission would be lost.",
-      "January 2027 would drop from 10% to 8%, which takes $256.00 off its other bookings. Of that, $240.00 is on trips that have departed, and comes off the next statement.",
+      "January 2027 would drop from 10% to 8%, which takes $256.00 off its other bookings.",
+      "In all, $240.00 comes off the next statement.",
     ]
     tab.click("Cancel the booking")
     expect tab.texts(css(".commission p")) == ["A booking that's canceled earns nothing."]

@@ -237,8 +237,8 @@ pub proof fn deduction_is_foretold(
   require identical(after.statements, before.statements)
   require before.ledger.is_loss_for(loss, bookings[at])
 
-  claim after.next_statement().amount.units
-    == before.next_statement().amount.units - loss.from_departed.units
+  // `next_statement` claims that its amount is what's payable.
+  claim after.payable().units == before.payable().units - loss.off_statement.units
 
   spec booking = bookings[at]
   prove every month: YearMonth {
@@ -247,16 +247,15 @@ pub proof fn deduction_is_foretold(
         - if month == booking.details.month() { booking.details.value.units } else { 0 }
   }
 
-  prove every i, other in bookings {
-    before.ledger.earned_on(other).units - after.ledger.earned_on(after.ledger.bookings[i]).units
-      == if i == at {
-        before.ledger.earned_on(booking).units
-      } else if other.details.departs_on < before.ledger.today {
-        before.ledger.cents_lost(other, booking, loss.rate_after)
-      } else {
-        0
-      }
+  spec others = bookings[..at] + bookings[at + 1..]
+  prove every other in others {
+    before.ledger.earned_on(other).units - after.ledger.earned_on(other).units
+      == before.ledger.cents_taken_back(other, booking, loss.rate_after)
   }
+
+  prove others.sum(it => before.ledger.earned_on(it).units)
+      - others.sum(it => after.ledger.earned_on(it).units)
+    == others.sum(it => before.ledger.cents_taken_back(it, booking, loss.rate_after))
 }
 
 // ## What the claims mean

@@ -106,9 +106,9 @@ pub fn Ledger.rate_with(self, booking: Booking) -> Rate {
 // ## What a cancellation would do
 
 // `own` is the commission on the booking itself, and `repriced` is what the month's other bookings
-// would lose. `from_departed` is the part of that on trips that have left, which may have been
-// paid.
-pub data Loss { rate: Rate, rate_after: Rate, own: Money, repriced: Money, from_departed: Money }
+// would lose. `off_statement` is the part of both that's on trips that have left. It comes off the
+// next statement, whether or not it has been paid.
+pub data Loss { rate: Rate, rate_after: Rate, own: Money, repriced: Money, off_statement: Money }
 
 // The rate that an accepted booking's month would have without it.
 pub fn Ledger.rate_without(self, booking: Booking) -> Rate {
@@ -129,7 +129,7 @@ pub fn Ledger.loss_if_canceled(self, booking: Booking) -> Loss {
     rate_after: @rate_without(booking),
     own: @commission(booking),
     repriced: 0,
-    from_departed: 0,
+    off_statement: @earned_on(booking),
   }
 
   for other in @bookings {
@@ -139,7 +139,7 @@ pub fn Ledger.loss_if_canceled(self, booking: Booking) -> Loss {
 
     lost = @commission(other) - commission_on(other.details.value, loss.rate_after)
     loss.repriced += lost
-    if @has_departed(other) { loss.from_departed += lost }
+    if @has_departed(other) { loss.off_statement += lost }
   }
 
   loss
@@ -150,11 +150,9 @@ pub spec fn Ledger.is_loss_for(self, loss: Loss, booking: Booking) -> Bool {
     and loss.rate_after == @rate_without(booking)
     and loss.own == @commission(booking)
     and loss.repriced.units == @bookings.sum(other => @cents_lost(other, booking, loss.rate_after))
-    and loss.from_departed.units == @bookings.sum(other => if other.details.departs_on < @today {
-      @cents_lost(other, booking, loss.rate_after)
-    } else {
-      0
-    })
+    and loss.off_statement.units
+      == @earned_on(booking).units
+        + @bookings.sum(other => @cents_taken_back(other, booking, loss.rate_after))
 }
 
 // What one booking loses when another is canceled.
@@ -166,6 +164,16 @@ pub spec fn Ledger.cents_lost(self, other: Booking, canceled: Booking, rate_afte
   } else {
     0
   }
+}
+
+// The same, but only if its trip has departed.
+pub spec fn Ledger.cents_taken_back(
+  self,
+  other: Booking,
+  canceled: Booking,
+  rate_after: Rate,
+) -> Int {
+  if other.details.departs_on < @today { @cents_lost(other, canceled, rate_after) } else { 0 }
 }
 
 // `after` is any ledger that's like `before`, but with one accepted booking canceled.

@@ -29,7 +29,7 @@ test "a cancellation that leaves the month exactly on its threshold keeps the ti
   ledger = Ledger(bookings, [usual_plan], day("2027-03-01"))
   expect bookings.filter(it => ledger.holds_up_tier(it)).map(it => it.id) == ["gone", "large"]
   expect ledger.loss_if_canceled(bookings[1])
-    == Loss { rate: 8, rate_after: 5, own: 320, repriced: 180 + 15, from_departed: 180 }
+    == Loss { rate: 8, rate_after: 5, own: 320, repriced: 180 + 15, off_statement: 180 }
 }
 
 test "the totals, and the cost of each cancellation, match the slow model" (
@@ -52,7 +52,7 @@ test "the totals, and the cost of each cancellation, match the slow model" (
     if booking.status is not :accepted { continue }
     loss = ledger.loss_if_canceled(booking)
     expect (loss.own + loss.repriced).units == in_all - slow_model.earned(after, far_future)
-    expect (ledger.earned() - loss.from_departed).units == slow_model.earned(after, date)
+    expect (ledger.earned() - loss.off_statement).units == slow_model.earned(after, date)
   }
 }
 

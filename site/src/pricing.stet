@@ -33,13 +33,13 @@ pub view LossText(loss: Loss, month: YearMonth, currency: Currency) {
             ", which takes {show.money(loss.repriced, currency)} off its other bookings"
           }
           "."
-          if loss.from_departed > 0 {
-            " Of that, {show.money(loss.from_departed, currency)} is on trips that have departed, and comes off the next statement."
-          }
         </span>
       </p>
     } else {
       <p>"{show.month(month)} would stay at {show.rate(loss.rate)}."</p>
+    }
+    if loss.off_statement > 0 {
+      <p>"In all, {show.money(loss.off_statement, currency)} comes off the next statement."</p>
     }
   </div>
 }

@@ -4,7 +4,7 @@ import test_tabs { BrowserTab, css }
 import time { Date, YearMonth }
 import server/scenarios { TestClient }
 import ../share/booking { Details, Note, Reference, Request, Status }
-import ../share/money { Money, Price }
+import ../share/money { Currency, Money, Price }
 import ../share/tiers { Plan, Tier }
 import ./account { signed_in }
 import ./agency
@@ -62,6 +62,12 @@ pub fn manager_with_plan(plan: Plan = usual_plan) -> TestClient {
 pub fn set_zone(manager: TestClient, zone: Str) {
   agency.Agency { currency, zone: saved_zone, .. } = manager.send(Server.agency.get())
   saved = agency.Settings { currency, zone: saved_zone }
+  _ = manager.send(Server.agency.update(Edit.of(saved, agency.Settings { currency, zone })))
+}
+
+pub fn set_currency(manager: TestClient, currency: Currency) {
+  agency.Agency { currency: saved_currency, zone, .. } = manager.send(Server.agency.get())
+  saved = agency.Settings { currency: saved_currency, zone }
   _ = manager.send(Server.agency.update(Edit.of(saved, agency.Settings { currency, zone })))
 }
 

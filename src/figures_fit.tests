@@ -1,14 +1,17 @@
 // Totals and tiers can be read in any window from 320 pixels up. These are measured in Chromium.
 import test_tabs { BoundingBox, BrowserTab, css }
 import server/scenarios
-import ../share/money { Money }
-import ../share/tiers { Plan, Tier, Tiers }
+import ../share/money { Currency, Money, Percentage, Price }
+import ../share/tiers { Plan, Tier, Tiers, max_tiers }
+import ./account { signed_in }
 import ./bookings
 import ./helpers {
-  accepted, details, is_in_view, issue_next, manager_with_plan, older_plan, seen, set_currency,
+  accepted, ask, details, is_in_view, issue_next, manager_with_plan, month, older_plan, seen,
+  set_currency,
 }
 import ./main { play }
 import ./people { id_of, invited }
+import ./plans
 
 fn are_apart(boxes: [BoundingBox]) -> Bool {
   for i, a in boxes {
@@ -22,8 +25,9 @@ fn are_apart(boxes: [BoundingBox]) -> Bool {
   true
 }
 
-// Two lines of a total are at least 48 pixels high.
+// Two lines are higher than these, in a screen's main totals and in its ordinary text.
 const one_line = 44.0
+const one_small_line = 28.0
 
 fn expect_totals_fit(tab: BrowserTab, width: Int) {
   totals = css(".stats dt + dd")
@@ -64,7 +68,7 @@ test "totals in francs are whole and apart on a phone" with scenarios, test_tabs
 test "all of eight tiers can be read on a phone" with scenarios, test_tabs {
   set_time_limit(2m)
   play(() => {
-    steps = List.filled_by(8, i => Tier { from: Money(10_000) * i, rate: money.Percentage(5 + i) })
+    steps = List.filled_by(8, i => Tier { from: Money(10_000) * i, rate: Percentage(5 + i) })
     plan = Plan { ..older_plan, tiers: Tiers.of(steps) else panic("they don't rise") }
     (mia, ann) = (manager_with_plan(plan), invited("ann"))
     _ = accepted(ann, mia, details("A1", 75_000, "2027-03-01"))
@@ -76,6 +80,92 @@ test "all of eight tiers can be read on a phone" with scenarios, test_tabs {
           "11% $60,000", "12% $70,000",
         ]
         expect tab.texts(css(".bands [aria-current]")) == ["12% $70,000"]
+        expect_ladder_fits(tab, width)
+      }
+    }
+  })
+}
+
+const widths: List<Int> = [320, 390, 480, 640, 768, 800, 1_024, 1_280]
+
+const largest: Money = 999_999_999.99
+
+// Only the largest total earns anything, and it earns all of itself. So Ann has that much sold
+// and waiting, has been paid it, and owes it back once one trip is canceled.
+test "the largest totals are whole, apart and in view on every screen, in any currency"
+    with scenarios, test_tabs {
+  set_time_limit(5m)
+  currency = each(Currency.all)
+  play(() => {
+    tiers: Tiers = [Tier { from: 0, rate: 0 }, Tier { from: 999_999_999.99, rate: 100 }]
+    (mia, ann) = (manager_with_plan(Plan { ..older_plan, tiers }), invited("ann"))
+    set_currency(mia, currency)
+    var paid = "", waiting = ""
+    for i in 0..100 {
+      value: Price = if i == 0 { 9_999_999.99 } else { 10_000_000 }
+      paid = accepted(ann, mia, details("P{i}", value, departs: "2027-02-20"))
+      waiting = accepted(ann, mia, details("W{i}", value, "2027-03-01"))
+    }
+
+    expect issue_next(mia, ann) == largest
+    ann.send(Server.bookings.cancel(seen(ann, paid), ""))
+    ask(ann, waiting, departs: "2027-07-01")
+    (adviser, tab, office) = (id_of(ann), ann.open_tab("/"), mia.open_tab("/"))
+    for width in widths {
+      office.resize(width, 800)
+      expect_totals_fit(office, width)
+    }
+
+    addresses: List<Text> = [
+      "/", "/months/{adviser}/2027-02", "/months/{adviser}/2027-03", "/statements/{adviser}/1",
+      "/statements/{adviser}/2", "/bookings/{waiting}",
+    ]
+
+    for address in addresses {
+      tab.visit(address)
+      for width in widths {
+        tab.resize(width, 800)
+        expect_totals_fit(tab, width)
+      }
+    }
+
+    // These screens have totals in their lists.
+    for (address, totals) in [
+      ("/advisers/{adviser}", css(".bars .number")),
+      ("/statements", css(".due .number")),
+      ("/review", css(".forecast li > :not(.muted)")),
+    ] {
+      office.visit(address)
+      for width in widths {
+        office.resize(width, 800)
+        expect is_in_view(office, totals, width) and not office.overflows_horizontally(css("html"))
+        expect office.bounding_boxes(totals).all(box => box.height < one_small_line)
+      }
+    }
+  })
+}
+
+test "the ladder fits its card with any number of tiers, and each is whole"
+    with scenarios, test_tabs {
+  set_time_limit(5m)
+  (step, rate): (Money, Percentage) =
+    each((10, 1), (10_000, 1), (100_000, 12.11), (142_857_142.85, 12.11))
+  play(() => {
+    (mia, ann) = (signed_in("mia"), invited("ann"))
+    set_currency(mia, :chf)
+    tab = ann.open_tab("/")
+    for count in 1..=max_tiers {
+      steps = List.filled_by(count, i => Tier { from: step * i, rate: rate * (i + 1) })
+      starts = month("2026-{count.zero_pad(2)}")
+      mia.send(Server.plans.add(Plan {
+        starts,
+        tiers: Tiers.of(steps) else panic("they don't rise"),
+      }))
+
+      tab.visit("/months/{id_of(ann)}/{starts}")
+      for width in widths {
+        tab.resize(width, 800)
+        expect tab.count(css(".bands li")) == count
         expect_ladder_fits(tab, width)
       }
     }

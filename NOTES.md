@@ -78,6 +78,8 @@ The brief and the tickets are silent on this. It has the answer that the app giv
 - A held statement can be read, says why it's held, and links to those bookings. It counts in "Payable now". "Issue all" leaves it out, and says whose it is.
 - Each line of a statement shows the departure date that its booking had when it was issued.
 - Each line's amount is in view at any width, and on paper.
+- From 320 pixels up, each screen's totals are whole, apart and in view, with their signs beside them, in any currency and up to 999,999,999.99.
+- The tier ladder fits its card, with every rate and threshold readable. Where the tiers don't fit side by side, they're stacked from the lowest down, beside an upright bar.
 - "Canceled trips in repriced months" is below a statement's lines, and is printed with it. Each entry has the reference, the traveler, the value and the day that the booking was last canceled, in the agency's time zone, and links to it. Months go oldest first, and their trips by sale date and then by when they were first handed in. A month with none is left out, and so is an empty section.
 - That section is part of the statement. So it stays as it was issued, whatever is later canceled, reinstated or corrected, and in any new time zone. A statement is refused if its section has changed since the manager's page was drawn, even for the same amount.
 - Two advisers can have the same name. So the last column of a manager's CSV is the adviser's email address, even for old statements and people who have left.

@@ -10,7 +10,12 @@
   --at-risk: #e9a13b;
 }
 
-main > .stats { margin-block: 1.5rem 2rem }
+/* A total stays on one line, and takes the room that it needs from its row. The longest fits a phone. */
+main > .stats { display: flex; flex-wrap: wrap; margin-block: 1.5rem 2rem }
+.stats > div { flex: 1 1 8rem; min-width: min-content }
+.stats dt + dd { font-size: min(1.875rem, 7.5vw) }
+.stats dt + dd, .number { white-space: nowrap }
+
 main > .alert { max-width: none }
 main :is(h1, h2, hgroup p, .alert) { overflow-wrap: anywhere }
 .columns { align-items: start }
@@ -49,6 +54,10 @@ main :is(h1, h2, hgroup p, .alert) { overflow-wrap: anywhere }
   .staircase { display: grid }
   .staircase li { display: flex; align-items: baseline; justify-content: space-between; padding: .5rem .75rem !important; border-top: 0; border-inline-start: 3px solid var(--primary) }
 }
+
+/* The statements that are still to be issued. A long amount goes below its name. */
+.due > li { flex-wrap: wrap; justify-content: end }
+.due > li > div { flex: 1 1 7rem }
 
 /* Why a statement is held */
 .held :is(p, ul) { max-width: none; margin: 0 }

@@ -62,6 +62,10 @@ test "totals in francs are whole and apart on a phone" with scenarios, test_tabs
         expect_totals_fit(tab, width)
       }
     }
+
+    office = mia.open_tab("/statements")
+    office.click("Issue ann's statement")
+    expect office.texts(css("dialog h2")) == ["Issue ann a statement for -\u{2060}CHF 1,600.00?"]
   })
 }
 
@@ -81,6 +85,11 @@ test "all of eight tiers can be read on a phone" with scenarios, test_tabs {
         ]
         expect tab.texts(css(".bands [aria-current]")) == ["12% $70,000"]
         expect_ladder_fits(tab, width)
+
+        // The tiers are stacked, and her sale's bar ends halfway through the last.
+        (bar, own) =
+          (tab.bounding_box(css(".track span")), tab.bounding_box(css(".bands [aria-current]")))
+        expect (bar.y + bar.height - own.y - own.height / 2.0).abs() < 1.0
       }
     }
   })
@@ -95,11 +104,9 @@ const largest: Money = 999_999_999.99
 test "the largest totals are whole, apart and in view on every screen, in any currency"
     with scenarios, test_tabs {
   set_time_limit(5m)
-  currency = each(Currency.all)
   play(() => {
     tiers: Tiers = [Tier { from: 0, rate: 0 }, Tier { from: 999_999_999.99, rate: 100 }]
     (mia, ann) = (manager_with_plan(Plan { ..older_plan, tiers }), invited("ann"))
-    set_currency(mia, currency)
     var paid = "", waiting = ""
     for i in 0..100 {
       value: Price = if i == 0 { 9_999_999.99 } else { 10_000_000 }
@@ -107,10 +114,19 @@ test "the largest totals are whole, apart and in view on every screen, in any cu
       waiting = accepted(ann, mia, details("W{i}", value, "2027-03-01"))
     }
 
+    (adviser, tab) = (id_of(ann), ann.open_tab("/"))
+    tab.resize(320, 800)
+    for currency in Currency.all {
+      set_currency(mia, currency)
+      tab.reload()
+      expect_totals_fit(tab, 320)
+    }
+
+    set_currency(mia, :chf)  // No sign is wider, and a statement fixes the currency.
     expect issue_next(mia, ann) == largest
     ann.send(Server.bookings.cancel(seen(ann, paid), ""))
     ask(ann, waiting, departs: "2027-07-01")
-    (adviser, tab, office) = (id_of(ann), ann.open_tab("/"), mia.open_tab("/"))
+    office = mia.open_tab("/")
     for width in widths {
       office.resize(width, 800)
       expect_totals_fit(office, width)

@@ -10,30 +10,34 @@ pub view Ladder(month: Month, currency: Currency) {
   scale = Scale { tiers, most: month.total + month.in_review }
 
   <figure class="ladder">
-    <ol class="bands">
-      for i, tier in tiers key i {
-        <li aria-current={if i == reached { "step" }}>
-          <strong>{show.rate(tier.rate)}</strong>
-          " {show.round_money(tier.from, currency)}"
-        </li>
-      }
-    </ol>
-    <div
-      class="track"
-      role="img"
-      aria-label="{show.money(month.total, currency)} of accepted sales"
-    >
-      for i, sale in month.sales {
-        from = month.sales[..i].sum(earlier => earlier.details.value)
-        <span
-          class={kind_of(sale)}
-          style.width="{scale.width(from, from + sale.details.value)}%"
-          data-tip="{show.money(sale.details.value, currency)}, {sale.details.traveler}"
-        ></span>
-      }
-      if month.in_review > 0 {
-        <span class="in-review" style.width="{scale.width(month.total, scale.most)}%"></span>
-      }
+    <div class="room" style.font-size="{rems_across(tiers, currency)}rem">
+      <div class="rungs">
+        <ol class="bands">
+          for i, tier in tiers key i {
+            <li aria-current={if i == reached { "step" }}>
+              <strong>{show.rate(tier.rate)}</strong>
+              " {show.round_money(tier.from, currency)}"
+            </li>
+          }
+        </ol>
+        <div
+          class="track"
+          role="img"
+          aria-label="{show.money(month.total, currency)} of accepted sales"
+        >
+          for i, sale in month.sales {
+            from = month.sales[..i].sum(earlier => earlier.details.value)
+            <span
+              class={kind_of(sale)}
+              style.flex-basis="{scale.width(from, from + sale.details.value)}%"
+              data-tip="{show.money(sale.details.value, currency)}, {sale.details.traveler}"
+            ></span>
+          }
+          if month.in_review > 0 {
+            <span class="in-review" style.flex-basis="{scale.width(month.total, scale.most)}%"></span>
+          }
+        </div>
+      </div>
     </div>
     <ul class="legend">
       <li><i class="departed"></i>"Departed"</li>
@@ -43,6 +47,18 @@ pub view Ladder(month: Month, currency: Currency) {
     </ul>
     <figcaption>{outlook(month, tiers, currency)}</figcaption>
   </figure>
+}
+
+// The width that the tiers need side by side, in a wide font. With less, ladder.css stacks them.
+fn rems_across(tiers: Tiers, currency: Currency) -> F64 {
+  var widest = 0.0
+  for tier in tiers {
+    rate = F64(show.rate(tier.rate).char_count())
+    from = F64(show.round_money(tier.from, currency).char_count())
+    widest = max(widest, max(0.9 * rate + 0.5, 0.5 * from))
+  }
+
+  F64(tiers.size) * (widest + 1.125)  // That's a band's padding and border.
 }
 
 table kind_of(sale: Sale) -> Literal {

@@ -96,7 +96,9 @@ pub view IssueButton(due: Due, adviser: Str, ...button) {
   <button
     aria-label="Issue {adviser}'s statement"
     on.click={
-      question = "Issue {adviser} a statement for {show.money(due.amount, due.currency)}?"
+      // A question is plain text, so it takes a word joiner to keep a minus sign with its amount.
+      amount = show.money(due.amount, due.currency).replace("-", "-\u{2060}")
+      question = "Issue {adviser} a statement for {amount}?"
       if await dialog.confirm(
         question,
         detail: "It can't be changed afterward.",

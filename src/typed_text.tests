@@ -1,13 +1,15 @@
 // What an adviser types can change the direction of the rest of its paragraph, whether it's an
 // invisible mark or just a name in Hebrew. So no reference, amount or date may follow it there.
-import test_tabs { css }
+import calls { Edit }
+import test_tabs { BrowserTab, css }
 import server/scenarios
-import ../share/booking { Details, Request }
+import ../share/booking { Details, Label, Request }
 import ./bookings
 import ./helpers { accepted, details, handed_in, issue_next, manager_with_plan, request_edit, seen }
 import ./main { play }
 import ./people { id_of, invited }
 import ./requests
+import ./review
 
 const reversing_mark = "\u{202e}"
 
@@ -48,4 +50,50 @@ test "no figure on a manager's screens follows what an adviser has typed"
 
     expect reversed == []
   })
+}
+
+// ## Changes
+
+// `change` is a selector for what shows one change. Its old text has to be before its arrow, on
+// that line or above it, and its new text just after.
+fn expect_points(tab: BrowserTab, change: Str, from: Str, to: Str) {
+  part = "{change} :not(:has(*))"
+  (tail, head) = (tab.bounding_box(css(part, text: from)), tab.bounding_box(css(part, text: to)))
+  arrow = tab.bounding_box(css(part, text: "→"))
+  expect tail.x + tail.width <= arrow.x or tail.y + tail.height <= arrow.y
+  expect arrow.x + arrow.width <= head.x
+    and arrow.y < head.y + head.height
+    and head.y < arrow.y + arrow.height
+}
+
+// The manager corrects a booking's traveler and trip, and its adviser asks to change them back.
+fn expect_drawn_forward(travelers: (Label, Label), trips: (Label, Label)) {
+  (mia, ann) = (manager_with_plan(), invited("ann"))
+  first = Details { ..details("A2", 7_000), traveler: travelers.0, trip: trips.0 }
+  id = accepted(ann, mia, first)
+  _ = mia.send(Server.review.correct(id, Edit.of(first, Details {
+    ..first,
+    traveler: travelers.1,
+    trip: trips.1,
+  })))
+
+  _ = ann.send(Server.requests.ask(id, request_edit(ann, id, first.as_request("It was right"))))
+  (tab, office) = (ann.open_tab("/bookings/{id}"), mia.open_tab("/review"))
+  for width in [320, 1_280] {
+    tab.resize(width, 800)
+    office.resize(width, 800)
+    for i, (was, now) in [travelers, trips] {
+      expect_points(tab, ".timeline li:nth-child(2) p:nth-of-type({i + 2})", was, now)
+      expect_points(tab, ".timeline li:nth-child(1) p:nth-of-type({i + 2})", now, was)
+      expect_points(tab, ".asked li:nth-child({i + 1})", now, was)
+      expect_points(office, ".asked li:nth-child({i + 1})", now, was)
+    }
+
+    expect not tab.overflows_horizontally(css("html"))
+  }
+}
+
+test "a change in Hebrew or Arabic points from the old text to the new" with scenarios, test_tabs {
+  set_time_limit(2m)
+  play(() => expect_drawn_forward(("דוד כהן", "שרה לוי"), ("القاهرة", "دبي")))
 }

@@ -1,5 +1,6 @@
 // What an adviser types can change the direction of the rest of its paragraph, whether it's an
-// invisible mark or just a name in Hebrew. So no reference, amount or date may follow it there.
+// invisible mark or just a name in Hebrew. So no reference, amount, date or arrow may follow it
+// there.
 import calls { Edit }
 import test_tabs { BrowserTab, css }
 import server/scenarios
@@ -17,7 +18,7 @@ fn marked(booking: Details) -> Details {
   Details { ..booking, traveler: "Lee\u{202e}", trip: "Lisbon\u{202e}" }
 }
 
-test "no figure on a manager's screens follows what an adviser has typed"
+test "no figure or arrow on a manager's screens follows what an adviser has typed"
     with scenarios, test_tabs {
   set_time_limit(2m)  // A statement's layout takes Chromium, which is slow to start.
   play(() => {
@@ -46,6 +47,13 @@ test "no figure on a manager's screens follows what an adviser has typed"
       if tab.count(tip) > 0 { texts.push(tab.attribute(tip, "data-tip") else "") }
       rests = texts.filter_map(text => text.cut_text(reversing_mark).1.map(rest => Text(rest)))
       reversed += rests.filter(rest => rest.bytes.any(byte => byte.is_digit()))
+
+      // A `.change` lays out each of its parts by itself, which the tests below measure.
+      for text in tab.texts(css("main :is(p:not(.change), h1, h2, :not(:has(*)))")) {
+        if text.cut_text(reversing_mark).1 is some(rest) and rest.contains("→") {
+          reversed.push(text)
+        }
+      }
     }
 
     expect reversed == []
@@ -96,4 +104,17 @@ fn expect_drawn_forward(travelers: (Label, Label), trips: (Label, Label)) {
 test "a change in Hebrew or Arabic points from the old text to the new" with scenarios, test_tabs {
   set_time_limit(2m)
   play(() => expect_drawn_forward(("דוד כהן", "שרה לוי"), ("القاهرة", "دبي")))
+}
+
+test "a change points from the old text to the new, whatever is typed" with scenarios, test_tabs {
+  set_time_limit(2m)
+  long = Label.of("שלום ".repeat(15) + "עולם") else panic("too long")
+  (one, other): (Label, Label) = each(
+    ("Lee", "دبي"),
+    ("דוד 2", "3 שרה"),
+    ("Lee\u{2069}\u{202e}", "\u{2067}Li"),  // These marks would get out of a <bdi>.
+    (long, "דבי"),
+  )
+
+  play(() => expect_drawn_forward((one, other), (other, one)))
 }

@@ -62,6 +62,7 @@ The brief and the tickets are silent on this. It has the answer that the app giv
 - On the Review screen, a booking's place goes by when it was first handed in, and a request's by when it was last asked. Sending an open request again unchanged does nothing.
 - The forms for canceling, returning and correcting warn that they end the request, and are refused if the page hadn't yet shown it. Saving a correction with nothing changed leaves the request open.
 - A decline's reason is on its adviser's first screen, even if they're now a manager, until they dismiss it or ask again on that booking. Dismissing isn't a step in the history.
+- Wherever a change is shown, its arrow points from the old text to the new, in any script.
 - A booking that's accepted late still counts toward the month of its sale, and may raise the rate of trips that have been paid.
 - A booking can't be accepted until its month has tiers. A set of tiers lasts from its first month until the next set begins. Only a set that hasn't begun can be removed.
 - A fixed set can still be changed until an issued statement has a line in any month that it prices, even this one. That goes by the sale date on the line. The form warns that ended months will be repriced.

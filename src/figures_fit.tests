@@ -149,7 +149,7 @@ test "the largest totals are whole, apart and in view on every screen, in any cu
     for (address, totals) in [
       ("/advisers/{adviser}", css(".bars .number")),
       ("/statements", css(".due .number")),
-      ("/review", css(".forecast li > :not(.muted)")),
+      ("/review", css(".forecast .change > :not(.muted)")),
     ] {
       office.visit(address)
       for width in widths {

@@ -9,6 +9,7 @@ import ../../src/proposals { Proposal }
 import ../../src/requests
 import ../../src/review
 import ./booking_forms { BookingEditor, Decision, DecisionDialog, EndsRequest }
+import ./change { Change }
 import ./layout { Shell }
 import ./pricing { EffectText, LossText }
 import ./request_forms { ProposalView, RequestButtons, RequestDialog }
@@ -193,7 +194,7 @@ view History(page: BookingPage, agency: Agency) {
               agency.currency,
             )
                 key name {
-              <p class="muted">"{name}: {from} → {to}"</p>
+              <Change name={name} from={from} to={to}/>
             }
           }
           <small class="muted">{locale.date_time(step.at, zone: agency.zone)}</small>

@@ -11,6 +11,7 @@ import ../../src/declines { Declined }
 import ../../src/proposals { Forecast, Proposal }
 import ../../src/requests
 import ../../src/review
+import ./change { Change }
 import ./parts { Field }
 import ./show
 
@@ -131,7 +132,7 @@ pub view ProposalView(proposal: Proposal, details: Details, currency: Currency) 
       <h3>"Asked for"</h3>
       <ul class="asked">
         for (name, from, to) in show.differences(details, proposal.asked, currency) key name {
-          <Change name={name} from={from} to={to}/>
+          <li><Change name={name} from={from} to={to}/></li>
         }
       </ul>
       <p>"Reason: {proposal.reason}"</p>
@@ -146,33 +147,27 @@ view ForecastList(forecast: Forecast, details: Details, currency: Currency) {
   <div>
     <h3>"If it's approved"</h3>
     <ul class="forecast">
-      <Change
-        name="Rate for {show.month(details.month())}"
-        from={show.rate(now.rate)}
-        to={show.rate(if_approved.rate)}
-      />
-      <Change
-        name="Payable now"
-        from={show.money(now.payable, currency)}
-        to={show.money(if_approved.payable, currency)}
-      />
-      <Change
-        name="Waiting"
-        from={show.money(now.waiting, currency)}
-        to={show.money(if_approved.waiting, currency)}
-      />
+      <li>
+        <Change
+          name="Rate for {show.month(details.month())}"
+          from={show.rate(now.rate)}
+          to={show.rate(if_approved.rate)}
+        />
+      </li>
+      <li>
+        <Change
+          name="Payable now"
+          from={show.money(now.payable, currency)}
+          to={show.money(if_approved.payable, currency)}
+        />
+      </li>
+      <li>
+        <Change
+          name="Waiting"
+          from={show.money(now.waiting, currency)}
+          to={show.money(if_approved.waiting, currency)}
+        />
+      </li>
     </ul>
   </div>
-}
-
-// Each span is laid out by itself, so that typed text in one can't reverse the next.
-view Change(name: Str, from: Str, to: Str) {
-  <li>
-    <span class="muted">"{name}: "</span>
-    if from == to {
-      <span>"stays at {to}"</span>
-    } else {
-      <span>{from}</span><span>" → "</span><strong>{to}</strong>
-    }
-  </li>
 }

@@ -37,6 +37,7 @@ pub State is saved_state.Stored {
     step_rules(before, after, is_manager, edit tx)
     request_rules(before, after, edit tx)
     size_rules(before, after, edit tx)
+    year_rules(before, after, today, edit tx)
     tier_rules(before, after, today.year_month(), edit tx)
     statement_rules(before, after, is_manager, edit tx)
   }
@@ -222,6 +223,33 @@ fn size_rules(before: State, after: State, edit tx: saved_state.Tx) {
 
   kept_few = tx.keeps_rule("an adviser hands in only so many that aren't accepted", are_few)
   proved require kept_few
+}
+
+// This doesn't ask share/years.stet, or a mistake there would change the rule too.
+fn year_rules(before: State, after: State, today: Date, edit tx: saved_state.Tx) {
+  last_year = Int(today.year) + 10
+  are_near = after.bookings.all_changes(before.bookings, (_, old_row, new_row) => {
+    booking = inside(new_row else return true)
+    (was, was_asked): (Details?, Details?) = if old_row is some(previous) {
+      (inside(previous).details, inside(previous).asked())
+    } else {
+      (none, none)
+    }
+
+    Details { sold_on, departs_on, .. } = booking.details
+    (2000 <= sold_on.year <= last_year or was?.sold_on == sold_on)
+      and [departs_on, booking.asked()?.departs_on else departs_on].all(
+        date => 2000 <= date.year <= last_year
+          or was?.departs_on == date
+          or was_asked?.departs_on == date
+      )
+  })
+    and after.plans.all_changes(
+      before.plans,
+      (starts, old_row, _) => old_row is not none or 2000 <= starts.year <= last_year,
+    )
+  kept_years = tx.keeps_rule("a new date's year is from 2000 to ten years after this one", are_near)
+  proved require kept_years
 }
 
 fn tier_rules(before: State, after: State, this_month: YearMonth, edit tx: saved_state.Tx) {

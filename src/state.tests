@@ -522,3 +522,28 @@ test "a statement is dated on the day that it's issued" {
   misdated = issued_as("bo", statement_of(30), on: each("2027-02-28", "2027-03-02"))
   expect broken_rule("mia", db => db.statements.put(("bo", 2), misdated)).contains("line by line")
 }
+
+test "a new date's year is from 2000 to ten years after this one" {
+  for (date, is_near) in [
+    ("1999-12-31", false), ("2000-01-01", true), ("2037-12-31", true), ("2038-01-01", false),
+  ] {
+    typed = if date < "2027" { details("1", sold: date) } else { details("1", departs: date) }
+    plan = PlanRow { tiers: usual_plan.tiers }
+    for broken in [
+      broken_rule("ann", db => take_step(edit db, "1", "ann", :revise, :submitted, typed)),
+      broken_rule("mia", db => db.plans.put(day(date).year_month(), plan)),
+    ] {
+      expect if is_near { broken == "" } else { broken.contains("year") }
+    }
+  }
+
+  asking = after_step(row("ann", "2", :accepted), "ann", :ask, :accepted)
+  expect broken_rule("ann", db => {
+    db.keep_month_closed(inside(asking), month("2027-03"))
+    db.bookings.put("2", asking)
+    rewrite(edit db, "2", booking => {
+      booking.history[0].note = "They go later"
+      booking.history[0].asked = details("2", departs: "2207-03-02")
+    })
+  }).contains("year")
+}

@@ -1,7 +1,7 @@
 // A date's year is from 2000 to ten years after this one, which in a scene is 2027.
 import calls { Edit }
 import test_tabs { BrowserTab, css }
-import server/scenarios { move_clock, stored_rows }
+import server/scenarios { TestClient, move_clock, stored_rows }
 import ../share/booking { Details, Request }
 import ../share/tiers { Plan }
 import ./account { signed_in }
@@ -94,5 +94,84 @@ test "so does the form for new tiers" with scenarios, test_tabs {
     tab.type("First month", "2037-12")
     tab.click("Save tiers")
     expect tab.texts(css(".plan h2")) == ["From December 2037"]
+  })
+}
+
+// ## In the server
+
+fn correct(manager: TestClient, id: Str, changed: Details) {
+  _ = manager.send(Server.review.correct(id, Edit.of(seen(manager, id).value.details, changed)))
+}
+
+type Entry =
+  | sale
+  | departure
+  | revised_sale
+  | revised_departure
+  | corrected_sale
+  | corrected_departure
+  | request
+  | tiers
+
+test "every way to enter a date refuses just the years that aren't allowed" with scenarios {
+  entry = each(Entry.all)
+  play(() => {
+    (mia, ann) =
+      (manager_with_plan(Plan { ..older_plan, starts: month("2000-01") }), invited("ann"))
+    is_sale = entry is :sale | :revised_sale | :corrected_sale
+    for i, year in [1, 26, 1999, 2000, 2026, 2037, 2038, 2207, 9999] {
+      date = "{year.zero_pad(4)}-{if year < 2027 { "02-01" } else { "12-31" }}"
+      first = details("A{i}", sold: "2000-01-01")
+      typed = if is_sale {
+        details("A{i}", sold: date, departs: if year > 2037 { date } else { "2037-12-31" })
+      } else {
+        // A departure that's too early can only be sent with a sale that is too, or in a request.
+        details("A{i}", sold: if year < 2000 { date } else { "2000-01-01" }, departs: date)
+      }
+
+      refusal = {
+        match entry {
+          :sale | :departure => _ = handed_in(ann, typed)
+          :revised_sale | :revised_departure =>
+            _ = ann.send(Server.bookings.revise(handed_in(ann, first), Edit.of(first, typed)))
+          :corrected_sale | :corrected_departure => correct(mia, accepted(ann, mia, first), typed)
+          :request => ask(ann, accepted(ann, mia, first), departs: date)
+          :tiers => mia.send(Server.plans.add(Plan { ..older_plan, starts: month(date[..7]) }))
+        }
+
+        ""
+      } catch error {
+        "{error.field else ""}: {error.message}"
+      }
+
+      field = match entry {
+        :tiers => "starts"
+        :request => "departs_on"
+        else => if is_sale or year < 2000 { "sold_on" } else { "departs_on" }
+      }
+
+      expect refusal
+        == if year < 2000 or year > 2037 {
+          "{field}: {allowed_years}"
+        } else if is_sale and year == 2037 {
+          "sold_on: A sale can't be dated in the future."
+        } else {
+          ""
+        }
+    }
+  })
+}
+
+// At 23:00 UTC on December 31, it's already 2028 in Tokyo.
+test "the last year goes by the agency's time zone" with scenarios {
+  play(() => {
+    move_clock(305 * 24h + 14h)
+    (mia, ann) = (signed_in("mia"), invited("ann"))
+    late = details("A1", departs: "2038-12-31")
+    expect handed_in(ann, late) fails e and e.message == allowed_years
+    set_zone(mia, "Asia/Tokyo")
+    _ = handed_in(ann, late)
+    expect handed_in(ann, details("A2", departs: "2039-01-01")) fails e
+      and e.message == "Enter a year from 2000 to 2038."
   })
 }

@@ -21,6 +21,7 @@ The brief and the tickets are silent on this. It has the answer that the app giv
 - A booking stays with the adviser who handed it in, and is never deleted.
 - Each change to a booking is one step that its status allows, and is added to its history with who made it and when. A history is never rewritten.
 - A trip isn't sold in the future, and doesn't depart before it's sold.
+- A sale or departure date that's handed in, changed, corrected or asked for has a year from 2000 to ten years after this one, in the agency's time zone. So does the first month of new tiers. A date that's already saved isn't checked while it's left as it is.
 - Only bookings that a manager has accepted count, and a manager never accepts figures that they haven't seen.
 
 ### Requests
@@ -57,6 +58,8 @@ The brief and the tickets are silent on this. It has the answer that the app giv
 - The server's clock is trusted. Setting it back can reopen an ended month's tiers, and offer a statement that takes back trips that were paid.
 - References are compared by their letters and digits alone, so `ab-123` is `AB 123`, but O and 0 differ. An adviser who tries a taken one learns that it's taken, but not by whom.
 - A canceled booking keeps its reference. A withdrawn one frees it. To move a booking to the right adviser, a manager returns it and withdraws it, and that adviser hands it in.
+- A form that refuses a year says which years are allowed, at that field, before any other complaint about the dates. A request gets no forecast while its year would be refused.
+- A booking or a request that was saved with a year outside those can still be accepted, approved or handed in again. A new request can keep the departure that the booking or its open request has. Tiers that were saved with such a first month follow the usual rules, so those that have begun can't be removed.
 - Returning a booking takes a reason. Returning an accepted one takes it out of its month until it's accepted again.
 - The form for a request, and the manager's view of it, show what approval would do to the month's rate and to all that the adviser has payable and waiting. A decision is refused if the request or those effects aren't what the page showed.
 - On the Review screen, a booking's place goes by when it was first handed in, and a request's by when it was last asked. Sending an open request again unchanged does nothing.

@@ -2,6 +2,8 @@
 
 Commission for a travel agency. Advisers hand in bookings, and a manager accepts or returns them. A month's sales set the rate for all of that month's bookings, each is payable after its trip departs, and a cancellation reprices the month in which it was sold. Advisers see what's payable, what's waiting, and which single cancellation would drop them a tier. They can ask to change an accepted booking, which a manager approves or declines. Managers issue statements, which wait for those decisions and then never change. A statement that takes money back by repricing a month names that month's canceled trips.
 
+A sale date, a departure date or the first month of new tiers needs a year from 2000 to ten years after this one, in the agency's time zone. A date that's already saved isn't checked while it's left as it is.
+
 SPEC.md is the brief. NOTES.md has the rules, and the questions that the brief left open. REVIEWS.md has what reviews have found.
 
 ## Starting it
@@ -22,6 +24,7 @@ The proofs are about what the server saves and sends. They all have these limits
 
 **Bookings** (src/rules.stet, which covers every mutation, including any that's added later)
 - A booking stays with the adviser who handed it in, and no other adviser can change it. Its sale isn't dated in the future.
+- No change gives it or its request a date with a year outside the limit above, unless that date was already saved there. A departure may pass between a booking and its open request. That the forms name the allowed years, and let a saved date stay, is only tested.
 - Its figures count only once a manager who isn't its adviser has accepted, corrected or approved them.
 - Each change is one step that the booking's status allows, by someone who may take it. The history records who and when, and is never rewritten.
 - An adviser can't hand in a booking while 1,000 of theirs are in review, returned or withdrawn. Once a history has 50 steps, they can only withdraw, cancel or take back a request. Those two numbers, and which bookings count toward the 1,000, are only tested.
@@ -35,6 +38,7 @@ The proofs are about what the server saves and sends. They all have these limits
 
 **Tiers** (src/rules.stet)
 - Only a manager changes the tiers, and never for a month in which they have a booking that isn't withdrawn. They can still move a booking of theirs into that month afterward.
+- New tiers start in a year that's within the limit above.
 - An accepted booking's month always has tiers.
 - A month that has ended with accepted or canceled sales stays under the same set of tiers, even if those sales are returned or moved, or the time zone changes.
 - That set's rates and thresholds can still be changed, but only until a statement has a line in a month that it prices. So an ended month with sales that's on a statement keeps its tiers for good.
@@ -76,7 +80,7 @@ The proofs are about what the server saves and sends. They all have these limits
 The app records what's owed, and doesn't move money. Any manager can demote or disable any other.
 
 ## Finding your way
-- share/ has what both sides know: money, tiers, a booking's life and a statement's shape.
+- share/ has what both sides know: money, tiers, the allowed years, a booking's life and a statement's shape.
 - src/ is the server. Start with state.stet, rules.stet and access.stet, and then ledger.stet and books.stet, which do the sums. proposals.stet works out what a request would do, closed_months.stet says which tiers can't be changed, and privacy.stet and src/proofs/ have only proofs. Most of the other files export what the screens call.
 - site/src/ is the page, with a file for each screen.
 

@@ -1,9 +1,10 @@
 // The checks and the record keeping that every change to a booking shares.
 import calls { Edit, Seen }
-import time { YearMonth }
+import time { Date, YearMonth }
 import server/backend { Tx }
 import server/private_rows { Private }
 import ../share/booking { Action, Details, Note, Request, Status, reference_key }
+import ../share/years { year_problem }
 import ./access
 import ./state { Booking, Event, State, contents, have_begun, max_steps, max_unaccepted }
 
@@ -84,7 +85,7 @@ pub fn rewrite(edit db: State, tx: Tx, id: Str, change: Edit<Details>, action: A
     fail calls.invalid("This has been changed too many times. Withdraw it, and hand it in again.")
   }
 
-  check_details(db, tx, id, details)
+  check_details(db, tx, id, details, saved: booking.details)
   this_month = db.today(tx.now).year_month()
   event = Event { at: tx.now, by: tx.user_id, action, replaced: booking.details }
   save(edit db, id, adviser_id, Booking { ..booking, details, status }, event)
@@ -98,6 +99,10 @@ pub fn ask(edit db: State, tx: Tx, id: Str, change: Edit<Request>) -> Request {
   status = next_status(booking, :ask)
   saved = request_so_far(booking)
   request = change.over(saved)
+  if departure_problem(booking, request.departs_on, db.today(tx.now)) is some(problem) {
+    fail calls.invalid(problem, field: "departs_on")
+  }
+
   asked = check_request(booking.details, request)
   if request == saved { return request }
   if booking.history.size >= max_steps {
@@ -118,6 +123,16 @@ pub fn request_so_far(booking: Booking) -> Request {
   } else {
     booking.details.as_request("")
   }
+}
+
+// Says why a request can't have this year. A date that the booking or its open request has can
+// stay.
+pub fn departure_problem(booking: Booking, departs_on: Date, today: Date) -> Text? {
+  if booking.details.departs_on == departs_on or booking.asked()?.departs_on == departs_on {
+    return none
+  }
+
+  year_problem(departs_on.year, today)
 }
 
 // Returns the details that it asks for.
@@ -184,16 +199,27 @@ fn save(edit db: State, id: Str, adviser_id: Str, take booking: Booking, take ev
   db.bookings.put(id, Private(adviser_id, booking))
 }
 
-fn check_details(db: State, tx: Tx, id: Str, details: Details) {
+fn check_details(db: State, tx: Tx, id: Str, details: Details, saved: Details? = none) {
   claim if succeeds { details.sold_on <= db.today(tx.now) }
 
-  if details.sold_on > db.today(tx.now) {
+  today = db.today(tx.now)
+  check_year(details.sold_on, saved?.sold_on, today, "sold_on")
+  check_year(details.departs_on, saved?.departs_on, today, "departs_on")
+  if details.sold_on > today {
     fail calls.invalid("A sale can't be dated in the future.", field: "sold_on")
   }
 
   holder = db.bookings.find(it => it.reference, reference_key(details.reference))
   if holder is some((holder_id, row)) and holder_id != id {
     fail calls.invalid(taken_message(access.actor(tx), row.owner), field: "reference")
+  }
+}
+
+// A date that's left as it was saved isn't checked, so the rest of its booking can still be
+// changed.
+fn check_year(date: Date, saved: Date?, today: Date, field: Str) {
+  if saved != date and year_problem(date.year, today) is some(problem) {
+    fail calls.invalid(problem, field: field)
   }
 }
 

@@ -3,6 +3,7 @@ import calls { Edit, Seen }
 import time { YearMonth }
 import server/backend { Now, Staff, Tx, User }
 import ../share/tiers { Plan, Tiers }
+import ../share/years { year_problem }
 import ./access
 import ./state { State }
 
@@ -48,6 +49,10 @@ export query list(user: User, db: State, now: Now) -> List<ListedPlan> {
 export mutation add(_: Staff, edit db: State, edit tx: Tx, plan: Plan) {
   if db.plans.has(plan.starts) {
     fail calls.invalid("Other tiers start in that month. Change those instead.", field: "starts")
+  }
+
+  if year_problem(plan.starts.year, db.today(tx.now)) is some(problem) {
+    fail calls.invalid(problem, field: "starts")
   }
 
   save(edit db, tx, plan.starts, plan.tiers)

@@ -5,7 +5,7 @@ import server/backend { Now, Tx, User }
 import ../share/booking { Request }
 import ../share/money { Price }
 import ./access
-import ./booking_steps { Shown }
+import ./booking_steps { Shown, departure_problem }
 import ./declines { last_decline }
 import ./earnings { totals }
 import ./proposals { Forecast, forecast }
@@ -22,7 +22,10 @@ export query preview(
 ) -> Forecast? {
   viewer = access.viewer(user)
   (adviser_id, booking) = access.find_booking(db, viewer, id)
-  if not booking.allows(:ask) { return none }
+  if not booking.allows(:ask) or departure_problem(booking, departs_on, db.today(now)) is not none {
+    return none
+  }
+
   asked =
     try booking.details.changed_by(Request { ..booking.details.as_request(""), value, departs_on })
   books = access.books(db, viewer, adviser_id, now)

@@ -1,7 +1,9 @@
 // These tests break each rule in rules.stet on purpose. The mutations never do, so nothing else
 // would notice if a rule were weakened or removed.
+import calls { Edit }
 import ../share/money { Money, Price }
 import ../share/statement { CanceledTrip, Line }
+import ./booking_steps
 import ./helpers { day, details, month, older_plan, usual_plan }
 
 const change_time = day("2027-03-01").start_of_day()
@@ -546,4 +548,36 @@ test "a new date's year is from 2000 to ten years after this one" {
       booking.history[0].asked = details("2", departs: "2207-03-02")
     })
   }).contains("year")
+}
+
+// No scene can save such a date any more, so this starts from the rows.
+test "a sale that was saved in the year 26 can keep its dates, or have them put right" {
+  saved = details("A1", sold: "0026-12-05", departs: "0027-02-01")
+  var before = State {}
+  before.bookings.insert("1", Private("ann", Booking {
+    id: "1",
+    details: saved,
+    status: :returned,
+    history: [],
+  }))
+
+  for (typed, is_allowed) in [
+    (saved, true),
+    (Details { ..saved, value: 750 }, true),
+    (Details { ..saved, departs_on: day("2027-02-01") }, true),
+    (details("A1"), true),
+    (Details { ..saved, sold_on: day("0026-12-06") }, false),
+    (Details { ..saved, departs_on: saved.sold_on }, false),
+  ] {
+    var after = copy before
+    var tx = saved_state.fake_tx("ann", change_time, Role.adviser.rank())
+    if is_allowed {
+      expect booking_steps.rewrite(edit after, tx, "1", Edit.of(saved, typed), :revise) == typed
+      saved_state.run_rules(before, after, edit tx)
+      expect tx.broken_rule is none
+    } else {
+      expect booking_steps.rewrite(edit after, tx, "1", Edit.of(saved, typed), :revise) fails e
+        and e.message == "Enter a year from 2000 to 2037."
+    }
+  }
 }

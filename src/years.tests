@@ -1,7 +1,7 @@
 // A date's year is from 2000 to ten years after this one, which in a scene is 2027.
 import calls { Edit }
 import test_tabs { BrowserTab, css }
-import server/scenarios { TestClient, move_clock, stored_rows }
+import server/scenarios { TestClient, move_clock, stored_rows, wait }
 import ../share/booking { Details, Request }
 import ../share/tiers { Plan }
 import ./account { signed_in }
@@ -13,7 +13,6 @@ import ./helpers {
 import ./main { play }
 import ./people { invited }
 import ./plans
-import ./requests
 import ./review
 import ./sample_agency { TwoSales, two_sales }
 
@@ -85,7 +84,7 @@ test "so does the form for new tiers" with scenarios, test_tabs {
   play(() => {
     tab = signed_in("mia").open_tab("/plan")
     tab.click("New tiers")
-    for starts in ["0001-01", "2038-01"] {
+    for starts in ["0001-01", "2038-01", "20277-01"] {
       tab.type("First month", starts)
       tab.click("Save tiers")
       expect refused_fields(tab) == ["First month"] and stored_rows("plans") == []
@@ -173,5 +172,64 @@ test "the last year goes by the agency's time zone" with scenarios {
     _ = handed_in(ann, late)
     expect handed_in(ann, details("A2", departs: "2039-01-01")) fails e
       and e.message == "Enter a year from 2000 to 2038."
+  })
+}
+
+// ## Dates that are already saved
+
+// These were allowed when they were saved, since the clock was two centuries fast.
+fn saved_in_2207(save: fn(TestClient, TestClient) -> Text) -> (TestClient, TestClient, Text) {
+  _ = (manager_with_plan(older_plan), invited("ann"))
+  move_clock(180 * 365 * 24h)
+  id = save(signed_in("mia"), signed_in("ann"))
+  move_clock(-180 * 365 * 24h)
+  (signed_in("mia"), signed_in("ann"), id)
+}
+
+test "a booking that departs in 2207 opens, and can be corrected, moved or canceled"
+    with scenarios, test_tabs {
+  play(() => {
+    (mia, _, id) = saved_in_2207(
+      (manager, adviser) => accepted(adviser, manager, details("A1", departs: "2207-02-01"))
+    )
+    tab = mia.open_tab("/bookings/{id}")
+    tab.click("Change")
+    tab.type("Value (USD)", "750")
+    tab.click("Save")
+    expect tab.texts(css(".stats dd")) == ["$750.00", "Feb 10, 2027", "Feb 1, 2207", "Waiting"]
+    tab.click("Record a cancellation")
+    tab.click("Cancel the booking")
+    expect status_of(mia, id) == :canceled
+    mia.send(Server.review.reinstate(seen(mia, id), ""))
+
+    expect correct(mia, id, details("A1", departs: "2207-02-02")) fails e
+      and e.message == allowed_years
+    wait(2s)
+    tab.click("Change")
+    tab.type("Departure date", "2027-02-20")
+    tab.click("Save")
+    expect tab.texts(css(".stats dd")) == ["$750.00", "Feb 10, 2027", "Feb 20, 2027", "Departed"]
+  })
+}
+
+test "a request can keep the departure that it or its booking has, and be approved"
+    with scenarios, test_tabs {
+  departs = each("2207-02-01", "2207-03-01")
+  play(() => {
+    (mia, ann, id) = saved_in_2207((manager, adviser) => {
+      saved = accepted(adviser, manager, details("A1", departs: "2207-02-01"))
+      ask(adviser, saved, departs: "2207-03-01")
+      saved
+    })
+
+    expect ask(ann, id, departs: "2207-04-01") fails e and e.message == allowed_years
+    tab = ann.open_tab("/bookings/{id}")
+    tab.click("Replace the request")
+    tab.type("Value (USD)", "750")
+    tab.type("Departure date", departs)
+    expect tab.count(css("dialog .forecast")) == 1
+    tab.click("Send the request")
+    approve(mia, id)
+    expect seen(ann, id).value.details == details("A1", 750, departs: departs)
   })
 }

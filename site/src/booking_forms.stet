@@ -8,7 +8,7 @@ import ../../src/agency { Agency }
 import ../../src/booking_steps { Shown }
 import ../../src/bookings
 import ../../src/review
-import ./parts { Field }
+import ./parts { DateField, Field }
 
 pub view HandInButton(agency: Agency) {
   var is_open = false
@@ -73,7 +73,7 @@ pub view BookingEditor(
         <p class="muted">"A new value or sale date reprices the months that it touches."</p>
       }
       if has_request { <EndsRequest doing="Saving a change to"/> }
-      <DetailsFields details={edit @draft} agency={agency}/>
+      <DetailsFields details={edit @draft} agency={agency} saved={[booking.details]}/>
       <footer>
         <button class="primary">
           if booking.status is :returned { "Hand in again" } else { "Save" }
@@ -90,7 +90,7 @@ pub view EndsRequest(doing: Str) {
   </p>
 }
 
-view DetailsFields(edit details: Draft<Details>, agency: Agency) {
+view DetailsFields(edit details: Draft<Details>, agency: Agency, saved: List<Details> = []) {
   <div class="pair">
     <Field label="Booking reference" value={edit @details.reference} required autocomplete="off"/>
     <Field
@@ -103,8 +103,18 @@ view DetailsFields(edit details: Draft<Details>, agency: Agency) {
   <Field label="Traveler" value={edit @details.traveler} required autocomplete="off"/>
   <Field label="Trip" value={edit @details.trip} placeholder="Kyoto, 10 nights" required/>
   <div class="pair">
-    <Field label="Sale date" type="date" value={edit @details.sold_on} required/>
-    <Field label="Departure date" type="date" value={edit @details.departs_on} required/>
+    <DateField
+      label="Sale date"
+      date={edit @details.sold_on}
+      today={agency.today}
+      saved={saved.map(it => it.sold_on)}
+    />
+    <DateField
+      label="Departure date"
+      date={edit @details.departs_on}
+      today={agency.today}
+      saved={saved.map(it => it.departs_on)}
+    />
   </div>
 }
 

@@ -148,7 +148,7 @@ view Buttons(page: BookingPage, agency: Agency) {
     <RequestDialog
       booking={page.booking}
       request={page.request}
-      currency={agency.currency}
+      agency={agency}
       on.close={@is_requesting = false}
     />
   }

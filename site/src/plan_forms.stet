@@ -5,7 +5,7 @@ import time { Date }
 import widgets/dialog
 import ../../share/tiers { Plan, Tier, Tiers, max_tiers }
 import ../../src/plans
-import ./parts { Field }
+import ./parts { Field, typed_year_problem }
 import ./show
 
 const example_tiers: Tiers = [
@@ -39,6 +39,7 @@ pub view NewPlanDialog(latest: Plan?, today: Date, on.close) {
         type="month"
         placeholder="YYYY-MM"
         value={edit @draft.starts}
+        form-problem={typed_year_problem(@draft.starts.text(), today)}
         required
       />
       <TierFields tiers={edit @draft.tiers}/>

@@ -6,17 +6,19 @@ import widgets/dialog
 import widgets/toasts
 import ../../share/booking { Details, Note, Request }
 import ../../share/money { Currency, Price }
+import ../../src/agency { Agency }
 import ../../src/booking_steps { Shown }
 import ../../src/declines { Declined }
 import ../../src/proposals { Forecast, Proposal }
 import ../../src/requests
 import ../../src/review
 import ./change { Change }
-import ./parts { Field }
+import ./parts { DateField, Field }
 import ./show
 
 // `request` is the open one, or else the booking as it stands.
-pub view RequestDialog(booking: Shown, request: Request, currency: Currency, on.close) {
+pub view RequestDialog(booking: Shown, request: Request, agency: Agency, on.close) {
+  live currency = agency.currency
   var draft = Draft.of(request)
 
   <dialog.AlertDialog aria-label="Ask for a change" on.close={on.close()}>
@@ -32,18 +34,23 @@ pub view RequestDialog(booking: Shown, request: Request, currency: Currency, on.
       <h2>"Ask to change {booking.details.reference}"</h2>
       <div class="pair">
         <Field
-          label="Value ({currency.code})"
+          label="Value ({@currency.code})"
           value={edit @draft.value}
           inputmode="decimal"
           required
         />
-        <Field label="Departure date" type="date" value={edit @draft.departs_on} required/>
+        <DateField
+          label="Departure date"
+          date={edit @draft.departs_on}
+          today={agency.today}
+          saved={[booking.details.departs_on, request.departs_on]}
+        />
       </div>
       <Field label="Traveler" value={edit @draft.traveler} required autocomplete="off"/>
       <Field label="Trip" value={edit @draft.trip} required/>
       <div><label>"Reason" <textarea rows="2" value={edit @draft.reason}></textarea></label></div>
       if @draft.value.value() is some(value) and @draft.departs_on.value() is some(departs_on) {
-        <Preview booking={booking} value={value} departs_on={departs_on} currency={currency}/>
+        <Preview booking={booking} value={value} departs_on={departs_on} currency={@currency}/>
       }
       <footer>
         <button class="primary">"Send the request"</button>

@@ -34,7 +34,10 @@ pub view Ladder(month: Month, currency: Currency) {
             ></span>
           }
           if month.in_review > 0 {
-            <span class="in-review" style.flex-basis="{scale.width(month.total, scale.most)}%"></span>
+            <span
+              class="in-review"
+              style.flex-basis="{scale.width(month.total, scale.most)}%"
+            ></span>
           }
         </div>
       </div>

@@ -1,4 +1,5 @@
 # Reviews
+The four bugs below have since been fixed, and so has the figure for canceling a paid trip. The owner has settled the other questions, and NOTES.md gives each answer as a rule.
 
 ## 2027-01-09, at f6c68aa
 I found two bugs, both in how the page draws things. I found no wrong amount, lost data, panic, or way to see or change another adviser's rows.

@@ -4,7 +4,7 @@ Commission for a travel agency. Advisers hand in bookings, and a manager accepts
 
 A sale date, a departure date or the first month of new tiers needs a year from 2000 to ten years after this one, in the agency's time zone. A date that's already saved isn't checked while it's left as it is.
 
-SPEC.md is the brief. NOTES.md has the rules, and the questions that the brief left open. REVIEWS.md has what reviews have found.
+SPEC.md is the brief. NOTES.md has the rules, including those that the brief left open. REVIEWS.md has what reviews have found.
 
 ## Starting it
 
@@ -75,7 +75,7 @@ The proofs are about what the server saves and sends. They all have these limits
 - **Tested against separate sums:** totals, statements and their canceled trips, the cost of each cancellation and the effect of each request, on generated histories (src/slow_model.tests). Statements are also checked on 8,000 bookings in the built server, with a hold and approvals among 2,000 requests, and 1,999 canceled trips on one statement (test/large_agency.py).
 - **Tested against a plain list:** that an invitation lasts just while its last sender is a manager, on generated steps (src/people.tests).
 - **Tested in scenes:** that each person's fair actions go through and the rest are refused, that nobody gets in uninvited, stale screens, people acting at once, lost replies, restarts, the order of the Review screen, which statements are shown as held, which declines are shown, and that an overlong search is refused. Two runs that differ only in one adviser's sales send another adviser the same replies, from every route.
-- **Tested on the page:** its tests read back the figures, lists and bars, and compare them with answers that were worked out by hand. The amounts on a statement's lines, and its canceled trips, are measured in Chromium, in windows from 320 to 1,920 pixels wide and with print styles. The CSV's amounts and addresses are also read back for generated advisers. An adviser's first screen shows the three costliest warnings of each month, and links to the rest.
+- **Tested on the page:** its tests read back the figures, lists and bars, and compare them with answers that were worked out by hand. The amounts on a statement's lines, and its canceled trips, are measured in Chromium, in windows from 320 to 1,920 pixels wide and with print styles. So are each screen's totals up to 999,999,999.99 and ladders of one to eight tiers, from 320 to 1,280 pixels, and which way a change's arrow points in Hebrew and Arabic. Each link in the menu is clicked, for both roles. The CSV's amounts and addresses are also read back for generated advisers. An adviser's first screen shows the three costliest warnings of each month, and links to the rest.
 
 The app records what's owed, and doesn't move money. Any manager can demote or disable any other.
 

@@ -4,7 +4,7 @@ Commission for a travel agency. Advisers hand in bookings, and a manager accepts
 
 A sale date, a departure date or the first month of new tiers needs a year from 2000 to ten years after this one, in the agency's time zone. A date that's already saved isn't checked while it's left as it is.
 
-SPEC.md is the brief. NOTES.md has the rules, including those that the brief left open. REVIEWS.md has what reviews have found.
+SPEC.md is the brief. NOTES.md has the rules, including those that the brief left open.
 
 ## Starting it
 

@@ -8,8 +8,8 @@ import ./agency
 import ./booking_steps { Shown }
 import ./bookings
 import ./helpers {
-  accepted, ask, details, handed_in, issue_next, made_up_request, manager_with_plan, next_due, seen,
-  seen_request, usual_plan,
+  accepted, ask, cancel, details, handed_in, issue_next, made_up_request, manager_with_plan,
+  next_due, seen, seen_request, usual_plan,
 }
 import ./main { play }
 import ./months
@@ -151,7 +151,7 @@ fn give_earnings(name: Str, adviser: TestClient, mia: TestClient) {
   }
 
   _ = handed_in(adviser, Details { ..details("{name}-3"), traveler })
-  adviser.send(Server.bookings.cancel(seen(adviser, ids[2]), "{name}'s note"))
+  cancel(adviser, ids[2], "{name}'s note")
   asked = accepted(adviser, mia, Details { ..details("{name}-4", sold: "2027-01-10"), traveler })
   ask(adviser, asked, value: 900)
   adviser.send(Server.requests.take_back(seen(adviser, asked)))

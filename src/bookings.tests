@@ -4,8 +4,8 @@ import extra/data_table
 import server/scenarios { TestClient, anonymous, kill, start, wait }
 import ./booking_list
 import ./helpers {
-  accepted, details, handed_in, issue_next, manager_with_plan, older_plan, payable, seen, status_of,
-  table_rows,
+  accepted, cancel, details, handed_in, issue_next, manager_with_plan, older_plan, payable, seen,
+  status_of, table_rows,
 }
 import ./main { play }
 import ./people { invited }
@@ -68,7 +68,7 @@ test "an adviser can't change a booking without end, but it can always be decide
     if is_accepted {
       mia.send(Server.review.accept(seen(mia, id)))
       _ = mia.send(Server.review.correct(id, once_more))
-      ann.send(Server.bookings.cancel(seen(ann, id), ""))
+      cancel(ann, id)
     } else {
       ann.send(Server.bookings.withdraw(seen(ann, id), ""))
       _ = handed_in(ann, details("A50"))
@@ -88,7 +88,7 @@ test "an adviser can't hand in bookings without end, unless they're accepted" wi
 
     // One that's accepted makes room, even if its trip is then canceled.
     mia.send(Server.review.accept(seen(mia, ids[2])))
-    ann.send(Server.bookings.cancel(seen(ann, ids[2]), ""))
+    cancel(ann, ids[2])
     last = accepted(ann, mia, details("B2"))
     _ = handed_in(ann, details("B3"))
 
@@ -276,7 +276,7 @@ test "a departed trip's own commission comes off the next statement too" with sc
       "In all, $680.00 comes off the next statement.",
     ]
 
-    ann.send(Server.bookings.cancel(seen(ann, a2), ""))
+    cancel(ann, a2)
     expect payable(ann) == if is_paid { -680 } else { 200 }
   })
 }

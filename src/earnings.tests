@@ -1,8 +1,7 @@
 import test_tabs { BrowserTab, css }
 import server/scenarios { wait }
 import ../share/money { Price }
-import ./bookings
-import ./helpers { accepted, details, issue_next, manager_with_plan, seen, table_rows }
+import ./helpers { accepted, cancel, details, issue_next, manager_with_plan, table_rows }
 import ./main { play }
 import ./people { id_of, invited }
 import ./sample_agency { SampleAgency, sample_agency }
@@ -51,7 +50,7 @@ test "the figures follow a statement, a departure and a cancellation" with scena
       "$1,350.00",
     ]
 
-    ann.send(Server.bookings.cancel(seen(ann, ids["J2"]), ""))
+    cancel(ann, ids["J2"])
     wait(2s)
     expect figures(tab)[..4] == ["To be taken back", "-$176.00", "Waiting for departure", "$200.00"]
     expect tab.is_visible("No trip that's still to depart would drop a tier if it were canceled.")

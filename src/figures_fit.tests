@@ -4,9 +4,8 @@ import server/scenarios
 import ../share/money { Currency, Money, Percentage, Price }
 import ../share/tiers { Plan, Tier, Tiers, max_tiers }
 import ./account { signed_in }
-import ./bookings
 import ./helpers {
-  accepted, ask, details, is_in_view, issue_next, manager_with_plan, month, older_plan, seen,
+  accepted, ask, cancel, details, is_in_view, issue_next, manager_with_plan, month, older_plan,
   set_currency,
 }
 import ./main { play }
@@ -50,7 +49,7 @@ test "totals in francs are whole and apart on a phone" with scenarios, test_tabs
     _ = accepted(ann, mia, details("A1", 1_500_000, departs: "2027-02-20"))
     smaller = accepted(ann, mia, details("A2", 20_000, departs: "2027-02-20"))
     expect issue_next(mia, ann) == 121_600
-    ann.send(Server.bookings.cancel(seen(ann, smaller), ""))
+    cancel(ann, smaller)
     (statement, first) = (ann.open_tab("/statements/{id_of(ann)}/2"), ann.open_tab("/"))
     expect statement.texts(css(".stats dt + dd"))
       == ["CHF 120,000.00", "CHF 121,600.00", "-CHF 1,600.00"]
@@ -124,7 +123,7 @@ test "the largest totals are whole, apart and in view on every screen, in any cu
 
     set_currency(mia, :chf)  // No sign is wider, and a statement fixes the currency.
     expect issue_next(mia, ann) == largest
-    ann.send(Server.bookings.cancel(seen(ann, paid), ""))
+    cancel(ann, paid)
     ask(ann, waiting, departs: "2027-07-01")
     office = mia.open_tab("/")
     for width in widths {

@@ -88,6 +88,14 @@ pub fn accepted(adviser: TestClient, manager: TestClient, booking: Details) -> T
   id
 }
 
+pub fn cancel(person: TestClient, id: Str, note: Note = "") {
+  person.send(Server.bookings.cancel(seen(person, id), note))
+}
+
+pub fn correct(manager: TestClient, id: Str, changed: Details) {
+  _ = manager.send(Server.review.correct(id, Edit.of(seen(manager, id).value.details, changed)))
+}
+
 // What the form for a request would send, whether or not one is open.
 pub fn request_edit(person: TestClient, id: Str, request: Request) -> Edit<Request> {
   Edit.of(person.send(Server.bookings.get(id)).request, request)

@@ -1,7 +1,6 @@
 import test_tabs { BrowserTab, css }
 import server/scenarios { wait }
-import ./bookings
-import ./helpers { seen, table_rows }
+import ./helpers { cancel, table_rows }
 import ./main { play }
 import ./people { id_of }
 import ./sample_agency { SampleAgency, sample_agency }
@@ -38,7 +37,7 @@ test "a month shows its tier and what would drop it, and is repriced by a cancel
       "The Lees Lisbon | Jan 31, 2027 | Mar 1, 2027 | Waiting | $800.00 | $80.00",
     ]
 
-    ann.send(Server.bookings.cancel(seen(ann, ids["J2"]), ""))
+    cancel(ann, ids["J2"])
     wait(2s)
     expect tab.texts(css(".stats dd"))
       == ["$12,800.00", "Not counting $9,000.00 canceled", "8%", "$960.00", "$64.00"]

@@ -6,8 +6,8 @@ import ../share/money { Rate }
 import ../share/tiers { Tier }
 import ./account { signed_in }
 import ./helpers {
-  accepted, details, handed_in, issue_next, manager_with_plan, month, next_due, older_plan, payable,
-  seen, set_zone, usual_plan,
+  accepted, cancel, correct, details, handed_in, issue_next, manager_with_plan, month, next_due,
+  older_plan, payable, seen, set_zone, usual_plan,
 }
 import ./bookings
 import ./main { play }
@@ -106,7 +106,7 @@ test "an ended month keeps its tiers even if its only sale is returned, or moved
     id = accepted(ann, mia, sale)
     if is_stated { _ = issue_next(mia, ann) }
     if is_moved {
-      _ = mia.send(Server.review.correct(id, Edit.of(sale, details("A1", sold: "2027-03-01"))))
+      correct(mia, id, details("A1", sold: "2027-03-01"))
     } else {
       mia.send(Server.review.send_back(seen(mia, id), "Check the price."))
     }
@@ -237,7 +237,7 @@ test "tiers go by the sale date on a statement's line, and not where the sale is
     id = accepted(ann, mia, sale)
     expect issue_next(mia, ann) == 200
     moved = details("A1", 4_000, "2027-01-31", "2027-02-20")
-    _ = mia.send(Server.review.correct(id, Edit.of(sale, moved)))
+    correct(mia, id, moved)
 
     expect set_first_rate(mia, month("2027-02"), 6) fails e and e.message.starts_with(ended)
     set_first_rate(mia, older_plan.starts, 6)
@@ -307,7 +307,7 @@ test "any booking of a manager's own stops her setting its tiers, unless it's wi
     (mia, ann) = (manager_with_plan(older_plan), invited("ann"))
     id = handed_in(ann, details("A1", 4_000, sold))
     if status is :accepted | :canceled { mia.send(Server.review.accept(seen(mia, id))) }
-    if status is :canceled { ann.send(Server.bookings.cancel(seen(ann, id), "")) }
+    if status is :canceled { cancel(ann, id) }
     if status is :returned { mia.send(Server.review.send_back(seen(mia, id), "Why?")) }
     if status is :withdrawn { ann.send(Server.bookings.withdraw(seen(ann, id), "")) }
     _ = mia.send(Server.people.set_role(id_of(ann), :manager))

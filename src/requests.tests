@@ -6,7 +6,7 @@ import ../share/money { Money }
 import ./bookings
 import ./earnings
 import ./helpers {
-  accepted, approve, ask, day, decline, details, handed_in, issue_next, request_edit, seen,
+  approve, ask, cancel, correct, day, decline, details, handed_in, issue_next, request_edit, seen,
   seen_request, table_rows,
 }
 import ./main { play }
@@ -64,7 +64,7 @@ test "the form and the open request foretell the same, net of earlier statements
 
     expect invited("bo").send(previewing) fails e and e.kind is :not_found
     expect ann.send(Server.requests.preview(a2, 5_000, day("2027-02-09"))) is none
-    ann.send(Server.bookings.cancel(seen(ann, a2), ""))
+    cancel(ann, a2)
     expect ann.send(previewing) is none
   })
 }
@@ -95,7 +95,7 @@ test "a request that isn't fair is refused, and saves nothing" with scenarios {
     in_review = handed_in(ann, details("A3"))
     expect ask(ann, in_review, value: 8_000) fails e
       and e.message == "This booking is in review, so it can't be changed by request."
-    ann.send(Server.bookings.cancel(seen(ann, a1), ""))
+    cancel(ann, a1)
     expect ask(ann, a1, value: 8_000) fails e
       and e.message == "This booking is canceled, so it can't be changed by request."
     expect steps(ann, a1) == [:cancel] and steps(ann, a2) == []
@@ -116,16 +116,16 @@ test "canceling, correcting or returning a booking ends its request for good" wi
     TwoSales { mia, ann, a2, .. } = two_sales()
     sale = seen(ann, a2).value.details
     ask(ann, a2, value: 8_000)
-    ann.send(Server.bookings.cancel(seen(ann, a2), ""))
+    cancel(ann, a2)
     expect figures(ann) == (200, 0) and mia.send(Server.review.count()) == 0
     mia.send(Server.review.reinstate(seen(mia, a2), ""))
     expect seen(ann, a2).value.details == sale and not has_request(ann, a2)
 
     ask(ann, a2, value: 8_000)
-    _ = mia.send(Server.review.correct(a2, Edit.of(sale, sale)))
+    correct(mia, a2, sale)
     expect has_request(ann, a2)
     corrected = details("A2", 7_500, departs: "2027-04-15")
-    _ = mia.send(Server.review.correct(a2, Edit.of(sale, corrected)))
+    correct(mia, a2, corrected)
     expect figures(ann) == (320, 600) and not has_request(ann, a2)
 
     ask(ann, a2, value: 8_000)
@@ -149,7 +149,7 @@ test "a history of 50 steps stops asking and replacing, and nothing else" with s
       :take_back => ann.send(Server.requests.take_back(seen(ann, a2)))
       :approve => approve(mia, a2)
       :decline => decline(mia, a2)
-      else => ann.send(Server.bookings.cancel(seen(ann, a2), ""))
+      else => cancel(ann, a2)
     }
 
     expect ask(ann, a2, value: 6_000) fails e and e.kind is :invalid
@@ -213,7 +213,7 @@ test "a page is out of date if the request has been asked afresh, or its effects
       ann.send(Server.requests.take_back(seen(ann, a2)))
       ask(ann, a2, value: 8_000)
     } else {
-      ann.send(Server.bookings.cancel(seen(ann, a1), ""))
+      cancel(ann, a1)
     }
 
     expect mia.send(stale) fails e and e.message.contains("changed since")
@@ -351,7 +351,7 @@ test "the history has each request, and how it ended" with scenarios, test_tabs 
     ask(ann, a2, value: 9_500)
     decline(mia, a2)
     ask(ann, a2, value: 9_600)
-    ann.send(Server.bookings.cancel(seen(ann, a2), ""))
+    cancel(ann, a2)
     wait(2s)
     expect tab.texts(css(".timeline li")).size == 11
     expect tab.texts(css(".timeline li")).all(step => step.contains("Mar 1, 2027"))
@@ -503,7 +503,7 @@ test "the first screen has a decline's reason until it's dismissed" with scenari
     decline(mia, a1, "They flew")
     decline(mia, a2)
     expect issue_next(mia, ann) == 320 and reasons(mia) == []
-    ann.send(Server.bookings.cancel(seen(ann, a2), ""))
+    cancel(ann, a2)
 
     tab = ann.open_tab("/")
     expect tab.texts(css(".declined p")) == [

@@ -4,7 +4,8 @@ import server/scenarios { TestClient, wait }
 import ../share/booking { Action, Status }
 import ./bookings
 import ./helpers {
-  accepted, details, handed_in, made_up_request, manager_with_plan, request_edit, seen, status_of,
+  accepted, cancel, details, handed_in, made_up_request, manager_with_plan, request_edit, seen,
+  status_of,
 }
 import ./main { play }
 import ./people { id_of, invited }
@@ -50,7 +51,7 @@ test "a cancellation that arrives late doesn't undo a reinstatement" with scenar
     (mia, ann) = (manager_with_plan(), invited("ann"))
     id = accepted(ann, mia, details("A1"))
     late = Server.bookings.cancel(seen(ann, id), "")
-    mia.send(Server.bookings.cancel(seen(mia, id), ""))
+    cancel(mia, id)
     mia.send(Server.review.reinstate(seen(mia, id), "They're going after all."))
     expect ann.send(late) fails e and e.message.contains("changed since")
   })
@@ -87,7 +88,7 @@ test "a withdrawn booking frees its reference, and a canceled one doesn't" with 
   play(() => {
     (mia, ann, bo) = (manager_with_plan(), invited("ann"), invited("bo"))
     (mistaken, canceled) = (accepted(ann, mia, details("A1")), accepted(ann, mia, details("A2")))
-    ann.send(Server.bookings.cancel(seen(ann, canceled), ""))
+    cancel(ann, canceled)
     expect bo.send(Server.bookings.hand_in(details("A2"))) fails e and e.field == "reference"
 
     mia.send(Server.review.send_back(seen(mia, mistaken), "This is Bo's."))

@@ -6,8 +6,7 @@
 // Her March is 4,000 at 5%. So she has earned 1,200 + 150, and 900 + 80 + 200 is waiting.
 // Bo's February is 15,000 at 8%, and he has earned 1,200.
 import server/scenarios { TestClient }
-import ./bookings
-import ./helpers { accepted, details, handed_in, manager_with_plan, older_plan, seen }
+import ./helpers { accepted, cancel, details, handed_in, manager_with_plan, older_plan, seen }
 import ./people { invited }
 import ./review
 
@@ -31,7 +30,7 @@ pub fn sample_agency() -> SampleAgency {
   ids["F3"] = handed_in(ann, details("F3", 7_500, "2027-02-12", "2027-02-27"))
   ids["F4"] = handed_in(ann, details("F4", 2_000, "2027-02-14", "2027-09-01"))
   ids["B1"] = accepted(bo, mia, details("B1", 15_000, "2027-02-15", "2027-02-27"))
-  ann.send(Server.bookings.cancel(seen(ann, ids["F2"]), "Illness"))
+  cancel(ann, ids["F2"], "Illness")
   mia.send(Server.review.send_back(seen(mia, ids["F4"]), "No deposit yet."))
   SampleAgency { mia, ann, bo, ids }
 }

@@ -8,8 +8,8 @@ import ../share/tiers { Plan, Tier }
 import ./agency
 import ./bookings
 import ./helpers {
-  accepted, approve, ask, decline, details, is_in_view, issue_next, manager_with_plan, next_due,
-  older_plan, seen, set_zone, table_rows,
+  accepted, approve, ask, cancel, correct, decline, details, is_in_view, issue_next,
+  manager_with_plan, next_due, older_plan, seen, set_zone, table_rows,
 }
 import ./main { play }
 import ./people { id_of, invited, invited_as_ann }
@@ -27,7 +27,7 @@ test "a later cancellation reprices a paid month on the next statement, and the 
     expect issue_next(mia, ann) == 480
     first = ann.send(Server.statements.get(id_of(ann), 1))
 
-    ann.send(Server.bookings.cancel(seen(ann, canceled), ""))
+    cancel(ann, canceled)
     expect issue_next(mia, ann) == -180
     wait(15h)
     expect issue_next(mia, ann) == 50
@@ -87,7 +87,7 @@ test "a statement isn't issued if its lines have changed, even for the same amou
     first = accepted(ann, mia, details("A1", departs: "2027-02-20"))
     _ = accepted(ann, mia, details("A2", departs: "2027-03-01"))
     stale = next_due(ann)
-    ann.send(Server.bookings.cancel(seen(ann, first), ""))
+    cancel(ann, first)
     wait(15h)
     expect mia.send(Server.statements.issue(stale)) fails e
       and e.message.starts_with("This statement has changed")
@@ -145,8 +145,8 @@ test "a statement shows its sum, and why each line is on it" with scenarios, tes
     office.click("Issue it")
     expect office.is_visible("Issued on March 1, 2027 by Manager. It will never change.")
 
-    ann.send(Server.bookings.cancel(seen(ann, ids["J2"]), ""))
-    ann.send(Server.bookings.cancel(seen(ann, ids["F1"]), ""))
+    cancel(ann, ids["J2"])
+    cancel(ann, ids["F1"])
     wait(15h)
     tab = ann.open_tab("/statements")
     expect not tab.is_visible("Issue ann's statement")
@@ -166,7 +166,7 @@ test "a printed statement has room for all of its columns" with scenarios, test_
   play(() => {
     SampleAgency { mia, ann, ids, .. } = sample_agency()
     _ = issue_next(mia, ann)
-    ann.send(Server.bookings.cancel(seen(ann, ids["J2"]), ""))
+    cancel(ann, ids["J2"])
     tab = ann.open_tab("/statements/{id_of(ann)}/2")
     tab.set_printing(true)
     tab.resize(720, 1_000)
@@ -194,7 +194,7 @@ test "the widest amounts and canceled trips are in view in any window, and on pa
     _ = issue_next(mia, ann)
     ask(ann, ids[1], departs: "2027-04-15")
     approve(mia, ids[1])
-    ann.send(Server.bookings.cancel(seen(ann, ids[2]), ""))
+    cancel(ann, ids[2])
     tab = ann.open_tab("/statements/{id_of(ann)}/2")
     for (width, is_printing) in [
       (320, false), (390, false), (760, false), (800, false), (1_024, false), (1_079, false),
@@ -218,7 +218,7 @@ test "a sale that's moved to another month says so, and the month that it left i
     _ = accepted(ann, mia, details("A2", 7_000, departs: "2027-02-20"))
     expect issue_next(mia, ann) == 880
     moved = details("A1", 4_000, "2027-01-31", "2027-02-20")
-    _ = mia.send(Server.review.correct(id, calls.Edit.of(sale, moved)))
+    correct(mia, id, moved)
     expect issue_next(mia, ann) == -330
     expect table_rows(ann.open_tab("/statements/{id_of(ann)}/2")) == [
       "The Lees A1 | Sale date corrected | Jan 31, 2027 | Feb 20, 2027 | $4,000.00 | 8% → 5% | $200.00 | $320.00 | -$120.00",
@@ -275,7 +275,7 @@ fn make_due_and_debt(mia: TestClient, due: TestClient, owing: TestClient) {
   _ = accepted(due, mia, details("A1", 15_000, departs: "2027-02-20"))
   id = accepted(owing, mia, details("B1", 4_000, departs: "2027-02-20"))
   expect issue_next(mia, owing) == 200
-  owing.send(Server.bookings.cancel(seen(owing, id), ""))
+  cancel(owing, id)
 }
 
 test "what one adviser owes isn't taken off what has to be paid to another"
@@ -310,7 +310,7 @@ test "Issue all skips a statement that changed while the question was open"
     SampleAgency { mia, ann, ids, .. } = sample_agency()
     office = mia.open_tab("/statements")
     office.click("Issue all")
-    ann.send(Server.bookings.cancel(seen(ann, ids["J2"]), ""))
+    cancel(ann, ids["J2"])
     wait(2s)
     office.click("Issue them")
     expect office.has_text(css(".toast"), "ann: This statement has changed since you saw it.")
@@ -417,7 +417,7 @@ test "canceling a booking lifts its request's hold" with scenarios {
   play(() => {
     TwoSales { mia, ann, a2, .. } = two_sales()
     ask(ann, a2, value: 8_000)
-    ann.send(Server.bookings.cancel(seen(ann, a2), ""))
+    cancel(ann, a2)
     expect issue_next(mia, ann) == 200
   })
 }
@@ -488,8 +488,6 @@ test "a departure that's moved by request is paid or taken back, and each line k
 
 // ## The canceled trips behind a deduction
 
-fn cancel(person: TestClient, id: Str) { person.send(Server.bookings.cancel(seen(person, id), "")) }
-
 // Gives each one's reference, and the day that it was canceled.
 fn canceled_on_statement(adviser: TestClient, number: Int) -> List<Text> {
   statement = adviser.send(Server.statements.get(id_of(adviser), number)).statement
@@ -527,8 +525,7 @@ test "an issued statement keeps its canceled trips, whatever happens to them" wi
     set_zone(mia, "UTC")
     cancel(ann, a3)
     mia.send(Server.review.reinstate(seen(mia, a2), ""))
-    sale = seen(mia, a2).value.details
-    _ = mia.send(Server.review.correct(a2, calls.Edit.of(sale, details("Z9", 8_000))))
+    correct(mia, a2, details("Z9", 8_000))
     kill()
     start([])
     expect ann.send(Server.statements.get(id_of(ann), 2)) == issued
@@ -664,7 +661,7 @@ test "a deduction with nothing canceled has no section" with scenarios, test_tab
     TwoSales { mia, ann, a2, .. } = two_sales()
     expect issue_next(mia, ann) == 320
     sale = seen(mia, a2).value.details
-    _ = mia.send(Server.review.correct(a2, calls.Edit.of(sale, Details { ..sale, value: 5_000 })))
+    correct(mia, a2, Details { ..sale, value: 5_000 })
     tab = open_statement(ann, ann, 2)
     expect brief_lines(tab) == ["The Lees A1", "Month repriced", "-$120.00"] and section(tab) == []
   })
@@ -733,7 +730,7 @@ test "the download gives each statement's exact amount to its own adviser's addr
       _ = issue_next(mia, adviser)
       expected.push("Ann | 1 | 2027-03-01 | {amount} | ann{i}@example.com")
       if is_canceled {
-        adviser.send(Server.bookings.cancel(seen(adviser, id), ""))
+        cancel(adviser, id)
         _ = issue_next(mia, adviser)
         expected.push("Ann | 2 | 2027-03-01 | -{amount} | ann{i}@example.com")
       }

@@ -1,16 +1,16 @@
 // What an adviser types can change the direction of the rest of its paragraph, whether it's an
 // invisible mark or just a name in Hebrew. So no reference, amount, date or arrow may follow it
 // there.
-import calls { Edit }
+import calls
 import test_tabs { BrowserTab, css }
 import server/scenarios
 import ../share/booking { Details, Label, Request }
-import ./bookings
-import ./helpers { accepted, details, handed_in, issue_next, manager_with_plan, request_edit, seen }
+import ./helpers {
+  accepted, cancel, correct, details, handed_in, issue_next, manager_with_plan, request_edit,
+}
 import ./main { play }
 import ./people { id_of, invited }
 import ./requests
-import ./review
 
 const reversing_mark = "\u{202e}"
 
@@ -27,7 +27,7 @@ test "no figure or arrow on a manager's screens follows what an adviser has type
     _ = accepted(ann, mia, marked(details("A2", 6_000)))
     canceled = accepted(ann, mia, marked(details("A4", 9_000)))
     _ = issue_next(mia, ann)
-    ann.send(Server.bookings.cancel(seen(ann, canceled), ""))
+    cancel(ann, canceled)
     _ = handed_in(ann, marked(details("A3")))
     request = marked(details("A1", 5_000)).as_request("Fewer\u{202e}")
     renamed = Request { ..request, traveler: "Li\u{202e}", trip: "Porto\u{202e}" }
@@ -79,11 +79,7 @@ fn expect_drawn_forward(travelers: (Label, Label), trips: (Label, Label)) {
   (mia, ann) = (manager_with_plan(), invited("ann"))
   first = Details { ..details("A2", 7_000), traveler: travelers.0, trip: trips.0 }
   id = accepted(ann, mia, first)
-  _ = mia.send(Server.review.correct(id, Edit.of(first, Details {
-    ..first,
-    traveler: travelers.1,
-    trip: trips.1,
-  })))
+  correct(mia, id, Details { ..first, traveler: travelers.1, trip: trips.1 })
 
   _ = ann.send(Server.requests.ask(id, request_edit(ann, id, first.as_request("It was right"))))
   (tab, office) = (ann.open_tab("/bookings/{id}"), mia.open_tab("/review"))

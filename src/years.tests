@@ -2,13 +2,12 @@
 import calls { Edit }
 import test_tabs { BrowserTab, css }
 import server/scenarios { TestClient, move_clock, stored_rows, wait }
-import ../share/booking { Details, Request }
 import ../share/tiers { Plan }
 import ./account { signed_in }
 import ./bookings
 import ./helpers {
-  accepted, approve, ask, day, details, handed_in, manager_with_plan, month, older_plan, payable,
-  seen, set_zone, status_of,
+  accepted, approve, ask, correct, details, handed_in, manager_with_plan, month, older_plan, seen,
+  set_zone, status_of,
 }
 import ./main { play }
 import ./people { invited }
@@ -97,10 +96,6 @@ test "so does the form for new tiers" with scenarios, test_tabs {
 }
 
 // ## In the server
-
-fn correct(manager: TestClient, id: Str, changed: Details) {
-  _ = manager.send(Server.review.correct(id, Edit.of(seen(manager, id).value.details, changed)))
-}
 
 type Entry =
   | sale

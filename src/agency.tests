@@ -1,7 +1,9 @@
 import test_tabs
 import server/scenarios { move_clock, wait }
 import ./account { signed_in }
-import ./helpers { accepted, day, details, issue_next, manager_with_plan, next_due, set_zone }
+import ./helpers {
+  accepted, day, details, issue_next, manager_with_plan, next_due, set_currency, set_zone,
+}
 import ./main { play }
 import ./people { invited }
 import ./bookings
@@ -64,10 +66,8 @@ test "only a manager changes the settings, and only to a real time zone" with sc
   play(() => {
     (ann, mia) = (invited("ann"), signed_in("mia"))
     expect not ann.open_tab("/plan").is_visible("Save settings")
-    at_first = Settings { currency: :usd, zone: "UTC" }
-    to_euros = Server.agency.update(Edit.of(at_first, Settings { ..at_first, currency: :eur }))
-    expect ann.send(to_euros) fails e and e.kind is :forbidden
-    to_mars = Server.agency.update(Edit.of(at_first, Settings { ..at_first, zone: "Mars/Olympus" }))
-    expect mia.send(to_mars) fails e and e.message == "Choose a time zone from the list."
+    expect set_currency(ann, :eur) fails e and e.kind is :forbidden
+    expect set_zone(mia, "Mars/Olympus") fails e
+      and e.message == "Choose a time zone from the list."
   })
 }

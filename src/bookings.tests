@@ -1,11 +1,11 @@
 import tasks
-import test_tabs { BrowserTab, css }
+import test_tabs { css }
 import extra/data_table
 import server/scenarios { TestClient, anonymous, kill, start, wait }
 import ./booking_list
 import ./helpers {
-  accepted, cancel, details, handed_in, issue_next, manager_with_plan, older_plan, payable, seen,
-  status_of, table_rows,
+  accepted, cancel, details, fill_in, handed_in, issue_next, manager_with_plan, older_plan, payable,
+  seen, status_of, table_rows,
 }
 import ./main { play }
 import ./people { invited }
@@ -99,15 +99,6 @@ test "an adviser can't hand in bookings without end, unless they're accepted" wi
 }
 
 // ## Through the page
-
-fn fill_in(tab: BrowserTab, reference: Str, value: Str, sold: Str, departs: Str) {
-  tab.type("Booking reference", reference)
-  tab.type("Traveler", "The Lees")
-  tab.type("Trip", "Lisbon")
-  tab.type("Value (USD)", value)
-  tab.type("Sale date", sold)
-  tab.type("Departure date", departs)
-}
 
 test "the form explains each mistake, and then hands the booking in" with scenarios, test_tabs {
   play(() => {

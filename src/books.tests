@@ -1,6 +1,5 @@
 import ../share/booking { Status }
-import ../share/money { Price }
-import ./helpers { day, details, usual_plan }
+import ./helpers { day, details, sale, usual_plan }
 import ./slow_model { Drawn, booking_from, date_at, set_status }
 
 // Issues the next statement, and returns it.
@@ -10,12 +9,11 @@ fn issue(edit statements: List<Issued>, ledger: Ledger) -> Statement {
   statement
 }
 
-fn sale(id: Str, value: Price, departs: Str) -> Booking {
-  Booking { id, details: details(id, value, "2027-02-10", departs), status: :accepted, history: [] }
-}
-
 test "each line says why a booking's commission has changed" {
-  var bookings: List<Booking> = [sale("a", 6_000, "2027-02-20"), sale("b", 4_000, "2027-02-21")]
+  var bookings: List<Booking> = [
+    sale("a", 6_000, "2027-02-10", "2027-02-20"),
+    sale("b", 4_000, "2027-02-10", "2027-02-21"),
+  ]
   var statements = List<Issued>()
   expect next_lines(edit statements, bookings) == ["a departed 480.00", "b departed 320.00"]
   expect next_lines(edit statements, bookings) == []
@@ -31,7 +29,10 @@ test "each line says why a booking's commission has changed" {
 }
 
 test "a sale date is said to be corrected only if its month has changed, and nothing else has" {
-  var bookings: List<Booking> = [sale("a", 4_000, "2027-02-20"), sale("b", 7_000, "2027-02-20")]
+  var bookings: List<Booking> = [
+    sale("a", 4_000, "2027-02-10", "2027-02-20"),
+    sale("b", 7_000, "2027-02-10", "2027-02-20"),
+  ]
   var statements = List<Issued>()
   expect next_lines(edit statements, bookings) == ["a departed 320.00", "b departed 560.00"]
   bookings[0].details.sold_on = day("2027-01-31")

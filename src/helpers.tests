@@ -15,6 +15,7 @@ import ./plans
 import ./proposals { Proposal }
 import ./requests
 import ./review
+import ./state { Booking }
 import ./statements { Due }
 
 pub const usual_plan = Plan {
@@ -51,6 +52,11 @@ pub fn details(
   }
 }
 
+// An accepted booking, for the tests of sums, which need no server.
+pub fn sale(id: Str, value: Price, sold: Str, departs: Str) -> Booking {
+  Booking { id, details: details(id, value, sold, departs), status: :accepted, history: [] }
+}
+
 // ## Steps in a scene
 
 pub fn manager_with_plan(plan: Plan = usual_plan) -> TestClient {
@@ -60,15 +66,19 @@ pub fn manager_with_plan(plan: Plan = usual_plan) -> TestClient {
 }
 
 pub fn set_zone(manager: TestClient, zone: Str) {
-  agency.Agency { currency, zone: saved_zone, .. } = manager.send(Server.agency.get())
-  saved = agency.Settings { currency, zone: saved_zone }
-  _ = manager.send(Server.agency.update(Edit.of(saved, agency.Settings { currency, zone })))
+  change_settings(manager, settings => settings.zone = zone)
 }
 
 pub fn set_currency(manager: TestClient, currency: Currency) {
-  agency.Agency { currency: saved_currency, zone, .. } = manager.send(Server.agency.get())
-  saved = agency.Settings { currency: saved_currency, zone }
-  _ = manager.send(Server.agency.update(Edit.of(saved, agency.Settings { currency, zone })))
+  change_settings(manager, settings => settings.currency = currency)
+}
+
+fn change_settings(manager: TestClient, change: fn(edit agency.Settings)) {
+  agency.Agency { currency, zone, .. } = manager.send(Server.agency.get())
+  saved = agency.Settings { currency, zone }
+  var typed = copy saved
+  change(edit typed)
+  _ = manager.send(Server.agency.update(Edit.of(saved, typed)))
 }
 
 pub fn seen(person: TestClient, id: Str) -> Seen<Shown> {
@@ -143,6 +153,18 @@ pub fn issue_next(manager: TestClient, adviser: TestClient) -> Money {
   due = next_due(adviser)
   manager.send(Server.statements.issue(due))
   adviser.send(Server.statements.get(due.value.adviser_id, due.value.number)).statement.amount
+}
+
+// ## On the page
+
+// Fills in the form for a new booking.
+pub fn fill_in(tab: BrowserTab, reference: Str, value: Str, sold: Str, departs: Str) {
+  tab.type("Booking reference", reference)
+  tab.type("Traveler", "The Lees")
+  tab.type("Trip", "Lisbon")
+  tab.type("Value (USD)", value)
+  tab.type("Sale date", sold)
+  tab.type("Departure date", departs)
 }
 
 // Gives each row of the screen's table, or of the one inside `within`, with " | " between its

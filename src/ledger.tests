@@ -1,10 +1,5 @@
-import ../share/money { Price }
-import ./helpers { day, details, month, usual_plan }
+import ./helpers { day, month, sale, usual_plan }
 import ./slow_model { Drawn, Step, booking_from, date_at }
-
-fn sale(id: Str, value: Price, sold: Str, departs: Str) -> Booking {
-  Booking { id, details: details(id, value, sold, departs), status: :accepted, history: [] }
-}
 
 fn february() -> List<Booking> {
   [

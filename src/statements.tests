@@ -9,7 +9,7 @@ import ./agency
 import ./bookings
 import ./helpers {
   accepted, approve, ask, cancel, correct, decline, details, is_in_view, issue_next,
-  manager_with_plan, next_due, older_plan, seen, set_zone, table_rows,
+  manager_with_plan, next_due, older_plan, seen, set_currency, set_zone, table_rows,
 }
 import ./main { play }
 import ./people { id_of, invited, invited_as_ann }
@@ -119,16 +119,9 @@ test "the currency is fixed once a statement has been issued" with scenarios {
     (mia, ann) = (manager_with_plan(), invited("ann"))
     _ = accepted(ann, mia, details("A1", departs: "2027-02-20"))
     _ = issue_next(mia, ann)
-    saved = agency.Settings { currency: :usd, zone: "UTC" }
-    expect mia.send(Server.agency.update(calls.Edit.of(saved, agency.Settings {
-      ..saved,
-      currency: :eur,
-    }))) fails e
+    expect set_currency(mia, :eur) fails e
       and e.message == "Statements have been issued in USD, so the currency can't change."
-    _ = mia.send(Server.agency.update(calls.Edit.of(saved, agency.Settings {
-      ..saved,
-      zone: "Europe/Rome",
-    })))
+    set_zone(mia, "Europe/Rome")
   })
 }
 
@@ -182,9 +175,7 @@ test "the widest amounts and canceled trips are in view in any window, and on pa
   play(() => {
     tiers: List<Tier> = [Tier { from: 0, rate: 44.44 }, Tier { from: 20_000_001, rate: 99.99 }]
     (mia, ann) = (manager_with_plan(Plan { ..older_plan, tiers }), invited("ann"))
-    saved = agency.Settings { currency: :usd, zone: "UTC" }
-    in_francs = agency.Settings { ..saved, currency: :chf }
-    _ = mia.send(Server.agency.update(calls.Edit.of(saved, in_francs)))
+    set_currency(mia, :chf)
     traveler = Label.of("W".repeat(80)) else panic("too long")
     ids = List.filled_by(3, i => accepted(ann, mia, Details {
       ..details("W".repeat(29) + "{i}", 10_000_000, departs: "2027-02-20"),
@@ -325,9 +316,7 @@ test "a statement that was approved in dollars isn't issued in rupees" with scen
     SampleAgency { mia, .. } = sample_agency()
     (max, office) = (invited("max", :manager), mia.open_tab("/statements"))
     office.click(asking)
-    saved = agency.Settings { currency: :usd, zone: "UTC" }
-    in_rupees = agency.Settings { ..saved, currency: :inr }
-    _ = max.send(Server.agency.update(calls.Edit.of(saved, in_rupees)))
+    set_currency(max, :inr)
     wait(2s)
     expect office.has_text(css("dialog"), "$")
     office.click(agreeing)

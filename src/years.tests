@@ -6,8 +6,8 @@ import ../share/tiers { Plan }
 import ./account { signed_in }
 import ./bookings
 import ./helpers {
-  accepted, approve, ask, correct, details, handed_in, manager_with_plan, month, older_plan, seen,
-  set_zone, status_of,
+  accepted, approve, ask, correct, details, fill_in, handed_in, manager_with_plan, month,
+  older_plan, seen, set_zone, status_of,
 }
 import ./main { play }
 import ./people { invited }
@@ -39,12 +39,7 @@ test "the form for a new booking says which years are allowed, at the field"
   play(() => {
     tab = invited("ann").open_tab("/bookings")
     tab.click("Hand in a booking")
-    tab.type("Booking reference", "A1")
-    tab.type("Traveler", "The Lees")
-    tab.type("Trip", "Lisbon")
-    tab.type("Value (USD)", "500")
-    tab.type("Sale date", sold)
-    tab.type("Departure date", departs)
+    fill_in(tab, "A1", "500", sold, departs)
     tab.click("Hand in")
     expect refused_fields(tab) == [field]
     expect stored_rows("bookings") == []

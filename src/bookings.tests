@@ -4,12 +4,12 @@ import extra/data_table
 import server/scenarios { TestClient, anonymous, kill, start, wait }
 import ./booking_list
 import ./helpers {
-  accepted, cancel, details, fill_in, handed_in, issue_next, manager_with_plan, older_plan, payable,
-  seen, status_of, table_rows,
+  accepted, cancel, details, fill_in, handed_in, issue_next, manager_with_plan, payable, seen,
+  status_of, table_rows,
 }
 import ./main { play }
 import ./people { invited }
-import ./sample_agency { SampleAgency, TwoSales, sample_agency, two_sales }
+import ./sample_agency { SampleAgency, TwoSales, sample_agency, two_departed_sales, two_sales }
 import ./review
 
 fn booking_count(adviser: TestClient) -> Int {
@@ -256,9 +256,7 @@ fn warning_for(manager: TestClient, id: Str) -> List<Text> {
 test "a departed trip's own commission comes off the next statement too" with scenarios, test_tabs {
   is_paid = each(true, false)
   play(() => {
-    (mia, ann) = (manager_with_plan(older_plan), invited("ann"))
-    _ = accepted(ann, mia, details("A1", 4_000, departs: "2027-02-20"))
-    a2 = accepted(ann, mia, details("A2", 7_000, departs: "2027-02-20"))
+    TwoSales { mia, ann, a2, .. } = two_departed_sales()
     expect payable(ann) == 880
     if is_paid { _ = issue_next(mia, ann) }
     expect warning_for(mia, a2) == [

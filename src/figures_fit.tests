@@ -5,8 +5,8 @@ import ../share/money { Currency, Money, Percentage, Price }
 import ../share/tiers { Plan, Tier, Tiers, max_tiers }
 import ./account { signed_in }
 import ./helpers {
-  accepted, ask, cancel, details, is_in_view, issue_next, manager_with_plan, month, older_plan,
-  set_currency,
+  accepted, ask, cancel, details, is_in_view, issue_next, manager_with_plan, month, set_currency,
+  two_tier_plan,
 }
 import ./main { play }
 import ./people { id_of, invited }
@@ -44,7 +44,7 @@ fn expect_ladder_fits(tab: BrowserTab, width: Int) {
 test "totals in francs are whole and apart on a phone" with scenarios, test_tabs {
   set_time_limit(2m)
   play(() => {
-    (mia, ann) = (manager_with_plan(older_plan), invited("ann"))
+    (mia, ann) = (manager_with_plan(two_tier_plan), invited("ann"))
     set_currency(mia, :chf)
     _ = accepted(ann, mia, details("A1", 1_500_000, departs: "2027-02-20"))
     smaller = accepted(ann, mia, details("A2", 20_000, departs: "2027-02-20"))
@@ -72,7 +72,7 @@ test "all of eight tiers can be read on a phone" with scenarios, test_tabs {
   set_time_limit(2m)
   play(() => {
     steps = List.filled_by(8, i => Tier { from: Money(10_000) * i, rate: Percentage(5 + i) })
-    plan = Plan { ..older_plan, tiers: Tiers.of(steps) else panic("they don't rise") }
+    plan = Plan { ..two_tier_plan, tiers: Tiers.of(steps) else panic("they don't rise") }
     (mia, ann) = (manager_with_plan(plan), invited("ann"))
     _ = accepted(ann, mia, details("A1", 75_000, "2027-03-01"))
     for tab in [ann.open_tab("/"), ann.open_tab("/months/{id_of(ann)}/2027-03")] {
@@ -105,7 +105,7 @@ test "the largest totals are whole, apart and in view on every screen, in any cu
   set_time_limit(5m)
   play(() => {
     tiers: Tiers = [Tier { from: 0, rate: 0 }, Tier { from: 999_999_999.99, rate: 100 }]
-    (mia, ann) = (manager_with_plan(Plan { ..older_plan, tiers }), invited("ann"))
+    (mia, ann) = (manager_with_plan(Plan { ..two_tier_plan, tiers }), invited("ann"))
     var paid = "", waiting = ""
     for i in 0..100 {
       value: Price = if i == 0 { 9_999_999.99 } else { 10_000_000 }

@@ -27,7 +27,8 @@ pub const usual_plan = Plan {
   ],
 }
 
-pub const older_plan = Plan {
+// It starts a month before the usual one.
+pub const two_tier_plan = Plan {
   starts: YearMonth { year: 2026, month: 12 },
   tiers: [Tier { from: 0, rate: 5 }, Tier { from: 10_000, rate: 8 }],
 }

@@ -7,7 +7,7 @@ import ../share/tiers { Tier }
 import ./account { signed_in }
 import ./helpers {
   accepted, cancel, correct, details, handed_in, issue_next, manager_with_plan, month, next_due,
-  older_plan, payable, seen, set_zone, usual_plan,
+  payable, seen, set_zone, two_tier_plan, usual_plan,
 }
 import ./bookings
 import ./main { play }
@@ -208,21 +208,21 @@ test "a slip in the tiers can be mended until a statement has used them" with sc
 
 test "a statement for this month also stops fixed tiers from being changed" with scenarios {
   play(() => {
-    (mia, ann, bo) = (manager_with_plan(older_plan), invited("ann"), invited("bo"))
+    (mia, ann, bo) = (manager_with_plan(two_tier_plan), invited("ann"), invited("bo"))
     _ = accepted(ann, mia, details("A1", 4_000, departs: "2027-02-20"))
     expect mia.send(Server.plans.add(flat_plan("2027-02", 6))) fails e
       and e.message.starts_with(ended)
-    set_first_rate(mia, older_plan.starts, 6)
+    set_first_rate(mia, two_tier_plan.starts, 6)
     expect payable(ann) == 240
 
     _ = accepted(bo, mia, details("B1", 1_000, "2027-03-01", "2027-03-01"))
     move_clock(24h)
     expect issue_next(mia, bo) == 60
-    expect set_first_rate(mia, older_plan.starts, 7) fails e and e.message.starts_with(ended)
+    expect set_first_rate(mia, two_tier_plan.starts, 7) fails e and e.message.starts_with(ended)
     mia.send(Server.plans.add(flat_plan("2027-03", 7)))
 
     // Bo's line now belongs to the new tiers, which aren't fixed while their only month lasts.
-    set_first_rate(mia, older_plan.starts, 4)
+    set_first_rate(mia, two_tier_plan.starts, 4)
     set_first_rate(mia, month("2027-03"), 9)
     expect (payable(ann), payable(bo)) == (160, 30)
   })
@@ -231,7 +231,7 @@ test "a statement for this month also stops fixed tiers from being changed" with
 test "tiers go by the sale date on a statement's line, and not where the sale is now"
     with scenarios {
   play(() => {
-    (mia, ann) = (manager_with_plan(older_plan), invited("ann"))
+    (mia, ann) = (manager_with_plan(two_tier_plan), invited("ann"))
     mia.send(Server.plans.add(flat_plan("2027-02", 5)))
     sale = details("A1", 4_000, "2027-02-01", "2027-02-20")
     id = accepted(ann, mia, sale)
@@ -240,9 +240,9 @@ test "tiers go by the sale date on a statement's line, and not where the sale is
     correct(mia, id, moved)
 
     expect set_first_rate(mia, month("2027-02"), 6) fails e and e.message.starts_with(ended)
-    set_first_rate(mia, older_plan.starts, 6)
+    set_first_rate(mia, two_tier_plan.starts, 6)
     expect issue_next(mia, ann) == 40
-    expect set_first_rate(mia, older_plan.starts, 7) fails e and e.message.starts_with(ended)
+    expect set_first_rate(mia, two_tier_plan.starts, 7) fails e and e.message.starts_with(ended)
   })
 }
 
@@ -250,12 +250,12 @@ test "if one manager mends tiers as another issues a statement on them, just one
     with scenarios {
   is_mend_first = each(false, true)
   play(() => {
-    (mia, max, ann) = (manager_with_plan(older_plan), invited("max", :manager), invited("ann"))
+    (mia, max, ann) = (manager_with_plan(two_tier_plan), invited("max", :manager), invited("ann"))
     _ = accepted(ann, mia, details("A1", 4_000, departs: "2027-02-20"))
-    change = Edit.of(older_plan.tiers, flat_plan("2026-12", 6).tiers)
+    change = Edit.of(two_tier_plan.tiers, flat_plan("2026-12", 6).tiers)
     issuing = Server.statements.issue(next_due(ann))
     replies = tasks.map([is_mend_first, not is_mend_first], is_mend => if is_mend {
-      mia.post_call(Server.plans.update(older_plan.starts, change))
+      mia.post_call(Server.plans.update(two_tier_plan.starts, change))
     } else {
       max.post_call(issuing)
     })
@@ -272,11 +272,11 @@ const another_manager = "Another manager has to"
 
 test "an adviser who is made a manager can't set her own rate" with scenarios, test_tabs {
   play(() => {
-    (mia, ann) = (manager_with_plan(older_plan), invited("ann"))
+    (mia, ann) = (manager_with_plan(two_tier_plan), invited("ann"))
     _ = accepted(ann, mia, details("A1", 4_000, "2027-03-01", "2027-03-01"))
     move_clock(24h)
     _ = mia.send(Server.people.set_role(id_of(ann), :manager))
-    expect set_first_rate(ann, older_plan.starts, 7) fails e
+    expect set_first_rate(ann, two_tier_plan.starts, 7) fails e
       and e.message.starts_with(another_manager)
 
     tab = ann.open_tab("/plan")
@@ -295,7 +295,7 @@ test "an adviser who is made a manager can't set her own rate" with scenarios, t
     expect payable(ann) == 240
 
     // These tiers no longer reach her month.
-    set_first_rate(ann, older_plan.starts, 7)
+    set_first_rate(ann, two_tier_plan.starts, 7)
     expect payable(ann) == 240
   })
 }
@@ -304,7 +304,7 @@ test "any booking of a manager's own stops her setting its tiers, unless it's wi
     with scenarios {
   (status, sold) = (each(Status.all), each("2027-02-10", "2027-03-01"))
   play(() => {
-    (mia, ann) = (manager_with_plan(older_plan), invited("ann"))
+    (mia, ann) = (manager_with_plan(two_tier_plan), invited("ann"))
     id = handed_in(ann, details("A1", 4_000, sold))
     if status is :accepted | :canceled { mia.send(Server.review.accept(seen(mia, id))) }
     if status is :canceled { cancel(ann, id) }
@@ -314,9 +314,9 @@ test "any booking of a manager's own stops her setting its tiers, unless it's wi
 
     adding = Server.plans.add(flat_plan("2027-03", 100))
     if status is :withdrawn {
-      set_first_rate(ann, older_plan.starts, 7)
+      set_first_rate(ann, two_tier_plan.starts, 7)
     } else {
-      expect set_first_rate(ann, older_plan.starts, 7) fails e
+      expect set_first_rate(ann, two_tier_plan.starts, 7) fails e
         and e.message.starts_with(another_manager)
     }
 

@@ -6,7 +6,7 @@
 // Her March is 4,000 at 5%. So she has earned 1,200 + 150, and 900 + 80 + 200 is waiting.
 // Bo's February is 15,000 at 8%, and he has earned 1,200.
 import server/scenarios { TestClient }
-import ./helpers { accepted, cancel, details, handed_in, manager_with_plan, older_plan, seen }
+import ./helpers { accepted, cancel, details, handed_in, manager_with_plan, seen, two_tier_plan }
 import ./people { invited }
 import ./review
 
@@ -35,14 +35,22 @@ pub fn sample_agency() -> SampleAgency {
   SampleAgency { mia, ann, bo, ids }
 }
 
-// A smaller agency, for requests. The tiers are 5%, and 8% from 10,000. In February Ann sold A1 for
+// A smaller agency. The tiers are 5%, and 8% from 10,000. In February Ann sold A1 for
 // 4,000, which has departed, and A2 for 7,000, which leaves in April. So she has 320 payable and
 // 560 waiting.
 pub data TwoSales { mia: TestClient, ann: TestClient, a1: Text, a2: Text }
 
 pub fn two_sales() -> TwoSales {
-  (mia, ann) = (manager_with_plan(older_plan), invited("ann"))
+  (mia, ann) = (manager_with_plan(two_tier_plan), invited("ann"))
   a1 = accepted(ann, mia, details("A1", 4_000, departs: "2027-02-20"))
   a2 = accepted(ann, mia, details("A2", 7_000, departs: "2027-04-15"))
+  TwoSales { mia, ann, a1, a2 }
+}
+
+// The same, but both trips have departed, on different days. So she has 880 payable.
+pub fn two_departed_sales() -> TwoSales {
+  (mia, ann) = (manager_with_plan(two_tier_plan), invited("ann"))
+  a1 = accepted(ann, mia, details("A1", 4_000, "2027-02-05", "2027-02-20"))
+  a2 = accepted(ann, mia, details("A2", 7_000, "2027-02-10", "2027-02-21"))
   TwoSales { mia, ann, a1, a2 }
 }

@@ -4,7 +4,7 @@ import calls { Edit }
 import ../share/money { Money, Price }
 import ../share/statement { CanceledTrip, Line }
 import ./booking_steps
-import ./helpers { day, details, month, older_plan, usual_plan }
+import ./helpers { day, details, month, two_tier_plan, usual_plan }
 
 const change_time = day("2027-03-01").start_of_day()
 
@@ -130,12 +130,12 @@ test "a month that has ended keeps its tiers" {
 }
 
 test "its tiers can be mended, but not added or removed, until they're on a statement" {
-  mended = PlanRow { tiers: older_plan.tiers }
+  mended = PlanRow { tiers: two_tier_plan.tiers }
   expect broken_rule("mia", db => db.plans.put(usual_plan.starts, mended))
     .contains("keeps its tiers")
 
   var before = State {}
-  before.plans.insert(older_plan.starts, mended)
+  before.plans.insert(two_tier_plan.starts, mended)
   before.plans.insert(usual_plan.starts, PlanRow { tiers: usual_plan.tiers })
   before.bookings.insert("1", row("ann", "1", :accepted))
   expect rule_broken_from(before, "mia", db => db.plans.put(usual_plan.starts, mended)) == ""
@@ -155,9 +155,9 @@ test "a month whose only sale is canceled keeps its tiers too" {
 
 test "nobody sets the tiers for a booking of their own" {
   (status, owner) = (each(Status.all), each("ann", "mia"))
-  plan = PlanRow { tiers: older_plan.tiers }
+  plan = PlanRow { tiers: two_tier_plan.tiers }
   var before = State {}
-  before.plans.insert(older_plan.starts, plan)
+  before.plans.insert(two_tier_plan.starts, plan)
   before.plans.insert(usual_plan.starts, PlanRow { tiers: usual_plan.tiers })
   before.bookings.insert("1", row(owner, "1", status, sold: "2027-03-01"))
   for broken in [

@@ -5,17 +5,16 @@ import server/scenarios { TestClient, kill, start, wait }
 import ../share/booking { Details, Label }
 import ../share/money { Price }
 import ../share/tiers { Plan, Tier }
-import ./agency
 import ./bookings
 import ./helpers {
   accepted, approve, ask, cancel, correct, decline, details, is_in_view, issue_next,
-  manager_with_plan, next_due, older_plan, seen, set_currency, set_zone, table_rows,
+  manager_with_plan, next_due, seen, set_currency, set_zone, table_rows, two_tier_plan,
 }
 import ./main { play }
 import ./people { id_of, invited, invited_as_ann }
 import ./requests
 import ./review
-import ./sample_agency { SampleAgency, TwoSales, sample_agency, two_sales }
+import ./sample_agency { SampleAgency, TwoSales, sample_agency, two_departed_sales, two_sales }
 
 test "a later cancellation reprices a paid month on the next statement, and the first stays as it was"
     with scenarios {
@@ -174,7 +173,7 @@ test "the widest amounts and canceled trips are in view in any window, and on pa
   set_time_limit(2m)
   play(() => {
     tiers: List<Tier> = [Tier { from: 0, rate: 44.44 }, Tier { from: 20_000_001, rate: 99.99 }]
-    (mia, ann) = (manager_with_plan(Plan { ..older_plan, tiers }), invited("ann"))
+    (mia, ann) = (manager_with_plan(Plan { ..two_tier_plan, tiers }), invited("ann"))
     set_currency(mia, :chf)
     traveler = Label.of("W".repeat(80)) else panic("too long")
     ids = List.filled_by(3, i => accepted(ann, mia, Details {
@@ -203,17 +202,13 @@ test "the widest amounts and canceled trips are in view in any window, and on pa
 test "a sale that's moved to another month says so, and the month that it left is repriced"
     with scenarios, test_tabs {
   play(() => {
-    (mia, ann) = (manager_with_plan(older_plan), invited("ann"))
-    sale = details("A1", 4_000, departs: "2027-02-20")
-    id = accepted(ann, mia, sale)
-    _ = accepted(ann, mia, details("A2", 7_000, departs: "2027-02-20"))
+    TwoSales { mia, ann, a1, .. } = two_departed_sales()
     expect issue_next(mia, ann) == 880
-    moved = details("A1", 4_000, "2027-01-31", "2027-02-20")
-    correct(mia, id, moved)
+    correct(mia, a1, details("A1", 4_000, "2027-01-31", "2027-02-20"))
     expect issue_next(mia, ann) == -330
     expect table_rows(ann.open_tab("/statements/{id_of(ann)}/2")) == [
       "The Lees A1 | Sale date corrected | Jan 31, 2027 | Feb 20, 2027 | $4,000.00 | 8% → 5% | $200.00 | $320.00 | -$120.00",
-      "The Lees A2 | Month repriced | Feb 10, 2027 | Feb 20, 2027 | $7,000.00 | 8% → 5% | $350.00 | $560.00 | -$210.00",
+      "The Lees A2 | Month repriced | Feb 10, 2027 | Feb 21, 2027 | $7,000.00 | 8% → 5% | $350.00 | $560.00 | -$210.00",
     ]
   })
 }
@@ -221,7 +216,7 @@ test "a sale that's moved to another month says so, and the month that it left i
 test "a trip that's returned and then accepted again is paid as departed"
     with scenarios, test_tabs {
   play(() => {
-    (mia, ann) = (manager_with_plan(older_plan), invited("ann"))
+    (mia, ann) = (manager_with_plan(two_tier_plan), invited("ann"))
     sale = details("A1", 4_000, departs: "2027-02-20")
     id = accepted(ann, mia, sale)
     expect issue_next(mia, ann) == 200
@@ -272,7 +267,7 @@ fn make_due_and_debt(mia: TestClient, due: TestClient, owing: TestClient) {
 test "what one adviser owes isn't taken off what has to be paid to another"
     with scenarios, test_tabs {
   play(() => {
-    (mia, ann, bo) = (manager_with_plan(older_plan), invited("ann"), invited("bo"))
+    (mia, ann, bo) = (manager_with_plan(two_tier_plan), invited("ann"), invited("bo"))
     make_due_and_debt(mia, ann, bo)
     office = mia.open_tab("/")
     expect office.texts(css(".stats div"))[2..4] == [
@@ -632,9 +627,7 @@ test "two repriced months are listed oldest first, and can be read in any window
 
 test "a canceled trip that has a line is listed too" with scenarios, test_tabs {
   play(() => {
-    (mia, ann) = (manager_with_plan(older_plan), invited("ann"))
-    _ = accepted(ann, mia, details("A1", 4_000, "2027-02-05", "2027-02-20"))
-    a2 = accepted(ann, mia, details("A2", 7_000, departs: "2027-02-21"))
+    TwoSales { mia, ann, a2, .. } = two_departed_sales()
     expect issue_next(mia, ann) == 880
     cancel(ann, a2)
     tab = open_statement(ann, ann, 2)
@@ -682,7 +675,7 @@ test "payroll can tell two advisers of one name apart, and a debt from a payment
     with scenarios, test_tabs {
   play(() => {
     (mia, ann, ann2) =
-      (manager_with_plan(older_plan), invited_as_ann("ann"), invited_as_ann("ann2"))
+      (manager_with_plan(two_tier_plan), invited_as_ann("ann"), invited_as_ann("ann2"))
     make_due_and_debt(mia, ann, ann2)
     _ = mia.send(Server.people.set_disabled(id_of(ann2), true))
     office = mia.open_tab("/statements")
@@ -710,7 +703,7 @@ test "the download gives each statement's exact amount to its own adviser's addr
 ) with scenarios, test_tabs {
   set_time_limit(2m)
   play(() => {
-    mia = manager_with_plan(Plan { ..older_plan, tiers: [Tier { from: 0, rate: 100 }] })
+    mia = manager_with_plan(Plan { ..two_tier_plan, tiers: [Tier { from: 0, rate: 100 }] })
     var expected = List<Text>()
     for i, Payee { value, is_canceled, since } in payees {
       adviser = invited_as_ann("ann{i}")

@@ -6,8 +6,8 @@ import ../share/tiers { Plan }
 import ./account { signed_in }
 import ./bookings
 import ./helpers {
-  accepted, approve, ask, correct, details, fill_in, handed_in, manager_with_plan, month,
-  older_plan, seen, set_zone, status_of,
+  accepted, approve, ask, correct, details, fill_in, handed_in, manager_with_plan, month, seen,
+  set_zone, status_of, two_tier_plan,
 }
 import ./main { play }
 import ./people { invited }
@@ -106,7 +106,7 @@ test "every way to enter a date refuses just the years that aren't allowed" with
   entry = each(Entry.all)
   play(() => {
     (mia, ann) =
-      (manager_with_plan(Plan { ..older_plan, starts: month("2000-01") }), invited("ann"))
+      (manager_with_plan(Plan { ..two_tier_plan, starts: month("2000-01") }), invited("ann"))
     is_sale = entry is :sale | :revised_sale | :corrected_sale
     for i, year in [1, 26, 1999, 2000, 2026, 2037, 2038, 2207, 9999] {
       date = "{year.zero_pad(4)}-{if year < 2027 { "02-01" } else { "12-31" }}"
@@ -125,7 +125,7 @@ test "every way to enter a date refuses just the years that aren't allowed" with
             _ = ann.send(Server.bookings.revise(handed_in(ann, first), Edit.of(first, typed)))
           :corrected_sale | :corrected_departure => correct(mia, accepted(ann, mia, first), typed)
           :request => ask(ann, accepted(ann, mia, first), departs: date)
-          :tiers => mia.send(Server.plans.add(Plan { ..older_plan, starts: month(date[..7]) }))
+          :tiers => mia.send(Server.plans.add(Plan { ..two_tier_plan, starts: month(date[..7]) }))
         }
 
         ""
@@ -169,7 +169,7 @@ test "the last year goes by the agency's time zone" with scenarios {
 
 // These were allowed when they were saved, since the clock was two centuries fast.
 fn saved_in_2207(save: fn(TestClient, TestClient) -> Text) -> (TestClient, TestClient, Text) {
-  _ = (manager_with_plan(older_plan), invited("ann"))
+  _ = (manager_with_plan(two_tier_plan), invited("ann"))
   move_clock(180 * 365 * 24h)
   id = save(signed_in("mia"), signed_in("ann"))
   move_clock(-180 * 365 * 24h)

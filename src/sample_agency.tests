@@ -6,7 +6,7 @@
 // Her March is 4,000 at 5%. So she has earned 1,200 + 150, and 900 + 80 + 200 is waiting.
 // Bo's February is 15,000 at 8%, and he has earned 1,200.
 import server/scenarios { TestClient }
-import ./helpers { accepted, cancel, details, handed_in, manager_with_plan, seen, two_tier_plan }
+import ./helpers { accepted, cancel, details, handed_in, issue_next, manager_with_plan, seen, two_tier_plan }
 import ./people { invited }
 import ./review
 
@@ -53,4 +53,12 @@ pub fn two_departed_sales() -> TwoSales {
   a1 = accepted(ann, mia, details("A1", 4_000, "2027-02-05", "2027-02-20"))
   a2 = accepted(ann, mia, details("A2", 7_000, "2027-02-10", "2027-02-21"))
   TwoSales { mia, ann, a1, a2 }
+}
+
+// Leaves the first adviser due 1,200, and the second owing back the 200 that they were paid.
+pub fn make_due_and_debt(mia: TestClient, due: TestClient, owing: TestClient) {
+  _ = accepted(due, mia, details("A1", 15_000, departs: "2027-02-20"))
+  id = accepted(owing, mia, details("B1", 4_000, departs: "2027-02-20"))
+  expect issue_next(mia, owing) == 200
+  cancel(owing, id)
 }

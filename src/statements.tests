@@ -1,20 +1,21 @@
-import csv
+// Issuing statements, and reading them. See also holds.tests, canceled_trips.tests and
+// payroll.tests.
 import tasks
-import test_tabs { BrowserTab, css }
-import server/scenarios { TestClient, kill, start, wait }
+import test_tabs { css }
+import server/scenarios { kill, start, wait }
 import ../share/booking { Details, Label }
-import ../share/money { Price }
 import ../share/tiers { Plan, Tier }
 import ./bookings
 import ./helpers {
-  accepted, approve, ask, cancel, correct, decline, details, is_in_view, issue_next,
-  manager_with_plan, next_due, seen, set_currency, set_zone, table_rows, two_tier_plan,
+  accepted, approve, ask, cancel, correct, details, is_in_view, issue_next, manager_with_plan,
+  next_due, payable, seen, set_currency, set_zone, table_rows, two_tier_plan,
 }
 import ./main { play }
-import ./people { id_of, invited, invited_as_ann }
-import ./requests
+import ./people { id_of, invited }
 import ./review
-import ./sample_agency { SampleAgency, TwoSales, sample_agency, two_departed_sales, two_sales }
+import ./sample_agency {
+  SampleAgency, TwoSales, make_due_and_debt, sample_agency, two_departed_sales, two_sales,
+}
 
 test "a later cancellation reprices a paid month on the next statement, and the first stays as it was"
     with scenarios {
@@ -213,6 +214,27 @@ test "a sale that's moved to another month says so, and the month that it left i
   })
 }
 
+test "a departure that's moved by request is paid or taken back, and each line keeps its date"
+    with scenarios, test_tabs {
+  play(() => {
+    TwoSales { mia, ann, a2, .. } = two_sales()
+    ask(ann, a2, departs: "2027-02-28")
+    expect payable(ann) == 320
+    approve(mia, a2)
+    expect issue_next(mia, ann) == 880
+    ask(ann, a2, departs: "2027-04-15")
+    approve(mia, a2)
+    expect issue_next(mia, ann) == -560
+    expect table_rows(ann.open_tab("/statements/{id_of(ann)}/1")) == [
+      "The Lees A1 | Departed | Feb 10, 2027 | Feb 20, 2027 | $4,000.00 | 8% | $320.00 | $0.00 | $320.00",
+      "The Lees A2 | Departed | Feb 10, 2027 | Feb 28, 2027 | $7,000.00 | 8% | $560.00 | $0.00 | $560.00",
+    ]
+    expect table_rows(ann.open_tab("/statements/{id_of(ann)}/2")) == [
+      "The Lees A2 | Departure postponed | Feb 10, 2027 | Apr 15, 2027 | $7,000.00 | – | $0.00 | $560.00 | -$560.00",
+    ]
+  })
+}
+
 test "a trip that's returned and then accepted again is paid as departed"
     with scenarios, test_tabs {
   play(() => {
@@ -233,35 +255,6 @@ test "a trip that's returned and then accepted again is paid as departed"
       "The Lees A1 | Departed | Feb 10, 2027 | Feb 20, 2027 | $4,000.00 | 5% | $200.00 | $0.00 | $200.00",
     ]
   })
-}
-
-test "a manager issues everyone's statements, and downloads them for payroll"
-    with scenarios, test_tabs {
-  play(() => {
-    SampleAgency { mia, bo, .. } = sample_agency()
-    office = mia.open_tab("/statements")
-    expect office.texts(css(".due strong")).sorted() == ["$1,200.00", "$1,350.00"]
-    office.click("Issue all")
-    expect office.is_visible("Issue 2 statements, for $2,550.00 in all?")
-    office.set_network(:lost_reply(1))
-    office.click("Issue them")
-    wait(30s)
-    expect office.count(css(".due li")) == 0 and office.count(css(".toast")) == 0
-    bos_row: Text = "bo | 1 | 2027-03-01 | 1200.00 | bo@example.com"
-    expect downloaded(office)[1..] == ["ann | 1 | 2027-03-01 | 1350.00 | ann@example.com", bos_row]
-    office.type("Search", "bo")
-    wait(2s)
-    expect downloaded(office)[1..] == [bos_row]
-    expect table_rows(bo.open_tab("/statements")) == ["Statement 1 | Mar 1, 2027 | $1,200.00"]
-  })
-}
-
-// Leaves the first adviser due 1,200, and the second owing back the 200 that they were paid.
-fn make_due_and_debt(mia: TestClient, due: TestClient, owing: TestClient) {
-  _ = accepted(due, mia, details("A1", 15_000, departs: "2027-02-20"))
-  id = accepted(owing, mia, details("B1", 4_000, departs: "2027-02-20"))
-  expect issue_next(mia, owing) == 200
-  cancel(owing, id)
 }
 
 test "what one adviser owes isn't taken off what has to be paid to another"
@@ -317,416 +310,5 @@ test "a statement that was approved in dollars isn't issued in rupees" with scen
     office.click(agreeing)
     expect mia.send(Server.statements.list()).issued == []
     expect office.has_text(css("body"), "has changed since")
-  })
-}
-
-// ## Waiting for a request to be decided
-
-test "a held statement counts as payable, and Issue all issues the rest" with scenarios, test_tabs {
-  is_approved = each(true, false)
-  play(() => {
-    TwoSales { mia, ann, a1, .. } = two_sales()
-    for name in ["bo", "cy"] {
-      _ = accepted(invited(name), mia, details(name, departs: "2027-02-20"))
-    }
-
-    old_page = mia.open_tab("/statements/{id_of(ann)}/1")
-    old_page.set_network(:late_request(5s))
-    old_page.click("Issue ann's statement")
-    old_page.click("Issue it")
-    ask(ann, a1, departs: "2027-04-15")
-    wait(10s)
-    expect old_page.has_text(css("#notices"), "This statement is held")
-
-    office = mia.open_tab("/")
-    expect office.texts(css(".stats div"))[2] == "Payable now $420.00 Issue statements"
-    office.click("Issue statements")
-    office.click("Issue all")
-    expect office.is_visible("Issue 2 statements, for $100.00 in all?")
-    expect office.has_text(css("dialog"), "ann's statement is held, and is left out.")
-    office.click("Issue them")
-    expect office.count(css(".toast")) == 0 and table_rows(office).size == 2
-    expect office.texts(css(".due :is(a, strong, .badge, button)"))
-      == ["Statement 1 for ann", "$320.00", "Held"]
-
-    if is_approved {
-      approve(mia, a1)
-      expect ann.send(Server.statements.list()).next == []
-      expect ann.open_tab("/").texts(css(".stats dt + dd"))[..2] == ["$0.00", "$880.00"]
-    } else {
-      decline(mia, a1)
-      expect issue_next(mia, ann) == 320
-    }
-  })
-}
-
-test "only a request in a month that has a line holds the statement" with scenarios, test_tabs {
-  play(() => {
-    TwoSales { mia, ann, a2, .. } = two_sales()
-    a3 = accepted(ann, mia, details("A3", 2_000, "2027-03-01", "2027-04-15"))
-    ask(ann, a3, value: 2_500)
-    ask(ann, a2, value: 8_000)
-    for person in [copy ann, copy mia] {
-      tab = person.open_tab("/statements/{id_of(ann)}/1")
-      expect tab.is_visible("This statement is held.")
-        and not tab.is_visible("Issue ann's statement")
-      expect tab.texts(css(".held a")) == ["A2, The Lees"] and table_rows(tab).size == 1
-      tab.click("A2, The Lees")
-      expect tab.address() == "/bookings/{a2}"
-    }
-
-    ann.send(Server.requests.take_back(seen(ann, a2)))
-    expect issue_next(mia, ann) == 320 and mia.send(Server.review.count()) == 1
-
-    // A later request doesn't touch the one that has been issued.
-    ask(ann, a2, value: 8_000)
-    expect ann.open_tab("/statements/{id_of(ann)}/1").count(css(".held")) == 0
-  })
-}
-
-test "a request holds a statement on which the adviser owes money" with scenarios {
-  play(() => {
-    TwoSales { mia, ann, a1, a2 } = two_sales()
-    expect issue_next(mia, ann) == 320
-    cancel(ann, a2)
-    ask(ann, a1, value: 4_500)
-    expect mia.send(Server.statements.issue(next_due(ann))) fails e
-      and e.message.starts_with("This statement is held")
-    decline(mia, a1)
-    expect issue_next(mia, ann) == -120
-  })
-}
-
-test "canceling a booking lifts its request's hold" with scenarios {
-  play(() => {
-    TwoSales { mia, ann, a2, .. } = two_sales()
-    ask(ann, a2, value: 8_000)
-    cancel(ann, a2)
-    expect issue_next(mia, ann) == 200
-  })
-}
-
-test "Issue all skips a statement that's held while the question is open"
-    with scenarios, test_tabs {
-  play(() => {
-    SampleAgency { mia, ann, ids, .. } = sample_agency()
-    office = mia.open_tab("/statements")
-    office.click("Issue all")
-    ask(ann, ids["J2"], value: 8_000)
-    wait(2s)
-    office.click("Issue them")
-    expect office.has_text(css(".toast"), "ann: This statement is held")
-    expect table_rows(office) == ["Statement 1 | bo | Mar 1, 2027 | $1,200.00"]
-  })
-}
-
-test "Issue all is offered while one statement is free, and not once all are held"
-    with scenarios, test_tabs {
-  play(() => {
-    SampleAgency { mia, ann, bo, ids } = sample_agency()
-    ask(ann, ids["J2"], value: 8_000)
-    office = mia.open_tab("/statements")
-    office.click("Issue all")
-    expect office.is_visible("Issue 1 statement, for $1,200.00 in all?")
-    ask(bo, ids["B1"], value: 8_000)
-    expect not mia.open_tab("/statements").is_visible("Issue all")
-  })
-}
-
-test "a statement and a request that arrive at once are saved in one order or the other"
-    with scenarios {
-  is_issue_first = each(true, false)
-  play(() => {
-    TwoSales { mia, ann, a2, .. } = two_sales()
-    change = helpers.request_edit(ann, a2, details("A2", 8_000).as_request("More nights"))
-    issuing = mia.new_call(Server.statements.issue(next_due(ann)))
-    asking = ann.new_call(Server.requests.ask(a2, change))
-    racing = if is_issue_first { [issuing, asking] } else { [asking, issuing] }
-    replies = tasks.map(racing, call => call.send())
-    refused = replies.filter(reply => reply.status() >= 300)
-    expect refused.all(reply => reply.contains("is held")) and mia.send(Server.review.count()) == 1
-    expect ann.send(Server.statements.list()).issued.size == 1 - refused.size
-  })
-}
-
-test "a departure that's moved by request is paid or taken back, and each line keeps its date"
-    with scenarios, test_tabs {
-  play(() => {
-    TwoSales { mia, ann, a2, .. } = two_sales()
-    ask(ann, a2, departs: "2027-02-28")
-    expect helpers.payable(ann) == 320
-    approve(mia, a2)
-    expect issue_next(mia, ann) == 880
-    ask(ann, a2, departs: "2027-04-15")
-    approve(mia, a2)
-    expect issue_next(mia, ann) == -560
-    expect table_rows(ann.open_tab("/statements/{id_of(ann)}/1")) == [
-      "The Lees A1 | Departed | Feb 10, 2027 | Feb 20, 2027 | $4,000.00 | 8% | $320.00 | $0.00 | $320.00",
-      "The Lees A2 | Departed | Feb 10, 2027 | Feb 28, 2027 | $7,000.00 | 8% | $560.00 | $0.00 | $560.00",
-    ]
-    expect table_rows(ann.open_tab("/statements/{id_of(ann)}/2")) == [
-      "The Lees A2 | Departure postponed | Feb 10, 2027 | Apr 15, 2027 | $7,000.00 | – | $0.00 | $560.00 | -$560.00",
-    ]
-  })
-}
-
-// ## The canceled trips behind a deduction
-
-// Gives each one's reference, and the day that it was canceled.
-fn canceled_on_statement(adviser: TestClient, number: Int) -> List<Text> {
-  statement = adviser.send(Server.statements.get(id_of(adviser), number)).statement
-  statement.canceled.map(trip => "{trip.reference} {trip.canceled_on}")
-}
-
-test "a trip is listed by the agency's day of its last cancellation, however long ago that was"
-    with scenarios {
-  play(() => {
-    TwoSales { mia, ann, a2, .. } = two_sales()
-    wait(24h)
-    set_zone(mia, "Pacific/Honolulu")  // It's still March 1 there.
-    cancel(ann, accepted(ann, mia, details("A3", 0.01)))
-    cancel(ann, a2)
-    mia.send(Server.review.reinstate(seen(mia, a2), ""))
-    expect issue_next(mia, ann) == 320
-    wait(48h)
-    cancel(mia, a2)
-    wait(48h)
-    expect canceled_on_statement(ann, 2) == ["A2 2027-03-03", "A3 2027-03-01"]
-  })
-}
-
-test "an issued statement keeps its canceled trips, whatever happens to them" with scenarios {
-  play(() => {
-    TwoSales { mia, ann, a2, .. } = two_sales()
-    a3 = accepted(ann, mia, details("A3", 500))
-    wait(24h)
-    set_zone(mia, "Pacific/Honolulu")  // It's still March 1 there.
-    expect issue_next(mia, ann) == 320
-    cancel(ann, a2)
-    expect issue_next(mia, ann) == -120 and canceled_on_statement(ann, 2) == ["A2 2027-03-01"]
-    issued = ann.send(Server.statements.get(id_of(ann), 2))
-
-    set_zone(mia, "UTC")
-    cancel(ann, a3)
-    mia.send(Server.review.reinstate(seen(mia, a2), ""))
-    correct(mia, a2, details("Z9", 8_000))
-    kill()
-    start([])
-    expect ann.send(Server.statements.get(id_of(ann), 2)) == issued
-    expect helpers.payable(ann) == 120 and canceled_on_statement(ann, 3) == []
-  })
-}
-
-test "a statement isn't issued if just its canceled trips have changed" with scenarios {
-  play(() => {
-    TwoSales { mia, ann, a2, .. } = two_sales()
-    a3 = accepted(ann, mia, details("A3", 500))
-    expect issue_next(mia, ann) == 320
-    cancel(ann, a2)
-    stale = next_due(ann)
-    cancel(ann, a3)
-    expect next_due(ann).value.lines == stale.value.lines
-    expect mia.send(Server.statements.issue(stale)) fails e
-      and e.message.starts_with("This statement has changed")
-    expect issue_next(mia, ann) == -120
-    expect canceled_on_statement(ann, 2) == ["A2 2027-03-01", "A3 2027-03-01"]
-  })
-}
-
-// Gives the section's headings and entries, in the page's order.
-fn section(tab: BrowserTab) -> List<Text> {
-  tab.texts(css(".canceled-trips :is(h2, h3, tbody tr)"))
-}
-
-const heading = "Canceled trips in repriced months"
-
-fn open_statement(person: TestClient, adviser: TestClient, number: Int) -> BrowserTab {
-  person.open_tab("/statements/{id_of(adviser)}/{number}")
-}
-
-// Gives each line's booking, reason and amount.
-fn brief_lines(tab: BrowserTab) -> List<Text> {
-  tab.texts(css(".lines td:is(:first-child, :nth-child(2), :last-child)"))
-}
-
-test "a deduction names its canceled trip to both people, before and after it's issued"
-    with scenarios, test_tabs {
-  play(() => {
-    TwoSales { mia, ann, a2, .. } = two_sales()
-    expect issue_next(mia, ann) == 320
-    cancel(ann, a2)
-    expected: List<Text> = [heading, "February 2027", "The Lees A2 $7,000.00 Mar 1, 2027"]
-    for is_issued in [false, true] {
-      if is_issued {
-        office = open_statement(mia, ann, 2)
-        office.click("Issue ann's statement")
-        office.click("Issue it")
-        expect section(office) == expected
-        kill()
-        start([])
-      }
-
-      for person in [copy ann, copy mia] {
-        tab = open_statement(person, ann, 2)
-        expect tab.is_visible("Print") == is_issued and section(tab) == expected
-        expect brief_lines(tab) == ["The Lees A1", "Month repriced", "-$120.00"]
-        tab.click(css(".canceled-trips a"))
-        expect tab.address() == "/bookings/{a2}"
-      }
-    }
-
-    expect section(open_statement(ann, ann, 1)) == []
-  })
-}
-
-test "only the adviser's canceled trips of that month are listed, by sale date"
-    with scenarios, test_tabs {
-  play(() => {
-    (TwoSales { mia, ann, a2, .. }, bo) = (two_sales(), invited("bo"))
-    a3 = accepted(ann, mia, details("A3", 500, "2027-02-08", "2027-04-15"))
-    a4 = accepted(ann, mia, details("A4", 2_000, "2027-03-01", "2027-04-15"))
-    b1 = accepted(bo, mia, details("B1", departs: "2027-04-15"))
-    ann.send(Server.bookings.withdraw(seen(ann, helpers.handed_in(ann, details("A5"))), ""))
-    expect issue_next(mia, ann) == 320
-    for id in [a2, a3, a4, b1] { cancel(mia, id) }
-    expect helpers.payable(ann) == -120
-    expect section(open_statement(mia, ann, 2)) == [
-      heading,
-      "February 2027",
-      "The Lees A3 $500.00 Mar 1, 2027",
-      "The Lees A2 $7,000.00 Mar 1, 2027",
-    ]
-  })
-}
-
-test "two repriced months are listed oldest first, and can be read in any window and on paper"
-    with scenarios, test_tabs {
-  set_time_limit(2m)
-  play(() => {
-    TwoSales { mia, ann, a2, .. } = two_sales()
-    _ = accepted(ann, mia, details("C1", 3_000, "2027-01-05", "2027-02-20"))
-    c2 = accepted(ann, mia, details("C2", 8_000, "2027-01-10", "2027-04-15"))
-    expect issue_next(mia, ann) == 560
-    for id in [a2, c2] { cancel(ann, id) }
-    expect helpers.payable(ann) == -210
-    tab = open_statement(ann, ann, 2)
-    for (width, is_printing) in [
-      (390, false), (800, false), (1_024, false), (1_280, false), (720, true),
-    ] {
-      tab.set_printing(is_printing)
-      tab.resize(width, 1_000)
-      expect tab.texts(css(".lines strong")) == ["-$90.00", "-$120.00"]
-      expect section(tab) == [
-        heading, "January 2027", "The Lees C2 $8,000.00 Mar 1, 2027",
-        "February 2027", "The Lees A2 $7,000.00 Mar 1, 2027",
-      ]
-      expect is_in_view(tab, css("html, .lines strong, .canceled-trips :is(h2, h3, td)"), width)
-    }
-  })
-}
-
-test "a canceled trip that has a line is listed too" with scenarios, test_tabs {
-  play(() => {
-    TwoSales { mia, ann, a2, .. } = two_departed_sales()
-    expect issue_next(mia, ann) == 880
-    cancel(ann, a2)
-    tab = open_statement(ann, ann, 2)
-    expect helpers.payable(ann) == -680
-    expect brief_lines(tab)
-      == ["The Lees A1", "Month repriced", "-$120.00", "The Lees A2", "Canceled", "-$560.00"]
-    expect section(tab) == [heading, "February 2027", "The Lees A2 $7,000.00 Mar 1, 2027"]
-  })
-}
-
-test "a deduction with nothing canceled has no section" with scenarios, test_tabs {
-  play(() => {
-    TwoSales { mia, ann, a2, .. } = two_sales()
-    expect issue_next(mia, ann) == 320
-    sale = seen(mia, a2).value.details
-    correct(mia, a2, Details { ..sale, value: 5_000 })
-    tab = open_statement(ann, ann, 2)
-    expect brief_lines(tab) == ["The Lees A1", "Month repriced", "-$120.00"] and section(tab) == []
-  })
-}
-
-test "a statement that takes nothing back has no section" with scenarios, test_tabs {
-  play(() => {
-    TwoSales { mia, ann, a2, .. } = two_sales()
-    cancel(ann, a2)
-    expect issue_next(mia, ann) == 200
-    _ = accepted(ann, mia, details("A5", 6_000, departs: "2027-04-15"))
-    (first, next) = (open_statement(ann, ann, 1), open_statement(ann, ann, 2))
-    expect brief_lines(first) == ["The Lees A1", "Departed", "$200.00"] and section(first) == []
-    expect brief_lines(next) == ["The Lees A1", "Month repriced", "$120.00"] and section(next) == []
-  })
-}
-
-// ## The download for payroll
-
-// Gives the heading and then the rows, sorted, with " | " between their cells.
-fn downloaded(tab: BrowserTab) -> List<Text> {
-  tab.click("Download CSV")
-  text = tab.downloads().last()?.text() else panic("nothing was downloaded")
-  rows = csv.rows(text.strip_prefix("\u{feff}") else text, ',').map(row => row.join(" | "))
-  rows[..1] + rows[1..].sorted()
-}
-
-test "payroll can tell two advisers of one name apart, and a debt from a payment"
-    with scenarios, test_tabs {
-  play(() => {
-    (mia, ann, ann2) =
-      (manager_with_plan(two_tier_plan), invited_as_ann("ann"), invited_as_ann("ann2"))
-    make_due_and_debt(mia, ann, ann2)
-    _ = mia.send(Server.people.set_disabled(id_of(ann2), true))
-    office = mia.open_tab("/statements")
-    office.click("Issue all")
-    office.click("Issue them")
-    expect downloaded(office) == [
-      "Adviser | Statement | Issued | Amount (USD) | Email",
-      "Ann | 1 | 2027-03-01 | 1200.00 | ann@example.com",
-      "Ann | 1 | 2027-03-01 | 200.00 | ann2@example.com",
-      "Ann | 2 | 2027-03-01 | -200.00 | ann2@example.com",
-    ]
-
-    expect downloaded(ann.open_tab("/statements"))
-      == ["Adviser | Statement | Issued | Amount (USD)", "Ann | 1 | 2027-03-01 | 1200.00"]
-  })
-}
-
-type Since = stayed | left | promoted_and_renamed
-data Payee { value: Price, is_canceled: Bool, since: Since }
-type Payees = List<Payee> where 1 <= it.size <= 3
-
-// At 100%, a statement is for its sale's value.
-test "the download gives each statement's exact amount to its own adviser's address" (
-  payees: Payees,
-) with scenarios, test_tabs {
-  set_time_limit(2m)
-  play(() => {
-    mia = manager_with_plan(Plan { ..two_tier_plan, tiers: [Tier { from: 0, rate: 100 }] })
-    var expected = List<Text>()
-    for i, Payee { value, is_canceled, since } in payees {
-      adviser = invited_as_ann("ann{i}")
-      id = accepted(adviser, mia, details("A{i}", value, departs: "2027-02-20"))
-      amount = "{value.units / 100}.{(value.units % 100).zero_pad(2)}"
-      _ = issue_next(mia, adviser)
-      expected.push("Ann | 1 | 2027-03-01 | {amount} | ann{i}@example.com")
-      if is_canceled {
-        cancel(adviser, id)
-        _ = issue_next(mia, adviser)
-        expected.push("Ann | 2 | 2027-03-01 | -{amount} | ann{i}@example.com")
-      }
-
-      match since {
-        :stayed => {}
-        :left => _ = mia.send(Server.people.set_disabled(id_of(adviser), true))
-        :promoted_and_renamed => {
-          _ = mia.send(Server.people.set_role(id_of(adviser), :manager))
-          _ = adviser.send(Server.account.rename(calls.Edit.of("Ann", "Bo")))
-        }
-      }
-    }
-
-    expect downloaded(mia.open_tab("/statements"))[1..] == expected.sorted()
   })
 }

@@ -1,0 +1,203 @@
+// The canceled trips that a statement lists behind a deduction.
+import test_tabs { BrowserTab, css }
+import server/scenarios { TestClient, kill, start, wait }
+import ../share/booking { Details }
+import ./bookings
+import ./helpers {
+  accepted, cancel, correct, details, handed_in, is_in_view, issue_next, next_due, payable, seen,
+  set_zone,
+}
+import ./main { play }
+import ./people { id_of, invited }
+import ./review
+import ./sample_agency { TwoSales, two_departed_sales, two_sales }
+import ./statements
+
+// Gives each one's reference, and the day that it was canceled.
+fn canceled_on_statement(adviser: TestClient, number: Int) -> List<Text> {
+  statement = adviser.send(Server.statements.get(id_of(adviser), number)).statement
+  statement.canceled.map(trip => "{trip.reference} {trip.canceled_on}")
+}
+
+test "a trip is listed by the agency's day of its last cancellation, however long ago that was"
+    with scenarios {
+  play(() => {
+    TwoSales { mia, ann, a2, .. } = two_sales()
+    wait(24h)
+    set_zone(mia, "Pacific/Honolulu")  // It's still March 1 there.
+    cancel(ann, accepted(ann, mia, details("A3", 0.01)))
+    cancel(ann, a2)
+    mia.send(Server.review.reinstate(seen(mia, a2), ""))
+    expect issue_next(mia, ann) == 320
+    wait(48h)
+    cancel(mia, a2)
+    wait(48h)
+    expect canceled_on_statement(ann, 2) == ["A2 2027-03-03", "A3 2027-03-01"]
+  })
+}
+
+test "an issued statement keeps its canceled trips, whatever happens to them" with scenarios {
+  play(() => {
+    TwoSales { mia, ann, a2, .. } = two_sales()
+    a3 = accepted(ann, mia, details("A3", 500))
+    wait(24h)
+    set_zone(mia, "Pacific/Honolulu")  // It's still March 1 there.
+    expect issue_next(mia, ann) == 320
+    cancel(ann, a2)
+    expect issue_next(mia, ann) == -120 and canceled_on_statement(ann, 2) == ["A2 2027-03-01"]
+    issued = ann.send(Server.statements.get(id_of(ann), 2))
+
+    set_zone(mia, "UTC")
+    cancel(ann, a3)
+    mia.send(Server.review.reinstate(seen(mia, a2), ""))
+    correct(mia, a2, details("Z9", 8_000))
+    kill()
+    start([])
+    expect ann.send(Server.statements.get(id_of(ann), 2)) == issued
+    expect payable(ann) == 120 and canceled_on_statement(ann, 3) == []
+  })
+}
+
+test "a statement isn't issued if just its canceled trips have changed" with scenarios {
+  play(() => {
+    TwoSales { mia, ann, a2, .. } = two_sales()
+    a3 = accepted(ann, mia, details("A3", 500))
+    expect issue_next(mia, ann) == 320
+    cancel(ann, a2)
+    stale = next_due(ann)
+    cancel(ann, a3)
+    expect next_due(ann).value.lines == stale.value.lines
+    expect mia.send(Server.statements.issue(stale)) fails e
+      and e.message.starts_with("This statement has changed")
+    expect issue_next(mia, ann) == -120
+    expect canceled_on_statement(ann, 2) == ["A2 2027-03-01", "A3 2027-03-01"]
+  })
+}
+
+// Gives the section's headings and entries, in the page's order.
+fn section(tab: BrowserTab) -> List<Text> {
+  tab.texts(css(".canceled-trips :is(h2, h3, tbody tr)"))
+}
+
+const heading = "Canceled trips in repriced months"
+
+fn open_statement(person: TestClient, adviser: TestClient, number: Int) -> BrowserTab {
+  person.open_tab("/statements/{id_of(adviser)}/{number}")
+}
+
+// Gives each line's booking, reason and amount.
+fn brief_lines(tab: BrowserTab) -> List<Text> {
+  tab.texts(css(".lines td:is(:first-child, :nth-child(2), :last-child)"))
+}
+
+test "a deduction names its canceled trip to both people, before and after it's issued"
+    with scenarios, test_tabs {
+  play(() => {
+    TwoSales { mia, ann, a2, .. } = two_sales()
+    expect issue_next(mia, ann) == 320
+    cancel(ann, a2)
+    expected: List<Text> = [heading, "February 2027", "The Lees A2 $7,000.00 Mar 1, 2027"]
+    for is_issued in [false, true] {
+      if is_issued {
+        office = open_statement(mia, ann, 2)
+        office.click("Issue ann's statement")
+        office.click("Issue it")
+        expect section(office) == expected
+        kill()
+        start([])
+      }
+
+      for person in [copy ann, copy mia] {
+        tab = open_statement(person, ann, 2)
+        expect tab.is_visible("Print") == is_issued and section(tab) == expected
+        expect brief_lines(tab) == ["The Lees A1", "Month repriced", "-$120.00"]
+        tab.click(css(".canceled-trips a"))
+        expect tab.address() == "/bookings/{a2}"
+      }
+    }
+
+    expect section(open_statement(ann, ann, 1)) == []
+  })
+}
+
+test "only the adviser's canceled trips of that month are listed, by sale date"
+    with scenarios, test_tabs {
+  play(() => {
+    (TwoSales { mia, ann, a2, .. }, bo) = (two_sales(), invited("bo"))
+    a3 = accepted(ann, mia, details("A3", 500, "2027-02-08", "2027-04-15"))
+    a4 = accepted(ann, mia, details("A4", 2_000, "2027-03-01", "2027-04-15"))
+    b1 = accepted(bo, mia, details("B1", departs: "2027-04-15"))
+    ann.send(Server.bookings.withdraw(seen(ann, handed_in(ann, details("A5"))), ""))
+    expect issue_next(mia, ann) == 320
+    for id in [a2, a3, a4, b1] { cancel(mia, id) }
+    expect payable(ann) == -120
+    expect section(open_statement(mia, ann, 2)) == [
+      heading,
+      "February 2027",
+      "The Lees A3 $500.00 Mar 1, 2027",
+      "The Lees A2 $7,000.00 Mar 1, 2027",
+    ]
+  })
+}
+
+test "two repriced months are listed oldest first, and can be read in any window and on paper"
+    with scenarios, test_tabs {
+  set_time_limit(2m)
+  play(() => {
+    TwoSales { mia, ann, a2, .. } = two_sales()
+    _ = accepted(ann, mia, details("C1", 3_000, "2027-01-05", "2027-02-20"))
+    c2 = accepted(ann, mia, details("C2", 8_000, "2027-01-10", "2027-04-15"))
+    expect issue_next(mia, ann) == 560
+    for id in [a2, c2] { cancel(ann, id) }
+    expect payable(ann) == -210
+    tab = open_statement(ann, ann, 2)
+    for (width, is_printing) in [
+      (390, false), (800, false), (1_024, false), (1_280, false), (720, true),
+    ] {
+      tab.set_printing(is_printing)
+      tab.resize(width, 1_000)
+      expect tab.texts(css(".lines strong")) == ["-$90.00", "-$120.00"]
+      expect section(tab) == [
+        heading, "January 2027", "The Lees C2 $8,000.00 Mar 1, 2027",
+        "February 2027", "The Lees A2 $7,000.00 Mar 1, 2027",
+      ]
+      expect is_in_view(tab, css("html, .lines strong, .canceled-trips :is(h2, h3, td)"), width)
+    }
+  })
+}
+
+test "a canceled trip that has a line is listed too" with scenarios, test_tabs {
+  play(() => {
+    TwoSales { mia, ann, a2, .. } = two_departed_sales()
+    expect issue_next(mia, ann) == 880
+    cancel(ann, a2)
+    tab = open_statement(ann, ann, 2)
+    expect payable(ann) == -680
+    expect brief_lines(tab)
+      == ["The Lees A1", "Month repriced", "-$120.00", "The Lees A2", "Canceled", "-$560.00"]
+    expect section(tab) == [heading, "February 2027", "The Lees A2 $7,000.00 Mar 1, 2027"]
+  })
+}
+
+test "a deduction with nothing canceled has no section" with scenarios, test_tabs {
+  play(() => {
+    TwoSales { mia, ann, a2, .. } = two_sales()
+    expect issue_next(mia, ann) == 320
+    sale = seen(mia, a2).value.details
+    correct(mia, a2, Details { ..sale, value: 5_000 })
+    tab = open_statement(ann, ann, 2)
+    expect brief_lines(tab) == ["The Lees A1", "Month repriced", "-$120.00"] and section(tab) == []
+  })
+}
+
+test "a statement that takes nothing back has no section" with scenarios, test_tabs {
+  play(() => {
+    TwoSales { mia, ann, a2, .. } = two_sales()
+    cancel(ann, a2)
+    expect issue_next(mia, ann) == 200
+    _ = accepted(ann, mia, details("A5", 6_000, departs: "2027-04-15"))
+    (first, next) = (open_statement(ann, ann, 1), open_statement(ann, ann, 2))
+    expect brief_lines(first) == ["The Lees A1", "Departed", "$200.00"] and section(first) == []
+    expect brief_lines(next) == ["The Lees A1", "Month repriced", "$120.00"] and section(next) == []
+  })
+}

@@ -4,8 +4,8 @@ import server/scenarios { TestClient, kill, start, wait }
 import ../share/booking { Details }
 import ./bookings
 import ./helpers {
-  accepted, cancel, correct, details, handed_in, is_in_view, issue_next, next_due, payable, seen,
-  set_zone,
+  accepted, cancel, correct, details, handed_in, issue_next, next_due, open_statement, payable,
+  seen, set_zone,
 }
 import ./main { play }
 import ./people { id_of, invited }
@@ -75,15 +75,11 @@ test "a statement isn't issued if just its canceled trips have changed" with sce
 }
 
 // Gives the section's headings and entries, in the page's order.
-fn section(tab: BrowserTab) -> List<Text> {
+pub fn section(tab: BrowserTab) -> List<Text> {
   tab.texts(css(".canceled-trips :is(h2, h3, tbody tr)"))
 }
 
-const heading = "Canceled trips in repriced months"
-
-fn open_statement(person: TestClient, adviser: TestClient, number: Int) -> BrowserTab {
-  person.open_tab("/statements/{id_of(adviser)}/{number}")
-}
+pub const heading = "Canceled trips in repriced months"
 
 // Gives each line's booking, reason and amount.
 fn brief_lines(tab: BrowserTab) -> List<Text> {
@@ -137,32 +133,6 @@ test "only the adviser's canceled trips of that month are listed, by sale date"
       "The Lees A3 $500.00 Mar 1, 2027",
       "The Lees A2 $7,000.00 Mar 1, 2027",
     ]
-  })
-}
-
-test "two repriced months are listed oldest first, and can be read in any window and on paper"
-    with scenarios, test_tabs {
-  set_time_limit(2m)
-  play(() => {
-    TwoSales { mia, ann, a2, .. } = two_sales()
-    _ = accepted(ann, mia, details("C1", 3_000, "2027-01-05", "2027-02-20"))
-    c2 = accepted(ann, mia, details("C2", 8_000, "2027-01-10", "2027-04-15"))
-    expect issue_next(mia, ann) == 560
-    for id in [a2, c2] { cancel(ann, id) }
-    expect payable(ann) == -210
-    tab = open_statement(ann, ann, 2)
-    for (width, is_printing) in [
-      (390, false), (800, false), (1_024, false), (1_280, false), (720, true),
-    ] {
-      tab.set_printing(is_printing)
-      tab.resize(width, 1_000)
-      expect tab.texts(css(".lines strong")) == ["-$90.00", "-$120.00"]
-      expect section(tab) == [
-        heading, "January 2027", "The Lees C2 $8,000.00 Mar 1, 2027",
-        "February 2027", "The Lees A2 $7,000.00 Mar 1, 2027",
-      ]
-      expect is_in_view(tab, css("html, .lines strong, .canceled-trips :is(h2, h3, td)"), width)
-    }
   })
 }
 

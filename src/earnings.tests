@@ -88,22 +88,6 @@ test "the costliest cancellations come first, and the rest are on the month's sc
   })
 }
 
-test "a warning's date stays on one line on a phone" with scenarios, test_tabs {
-  set_time_limit(2m)
-  play(() => {
-    SampleAgency { ann, .. } = sample_agency()
-    tab = ann.open_tab("/")
-    date = css(".risks .date")
-    expect tab.texts(date) == ["May 10, 2027"]
-    one_line = tab.bounding_box(date).height
-    for width in [320, 340, 360, 390] {
-      tab.resize(width, 800)
-      expect tab.bounding_box(date).height == one_line
-      expect not tab.overflows_horizontally(css("html"))
-    }
-  })
-}
-
 test "a page that's left open overnight moves on to the new day" with scenarios, test_tabs {
   play(() => {
     SampleAgency { ann, .. } = sample_agency()

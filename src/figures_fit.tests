@@ -1,16 +1,26 @@
-// Totals and tiers can be read in any window from 320 pixels up. These are measured in Chromium.
+// Totals, tiers and statements can be read in any window from 320 pixels up. These are measured in
+// Chromium.
 import test_tabs { BoundingBox, BrowserTab, css }
 import server/scenarios
+import ../share/booking { Details, Label }
 import ../share/money { Currency, Money, Percentage, Price }
 import ../share/tiers { Plan, Tier, Tiers, max_tiers }
 import ./account { signed_in }
+import ./canceled_trips { heading, section }
 import ./helpers {
-  accepted, ask, cancel, details, is_in_view, issue_next, manager_with_plan, month, set_currency,
-  two_tier_plan,
+  accepted, approve, ask, cancel, details, issue_next, manager_with_plan, month, open_statement,
+  payable, set_currency, two_tier_plan,
 }
 import ./main { play }
 import ./people { id_of, invited }
 import ./plans
+import ./sample_agency { SampleAgency, TwoSales, sample_agency, two_sales }
+
+// Whether each match lies between the sides of a window this wide, with none of it cut off.
+fn is_in_view(tab: BrowserTab, target: Str, width: Int) -> Bool {
+  not tab.overflows_horizontally(target)
+    and tab.bounding_boxes(target).all(box => box.x >= 0.0 and box.x + box.width <= F64(width))
+}
 
 fn are_apart(boxes: [BoundingBox]) -> Bool {
   for i, a in boxes {
@@ -50,7 +60,7 @@ test "totals in francs are whole and apart on a phone" with scenarios, test_tabs
     smaller = accepted(ann, mia, details("A2", 20_000, departs: "2027-02-20"))
     expect issue_next(mia, ann) == 121_600
     cancel(ann, smaller)
-    (statement, first) = (ann.open_tab("/statements/{id_of(ann)}/2"), ann.open_tab("/"))
+    (statement, first) = (open_statement(ann, ann, 2), ann.open_tab("/"))
     expect statement.texts(css(".stats dt + dd"))
       == ["CHF 120,000.00", "CHF 121,600.00", "-CHF 1,600.00"]
     expect first.texts(css(".stats dt + dd"))
@@ -90,6 +100,22 @@ test "all of eight tiers can be read on a phone" with scenarios, test_tabs {
           (tab.bounding_box(css(".track span")), tab.bounding_box(css(".bands [aria-current]")))
         expect (bar.y + bar.height - own.y - own.height / 2.0).abs() < 1.0
       }
+    }
+  })
+}
+
+test "a warning's date stays on one line on a phone" with scenarios, test_tabs {
+  set_time_limit(2m)
+  play(() => {
+    SampleAgency { ann, .. } = sample_agency()
+    tab = ann.open_tab("/")
+    date = css(".risks .date")
+    expect tab.texts(date) == ["May 10, 2027"]
+    in_wide_window = tab.bounding_box(date).height
+    for width in [320, 340, 360, 390] {
+      tab.resize(width, 800)
+      expect tab.bounding_box(date).height == in_wide_window
+      expect not tab.overflows_horizontally(css("html"))
     }
   })
 }
@@ -183,6 +209,67 @@ test "the ladder fits its card with any number of tiers, and each is whole"
         expect tab.count(css(".bands li")) == count
         expect_ladder_fits(tab, width)
       }
+    }
+  })
+}
+
+// ## Statements
+
+// The rows are cards up to a window of 1,079 pixels, so the table is at its narrowest at 1,080.
+test "the widest amounts and canceled trips are in view in any window, and on paper"
+    with scenarios, test_tabs {
+  set_time_limit(2m)
+  play(() => {
+    tiers: List<Tier> = [Tier { from: 0, rate: 44.44 }, Tier { from: 20_000_001, rate: 99.99 }]
+    (mia, ann) = (manager_with_plan(Plan { ..two_tier_plan, tiers }), invited("ann"))
+    set_currency(mia, :chf)
+    traveler = Label.of("W".repeat(80)) else panic("too long")
+    ids = List.filled_by(3, i => accepted(ann, mia, Details {
+      ..details("W".repeat(29) + "{i}", 10_000_000, departs: "2027-02-20"),
+      traveler,
+    }))
+
+    _ = issue_next(mia, ann)
+    ask(ann, ids[1], departs: "2027-04-15")
+    approve(mia, ids[1])
+    cancel(ann, ids[2])
+    tab = open_statement(ann, ann, 2)
+    expect tab.count(css(".lines tbody td:last-child")) == 3
+    for (width, is_printing) in [
+      (320, false), (390, false), (760, false), (800, false), (1_024, false), (1_079, false),
+      (1_080, false), (1_220, false), (1_280, false), (1_920, false), (640, true), (720, true),
+    ] {
+      tab.set_printing(is_printing)
+      tab.resize(width, 1_000)
+      expect is_in_view(tab, css(".lines :is(table, tbody td:last-child, strong)"), width)
+      expect is_in_view(tab, css(".canceled-trips :is(table, td, small)"), width)
+      expect tab.bounding_box(css(".lines table")).width <= tab.bounding_box(css(".lines")).width
+    }
+  })
+}
+
+test "two repriced months are listed oldest first, and can be read in any window and on paper"
+    with scenarios, test_tabs {
+  set_time_limit(2m)
+  play(() => {
+    TwoSales { mia, ann, a2, .. } = two_sales()
+    _ = accepted(ann, mia, details("C1", 3_000, "2027-01-05", "2027-02-20"))
+    c2 = accepted(ann, mia, details("C2", 8_000, "2027-01-10", "2027-04-15"))
+    expect issue_next(mia, ann) == 560
+    for id in [a2, c2] { cancel(ann, id) }
+    expect payable(ann) == -210
+    tab = open_statement(ann, ann, 2)
+    for (width, is_printing) in [
+      (390, false), (800, false), (1_024, false), (1_280, false), (720, true),
+    ] {
+      tab.set_printing(is_printing)
+      tab.resize(width, 1_000)
+      expect tab.texts(css(".lines strong")) == ["-$90.00", "-$120.00"]
+      expect section(tab) == [
+        heading, "January 2027", "The Lees C2 $8,000.00 Mar 1, 2027",
+        "February 2027", "The Lees A2 $7,000.00 Mar 1, 2027",
+      ]
+      expect is_in_view(tab, css("html, .lines strong, .canceled-trips :is(h2, h3, td)"), width)
     }
   })
 }

@@ -168,16 +168,14 @@ pub fn fill_in(tab: BrowserTab, reference: Str, value: Str, sold: Str, departs: 
   tab.type("Departure date", departs)
 }
 
+pub fn open_statement(person: TestClient, adviser: TestClient, number: Int) -> BrowserTab {
+  person.open_tab("/statements/{id_of(adviser)}/{number}")
+}
+
 // Gives each row of the screen's table, or of the one inside `within`, with " | " between its
 // cells.
 pub fn table_rows(tab: BrowserTab, within: Str = "body") -> List<Text> {
   List.filled_by(tab.count(css("{within} tbody tr:has(a)")), i => {
     tab.texts(css("{within} tbody tr:nth-child({i + 1} of :has(a)) :is(td, th)")).join(" | ")
   })
-}
-
-// Whether each match lies between the sides of a window this wide, with none of it cut off.
-pub fn is_in_view(tab: BrowserTab, target: Str, width: Int) -> Bool {
-  not tab.overflows_horizontally(target)
-    and tab.bounding_boxes(target).all(box => box.x >= 0.0 and box.x + box.width <= F64(width))
 }

@@ -3,11 +3,11 @@ import tasks
 import test_tabs { css }
 import server/scenarios { wait }
 import ./helpers {
-  accepted, approve, ask, cancel, decline, details, issue_next, next_due, request_edit, seen,
-  table_rows,
+  accepted, approve, ask, cancel, decline, details, issue_next, next_due, open_statement,
+  request_edit, seen, table_rows,
 }
 import ./main { play }
-import ./people { id_of, invited }
+import ./people { invited }
 import ./requests
 import ./review
 import ./sample_agency { SampleAgency, TwoSales, sample_agency, two_sales }
@@ -21,7 +21,7 @@ test "a held statement counts as payable, and Issue all issues the rest" with sc
       _ = accepted(invited(name), mia, details(name, departs: "2027-02-20"))
     }
 
-    old_page = mia.open_tab("/statements/{id_of(ann)}/1")
+    old_page = open_statement(mia, ann, 1)
     old_page.set_network(:late_request(5s))
     old_page.click("Issue ann's statement")
     old_page.click("Issue it")
@@ -58,7 +58,7 @@ test "only a request in a month that has a line holds the statement" with scenar
     ask(ann, a3, value: 2_500)
     ask(ann, a2, value: 8_000)
     for person in [copy ann, copy mia] {
-      tab = person.open_tab("/statements/{id_of(ann)}/1")
+      tab = open_statement(person, ann, 1)
       expect tab.is_visible("This statement is held.")
         and not tab.is_visible("Issue ann's statement")
       expect tab.texts(css(".held a")) == ["A2, The Lees"] and table_rows(tab).size == 1
@@ -71,7 +71,7 @@ test "only a request in a month that has a line holds the statement" with scenar
 
     // A later request doesn't touch the one that has been issued.
     ask(ann, a2, value: 8_000)
-    expect ann.open_tab("/statements/{id_of(ann)}/1").count(css(".held")) == 0
+    expect open_statement(ann, ann, 1).count(css(".held")) == 0
   })
 }
 

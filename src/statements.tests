@@ -3,12 +3,10 @@
 import tasks
 import test_tabs { css }
 import server/scenarios { kill, start, wait }
-import ../share/booking { Details, Label }
-import ../share/tiers { Plan, Tier }
 import ./bookings
 import ./helpers {
-  accepted, approve, ask, cancel, correct, details, is_in_view, issue_next, manager_with_plan,
-  next_due, payable, seen, set_currency, set_zone, table_rows, two_tier_plan,
+  accepted, approve, ask, cancel, correct, details, issue_next, manager_with_plan, next_due,
+  open_statement, payable, seen, set_currency, set_zone, table_rows, two_tier_plan,
 }
 import ./main { play }
 import ./people { id_of, invited }
@@ -154,52 +152,6 @@ test "a statement shows its sum, and why each line is on it" with scenarios, tes
   })
 }
 
-test "a printed statement has room for all of its columns" with scenarios, test_tabs {
-  set_time_limit(2m)  // Measuring takes Chromium, which is slow to start.
-  play(() => {
-    SampleAgency { mia, ann, ids, .. } = sample_agency()
-    _ = issue_next(mia, ann)
-    cancel(ann, ids["J2"])
-    tab = ann.open_tab("/statements/{id_of(ann)}/2")
-    tab.set_printing(true)
-    tab.resize(720, 1_000)
-    amount = tab.bounding_box(css(".lines tbody td:last-child"))
-    expect amount.x + amount.width <= 720.0
-  })
-}
-
-// The rows are cards up to a window of 1,079 pixels, so the table is at its narrowest at 1,080.
-test "the widest amounts and canceled trips are in view in any window, and on paper"
-    with scenarios, test_tabs {
-  set_time_limit(2m)
-  play(() => {
-    tiers: List<Tier> = [Tier { from: 0, rate: 44.44 }, Tier { from: 20_000_001, rate: 99.99 }]
-    (mia, ann) = (manager_with_plan(Plan { ..two_tier_plan, tiers }), invited("ann"))
-    set_currency(mia, :chf)
-    traveler = Label.of("W".repeat(80)) else panic("too long")
-    ids = List.filled_by(3, i => accepted(ann, mia, Details {
-      ..details("W".repeat(29) + "{i}", 10_000_000, departs: "2027-02-20"),
-      traveler,
-    }))
-
-    _ = issue_next(mia, ann)
-    ask(ann, ids[1], departs: "2027-04-15")
-    approve(mia, ids[1])
-    cancel(ann, ids[2])
-    tab = ann.open_tab("/statements/{id_of(ann)}/2")
-    for (width, is_printing) in [
-      (320, false), (390, false), (760, false), (800, false), (1_024, false), (1_079, false),
-      (1_080, false), (1_220, false), (1_280, false), (1_920, false), (640, true), (720, true),
-    ] {
-      tab.set_printing(is_printing)
-      tab.resize(width, 1_000)
-      expect is_in_view(tab, css(".lines :is(table, strong)"), width)
-      expect is_in_view(tab, css(".canceled-trips :is(table, td, small)"), width)
-      expect tab.bounding_box(css(".lines table")).width <= tab.bounding_box(css(".lines")).width
-    }
-  })
-}
-
 test "a sale that's moved to another month says so, and the month that it left is repriced"
     with scenarios, test_tabs {
   play(() => {
@@ -207,7 +159,7 @@ test "a sale that's moved to another month says so, and the month that it left i
     expect issue_next(mia, ann) == 880
     correct(mia, a1, details("A1", 4_000, "2027-01-31", "2027-02-20"))
     expect issue_next(mia, ann) == -330
-    expect table_rows(ann.open_tab("/statements/{id_of(ann)}/2")) == [
+    expect table_rows(open_statement(ann, ann, 2)) == [
       "The Lees A1 | Sale date corrected | Jan 31, 2027 | Feb 20, 2027 | $4,000.00 | 8% → 5% | $200.00 | $320.00 | -$120.00",
       "The Lees A2 | Month repriced | Feb 10, 2027 | Feb 21, 2027 | $7,000.00 | 8% → 5% | $350.00 | $560.00 | -$210.00",
     ]
@@ -225,11 +177,11 @@ test "a departure that's moved by request is paid or taken back, and each line k
     ask(ann, a2, departs: "2027-04-15")
     approve(mia, a2)
     expect issue_next(mia, ann) == -560
-    expect table_rows(ann.open_tab("/statements/{id_of(ann)}/1")) == [
+    expect table_rows(open_statement(ann, ann, 1)) == [
       "The Lees A1 | Departed | Feb 10, 2027 | Feb 20, 2027 | $4,000.00 | 8% | $320.00 | $0.00 | $320.00",
       "The Lees A2 | Departed | Feb 10, 2027 | Feb 28, 2027 | $7,000.00 | 8% | $560.00 | $0.00 | $560.00",
     ]
-    expect table_rows(ann.open_tab("/statements/{id_of(ann)}/2")) == [
+    expect table_rows(open_statement(ann, ann, 2)) == [
       "The Lees A2 | Departure postponed | Feb 10, 2027 | Apr 15, 2027 | $7,000.00 | – | $0.00 | $560.00 | -$560.00",
     ]
   })
@@ -248,10 +200,10 @@ test "a trip that's returned and then accepted again is paid as departed"
     mia.send(Server.review.accept(seen(mia, id)))
     expect issue_next(mia, ann) == 200
 
-    expect table_rows(ann.open_tab("/statements/{id_of(ann)}/2")) == [
+    expect table_rows(open_statement(ann, ann, 2)) == [
       "The Lees A1 | No longer accepted | Feb 10, 2027 | Feb 20, 2027 | $4,000.00 | – | $0.00 | $200.00 | -$200.00",
     ]
-    expect table_rows(ann.open_tab("/statements/{id_of(ann)}/3")) == [
+    expect table_rows(open_statement(ann, ann, 3)) == [
       "The Lees A1 | Departed | Feb 10, 2027 | Feb 20, 2027 | $4,000.00 | 5% | $200.00 | $0.00 | $200.00",
     ]
   })

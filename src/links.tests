@@ -6,18 +6,6 @@ import ./main { play }
 import ./people { id_of }
 import ./sample_agency { SampleAgency, TwoSales, sample_agency, two_sales }
 
-test "the first link in the menu opens the first screen" with scenarios, test_tabs {
-  play(() => {
-    TwoSales { mia, ann, .. } = two_sales()
-    tab = ann.open_tab("/bookings")
-    tab.click("Earnings")
-    expect tab.texts(css("h1")) == ["Your earnings"]
-    office = mia.open_tab("/plan")
-    office.click("Team")
-    expect office.texts(css("h1")) == ["Your team"]
-  })
-}
-
 test "every link in the menu opens its screen, and is then marked as the current one"
     with scenarios, test_tabs {
   set_time_limit(2m)
@@ -39,6 +27,14 @@ test "every link in the menu opens its screen, and is then marked as the current
       } else {
         "Your earnings, Bookings, Statements, Commission plan"
       }
+
+    // The first link's address is made differently, so it's also tried from screens just loaded.
+    (first, title) = if is_manager { ("Team", "Your team") } else { ("Earnings", "Your earnings") }
+    for address in ["/bookings", "/plan"] {
+      tab.visit(address)
+      tab.click(first)
+      expect tab.texts(css("h1")) == [title]
+    }
   })
 }
 

@@ -1,6 +1,6 @@
 // The rules that every change has to follow, whichever mutation makes it. One that breaks a rule
 // saves nothing. Each `proved require` is shown for every mutation, including any that's added
-// later, and state.tests breaks each rule on purpose.
+// later, and rules.tests breaks each rule on purpose.
 part of state
 
 pub State is saved_state.Stored {

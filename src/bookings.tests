@@ -4,13 +4,14 @@ import extra/data_table
 import server/scenarios { TestClient, anonymous, kill, start, wait }
 import ./booking_list
 import ./helpers {
-  accepted, cancel, details, fill_in, handed_in, issue_next, manager_with_plan, payable, seen,
-  status_of, table_rows,
+  accepted, brief_lines, cancel, details, fill_in, handed_in, issue_next, manager_with_plan,
+  open_statement, payable, seen, status_of, table_rows,
 }
 import ./main { play }
 import ./people { invited }
 import ./sample_agency { SampleAgency, TwoSales, sample_agency, two_departed_sales, two_sales }
 import ./review
+import ./statements
 
 fn booking_count(adviser: TestClient) -> Int {
   adviser.send(Server.booking_list.search(data_table.Query {})).page.total
@@ -162,6 +163,27 @@ test "an adviser reads why a booking was returned, and hands it in again"
       "Manager returned it",
       "ann handed in this booking",
     ]
+  })
+}
+
+test "a paid booking that comes back with a new reference isn't paid again, and frees the old one"
+    with scenarios, test_tabs {
+  play(() => {
+    TwoSales { mia, ann, a1, .. } = two_sales()
+    expect issue_next(mia, ann) == 320
+    mia.send(Server.review.send_back(seen(mia, a1), "Check the reference."))
+    tab = ann.open_tab("/bookings/{a1}")
+    tab.click("Change")
+    tab.type("Booking reference", "Z1")
+    tab.click("Hand in again")
+    mia.send(Server.review.accept(seen(mia, a1)))
+    wait(2s)
+
+    expect mia.send(Server.statements.list()).next == []
+    expect tab.is_visible("Z1 · sold by ann · Lisbon")
+    expect tab.is_visible("Statements have paid $320.00 on it so far.")
+    expect brief_lines(open_statement(ann, ann, 1)) == ["The Lees A1", "Departed", "$320.00"]
+    _ = handed_in(invited("bo"), details("A1"))
   })
 }
 

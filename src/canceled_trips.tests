@@ -4,8 +4,8 @@ import server/scenarios { TestClient, kill, start, wait }
 import ../share/booking { Details }
 import ./bookings
 import ./helpers {
-  accepted, cancel, correct, details, handed_in, issue_next, next_due, open_statement, payable,
-  seen, set_zone,
+  accepted, brief_lines, cancel, correct, details, handed_in, issue_next, next_due, open_statement,
+  payable, seen, set_zone,
 }
 import ./main { play }
 import ./people { id_of, invited }
@@ -80,11 +80,6 @@ pub fn section(tab: BrowserTab) -> List<Text> {
 }
 
 pub const heading = "Canceled trips in repriced months"
-
-// Gives each line's booking, reason and amount.
-fn brief_lines(tab: BrowserTab) -> List<Text> {
-  tab.texts(css(".lines td:is(:first-child, :nth-child(2), :last-child)"))
-}
 
 test "a deduction names its canceled trip to both people, before and after it's issued"
     with scenarios, test_tabs {
@@ -169,5 +164,36 @@ test "a statement that takes nothing back has no section" with scenarios, test_t
     (first, next) = (open_statement(ann, ann, 1), open_statement(ann, ann, 2))
     expect brief_lines(first) == ["The Lees A1", "Departed", "$200.00"] and section(first) == []
     expect brief_lines(next) == ["The Lees A1", "Month repriced", "$120.00"] and section(next) == []
+  })
+}
+
+test "a statement whose lines come to nothing still names its canceled trip, and is issued"
+    with scenarios, test_tabs {
+  play(() => {
+    TwoSales { mia, ann, a2, .. } = two_sales()
+    expect issue_next(mia, ann) == 320
+    cancel(ann, a2)
+    _ = accepted(ann, mia, details("A3", 2_400, "2027-01-10", "2027-02-20"))
+    office = open_statement(mia, ann, 2)
+    expect office.texts(css(".stats dd")) == ["$320.00", "$320.00", "$0.00"]
+    expect brief_lines(office)
+      == ["The Lees A3", "Departed", "$120.00", "The Lees A1", "Month repriced", "-$120.00"]
+    expect section(office) == [heading, "February 2027", "The Lees A2 $7,000.00 Mar 1, 2027"]
+    expect not office.has_text(css("main"), "owed back")
+    office.click("Issue ann's statement")
+    office.click("Issue it")
+    expect office.is_visible("Print") and mia.send(Server.statements.list()).next == []
+  })
+}
+
+test "a deduction on a corrected booking has no section, though a cancellation caused it"
+    with scenarios, test_tabs {
+  play(() => {
+    TwoSales { mia, ann, a1, a2 } = two_sales()
+    expect issue_next(mia, ann) == 320
+    correct(mia, a1, details("A1", 4_010, departs: "2027-02-20"))
+    cancel(ann, a2)
+    tab = open_statement(ann, ann, 2)
+    expect brief_lines(tab) == ["The Lees A1", "Value corrected", "-$119.50"] and section(tab) == []
   })
 }

@@ -172,6 +172,11 @@ pub fn open_statement(person: TestClient, adviser: TestClient, number: Int) -> B
   person.open_tab("/statements/{id_of(adviser)}/{number}")
 }
 
+// Gives the booking, reason and amount of each line of the screen's statement.
+pub fn brief_lines(tab: BrowserTab) -> List<Text> {
+  tab.texts(css(".lines td:is(:first-child, :nth-child(2), :last-child)"))
+}
+
 // Gives each row of the screen's table, or of the one inside `within`, with " | " between its
 // cells.
 pub fn table_rows(tab: BrowserTab, within: Str = "body") -> List<Text> {

@@ -7,12 +7,13 @@ import ../share/tiers { Tier }
 import ./account { signed_in }
 import ./helpers {
   accepted, cancel, correct, details, handed_in, issue_next, manager_with_plan, month, next_due,
-  payable, seen, set_zone, two_tier_plan, usual_plan,
+  payable, seen, set_currency, set_zone, two_tier_plan, usual_plan,
 }
 import ./bookings
 import ./main { play }
 import ./people { id_of, invited }
 import ./review
+import ./sample_agency { TwoSales, two_sales }
 import ./statements
 
 test "a manager sets tiers, which an adviser can read but not change" with scenarios, test_tabs {
@@ -203,6 +204,23 @@ test "a slip in the tiers can be mended until a statement has used them" with sc
     expect set_first_rate(mia, starts, 4) fails e and e.message.starts_with(ended)
     expect not mia.open_tab("/plan").is_visible("Change the tiers from February 2027")
     expect not ann.open_tab("/plan").has_text(css("main"), "Fixed")
+  })
+}
+
+test "before any statement, a threshold and the currency can be changed under an ended month"
+    with scenarios, test_tabs {
+  play(() => {
+    TwoSales { mia, ann, .. } = two_sales()
+    office = mia.open_tab("/plan")
+    office.click("Change the tiers from December 2026")
+    expect office.has_text(css("dialog"), warning)
+    office.type("Tier 2 starts at", "11,000.01")
+    office.click("Save tiers")
+    expect office.texts(css(".plan li")) == ["5% from $0", "8% from $11,000.01"]
+    expect ann.open_tab("/months/{id_of(ann)}/2027-02").is_visible("$0.01 short of 8%.")
+    expect ann.open_tab("/").texts(css(".stats dt + dd"))[..2] == ["$200.00", "$350.00"]
+    set_currency(mia, :eur)
+    expect ann.open_tab("/").texts(css(".stats dt + dd"))[..2] == ["€200.00", "€350.00"]
   })
 }
 

@@ -6,8 +6,8 @@ import ../share/money { Money }
 import ./bookings
 import ./earnings
 import ./helpers {
-  approve, ask, cancel, correct, day, decline, details, handed_in, issue_next, request_edit, seen,
-  seen_request, table_rows,
+  approve, ask, brief_lines, cancel, correct, day, decline, details, handed_in, issue_next,
+  open_statement, request_edit, seen, seen_request, table_rows,
 }
 import ./main { play }
 import ./people { id_of, invited }
@@ -404,6 +404,28 @@ test "a manager sees what the form showed, and approving makes it so" with scena
     office.click("Approve A2")
     expect office.is_visible("Nothing is waiting for review.")
     expect figures(ann) == (200, 250) and steps(ann, a2) == [:ask, :approve]
+  })
+}
+
+test "a new traveler changes no figure, and no statement" with scenarios, test_tabs {
+  play(() => {
+    TwoSales { mia, ann, a1, .. } = two_sales()
+    expect issue_next(mia, ann) == 320
+    own = ann.open_tab("/bookings/{a1}")
+    own.click("Ask for a change")
+    own.type("Traveler", "Jo Lee")
+    ask_through(own, "4000", "Jo went alone")
+
+    office = mia.open_tab("/review")
+    expect office.texts(css(".forecast li")) == [
+      "Rate for February 2027: stays at 8%",
+      "Payable now: stays at $0.00",
+      "Waiting: stays at $560.00",
+    ]
+    office.click("Approve A1")
+    expect seen(ann, a1).value.details.traveler == "Jo Lee"
+    expect mia.send(Server.statements.list()).next == []
+    expect brief_lines(open_statement(ann, ann, 1)) == ["The Lees A1", "Departed", "$320.00"]
   })
 }
 

@@ -152,6 +152,18 @@ test "a statement shows its sum, and why each line is on it" with scenarios, tes
   })
 }
 
+test "a manager's new name is in a history, but not on a statement that they had issued"
+    with scenarios, test_tabs {
+  play(() => {
+    TwoSales { mia, ann, a1, .. } = two_sales()
+    expect issue_next(mia, ann) == 320
+    _ = mia.send(Server.account.rename(calls.Edit.of("Manager", "Mia Okafor")))
+    expect ann.open_tab("/bookings/{a1}").is_visible("Mia Okafor accepted it")
+    expect open_statement(ann, ann, 1)
+      .is_visible("Issued on March 1, 2027 by Manager. It will never change.")
+  })
+}
+
 test "a sale that's moved to another month says so, and the month that it left is repriced"
     with scenarios, test_tabs {
   play(() => {

@@ -54,8 +54,14 @@ pub spec fn State.would_price(self, starts: YearMonth, month: YearMonth) -> Bool
   }
 }
 
-// Whether tiers that start in this month would price a month that's closed.
+// Whether the tiers that start in this month can't be changed, which the Plan screen calls "Fixed".
 pub fn State.is_plan_fixed(self, starts: YearMonth, now: Moment) -> Bool {
+  @prices_closed_month(starts, now) and @prices_stated_month(starts, now)
+}
+
+// Whether tiers that start in this month would price one that's closed. Such tiers can't be added
+// or removed.
+pub fn State.prices_closed_month(self, starts: YearMonth, now: Moment) -> Bool {
   claim result == any month: YearMonth {
     @is_closed(month, @today(now).year_month()) and @would_price(starts, month)
   }
@@ -65,7 +71,7 @@ pub fn State.is_plan_fixed(self, starts: YearMonth, now: Moment) -> Bool {
 }
 
 // Whether a statement has a line in any month that these tiers price, up to this one.
-pub fn State.is_plan_stated(self, starts: YearMonth, now: Moment) -> Bool {
+pub fn State.prices_stated_month(self, starts: YearMonth, now: Moment) -> Bool {
   claim result == any month: YearMonth {
     month <= @today(now).year_month() and @is_on_statement(month) and @would_price(starts, month)
   }

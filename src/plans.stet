@@ -9,14 +9,14 @@ import ./state { State }
 
 pub type Period = past | current | future
 
-// Only a manager is told that tiers are fixed, since that shows that someone has made a sale.
-// Fixed tiers are final once a statement has used them.
+// Only a manager is told that tiers price a closed month, or are fixed, since that shows that
+// someone has made a sale.
 pub data ListedPlan {
   plan: Plan,
   last_month: YearMonth?,
   period: Period,
+  prices_closed_month: Bool,
   is_fixed: Bool,
-  is_final: Bool,
   may_change: Bool,
 }
 
@@ -33,15 +33,15 @@ export query list(user: User, db: State, now: Now) -> List<ListedPlan> {
       :current
     }
 
-    is_fixed = viewer.is_manager and db.is_plan_fixed(plan.starts, now)
-    is_final = is_fixed and db.is_plan_stated(plan.starts, now)
+    prices_closed_month = viewer.is_manager and db.prices_closed_month(plan.starts, now)
+    is_fixed = prices_closed_month and db.is_plan_fixed(plan.starts, now)
     ListedPlan {
       plan,
       last_month,
       period,
+      prices_closed_month,
       is_fixed,
-      is_final,
-      may_change: not is_final and viewer.may_set_tiers(db, plan.starts),
+      may_change: not is_fixed and viewer.may_set_tiers(db, plan.starts),
     }
   })
 }
@@ -82,16 +82,19 @@ export mutation remove(_: Staff, edit db: State, edit tx: Tx, seen: Seen<Plan>) 
     fail calls.invalid("These tiers have begun, so they can't be removed.")
   }
 
-  check_not_fixed(db, tx, starts)  // This can't fail here, but the rule's proof needs it.
-  check_not_own(db, tx, starts)    // A change of time zone can put a booking's month ahead.
+  // They haven't begun, so this can't fail, but the rule's proof needs it.
+  if db.prices_closed_month(starts, tx.now) { fail month_has_ended() }
+  check_not_own(db, tx, starts)  // A change of time zone can put a booking's month ahead.
   db.plans.remove(starts)
 }
 
+// Saved tiers can be changed until they're fixed, but new ones can never take over a closed month.
 fn save(edit db: State, tx: Tx, starts: YearMonth, tiers: Tiers) {
-  // Fixed tiers can't be added, but can be changed until a month that they price is on a statement.
-  spec is_mendable = (old db).plans.row(starts) is not none and every month: YearMonth {
-    month > (old db).today(tx.now).year_month()
-      or not ((old db).is_on_statement(month) and (old db).would_price(starts, month))
+  spec is_new = (old db).plans.row(starts) is none
+  spec is_stated = any month: YearMonth {
+    month <= (old db).today(tx.now).year_month()
+      and (old db).is_on_statement(month)
+      and (old db).would_price(starts, month)
   }
 
   spec is_own = any month: YearMonth {
@@ -101,22 +104,22 @@ fn save(edit db: State, tx: Tx, starts: YearMonth, tiers: Tiers) {
   claim succeeds
     == (access.actor(tx).is_manager
       and not is_own
-      and (is_mendable or not (old db).is_plan_fixed(starts, tx.now)))
+      and not ((old db).prices_closed_month(starts, tx.now) and (is_new or is_stated)))
 
-  if not db.plans.has(starts) or db.is_plan_stated(starts, tx.now) {
-    check_not_fixed(db, tx, starts)
+  if db.plans.has(starts) {
+    if db.is_plan_fixed(starts, tx.now) { fail month_has_ended() }
+  } else if db.prices_closed_month(starts, tx.now) {
+    fail month_has_ended()
   }
 
   check_not_own(db, tx, starts)
   db.plans.put(starts, state.PlanRow { tiers })
 }
 
-fn check_not_fixed(db: State, tx: Tx, starts: YearMonth) {
-  if db.is_plan_fixed(starts, tx.now) {
-    fail calls.invalid(
-      "That would reprice a month that has ended. Start new tiers from this month or later."
-    )
-  }
+fn month_has_ended() -> calls.CallError {
+  calls.invalid(
+    "That would reprice a month that has ended. Start new tiers from this month or later."
+  )
 }
 
 fn check_not_own(db: State, tx: Tx, starts: YearMonth) {

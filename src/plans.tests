@@ -91,10 +91,11 @@ test "once a month has ended with sales and is on a statement, no change to the 
     // Neither of these reaches February.
     mia.send(Server.plans.add(Plan { starts: month("2026-06"), tiers: flat }))
     mia.send(Server.plans.add(Plan { starts: month("2027-03"), tiers: flat }))
-    expect mia.send(Server.plans.list()).map(it => it.is_fixed) == [false, true, false]
+    expect mia.send(Server.plans.list()).map(it => it.prices_closed_month) == [false, true, false]
     move_clock(31 * 24h)
-    expect signed_in("mia").send(Server.plans.list()).map(it => it.is_fixed) == [true, true, false]
-    expect signed_in("mia").send(Server.plans.list()).map(it => it.is_final) == [false, true, false]
+    listed = signed_in("mia").send(Server.plans.list())
+    expect listed.map(it => it.prices_closed_month) == [true, true, false]
+    expect listed.map(it => it.is_fixed) == [false, true, false]
   })
 }
 
@@ -122,13 +123,13 @@ test "an ended month keeps its tiers even if its only sale is returned, or moved
   })
 }
 
-test "a sale that's returned before its month ends doesn't fix the tiers" with scenarios {
+test "a sale that's returned before its month ends doesn't close it" with scenarios {
   play(() => {
     (mia, ann) = (manager_with_plan(), invited("ann"))
     id = accepted(ann, mia, details("A1", sold: "2027-03-01"))
     mia.send(Server.review.send_back(seen(mia, id), "Check the price."))
     move_clock(31 * 24h)
-    expect signed_in("mia").send(Server.plans.list()).map(it => it.is_fixed) == [false]
+    expect signed_in("mia").send(Server.plans.list()).map(it => it.prices_closed_month) == [false]
   })
 }
 
@@ -158,7 +159,7 @@ test "tiers aren't removed from under an accepted booking when the clock is set 
   })
 }
 
-// ## Mending tiers that are fixed
+// ## Changing tiers that price a closed month
 
 // Changes just the lowest rate of the tiers that start in this month.
 fn set_first_rate(manager: TestClient, starts: YearMonth, rate: Rate) {
@@ -224,7 +225,7 @@ test "before any statement, a threshold and the currency can be changed under an
   })
 }
 
-test "a statement for this month also stops fixed tiers from being changed" with scenarios {
+test "a statement for this month also fixes tiers that price a closed one" with scenarios {
   play(() => {
     (mia, ann, bo) = (manager_with_plan(two_tier_plan), invited("ann"), invited("bo"))
     _ = accepted(ann, mia, details("A1", 4_000, departs: "2027-02-20"))

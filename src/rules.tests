@@ -149,8 +149,8 @@ test "a month whose only sale is canceled keeps its tiers too" {
   var db = State {}
   status = each(Status.all)
   db.bookings.insert("1", row("ann", "1", status))
-  expect db.is_plan_fixed(month("2027-02"), change_time) == (status is :accepted | :canceled)
-  expect not db.is_plan_fixed(month("2027-02"), change_time - 1s)
+  expect db.prices_closed_month(month("2027-02"), change_time) == (status is :accepted | :canceled)
+  expect not db.prices_closed_month(month("2027-02"), change_time - 1s)
 }
 
 test "nobody sets the tiers for a booking of their own" {

@@ -6,7 +6,9 @@
 // Her March is 4,000 at 5%. So she has earned 1,200 + 150, and 900 + 80 + 200 is waiting.
 // Bo's February is 15,000 at 8%, and he has earned 1,200.
 import server/scenarios { TestClient }
-import ./helpers { accepted, cancel, details, handed_in, issue_next, manager_with_plan, seen, two_tier_plan }
+import ./helpers {
+  accepted, cancel, details, handed_in, issue_next, manager_with_plan, seen, two_tier_plan,
+}
 import ./people { invited }
 import ./review
 

@@ -48,7 +48,7 @@ pub view NewPlanDialog(latest: Plan?, today: Date, on.close) {
   </dialog.Dialog>
 }
 
-pub view PlanEditor(plan: Plan, is_fixed: Bool, on.close) {
+pub view PlanEditor(plan: Plan, prices_closed_month: Bool, on.close) {
   var draft = Draft.of(plan.tiers)
 
   <dialog.Dialog aria-label="Change tiers" on.close={on.close()}>
@@ -64,7 +64,7 @@ pub view PlanEditor(plan: Plan, is_fixed: Bool, on.close) {
       <p class="muted">
         "Any bookings that are already accepted under these tiers will be repriced."
       </p>
-      if is_fixed {
+      if prices_closed_month {
         <p class="alert warning">"Months that have ended will be repriced."</p>
       }
       <TierFields tiers={edit @draft}/>

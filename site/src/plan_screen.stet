@@ -64,7 +64,7 @@ view PlanCard(listed: ListedPlan, currency: Currency, is_manager: Bool) {
         }
       </h2>
       if listed.period is :current { <span class="badge success">"In force"</span> }
-      if listed.is_final {
+      if listed.is_fixed {
         <span class="muted end">
           "Fixed, since a month has ended and a statement has used them"
         </span>
@@ -97,7 +97,11 @@ view PlanCard(listed: ListedPlan, currency: Currency, is_manager: Bool) {
     </div>
     <Staircase tiers={listed.plan.tiers} currency={currency}/>
     if @is_editing {
-      <PlanEditor plan={listed.plan} is_fixed={listed.is_fixed} on.close={@is_editing = false}/>
+      <PlanEditor
+        plan={listed.plan}
+        prices_closed_month={listed.prices_closed_month}
+        on.close={@is_editing = false}
+      />
     }
   </article>
 }

@@ -63,7 +63,7 @@ pub fn decide(edit db: State, tx: Tx, seen: Seen<Shown>, action: Action, note: N
 
   // An approval keeps the sale date, so no ended month loses its sales.
   prove every month: YearMonth {
-    if month < this_month and (old db).has_had_sales_in(month) { db.has_had_sales_in(month) }
+    if month < this_month and (old db).has_or_ended_with_sales(month) { db.has_or_ended_with_sales(month) }
   }
 }
 

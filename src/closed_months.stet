@@ -4,7 +4,7 @@
 part of state
 
 // A canceled booking is included, since it may be reinstated.
-pub spec fn State.has_sales_in(self, month: YearMonth) -> Bool {
+pub spec fn State.has_sales_now(self, month: YearMonth) -> Bool {
   any id: Text {
     @bookings.row(id) is some(row) and is_sale_in(inside(row), month)
   }
@@ -19,11 +19,11 @@ pub spec fn is_sale_in(booking: Booking, month: YearMonth) -> Bool {
 
 // A closed month is one that has ended with sales, even if they've since been returned or moved.
 pub spec fn State.is_closed(self, month: YearMonth, this_month: YearMonth) -> Bool {
-  month < this_month and @has_had_sales_in(month)
+  month < this_month and @has_or_ended_with_sales(month)
 }
 
-pub spec fn State.has_had_sales_in(self, month: YearMonth) -> Bool {
-  @has_sales_in(month) or @closed_months.row(month) is not none
+pub spec fn State.has_or_ended_with_sales(self, month: YearMonth) -> Bool {
+  @has_sales_now(month) or @closed_months.row(month) is not none
 }
 
 // This goes by the sale date that each line recorded, wherever its booking has moved since.
@@ -67,7 +67,7 @@ pub fn State.prices_closed_month(self, starts: YearMonth, now: Moment) -> Bool {
   }
 
   this_month = @today(now).year_month()
-  @has_had_sales(starts, min(@next_plan_start(starts) else this_month, this_month))
+  @any_closed_between(starts, min(@next_plan_start(starts) else this_month, this_month))
 }
 
 // Whether a statement has a line in any month that these tiers price, up to this one.
@@ -84,7 +84,7 @@ pub fn State.prices_stated_month(self, starts: YearMonth, now: Moment) -> Bool {
       not (starts <= earlier < month and @is_on_statement(earlier))
     }
 
-    if @has_lines(month) { return true }
+    if @index_finds_lines(month) { return true }
     month = month.plus_months(1) else return false
   }
 
@@ -112,7 +112,7 @@ pub fn State.would_price_own(self, starts: YearMonth, reader: Reader) -> Bool {
 
 // Whether it's still a closed month in this zone, as it may be in the first hours of the next.
 pub fn State.would_reopen(self, zone: Str, now: Moment) -> Bool {
-  @has_had_sales(date_in(zone, now).year_month(), @today(now).year_month())
+  @any_closed_between(date_in(zone, now).year_month(), @today(now).year_month())
 }
 
 // Pass this a booking as it was before it was changed, so that its month stays closed without it.
@@ -132,17 +132,18 @@ fn ended_month(booking: Booking, this_month: YearMonth) -> YearMonth? {
   if booking.status is :accepted | :canceled and month < this_month { month } else { none }
 }
 
-fn State.has_had_sales(self, from: YearMonth, end: YearMonth) -> Bool {
-  claim result == any month: YearMonth { from <= month < end and @has_had_sales_in(month) }
+// Whether a month from `from` up to `end`, which is no later than this one, is closed.
+fn State.any_closed_between(self, from: YearMonth, end: YearMonth) -> Bool {
+  claim result == any month: YearMonth { from <= month < end and @has_or_ended_with_sales(month) }
 
   var month = from
   while month < end {
     invariant from <= month
     invariant every earlier: YearMonth {
-      not (from <= earlier < month and @has_had_sales_in(earlier))
+      not (from <= earlier < month and @has_or_ended_with_sales(earlier))
     }
 
-    if @has_sales(month) or @closed_months.has(month) { return true }
+    if @index_finds_sales(month) or @closed_months.has(month) { return true }
     month = month.plus_months(1) else panic("there's a later month")
   }
 
@@ -158,13 +159,13 @@ pub fn State.next_plan_start(self, after: YearMonth) -> YearMonth? {
   @plans.all().keys().first_where(starts => starts > after)
 }
 
-fn State.has_sales(self, month: YearMonth) -> Bool {
-  claim result == @has_sales_in(month)
+fn State.index_finds_sales(self, month: YearMonth) -> Bool {
+  claim result == @has_sales_now(month)
 
   @bookings.count_by(it => it.priced_month, month) > 0
 }
 
-fn State.has_lines(self, month: YearMonth) -> Bool {
+fn State.index_finds_lines(self, month: YearMonth) -> Bool {
   claim result == @is_on_statement(month)
 
   @statements.count_by(it => it.line_month, month) > 0

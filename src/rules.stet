@@ -276,7 +276,7 @@ fn tier_rules(before: State, after: State, this_month: YearMonth, edit tx: saved
 
   is_same_zone = after.settings.zone == before.settings.zone
   month_after = if is_same_zone { this_month } else { after.today(tx.now).year_month() }
-  stay_closed = not before.has_had_sales(month_after, this_month)
+  stay_closed = not before.any_closed_between(month_after, this_month)
     and after.closed_months.all_changes(
       before.closed_months,
       (month, _, noted) => noted is not none and month < this_month,

@@ -84,7 +84,7 @@ fn listed(ledger: Ledger, booking: Booking, adviser: Str) -> ListedBooking {
     sold_on: details.sold_on,
     departs_on: details.departs_on,
     stage: booking.status.stage(ledger.has_departed(booking)),
-    has_request: booking.asked() is not none,
+    has_request: booking.has_request(),
     value: details.value,
     commission: if booking.status is :accepted { ledger.commission(booking) } else { none },
   }

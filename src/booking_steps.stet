@@ -63,14 +63,16 @@ pub fn decide(edit db: State, tx: Tx, seen: Seen<Shown>, action: Action, note: N
 
   // An approval keeps the sale date, so no ended month loses its sales.
   prove every month: YearMonth {
-    if month < this_month and (old db).has_or_ended_with_sales(month) { db.has_or_ended_with_sales(month) }
+    if month < this_month and (old db).has_or_ended_with_sales(month) {
+      db.has_or_ended_with_sales(month)
+    }
   }
 }
 
 fn approved_details(booking: Booking) -> Details {
-  claim booking.asked() == result and result.sold_on == booking.details.sold_on
+  claim booking.open_request()?.asked == result and result.sold_on == booking.details.sold_on
 
-  asked = booking.asked() else panic("only an open request is approved")
+  asked = booking.open_request()?.asked else panic("only an open request is approved")
   if asked.sold_on != booking.details.sold_on { panic("no request changes the sale date") }
   asked
 }
@@ -118,17 +120,15 @@ pub fn ask(edit db: State, tx: Tx, id: Str, change: Edit<Request>) -> Request {
 
 // What the form for a request starts from: the open one, or else the booking as it stands.
 pub fn request_so_far(booking: Booking) -> Request {
-  if booking.history.last() is some(Event { asked: some(asked), note, .. }) {
-    asked.as_request(note)
-  } else {
-    booking.details.as_request("")
-  }
+  open = booking.open_request() else return booking.details.as_request("")
+  open.asked.as_request(open.reason)
 }
 
 // Says why a request can't have this year. A date that the booking or its open request has can
 // stay.
 pub fn departure_problem(booking: Booking, departs_on: Date, today: Date) -> Text? {
-  if booking.details.departs_on == departs_on or booking.asked()?.departs_on == departs_on {
+  if booking.details.departs_on == departs_on
+      or booking.open_request()?.asked.departs_on == departs_on {
     return none
   }
 
@@ -168,7 +168,7 @@ fn next_status(booking: Booking, action: Action) -> Status {
     booking.status.after(action) == result and booking.allows(action)
   }
 
-  if action.answers_request() and booking.asked() is none {
+  if action.answers_request() and not booking.has_request() {
     fail calls.invalid("This booking has no open request.")
   }
 

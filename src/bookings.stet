@@ -8,8 +8,9 @@ import ../share/tiers { plan_for }
 import ./access
 import ./account
 import ./booking_steps { Shown, request_so_far, shown }
+import ./earnings { totals }
 import ./ledger { Ledger, Loss }
-import ./proposals { Proposal, proposal_in }
+import ./proposals { Proposal, proposal }
 import ./state { Booking, State, contents }
 
 // `replaced` is what the details were before this step, if it changed them. `asked` is what they
@@ -72,7 +73,8 @@ export query get(user: User, db: State, now: Now, id: Text) -> BookingPage {
     stage: booking.status.stage(books.ledger.has_departed(booking)),
     effect: if booking.status is :submitted { effect(books.ledger, booking) } else { none },
     pricing: pricing(books.ledger, booking),
-    proposal: proposal_in(books, booking),
+    proposal: booking.open_request()
+      .map(open => proposal(books.ledger, totals(books), booking, open)),
     request: request_so_far(booking),
     stated: books.latest_lines().get(id)?.earned else 0,
     adviser_id,

@@ -113,9 +113,7 @@ pub fn Books.holding(self, statement: Statement) -> List<Booking> {
   claim identical(result, @ledger.bookings.filter(booking => holds(booking, statement.lines)))
 
   months = Set.of(statement.lines.map(line => line.details.month()))
-  @ledger.bookings.filter(
-    booking => booking.asked() is not none and months.has(booking.details.month())
-  )
+  @ledger.bookings.filter(booking => booking.has_request() and months.has(booking.details.month()))
 }
 
 pub fn Books.is_held(self, statement: Statement) -> Bool {

@@ -7,7 +7,7 @@ import ./account
 import ./booking_steps { Shown, shown }
 import ./bookings { Effect, effect }
 import ./earnings { totals }
-import ./proposals { Proposal, proposal, proposal_in }
+import ./proposals { Proposal, proposal }
 import ./state { State, contents }
 
 // `returned_for` is the reason that a manager gave, if it has been returned before.
@@ -33,13 +33,11 @@ export query queue(staff: Staff, db: State, now: Now) -> List<Queued> {
     sums = totals(books)
     for booking in books.ledger.bookings {
       if not booking.awaits_review() { continue }
-      history = booking.history
-      (question, since): (Question, Moment) = if proposal(books.ledger, sums, booking)
-          is some(open) {
-        (:request(open), history[history.size - 1].at)
+      (question, since): (Question, Moment) = if booking.open_request() is some(open) {
+        (:request(proposal(books.ledger, sums, booking, open)), open.asked_at)
       } else {
-        returned_for = history.last_where(event => event.action is :send_back)?.note
-        (:booking(effect(books.ledger, booking), returned_for), history[0].at)
+        returned_for = booking.history.last_where(event => event.action is :send_back)?.note
+        (:booking(effect(books.ledger, booking), returned_for), booking.history[0].at)
       }
 
       queued.push(Queued {
@@ -82,7 +80,7 @@ export mutation correct(
   revision: Int? = none,
 ) -> Details {
   (_, booking) = access.find_booking(db, access.actor(tx), id)
-  if booking.asked() is not none and revision is some(known) and known != booking.history.size {
+  if booking.has_request() and revision is some(known) and known != booking.history.size {
     fail calls.invalid("Its adviser has just asked for a change, which saving this would end.")
   }
 
@@ -128,12 +126,12 @@ export mutation decline(
 // A page is out of date if the request has changed, or if what it would do has.
 fn check_proposal(db: State, tx: Tx, id: Str, request: Seen<Proposal>) {
   claim if succeeds {
-    db.bookings.row(id) is some(row) and contents(row).asked() == request.value.asked
+    db.bookings.row(id) is some(row) and contents(row).open_request()?.asked == request.value.asked
   }
 
   actor = access.actor(tx)
   (adviser_id, booking) = access.find_booking(db, actor, id)
-  current = proposal_in(access.books(db, actor, adviser_id, tx.now), booking)
-    else fail calls.invalid("This request is no longer open.")
-  request.check_unchanged(current)
+  open = booking.open_request() else fail calls.invalid("This request is no longer open.")
+  books = access.books(db, actor, adviser_id, tx.now)
+  request.check_unchanged(proposal(books.ledger, totals(books), booking, open))
 }

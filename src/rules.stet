@@ -182,9 +182,9 @@ fn request_rules(before: State, after: State, edit tx: saved_state.Tx) {
     (some(previous), some(row)) = (old_row, new_row) else return true
     event = inside(row).history.last() else return false
     match event.action {
-      :take_back => inside(previous).asked() is not none
-      :decline => inside(previous).asked() is not none and not event.note.is_blank()
-      :approve => inside(previous).asked() == inside(row).details
+      :take_back => inside(previous).has_request()
+      :decline => inside(previous).has_request() and not event.note.is_blank()
+      :approve => inside(previous).open_request()?.asked == inside(row).details
       else => true
     }
   })
@@ -231,14 +231,14 @@ fn year_rules(before: State, after: State, today: Date, edit tx: saved_state.Tx)
   are_near = after.bookings.all_changes(before.bookings, (_, old_row, new_row) => {
     booking = inside(new_row else return true)
     (was, was_asked): (Details?, Details?) = if old_row is some(previous) {
-      (inside(previous).details, inside(previous).asked())
+      (inside(previous).details, inside(previous).open_request()?.asked)
     } else {
       (none, none)
     }
 
     Details { sold_on, departs_on, .. } = booking.details
     (2000 <= sold_on.year <= last_year or was?.sold_on == sold_on)
-      and [departs_on, booking.asked()?.departs_on else departs_on].all(
+      and [departs_on, booking.open_request()?.asked.departs_on else departs_on].all(
         date => 2000 <= date.year <= last_year
           or was?.departs_on == date
           or was_asked?.departs_on == date

@@ -43,14 +43,22 @@ pub data Event {
 
 pub data Booking { id: Text, details: Details, status: Status, history: List<Event> }
 
-// The details that the open request asks for. A request is open until the booking's next step,
-// whatever that is, so there's never a second one, and none comes back.
-pub fn Booking.asked(self) -> Details? { try @history.last()?.asked }
+// `asked` is what the booking's details would be.
+pub data OpenRequest { asked: read Details, reason: read Note, asked_at: Moment }
 
-pub fn Booking.awaits_review(self) -> Bool { @status is :submitted or @asked() is not none }
+// A request is open until the booking's next step, whatever that is, so there's never a second one,
+// and none comes back.
+pub fn Booking.open_request(self) -> OpenRequest? {
+  event = try @history.last()
+  OpenRequest { asked: try event.asked, reason: event.note, asked_at: event.at }
+}
+
+pub fn Booking.has_request(self) -> Bool { @open_request() is not none }
+
+pub fn Booking.awaits_review(self) -> Bool { @status is :submitted or @has_request() }
 
 pub fn Booking.allows(self, action: Action) -> Bool {
-  @status.after(action) is not none and (@asked() is not none or not action.answers_request())
+  @status.after(action) is not none and (@has_request() or not action.answers_request())
 }
 
 // Each step saves a booking's whole history again, so an adviser can't change one past this many.

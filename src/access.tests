@@ -8,8 +8,8 @@ import ./agency
 import ./booking_steps { Shown }
 import ./bookings
 import ./helpers {
-  accepted, ask, cancel, details, handed_in, issue_next, made_up_request, manager_with_plan,
-  next_due, seen, seen_request, usual_plan,
+  accepted, ask, cancel, details, handed_in, issue_next, made_up_proposal, manager_with_plan,
+  next_due, seen, seen_proposal, usual_plan,
 }
 import ./main { play }
 import ./months
@@ -122,8 +122,8 @@ fn probe(outsiders: [TestClient], adviser_id: Str, booking: calls.Seen<Shown>) {
     _ = outsider.post_call(Server.review.send_back(booking, "Why?"))
     _ = outsider.post_call(Server.review.correct(id, calls.Edit.of(saved, saved)))
     _ = outsider.post_call(Server.review.reinstate(booking, ""))
-    _ = outsider.post_call(Server.review.approve(booking, made_up_request()))
-    _ = outsider.post_call(Server.review.decline(booking, made_up_request(), "Why?"))
+    _ = outsider.post_call(Server.review.approve(booking, made_up_proposal()))
+    _ = outsider.post_call(Server.review.decline(booking, made_up_proposal(), "Why?"))
     _ = outsider.post_call(Server.bookings.revise(id, calls.Edit.of(saved, saved)))
     _ = outsider.post_call(Server.bookings.withdraw(booking, ""))
     _ = outsider.post_call(Server.requests.take_back(booking))
@@ -162,9 +162,9 @@ fn give_earnings(name: Str, adviser: TestClient, mia: TestClient) {
 
   // These work only once, so they have to be the set-up's last calls for the others to try them
   // first.
-  approving = Server.review.approve(seen(mia, approved), seen_request(mia, approved))
+  approving = Server.review.approve(seen(mia, approved), seen_proposal(mia, approved))
   declining =
-    Server.review.decline(seen(mia, declined), seen_request(mia, declined), "{name}'s fault")
+    Server.review.decline(seen(mia, declined), seen_proposal(mia, declined), "{name}'s fault")
   issuing = Server.statements.issue(next_due(adviser))
   mia.send(approving)
   mia.send(declining)

@@ -99,7 +99,7 @@ pub fn rewrite(edit db: State, tx: Tx, id: Str, change: Edit<Details>, action: A
 pub fn ask(edit db: State, tx: Tx, id: Str, change: Edit<Request>) -> Request {
   (adviser_id, booking) = find_for(db, tx, id, :ask)
   status = next_status(booking, :ask)
-  saved = request_so_far(booking)
+  saved = request_draft(booking)
   request = change.over(saved)
   if departure_problem(booking, request.departs_on, db.today(tx.now)) is some(problem) {
     fail calls.invalid(problem, field: "departs_on")
@@ -119,7 +119,7 @@ pub fn ask(edit db: State, tx: Tx, id: Str, change: Edit<Request>) -> Request {
 }
 
 // What the form for a request starts from: the open one, or else the booking as it stands.
-pub fn request_so_far(booking: Booking) -> Request {
+pub fn request_draft(booking: Booking) -> Request {
   open = booking.open_request() else return booking.details.as_request("")
   open.asked.as_request(open.reason)
 }

@@ -7,10 +7,10 @@ import ../share/money { Money, Rate }
 import ../share/tiers { plan_for }
 import ./access
 import ./account
-import ./booking_steps { Shown, request_so_far, shown }
+import ./booking_steps { Shown, request_draft, shown }
 import ./earnings { totals }
 import ./ledger { Ledger, Loss }
-import ./proposals { Proposal, proposal }
+import ./proposals { Proposal, proposal_for }
 import ./state { Booking, State, contents }
 
 // `replaced` is what the details were before this step, if it changed them. `asked` is what they
@@ -36,15 +36,15 @@ pub data Effect {
 // What an accepted booking earns, and what canceling it would cost.
 pub data Pricing { commission: Money, if_canceled: Loss }
 
-// `stated` is all that the statements so far have given this booking. `request` is what the form
-// for a request starts from.
+// `stated` is all that the statements so far have given this booking. `proposal` is its open
+// request, and `request_draft` is what the form for a request starts from.
 pub data BookingPage {
   booking: Shown,
   stage: Stage,
   effect: Effect?,
   pricing: Pricing?,
   proposal: Proposal?,
-  request: Request,
+  request_draft: Request,
   stated: Money,
   adviser_id: Text,
   adviser: Text,
@@ -74,8 +74,8 @@ export query get(user: User, db: State, now: Now, id: Text) -> BookingPage {
     effect: if booking.status is :submitted { effect(books.ledger, booking) } else { none },
     pricing: pricing(books.ledger, booking),
     proposal: booking.open_request()
-      .map(open => proposal(books.ledger, totals(books), booking, open)),
-    request: request_so_far(booking),
+      .map(open => proposal_for(books.ledger, totals(books), booking, open)),
+    request_draft: request_draft(booking),
     stated: books.latest_lines().get(id)?.earned else 0,
     adviser_id,
     adviser: account.name_of(db, adviser_id),

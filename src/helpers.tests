@@ -109,7 +109,7 @@ pub fn correct(manager: TestClient, id: Str, changed: Details) {
 
 // What the form for a request would send, whether or not one is open.
 pub fn request_edit(person: TestClient, id: Str, request: Request) -> Edit<Request> {
-  Edit.of(person.send(Server.bookings.get(id)).request, request)
+  Edit.of(person.send(Server.bookings.get(id)).request_draft, request)
 }
 
 pub fn ask(adviser: TestClient, id: Str, value: Price? = none, departs: Str? = none) {
@@ -123,20 +123,20 @@ pub fn ask(adviser: TestClient, id: Str, value: Price? = none, departs: Str? = n
   _ = adviser.send(Server.requests.ask(id, request_edit(adviser, id, request)))
 }
 
-pub fn seen_request(person: TestClient, id: Str) -> Seen<Proposal> {
+pub fn seen_proposal(person: TestClient, id: Str) -> Seen<Proposal> {
   Seen.of(person.send(Server.bookings.get(id)).proposal else panic("it has no open request"))
 }
 
 pub fn approve(manager: TestClient, id: Str) {
-  manager.send(Server.review.approve(seen(manager, id), seen_request(manager, id)))
+  manager.send(Server.review.approve(seen(manager, id), seen_proposal(manager, id)))
 }
 
 pub fn decline(manager: TestClient, id: Str, reason: Note = "No invoice yet") {
-  manager.send(Server.review.decline(seen(manager, id), seen_request(manager, id), reason))
+  manager.send(Server.review.decline(seen(manager, id), seen_proposal(manager, id), reason))
 }
 
 // For calls that should be refused whatever they say.
-pub fn made_up_request() -> Seen<Proposal> {
+pub fn made_up_proposal() -> Seen<Proposal> {
   outlook = proposals.Outlook { rate: 5, payable: 0, waiting: 0 }
   forecast = proposals.Forecast { now: outlook, if_approved: outlook }
   Seen.of(Proposal { asked: details("A1"), reason: "Why not?", forecast })

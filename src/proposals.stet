@@ -13,7 +13,7 @@ pub data Proposal { asked: Details, reason: Note, forecast: Forecast }
 
 // `sums` are the totals of the ledger's books, which the Review screen works out once for all of an
 // adviser's requests.
-pub fn proposal(ledger: Ledger, sums: Totals, booking: Booking, open: OpenRequest) -> Proposal {
+pub fn proposal_for(ledger: Ledger, sums: Totals, booking: Booking, open: OpenRequest) -> Proposal {
   OpenRequest { asked, reason, .. } = open
   Proposal { asked, reason, forecast: forecast(ledger, sums, booking, asked) }
 }

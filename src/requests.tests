@@ -7,7 +7,7 @@ import ./bookings
 import ./earnings
 import ./helpers {
   approve, ask, brief_lines, cancel, correct, day, decline, details, handed_in, issue_next,
-  open_statement, request_edit, seen, seen_request, table_rows,
+  open_statement, request_edit, seen, seen_proposal, table_rows,
 }
 import ./main { play }
 import ./people { id_of, invited }
@@ -187,15 +187,15 @@ test "a request that has been replaced or decided isn't decided from an old page
     TwoSales { mia, ann, a2, .. } = two_sales()
     max = invited("max", :manager)
     ask(ann, a2, value: 8_000)
-    (booking, request) = (seen(mia, a2), seen_request(mia, a2))
+    (booking, proposal) = (seen(mia, a2), seen_proposal(mia, a2))
     ask(ann, a2, value: 9_000)
     expect mia.send(Server.review.count()) == 1
-    expect mia.send(Server.review.approve(booking, request)) fails e
+    expect mia.send(Server.review.approve(booking, proposal)) fails e
       and e.message.contains("changed since")
-    expect mia.send(Server.review.decline(booking, request, "No")) fails e
+    expect mia.send(Server.review.decline(booking, proposal, "No")) fails e
       and e.message.contains("changed since")
 
-    late = Server.review.approve(seen(max, a2), seen_request(max, a2))
+    late = Server.review.approve(seen(max, a2), seen_proposal(max, a2))
     approve(mia, a2)
     expect max.send(late) fails e and e.message == "This request is no longer open."
     expect figures(ann) == (320, 720) and steps(ann, a2) == [:ask, :ask, :approve]
@@ -208,7 +208,7 @@ test "a page is out of date if the request has been asked afresh, or its effects
   play(() => {
     TwoSales { mia, ann, a1, a2 } = two_sales()
     ask(ann, a2, value: 8_000)
-    stale = Server.review.approve(seen(mia, a2), seen_request(mia, a2))
+    stale = Server.review.approve(seen(mia, a2), seen_proposal(mia, a2))
     if is_asked_afresh {
       ann.send(Server.requests.take_back(seen(ann, a2)))
       ask(ann, a2, value: 8_000)
@@ -225,11 +225,11 @@ test "of the answers that reach a request at once, just one is saved" with scena
     TwoSales { mia, ann, a2, .. } = two_sales()
     max = invited("max", :manager)
     ask(ann, a2, value: 8_000)
-    (booking, request) = (seen(mia, a2), seen_request(mia, a2))
+    (booking, proposal) = (seen(mia, a2), seen_proposal(mia, a2))
     racing = [
-      mia.new_call(Server.review.approve(booking, request)),
-      max.new_call(Server.review.approve(booking, request)),
-      max.new_call(Server.review.decline(booking, request, "No")),
+      mia.new_call(Server.review.approve(booking, proposal)),
+      max.new_call(Server.review.approve(booking, proposal)),
+      max.new_call(Server.review.decline(booking, proposal, "No")),
       ann.new_call(Server.requests.take_back(booking)),
     ]
 

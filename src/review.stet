@@ -7,7 +7,7 @@ import ./account
 import ./booking_steps { Shown, shown }
 import ./bookings { Effect, effect }
 import ./earnings { totals }
-import ./proposals { Proposal, proposal }
+import ./proposals { Proposal, proposal_for }
 import ./state { State, contents }
 
 // `returned_for` is the reason that a manager gave, if it has been returned before.
@@ -34,7 +34,7 @@ export query queue(staff: Staff, db: State, now: Now) -> List<Queued> {
     for booking in books.ledger.bookings {
       if not booking.awaits_review() { continue }
       (question, since): (Question, Moment) = if booking.open_request() is some(open) {
-        (:request(proposal(books.ledger, sums, booking, open)), open.asked_at)
+        (:request(proposal_for(books.ledger, sums, booking, open)), open.asked_at)
       } else {
         returned_for = booking.history.last_where(event => event.action is :send_back)?.note
         (:booking(effect(books.ledger, booking), returned_for), booking.history[0].at)
@@ -99,14 +99,14 @@ export mutation approve(
   edit db: State,
   edit tx: Tx,
   seen: Seen<Shown>,
-  request: Seen<Proposal>,
+  proposal: Seen<Proposal>,
 ) {
   // The booking gets just the details that the manager was shown.
   claim if succeeds {
-    db.bookings.row(seen.value.id) is some(row) and contents(row).details == request.value.asked
+    db.bookings.row(seen.value.id) is some(row) and contents(row).details == proposal.value.asked
   }
 
-  check_proposal(db, tx, seen.value.id, request)
+  check_proposal(db, tx, seen.value.id, proposal)
   booking_steps.decide(edit db, tx, seen, :approve)
 }
 
@@ -115,23 +115,23 @@ export mutation decline(
   edit db: State,
   edit tx: Tx,
   seen: Seen<Shown>,
-  request: Seen<Proposal>,
+  proposal: Seen<Proposal>,
   note: Note,
 ) {
   if note.is_blank() { fail calls.invalid("Tell the adviser why.", field: "note") }
-  check_proposal(db, tx, seen.value.id, request)
+  check_proposal(db, tx, seen.value.id, proposal)
   booking_steps.decide(edit db, tx, seen, :decline, note)
 }
 
 // A page is out of date if the request has changed, or if what it would do has.
-fn check_proposal(db: State, tx: Tx, id: Str, request: Seen<Proposal>) {
+fn check_proposal(db: State, tx: Tx, id: Str, proposal: Seen<Proposal>) {
   claim if succeeds {
-    db.bookings.row(id) is some(row) and contents(row).open_request()?.asked == request.value.asked
+    db.bookings.row(id) is some(row) and contents(row).open_request()?.asked == proposal.value.asked
   }
 
   actor = access.actor(tx)
   (adviser_id, booking) = access.find_booking(db, actor, id)
   open = booking.open_request() else fail calls.invalid("This request is no longer open.")
   books = access.books(db, actor, adviser_id, tx.now)
-  request.check_unchanged(proposal(books.ledger, totals(books), booking, open))
+  proposal.check_unchanged(proposal_for(books.ledger, totals(books), booking, open))
 }

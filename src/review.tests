@@ -4,7 +4,7 @@ import server/scenarios { TestClient, wait }
 import ../share/booking { Action, Status }
 import ./bookings
 import ./helpers {
-  accepted, cancel, details, handed_in, made_up_request, manager_with_plan, request_edit, seen,
+  accepted, cancel, details, handed_in, made_up_proposal, manager_with_plan, request_edit, seen,
   status_of,
 }
 import ./main { play }
@@ -103,7 +103,7 @@ test "a withdrawn booking frees its reference, and a canceled one doesn't" with 
 // The manager looks the booking up, since the person may not be able to.
 fn try_action(person: TestClient, manager: TestClient, id: Str, action: Action) -> Bool {
   page = manager.send(Server.bookings.get(id))
-  (booking, open) = (page.booking, page.proposal.map(it => Seen.of(it)) else made_up_request())
+  (booking, proposal) = (page.booking, page.proposal.map(it => Seen.of(it)) else made_up_proposal())
   request = request_edit(manager, id, details("A1", 7).as_request("Step {booking.revision}"))
   (it, change) =
     (Seen.of(booking), Edit.of(booking.details, Details { ..booking.details, value: 7 }))
@@ -118,8 +118,8 @@ fn try_action(person: TestClient, manager: TestClient, id: Str, action: Action) 
     :reinstate => person.post_call(Server.review.reinstate(it, ""))
     :ask => person.post_call(Server.requests.ask(booking.id, request))
     :take_back => person.post_call(Server.requests.take_back(it))
-    :approve => person.post_call(Server.review.approve(it, open))
-    :decline => person.post_call(Server.review.decline(it, open, "Why"))
+    :approve => person.post_call(Server.review.approve(it, proposal))
+    :decline => person.post_call(Server.review.decline(it, proposal, "Why"))
   }
 
   expect reply.status() < 500

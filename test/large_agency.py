@@ -132,7 +132,7 @@ def ask_about_all(manager, adviser, lines):
     for i, line in enumerate(lines[::200]):
         page = manager.call("bookings/get", id=line["booking_id"])
         assert page["proposal"]["forecast"]["if_approved"]["payable"] == 5 * (i + 1)
-        manager.call("review/approve", seen=page["booking"], request=page["proposal"])
+        manager.call("review/approve", seen=page["booking"], proposal=page["proposal"])
     [listed] = adviser.call("statements/list")["next"]
     assert listed["is_held"] and listed["due"]["amount"] == 5 * len(lines[::200])
 

@@ -147,7 +147,7 @@ view Buttons(page: BookingPage, agency: Agency) {
   if @is_requesting {
     <RequestDialog
       booking={page.booking}
-      request={page.request}
+      request={page.request_draft}
       agency={agency}
       on.close={@is_requesting = false}
     />

@@ -6,7 +6,7 @@ import server/private_rows { Private }
 import ../share/booking { Action, Details, Note, Request, Status, reference_key }
 import ../share/years { year_problem }
 import ./access
-import ./state { Booking, Event, State, contents, have_begun, max_steps, max_unaccepted }
+import ./state { Booking, Event, State, contents, have_begun, keeps_closed, max_steps, max_unaccepted }
 
 // A booking as someone saw it when they decided about it. Their screen may be out of date, so the
 // page passes this back in place of an id. `revision` catches a change that was later undone.
@@ -53,15 +53,17 @@ pub fn decide(edit db: State, tx: Tx, seen: Seen<Shown>, action: Action, note: N
 
   (adviser_id, booking) = find_for(db, tx, seen.value.id, action)
   seen.check_unchanged(shown(booking))
-  status = next_status(booking, action)
-  this_month = db.today(tx.now).year_month()
-  details = if action is :approve { approved_details(booking) } else { copy booking.details }
-  replaced = if action is :approve { some(copy booking.details) } else { none }
-  event = Event { at: tx.now, by: tx.user_id, action, note, replaced }
-  save(edit db, seen.value.id, adviser_id, Booking { ..booking, details, status }, event)
-  db.keep_month_closed(booking, this_month)
+  var changed = Booking { ..booking, status: next_status(booking, action) }
+  var event = Event { at: tx.now, by: tx.user_id, action, note }
+  if action is :approve {
+    changed.details = approved_details(booking)
+    event.replaced = booking.details
+  }
+
+  save(edit db, seen.value.id, adviser_id, booking, changed, event)
 
   // An approval keeps the sale date, so no ended month loses its sales.
+  spec this_month = db.today(tx.now).year_month()
   prove every month: YearMonth {
     if month < this_month and (old db).has_or_ended_with_sales(month) {
       db.has_or_ended_with_sales(month)
@@ -88,10 +90,8 @@ pub fn rewrite(edit db: State, tx: Tx, id: Str, change: Edit<Details>, action: A
   }
 
   check_details(db, tx, id, details, saved: booking.details)
-  this_month = db.today(tx.now).year_month()
   event = Event { at: tx.now, by: tx.user_id, action, replaced: booking.details }
-  save(edit db, id, adviser_id, Booking { ..booking, details, status }, event)
-  db.keep_month_closed(booking, this_month)
+  save(edit db, id, adviser_id, booking, Booking { ..booking, details, status }, event)
   details
 }
 
@@ -111,10 +111,8 @@ pub fn ask(edit db: State, tx: Tx, id: Str, change: Edit<Request>) -> Request {
     fail calls.invalid("This has been changed too many times. Ask a manager to correct it.")
   }
 
-  this_month = db.today(tx.now).year_month()
   event = Event { at: tx.now, by: tx.user_id, action: :ask, note: request.reason, asked }
-  save(edit db, id, adviser_id, Booking { ..booking, status }, event)
-  db.keep_month_closed(booking, this_month)
+  save(edit db, id, adviser_id, booking, Booking { ..booking, status }, event)
   request
 }
 
@@ -178,7 +176,8 @@ fn next_status(booking: Booking, action: Action) -> Status {
   }
 }
 
-fn save(edit db: State, id: Str, adviser_id: Str, take booking: Booking, take event: Event) {
+// Saves a step, which `event` records. `was` is the booking before it.
+fn save(edit db: State, id: Str, adviser_id: Str, was: Booking, take booking: Booking, take event: Event) {
   claim db.bookings.differs_only_at((old db).bookings, id)
   claim if succeeds {
     db.bookings.row(id) is some(row)
@@ -191,10 +190,13 @@ fn save(edit db: State, id: Str, adviser_id: Str, take booking: Booking, take ev
     have_begun(db.plans, old booking.details.month())
   }
 
+  claim if succeeds { keeps_closed(old db, db, was, db.today(old event.at).year_month()) }
+
   if booking.status is :accepted and not db.has_tiers(booking.details.month()) {
     fail calls.invalid("The month of this sale has no tiers. Set them on the Plan screen first.")
   }
 
+  db.keep_month_closed(was, db.today(event.at).year_month())
   booking.history.push(event)
   db.bookings.put(id, Private(adviser_id, booking))
 }

@@ -117,13 +117,22 @@ pub fn State.would_reopen(self, zone: Str, now: Moment) -> Bool {
 
 // Pass this a booking as it was before it was changed, so that its month stays closed without it.
 pub fn State.keep_month_closed(edit self, booking: Booking, this_month: YearMonth) {
-  claim every month: YearMonth {
-    (@closed_months.row(month) is not none)
-      == ((old self).closed_months.row(month) is not none
-        or ended_month(booking, this_month) == month)
-  }
+  claim keeps_closed(old self, self, booking, this_month)
 
   if ended_month(booking, this_month) is some(month) { @closed_months.put(month, ClosedMonth {}) }
+}
+
+// The months that are noted as closed are those that were, and any that this booking closes.
+pub spec fn keeps_closed(
+  before: State,
+  after: State,
+  booking: Booking,
+  this_month: YearMonth,
+) -> Bool {
+  every month: YearMonth {
+    (after.closed_months.row(month) is not none)
+      == (before.closed_months.row(month) is not none or ended_month(booking, this_month) == month)
+  }
 }
 
 // Gives the month that this booking closes, if there is one.

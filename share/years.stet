@@ -11,3 +11,9 @@ pub fn year_problem(year: Int, today: Date) -> Text? {
   if first_year <= year <= last_year { return none }
   "Enter a year from {first_year} to {last_year}."
 }
+
+// The same for a date, which may stay as it was `saved` whatever its year, so that the rest of its
+// booking can still be changed.
+pub fn date_problem(date: Date, saved: [Date], today: Date) -> Text? {
+  if saved.has(date) { none } else { year_problem(date.year, today) }
+}

@@ -4,7 +4,7 @@ import time { Date, YearMonth }
 import server/backend { Tx }
 import server/private_rows { Private }
 import ../share/booking { Action, Details, Note, Request, Status, reference_key }
-import ../share/years { year_problem }
+import ../share/years { date_problem }
 import ./access
 import ./state { Booking, Event, State, contents, have_begun, keeps_closed, max_steps, max_unaccepted }
 
@@ -89,7 +89,7 @@ pub fn rewrite(edit db: State, tx: Tx, id: Str, change: Edit<Details>, action: A
     fail calls.invalid("This has been changed too many times. Withdraw it, and hand it in again.")
   }
 
-  check_details(db, tx, id, details, saved: booking.details)
+  check_details(db, tx, id, details, saved: [booking.details])
   event = Event { at: tx.now, by: tx.user_id, action, replaced: booking.details }
   save(edit db, id, adviser_id, booking, Booking { ..booking, details, status }, event)
   details
@@ -101,10 +101,7 @@ pub fn ask(edit db: State, tx: Tx, id: Str, change: Edit<Request>) -> Request {
   status = next_status(booking, :ask)
   saved = request_draft(booking)
   request = change.over(saved)
-  if departure_problem(booking, request.departs_on, db.today(tx.now)) is some(problem) {
-    fail calls.invalid(problem, field: "departs_on")
-  }
-
+  check_date(request.departs_on, saved_departures(booking), db.today(tx.now), "departs_on")
   asked = check_request(booking.details, request)
   if request == saved { return request }
   if booking.history.size >= max_steps {
@@ -122,15 +119,10 @@ pub fn request_draft(booking: Booking) -> Request {
   open.asked.as_request(open.reason)
 }
 
-// Says why a request can't have this year. A date that the booking or its open request has can
-// stay.
-pub fn departure_problem(booking: Booking, departs_on: Date, today: Date) -> Text? {
-  if booking.details.departs_on == departs_on
-      or booking.open_request()?.asked.departs_on == departs_on {
-    return none
-  }
-
-  year_problem(departs_on.year, today)
+// A request may keep the departure that its booking has, or that the open request has.
+pub fn saved_departures(booking: Booking) -> List<Date> {
+  open = booking.open_request() else return [booking.details.departs_on]
+  [booking.details.departs_on, open.asked.departs_on]
 }
 
 // Returns the details that it asks for.
@@ -201,12 +193,12 @@ fn save(edit db: State, id: Str, adviser_id: Str, was: Booking, take booking: Bo
   db.bookings.put(id, Private(adviser_id, booking))
 }
 
-fn check_details(db: State, tx: Tx, id: Str, details: Details, saved: Details? = none) {
+fn check_details(db: State, tx: Tx, id: Str, details: Details, saved: [Details] = []) {
   claim if succeeds { details.sold_on <= db.today(tx.now) }
 
   today = db.today(tx.now)
-  check_year(details.sold_on, saved?.sold_on, today, "sold_on")
-  check_year(details.departs_on, saved?.departs_on, today, "departs_on")
+  check_date(details.sold_on, saved.map(it => it.sold_on), today, "sold_on")
+  check_date(details.departs_on, saved.map(it => it.departs_on), today, "departs_on")
   if details.sold_on > today {
     fail calls.invalid("A sale can't be dated in the future.", field: "sold_on")
   }
@@ -217,12 +209,8 @@ fn check_details(db: State, tx: Tx, id: Str, details: Details, saved: Details? =
   }
 }
 
-// A date that's left as it was saved isn't checked, so the rest of its booking can still be
-// changed.
-fn check_year(date: Date, saved: Date?, today: Date, field: Str) {
-  if saved != date and year_problem(date.year, today) is some(problem) {
-    fail calls.invalid(problem, field: field)
-  }
+fn check_date(date: Date, saved: [Date], today: Date, field: Str) {
+  if date_problem(date, saved, today) is some(problem) { fail calls.invalid(problem, field: field) }
 }
 
 // This doesn't say who has the reference, since their bookings are private.

@@ -4,8 +4,9 @@ import time { Date }
 import server/backend { Now, Tx, User }
 import ../share/booking { Request }
 import ../share/money { Price }
+import ../share/years { date_problem }
 import ./access
-import ./booking_steps { Shown, departure_problem }
+import ./booking_steps { Shown, saved_departures }
 import ./declines { last_decline }
 import ./earnings { totals }
 import ./proposals { Forecast, forecast }
@@ -22,10 +23,8 @@ export query preview(
 ) -> Forecast? {
   viewer = access.viewer(user)
   (adviser_id, booking) = access.find_booking(db, viewer, id)
-  if not booking.allows(:ask) or departure_problem(booking, departs_on, db.today(now)) is not none {
-    return none
-  }
-
+  if not booking.allows(:ask) { return none }
+  if date_problem(departs_on, saved_departures(booking), db.today(now)) is not none { return none }
   asked =
     try booking.details.changed_by(Request { ..booking.details.as_request(""), value, departs_on })
   books = access.books(db, viewer, adviser_id, now)

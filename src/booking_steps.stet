@@ -6,7 +6,9 @@ import server/private_rows { Private }
 import ../share/booking { Action, Details, Note, Request, Status, reference_key }
 import ../share/years { date_problem }
 import ./access
-import ./state { Booking, Event, State, contents, have_begun, keeps_closed, max_steps, max_unaccepted }
+import ./state {
+  Booking, Event, State, contents, have_begun, keeps_closed, max_steps, max_unaccepted,
+}
 
 // A booking as someone saw it when they decided about it. Their screen may be out of date, so the
 // page passes this back in place of an id. `revision` catches a change that was later undone.
@@ -169,7 +171,14 @@ fn next_status(booking: Booking, action: Action) -> Status {
 }
 
 // Saves a step, which `event` records. `was` is the booking before it.
-fn save(edit db: State, id: Str, adviser_id: Str, was: Booking, take booking: Booking, take event: Event) {
+fn save(
+  edit db: State,
+  id: Str,
+  adviser_id: Str,
+  was: Booking,
+  take booking: Booking,
+  take event: Event,
+) {
   claim db.bookings.differs_only_at((old db).bookings, id)
   claim if succeeds {
     db.bookings.row(id) is some(row)
@@ -182,7 +191,9 @@ fn save(edit db: State, id: Str, adviser_id: Str, was: Booking, take booking: Bo
     have_begun(db.plans, old booking.details.month())
   }
 
-  claim if succeeds { keeps_closed(old db, db, was, db.today(old event.at).year_month()) }
+  claim if succeeds {
+    keeps_closed(old db, db, was, db.today(old event.at).year_month())
+  }
 
   if booking.status is :accepted and not db.has_tiers(booking.details.month()) {
     fail calls.invalid("The month of this sale has no tiers. Set them on the Plan screen first.")

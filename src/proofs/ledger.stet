@@ -205,4 +205,10 @@ pub proof fn gain_is_foretold(
     after.waiting_on(after.bookings[i]).units - before.waiting_on(other).units
       == before.cents_gained(other, booking, approved.details, gain.rate_after, false)
   }
+
+  prove after.bookings.sum(it => after.waiting_on(it).units)
+      - before.bookings.sum(it => before.waiting_on(it).units)
+    == before.bookings.sum(
+      it => before.cents_gained(it, booking, approved.details, gain.rate_after, false)
+    )
 }

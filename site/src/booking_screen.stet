@@ -12,7 +12,9 @@ import ./booking_forms { BookingEditor, Decision, DecisionDialog, EndsRequest }
 import ./change { Change }
 import ./layout { Shell }
 import ./pricing { EffectText, LossText }
-import ./request_forms { ProposalView, RequestButtons, RequestDialog }
+import ./proposal { ProposalView }
+import ./request_buttons { RequestButtons }
+import ./request_form { RequestDialog }
 import ./show
 
 view BookingScreen(id: Text) at "/bookings/{id}" in Shell {

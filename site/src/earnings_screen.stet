@@ -6,10 +6,10 @@ import ../../share/tiers { tier_reached }
 import ../../src/agency { Agency }
 import ../../src/earnings { Departures, Earnings, MonthTotals, Returned }
 import ../../src/months { Month }
+import ./declined_alert { DeclinedAlert }
 import ./ladder { Ladder }
 import ./layout { Shell }
 import ./parts { Amount, one_page }
-import ./request_forms { DeclinedAlert }
 import ./risks { RiskList }
 import ./show
 

@@ -7,10 +7,10 @@ import ../../share/money { Currency, payout }
 import ../../src/agency { Agency }
 import ../../src/home { Team, TeamRow }
 import ./booking_forms { HandInButton }
+import ./declined_alert { DeclinedAlert }
 import ./earnings_screen { EarningsView }
 import ./layout { Shell }
 import ./parts { Amount, one_page }
-import ./request_forms { DeclinedAlert }
 import ./show
 
 view HomeScreen() at "/" in Shell {

@@ -9,7 +9,8 @@ import ../../src/review { Queued }
 import ./booking_forms { DecisionDialog }
 import ./layout { Shell }
 import ./pricing { EffectText }
-import ./request_forms { ProposalView, RequestButtons }
+import ./proposal { ProposalView }
+import ./request_buttons { RequestButtons }
 import ./show
 
 view ReviewScreen() at "/review" in Shell {

@@ -3,6 +3,3 @@
 .proposal p { margin: .5rem 0 0; overflow-wrap: anywhere }
 h3 { margin: 0 0 .25rem }
 ul { display: grid; gap: .15rem; margin: 0; padding: 0; list-style: none }
-.declined > div { flex: 1; min-width: 0 }
-.declined p { max-width: none; margin: 0 }
-.declined > button { flex: none; align-self: start }

@@ -1,9 +1,9 @@
-// The dialogs for handing in a booking, for changing one, and for a decision that takes a note.
+// The dialogs for handing in a booking, and for changing one.
 import editing { Draft }
 import icons
 import widgets/dialog
 import widgets/toasts
-import ../../share/booking { Action, Details, Note }
+import ../../share/booking { Details }
 import ../../src/agency { Agency }
 import ../../src/booking_steps { Shown }
 import ../../src/bookings
@@ -116,45 +116,4 @@ view DetailsFields(edit details: Draft<Details>, agency: Agency, saved: List<Det
       saved={saved.map(it => it.departs_on)}
     />
   </div>
-}
-
-// The decisions that are confirmed first, with a note for the booking's history.
-pub table Decision | action: Action | button: Str             | verb: Str {
-  send_back        | :send_back     | "Return"                | "Return"
-  withdraw         | :withdraw      | "Withdraw"              | "Withdraw"
-  cancel           | :cancel        | "Record a cancellation" | "Cancel"
-  reinstate        | :reinstate     | "Reinstate"             | "Reinstate"
-}
-
-// `children` says what the decision will do.
-pub view DecisionDialog(
-  decision: Decision,
-  reference: Str,
-  children: view(),
-  on.decide: Note,
-  on.close,
-) {
-  fn decide(note: Note) {
-    await on.decide(note)
-    await on.close()
-  }
-
-  <dialog.Dialog aria-label="{decision.verb} {reference}?" on.close={on.close()}>
-    <form key={reference} on.submit={await decide(form)}>
-      <h2>"{decision.verb} {reference}?"</h2>
-      children()
-      <div>
-        <label>
-          if decision is :send_back { "What should the adviser fix?" } else { "Note (optional)" }
-          <textarea name="note" rows="2"></textarea>
-        </label>
-      </div>
-      <footer>
-        <button class={if decision is :cancel | :withdraw { "danger" } else { "primary" }}>
-          "{decision.verb} the booking"
-        </button>
-        <button type="button" on.click={on.close()}>"Go back"</button>
-      </footer>
-    </form>
-  </dialog.Dialog>
 }

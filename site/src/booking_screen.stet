@@ -8,8 +8,9 @@ import ../../src/bookings { BookingPage }
 import ../../src/proposals { Proposal }
 import ../../src/requests
 import ../../src/review
-import ./booking_forms { BookingEditor, Decision, DecisionDialog, EndsRequest }
+import ./booking_forms { BookingEditor, EndsRequest }
 import ./change { Change }
+import ./decision_dialog { Decision, DecisionDialog }
 import ./layout { Shell }
 import ./pricing { EffectText, LossText }
 import ./proposal { ProposalView }

@@ -6,7 +6,7 @@ import locale
 import ../../share/money { Currency }
 import ../../src/agency
 import ../../src/review { Queued }
-import ./booking_forms { DecisionDialog }
+import ./decision_dialog { DecisionDialog }
 import ./layout { Shell }
 import ./pricing { EffectText }
 import ./proposal { ProposalView }

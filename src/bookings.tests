@@ -226,6 +226,23 @@ test "an adviser records a cancellation, which a manager undoes and corrects"
   })
 }
 
+test "a decision's late reply doesn't close a form that was opened meanwhile"
+    with scenarios, test_tabs {
+  play(() => {
+    TwoSales { mia, ann, a2, .. } = two_sales()
+    office = mia.open_tab("/bookings/{a2}")
+    office.click("Record a cancellation")
+    office.set_network(:lost_reply(50))
+    office.click("Cancel the booking")
+    wait(31s)  // Until now, the dialog can't be closed.
+    office.click("Go back")
+    office.click("Change")
+    office.set_network(:ok)
+    wait(1m)
+    expect status_of(ann, a2) == :canceled and office.texts(css("dialog h2")) == ["Change A2"]
+  })
+}
+
 test "a booking says what it earns, and what canceling it would cost" with scenarios, test_tabs {
   play(() => {
     SampleAgency { mia, ann, ids, .. } = sample_agency()

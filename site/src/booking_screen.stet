@@ -99,12 +99,12 @@ view Commission(page: BookingPage, currency: Currency) {
   </section>
 }
 
+// A form that was opened as a revision stays one, even if its booking is accepted meanwhile.
+type OpenDialog = editor(is_correction: Bool) | request | decision(Decision)
+
 view Buttons(page: BookingPage, agency: Agency) {
   live decision = calls.deciding_on(page.booking)
-  var asking: Decision? = none
-  var is_editing = false
-  var is_correction = false
-  var is_requesting = false
+  var open: OpenDialog? = none
 
   fn decide(chosen: Decision, note: Note) {
     match chosen {
@@ -124,43 +124,44 @@ view Buttons(page: BookingPage, agency: Agency) {
     if page.actions.has(:revise) or page.actions.has(:correct) {
       <button
         class.primary={page.booking.status is :returned}
-        on.click={(@is_editing, @is_correction) = (true, page.actions.has(:correct))}
+        on.click={@open = :editor(page.actions.has(:correct))}
       >
         "Change"
       </button>
     }
     if page.actions.has(:ask) {
-      <button on.click={@is_requesting = true}>
+      <button on.click={@open = :request}>
         if page.proposal is none { "Ask for a change" } else { "Replace the request" }
       </button>
     }
     for offered in Decision.all if page.actions.has(offered.action) {
-      <button on.click={@asking = offered}>{offered.button}</button>
+      <button on.click={@open = :decision(offered)}>{offered.button}</button>
     }
   </div>
-  if @is_editing {
+  if @open is some(:editor(is_correction)) {
     <BookingEditor
       booking={page.booking}
       agency={agency}
-      is_correction={@is_correction}
+      is_correction={is_correction}
       has_request={page.proposal is not none}
-      on.close={@is_editing = false}
+      on.close={@open = none}
     />
   }
-  if @is_requesting {
+  if @open is some(:request) {
     <RequestDialog
       booking={page.booking}
       request={page.request_draft}
       agency={agency}
-      on.close={@is_requesting = false}
+      on.close={@open = none}
     />
   }
-  if @asking is some(chosen) {
+  if @open is some(:decision(chosen)) {
+    // A late reply also sends `close`, and by then another form may be open.
     <DecisionDialog
       decision={chosen}
       reference={page.booking.details.reference}
       on.decide={await decide(chosen, value)}
-      on.close={@asking = none}
+      on.close={if @open is some(:decision(_)) { @open = none }}
     >
       if page.pricing is some(pricing) {
         <LossText
@@ -169,7 +170,7 @@ view Buttons(page: BookingPage, agency: Agency) {
           currency={agency.currency}
         />
       }
-      if page.proposal is not none { <EndsRequest doing="{chosen.verb}ing"/> }
+      if page.proposal is not none { <EndsRequest doing={chosen.doing}/> }
       if chosen is :withdraw {
         <p>"This can't be undone, and anyone can then claim the reference."</p>
       }

@@ -2,11 +2,11 @@
 import widgets/dialog
 import ../../share/booking { Action, Note }
 
-pub table Decision | action: Action | button: Str             | verb: Str {
-  send_back        | :send_back     | "Return"                | "Return"
-  withdraw         | :withdraw      | "Withdraw"              | "Withdraw"
-  cancel           | :cancel        | "Record a cancellation" | "Cancel"
-  reinstate        | :reinstate     | "Reinstate"             | "Reinstate"
+pub table Decision | action: Action | button: Str             | verb: Str   | doing: Str {
+  send_back        | :send_back     | "Return"                | "Return"    | "Returning"
+  withdraw         | :withdraw      | "Withdraw"              | "Withdraw"  | "Withdrawing"
+  cancel           | :cancel        | "Record a cancellation" | "Cancel"    | "Canceling"
+  reinstate        | :reinstate     | "Reinstate"             | "Reinstate" | "Reinstating"
 }
 
 // For a decision about a booking. `children` says what it will do.
@@ -33,7 +33,7 @@ pub view DecisionDialog(
   </NoteDialog>
 }
 
-// `children` asks the question. A note that isn't sent is kept for its `subject`.
+// `children` asks the question. The note starts afresh if its `subject` changes.
 pub view NoteDialog(
   subject: Str,
   label: Str,

@@ -52,16 +52,23 @@ pub view Ladder(month: Month, currency: Currency) {
   </figure>
 }
 
-// The width that the tiers need side by side, in a wide font. With less, ladder.css stacks them.
+// These are in rems, and follow the sizes in ladder.css. A digit in a wide font is about two thirds
+// of its font size across, and a percent sign is nearly all of it.
+const rate_digit = 0.9  // A rate is 1.35 rem, and bold.
+const percent_sign_extra = 0.5
+const threshold_digit = 0.5  // A threshold is .85 of the page's text, and its commas are narrow.
+const band_edges = 1.125     // That's .5 rem of padding on each side, and a border of 2 pixels.
+
+// The width that the tiers need side by side. With less, ladder.css stacks them.
 fn rems_across(tiers: Tiers, currency: Currency) -> F64 {
   var widest = 0.0
   for tier in tiers {
     rate = F64(show.rate(tier.rate).char_count())
     from = F64(show.round_money(tier.from, currency).char_count())
-    widest = max(widest, max(0.9 * rate + 0.5, 0.5 * from))
+    widest = max(widest, max(rate_digit * rate + percent_sign_extra, threshold_digit * from))
   }
 
-  F64(tiers.size) * (widest + 1.125)  // That's a band's padding and border.
+  F64(tiers.size) * (widest + band_edges)
 }
 
 table kind_of(sale: Sale) -> Literal {

@@ -1,0 +1,1 @@
+.badges { display: inline-grid; justify-items: start; gap: .2rem }

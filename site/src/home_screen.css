@@ -1,0 +1,1 @@
+.person { display: inline-flex; align-items: center; gap: .6rem }

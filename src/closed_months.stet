@@ -54,9 +54,12 @@ pub spec fn State.would_price(self, starts: YearMonth, month: YearMonth) -> Bool
   }
 }
 
-// Whether the tiers that start in this month can't be changed, which the Plan screen calls "Fixed".
-pub fn State.is_plan_fixed(self, starts: YearMonth, now: Moment) -> Bool {
-  @prices_closed_month(starts, now) and @prices_stated_month(starts, now)
+// Fixed tiers can't be changed at all, and the Plan screen uses the same word.
+pub data PlanLocks { prices_closed_month: Bool = false, is_fixed: Bool = false }
+
+pub fn State.plan_locks(self, starts: YearMonth, now: Moment) -> PlanLocks {
+  if not @prices_closed_month(starts, now) { return PlanLocks {} }
+  PlanLocks { prices_closed_month: true, is_fixed: @prices_stated_month(starts, now) }
 }
 
 // Whether tiers that start in this month would price one that's closed. Such tiers can't be added

@@ -5,7 +5,7 @@ import server/backend { Now, Staff, Tx, User }
 import ../share/tiers { Plan, Tiers }
 import ../share/years { year_problem }
 import ./access
-import ./state { State }
+import ./state { PlanLocks, State }
 
 pub type Period = past | current | future
 
@@ -33,8 +33,12 @@ export query list(user: User, db: State, now: Now) -> List<ListedPlan> {
       :current
     }
 
-    prices_closed_month = viewer.is_manager and db.prices_closed_month(plan.starts, now)
-    is_fixed = prices_closed_month and db.is_plan_fixed(plan.starts, now)
+    PlanLocks { prices_closed_month, is_fixed } = if viewer.is_manager {
+      db.plan_locks(plan.starts, now)
+    } else {
+      PlanLocks {}
+    }
+
     ListedPlan {
       plan,
       last_month,
@@ -107,7 +111,7 @@ fn save(edit db: State, tx: Tx, starts: YearMonth, tiers: Tiers) {
       and not ((old db).prices_closed_month(starts, tx.now) and (is_new or is_stated)))
 
   if db.plans.has(starts) {
-    if db.is_plan_fixed(starts, tx.now) { fail month_has_ended() }
+    if db.plan_locks(starts, tx.now).is_fixed { fail month_has_ended() }
   } else if db.prices_closed_month(starts, tx.now) {
     fail month_has_ended()
   }

@@ -253,7 +253,7 @@ fn year_rules(before: State, after: State, today: Date, edit tx: saved_state.Tx)
 }
 
 fn tier_rules(before: State, after: State, this_month: YearMonth, edit tx: saved_state.Tx) {
-  // This doesn't ask `is_plan_fixed`, or a mistake there would change the rule too.
+  // This doesn't ask `plan_locks`, or a mistake there would change the rule too.
   only_open_plans = after.plans.all_changes(before.plans, (starts, old_row, new_row) => {
     not before.prices_closed_month(starts, tx.now)
       or (old_row is not none
